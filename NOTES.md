@@ -1,0 +1,27 @@
+# Notes
+
+## Open questions
+The brief is silent on these, and the book does as follows until the owner says otherwise.
+- **When is a night "actually lent"?** Once it's over. A visitor's nights from tonight on are shown as still to come, and aren't owed yet.
+- **What does "signed" mean?** Each change carries the name, role and time of whoever was signed in. It isn't a cryptographic signature.
+- **Is paying the credit part of the book?** No. The book says what each calendar year has earned, and the marina's accounts pay it.
+- **What happens when a berth changes hands?** Credit stays with whoever was away. The new holder sees nothing of the old one's. The old one no longer sees the berth, and asks the manager for their credit.
+
+## Rules that always hold
+Who may see and do what:
+- A **holder** sees only their own berth, and never a visitor's name or a remark by the staff. They give, change and call off their own dates away.
+- A **dockhand** sees every berth and visitor, but no credit. They enter, correct, move and strike out visitors.
+- The **manager** can do all of that for any berth. Only the manager sets up berths, rates and people, answers early returns, and opens the book at an earlier day.
+- Anyone else sees nothing. People join only by the manager's invitation.
+
+The book:
+- A visitor is entered only where the boat's length, beam and draft all fit.
+- A visitor has a berth only on nights when its holder is away, and no two visitors have it on the same night.
+- A holder's early return that clashes with a visitor waits for the manager. Until then, the dates away and the visitor's stay both stand as they were.
+- A holder is credited once for each night that their berth was lent, and for no other night.
+- Nothing that a holder does moves their own credit.
+- Every change to a berth's page is a note in its margin, which says who made it and when. Nobody can sign as someone else, or backdate a note.
+- No note is ever changed or removed, and a page always says just what its notes add up to.
+
+## Other rules
+- A night goes by the date of its evening. A boat that leaves on the 5th doesn't have the night of the 5th, so another can arrive that day.
