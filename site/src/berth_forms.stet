@@ -1,0 +1,85 @@
+// The manager's forms for a berth and its holder.
+import editing { Draft }
+import text_search
+import widgets/combobox
+import ../../share/money { Rate, currency_sign }
+import ../../share/sizes { Dimensions }
+import ../../src/berths
+import ../../src/entries { Berth, Holder }
+import ../../src/people
+import ./layout { Field, FormButtons, FormDialog }
+
+pub view NewBerthDialog(on.close) {
+  var draft = Draft<Berth>.blank()
+
+  <FormDialog title="A new berth" on.close={on.close()}>
+    <form
+      edits={edit @draft}
+      key="new-berth"
+      on.submit={
+        _ = await Server.berths.add(form)
+        form.reset()
+        on.close()
+      }
+    >
+      <BerthFields berth={edit @draft}/>
+      <FormButtons submit="Add the berth" on.cancel={on.close()}/>
+    </form>
+  </FormDialog>
+}
+
+view BerthFields(edit berth: Draft<Berth>) {
+  <Field label="Berth name" value={edit @berth.name} placeholder="A1" required/>
+  <h3>"The largest boat that it takes"</h3>
+  <SizeFields size={edit @berth.room}/>
+  <h3>"Its rate for visitors"</h3>
+  <RateFields rate={edit @berth.rate}/>
+  <h3>"Its holder"</h3>
+  <HolderFields holder={edit @berth.holder}/>
+}
+
+pub view SizeFields(edit size: Draft<Dimensions>) {
+  <div class="fields">
+    <Field label="Length (m)" inputmode="decimal" value={edit @size.length} required/>
+    <Field label="Beam (m)" inputmode="decimal" value={edit @size.beam} required/>
+    <Field label="Draft (m)" inputmode="decimal" value={edit @size.draft} required/>
+  </div>
+}
+
+pub view RateFields(edit rate: Draft<Rate>) {
+  <div class="fields">
+    <Field
+      label="Fee a night ({currency_sign})"
+      inputmode="decimal"
+      value={edit @rate.fee}
+      required
+    />
+    <Field label="Holder's share (%)" inputmode="numeric" value={edit @rate.share} required/>
+  </div>
+}
+
+view HolderFields(edit holder: Draft<Holder>) {
+  live everyone = Server.people.list()
+  var typed = ""
+  live accounts = (@everyone else []).map(person => {
+    combobox.Option { value: person.id, label: "{person.name} ({person.email})" }
+  })
+
+  <div class="fields">
+    <Field label="Holder's name" value={edit @holder.name} required/>
+    <Field label="Holder's boat" value={edit @holder.boat} required/>
+  </div>
+  <label>
+    "Signs in as"
+    <combobox.SelectField
+      value={edit @holder.account_id}
+      options={@accounts.filter(option => text_search.contains(option.label, @typed))}
+      saved={@accounts.first_where(option => option.value == @holder.account_id.text())}
+      on.search={@typed = value}
+      placeholder="No account"
+    />
+  </label>
+  <p class="hint">
+    "Invite them under People first. Without an account, you give their dates for them."
+  </p>
+}

@@ -1,0 +1,48 @@
+import test_tabs { css }
+import server/scenarios
+import ../share/money { Rate }
+import ../share/sizes { Dimensions }
+import ./account { signed_in }
+import ./main { play }
+import ./people { invited }
+
+// A berth of 12 × 4 × 2 meters, whose holder is credited €12.00 of each night's €30.00.
+pub fn berth_for(name: Str, holder: Str, account_id: Text?) -> Berth {
+  Berth {
+    name,
+    room: Dimensions { length: 12, beam: 4, draft: 2 },
+    rate: Rate { fee: 30, share: 40 },
+    holder: Holder { name: holder, boat: "{holder}'s boat", account_id },
+  }
+}
+
+test "the manager adds a berth, which only its holder then finds" with scenarios, test_tabs {
+  play(() => {
+    ((ann, _), (bo, _)) = (invited("ann"), invited("bo"))
+    office = signed_in("manager").open_tab("/")
+    office.click("Add a berth")
+    office.type("Berth name", "A1")
+    office.type("Length (m)", "12")
+    office.type("Beam (m)", "4")
+    office.type("Draft (m)", "2.1")
+    office.type("Fee a night (€)", "30")
+    office.type("Holder's name", "Ann Marsh")
+    office.type("Holder's boat", "Curlew")
+    office.type("Signs in as", "ann (ann@example.com)")
+    office.click("Add the berth")
+    expect office.has_text(css("main"), "A1")
+    expect ann.send(Server.berths.list()).map(berth => berth.boat) == ["Curlew"]
+    expect bo.send(Server.berths.list()).is_empty()
+  })
+}
+
+test "two berths can't share a name, and a holder's account has to exist" with scenarios {
+  play(() => {
+    manager = signed_in("manager")
+    _ = manager.send(Server.berths.add(berth_for("A1", "Ann", none)))
+    expect manager.send(Server.berths.add(berth_for(" a1", "Bo", none))) fails e
+      and e.message == "There's already a berth called A1."
+    expect manager.send(Server.berths.add(berth_for("A2", "Bo", "nobody"))) fails e
+      and e.message.contains("no longer exists")
+  })
+}
