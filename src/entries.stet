@@ -1,5 +1,6 @@
 // The things that are written in the book. A form shows the message that follows each `where`.
 import ../share/money { Rate }
+import ../share/nights { Span }
 import ../share/sizes { Dimensions }
 
 pub type Name = Text
@@ -12,3 +13,31 @@ pub type BerthName = Text
 pub data Holder { name: Name, boat: Name, account_id: Text? = none }
 
 pub data Berth { name: BerthName, room: Dimensions, rate: Rate, holder: Holder }
+
+// A berth's holders are numbered from 0, in the order that they held it.
+pub type Tenure = Int
+
+// A holder's dates away. It keeps its `tenure`, so that its credit doesn't pass to the next holder.
+pub data Absence { tenure: Tenure, nights: Span }
+
+// A visitor's stay. Their names are kept apart, under `visitor_id`, since holders mustn't see them.
+// It keeps the rate at which it was entered, whatever the berth's becomes.
+pub data Stay { visitor_id: Text, size: Dimensions, nights: Span, rate: Rate }
+
+// A holder's wish for other dates away, which takes back a night that a visitor has. `wanted` is
+// none if they aren't going at all.
+pub data EarlyReturn { wanted: Span? }
+
+pub type Remark = Text where it.char_count() <= 300, "Keep it to 300 characters."
+
+pub type Answer = granted | declined(reply: Remark) | withdrawn
+
+// One change to a page. An absence or a stay that's none is struck out. An early return has the id
+// of its absence.
+pub type Change =
+  | berth(Berth)
+  | handover(Holder)
+  | absence(id: Int, entry: Absence?)
+  | stay(id: Int, entry: Stay?)
+  | early_return(id: Int, request: EarlyReturn)
+  | answer(id: Int, answer: Answer)

@@ -1,4 +1,71 @@
-// One berth's page, as it reads at one time.
-import ./entries { Berth }
+// One berth's page as it reads at one time, and what a change does to it. objections.stet says
+// which changes may be made.
+import ../share/nights { Day }
+import ./entries { Absence, Berth, Change, EarlyReturn, Holder, Stay, Tenure }
 
-pub data Page { berth: Berth }
+pub data Page {
+  berth: Berth,
+  former_holders: List<Holder> = [],
+  absences: Map<Int, Absence> = Map(),
+  stays: Map<Int, Stay> = Map(),
+  early_returns: Map<Int, EarlyReturn> = Map(),  // those that wait for the manager, by absence
+}
+
+pub fn Page.tenure(self) -> Tenure { @former_holders.size }
+
+pub fn Page.is_away(self, night: Day) -> Bool {
+  any _, absence in @absences { absence.nights.has(night) }
+}
+
+// Whether the holder is waiting to hear if they can have this night back.
+pub fn Page.is_asked_back(self, night: Day) -> Bool {
+  any id, request in @early_returns {
+    @absences.get(id) is some(absence)
+      and absence.nights.has(night)
+      and not (request.wanted is some(wanted) and wanted.has(night))
+  }
+}
+
+// Whether the berth has at most one boat on each night, and at most one holder to credit for it.
+pub fn Page.is_sound(self) -> Bool {
+  @lends_only_when_away() and @lends_each_night_once() and @has_absences_apart()
+}
+
+fn Page.lends_only_when_away(self) -> Bool {
+  every _, stay in @stays {
+    every night in stay.nights.from..stay.nights.to { @is_away(night) }
+  }
+}
+
+fn Page.lends_each_night_once(self) -> Bool {
+  every id, stay in @stays {
+    every other_id, other in @stays { id == other_id or not stay.nights.overlaps(other.nights) }
+  }
+}
+
+fn Page.has_absences_apart(self) -> Bool {
+  every id, absence in @absences {
+    every other_id, other in @absences {
+      id == other_id or not absence.nights.overlaps(other.nights)
+    }
+  }
+}
+
+// This tests nothing, so that a change which was allowed in its day always reads the same.
+pub fn Page.apply(edit self, change: Change) {
+  // An early return that waits leaves the dates away and the visitors as they were.
+  claim if change is :early_return(_, _) {
+    identical(@absences, old @absences) and identical(@stays, old @stays)
+  }
+
+  match change {
+    :berth(berth) => @berth = berth
+    :handover(holder) => @former_holders.push(replace(edit @berth.holder, holder))
+    :absence(id, some(absence)) => @absences[id] = absence
+    :absence(id, none) => _ = @absences.swap_remove(id)
+    :stay(id, some(stay)) => @stays[id] = stay
+    :stay(id, none) => _ = @stays.swap_remove(id)
+    :early_return(id, request) => @early_returns[id] = request
+    :answer(id, _) => _ = @early_returns.swap_remove(id)
+  }
+}

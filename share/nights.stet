@@ -1,0 +1,35 @@
+// Days and runs of nights. A night goes by the day of its evening.
+import time
+
+// A day is its number from 1 January 1970, so that a run of nights is a range of numbers.
+pub type Day = Int
+
+pub const first_year = 2000
+pub const last_year = 2099
+
+pub type Year = Int where first_year <= it <= last_year, "The book runs from 2000 to 2099."
+
+// From the first day of `first_year` to the morning after the last night of `last_year`.
+type BookDay = Day where 10_957 <= it <= 47_482
+
+// The nights from the evening of `from` to the morning of `to`.
+pub data Span { from: BookDay, to: BookDay } where from < to
+
+// Returns none if that's no nights at all, or goes outside the book's years.
+pub fn span(from: Day, to: Day) -> Span? {
+  if from < to { Span { from: try BookDay.of(from), to: try BookDay.of(to) } } else { none }
+}
+
+pub fn Span.has(self, night: Day) -> Bool { @from <= night < @to }
+pub fn Span.count(self) -> Int { @to - @from }
+pub fn Span.is_within(self, other: Span) -> Bool { other.from <= @from and @to <= other.to }
+
+pub fn Span.overlaps(self, other: Span) -> Bool {
+  claim result == (@has(other.from) or other.has(@from))
+
+  @from < other.to and other.from < @to
+}
+
+pub fn date(day: Day) -> time.Date { time.Date.from_day_number(day) }
+
+expect "{date(10_957)}" == "2000-01-01" and "{date(47_482)}" == "2100-01-01"

@@ -1,0 +1,116 @@
+// Which changes a page can take, whoever makes them.
+import ../share/nights { Day, Span }
+import ../share/sizes { Dimensions }
+import ./entries { Absence, Change, Stay }
+import ./page { Page }
+
+// Each Day is the first night that stands in the way.
+pub type Objection =
+  | too_big(Dimensions)
+  | holder_is_home(Day)
+  | already_lent(Day)
+  | asked_back(Day)
+  | already_away(Span)
+  | visitor_in_the_way
+
+pub fn to_change(page: Page, change: Change) -> Objection? {
+  match change {
+    :stay(id, some(stay)) => to_stay(page, id, stay.size, stay.nights)
+    :absence(id, absence) => to_dates_away(page, id, absence?.nights)
+    :early_return(id, request) => to_overlap(page, id, try request.wanted)
+    else => none
+  }
+}
+
+// A change that meets no objection never puts two boats in one berth.
+pub proof fn keeps_pages_sound(page: Page, change: Change) {
+  claim if page.is_sound() and to_change(page, change) is none { changed(page, change).is_sound() }
+
+  if change is :stay(id, stay) { stays_keep_pages_sound(page, id, stay) }
+  if change is :absence(id, absence) { absences_keep_pages_sound(page, id, absence) }
+}
+
+proof fn stays_keep_pages_sound(page: Page, id: Int, stay: Stay?) {
+  claim if page.is_sound() and to_change(page, :stay(id, stay)) is none {
+    changed(page, :stay(id, stay)).is_sound()
+  }
+}
+
+proof fn absences_keep_pages_sound(page: Page, id: Int, absence: Absence?) {
+  claim if page.is_sound() and to_change(page, :absence(id, absence)) is none {
+    changed(page, :absence(id, absence)).is_sound()
+  }
+}
+
+fn changed(take page: Page, change: Change) -> Page {
+  page.apply(change)
+  page
+}
+
+// `id` is none for a new stay. One that's being corrected isn't in its own way.
+pub fn to_stay(page: Page, id: Int?, size: Dimensions, nights: Span) -> Objection? {
+  // A new visitor is taken exactly when the boat fits and the berth is free every night.
+  claim if id is none {
+    (result is none)
+      == (size.length <= page.berth.room.length
+        and size.beam <= page.berth.room.beam
+        and size.draft <= page.berth.room.draft
+        and every night in nights.from..nights.to {
+          page.is_away(night)
+            and not page.is_asked_back(night)
+            and every _, stay in page.stays { not stay.nights.has(night) }
+        })
+  }
+
+  // A stay that's corrected has a free berth every night too.
+  claim if result is none {
+    every night in nights.from..nights.to {
+      page.is_away(night)
+        and every other_id, other in page.stays { id == other_id or not other.nights.has(night) }
+    }
+  }
+
+  // A stay can always be shortened, even if the berth has silted up since it was entered.
+  standing = if id is some(known) { page.stays.get(known) } else { none }
+  asks_no_more = standing is some(stay) and stay.size == size and nights.is_within(stay.nights)
+  if not asks_no_more and not size.fits(page.berth.room) { return :too_big(size) }
+
+  for night in nights.from..nights.to {
+    if not page.is_away(night) { return :holder_is_home(night) }
+    if page.stays.any((other_id, other) => id != other_id and other.nights.has(night)) {
+      return :already_lent(night)
+    }
+
+    has_it_already = standing is some(stay) and stay.nights.has(night)
+    if page.is_asked_back(night) and not has_it_already { return :asked_back(night) }
+  }
+
+  none
+}
+
+fn to_dates_away(page: Page, id: Int, wanted: Span?) -> Objection? {
+  if wanted is some(nights) and to_overlap(page, id, nights) is some(objection) { return objection }
+  if page.stays.any((_, stay) => first_clash(page, id, wanted, stay.nights) is not none) {
+    return :visitor_in_the_way
+  }
+
+  none
+}
+
+fn to_overlap(page: Page, id: Int, nights: Span) -> Objection? {
+  for other_id, other in page.absences {
+    if other_id != id and other.nights.overlaps(nights) { return :already_away(other.nights) }
+  }
+
+  none
+}
+
+// The first night of a stay that the holder would take back, if their absence became `wanted`.
+pub fn first_clash(page: Page, absence_id: Int, wanted: Span?, stay: Span) -> Day? {
+  absence = try page.absences.get(absence_id)
+  for night in stay.from..stay.to {
+    if absence.nights.has(night) and not (wanted is some(kept) and kept.has(night)) { return night }
+  }
+
+  none
+}
