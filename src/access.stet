@@ -26,13 +26,48 @@ pub fn permit(user: User, right: Right) {
   if not may(user, right) { fail calls.forbidden(refusal(right)) }
 }
 
-// The pages that the user may see, by berth id.
-pub fn State.pages_for(self, user: User) -> Map<Text, Page> {
-  var found = Map<Text, Page>()
-  for row in @pages.all() {
-    page = row.value()
-    if may(user, :see_harbor) or page.berth.holder.account_id == user.id { found[row.key()] = page }
+table right_to_make(change: Change) -> Right {
+  :stay(_, _) => :enter_visitors
+  :absence(_, _) or :early_return(_, _) or :answer(_, :withdrawn) => :give_dates
+  else        => :manage
+}
+
+fn permit_change(tx: Tx, page: Page, change: Change) {
+  (role, right) = (roles.with_rank(tx.role), right_to_make(change))
+  if not has_right(role, :see_harbor) and page.berth.holder.account_id != tx.user_id {
+    fail no_such_berth()
   }
 
+  if not has_right(role, right) { fail calls.forbidden(refusal(right)) }
+}
+
+// Someone else's berth gets the same answer as one that doesn't exist.
+fn no_such_berth() -> calls.CallError { calls.not_found("There's no such berth in your book.") }
+
+// As much of a page as the user may see.
+fn shown_to(user: User, page: Page) -> Page? {
+  // A holder gets a page only if it's theirs, and then only their own dates away.
+  claim if user.role < Role.dockhand.rank() and result is some(shown) {
+    page.berth.holder.account_id == user.id
+      and every _, absence in shown.absences { absence.tenure == page.former_holders.size }
+  }
+
+  if may(user, :see_harbor) { return page }
+  if page.berth.holder.account_id == user.id { page.of_present_holder() } else { none }
+}
+
+pub fn State.page_for(self, user: User, berth_id: Str) -> Page {
+  page = @pages.get(berth_id) else fail no_such_berth()
+  shown_to(user, page) else fail no_such_berth()
+}
+
+// Each page that the user may see, with its berth's id, in the order of the berths' names.
+pub fn State.pages_for(self, user: User) -> List<(Text, Page)> {
+  var found = List<(Text, Page)>()
+  for row in @pages.all() {
+    if shown_to(user, row.value()) is some(page) { found.push((row.key(), page)) }
+  }
+
+  text_order.sort_by(edit found, ((_, page)) => page.berth.name)
   found
 }

@@ -48,7 +48,7 @@ fn set_up_holder(name: Str) -> Customer {
   Customer {
     people: [holder],
     staff: [copy manager, copy dockhand],
-    staff_only: ["/_calls/people/*", "/_calls/berths/add"],
+    staff_only: ["/_calls/people/*", "/_calls/berths/* except /_calls/berths/list"],
     refused: [(signed_out, "/_calls/account/me"), (dockhand, not_for_dockhands)],
     leavers: [(leaver, manager.new_call(Server.people.set_disabled(leaver_id, true)))],
   }

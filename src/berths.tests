@@ -1,7 +1,6 @@
 import test_tabs { css }
 import server/scenarios
 import ../share/money { Rate }
-import ../share/sizes { Dimensions }
 import ./account { signed_in }
 import ./main { play }
 import ./people { invited }
@@ -44,5 +43,32 @@ test "two berths can't share a name, and a holder's account has to exist" with s
       and e.message == "There's already a berth called A1."
     expect manager.send(Server.berths.add(berth_for("A2", "Bo", "nobody"))) fails e
       and e.message.contains("no longer exists")
+  })
+}
+
+test "an edit from a screen that's out of date doesn't undo another" with scenarios {
+  play(() => {
+    (manager, berth) = (signed_in("manager"), berth_for("A1", "Ann", none))
+    id = manager.send(Server.berths.add(berth))
+    dearer = Berth { ..berth, rate: Rate { fee: 35, share: 40 } }
+    _ = manager.send(Server.berths.update(id, Edit.of(berth, dearer)))
+    renaming = Server.berths.update(id, Edit.of(berth, Berth { ..berth, name: "A2" }))
+    expect manager.send(renaming) fails e and e.code == "changed_elsewhere"
+    expect manager.send(Server.berths.particulars(id)) == dearer
+  })
+}
+
+test "a berth that's handed over passes out of one holder's book and into the other's"
+    with scenarios {
+  play(() => {
+    (manager, (ann, ann_id), (bo, bo_id)) = (signed_in("manager"), invited("ann"), invited("bo"))
+    berth = berth_for("A1", "Ann", ann_id)
+    id = manager.send(Server.berths.add(berth))
+    next = Holder { name: "Bo", boat: "Tern", account_id: bo_id }
+    handing_over = Server.berths.hand_over(id, Seen.of(berth.holder), next)
+    expect ann.send(handing_over) fails e and e.message == "Only the manager can do that."
+    manager.send(handing_over)
+    expect ann.send(Server.berths.list()).is_empty()
+    expect bo.send(Server.berths.list()).size == 1
   })
 }

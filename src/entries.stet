@@ -2,6 +2,7 @@
 import ../share/money { Rate }
 import ../share/nights { Span }
 import ../share/sizes { Dimensions }
+import ./roles { Role }
 
 pub type Name = Text
   where not it.is_blank() and it.char_count() <= 100, "Enter a name of up to 100 characters."
@@ -41,3 +42,8 @@ pub type Change =
   | stay(id: Int, entry: Stay?)
   | early_return(id: Int, request: EarlyReturn)
   | answer(id: Int, answer: Answer)
+
+// The name and the role are the writer's at the time, whatever they become later.
+pub data Signature { account_id: Text, name: Text, role: Role, at: Moment }
+
+pub data Note { signature: Signature, change: Change }

@@ -1,7 +1,8 @@
 // Which changes a page can take, whoever makes them.
+import ../share/dates
 import ../share/nights { Day, Span }
 import ../share/sizes { Dimensions }
-import ./entries { Absence, Change, Stay }
+import ./entries { Absence, Berth, Change, Stay }
 import ./page { Page }
 
 // Each Day is the first night that stands in the way.
@@ -12,6 +13,27 @@ pub type Objection =
   | asked_back(Day)
   | already_away(Span)
   | visitor_in_the_way
+
+// No sentence names a visitor, since a holder may be reading it.
+pub fn Objection.sentence(self, berth: Berth) -> Text {
+  match self {
+    :too_big(size) =>
+      "The boat {excess(size, berth.room)} for {berth.name}, which takes up to {berth.room.text()}."
+    :holder_is_home(night) =>
+      "The holder of {berth.name} isn't away on the night of {dates.short(night)}."
+    :already_lent(night) =>
+      "{berth.name} already has a visitor on the night of {dates.short(night)}."
+    :asked_back(night) =>
+      "The holder of {berth.name} has asked to be back for the night of {dates.short(night)}."
+    :already_away(span) => "That overlaps other dates away, {dates.range(span)}."
+    :visitor_in_the_way => "A visitor has {berth.name} on one of those nights."
+  }
+}
+
+fn excess(size: Dimensions, room: Dimensions) -> Text {
+  if size.length > room.length { return "is too long" }
+  if size.beam > room.beam { "is too wide" } else { "draws too much" }
+}
 
 pub fn to_change(page: Page, change: Change) -> Objection? {
   match change {

@@ -1,7 +1,7 @@
 // One berth's page as it reads at one time, and what a change does to it. objections.stet says
 // which changes may be made.
-import ../share/nights { Day }
-import ./entries { Absence, Berth, Change, EarlyReturn, Holder, Stay, Tenure }
+import ../share/nights { Day, Span }
+import ./entries { Absence, Berth, Change, EarlyReturn, Holder, Note, Stay, Tenure }
 
 pub data Page {
   berth: Berth,
@@ -68,4 +68,32 @@ pub fn Page.apply(edit self, change: Change) {
     :early_return(id, request) => @early_returns[id] = request
     :answer(id, _) => _ = @early_returns.swap_remove(id)
   }
+}
+
+pub fn opened_by(change: Change) -> Page? {
+  if change is :berth(berth) { Page { berth } } else { none }
+}
+
+// The page that these notes add up to, or none if it hadn't been opened.
+pub fn replay(notes: [Note]) -> Page? {
+  var page = try opened_by((try notes.first()).change)
+  for note in notes { page.apply(note.change) }
+  page
+}
+
+// The page without anything from the time of its former holders.
+pub fn Page.of_present_holder(self) -> Page {
+  var own = copy self
+  own.former_holders = @former_holders.map(_ => Holder { name: "A former holder", boat: "A boat" })
+  own.absences.retain((_, absence) => absence.tenure == @tenure())
+  own.early_returns.retain((id, _) => @absences.get(id)?.tenure == @tenure())
+  own.stays.retain((_, stay) => @tenures_during(stay.nights).has(@tenure()))
+  own
+}
+
+// Whose absences these nights fall in.
+pub fn Page.tenures_during(self, nights: Span) -> List<Tenure> {
+  @absences.values()
+    .filter(absence => absence.nights.overlaps(nights))
+    .map(absence => absence.tenure)
 }

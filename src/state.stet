@@ -1,18 +1,23 @@
 // What the server saves, and the rules that every change has to follow.
 part access
+part writing
 
 import calls
+import extra/text_order
 import server/backend { User }
 import server/members
 import server/saved_state { Tx }
 import server/store
-import ./entries { Name }
-import ./page { Page }
+import ./entries { Change, Name, Note, Signature }
+import ./objections
+import ./page { Page, opened_by, replay }
 import ./roles { Role }
 
+// The notes are the record. A page is only what they add up to, kept so that it's quick to read.
 pub type State {
-  pub names: store.Table<Text, Name> = store.Table(),  // by account id
-  pub pages: store.Table<Text, Page> = store.Table(),  // by berth id
+  pub names: store.Table<Text, Name> = store.Table(),     // by account id
+  pages: store.Table<Text, Page> = store.Table(),         // by berth id
+  notes: store.Table<(Text, Int), Note> = store.Table(),  // by berth id, and number from 1
 }
 
 pub State is store.Tables
@@ -33,16 +38,81 @@ pub State is saved_state.Stored {
   keeps_jobs = true
   staff_role = Role.manager.rank()  // An export that takes `Staff` is only for the manager.
 
-  // This runs after every change, whichever mutation made it. If a rule is broken, nothing is
-  // saved.
+  // These run after every change, whichever mutation made it. If one is broken, nothing is saved.
   fn rules(before: State, after: State, edit tx: Tx) {
-    State { names, pages } = after
+    State { names, pages, notes } = after
     is_manager = tx.role >= Role.manager.rank()
+    is_staff = tx.role >= Role.dockhand.rank()
 
     same_names = names.all_changes(before.names, (_, _, _) => false)
     tx.guard_rule("only the manager names people", is_manager or same_names)
 
-    same_pages = pages.all_changes(before.pages, (_, _, _) => false)
-    tx.guard_rule("only the manager sets up berths", is_manager or same_pages)
+    history_stands = notes.all_old_rows(before.notes, _ => false)
+    kept_history = tx.keeps_rule("no note is ever changed or removed", history_stands)
+    proved require kept_history
+
+    is_signed = notes.all_new_values(
+      before.notes,
+      note => note.signature,
+      signature => signature.account_id == tx.user_id and signature.at == tx.now,
+    )
+    kept_signatures = tx.keeps_rule("a note is signed by its writer, with the time", is_signed)
+    proved require kept_signatures
+
+    suits_role = notes.all_new_values(
+      before.notes,
+      note => note.change,
+      change => match change {
+        :stay(_, _) => is_staff
+        :absence(_, _) | :early_return(_, _) | :answer(_, :withdrawn) => is_manager or not is_staff
+        else => is_manager
+      },
+    )
+    kept_roles = tx.keeps_rule("each role writes only its own kinds of note", suits_role)
+    proved require kept_roles
+
+    is_own_page =
+      pages.all_old_rows(before.pages, page => page.berth.holder.account_id == tx.user_id)
+    kept_own_page = tx.keeps_rule("a holder changes only their own page", is_staff or is_own_page)
+    proved require kept_own_page
+
+    boats_fit = pages.all_changes(before.pages, (_, was, now) => {
+      now is some(page) and new_visitors_fit(was, page)
+    })
+
+    tx.guard_rule("a visitor is only entered where the boat fits", boats_fit)
+  }
+
+  fn invariants(before: State, after: State, edit checks: saved_state.Checks) {
+    State { pages, notes, .. } = after
+
+    are_sound =
+      pages.all_changes(before.pages, (_, _, now) => now is some(page) and page.is_sound())
+    checks.guard_rule("a berth has one boat a night", are_sound)
+
+    pages_agree = pages.all_changes(before.pages, (id, _, _) => after.is_explained(id))
+    notes_agree = notes.all_changes(before.notes, ((id, number), _, _) => {
+      count = notes.count_under(id)
+      1 <= number < count or (number == count and after.is_explained(id))
+    })
+
+    checks.guard_rule("a page says just what its notes add up to", pages_agree and notes_agree)
   }
 }
+
+// A stay that only loses nights isn't tested again, since the berth may have shrunk meanwhile.
+fn new_visitors_fit(was: Page?, now: Page) -> Bool {
+  every id, stay in now.stays {
+    stay.size.fits(now.berth.room)
+      or (was is some(page)
+        and page.stays.get(id) is some(earlier)
+        and earlier.size == stay.size
+        and stay.nights.is_within(earlier.nights))
+  }
+}
+
+fn State.is_explained(self, berth_id: Str) -> Bool {
+  @pages.get(berth_id) == replay(@notes_of(berth_id))
+}
+
+fn State.notes_of(self, berth_id: Str) -> List<Note> { @notes.all().under(berth_id).values() }

@@ -1,20 +1,88 @@
 // These tests break each rule on purpose. The mutations never do, so nothing else would notice if a
 // rule were weakened or removed.
+import ../share/sizes { Dimensions }
 import ./berths { berth_for }
+import ./page { away, small_boat, visit }
 
-fn is_allowed(role: Role, make_edit: fn(edit State)) -> Bool {
-  before = State {}
-  var after = copy before, tx = saved_state.fake_tx("ann", Moment.epoch(), role.rank())
+// Writes a note as `write` does, but without any of its checks.
+fn State.force(edit self, signer: Str, change: Change, at: Moment = Moment.epoch()) {
+  signature = Signature { account_id: signer, name: signer, role: :holder, at }
+  @notes.put(("a1", @next_number("a1")), Note { signature, change })
+  @pages.put("a1", replay(@notes_of("a1")) else panic("the first note opens the page"))
+}
+
+// The name of the rule that an edit breaks. Ann is away from the 5th to the 20th, and has a visitor
+// from the 8th to the 11th.
+fn broken_by(user_id: Str, role: Role, make_edit: fn(edit State)) -> Text? {
+  var before = State {}
+  before.force("max", :berth(berth_for("A1", "Ann", "ann")))
+  before.force("ann", away(2, 5, 20))
+  before.force("dee", visit(3, 8, 11))
+  var after = copy before, tx = saved_state.fake_tx(user_id, Moment.epoch(), role.rank())
   make_edit(edit after)
   saved_state.run_rules(before, after, edit tx)
-  tx.broken_rule is none
+  tx.broken_rule.map(rule => "{rule.text()}")
+}
+
+fn broken_by_writing(user_id: Str, role: Role, change: Change) -> Text? {
+  broken_by(user_id, role, db => db.force(user_id, change))
 }
 
 test "only the manager names people" (role: Role) {
-  expect is_allowed(role, db => db.names.put("ann", "Ann")) == (role == :manager)
+  expect (broken_by("ann", role, db => db.names.put("ann", "Ann")) is none) == (role == :manager)
 }
 
-test "only the manager sets up berths" (role: Role) {
-  page = Page { berth: berth_for("A1", "Ann", "ann") }
-  expect is_allowed(role, db => db.pages.put("a1", page)) == (role == :manager)
+test "not even the manager can change or remove a note" {
+  rule = "no note is ever changed or removed"
+  expect broken_by("max", :manager, db => db.notes.remove(("a1", 3))) == rule
+  expect broken_by("max", :manager, db => {
+    db.notes.remove(("a1", 3))
+    db.force("max", visit(3, 8, 10))
+  }) == rule
+}
+
+test "nobody signs as someone else, or backdates a note" {
+  rule = "a note is signed by its writer, with the time"
+  expect broken_by("max", :manager, db => db.force("dee", visit(4, 12, 13))) == rule
+  expect broken_by(
+    "max",
+    :manager,
+    db => db.force("max", visit(4, 12, 13), at: Moment.epoch() - 1h),
+  ) == rule
+}
+
+test "each role writes only its own kinds of note" (role: Role) {
+  expect (broken_by_writing("ann", role, :stay(3, none)) is none) == (role != :holder)
+  expect (broken_by_writing("ann", role, away(2, 5, 25)) is none) == (role != :dockhand)
+  berth = berth_for("A9", "Ann", "ann")
+  for_manager: Change = each(:berth(berth), :handover(berth.holder), :answer(2, :granted))
+  expect (broken_by_writing("ann", role, for_manager) is none) == (role == :manager)
+}
+
+test "a holder changes only their own page" {
+  expect broken_by_writing("bo", :holder, away(2, 5, 25)) == "a holder changes only their own page"
+}
+
+test "a boat that doesn't fit can't be entered, or put in another's place" {
+  too_deep = visit(each(3, 4), 12, 13, size: Dimensions { ..small_boat, draft: 2.5 })
+  expect broken_by_writing("dee", :dockhand, too_deep)
+    == "a visitor is only entered where the boat fits"
+}
+
+test "a berth has one boat a night" {
+  change = each(visit(4, 10, 12), visit(4, 19, 21), away(2, 5, 10), away(4, 19, 22))
+  expect broken_by_writing("max", :manager, change) == "a berth has one boat a night"
+}
+
+test "a page doesn't change without a note, or stay as it was despite one" {
+  rule = "a page says just what its notes add up to"
+  expect broken_by("max", :manager, db => {
+    _ = db.pages.update("a1", page => page.apply(:stay(3, none)))
+  }) == rule
+
+  expect broken_by("max", :manager, db => {
+    page = db.pages.get("a1") else never
+    db.force("max", :stay(3, none))
+    db.pages.put("a1", page)
+  }) == rule
 }

@@ -1,0 +1,27 @@
+// The one way to change a page. State's tables are private, so no other module can go around it.
+part of state
+
+// Changes a page, and signs a note of that in its margin. A berth's particulars open a new page.
+pub fn State.write(edit self, tx: Tx, berth_id: Str, change: Change) {
+  var page = @pages.get(berth_id) else opened_by(change) else fail no_such_berth()
+  permit_change(tx, page, change)
+  if objections.to_change(page, change) is some(objection) {
+    fail calls.invalid(objection.sentence(page.berth))
+  }
+
+  page.apply(change)
+  @pages.put(berth_id, page)
+  @notes.insert((berth_id, @next_number(berth_id)), Note { signature: @signature_of(tx), change })
+}
+
+// The number that the page's next note will have. A new entry takes that as its id.
+pub fn State.next_number(self, berth_id: Str) -> Int { @notes.count_under(berth_id) + 1 }
+
+fn State.signature_of(self, tx: Tx) -> Signature {
+  Signature {
+    account_id: tx.user_id,
+    name: @names.get(tx.user_id) else panic("every account is made with a name"),
+    role: roles.with_rank(tx.role),
+    at: tx.now,
+  }
+}
