@@ -4,7 +4,9 @@ import server/two_worlds
 import ./account { signed_in }
 import ./berths { berth_for }
 import ./main { play }
+import ./marina { march_dates }
 import ./people { invited }
+import ./absences
 
 // This finds each export by itself, and fails if one holder can see or change what's another's, or
 // if anyone can use what their role may not.
@@ -34,7 +36,7 @@ test "only the manager can tell what someone's email address is" with scenarios 
 // What a dockhand may use comes after `except`, so a route that's added later is refused too.
 const not_for_dockhands = """
   /_calls/* except /_calls/account/* /_calls/reset/* /_calls/session /_calls/sign_out
-  /_calls/berths/list
+  /_calls/berths/list /_calls/absences/list
   """
 
 // This is called for each of two holders, on one server.
@@ -44,7 +46,8 @@ fn set_up_holder(name: Str) -> Customer {
   manager = signed_in("manager")
   ((dockhand, _), (leaver, leaver_id)) =
     (invited("hand-{name}", :dockhand), invited("left-{name}", :manager))
-  _ = manager.send(Server.berths.add(berth_for(name, name, holder_id)))
+  berth_id = manager.send(Server.berths.add(berth_for(name, name, holder_id)))
+  holder.send(Server.absences.give(berth_id, march_dates(5, 20)))
   Customer {
     people: [holder],
     staff: [copy manager, copy dockhand],

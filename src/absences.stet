@@ -1,0 +1,98 @@
+// A holder's dates away.
+import calls { Seen }
+import server/backend { ServerZone, Tx, User }
+import ../share/dates
+import ../share/nights { Day, Span }
+import ./entries { Absence, Change, EarlyReturn }
+import ./harbor_time { Dates, day_of }
+import ./objections
+import ./page { Page }
+import ./state { State, may, permit }
+
+// An absence as someone saw it. `waiting` is an early return that the manager has yet to answer.
+pub data Trip { berth_id: Text, key id: Int, nights: Span, waiting: EarlyReturn? }
+
+pub type Outcome = written | waits_for_manager
+
+fn trip(berth_id: Str, page: Page, id: Int, absence: Absence) -> Trip {
+  Trip { berth_id, id, nights: absence.nights, waiting: page.early_returns.get(id) }
+}
+
+// The latest comes first.
+export query list(user: User, db: State, berth_id: Text) -> List<Trip> {
+  page = db.page_for(user, berth_id)
+  page.absences
+    .map((id, absence) => trip(berth_id, page, id, absence))
+    .sorted_by(it => -it.nights.from)
+}
+
+export mutation give(
+  user: User,
+  zone: ServerZone,
+  edit db: State,
+  edit tx: Tx,
+  berth_id: Text,
+  away: Dates,
+) {
+  permit(user, :give_dates)
+  page = db.page_for(user, berth_id)
+  absence = Absence { tenure: page.tenure(), nights: away.checked_span() }
+  check_adds_no_past_night(user, absence.nights, none, day_of(tx.now, zone))
+  db.write(tx, berth_id, :absence(db.next_number(berth_id), absence))
+}
+
+// `away` is none to call the trip off. New dates take the place of any that were waiting.
+export mutation change(
+  user: User,
+  zone: ServerZone,
+  edit db: State,
+  edit tx: Tx,
+  seen: Seen<Trip>,
+  away: Dates?,
+) -> Outcome {
+  (page, absence) = unchanged(db, user, seen)
+  Trip { berth_id, id, waiting, .. } = seen.value
+  wanted = away.map(given => given.checked_span())
+  if wanted is some(span) {
+    check_adds_no_past_night(user, span, absence.nights, day_of(tx.now, zone))
+  }
+
+  new_dates: Change = :absence(id, wanted.map(span => Absence { ..absence, nights: span }))
+  if objections.to_change(page, new_dates) == :visitor_in_the_way {
+    request = EarlyReturn { wanted }
+    if waiting != request { db.write(tx, berth_id, :early_return(id, request)) }
+    return :waits_for_manager
+  }
+
+  if waiting is not none { db.write(tx, berth_id, :answer(id, :withdrawn)) }
+  if wanted != absence.nights { db.write(tx, berth_id, new_dates) }
+  :written
+}
+
+export mutation withdraw_return(user: User, edit db: State, edit tx: Tx, seen: Seen<Trip>) {
+  _ = unchanged(db, user, seen)
+  if seen.value.waiting is none { fail calls.invalid("No early return is waiting.") }
+  db.write(tx, seen.value.berth_id, :answer(seen.value.id, :withdrawn))
+}
+
+// Finds the absence, if the user may change it and it's still as they saw it.
+fn unchanged(db: State, user: User, seen: Seen<Trip>) -> (Page, Absence) {
+  permit(user, :give_dates)
+  Trip { berth_id, id, .. } = seen.value
+  page = db.page_for(user, berth_id)
+  absence =
+    copy (page.absences.get(id) else fail calls.not_found("Those dates have been called off."))
+  seen.check_unchanged(trip(berth_id, page, id, absence))
+  (page, absence)
+}
+
+fn check_adds_no_past_night(user: User, wanted: Span, standing: Span?, today: Day) {
+  if may(user, :manage) { return }
+  for night in wanted.from..min(wanted.to, today) {
+    if standing?.has(night) != true {
+      fail calls.invalid(
+        "The night of {dates.short(night)} has passed. Ask the manager to enter it for you."
+      )
+    }
+  }
+}

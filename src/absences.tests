@@ -1,0 +1,109 @@
+import server/scenarios { anonymous, kill, start }
+import ./berths
+import ./main { play }
+import ./marina { Marina, march_dates, wait_days }
+import ./page { march_nights }
+
+with scenarios
+
+test "a holder gives dates, changes them and calls them off" {
+  play(() => {
+    marina = Marina()
+    Marina { ann, a1, .. } = marina
+    ann.send(Server.absences.give(a1, march_dates(5, 20)))
+    expect ann.send(Server.absences.change(Seen.of(marina.trip()), march_dates(6, 12))) == :written
+    expect marina.trip().nights == march_nights(6, 12)
+    expect ann.send(Server.absences.change(Seen.of(marina.trip()), none)) == :written
+    expect ann.send(Server.absences.list(a1)).is_empty()
+  })
+}
+
+test "mistaken dates are refused in plain words" {
+  play(() => {
+    Marina { ann, a1, .. } = Marina()
+    ann.send(Server.absences.give(a1, march_dates(5, 20)))
+    mistakes: List<(Dates, Text)> = [
+      (march_dates(25, 25), "The second date has to be after the first."),
+      (march_dates(19, 25), "That overlaps other dates away, 5–20 Mar 2027."),
+      (march_dates(25, 392), "That's more than a year. Check the dates, or enter it in parts."),
+      (march_dates(90_000, 90_001), "The book runs from 2000 to 2099. Check the year."),
+      (
+        march_dates(0, 3),
+        "The night of Sun 28 Feb has passed. Ask the manager to enter it for you.",
+      ),
+    ]
+
+    for (away, message) in mistakes {
+      expect ann.send(Server.absences.give(a1, away)) fails e and e.message == message
+    }
+  })
+}
+
+test "a holder can report a return late, but only the manager adds nights that have passed" {
+  play(() => {
+    marina = Marina()
+    Marina { ann, manager, a1, .. } = marina
+    ann.send(Server.absences.give(a1, march_dates(1, 10)))
+    wait_days(3)
+    expect ann.send(Server.absences.change(Seen.of(marina.trip()), march_dates(1, 2))) == :written
+    staying_out = Server.absences.change(Seen.of(marina.trip()), march_dates(1, 6))
+    expect ann.send(staying_out) fails e and e.message.contains("Tue 2 Mar has passed")
+    expect manager.send(staying_out) == :written
+  })
+}
+
+test "dates that have changed since they were seen aren't changed again" {
+  play(() => {
+    marina = Marina()
+    marina.ann.send(Server.absences.give(marina.a1, march_dates(5, 20)))
+    seen = Seen.of(marina.trip())
+    _ = marina.manager.send(Server.absences.change(seen, march_dates(5, 25)))
+    expect marina.ann.send(Server.absences.change(seen, none)) fails e
+      and e.code == "changed_elsewhere"
+  })
+}
+
+test "another holder, a dockhand and a stranger can't touch a holder's dates" {
+  play(() => {
+    marina = Marina()
+    Marina { ann, bo, dee, a1, .. } = marina
+    ann.send(Server.absences.give(a1, march_dates(5, 20)))
+    giving = Server.absences.give(a1, march_dates(22, 25))
+    calling_off = Server.absences.change(Seen.of(marina.trip()), none)
+    expect bo.send(Server.absences.list(a1)) fails e and e.kind is :not_found
+    expect bo.send(giving) fails e and e.kind is :not_found
+    expect bo.send(calling_off) fails e and e.kind is :not_found
+    expect dee.send(giving) fails e and e.kind is :forbidden
+    expect dee.send(calling_off) fails e and e.kind is :forbidden
+    expect anonymous().send(giving) fails e and e.kind is :signed_out
+  })
+}
+
+test "dates are given once, even if they're sent again after the server is killed" {
+  play(() => {
+    Marina { ann, a1, .. } = Marina()
+    same_call = ann.with_header("idempotency-key", "k1")
+    same_call.send(Server.absences.give(a1, march_dates(5, 20)))
+    kill()
+    start([])
+    same_call.send(Server.absences.give(a1, march_dates(5, 20)))
+    expect ann.send(Server.absences.list(a1)).size == 1
+  })
+}
+
+test "a berth changes hands only once its holder is back, and the next sees none of their dates" {
+  play(() => {
+    Marina { ann, bo, manager, a1, b1, .. } = Marina()
+    ann.send(Server.absences.give(a1, march_dates(1, 2)))
+    from = manager.send(Server.berths.particulars(a1)).holder
+    to = manager.send(Server.berths.particulars(b1)).holder
+    handing_over = Server.berths.hand_over(a1, Seen.of(from), to)
+    expect manager.send(handing_over) fails e and e.message.contains("1–2 Mar 2027 aren't over")
+    wait_days(1)
+    manager.send(handing_over)
+    expect bo.send(Server.absences.list(a1)).is_empty()
+
+    anns_trip = Seen.of(manager.send(Server.absences.list(a1))[0])
+    expect bo.send(Server.absences.change(anns_trip, none)) fails e and e.kind is :not_found
+  })
+}
