@@ -32,4 +32,12 @@ pub fn Span.overlaps(self, other: Span) -> Bool {
 
 pub fn date(day: Day) -> time.Date { time.Date.from_day_number(day) }
 
+pub fn of_year(year: Year) -> Span {
+  Span { from: new_years_day(year), to: new_years_day(year + 1) }
+}
+
+fn new_years_day(year: Int) -> Day {
+  (time.Date.of(year, 1, 1) else panic("the book's years are all real ones")).day_number()
+}
+
 expect "{date(10_957)}" == "2000-01-01" and "{date(47_482)}" == "2100-01-01"

@@ -71,3 +71,21 @@ pub fn State.pages_for(self, user: User) -> List<(Text, Page)> {
   text_order.sort_by(edit found, ((_, page)) => page.berth.name)
   found
 }
+
+// The owner of every private row.
+const staff = "staff"
+
+// This is the only way to look inside a private row, as main.stet claims.
+pub fn for_staff<T>(user: User, stored: Private<T>) -> read T? {
+  from stored
+
+  claim if result is not none { user.role >= Role.dockhand.rank() }
+
+  if may(user, :see_harbor) { stored.read(private_rows.read_as(staff)) } else { none }
+}
+
+// Returns none to a holder.
+pub fn State.visitor_for(self, user: User, visitor_id: Str) -> Visitor? {
+  stored = try @visitors.get(visitor_id)
+  for_staff(user, stored)
+}

@@ -4,9 +4,10 @@ import server/two_worlds
 import ./account { signed_in }
 import ./berths { berth_for }
 import ./main { play }
-import ./marina { march_dates }
+import ./marina { march_dates, visit_of }
 import ./people { invited }
 import ./absences
+import ./stays
 
 // This finds each export by itself, and fails if one holder can see or change what's another's, or
 // if anyone can use what their role may not.
@@ -36,7 +37,7 @@ test "only the manager can tell what someone's email address is" with scenarios 
 // What a dockhand may use comes after `except`, so a route that's added later is refused too.
 const not_for_dockhands = """
   /_calls/* except /_calls/account/* /_calls/reset/* /_calls/session /_calls/sign_out
-  /_calls/berths/list /_calls/absences/list
+  /_calls/berths/list /_calls/absences/list /_calls/stays/*
   """
 
 // This is called for each of two holders, on one server.
@@ -48,10 +49,15 @@ fn set_up_holder(name: Str) -> Customer {
     (invited("hand-{name}", :dockhand), invited("left-{name}", :manager))
   berth_id = manager.send(Server.berths.add(berth_for(name, name, holder_id)))
   holder.send(Server.absences.give(berth_id, march_dates(5, 20)))
+  dockhand.send(Server.stays.enter(berth_id, visit_of("guest-of-{name}", 8, 12)))
   Customer {
     people: [holder],
     staff: [copy manager, copy dockhand],
-    staff_only: ["/_calls/people/*", "/_calls/berths/* except /_calls/berths/list"],
+    staff_only: [
+      "/_calls/people/*",
+      "/_calls/stays/*",
+      "/_calls/berths/* except /_calls/berths/list",
+    ],
     refused: [(signed_out, "/_calls/account/me"), (dockhand, not_for_dockhands)],
     leavers: [(leaver, manager.new_call(Server.people.set_disabled(leaver_id, true)))],
   }

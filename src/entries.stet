@@ -21,6 +21,8 @@ pub type Tenure = Int
 // A holder's dates away. It keeps its `tenure`, so that its credit doesn't pass to the next holder.
 pub data Absence { tenure: Tenure, nights: Span }
 
+pub data Visitor { boat: Name, skipper: Name }
+
 // A visitor's stay. Their names are kept apart, under `visitor_id`, since holders mustn't see them.
 // It keeps the rate at which it was entered, whatever the berth's becomes.
 pub data Stay { visitor_id: Text, size: Dimensions, nights: Span, rate: Rate }

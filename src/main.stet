@@ -1,4 +1,4 @@
-// Starts the server, which embeds the built page. Its settings are HOST, PORT, HOSTS, DATA,
+// Starts the server, which embeds the built page. Its settings are HOST, PORT, HOSTS, DATA, TZ,
 // STET_BEHIND_PROXY, ADMIN_EMAIL, ADMIN_PASSWORD and those in mail_settings.stet.
 
 import cores
@@ -10,10 +10,14 @@ import server/compression
 import server/config
 import server/earlier_pages
 import server/http
+import server/private_rows
 import server/saved_state
 import ./people
 import ./routes
 import ./state { database }
+
+// Only `for_staff` can look at a saved visitor's names, or at a remark.
+claim never uses private_rows.read_as except [state.for_staff]
 
 fn main() {
   system.private_file_modes()  // so that this machine's other users can't read what it saves

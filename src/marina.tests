@@ -1,13 +1,14 @@
 // The marina that most scenes begin with. A scene starts on Monday 1 March 2027, and a day is given
 // as its number in that month.
 import server/scenarios { TestClient, wait }
+import ../share/nights
 import ./absences { Trip }
 import ./account { signed_in }
 import ./berths { berth_for }
 import ./harbor_time { Dates }
-import ./page { march }
+import ./page { march, small_boat }
 import ./people { invited }
-import ../share/nights
+import ./stays { Booking, Visit }
 
 // Ann holds berth A1 and Bo holds B1. Dee is a dockhand.
 pub data Marina {
@@ -34,3 +35,33 @@ pub fn wait_days(count: Int) { wait(24h * count) }
 
 // Ann's latest dates away.
 pub fn Marina.trip(self) -> Trip { copy @ann.send(Server.absences.list(@a1))[0] }
+
+// Ann and Bo are both away from the 1st to the 20th.
+pub fn Marina.with_holders_away() -> Marina {
+  marina = Marina()
+  marina.ann.send(Server.absences.give(marina.a1, march_dates(1, 20)))
+  marina.bo.send(Server.absences.give(marina.b1, march_dates(1, 20)))
+  marina
+}
+
+pub fn visit_of(boat: Str, from: Int, to: Int) -> Visit {
+  Visit { boat, skipper: "Sam Roe", size: small_boat, dates: march_dates(from, to) }
+}
+
+// Has Dee enter a visitor in Ann's berth.
+pub fn Marina.enter(self, boat: Str, from: Int, to: Int) {
+  @dee.send(Server.stays.enter(@a1, visit_of(boat, from, to)))
+}
+
+pub fn Marina.booking(self, boat: Str) -> Booking {
+  rows = @dee.send(Server.stays.list(2027))
+  copy (rows.first_where(row => row.booking.visit.boat == boat) else panic("not listed")).booking
+}
+
+// Every stay, as in "Puffin A1 5–8".
+pub fn Marina.stays(self) -> List<Text> {
+  @dee.send(Server.stays.list(2027)).map(row => {
+    Visit { boat, dates, .. } = row.booking.visit
+    "{boat} {row.berth} {dates.from.day}–{dates.to.day}"
+  })
+}

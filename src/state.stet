@@ -6,9 +6,10 @@ import calls
 import extra/text_order
 import server/backend { User }
 import server/members
+import server/private_rows { Private }
 import server/saved_state { Tx }
 import server/store
-import ./entries { Change, Name, Note, Signature }
+import ./entries { Change, Name, Note, Remark, Signature, Visitor }
 import ./objections
 import ./page { Page, opened_by, replay }
 import ./roles { Role }
@@ -18,6 +19,10 @@ pub type State {
   pub names: store.Table<Text, Name> = store.Table(),     // by account id
   pages: store.Table<Text, Page> = store.Table(),         // by berth id
   notes: store.Table<(Text, Int), Note> = store.Table(),  // by berth id, and number from 1
+
+  // Only the staff can look inside these. A remark is here since it may name a visitor.
+  visitors: store.Table<Text, Private<Visitor>> = store.Table(),
+  remarks: store.Table<(Text, Int), Private<Remark>> = store.Table(),  // by its note's key
 }
 
 pub State is store.Tables
@@ -40,7 +45,7 @@ pub State is saved_state.Stored {
 
   // These run after every change, whichever mutation made it. If one is broken, nothing is saved.
   fn rules(before: State, after: State, edit tx: Tx) {
-    State { names, pages, notes } = after
+    State { names, pages, notes, visitors, remarks } = after
     is_manager = tx.role >= Role.manager.rank()
     is_staff = tx.role >= Role.dockhand.rank()
 
@@ -48,6 +53,8 @@ pub State is saved_state.Stored {
     tx.guard_rule("only the manager names people", is_manager or same_names)
 
     history_stands = notes.all_old_rows(before.notes, _ => false)
+      and visitors.all_old_rows(before.visitors, _ => false)
+      and remarks.all_old_rows(before.remarks, _ => false)
     kept_history = tx.keeps_rule("no note is ever changed or removed", history_stands)
     proved require kept_history
 

@@ -2,7 +2,7 @@
 part of state
 
 // Changes a page, and signs a note of that in its margin. A berth's particulars open a new page.
-pub fn State.write(edit self, tx: Tx, berth_id: Str, change: Change) {
+pub fn State.write(edit self, tx: Tx, berth_id: Str, change: Change, remark: Remark = "") {
   var page = @pages.get(berth_id) else opened_by(change) else fail no_such_berth()
   permit_change(tx, page, change)
   if objections.to_change(page, change) is some(objection) {
@@ -11,7 +11,16 @@ pub fn State.write(edit self, tx: Tx, berth_id: Str, change: Change) {
 
   page.apply(change)
   @pages.put(berth_id, page)
-  @notes.insert((berth_id, @next_number(berth_id)), Note { signature: @signature_of(tx), change })
+  number = @next_number(berth_id)
+  @notes.insert((berth_id, number), Note { signature: @signature_of(tx), change })
+  if not remark.is_blank() { @remarks.insert((berth_id, number), Private(staff, remark)) }
+}
+
+// Returns the id for a stay to keep. A corrected name gets a new one, so that the old name stays.
+pub fn State.add_visitor(edit self, edit tx: Tx, visitor: Visitor) -> Text {
+  id = tx.new_id()
+  @visitors.insert(id, Private(staff, visitor))
+  id
 }
 
 // The number that the page's next note will have. A new entry takes that as its id.

@@ -1,0 +1,108 @@
+// Finding a berth for a visiting boat, and entering it.
+import calls
+import unicode
+import server/backend { Tx, User }
+import ../share/dates
+import ../share/money { Money }
+import ../share/nights { Span, Year }
+import ../share/sizes { Dimensions }
+import ./entries { Name, Stay, Visitor }
+import ./harbor_time { Dates }
+import ./objections
+import ./state { State, permit }
+
+// What a dockhand writes down about a visitor.
+pub data Visit { boat: Name, skipper: Name, size: Dimensions, dates: Dates }
+
+pub fn Visit.visitor(self) -> Visitor { Visitor { boat: @boat, skipper: @skipper } }
+
+// A stay as the staff saw it.
+pub data Booking { berth_id: Text, id: Int, visit: Visit, nightly_fee: Money }
+
+pub data StayRow { booking: Booking, berth: Text, nights: Int, fees: Money }
+
+// `objection` says why the berth can't take the boat, and is none if it can.
+pub data Opening {
+  key berth_id: Text,
+  name: Text,
+  room: Dimensions,
+  nightly_fee: Money,
+  objection: Text?,
+}
+
+pub fn visitor_of(db: State, user: User, stay: Stay) -> Visitor {
+  permit(user, :see_harbor)
+  db.visitor_for(user, stay.visitor_id) else panic("a stay's visitor is saved with it")
+}
+
+pub fn booking(db: State, user: User, berth_id: Str, id: Int, stay: Stay) -> Booking {
+  Visitor { boat, skipper } = visitor_of(db, user, stay)
+  visit = Visit { boat, skipper, size: stay.size, dates: Dates(stay.nights) }
+  Booking { berth_id, id, visit, nightly_fee: stay.rate.fee }
+}
+
+// Every stay that has a night in the year, in order of arrival.
+export query list(user: User, db: State, year: Year) -> List<StayRow> {
+  permit(user, :see_harbor)
+  var rows = List<StayRow>()
+  for (berth_id, page) in db.pages_for(user) {
+    for id, stay in page.stays {
+      if not stay.nights.overlaps(nights.of_year(year)) { continue }
+      rows.push(StayRow {
+        booking: booking(db, user, berth_id, id, stay),
+        berth: page.berth.name,
+        nights: stay.nights.count(),
+        fees: stay.rate.fee * stay.nights.count(),
+      })
+    }
+  }
+
+  rows.sorted_by(row => row.booking.visit.dates.from)
+}
+
+// The shortest berth comes first, which leaves the long ones for long boats.
+export query openings(user: User, db: State, size: Dimensions, wanted: Dates) -> List<Opening> {
+  permit(user, :enter_visitors)
+  span = wanted.checked_span()
+  db.pages_for(user)
+    .map(((berth_id, page)) => Opening {
+      berth_id,
+      name: page.berth.name,
+      room: page.berth.room,
+      nightly_fee: page.berth.rate.fee,
+      objection: objections.to_stay(page, none, size, span)?.sentence(page.berth),
+    })
+    .sorted_by(opening => opening.room.length)
+}
+
+export mutation enter(user: User, edit db: State, edit tx: Tx, berth_id: Text, visit: Visit) {
+  permit(user, :enter_visitors)
+  rate = db.page_for(user, berth_id).berth.rate
+  (id, span) = (db.next_number(berth_id), visit.dates.checked_span())
+  check_not_entered_twice(db, user, (berth_id, id), visit.visitor(), span)
+  visitor_id = db.add_visitor(edit tx, visit.visitor())
+  db.write(tx, berth_id, :stay(id, Stay { visitor_id, size: visit.size, nights: span, rate }))
+}
+
+// If two dockhands put one boat in two berths, two holders would be credited for one fee.
+pub fn check_not_entered_twice(
+  db: State,
+  user: User,
+  own_key: (Text, Int),
+  visitor: Visitor,
+  span: Span,
+) {
+  for (berth_id, page) in db.pages_for(user) {
+    for id, stay in page.stays {
+      if (berth_id, id) == own_key or not stay.nights.overlaps(span) { continue }
+      other = visitor_of(db, user, stay)
+      if is_same_name(other.boat, visitor.boat) and is_same_name(other.skipper, visitor.skipper) {
+        fail calls.invalid(
+          "{other.boat} is already entered in {page.berth.name} for {dates.range(stay.nights)}."
+        )
+      }
+    }
+  }
+}
+
+fn is_same_name(a: Str, b: Str) -> Bool { unicode.name_key(a) == unicode.name_key(b) }
