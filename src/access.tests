@@ -38,6 +38,7 @@ test "only the manager can tell what someone's email address is" with scenarios 
 const not_for_dockhands = """
   /_calls/* except /_calls/account/* /_calls/reset/* /_calls/session /_calls/sign_out
   /_calls/berths/list /_calls/absences/list /_calls/stays/*
+  /_calls/corrections/correct /_calls/corrections/strike_out /_calls/corrections/move
   """
 
 // This is called for each of two holders, on one server.
@@ -56,6 +57,7 @@ fn set_up_holder(name: Str) -> Customer {
     staff_only: [
       "/_calls/people/*",
       "/_calls/stays/*",
+      "/_calls/corrections/*",
       "/_calls/berths/* except /_calls/berths/list",
     ],
     refused: [(signed_out, "/_calls/account/me"), (dockhand, not_for_dockhands)],

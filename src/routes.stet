@@ -5,6 +5,7 @@ import ./absences
 import ./account
 import ./account_mail
 import ./berths
+import ./corrections
 import ./people
 import ./reset
 import ./state { database }
@@ -22,6 +23,7 @@ pub fn add(edit router: backend.Router) {
   absences.add_routes(edit router)
   account.add_routes(edit router)
   berths.add_routes(edit router)
+  corrections.add_routes(edit router)
   people.add_routes(edit router)
   reset.add_routes(edit router)
   stays.add_routes(edit router)

@@ -1,0 +1,114 @@
+// Putting a stay right once it's in the book. Each of these can move a holder's credit, so each
+// takes a reason for the margin.
+import calls { Edit, Seen }
+import time
+import server/backend { Tx, User }
+import ../share/dates
+import ../share/money { Rate }
+import ../share/nights { Day }
+import ./entries { Remark, Stay }
+import ./state { State, permit }
+import ./stays { Booking, Visit }
+
+pub type Reason = Remark where not it.is_blank(), "Say why, for whoever reads this in the autumn."
+
+export mutation correct(
+  user: User,
+  edit db: State,
+  edit tx: Tx,
+  berth_id: Text,
+  id: Int,
+  change: Edit<Visit>,
+  reason: Reason,
+) -> Visit {
+  var stay = standing(db, user, berth_id, id)
+  was = stays.booking(db, user, berth_id, id, stay).visit
+  visit = change.over(was)
+  if visit == was { return visit }
+
+  stay.size = visit.size
+  stay.nights = visit.dates.checked_span()
+  stays.check_not_entered_twice(db, user, (berth_id, id), visit.visitor(), stay.nights)
+  if visit.visitor() != was.visitor() { stay.visitor_id = db.add_visitor(edit tx, visit.visitor()) }
+  db.write(tx, berth_id, :stay(id, stay), remark: reason)
+  visit
+}
+
+export mutation strike_out(
+  user: User,
+  edit db: State,
+  edit tx: Tx,
+  seen: Seen<Booking>,
+  reason: Reason,
+) {
+  _ = unchanged(db, user, seen)
+  db.write(tx, seen.value.berth_id, :stay(seen.value.id, none), remark: reason)
+}
+
+export mutation move(
+  user: User,
+  edit db: State,
+  edit tx: Tx,
+  seen: Seen<Booking>,
+  day: time.Date,
+  to_berth_id: Text,
+  reason: Reason,
+) {
+  stay = unchanged(db, user, seen)
+  if not stay.nights.has(day.day_number()) {
+    fail calls.invalid("Choose one of the nights of the stay, {dates.range(stay.nights)}.")
+  }
+
+  vacate(edit db, tx, user, seen.value, day.day_number(), to_berth_id, reason)
+}
+
+export mutation reprice(
+  user: User,
+  edit db: State,
+  edit tx: Tx,
+  seen: Seen<Booking>,
+  rate: Rate,
+  reason: Reason,
+) {
+  permit(user, :manage)
+  stay = unchanged(db, user, seen)
+  if rate == stay.rate { return }
+  db.write(tx, seen.value.berth_id, :stay(seen.value.id, Stay { ..stay, rate }), remark: reason)
+}
+
+// Ends a stay on `day`, and gives the boat the rest of its nights in another berth if there is one.
+// It keeps the fee that it was quoted, and that berth's holder gets their own share of it.
+pub fn vacate(
+  edit db: State,
+  tx: Tx,
+  user: User,
+  booking: Booking,
+  day: Day,
+  to_berth_id: Text?,
+  reason: Remark,
+) {
+  if to_berth_id == booking.berth_id { fail calls.invalid("The boat is already in that berth.") }
+
+  stay = standing(db, user, booking.berth_id, booking.id)
+  shortened = nights.span(stay.nights.from, day).map(span => Stay { ..stay, nights: span })
+  db.write(tx, booking.berth_id, :stay(booking.id, shortened), remark: reason)
+
+  new_berth_id = to_berth_id else return
+  rest = nights.span(day, stay.nights.to) else panic("`day` is one of the stay's nights")
+  rate = Rate { fee: stay.rate.fee, share: db.page_for(user, new_berth_id).berth.rate.share }
+  moved = Stay { ..stay, nights: rest, rate }
+  db.write(tx, new_berth_id, :stay(db.next_number(new_berth_id), moved), remark: reason)
+}
+
+fn standing(db: State, user: User, berth_id: Str, id: Int) -> Stay {
+  permit(user, :enter_visitors)
+  page = db.page_for(user, berth_id)
+  page.stays.get(id) else fail calls.not_found("That stay has been struck out or moved.")
+}
+
+fn unchanged(db: State, user: User, seen: Seen<Booking>) -> Stay {
+  Booking { berth_id, id, .. } = seen.value
+  stay = standing(db, user, berth_id, id)
+  seen.check_unchanged(stays.booking(db, user, berth_id, id, stay))
+  stay
+}

@@ -1,0 +1,81 @@
+import server/scenarios
+import ./main { play }
+import ./marina { Marina, visit_of }
+import ./page { march }
+
+with scenarios
+
+// Has Dee correct a visitor's dates.
+pub fn change_dates(marina: Marina, boat: Str, from: Int, to: Int, reason: Reason = "Late news") {
+  Booking { berth_id, id, visit, .. } = marina.booking(boat)
+  change = Edit.of(visit, visit_of(boat, from, to))
+  _ = marina.dee.send(Server.corrections.correct(berth_id, id, change, reason))
+}
+
+fn move_to(marina: Marina, boat: Str, day: Int, berth_id: Str) {
+  seen = Seen.of(marina.booking(boat))
+  marina.dee.send(Server.corrections.move(seen, nights.date(march(day)), berth_id, "Swell"))
+}
+
+test "a stay can be lengthened only into nights that are free" {
+  play(() => {
+    marina = Marina.with_holders_away()
+    marina.enter("Puffin", 5, 8)
+    marina.enter("Skua", 10, 12)
+    expect change_dates(marina, "Puffin", 5, 11) fails e and e.message.contains("Wed 10 Mar")
+    change_dates(marina, "Puffin", 4, 10)
+    expect marina.stays() == ["Puffin A1 4–10", "Skua A1 10–12"]
+  })
+}
+
+test "a move takes the rest of a stay to another berth, or all of it" {
+  play(() => {
+    marina = Marina.with_holders_away()
+    marina.enter("Puffin", 5, 9)
+    marina.enter("Skua", 10, 12)
+    move_to(marina, "Puffin", 7, marina.b1)
+    move_to(marina, "Skua", 10, marina.b1)
+    expect marina.stays() == ["Puffin A1 5–7", "Puffin B1 7–9", "Skua B1 10–12"]
+  })
+}
+
+test "a move that's refused leaves the stay whole" {
+  play(() => {
+    marina = Marina.with_holders_away()
+    marina.enter("Puffin", 5, 9)
+    marina.dee.send(Server.stays.enter(marina.b1, visit_of("Skua", 8, 10)))
+    expect move_to(marina, "Puffin", 7, marina.b1) fails e and e.message.contains("B1 already has")
+    expect move_to(marina, "Puffin", 7, marina.a1) fails e and e.message.contains("already in that")
+    expect move_to(marina, "Puffin", 9, marina.b1) fails e and e.message.contains("Choose one of")
+    expect marina.stays() == ["Puffin A1 5–9", "Skua B1 8–10"]
+  })
+}
+
+test "a stay isn't struck out from a screen that's out of date, or by a holder" {
+  play(() => {
+    marina = Marina.with_holders_away()
+    marina.enter("Puffin", 5, 8)
+    out_of_date = Server.corrections.strike_out(Seen.of(marina.booking("Puffin")), "Never came")
+    change_dates(marina, "Puffin", 6, 9)
+    expect marina.dee.send(out_of_date) fails e and e.code == "changed_elsewhere"
+
+    striking = Server.corrections.strike_out(Seen.of(marina.booking("Puffin")), "Never came")
+    expect marina.ann.send(striking) fails e and e.kind is :forbidden
+    marina.dee.send(striking)
+    expect marina.stays().is_empty()
+    expect marina.dee.send(striking) fails e
+      and e.message == "That stay has been struck out or moved."
+  })
+}
+
+test "only the manager changes a stay's rate" {
+  play(() => {
+    marina = Marina.with_holders_away()
+    marina.enter("Puffin", 5, 8)
+    seen = Seen.of(marina.booking("Puffin"))
+    repricing = Server.corrections.reprice(seen, Rate { fee: 20, share: 50 }, "Club rate")
+    expect marina.dee.send(repricing) fails e and e.kind is :forbidden
+    marina.manager.send(repricing)
+    expect marina.booking("Puffin").nightly_fee == 20
+  })
+}
