@@ -1,12 +1,13 @@
+import calls { Seen }
 import server/access_test { Customer }
-import server/scenarios { anonymous }
+import server/scenarios { TestClient, anonymous }
 import server/two_worlds
 import ./account { signed_in }
 import ./berths { berth_for }
 import ./main { play }
 import ./marina { march_dates, visit_of }
 import ./people { invited }
-import ./absences
+import ./absences { Trip }
 import ./stays
 
 // This finds each export by itself, and fails if one holder can see or change what's another's, or
@@ -51,16 +52,29 @@ fn set_up_holder(name: Str) -> Customer {
   berth_id = manager.send(Server.berths.add(berth_for(name, name, holder_id)))
   holder.send(Server.absences.give(berth_id, march_dates(5, 20)))
   dockhand.send(Server.stays.enter(berth_id, visit_of("guest-of-{name}", 8, 12)))
+  _ = dockhand.send(Server.stays.list(2027))
+  ask_to_return(holder, berth_id)
+  holder.send(Server.absences.withdraw_return(seen_trip(holder, berth_id)))
+  ask_to_return(holder, berth_id)
   Customer {
     people: [holder],
     staff: [copy manager, copy dockhand],
     staff_only: [
       "/_calls/people/*",
       "/_calls/stays/*",
+      "/_calls/returns/*",
       "/_calls/corrections/*",
       "/_calls/berths/* except /_calls/berths/list",
     ],
     refused: [(signed_out, "/_calls/account/me"), (dockhand, not_for_dockhands)],
     leavers: [(leaver, manager.new_call(Server.people.set_disabled(leaver_id, true)))],
   }
+}
+
+fn seen_trip(holder: TestClient, berth_id: Str) -> Seen<Trip> {
+  Seen.of(holder.send(Server.absences.list(berth_id))[0])
+}
+
+fn ask_to_return(holder: TestClient, berth_id: Str) {
+  _ = holder.send(Server.absences.change(seen_trip(holder, berth_id), march_dates(5, 10)))
 }

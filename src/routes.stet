@@ -8,6 +8,7 @@ import ./berths
 import ./corrections
 import ./people
 import ./reset
+import ./returns
 import ./state { database }
 import ./stays
 
@@ -26,6 +27,7 @@ pub fn add(edit router: backend.Router) {
   corrections.add_routes(edit router)
   people.add_routes(edit router)
   reset.add_routes(edit router)
+  returns.add_routes(edit router)
   stays.add_routes(edit router)
   backend.add_sign_out(edit router, database)
   router.background(() => account_mail.send_codes(database))

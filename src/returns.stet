@@ -1,0 +1,138 @@
+// Early returns that clash with a visitor, and the manager's answers to them.
+import calls { Seen }
+import text_search
+import server/backend { ServerZone, Tx, User }
+import ../share/dates
+import ../share/nights { Day, Span }
+import ./corrections
+import ./entries { Absence, Remark }
+import ./harbor_time { day_of }
+import ./objections
+import ./page { Page }
+import ./state { State, permit }
+import ./stays { Booking }
+
+// A visitor who would have to give up the berth on `day`.
+pub data Clash { booking: Booking, day: Day }
+
+// Everything that the manager's answer depends on. `id` is the absence's.
+pub data Dispute { berth_id: Text, id: Int, nights: Span, wanted: Span?, clashes: List<Clash> }
+
+pub data Waiting { dispute: Dispute, berth: Text, holder: Text, boat: Text }
+
+// The most pressing comes first.
+export query waiting(user: User, db: State) -> List<Waiting> {
+  permit(user, :manage)
+  var found = List<Waiting>()
+  for (berth_id, page) in db.pages_for(user) {
+    holder = page.berth.holder
+    for id, _ in page.early_returns {
+      dispute = dispute_over(db, user, berth_id, page, id)
+      found.push(Waiting {
+        dispute,
+        berth: page.berth.name,
+        holder: holder.name,
+        boat: holder.boat,
+      })
+    }
+  }
+
+  found.sorted_by(it => it.dispute.clashes.first()?.day else 0)
+}
+
+// `new_berths` has a berth's id for each clash, or none for a visitor who leaves the marina.
+export mutation grant(
+  user: User,
+  zone: ServerZone,
+  edit db: State,
+  edit tx: Tx,
+  seen: Seen<Dispute>,
+  new_berths: List<Text?>,
+) {
+  page = unchanged(db, user, seen)
+  Dispute { berth_id, id, wanted, clashes, .. } = seen.value
+  if new_berths.size != clashes.size { fail calls.invalid("Say where each visitor is to go.") }
+
+  db.write(tx, berth_id, :answer(id, :granted))
+  for i, clash in clashes {
+    check_is_to_come(clash, day_of(tx.now, zone))
+    corrections.vacate(
+      edit db,
+      tx,
+      user,
+      clash.booking,
+      clash.day,
+      new_berths[i],
+      "The holder of {page.berth.name} came back early.",
+    )
+  }
+
+  absence = page.absences.get(id) else panic("`unchanged` has found it")
+  db.write(tx, berth_id, :absence(id, wanted.map(span => Absence { ..absence, nights: span })))
+}
+
+// The reply is the only thing that the staff type and a holder reads.
+export mutation decline(
+  user: User,
+  edit db: State,
+  edit tx: Tx,
+  seen: Seen<Dispute>,
+  reply: Remark,
+) {
+  page = unchanged(db, user, seen)
+  for _, stay in page.stays {
+    visitor = stays.visitor_of(db, user, stay)
+    if mentions(reply, visitor.boat) or mentions(reply, visitor.skipper) {
+      fail calls.invalid(
+        "The holder will read this, so leave out the names {visitor.boat} and {visitor.skipper}.",
+        field: "reply",
+      )
+    }
+  }
+
+  db.write(tx, seen.value.berth_id, :answer(seen.value.id, :declined(reply)))
+}
+
+fn dispute_over(db: State, user: User, berth_id: Str, page: Page, id: Int) -> Dispute {
+  (some(request), some(absence)) = (page.early_returns.get(id), page.absences.get(id))
+    else fail calls.not_found("That early return has already been answered or withdrawn.")
+
+  var clashes = List<Clash>()
+  for stay_id, stay in page.stays {
+    day = objections.first_clash(page, id, request.wanted, stay.nights) else continue
+    clashes.push(Clash { booking: stays.booking(db, user, berth_id, stay_id, stay), day })
+  }
+
+  clashes.sort_by(clash => clash.day)
+  Dispute { berth_id, id, nights: absence.nights, wanted: request.wanted, clashes }
+}
+
+fn unchanged(db: State, user: User, seen: Seen<Dispute>) -> Page {
+  permit(user, :manage)
+  page = db.page_for(user, seen.value.berth_id)
+  seen.check_unchanged(dispute_over(db, user, seen.value.berth_id, page, seen.value.id))
+  page
+}
+
+// A late answer mustn't strike out nights that the visitor really spent in the berth.
+fn check_is_to_come(clash: Clash, today: Day) {
+  if clash.day >= today { return }
+  fail calls.invalid(
+    "The night of {dates.short(clash.day)} has passed. If {clash.booking.visit.boat} had left by then, correct its stay first."
+  )
+}
+
+// This goes by whole words, so that "stern" doesn't mention a boat called Tern.
+fn mentions(text: Str, name: Str) -> Bool {
+  wanted = words_of(name)
+  not wanted.is_empty() and " {words_of(text).join(" ")} ".contains(" {wanted.join(" ")} ")
+}
+
+fn words_of(text: Str) -> List<Text> {
+  var plain = ""
+  for char in text_search.fold(text).chars {
+    plain.push_char(if `.,;:!?'"()/-–—‘’“”`.contains("{char}") { ' ' } else { char })
+  }
+
+  plain.words().list().map(word => Text(word))
+}

@@ -1,0 +1,130 @@
+import tasks
+import server/scenarios
+import ./absences { Outcome }
+import ./entries { EarlyReturn }
+import ./main { play }
+import ./marina { Marina, march_dates, visit_of, wait_days }
+import ./page { march_nights }
+
+with scenarios
+
+fn come_back(marina: Marina, day: Int) -> Outcome {
+  marina.ann.send(Server.absences.change(Seen.of(marina.trip()), march_dates(1, day)))
+}
+
+// Puffin has Ann's berth from the 2nd to the 9th, and Ann wants it back on the 3rd.
+pub fn marina_with_clash() -> Marina {
+  marina = Marina.with_holders_away()
+  marina.enter("Puffin", 2, 9)
+  expect come_back(marina, 3) == :waits_for_manager
+  marina
+}
+
+fn dispute(marina: Marina) -> Seen<Dispute> {
+  Seen.of(marina.manager.send(Server.returns.waiting())[0].dispute)
+}
+
+test "an early return that clashes waits, and leaves both entries as they were" {
+  play(() => {
+    marina = marina_with_clash()
+    expect marina.trip().nights == march_nights(1, 20)
+    expect marina.trip().waiting == EarlyReturn { wanted: march_nights(1, 3) }
+    expect marina.stays() == ["Puffin A1 2–9"]
+    expect marina.enter("Skua", 12, 14) fails e and e.message.contains("has asked to be back")
+  })
+}
+
+test "a return on the day that the visitor leaves needs nobody, and replaces one that waited" {
+  play(() => {
+    marina = marina_with_clash()
+    expect come_back(marina, 9) == :written
+    expect marina.trip().nights == march_nights(1, 9)
+    expect marina.manager.send(Server.returns.waiting()).is_empty()
+  })
+}
+
+test "granting a return moves one visitor and sends another away, or else does nothing" {
+  play(() => {
+    marina = Marina.with_holders_away()
+    marina.enter("Skua", 12, 14)
+    marina.enter("Puffin", 2, 9)
+    marina.dee.send(Server.stays.enter(marina.b1, visit_of("Auk", 13, 15)))
+    _ = come_back(marina, 3)
+    expect marina.manager.send(Server.returns.grant(dispute(marina), [
+      marina.b1,
+      marina.b1,
+    ])) fails e and e.message == "B1 already has a visitor on the night of Sat 13 Mar."
+    expect marina.stays() == ["Puffin A1 2–9", "Skua A1 12–14", "Auk B1 13–15"]
+
+    marina.manager.send(Server.returns.grant(dispute(marina), [marina.b1, none]))
+    expect marina.stays() == ["Puffin A1 2–3", "Puffin B1 3–9", "Auk B1 13–15"]
+    expect marina.trip().nights == march_nights(1, 3) and marina.trip().waiting is none
+  })
+}
+
+test "a late answer can't take away nights that were really lent" {
+  play(() => {
+    marina = marina_with_clash()
+    wait_days(3)
+    expect marina.manager.send(Server.returns.grant(dispute(marina), [none])) fails e
+      and e.message.contains("Wed 3 Mar has passed")
+    corrections.change_dates(marina, "Puffin", 2, 3)
+    marina.manager.send(Server.returns.grant(dispute(marina), []))
+    expect marina.trip().nights == march_nights(1, 3)
+  })
+}
+
+test "declining changes neither entry, and the reply can't name the visitor" {
+  play(() => {
+    marina = marina_with_clash()
+    for reply in ["PUFFIN's staying.", "Ask Sam  Roe."] {
+      expect marina.manager.send(Server.returns.decline(dispute(marina), reply)) fails e
+        and e.field == "reply"
+    }
+
+    marina.manager.send(Server.returns.decline(dispute(marina), "No huffing or puffing, please."))
+    expect marina.trip().nights == march_nights(1, 20) and marina.trip().waiting is none
+    expect marina.stays() == ["Puffin A1 2–9"]
+  })
+}
+
+test "an answer is refused if the stay has changed, or the return was withdrawn" {
+  play(() => {
+    marina = marina_with_clash()
+    granting = Server.returns.grant(dispute(marina), [none])
+    corrections.change_dates(marina, "Puffin", 2, 6)
+    expect marina.manager.send(granting) fails e and e.code == "changed_elsewhere"
+    marina.ann.send(Server.absences.withdraw_return(Seen.of(marina.trip())))
+    expect marina.manager.send(granting) fails e and e.message.contains("answered or withdrawn")
+  })
+}
+
+test "only the manager answers a return" {
+  play(() => {
+    marina = marina_with_clash()
+    for other in [copy marina.ann, copy marina.dee] {
+      expect other.send(Server.returns.waiting()) fails e and e.kind is :forbidden
+      expect other.send(Server.returns.grant(dispute(marina), [none])) fails e
+        and e.kind is :forbidden
+      expect other.send(Server.returns.decline(dispute(marina), "")) fails e
+        and e.kind is :forbidden
+    }
+  })
+}
+
+test "if a return and a visitor are entered at once, one is refused or the return waits" {
+  play(() => {
+    marina = Marina.with_holders_away()
+    coming_back = Server.absences.change(Seen.of(marina.trip()), march_dates(1, 3))
+    entering = Server.stays.enter(marina.a1, visit_of("Puffin", 2, 9))
+    simulate(only: [], () => {
+      _ = tasks.map_index(2, i => {
+        if i == 0 { marina.ann.post_call(coming_back) } else { marina.dee.post_call(entering) }
+      })
+
+      is_lent = not marina.stays().is_empty()
+      expect marina.trip().nights == march_nights(1, if is_lent { 20 } else { 3 })
+      expect (marina.trip().waiting is not none) == is_lent
+    })
+  })
+}
