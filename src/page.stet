@@ -17,6 +17,23 @@ pub fn Page.is_away(self, night: Day) -> Bool {
   any _, absence in @absences { absence.nights.has(night) }
 }
 
+// Which holder is away on a night, if any is.
+pub fn Page.tenure_on(self, night: Day) -> Tenure? {
+  for _, absence in @absences {
+    if absence.nights.has(night) { return absence.tenure }
+  }
+
+  none
+}
+
+pub fn Page.stay_on(self, night: Day) -> read Stay? {
+  for _, stay in @stays {
+    if stay.nights.has(night) { return stay }
+  }
+
+  none
+}
+
 // Whether the holder is waiting to hear if they can have this night back.
 pub fn Page.is_asked_back(self, night: Day) -> Bool {
   any id, request in @early_returns {

@@ -1,0 +1,69 @@
+// A holder's credit. It's never saved, but is worked out from the nights on the page each time, so
+// it can't drift from them.
+import ../share/money { Fee, Money }
+import ../share/nights { Day, Span }
+import ./entries { Tenure }
+import ./page { Page }
+
+// A night is owed once it's over. Until then it's still to come.
+pub data Balance { owed: Money = 0, to_come: Money = 0 }
+
+pub fn Balance.plus(self, other: Balance) -> Balance {
+  Balance { owed: @owed + other.owed, to_come: @to_come + other.to_come }
+}
+
+// What one of the berth's holders gets for one night, or none if they didn't lend it.
+pub fn for_night(page: Page, tenure: Tenure, night: Day) -> Fee? {
+  // A night that was lent earns its stay's rate for the holder who was away, and for no other.
+  claim if page.is_sound() {
+    every _, stay in page.stays {
+      every _, absence in page.absences {
+        if stay.nights.has(night) and absence.nights.has(night) {
+          if absence.tenure == tenure { result == stay.rate.credit() } else { result is none }
+        }
+      }
+    }
+  }
+
+  // Nobody is credited for an empty berth.
+  claim if result is not none {
+    any _, stay in page.stays { stay.nights.has(night) }
+  }
+
+  if page.tenure_on(night) != tenure { return none }
+  page.stay_on(night)?.rate.credit()
+}
+
+pub fn balance(page: Page, tenure: Tenure, period: Span, today: Day) -> Balance {
+  spec divide = today.clamp(period.from, period.to)
+  claim result.owed.units == cents_between(page, tenure, period.from, divide)
+  claim result.to_come.units == cents_between(page, tenure, divide, period.to)
+
+  first_to_come = today.clamp(period.from, period.to)
+  Balance {
+    owed: total(page, tenure, period.from, first_to_come),
+    to_come: total(page, tenure, first_to_come, period.to),
+  }
+}
+
+fn total(page: Page, tenure: Tenure, from: Day, to: Day) -> Money {
+  claim result.units == cents_between(page, tenure, from, to)
+
+  var sum: Money = 0
+  for night in from..to { sum += for_night(page, tenure, night) else 0 }
+  sum
+}
+
+spec fn cents_between(page: Page, tenure: Tenure, from: Day, to: Day) -> Int {
+  range_list(from, to).sum(night => (for_night(page, tenure, night) else 0).units)
+}
+
+// How many nights the holder has lent, not counting those that are still to come.
+pub fn nights_lent(page: Page, tenure: Tenure, period: Span, today: Day) -> Int {
+  var count = 0
+  for night in period.from..min(period.to, today) {
+    if for_night(page, tenure, night) is not none { count += 1 }
+  }
+
+  count
+}
