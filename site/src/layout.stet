@@ -7,7 +7,7 @@ import widgets/tooltips
 import ../../src/account
 import ./sign_in { SignInAgain }
 
-view Layout(children: view()) {
+pub view Layout(children: view()) {
   <title>"The Borrowed Berth Book"</title>
   if Server.session_ended { <SignInAgain/> }
 
@@ -18,8 +18,8 @@ view Layout(children: view()) {
   if Server.session_ended { <title>"Sign in again"</title> }
 }
 
-// The closed book, for signing in and for errors.
-pub view Cover(children: view()) in Layout {
+// The closed book, for signing in and choosing a password.
+pub view Cover(children: view()) {
   <div class="cover">
     <header>
       <Icon name={icons.anchor}/>

@@ -8,8 +8,8 @@ import ./layout { Field }
 pub view SignInForm() {
   var is_joining = false
 
-  <div class="card stack sign-in">
-    <h1>"Welcome"</h1>
+  <div class="stack">
+    <h1>"Open the book"</h1>
     if @is_joining {
       <JoinForm/>
     } else {
@@ -84,7 +84,7 @@ pub view SignInAgain() {
     // This follows the form so that it doesn't get the focus, where a typed space would press it.
     <div class="row">
       <p>"Your session has ended."</p>
-      <button class="end" on.click={Nav.reload()}>"Continue as a visitor"</button>
+      <button class="end" on.click={Nav.reload()}>"Close the book"</button>
     </div>
   </dialog>
 }
