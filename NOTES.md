@@ -20,7 +20,7 @@ The book:
 - A holder's early return that clashes with a visitor waits for the manager. Until then, the dates away and the visitor's stay both stand as they were.
 - A holder is credited once for each night that their berth was lent, and for no other night.
 - Nothing that a holder does moves their own credit.
-- Every change to a berth's page is a note in its margin, which says who made it and when. Nobody can sign as someone else, or backdate a note.
+- Every change to a berth's page is a note in its margin, which says who made it and when. Nobody can sign as someone else, or backdate a note. The one exception is the sample season, which goes only into an empty book, and whose notes are all marked as samples.
 - No note is ever changed or removed, and a page always says just what its notes add up to.
 
 ## Other rules

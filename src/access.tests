@@ -62,6 +62,7 @@ fn set_up_holder(name: Str) -> Customer {
     staff_only: [
       "/_calls/people/*",
       "/_calls/stays/*",
+      "/_calls/sample/*",
       "/_calls/returns/*",
       "/_calls/corrections/*",
       "/_calls/berths/* except /_calls/berths/list",

@@ -45,7 +45,8 @@ pub type Change =
   | early_return(id: Int, request: EarlyReturn)
   | answer(id: Int, answer: Answer)
 
-// The name and the role are the writer's at the time, whatever they become later.
-pub data Signature { account_id: Text, name: Text, role: Role, at: Moment }
+// The name and the role are the writer's at the time, whatever they become later. A sample
+// signature has a made-up name and time, and the margin says so.
+pub data Signature { account_id: Text, name: Text, role: Role, at: Moment, is_sample: Bool = false }
 
 pub data Note { signature: Signature, change: Change }

@@ -61,7 +61,14 @@ pub State is saved_state.Stored {
     is_signed = notes.all_new_values(
       before.notes,
       note => note.signature,
-      signature => signature.account_id == tx.user_id and signature.at == tx.now,
+      signature => signature.account_id == tx.user_id
+        and if signature.is_sample {
+          before.notes.size() == 0
+        } else {
+          signature.at == tx.now
+            and before.names.get(tx.user_id) == signature.name
+            and signature.role == roles.with_rank(tx.role)
+        },
     )
     kept_signatures = tx.keeps_rule("a note is signed by its writer, with the time", is_signed)
     proved require kept_signatures

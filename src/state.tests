@@ -4,9 +4,14 @@ import ../share/sizes { Dimensions }
 import ./berths { berth_for }
 import ./page { away, small_boat, visit }
 
+fn by(id: Str, role: Role) -> Signature {
+  Signature { account_id: id, name: id, role, at: Moment.epoch() }
+}
+
+const by_max: Signature = by("max", :manager)
+
 // Writes a note as `write` does, but without any of its checks.
-fn State.force(edit self, signer: Str, change: Change, at: Moment = Moment.epoch()) {
-  signature = Signature { account_id: signer, name: signer, role: :holder, at }
+fn State.force(edit self, signature: Signature, change: Change) {
   @notes.put(("a1", @next_number("a1")), Note { signature, change })
   @pages.put("a1", replay(@notes_of("a1")) else panic("the first note opens the page"))
 }
@@ -15,9 +20,10 @@ fn State.force(edit self, signer: Str, change: Change, at: Moment = Moment.epoch
 // from the 8th to the 11th.
 fn broken_by(user_id: Str, role: Role, make_edit: fn(edit State)) -> Text? {
   var before = State {}
-  before.force("max", :berth(berth_for("A1", "Ann", "ann")))
-  before.force("ann", away(2, 5, 20))
-  before.force("dee", visit(3, 8, 11))
+  before.names.put(user_id, user_id)
+  before.force(by_max, :berth(berth_for("A1", "Ann", "ann")))
+  before.force(by_max, away(2, 5, 20))
+  before.force(by_max, visit(3, 8, 11))
   var after = copy before, tx = saved_state.fake_tx(user_id, Moment.epoch(), role.rank())
   make_edit(edit after)
   saved_state.run_rules(before, after, edit tx)
@@ -25,7 +31,7 @@ fn broken_by(user_id: Str, role: Role, make_edit: fn(edit State)) -> Text? {
 }
 
 fn broken_by_writing(user_id: Str, role: Role, change: Change) -> Text? {
-  broken_by(user_id, role, db => db.force(user_id, change))
+  broken_by(user_id, role, db => db.force(by(user_id, role), change))
 }
 
 test "only the manager names people" (role: Role) {
@@ -37,18 +43,20 @@ test "not even the manager can change or remove a note" {
   expect broken_by("max", :manager, db => db.notes.remove(("a1", 3))) == rule
   expect broken_by("max", :manager, db => {
     db.notes.remove(("a1", 3))
-    db.force("max", visit(3, 8, 10))
+    db.force(by_max, visit(3, 8, 10))
   }) == rule
 }
 
 test "nobody signs as someone else, or backdates a note" {
   rule = "a note is signed by its writer, with the time"
-  expect broken_by("max", :manager, db => db.force("dee", visit(4, 12, 13))) == rule
-  expect broken_by(
-    "max",
-    :manager,
-    db => db.force("max", visit(4, 12, 13), at: Moment.epoch() - 1h),
-  ) == rule
+  forged = each(
+    Signature { ..by_max, account_id: "dee" },
+    Signature { ..by_max, name: "dee" },
+    Signature { ..by_max, role: :holder },
+    Signature { ..by_max, at: by_max.at - 1h },
+    Signature { ..by_max, at: by_max.at - 1h, is_sample: true },
+  )
+  expect broken_by("max", :manager, db => db.force(forged, visit(4, 12, 13))) == rule
 }
 
 test "each role writes only its own kinds of note" (role: Role) {
@@ -82,7 +90,7 @@ test "a page doesn't change without a note, or stay as it was despite one" {
 
   expect broken_by("max", :manager, db => {
     page = db.pages.get("a1") else never
-    db.force("max", :stay(3, none))
+    db.force(by_max, :stay(3, none))
     db.pages.put("a1", page)
   }) == rule
 }

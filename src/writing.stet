@@ -3,6 +3,18 @@ part of state
 
 // Changes a page, and signs a note of that in its margin. A berth's particulars open a new page.
 pub fn State.write(edit self, tx: Tx, berth_id: Str, change: Change, remark: Remark = "") {
+  @write_signed(tx, @signature_of(tx), berth_id, change, remark)
+}
+
+// The sample season brings its own signatures, which `State.rules` allows only in a blank book.
+pub fn State.write_signed(
+  edit self,
+  tx: Tx,
+  signature: Signature,
+  berth_id: Str,
+  change: Change,
+  remark: Remark,
+) {
   var page = @pages.get(berth_id) else opened_by(change) else fail no_such_berth()
   permit_change(tx, page, change)
   if objections.to_change(page, change) is some(objection) {
@@ -12,7 +24,7 @@ pub fn State.write(edit self, tx: Tx, berth_id: Str, change: Change, remark: Rem
   page.apply(change)
   @pages.put(berth_id, page)
   number = @next_number(berth_id)
-  @notes.insert((berth_id, number), Note { signature: @signature_of(tx), change })
+  @notes.insert((berth_id, number), Note { signature, change })
   if not remark.is_blank() { @remarks.insert((berth_id, number), Private(staff, remark)) }
 }
 
@@ -25,6 +37,8 @@ pub fn State.add_visitor(edit self, edit tx: Tx, visitor: Visitor) -> Text {
 
 // The number that the page's next note will have. A new entry takes that as its id.
 pub fn State.next_number(self, berth_id: Str) -> Int { @notes.count_under(berth_id) + 1 }
+
+pub fn State.is_blank(self) -> Bool { @notes.size() == 0 }
 
 fn State.signature_of(self, tx: Tx) -> Signature {
   Signature {
