@@ -13,7 +13,7 @@
   --card: light-dark(#fdf9ed, #2a261f);
   --popover: light-dark(#fdf9ed, #2a261f);
   --muted: light-dark(#f0e7d0, #302b23);
-  --secondary: light-dark(#e9ddbf, #3b352a);
+  --secondary: light-dark(#ece1c6, #3b352a);
   --accent: light-dark(#f0e7d0, #302b23);
   --border: light-dark(#dccfae, #443d30);
 

@@ -55,6 +55,8 @@ export mutation grant(
 
   db.write(tx, berth_id, :answer(id, :granted))
   for i, clash in clashes {
+    invariant db.only_adds_to(old db, tx)
+
     check_is_to_come(clash, day_of(tx.now, zone))
     corrections.vacate(
       edit db,

@@ -61,14 +61,7 @@ pub State is saved_state.Stored {
     is_signed = notes.all_new_values(
       before.notes,
       note => note.signature,
-      signature => signature.account_id == tx.user_id
-        and if signature.is_sample {
-          before.notes.size() == 0
-        } else {
-          signature.at == tx.now
-            and before.names.get(tx.user_id) == signature.name
-            and signature.role == roles.with_rank(tx.role)
-        },
+      signature => before.is_genuine(signature, tx),
     )
     kept_signatures = tx.keeps_rule("a note is signed by its writer, with the time", is_signed)
     proved require kept_signatures
@@ -112,6 +105,14 @@ pub State is saved_state.Stored {
 
     checks.guard_rule("a page says just what its notes add up to", pages_agree and notes_agree)
   }
+}
+
+fn State.is_genuine(self, signature: Signature, tx: Tx) -> Bool {
+  if signature.account_id != tx.user_id { return false }
+  if signature.is_sample { return @notes.size() == 0 }
+  signature.at == tx.now
+    and @names.get(tx.user_id) == signature.name
+    and signature.role == roles.with_rank(tx.role)
 }
 
 // A stay that only loses nights isn't tested again, since the berth may have shrunk meanwhile.

@@ -48,3 +48,16 @@ fn State.signature_of(self, tx: Tx) -> Signature {
     at: tx.now,
   }
 }
+
+// For the proof of a loop that writes: nothing is lost, and each new note is the caller's.
+pub spec fn State.only_adds_to(self, earlier: State, tx: Tx) -> Bool {
+  identical(@names, earlier.names)
+    and identical(@visitors, earlier.visitors)
+    and every key: (Text, Int) {
+      (earlier.remarks.row(key) is none or identical(@remarks.row(key), earlier.remarks.row(key)))
+        and (identical(@notes.row(key), earlier.notes.row(key))
+          or (earlier.notes.row(key) is none
+            and @notes.row(key) is some(note)
+            and earlier.is_genuine(note.signature, tx)))
+    }
+}
