@@ -1,4 +1,5 @@
 // Dates as the book writes them.
+import time
 import zone
 import ./nights { Day, Span }
 
@@ -7,6 +8,7 @@ fn format(pattern: Str, day: Day) -> Text { zone.format(pattern, nights.date(day
 pub fn short(day: Day) -> Text { format("%a %-d %b", day) }
 pub fn long(day: Day) -> Text { format("%A %-d %B %Y", day) }
 pub fn with_year(day: Day) -> Text { format("%-d %b %Y", day) }
+pub fn month(which: time.YearMonth) -> Text { format("%B %Y", which.first_day().day_number()) }
 
 // From the day of arriving to the day of leaving, without saying a month or a year twice.
 pub fn range(span: Span) -> Text {

@@ -38,7 +38,7 @@ test "only the manager can tell what someone's email address is" with scenarios 
 // What a dockhand may use comes after `except`, so a route that's added later is refused too.
 const not_for_dockhands = """
   /_calls/* except /_calls/account/* /_calls/reset/* /_calls/session /_calls/sign_out
-  /_calls/berths/list /_calls/absences/list /_calls/stays/*
+  /_calls/berths/list /_calls/absences/list /_calls/stays/* /_calls/ledger/sheet
   /_calls/corrections/correct /_calls/corrections/strike_out /_calls/corrections/move
   """
 

@@ -2,7 +2,7 @@
 import calls
 import time
 import zone { Zone }
-import ../share/nights { Day, Span, first_year, last_year }
+import ../share/nights { Day, Span, Year, first_year, last_year }
 
 pub fn day_of(moment: Moment, local: Zone) -> Day { local.to_local(moment).date.day_number() }
 
@@ -21,11 +21,16 @@ pub fn Dates.checked_span(self) -> Span {
     fail calls.invalid("The second date has to be after the first.")
   }
 
-  span = nights.span(@from.day_number(), @to.day_number())
-    else fail calls.invalid("The book runs from {first_year} to {last_year}. Check the year.")
+  span = nights.span(@from.day_number(), @to.day_number()) else fail outside_the_book()
   if span.count() > max_nights {
     fail calls.invalid("That's more than a year. Check the dates, or enter it in parts.")
   }
 
   span
+}
+
+pub fn checked_year(year: Int) -> Year { Year.of(year) else fail outside_the_book() }
+
+fn outside_the_book() -> calls.CallError {
+  calls.invalid("The book runs from {first_year} to {last_year}. Check the year.")
 }

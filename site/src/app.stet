@@ -1,9 +1,10 @@
 // The page. Each screen is a view with an address.
 import calls { CallError }
 import site
-import ./layout { Cover, Layout }
 import ./account_screen
+import ./berth_screen
 import ./home_screen
+import ./layout { Cover, Layout }
 import ./people_screen
 import ./reset_screens
 import ./sign_in { SignInForm }

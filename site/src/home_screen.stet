@@ -16,7 +16,9 @@ view Home() at "/" in Book {
     }
   </header>
   <ul class="list">
-    for berth in @links { <li>"{berth.name}: {berth.boat}"</li> }
+    for berth in @links {
+      <li><a href="/berths/{berth.id}">"{berth.name}: {berth.boat}"</a></li>
+    }
   </ul>
   if @is_adding { <NewBerthDialog on.close={@is_adding = false}/> }
 }

@@ -1,0 +1,87 @@
+// A berth's page of nights for one year, with as much on it as the user may see.
+import fields
+import time
+import server/backend { Now, ServerZone, User }
+import ../share/money { Money }
+import ../share/nights { Day, Span }
+import ../share/sizes { Dimensions }
+import ./credit { Balance }
+import ./harbor_time { day_of }
+import ./page { Page }
+import ./state { State, may }
+
+pub type Use = home | free | lent
+
+// `visitor` is none for a holder, and `credit` is none for a dockhand.
+pub data Night {
+  key day: Day,
+  use: Use,
+  is_asked_back: Bool = false,
+  visitor: Text? = none,
+  fee: Money? = none,
+  credit: Money? = none,
+}
+
+pub Night is fields.Fields
+
+// The present holder's credit for the year.
+pub data Summary { share: Int, nights_lent: Int, balance: Balance }
+
+pub data Sheet {
+  name: Text,
+  room: Dimensions,
+  nightly_fee: Money,
+  holder: Text,
+  boat: Text,
+  today: Day,
+  month: time.YearMonth,
+  nights: List<Night>,
+  summary: Summary?,
+}
+
+// It opens at this month unless it's given another.
+export query sheet(
+  user: User,
+  now: Now,
+  zone: ServerZone,
+  db: State,
+  id: Text,
+  month: time.YearMonth?,
+) -> Sheet {
+  (page, today) = (db.page_for(user, id), day_of(now, zone))
+  open_month = month else nights.date(today).year_month()
+  year = nights.of_year(harbor_time.checked_year(open_month.year))
+  Sheet {
+    name: page.berth.name,
+    room: page.berth.room,
+    nightly_fee: page.berth.rate.fee,
+    holder: page.berth.holder.name,
+    boat: page.berth.holder.boat,
+    today,
+    month: open_month,
+    nights: List.filled_by(year.count(), i => night(db, user, page, year.from + i)),
+    summary: if may(user, :see_credit) { summary(page, year, today) } else { none },
+  }
+}
+
+fn summary(page: Page, year: Span, today: Day) -> Summary {
+  Summary {
+    share: page.berth.rate.share,
+    nights_lent: credit.nights_lent(page, page.tenure(), year, today),
+    balance: credit.balance(page, page.tenure(), year, today),
+  }
+}
+
+fn night(db: State, user: User, page: Page, day: Day) -> Night {
+  tenure = page.tenure_on(day) else return Night { day, use: :home }
+  is_asked_back = page.is_asked_back(day)
+  stay = page.stay_on(day) else return Night { day, use: :free, is_asked_back }
+  Night {
+    day,
+    use: :lent,
+    is_asked_back,
+    visitor: db.visitor_for(user, stay.visitor_id)?.boat,
+    fee: stay.rate.fee,
+    credit: if may(user, :see_credit) { credit.for_night(page, tenure, day) } else { none },
+  }
+}
