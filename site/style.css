@@ -87,6 +87,21 @@ h3, .label { font-size: 0.78rem; font-weight: 600; letter-spacing: 0.09em; text-
   .book > main { width: auto; margin: 0; padding: 0 }
 }
 
+/* A berth's nights, with the margin beside them. */
+.spread { display: grid; gap: 1.5rem; grid-template-columns: minmax(0, 3fr) minmax(0, 2fr) }
+.nights { display: grid; gap: 0.5rem; align-content: start; grid-template-columns: minmax(0, 1fr) }
+.nights .ruled td { height: auto; padding-block: 0.2rem }
+
+@media screen and (max-width: 60rem) {
+  .spread { grid-template-columns: minmax(0, 1fr) }
+  .nights .ruled :is(td, th) { padding-inline: 0.25rem; font-size: 0.85rem }
+}
+
+/* Tables are ruled like a ledger. */
+.ruled { border: 0; border-radius: 0; background: none; box-shadow: none }
+.ruled td { border-color: var(--blue-rule) }
+.ruled thead th { border-bottom: 3px double var(--red-rule); font-variant: small-caps }
+
 /* Forms. */
 .form-dialog { width: 36rem }
 .form-dialog h2 { margin-bottom: 1rem }

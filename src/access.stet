@@ -72,6 +72,22 @@ pub fn State.pages_for(self, user: User) -> List<(Text, Page)> {
   found
 }
 
+// What each note did, leaving out the first `skipped`. A holder gets only those that concern them.
+pub fn State.steps_for(self, user: User, berth_id: Str, skipped: Int = 0) -> List<Step> {
+  tenure = @page_for(user, berth_id).tenure()
+  var steps = history.steps(@notes_of(berth_id), skipped: skipped)
+  if not may(user, :see_harbor) {
+    steps.retain(step => step.tenures.has(tenure))
+    for edit step in steps { step.shifts.retain(shift => shift.tenure == tenure) }
+  }
+
+  if not may(user, :see_credit) {
+    for edit step in steps { step.shifts.clear() }
+  }
+
+  steps
+}
+
 // The owner of every private row.
 const staff = "staff"
 
@@ -87,5 +103,11 @@ pub fn for_staff<T>(user: User, stored: Private<T>) -> read T? {
 // Returns none to a holder.
 pub fn State.visitor_for(self, user: User, visitor_id: Str) -> Visitor? {
   stored = try @visitors.get(visitor_id)
+  for_staff(user, stored)
+}
+
+// Returns none to a holder, and for a note that has no remark.
+pub fn State.remark_for(self, user: User, berth_id: Str, number: Int) -> Remark? {
+  stored = try @remarks.get((berth_id, number))
   for_staff(user, stored)
 }

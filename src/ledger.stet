@@ -7,6 +7,7 @@ import ../share/nights { Day, Span }
 import ../share/sizes { Dimensions }
 import ./credit { Balance }
 import ./harbor_time { day_of }
+import ./margin { MarginNote }
 import ./page { Page }
 import ./state { State, may }
 
@@ -36,6 +37,7 @@ pub data Sheet {
   today: Day,
   month: time.YearMonth,
   nights: List<Night>,
+  margin: List<MarginNote>,
   summary: Summary?,
 }
 
@@ -60,6 +62,7 @@ export query sheet(
     today,
     month: open_month,
     nights: List.filled_by(year.count(), i => night(db, user, page, year.from + i)),
+    margin: db.steps_for(user, id).map(step => margin.note(db, user, zone, id, step)),
     summary: if may(user, :see_credit) { summary(page, year, today) } else { none },
   }
 }

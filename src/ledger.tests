@@ -38,13 +38,13 @@ test "a holder reads each night and its credit, without the visitors' names"
     expect lines.size == 31
     expect lines[0..5] == [
       "Mon 1 Mar | Away, not lent",
-      "Tue 2 Mar | Lent to a visitor | €30.00 | €12.00",
-      "Wed 3 Mar | Lent to a visitor | €30.00 | €12.00",
-      "Thu 4 Mar | Lent to a visitor | €30.00 | (€12.00)",
+      "Tue 2 Mar | Lent to a visitor | €30.00 | €12.00 | 3",
+      "Wed 3 Mar | Lent to a visitor | €30.00 | €12.00 | 3",
+      "Thu 4 Mar | Lent to a visitor | €30.00 | (€12.00) | 3",
       "Fri 5 Mar | Away, not lent",
     ]
     expect lines[18..20]
-      == ["Fri 19 Mar | Lent to a visitor | €32.50 | (€11.38)", "Sat 20 Mar | Holder's own"]
+      == ["Fri 19 Mar | Lent to a visitor | €32.50 | (€11.38) | 5", "Sat 20 Mar | Holder's own"]
     expect tab.count(css(".year .use-lent")) == 5 and tab.count(css(".year .use-free")) == 14
     expect not tab.received_text().contains("Puffin")
 

@@ -10,6 +10,7 @@ import server/private_rows { Private }
 import server/saved_state { Tx }
 import server/store
 import ./entries { Change, Name, Note, Remark, Signature, Visitor }
+import ./history { Step }
 import ./objections
 import ./page { Page, opened_by, replay }
 import ./roles { Role }

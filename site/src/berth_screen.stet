@@ -1,21 +1,27 @@
 // A berth's page in the book.
 import time
 import ../../share/money
+import ../../share/nights { Day }
 import ../../src/ledger { Sheet, Summary }
 import ./layout { Book }
+import ./margin_notes { Margin }
 import ./nights_table { NightsTable }
 import ./year_strip { YearStrip }
 
 view BerthScreen(id: Text, edit month: time.YearMonth? = none) at "/berths/{id}" in Book {
   live sheet = await Server.ledger.sheet(id, @month)
+  var picked: Day? = none
 
   <title>"Berth {@sheet.name}"</title>
   <header>
     <Heading sheet={@sheet}/>
   </header>
   if @sheet.summary is some(summary) { <Totals summary={summary} year={@sheet.month.year}/> }
-  <YearStrip sheet={@sheet} on.turn={@month = value}/>
-  <NightsTable sheet={@sheet}/>
+  <YearStrip sheet={@sheet} on.turn={(@month, @picked) = (value, none)}/>
+  <div class="spread">
+    <NightsTable sheet={@sheet} picked={edit @picked}/>
+    <Margin sheet={@sheet} picked={edit @picked}/>
+  </div>
 }
 
 view Heading(sheet: Sheet) {

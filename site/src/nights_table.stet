@@ -6,7 +6,7 @@ import ../../share/nights { Day }
 import ../../src/ledger { Night, Sheet }
 import ./year_strip { nights_in }
 
-pub view NightsTable(sheet: Sheet) {
+pub view NightsTable(sheet: Sheet, edit picked: Day?) {
   live columns = [
     data_table.column("day", "Night of", has_data: false),
     data_table.column("use", "The berth", cell_class: "wrap", has_data: false),
@@ -14,6 +14,13 @@ pub view NightsTable(sheet: Sheet) {
     data_table.column(
       "credit",
       "Credit",
+      hidden: sheet.summary is none,
+      numeric: true,
+      has_data: false,
+    ),
+    data_table.column(
+      "notes",
+      "Notes",
       hidden: sheet.summary is none,
       numeric: true,
       has_data: false,
@@ -26,22 +33,44 @@ pub view NightsTable(sheet: Sheet) {
     Query { page_size: 31 },
   )
 
+  fn pick(day: Day) {
+    @picked = day
+    Window.scroll_to("margin")
+  }
+
   <div class="nights">
     <h2>{dates.month(sheet.month)}</h2>
     <data_table.Table table={@table} label="Nights" cards={false} class="ruled">
       view cell(night, field) {
         match field {
-          "day" => <span class.red-ink={night.day == sheet.today}>{dates.short(night.day)}</span>
+          "day" => <button
+            class="plain row-link"
+            class.red-ink={night.day == sheet.today}
+            aria-current={if @picked == night.day { "true" }}
+            on.click={pick(night.day)}
+          >
+            {dates.short(night.day)}
+          </button>
           "use" => <UseOf night={night}/>
           "fee" => if night.fee is some(fee) { {money.text(fee)} }
+          "notes" => <small class="red-ink">{notes_that_moved(sheet, night.day)}</small>
           else => <CreditFor night={night} today={sheet.today}/>
         }
       }
     </data_table.Table>
     if sheet.summary is not none {
-      <p class="hint">"Credit in brackets is still to come. It's owed once the night is over."</p>
+      <p class="hint">
+        "Pick a night to see the notes that explain it. Credit in brackets is owed once its night is over."
+      </p>
     }
   </div>
+}
+
+fn notes_that_moved(sheet: Sheet, day: Day) -> Text {
+  sheet.margin
+    .filter(note => note.shifts.any(shift => shift.night == day))
+    .map(note => "{note.number}")
+    .join(", ")
 }
 
 view UseOf(night: Night) {

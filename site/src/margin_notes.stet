@@ -1,0 +1,68 @@
+// The margin of a berth's page.
+import ../../share/dates
+import ../../share/money { Money }
+import ../../share/nights { Day }
+import ../../src/ledger { Sheet }
+import ../../src/margin { MarginNote }
+
+// It has the notes about the month that's open, or just those about the night that's picked.
+pub view Margin(sheet: Sheet, edit picked: Day?) {
+  var shows_all = false
+  live first = @picked else sheet.month.first_day().day_number()
+  live last = @picked else sheet.month.last_day().day_number()
+  live shown = sheet.margin.filter(note => {
+    is_about(note, @first, @last)
+      or (@picked is none
+        and (@shows_all or (note.nights.is_empty() and @first <= note.written_on <= @last)))
+  })
+
+  <aside id="margin" class="margin" aria-label="The margin">
+    <header>
+      if @picked is some(day) {
+        <h2>"Night of {dates.short(day)}"</h2>
+        <button class="link no-print" on.click={@picked = none}>"Whole month"</button>
+      } else {
+        <h2>"In the margin"</h2>
+        <label class="no-print">
+          <input type="checkbox" checked={edit @shows_all}/>"Every note"
+        </label>
+      }
+    </header>
+    if @shown.is_empty() { <p class="hint">"Nothing has been written about this."</p> }
+    <ol>
+      for note in @shown.reversed() {
+        <li>
+          <span class="note-number">"{note.number}"</span>
+          <NoteText note={note}/>
+          <Moved
+            amount={note.shifts
+              .filter(shift => @picked is none or @picked == shift.night)
+              .sum(shift => shift.amount)}
+          />
+        </li>
+      }
+    </ol>
+  </aside>
+}
+
+fn is_about(note: MarginNote, first: Day, last: Day) -> Bool {
+  note.nights.any(span => span.from <= last and first < span.to)
+}
+
+pub view NoteText(note: MarginNote) {
+  <div class="note">
+    <strong>{note.heading}</strong>
+    for i, line in note.lines key i {
+      if line.was is some(was) { <p><del>{was}</del></p> }
+      if line.now is some(now) { <p>{now}</p> }
+    }
+    if note.remark is some(remark) { <p>"“{remark}”"</p> }
+    <small>{note.signed}</small>
+  </div>
+}
+
+pub view Moved(amount: Money) {
+  if amount != 0 {
+    <b class="moved" class.red-ink={amount < 0}>{money.signed_text(amount)}</b>
+  }
+}

@@ -1,0 +1,97 @@
+import calls { Edit, Seen }
+import test_tabs { BrowserTab, css }
+import server/scenarios
+import ./corrections { change_dates }
+import ./ledger { marina_in_season }
+import ./main { play }
+import ./marina { Marina, march_dates }
+import ./stays { Visit }
+import ./absences
+import ./berths
+
+// The parts of the newest note that's showing.
+pub fn newest_note(tab: BrowserTab) -> List<Text> {
+  tab.texts(css(".margin li:first-child .note > *, .margin li:first-child .moved"))
+}
+
+test "a correction says who made it, when, what stood before, and how it moved the credit"
+    with scenarios, test_tabs {
+  play(() => {
+    marina = marina_in_season()
+    change_dates(marina, "Puffin", 2, 3, reason: "Puffin left at dawn")
+    (office, home) =
+      (marina.manager.open_tab("/berths/{marina.a1}"), marina.ann.open_tab("/berths/{marina.a1}"))
+    expect newest_note(office) == [
+      "Puffin corrected",
+      "2–5 Mar 2027, 3 nights",
+      "2–3 Mar 2027, 1 night",
+      "“Puffin left at dawn”",
+      "dee, dockhand, 4 Mar 2027, 09:00",
+      "−€24.00",
+    ]
+    expect office.texts(css(".margin del"))[0] == "2–5 Mar 2027, 3 nights"
+    expect newest_note(home) == [
+      "Visitor corrected",
+      "2–5 Mar 2027, 3 nights",
+      "2–3 Mar 2027, 1 night",
+      "dee, dockhand, 4 Mar 2027, 09:00",
+      "−€24.00",
+    ]
+
+    pontoon = marina.dee.open_tab("/berths/{marina.a1}")
+    expect pontoon.count(css(".moved")) == 0 and not pontoon.screen().contains("%")
+  })
+}
+
+test "picking a night leaves just the notes that explain its credit" with scenarios, test_tabs {
+  play(() => {
+    marina = marina_in_season()
+    change_dates(marina, "Puffin", 2, 3)
+    marina.enter("Auk", 3, 6)
+    tab = marina.ann.open_tab("/berths/{marina.a1}")
+    tab.click("Wed 3 Mar")
+    expect tab.texts(css(".margin strong"))
+      == ["Visitor entered", "Visitor corrected", "Visitor entered", "Dates away given"]
+    expect tab.texts(css(".margin .moved")) == ["+€11.38", "−€12.00", "+€12.00"]
+    expect ledger.rows(tab, ".nights")[2]
+      == "Wed 3 Mar | Lent to a visitor | €32.50 | €11.38 | 3, 6, 7"
+  })
+}
+
+test "a name that's corrected, and a stay that's struck out, stay in the margin"
+    with scenarios, test_tabs {
+  play(() => {
+    marina = Marina.with_holders_away()
+    marina.enter("Muffin", 2, 5)
+    booking = marina.booking("Muffin")
+    renaming = Edit.of(booking.visit, Visit { ..booking.visit, boat: "Puffin" })
+    _ = marina.dee.send(Server.corrections.correct(marina.a1, booking.id, renaming, "Misheard"))
+    marina.dee.send(Server.corrections.strike_out(Seen.of(marina.booking("Puffin")), "Never came"))
+    tab = marina.dee.open_tab("/berths/{marina.a1}")
+    expect tab.texts(css(".margin strong"))[..3]
+      == ["Puffin struck out", "Puffin corrected", "Muffin entered"]
+    expect tab.texts(css(".margin del")).last() == "Muffin (Sam Roe), 10.0 × 3.5 × 1.8 m"
+  })
+}
+
+test "a new holder sees none of the last one's notes, nights or credit" with scenarios, test_tabs {
+  play(() => {
+    marina = marina_in_season()
+    hand_a1_to_bo(marina)
+    tab = marina.bo.open_tab("/berths/{marina.a1}")
+    tab.click("Every note")
+    expect tab.count(css(".margin li")) == 0 and tab.count(css(".year .use-home")) == 365
+    expect tab.texts(css(".stats dd")) == ["€0.00", "0", "€0.00"]
+    expect not tab.received_text().contains("Ann")
+  })
+}
+
+// For a marina in season. Ann is left with the two nights that she has lent so far.
+pub fn hand_a1_to_bo(marina: Marina) {
+  change_dates(marina, "Puffin", 2, 4)
+  marina.dee.send(Server.corrections.strike_out(Seen.of(marina.booking("Skua")), "Not coming"))
+  _ = marina.ann.send(Server.absences.change(Seen.of(marina.trip()), march_dates(1, 4)))
+  from = marina.manager.send(Server.berths.particulars(marina.a1)).holder
+  to = marina.manager.send(Server.berths.particulars(marina.b1)).holder
+  marina.manager.send(Server.berths.hand_over(marina.a1, Seen.of(from), to))
+}
