@@ -1,4 +1,5 @@
-import server/scenarios { anonymous, kill, start }
+import test_tabs { css }
+import server/scenarios { anonymous, kill, start, wait }
 import ./berths
 import ./main { play }
 import ./marina { Marina, march_dates, wait_days }
@@ -105,5 +106,52 @@ test "a berth changes hands only once its holder is back, and the next sees none
 
     anns_trip = Seen.of(manager.send(Server.absences.list(a1))[0])
     expect bo.send(Server.absences.change(anns_trip, none)) fails e and e.kind is :not_found
+  })
+}
+
+// ## Through the page
+
+test "a holder gives dates once whatever the network does, and then changes and calls them off"
+    with test_tabs {
+  play(() => {
+    marina = Marina()
+    tab = marina.ann.open_tab("/berths/{marina.a1}")
+    tab.click("Dates away")
+    expect tab.is_visible("No dates away have been given yet.")
+    tab.click("Give dates away")
+    tab.type("Leaving on", "2027-03-05")
+    tab.type("Back on", "2027-03-04")
+    tab.click("Sign the book")
+    expect tab.is_visible("The second date has to be after the first.")
+
+    tab.type("Back on", "2027-03-20")
+    tab.set_network(:lost_reply(1))
+    tab.click("Sign the book")
+    wait(45s)
+    expect tab.texts(css(".trips b, .trips small")) == ["5–20 Mar 2027", "15 nights, still to come"]
+
+    tab.click("Change 5–20 Mar 2027")
+    tab.type("Leaving on", "2027-03-01")
+    tab.click("Sign the book")
+    expect tab.texts(css(".trips b, .trips small")) == ["1–20 Mar 2027", "19 nights, away now"]
+    tab.click("Call off 1–20 Mar 2027")
+    tab.click("Call it off")
+    expect tab.is_visible("No dates away have been given yet.")
+  })
+}
+
+test "a holder is told that a clashing return waits, and can withdraw it" with test_tabs {
+  play(() => {
+    marina = Marina.with_holders_away()
+    tab = marina.ann.open_tab("/berths/{marina.a1}")
+    tab.click("Dates away")
+    tab.click("Return early from 1–20 Mar 2027")
+    tab.type("Back on", "2027-03-06")
+    marina.enter("Puffin", 5, 8)
+    tab.click("Sign the book")
+    expect tab.has_text(css(".waiting"), "to be back on Sat 6 Mar instead of Sat 20 Mar")
+    expect tab.texts(css(".trips b")) == ["1–20 Mar 2027"]
+    tab.click("Withdraw")
+    expect tab.count(css(".waiting")) == 0 and marina.trip().waiting is none
   })
 }

@@ -3,6 +3,8 @@ import server/scenarios
 import ../share/money { Rate }
 import ./account { signed_in }
 import ./main { play }
+import ./margin { newest_note }
+import ./marina { Marina }
 import ./people { invited }
 
 // A berth of 12 × 4 × 2 meters, whose holder is credited €12.00 of each night's €30.00.
@@ -70,5 +72,31 @@ test "a berth that's handed over passes out of one holder's book and into the ot
     manager.send(handing_over)
     expect ann.send(Server.berths.list()).is_empty()
     expect bo.send(Server.berths.list()).size == 1
+  })
+}
+
+test "the manager edits a berth and hands it over, and the margin has both"
+    with scenarios, test_tabs {
+  play(() => {
+    marina = Marina()
+    office = marina.manager.open_tab("/berths/{marina.a1}")
+    office.click("Change the berth")
+    office.click("Edit its particulars")
+    expect office.value("Signs in as") == "ann (ann@example.com)"
+    office.type("Fee a night (€)", "34.50")
+    office.click("Sign the book")
+    expect newest_note(office)[2..4]
+      == ["€30.00 a night, 40% to the holder", "€34.50 a night, 40% to the holder"]
+
+    office.click("Change the berth")
+    office.click("Hand it to a new holder")
+    office.type("Holder's name", "Cy")
+    office.type("Holder's boat", "Tern")
+    office.click("Hand it over")
+    expect newest_note(office)[..3] == [
+      "Berth handed over",
+      "Held by Ann for Ann's boat, signing in as ann",
+      "Held by Cy for Tern",
+    ]
   })
 }

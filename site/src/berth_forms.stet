@@ -1,4 +1,5 @@
 // The manager's forms for a berth and its holder.
+import calls
 import editing { Draft }
 import text_search
 import widgets/combobox
@@ -26,6 +27,63 @@ pub view NewBerthDialog(on.close) {
       <FormButtons submit="Add the berth" on.cancel={on.close()}/>
     </form>
   </FormDialog>
+}
+
+pub view ParticularsDialog(id: Text, on.close) {
+  live berth = Server.berths.particulars(id)
+
+  if @berth is some(berth) {
+    <FormDialog title="The berth's particulars" on.close={on.close()}>
+      <ParticularsForm id={id} berth={berth} on.close={on.close()}/>
+    </FormDialog>
+  }
+}
+
+view ParticularsForm(id: Text, berth: Berth, on.close) {
+  var draft = Draft.of(berth)
+
+  <form
+    edits={edit @draft}
+    key={id}
+    on.submit={
+      await Server.berths.update(id, form)
+      on.close()
+    }
+  >
+    <p class="hint">
+      "A new rate is for visitors entered from now on. For a new holder, hand the berth over instead, or they'll get this one's credit."
+    </p>
+    <BerthFields berth={edit @draft}/>
+    <FormButtons submit="Sign the book" on.cancel={on.close()}/>
+  </form>
+}
+
+pub view HandoverDialog(id: Text, on.close) {
+  live berth = Server.berths.particulars(id)
+
+  if @berth is some(berth) {
+    <FormDialog title="A new holder for {berth.name}" on.close={on.close()}>
+      <HandoverForm id={id} holder={berth.holder} on.close={on.close()}/>
+    </FormDialog>
+  }
+}
+
+view HandoverForm(id: Text, holder: Holder, on.close) {
+  live decision = calls.deciding_on(holder)
+  var draft = Draft<Holder>.blank()
+
+  <form
+    edits={edit @draft}
+    key={id}
+    on.submit={
+      await Server.berths.hand_over(id, @decision.seen, form)
+      on.close()
+    }
+  >
+    <p>"{holder.name} keeps the credit earned so far, and will no longer see this page."</p>
+    <HolderFields holder={edit @draft}/>
+    <FormButtons submit="Hand it over" on.cancel={on.close()}/>
+  </form>
 }
 
 view BerthFields(edit berth: Draft<Berth>) {

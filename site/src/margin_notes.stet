@@ -16,7 +16,12 @@ pub view Margin(sheet: Sheet, edit picked: Day?) {
         and (@shows_all or (note.nights.is_empty() and @first <= note.written_on <= @last)))
   })
 
-  <aside id="margin" class="margin" aria-label="The margin">
+  <aside
+    id="margin"
+    class="margin"
+    class.for-one-night={@picked is not none}
+    aria-label="The margin"
+  >
     <header>
       if @picked is some(day) {
         <h2>"Night of {dates.short(day)}"</h2>

@@ -35,7 +35,9 @@ pub view NightsTable(sheet: Sheet, edit picked: Day?) {
 
   fn pick(day: Day) {
     @picked = day
-    Window.scroll_to("margin")
+
+    // On a narrow screen, the margin is under the nights.
+    if Window.matches_media("(max-width: 60rem)") { Window.scroll_to("margin") }
   }
 
   <div class="nights">

@@ -1,0 +1,82 @@
+// The forms for giving and changing dates away.
+import calls
+import time
+import widgets/toasts
+import ../../share/dates
+import ../../share/nights { Span }
+import ../../src/absences { Trip }
+import ../../src/harbor_time { Dates }
+import ./layout { Field, FormButtons, FormDialog }
+
+pub view GiveDatesDialog(berth_id: Text, on.close) {
+  <FormDialog title="Dates away" on.close={on.close()}>
+    <form
+      on.submit={
+        await Server.absences.give(berth_id, form)
+        form.reset()
+        toasts.show("Those dates are in the book.", kind: :success)
+        on.close()
+      }
+    >
+      <AwayFields span={none}/>
+      <p class="hint">
+        "The berth may be lent from the evening you leave until the morning you're back."
+      </p>
+      <FormButtons submit="Sign the book" on.cancel={on.close()}/>
+    </form>
+  </FormDialog>
+}
+
+pub view ChangeDatesDialog(trip: Trip, on.save: Dates, on.close) {
+  <FormDialog title="Change the dates" on.close={on.close()}>
+    <form on.submit={await on.save(form)}>
+      <AwayFields span={trip.nights}/>
+      <p class="hint">{may_wait}</p>
+      <FormButtons submit="Sign the book" on.cancel={on.close()}/>
+    </form>
+  </FormDialog>
+}
+
+pub view ReturnDialog(trip: Trip, on.save: Dates, on.close) {
+  fn come_back(day: time.Date) {
+    if day.day_number() <= trip.nights.from {
+      fail calls.invalid(
+        "Choose a day after {dates.short(trip.nights.from)}, or call the trip off.",
+        field: "day",
+      )
+    }
+
+    await on.save(Dates { from: nights.date(trip.nights.from), to: day })
+  }
+
+  <FormDialog title="Coming back early" on.close={on.close()}>
+    <form on.submit={await come_back(form)}>
+      <p>"The book has the berth free until {dates.long(trip.nights.to)}."</p>
+      <Field label="Back on" name="day" type="date" required/>
+      <p class="hint">{may_wait}</p>
+      <FormButtons submit="Sign the book" on.cancel={on.close()}/>
+    </form>
+  </FormDialog>
+}
+
+const may_wait =
+  "If a visitor has the berth on a night that you want back, the manager will decide."
+
+view AwayFields(span: Span?) {
+  <div class="fields">
+    <Field
+      label="Leaving on"
+      name="from"
+      type="date"
+      value={span.map(it => nights.date(it.from))}
+      required
+    />
+    <Field
+      label="Back on"
+      name="to"
+      type="date"
+      value={span.map(it => nights.date(it.to))}
+      required
+    />
+  </div>
+}

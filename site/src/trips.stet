@@ -1,0 +1,106 @@
+// A berth's dates away, and the buttons that change them.
+import calls
+import widgets/dialog
+import widgets/toasts
+import ../../share/dates
+import ../../share/nights { Day, Span }
+import ../../src/absences { Trip }
+import ../../src/harbor_time { Dates }
+import ./trip_forms { ChangeDatesDialog, ReturnDialog }
+
+pub view Trips(trips: List<Trip>, today: Day, may_change: Bool) {
+  if trips.is_empty() { <p class="empty">"No dates away have been given yet."</p> }
+  <ul class="list trips">
+    for trip in trips {
+      <TripRow trip={trip} today={today} may_change={may_change}/>
+    }
+  </ul>
+}
+
+view TripRow(trip: Trip, today: Day, may_change: Bool) {
+  live decision = calls.deciding_on(trip)
+  live name = dates.range(trip.nights)
+  var is_returning = false
+  var is_changing = false
+
+  fn change_to(away: Dates?) {
+    outcome = await Server.absences.change(@decision.seen, away)
+    (@is_returning, @is_changing) = (false, false)
+    match outcome {
+      :written => toasts.show("That's in the book.", kind: :success)
+      :waits_for_manager =>
+        toasts.show("A visitor has the berth then, so this waits for the manager.", kind: :warning)
+    }
+  }
+
+  <li tabindex="-1">
+    <div>
+      <b>{@name}</b>
+      <small>"{dates.night_count(trip.nights.count())}, {progress(trip.nights, today)}"</small>
+    </div>
+    if may_change {
+      <button aria-label="Return early from {@name}" on.click={@is_returning = true}>
+        "Return early"
+      </button>
+      <button class="ghost" aria-label="Change {@name}" on.click={@is_changing = true}>
+        "Change"
+      </button>
+      <button
+        class="ghost"
+        aria-label="Call off {@name}"
+        on.click={
+          if await dialog.confirm(
+            "Call off {@name}?",
+            accept: "Call it off",
+            decline: "Keep it",
+            is_destructive: true,
+          ) {
+            await change_to(none)
+          }
+        }
+      >
+        "Call off"
+      </button>
+    }
+    if @is_returning {
+      <ReturnDialog trip={trip} on.save={await change_to(value)} on.close={@is_returning = false}/>
+    }
+    if @is_changing {
+      <ChangeDatesDialog
+        trip={trip}
+        on.save={await change_to(value)}
+        on.close={@is_changing = false}
+      />
+    }
+  </li>
+}
+
+fn progress(span: Span, today: Day) -> Str {
+  if today < span.from { "still to come" } else if span.has(today) { "away now" } else { "over" }
+}
+
+// What a holder is asking for, to follow "asks" or "has asked".
+pub fn wish(standing: Span, wanted: Span?) -> Text {
+  span = wanted else return "to call off {dates.range(standing)}"
+  if span.from == standing.from {
+    return "to be back on {dates.short(span.to)} instead of {dates.short(standing.to)}"
+  }
+
+  "to be away {dates.range(span)} instead of {dates.range(standing)}"
+}
+
+pub view WaitingNotice(trip: Trip, may_change: Bool) {
+  live decision = calls.deciding_on(trip)
+
+  if trip.waiting is some(request) {
+    <div class="pinned waiting">
+      <p>
+        <b>"Waiting for the manager. "</b>
+        "The holder has asked {wish(trip.nights, request.wanted)}. Until that's answered, the old dates stand."
+      </p>
+      if may_change {
+        <button on.click={await Server.absences.withdraw_return(@decision.seen)}>"Withdraw"</button>
+      }
+    </div>
+  }
+}
