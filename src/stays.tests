@@ -1,5 +1,6 @@
 import calls { Edit }
 import tasks
+import test_tabs { BrowserTab, css }
 import server/scenarios
 import ./berths
 import ./entries { Berth }
@@ -84,5 +85,62 @@ test "a berth can't be made too small for a visitor who has yet to leave" {
     expect marina.manager.send(silting_up) fails e and e.message.contains("wouldn't fit")
     wait_days(1)
     expect marina.manager.send(silting_up) == silted
+  })
+}
+
+// ## Through the page
+
+pub fn describe_boat(tab: BrowserTab, boat: Str) {
+  tab.type("Boat", boat)
+  tab.type("Skipper", "Sam Roe")
+  tab.type("Length (m)", "10")
+  tab.type("Beam (m)", "3.5")
+  tab.type("Draft (m)", "1.8")
+}
+
+fn arrival_form(marina: Marina) -> BrowserTab {
+  tab = marina.dee.open_tab("/visitors/new")
+  describe_boat(tab, "Skua")
+  tab.type("Arrives", "2027-03-07")
+  tab.type("Leaves", "2027-03-10")
+  tab
+}
+
+test "the form offers just the berths that can take the boat, and says why not the rest"
+    with test_tabs {
+  play(() => {
+    marina = Marina.with_holders_away()
+    marina.enter("Puffin", 5, 8)
+    tab = arrival_form(marina)
+    expect tab.texts(css(".openings b, .openings .price")) == ["B1", "€90.00 for 3 nights"]
+    tab.click("Why not the others?")
+    expect tab.texts(css(".objections li"))
+      == ["A1 already has a visitor on the night of Sun 7 Mar."]
+    tab.click("Sign the book")
+    expect tab.is_visible("Choose a berth for the boat.")
+
+    tab.type("Draft (m)", "2.4")
+    expect tab.is_visible("No berth fits this boat and is free every night.")
+    tab.type("Draft (m)", "2")
+    tab.click("Berth B1")
+    tab.click("Sign the book")
+    expect marina.stays() == ["Puffin A1 5–8", "Skua B1 7–10"]
+  })
+}
+
+test "a dockhand who is beaten to a berth is told so, and keeps what they typed" with test_tabs {
+  play(() => {
+    marina = Marina.with_holders_away()
+    tab = arrival_form(marina)
+    tab.click("Berth A1")
+    tab.set_network(:late_request(2s))
+    tab.click("Sign the book")
+    marina.enter("Puffin", 5, 8)
+    scenarios.wait(10s)
+    expect tab.has_text(
+      test_tabs.role(:alert),
+      "A1 already has a visitor on the night of Sun 7 Mar.",
+    )
+    expect tab.value("Boat") == "Skua" and marina.stays() == ["Puffin A1 5–8"]
   })
 }

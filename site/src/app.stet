@@ -2,6 +2,7 @@
 import calls { CallError }
 import site
 import ./account_screen
+import ./arrival_screen
 import ./berth_screen
 import ./home_screen
 import ./layout { Cover, Layout }
