@@ -52,7 +52,6 @@ fn set_up_holder(name: Str) -> Customer {
   berth_id = manager.send(Server.berths.add(berth_for(name, name, holder_id)))
   holder.send(Server.absences.give(berth_id, march_dates(5, 20)))
   dockhand.send(Server.stays.enter(berth_id, visit_of("guest-of-{name}", 8, 12)))
-  _ = dockhand.send(Server.stays.list(2027))
   ask_to_return(holder, berth_id)
   holder.send(Server.absences.withdraw_return(seen_trip(holder, berth_id)))
   ask_to_return(holder, berth_id)

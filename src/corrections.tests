@@ -1,4 +1,6 @@
+import test_tabs
 import server/scenarios
+import ./ledger { rows }
 import ./main { play }
 import ./marina { Marina, visit_of }
 import ./page { march }
@@ -72,10 +74,65 @@ test "only the manager changes a stay's rate" {
   play(() => {
     marina = Marina.with_holders_away()
     marina.enter("Puffin", 5, 8)
-    seen = Seen.of(marina.booking("Puffin"))
+    seen = Seen.of(marina.manager.send(Server.stays.list(2027)).rows[0].booking)
     repricing = Server.corrections.reprice(seen, Rate { fee: 20, share: 50 }, "Club rate")
     expect marina.dee.send(repricing) fails e and e.kind is :forbidden
     marina.manager.send(repricing)
     expect marina.booking("Puffin").nightly_fee == 20
+  })
+}
+
+// ## Through the page
+
+test "a dockhand corrects, moves and strikes out stays from the register" with test_tabs {
+  play(() => {
+    marina = Marina.with_holders_away()
+    marina.enter("Puffin", 5, 8)
+    marina.enter("Skua", 10, 12)
+    tab = marina.dee.open_tab("/visitors")
+    tab.click("Amend Puffin")
+    expect not tab.is_visible("Change the rate")
+    tab.type("Leaves", "2027-03-09")
+    tab.type("Why", "Weatherbound")
+    tab.click("Sign the book")
+
+    tab.click("Amend Skua")
+    tab.click("Strike out")
+    tab.type("Why", "Not coming")
+    tab.click("Strike it out")
+    expect rows(tab, ".visitors")
+      == ["Puffin | Sam Roe | A1 | Fri 5 Mar | Tue 9 Mar | 4 | €120.00 | Amend"]
+
+    tab.click("Amend Puffin")
+    tab.click("Move")
+    tab.type("From the night of", "2027-03-06")
+    tab.type("To", "Berth B1")
+    tab.type("Why", "Swell")
+    tab.click("Move the boat")
+    expect rows(tab, ".visitors") == [
+      "Puffin | Sam Roe | B1 | Sat 6 Mar | Tue 9 Mar | 3 | €90.00 | Amend",
+      "Puffin | Sam Roe | A1 | Fri 5 Mar | Sat 6 Mar | 1 | €30.00 | Amend",
+    ]
+    tab.click("Later year")
+    expect tab.is_visible("No visitors have been entered for 2028.")
+  })
+}
+
+test "the manager changes a stay's rate from the berth's page, and its credit follows"
+    with test_tabs {
+  play(() => {
+    marina = Marina.with_holders_away()
+    marina.enter("Puffin", 5, 8)
+    marina.dee.send(Server.stays.enter(marina.b1, visit_of("Skua", 8, 10)))
+    tab = marina.manager.open_tab("/berths/{marina.a1}")
+    tab.click(test_tabs.role(:tab, name: "Visitors"))
+    tab.click("Amend Puffin")
+    tab.click("Change the rate")
+    tab.type("Fee a night (€)", "25")
+    tab.type("Why", "Club rate")
+    tab.click("Sign the book")
+    expect rows(tab, ".visitors")
+      == ["Puffin | Sam Roe | A1 | Fri 5 Mar | Mon 8 Mar | 3 | €75.00 | Amend"]
+    expect tab.texts(test_tabs.css(".stats dd")) == ["€0.00", "0", "€30.00"]
   })
 }

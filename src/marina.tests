@@ -54,13 +54,13 @@ pub fn Marina.enter(self, boat: Str, from: Int, to: Int) {
 }
 
 pub fn Marina.booking(self, boat: Str) -> Booking {
-  rows = @dee.send(Server.stays.list(2027))
+  rows = @dee.send(Server.stays.list(2027)).rows
   copy (rows.first_where(row => row.booking.visit.boat == boat) else panic("not listed")).booking
 }
 
 // Every stay, as in "Puffin A1 5–8".
 pub fn Marina.stays(self) -> List<Text> {
-  @dee.send(Server.stays.list(2027)).map(row => {
+  @dee.send(Server.stays.list(2027)).rows.map(row => {
     Visit { boat, dates, .. } = row.booking.visit
     "{boat} {row.berth} {dates.from.day}–{dates.to.day}"
   })

@@ -1,25 +1,26 @@
 // Finding a berth for a visiting boat, and entering it.
 import calls
 import unicode
-import server/backend { Tx, User }
+import server/backend { Now, ServerZone, Tx, User }
 import ../share/dates
 import ../share/money { Money }
-import ../share/nights { Span, Year }
+import ../share/nights { Span }
 import ../share/sizes { Dimensions }
 import ./entries { Name, Stay, Visitor }
 import ./harbor_time { Dates }
 import ./objections
-import ./state { State, permit }
+import ./state { State, may, permit }
 
 // What a dockhand writes down about a visitor.
 pub data Visit { boat: Name, skipper: Name, size: Dimensions, dates: Dates }
 
 pub fn Visit.visitor(self) -> Visitor { Visitor { boat: @boat, skipper: @skipper } }
 
-// A stay as the staff saw it.
-pub data Booking { berth_id: Text, id: Int, visit: Visit, nightly_fee: Money }
+// A stay as the staff saw it. The holder's `share` is none for a dockhand.
+pub data Booking { berth_id: Text, id: Int, visit: Visit, nightly_fee: Money, share: Int? }
 
 pub data StayRow { booking: Booking, berth: Text, nights: Int, fees: Money }
+pub data Register { year: Int, rows: List<StayRow> }
 
 // `objection` says why the berth can't take the boat, and is none if it can.
 pub data Opening {
@@ -38,16 +39,18 @@ pub fn visitor_of(db: State, user: User, stay: Stay) -> Visitor {
 pub fn booking(db: State, user: User, berth_id: Str, id: Int, stay: Stay) -> Booking {
   Visitor { boat, skipper } = visitor_of(db, user, stay)
   visit = Visit { boat, skipper, size: stay.size, dates: Dates(stay.nights) }
-  Booking { berth_id, id, visit, nightly_fee: stay.rate.fee }
+  share: Int? = if may(user, :see_credit) { stay.rate.share } else { none }
+  Booking { berth_id, id, visit, nightly_fee: stay.rate.fee, share }
 }
 
-// Every stay that has a night in the year, in order of arrival.
-export query list(user: User, db: State, year: Year) -> List<StayRow> {
+// Every stay that has a night in the year, or else in this one, in order of arrival.
+export query list(user: User, now: Now, zone: ServerZone, db: State, year: Int?) -> Register {
   permit(user, :see_harbor)
+  open_year = harbor_time.checked_year(year else zone.to_local(now).date.year)
   var rows = List<StayRow>()
   for (berth_id, page) in db.pages_for(user) {
     for id, stay in page.stays {
-      if not stay.nights.overlaps(nights.of_year(year)) { continue }
+      if not stay.nights.overlaps(nights.of_year(open_year)) { continue }
       rows.push(StayRow {
         booking: booking(db, user, berth_id, id, stay),
         berth: page.berth.name,
@@ -57,7 +60,7 @@ export query list(user: User, db: State, year: Year) -> List<StayRow> {
     }
   }
 
-  rows.sorted_by(row => row.booking.visit.dates.from)
+  Register { year: open_year, rows: rows.sorted_by(row => row.booking.visit.dates.from) }
 }
 
 // The shortest berth comes first, which leaves the long ones for long boats.

@@ -9,6 +9,7 @@ import ./layout { Cover, Layout }
 import ./people_screen
 import ./reset_screens
 import ./sign_in { SignInForm }
+import ./visitors_screen
 
 // The page's settings, which an ordinary app leaves as they are.
 const config = site.Config {}

@@ -104,7 +104,7 @@ pub view SizeFields(edit size: Draft<Dimensions>) {
   </div>
 }
 
-pub view RateFields(edit rate: Draft<Rate>) {
+view RateFields(edit rate: Draft<Rate>) {
   <div class="fields">
     <Field
       label="Fee a night ({currency_sign})"

@@ -13,11 +13,13 @@ import ./margin_notes { Margin }
 import ./nights_table { NightsTable }
 import ./trip_forms { GiveDatesDialog }
 import ./trips { Trips, WaitingNotice }
+import ./visitors_screen { BerthVisitors }
 import ./year_strip { YearStrip }
 
 table Part | label: Str {
   nights   | "Nights"
   away     | "Dates away"
+  visitors | "Visitors"
 }
 
 view BerthScreen(id: Text, edit month: time.YearMonth? = none) at "/berths/{id}" in Book {
@@ -40,7 +42,7 @@ view BerthScreen(id: Text, edit month: time.YearMonth? = none) at "/berths/{id}"
     id="parts"
     class="no-print"
     aria-label="Parts of the page"
-    items={Part.all}
+    items={Part.all.filter(it => it != :visitors or @me.rights.has(:see_harbor))}
     selected={@open_part}
     on.select={@open_part = value}
   >
@@ -52,6 +54,7 @@ view BerthScreen(id: Text, edit month: time.YearMonth? = none) at "/berths/{id}"
         <YearStrip sheet={@sheet} on.turn={@month = value}/>
         <Spread sheet={@sheet} key="{@sheet.month}"/>
       }
+      :visitors => <BerthVisitors berth_id={id} year={@sheet.month.year}/>
       :away => <Trips trips={@all_trips} today={@sheet.today} may_change={@may_give_dates}/>
     }
   </tabs.Panel>

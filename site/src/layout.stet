@@ -44,6 +44,11 @@ pub view Book(children: view()) in Layout {
           <Icon name={icons.sailboat}/>
           if @me.rights.has(:see_harbor) { "Harbor" } else { "My berth" }
         </a>
+        if @me.rights.has(:see_harbor) {
+          <a href="/visitors" aria-current={current_at("visitors")}>
+            <Icon name={icons.flag}/>"Visitors"
+          </a>
+        }
         if @me.rights.has(:manage) {
           <a href="/people" aria-current={current_at("people")}>
             <Icon name={icons.users}/>"People"

@@ -1,0 +1,171 @@
+// The ways to amend a stay.
+import calls
+import editing { Draft }
+import time
+import widgets/tabs
+import ../../share/dates
+import ../../share/money { currency_sign }
+import ../../src/account
+import ../../src/corrections
+import ../../src/harbor_time { Dates }
+import ../../src/stays { Booking }
+import ./arrival_screen { VisitFields }
+import ./layout { Field, FormButtons, FormDialog }
+
+table Amendment | label: Str {
+  correct       | "Correct"
+  move          | "Move"
+  reprice       | "Change the rate"
+  strike_out    | "Strike out"
+}
+
+pub fn key_of(booking: Booking) -> Text { "{booking.berth_id}/{booking.id}" }
+
+pub view StayDialog(booking: Booking, on.close) {
+  live me = Server.account.me()
+  live offered = Amendment.all.filter(it => it != :reprice or @me?.rights.has(:manage) == true)
+  var chosen = Amendment.correct
+
+  <FormDialog title="Amend the stay of {booking.visit.boat}" on.close={on.close()}>
+    <tabs.Tabs
+      id="amendments"
+      aria-label="Amendments"
+      items={@offered}
+      selected={@chosen}
+      on.select={@chosen = value}
+    >
+      view label(item) { {item.label} }
+    </tabs.Tabs>
+    <tabs.Panel id="amendments">
+      match @chosen {
+        :correct => <CorrectForm booking={booking} on.close={await on.close()}/>
+        :move => <MoveForm booking={booking} on.close={await on.close()}/>
+        :reprice => <RateForm booking={booking} on.close={await on.close()}/>
+        :strike_out => <StrikeForm booking={booking} on.close={await on.close()}/>
+      }
+    </tabs.Panel>
+  </FormDialog>
+}
+
+view CorrectForm(booking: Booking, on.close) {
+  var draft = Draft.of(booking.visit)
+
+  <form
+    edits={edit @draft}
+    key={key_of(booking)}
+    on.submit={
+      await Server.corrections.correct(booking.berth_id, booking.id, form)
+      await on.close()
+    }
+  >
+    <VisitFields visit={edit @draft}/>
+    <ReasonField/>
+    <FormButtons submit="Sign the book" on.cancel={on.close()}/>
+  </form>
+}
+
+view MoveForm(booking: Booking, on.close) {
+  live decision = calls.deciding_on(booking)
+  var day = booking.visit.dates.from
+  var berth_id = ""
+
+  <form
+    on.submit={
+      await Server.corrections.move(@decision.seen, @day, @berth_id, form)
+      await on.close()
+    }
+  >
+    <Field label="From the night of" type="date" value={edit @day} required/>
+    <label>
+      "To"
+      <OtherBerths
+        booking={booking}
+        day={@day}
+        blank="Choose a berth"
+        chosen={edit @berth_id}
+        required
+      />
+    </label>
+    <ReasonField/>
+    <FormButtons submit="Move the boat" on.cancel={on.close()}/>
+  </form>
+}
+
+// The berths that could take the rest of a stay, from `day` on.
+pub view OtherBerths(booking: Booking, day: time.Date, blank: Str, edit chosen: Text, ...select) {
+  live found =
+    Server.stays.openings(booking.visit.size, Dates { from: day, to: booking.visit.dates.to })
+
+  // One that's taken after it was chosen stays in the list, so that the choice doesn't change
+  // unseen.
+  live offered = (@found else []).filter(it => it.objection is none or it.berth_id == @chosen)
+
+  <select value={edit @chosen} ...>
+    <option value="">{blank}</option>
+    for opening in @offered {
+      <option value={opening.berth_id}>"Berth {opening.name}"</option>
+    }
+  </select>
+  if @found.failure is not none {
+    <small>"The boat leaves on {dates.short(booking.visit.dates.to.day_number())}."</small>
+  } else if @found is not none and @offered.is_empty() {
+    <small>"No other berth fits this boat and is free for those nights."</small>
+  }
+}
+
+view RateForm(booking: Booking, on.close) {
+  live decision = calls.deciding_on(booking)
+
+  <form
+    on.submit={
+      await Server.corrections.reprice(@decision.seen, form)
+      await on.close()
+    }
+  >
+    <div class="fields">
+      <Field
+        label="Fee a night ({currency_sign})"
+        name="fee"
+        inputmode="decimal"
+        value={booking.nightly_fee}
+        required
+      />
+      <Field
+        label="Holder's share (%)"
+        name="share"
+        inputmode="numeric"
+        value={booking.share}
+        required
+      />
+    </div>
+    <ReasonField/>
+    <FormButtons submit="Sign the book" on.cancel={on.close()}/>
+  </form>
+}
+
+view StrikeForm(booking: Booking, on.close) {
+  live decision = calls.deciding_on(booking)
+
+  <form
+    on.submit={
+      await Server.corrections.strike_out(@decision.seen, form)
+      await on.close()
+    }
+  >
+    <p>
+      "This is for a boat that never came. The holder loses the credit for all its nights, and the entry stays in the margin."
+    </p>
+    <ReasonField/>
+    <FormButtons submit="Strike it out" on.cancel={on.close()}/>
+  </form>
+}
+
+view ReasonField() {
+  <Field
+    label="Why"
+    name="reason"
+    placeholder="Only the staff will read this"
+    autocomplete="off"
+    required
+  />
+}
