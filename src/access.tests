@@ -39,6 +39,7 @@ test "only the manager can tell what someone's email address is" with scenarios 
 const not_for_dockhands = """
   /_calls/* except /_calls/account/* /_calls/reset/* /_calls/session /_calls/sign_out
   /_calls/berths/list /_calls/absences/list /_calls/stays/* /_calls/ledger/sheet
+  /_calls/harbor/chart
   /_calls/corrections/correct /_calls/corrections/strike_out /_calls/corrections/move
   """
 
@@ -61,6 +62,7 @@ fn set_up_holder(name: Str) -> Customer {
     staff_only: [
       "/_calls/people/*",
       "/_calls/stays/*",
+      "/_calls/harbor/*",
       "/_calls/sample/*",
       "/_calls/returns/*",
       "/_calls/corrections/*",

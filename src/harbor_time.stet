@@ -31,6 +31,6 @@ pub fn Dates.checked_span(self) -> Span {
 
 pub fn checked_year(year: Int) -> Year { Year.of(year) else fail outside_the_book() }
 
-fn outside_the_book() -> calls.CallError {
+pub fn outside_the_book() -> calls.CallError {
   calls.invalid("The book runs from {first_year} to {last_year}. Check the year.")
 }

@@ -61,7 +61,7 @@ export query sheet(
     boat: page.berth.holder.boat,
     today,
     month: open_month,
-    nights: List.filled_by(year.count(), i => night(db, user, page, year.from + i)),
+    nights: nights_of(db, user, page, year),
     margin: db.steps_for(user, id).map(step => margin.note(db, user, zone, id, step)),
     summary: if may(user, :see_credit) { summary(page, year, today) } else { none },
   }
@@ -73,6 +73,10 @@ fn summary(page: Page, year: Span, today: Day) -> Summary {
     nights_lent: credit.nights_lent(page, page.tenure(), year, today),
     balance: credit.balance(page, page.tenure(), year, today),
   }
+}
+
+pub fn nights_of(db: State, user: User, page: Page, period: Span) -> List<Night> {
+  List.filled_by(period.count(), i => night(db, user, page, period.from + i))
 }
 
 fn night(db: State, user: User, page: Page, day: Day) -> Night {

@@ -6,6 +6,7 @@ import ./account
 import ./account_mail
 import ./berths
 import ./corrections
+import ./harbor
 import ./ledger
 import ./people
 import ./reset
@@ -27,6 +28,7 @@ pub fn add(edit router: backend.Router) {
   account.add_routes(edit router)
   berths.add_routes(edit router)
   corrections.add_routes(edit router)
+  harbor.add_routes(edit router)
   ledger.add_routes(edit router)
   people.add_routes(edit router)
   reset.add_routes(edit router)

@@ -45,7 +45,7 @@ view ArrivalForm(berth: Text, night: time.Date?) {
     on.submit={
       await enter(form)
       form.reset()
-      router.push("/")
+      router.push("/harbor")
     }
   >
     <div class="columns">
@@ -59,7 +59,7 @@ view ArrivalForm(berth: Text, night: time.Date?) {
         }
       </div>
     </div>
-    <FormButtons submit="Sign the book" on.cancel={router.push("/")}/>
+    <FormButtons submit="Sign the book" on.cancel={router.push("/harbor")}/>
   </form>
 }
 

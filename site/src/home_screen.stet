@@ -1,24 +1,32 @@
-// The first screen.
+// The book opens at the harbor for the staff, and at their own page for a holder.
+import router
 import ../../src/account
 import ../../src/berths
-import ./berth_forms { NewBerthDialog }
 import ./layout { Book }
 
 view Home() at "/" in Book {
   live me = await Server.account.me()
-  live links = await Server.berths.list()
-  var is_adding = false
+  live own = await Server.berths.list()
 
-  <header>
-    <h1>"Berths"</h1>
-    if @me.rights.has(:manage) {
-      <button on.click={@is_adding = true}>"Add a berth"</button>
+  task turn_to_first_page {
+    restart on @own
+
+    if @me.rights.has(:see_harbor) {
+      router.replace("/harbor")
+    } else if @own is [only] {
+      router.replace("/berths/{only.id}")
     }
-  </header>
-  <ul class="list">
-    for berth in @links {
-      <li><a href="/berths/{berth.id}">"{berth.name}: {berth.boat}"</a></li>
+  }
+
+  if not @me.rights.has(:see_harbor) and @own.size != 1 {
+    <h1>"Your berths"</h1>
+    if @own.is_empty() {
+      <p class="empty">"The manager hasn't put a berth in your name yet."</p>
     }
-  </ul>
-  if @is_adding { <NewBerthDialog on.close={@is_adding = false}/> }
+    <ul class="list">
+      for berth in @own {
+        <li><a href="/berths/{berth.id}">"Berth {berth.name}"</a><i>{berth.boat}</i></li>
+      }
+    </ul>
+  }
 }

@@ -40,7 +40,7 @@ pub view Book(children: view()) in Layout {
     <header>
       <a class="brand" href="/"><Icon name={icons.anchor}/>"The Borrowed Berth Book"</a>
       <nav>
-        <a href="/" aria-current={current_at("")}>
+        <a href="/" aria-current={current_at("harbor") else current_at("berths")}>
           <Icon name={icons.sailboat}/>
           if @me.rights.has(:see_harbor) { "Harbor" } else { "My berth" }
         </a>
