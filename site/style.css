@@ -62,6 +62,7 @@ h3, .label { font-size: 0.78rem; font-weight: 600; letter-spacing: 0.09em; text-
 .book > header :is(a, button, svg) { color: var(--gilt); text-decoration: none }
 .book > header :is(nav a:hover, button:hover, [aria-current]) { background: #ffffff1c }
 .book > header .row > a { display: flex; gap: 0.4rem; align-items: center; font-style: italic }
+.book .count { margin-inline-start: 0.35rem; padding-inline: 0.4em; border-radius: 1em; background: #b23522; color: white; font-size: 0.85em }
 .book .brand svg { background: none; box-shadow: none }
 .book .brand { font-variant: small-caps; letter-spacing: 0.05em }
 .book > main {

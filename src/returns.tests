@@ -1,8 +1,10 @@
 import tasks
+import test_tabs { css }
 import server/scenarios
 import ./absences { Outcome }
 import ./entries { EarlyReturn }
 import ./main { play }
+import ./margin { newest_note }
 import ./marina { Marina, march_dates, visit_of, wait_days }
 import ./page { march_nights }
 
@@ -126,5 +128,46 @@ test "if a return and a visitor are entered at once, one is refused or the retur
       expect marina.trip().nights == march_nights(1, if is_lent { 20 } else { 3 })
       expect (marina.trip().waiting is not none) == is_lent
     })
+  })
+}
+
+// ## Through the page
+
+test "the manager moves the visitor and grants the return, and the holder's open page follows"
+    with test_tabs {
+  play(() => {
+    marina = marina_with_clash()
+    (office, home) = (marina.manager.open_tab("/returns"), marina.ann.open_tab("/"))
+    expect home.texts(css(".stats dd")) == ["€0.00", "0", "€84.00"]
+    expect office.texts(css("nav .count, .dispute p")) == [
+      "1",
+      "Ann of Ann's boat asks to be back on Wed 3 Mar instead of Sat 20 Mar.",
+      "Puffin has the berth until Tue 9 Mar, and would lose 6 nights from Wed 3 Mar.",
+    ]
+
+    office.type("Puffin goes to", "Berth B1")
+    office.click("Grant the return to A1")
+    expect office.is_visible("Nobody is waiting for an answer.")
+    expect marina.stays() == ["Puffin A1 2–3", "Puffin B1 3–9"]
+    expect scenarios.becomes_true(
+      15s,
+      () => home.texts(css(".stats dd")) == ["€0.00", "0", "€12.00"],
+    )
+  })
+}
+
+test "a holder reads the manager's reply in the margin" with test_tabs {
+  play(() => {
+    marina = marina_with_clash()
+    office = marina.manager.open_tab("/returns")
+    office.click("Decline the return to A1")
+    office.type("A word to the holder", "Use the fuel dock.")
+    office.click("Sign the book")
+    expect newest_note(marina.ann.open_tab("/")) == [
+      "Early return declined",
+      "Away 1–20 Mar 2027",
+      "“Use the fuel dock.”",
+      "Harbor Manager, manager, 1 Mar 2027, 09:00",
+    ]
   })
 }

@@ -9,6 +9,7 @@ import ./home_screen
 import ./layout { Cover, Layout }
 import ./people_screen
 import ./reset_screens
+import ./returns_screen
 import ./sign_in { SignInForm }
 import ./visitors_screen
 

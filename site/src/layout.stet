@@ -4,7 +4,8 @@ import router
 import widgets/dialog
 import widgets/toasts
 import widgets/tooltips
-import ../../src/account
+import ../../src/account { Me }
+import ../../src/returns
 import ./sign_in { SignInAgain }
 
 pub view Layout(children: view()) {
@@ -39,22 +40,7 @@ pub view Book(children: view()) in Layout {
   <div class="shell book">
     <header>
       <a class="brand" href="/"><Icon name={icons.anchor}/>"The Borrowed Berth Book"</a>
-      <nav>
-        <a href="/" aria-current={current_at("harbor") else current_at("berths")}>
-          <Icon name={icons.sailboat}/>
-          if @me.rights.has(:see_harbor) { "Harbor" } else { "My berth" }
-        </a>
-        if @me.rights.has(:see_harbor) {
-          <a href="/visitors" aria-current={current_at("visitors")}>
-            <Icon name={icons.flag}/>"Visitors"
-          </a>
-        }
-        if @me.rights.has(:manage) {
-          <a href="/people" aria-current={current_at("people")}>
-            <Icon name={icons.users}/>"People"
-          </a>
-        }
-      </nav>
+      <Contents me={@me}/>
       <div class="row">
         <a href="/account" aria-label="Your account">
           <Icon name={icons.signature}/><span class="wide-only">{@me.name}</span>
@@ -67,6 +53,38 @@ pub view Book(children: view()) in Layout {
   <dialog.ConfirmDialog/>
   <toasts.ToastList/>
   <tooltips.Tooltips/>
+}
+
+view Contents(me: Me) {
+  <nav>
+    if me.rights.has(:see_harbor) {
+      <a href="/harbor" aria-current={current_at("harbor") else current_at("berths")}>
+        <Icon name={icons.sailboat}/>"Harbor"
+      </a>
+      <a href="/visitors" aria-current={current_at("visitors")}>
+        <Icon name={icons.flag}/>"Visitors"
+      </a>
+    } else {
+      <a href="/" aria-current={current_at("berths")}><Icon name={icons.sailboat}/>"My berth"</a>
+    }
+    if me.rights.has(:manage) {
+      <ReturnsLink/>
+      <a href="/people" aria-current={current_at("people")}><Icon name={icons.users}/>"People"</a>
+    }
+  </nav>
+}
+
+view ReturnsLink() {
+  live waiting = Server.returns.waiting()
+  live count = @waiting?.size else 0
+
+  <a href="/returns" aria-current={current_at("returns")}>
+    <Icon name={icons.undo_2}/>
+    <span>
+      "Returns"
+      if @count > 0 { <b class="count">"{@count}"</b> }
+    </span>
+  </a>
 }
 
 fn current_at(section: Str) -> Literal? {
