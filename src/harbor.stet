@@ -3,10 +3,10 @@ import time
 import server/backend { Now, ServerZone, User }
 import ../share/nights { Day, Span }
 import ../share/sizes { Dimensions }
-import ./harbor_time { day_of }
+import ./harbor_time
 import ./ledger { Night }
 import ./page { Page }
-import ./state { State, permit }
+import ./state { State, bookmark, permit }
 import ./stays { Booking }
 
 const nights_shown = 21
@@ -33,15 +33,36 @@ pub data Movements {
   returning: List<Movement> = [],
 }
 
-pub data Chart { today: Day, period: Span, rows: List<ChartRow>, movements: Movements }
+// `today` is the day at which the book is open.
+pub data Chart {
+  today: Day,
+  is_earlier: Bool,
+  period: Span,
+  rows: List<ChartRow>,
+  movements: Movements,
+}
 
-export query chart(user: User, now: Now, zone: ServerZone, db: State, from: time.Date?) -> Chart {
+export query chart(
+  user: User,
+  now: Now,
+  zone: ServerZone,
+  db: State,
+  from: time.Date?,
+  as_of: time.Date?,
+) -> Chart {
   permit(user, :see_harbor)
-  (pages, today) = (db.pages_for(user), day_of(now, zone))
+  mark = bookmark(user, now, zone, as_of)
+  (pages, today) = (db.pages_at(user, mark), mark.day)
   first = from?.day_number() else (today - nights_before_today)
   period = nights.span(first, first + nights_shown) else fail harbor_time.outside_the_book()
   rows = pages.map(((id, page)) => chart_row(db, user, id, page, period))
-  Chart { today, period, rows, movements: movements(db, user, pages, today) }
+  Chart {
+    today,
+    is_earlier: mark.is_earlier(),
+    period,
+    rows,
+    movements: movements(db, user, pages, today),
+  }
 }
 
 fn chart_row(db: State, user: User, id: Str, page: Page, period: Span) -> ChartRow {

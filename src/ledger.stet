@@ -6,10 +6,10 @@ import ../share/money { Money }
 import ../share/nights { Day, Span }
 import ../share/sizes { Dimensions }
 import ./credit { Balance }
-import ./harbor_time { day_of }
+import ./harbor_time
 import ./margin { MarginNote }
 import ./page { Page }
-import ./state { State, may }
+import ./state { State, bookmark, may }
 
 pub type Use = home | free | lent
 
@@ -34,14 +34,16 @@ pub data Sheet {
   nightly_fee: Money,
   holder: Text,
   boat: Text,
-  today: Day,
+  today: Day,  // the day at which the book is open
+  is_earlier: Bool,
   month: time.YearMonth,
   nights: List<Night>,
   margin: List<MarginNote>,
   summary: Summary?,
 }
 
-// It opens at this month unless it's given another.
+// It opens at the month of the day that's being read, unless it's given another. It's none if the
+// page hadn't been opened by `as_of`.
 export query sheet(
   user: User,
   now: Now,
@@ -49,8 +51,12 @@ export query sheet(
   db: State,
   id: Text,
   month: time.YearMonth?,
-) -> Sheet {
-  (page, today) = (db.page_for(user, id), day_of(now, zone))
+  as_of: time.Date?,
+) -> Sheet? {
+  mark = bookmark(user, now, zone, as_of)
+  (page, today) = (try db.page_at(user, id, mark), mark.day)
+  written = db.notes_written(id, mark)
+  steps = db.steps_for(user, id).filter(step => step.number <= written)
   open_month = month else nights.date(today).year_month()
   year = nights.of_year(harbor_time.checked_year(open_month.year))
   Sheet {
@@ -60,9 +66,10 @@ export query sheet(
     holder: page.berth.holder.name,
     boat: page.berth.holder.boat,
     today,
+    is_earlier: mark.is_earlier(),
     month: open_month,
     nights: nights_of(db, user, page, year),
-    margin: db.steps_for(user, id).map(step => margin.note(db, user, zone, id, step)),
+    margin: steps.map(step => margin.note(db, user, zone, id, step)),
     summary: if may(user, :see_credit) { summary(page, year, today) } else { none },
   }
 }

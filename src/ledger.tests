@@ -2,10 +2,12 @@ import calls { Edit }
 import test_tabs { BrowserTab, css }
 import server/scenarios
 import ../share/money { Rate }
+import ./corrections { change_dates }
 import ./entries { Berth }
-import ./main { play }
+import ./main { play, play_in }
 import ./marina { Marina, wait_days }
 import ./berths
+import ./harbor
 
 // Each row of the tables inside `within`, with bars between the cells that aren't empty.
 pub fn rows(tab: BrowserTab, within: Str) -> List<Text> {
@@ -61,7 +63,7 @@ test "a dockhand reads the visitors' names, but no credit" with scenarios, test_
     marina = marina_in_season()
     tab = marina.dee.open_tab("/berths/{marina.a1}")
     expect rows(tab, ".nights")[1] == "Tue 2 Mar | Lent to Puffin | €30.00"
-    sent = marina.dee.send(Server.ledger.sheet(marina.a1, none))
+    sent = marina.dee.send(Server.ledger.sheet(marina.a1, none, none)) else never
     expect sent.summary is none and sent.nights.all(it => it.credit is none)
   })
 }
@@ -71,5 +73,55 @@ test "a holder can't open another's page" with scenarios, test_tabs {
     marina = Marina()
     expect marina.bo.open_tab("/berths/{marina.a1}")
       .is_visible("There's no such berth in your book.")
+  })
+}
+
+// ## Earlier days
+
+test "the manager turns back to before a correction, and can't write there"
+    with scenarios, test_tabs {
+  play(() => {
+    marina = marina_in_season()
+    change_dates(marina, "Puffin", 2, 3)
+    tab = marina.manager.open_tab("/")
+    tab.click("Turn back")
+    tab.type("As the book read on", "2027-03-03")
+    tab.click("Open it there")
+    expect tab.count(css(".chart .use-lent")) == 5 and tab.is_disabled("Puffin")
+
+    tab.click("Berth A1")
+    expect tab.texts(css(".stats dd")) == ["€12.00", "1", "€46.76"]
+    expect rows(tab, ".nights")[2] == "Wed 3 Mar | Lent to Puffin | €30.00 | (€12.00) | 3"
+    expect tab.texts(css(".margin strong"))[0] == "Skua entered"
+    expect not tab.is_visible("Give dates away")
+
+    for _ in 0..3 { tab.click("Day before") }
+    expect tab.is_visible("This berth's page hadn't been opened yet.")
+    tab.click("Back to today")
+    expect tab.texts(css(".stats dd")) == ["€12.00", "1", "€22.76"]
+  })
+}
+
+test "a day closes at the marina's midnight" with scenarios {
+  // It's 23:00 there as the scene starts.
+  play_in("LINT-14", () => {
+    marina = Marina.with_holders_away()
+    marina.enter("Puffin", 1, 2)
+    scenarios.wait(90m)
+    marina.enter("Skua", 2, 3)
+    then = marina.manager.send(Server.ledger.sheet(marina.a1, none, time.Date.of(2027, 3, 1)))
+    now = marina.manager.send(Server.ledger.sheet(marina.a1, none, none))
+    expect then?.summary?.balance == Balance { owed: 0, to_come: 12 }
+    expect now?.summary?.balance == Balance { owed: 12, to_come: 12 }
+  })
+}
+
+test "only the manager can open the book at an earlier day" with scenarios {
+  play(() => {
+    (marina, day) = (marina_in_season(), time.Date.of(2027, 3, 2))
+    for other in [copy marina.ann, copy marina.dee] {
+      expect other.send(Server.ledger.sheet(marina.a1, none, day)) fails e and e.kind is :forbidden
+      expect other.send(Server.harbor.chart(none, day)) fails e and e.kind is :forbidden
+    }
   })
 }

@@ -1,15 +1,20 @@
 // What the server saves, and the rules that every change has to follow.
 part access
+part earlier_days
 part writing
 
 import calls
+import time
+import zone { Zone }
 import extra/text_order
 import server/backend { User }
 import server/members
 import server/private_rows { Private }
 import server/saved_state { Tx }
 import server/store
+import ../share/nights { Day }
 import ./entries { Change, Name, Note, Remark, Signature, Visitor }
+import ./harbor_time { day_of }
 import ./history { Step }
 import ./objections
 import ./page { Page, opened_by, replay }

@@ -4,13 +4,14 @@ import widgets/menus
 import widgets/tabs
 import ../../share/money
 import ../../share/nights { Day }
-import ../../src/absences
+import ../../src/absences { Trip }
 import ../../src/account { Me }
-import ../../src/ledger { Sheet, Summary }
+import ../../src/ledger { Sheet }
 import ./berth_forms { HandoverDialog, ParticularsDialog }
 import ./layout { Book }
 import ./margin_notes { Margin }
 import ./nights_table { NightsTable }
+import ./ribbon { Ribbon, TurnBack }
 import ./trip_forms { GiveDatesDialog }
 import ./trips { Trips, WaitingNotice }
 import ./visitors_screen { BerthVisitors }
@@ -22,27 +23,52 @@ table Part | label: Str {
   visitors | "Visitors"
 }
 
-view BerthScreen(id: Text, edit month: time.YearMonth? = none) at "/berths/{id}" in Book {
+view BerthScreen(
+  id: Text,
+  edit month: time.YearMonth? = none,
+  edit as_of: time.Date? = none,
+) at "/berths/{id}" in Book {
   live me = await Server.account.me()
-  live sheet = await Server.ledger.sheet(id, @month)
+  live found = await Server.ledger.sheet(id, @month, @as_of)
   live all_trips = await Server.absences.list(id)
-  live may_give_dates = @me.rights.has(:give_dates)
+
+  if @found is some(sheet) {
+    <title>"Berth {sheet.name}"</title>
+    <header>
+      <Heading sheet={sheet}/>
+      <div class="row no-print">
+        <button class="ghost wide-only" on.click={Window.print()}>"Print"</button>
+        if @me.rights.has(:manage) { <TurnBack as_of={edit @as_of}/> }
+        if not sheet.is_earlier { <Buttons id={id} me={@me}/> }
+      </div>
+    </header>
+    if sheet.is_earlier {
+      <Ribbon day={sheet.today} as_of={edit @as_of}/>
+      <Totals sheet={sheet}/>
+      <Nights sheet={sheet} on.turn={@month = value}/>
+    } else {
+      <PresentPage id={id} me={@me} sheet={sheet} all_trips={@all_trips} on.turn={@month = value}/>
+    }
+  } else if @as_of is some(day) {
+    <Ribbon day={day.day_number()} as_of={edit @as_of}/>
+    <p class="empty">"This berth's page hadn't been opened yet."</p>
+  }
+}
+
+view PresentPage(id: Text, me: Me, sheet: Sheet, all_trips: List<Trip>, on.turn: time.YearMonth) {
+  live may_give_dates = me.rights.has(:give_dates)
+  live parts = Part.all.filter(it => it != :visitors or me.rights.has(:see_harbor))
   var open_part = Part.nights
 
-  <title>"Berth {@sheet.name}"</title>
-  <header>
-    <Heading sheet={@sheet}/>
-    <Buttons id={id} me={@me}/>
-  </header>
-  for trip in @all_trips {
+  for trip in all_trips {
     <WaitingNotice trip={trip} may_change={@may_give_dates}/>
   }
-  if @sheet.summary is some(summary) { <Totals summary={summary} year={@sheet.month.year}/> }
+  <Totals sheet={sheet}/>
   <tabs.Tabs
     id="parts"
     class="no-print"
     aria-label="Parts of the page"
-    items={Part.all.filter(it => it != :visitors or @me.rights.has(:see_harbor))}
+    items={@parts}
     selected={@open_part}
     on.select={@open_part = value}
   >
@@ -50,14 +76,16 @@ view BerthScreen(id: Text, edit month: time.YearMonth? = none) at "/berths/{id}"
   </tabs.Tabs>
   <tabs.Panel id="parts" class="stack">
     match @open_part {
-      :nights => {
-        <YearStrip sheet={@sheet} on.turn={@month = value}/>
-        <Spread sheet={@sheet} key="{@sheet.month}"/>
-      }
-      :visitors => <BerthVisitors berth_id={id} year={@sheet.month.year}/>
-      :away => <Trips trips={@all_trips} today={@sheet.today} may_change={@may_give_dates}/>
+      :nights => <Nights sheet={sheet} on.turn={on.turn(value)}/>
+      :away => <Trips trips={all_trips} today={sheet.today} may_change={@may_give_dates}/>
+      :visitors => <BerthVisitors berth_id={id} year={sheet.month.year}/>
     }
   </tabs.Panel>
+}
+
+view Nights(sheet: Sheet, on.turn: time.YearMonth) {
+  <YearStrip sheet={sheet} on.turn={on.turn(value)}/>
+  <Spread sheet={sheet} key="{sheet.month}"/>
 }
 
 view Spread(sheet: Sheet) {
@@ -75,7 +103,6 @@ view Buttons(id: Text, me: Me) {
   var open_form: Form? = none
 
   <div class="row no-print">
-    <button class="ghost wide-only" on.click={Window.print()}>"Print"</button>
     if me.rights.has(:manage) {
       <menus.Menu class="ghost">
         view label() { "Change the berth" }
@@ -108,9 +135,13 @@ view Heading(sheet: Sheet) {
   </hgroup>
 }
 
-view Totals(summary: Summary, year: Int) {
+view Totals(sheet: Sheet) {
+  summary = sheet.summary else return
+
   <dl class="stats">
-    <div><dt>"Credit owed for {year}"</dt><dd>{money.text(summary.balance.owed)}</dd></div>
+    <div>
+      <dt>"Credit owed for {sheet.month.year}"</dt><dd>{money.text(summary.balance.owed)}</dd>
+    </div>
     <div><dt>"Nights lent"</dt><dd>"{summary.nights_lent}"</dd></div>
     <div><dt>"Credit still to come"</dt><dd>{money.text(summary.balance.to_come)}</dd></div>
   </dl>

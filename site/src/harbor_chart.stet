@@ -1,9 +1,11 @@
 // A line for each berth and a column for each night, with the visitors drawn in the gaps.
+import time
 import ../../share/dates
 import ../../share/nights { Day, Span }
 import ../../share/sizes
 import ../../src/harbor { Chart, ChartRow }
 import ../../src/ledger { Night }
+import ./ribbon { berth_link }
 import ./stay_dialog { StayDialog, key_of }
 
 pub view HarborChart(chart: Chart) {
@@ -23,12 +25,21 @@ pub view HarborChart(chart: Chart) {
       </div>
     </div>
     for row in chart.rows {
-      <BerthLine row={row} period={chart.period} today={chart.today} on.open={@open_key = value}/>
+      <BerthLine
+        row={row}
+        period={chart.period}
+        today={chart.today}
+        is_earlier={chart.is_earlier}
+        on.open={@open_key = value}
+      />
     }
   </div>
   <p class="row hint">
     <span><span class="swatch use-home"></span>"Holder's own"</span>
-    <span><span class="swatch use-free"></span>"Free: pick a night to enter a visitor"</span>
+    <span>
+      <span class="swatch use-free"></span>
+      if chart.is_earlier { "Free" } else { "Free: pick a night to enter a visitor" }
+    </span>
     <span><span class="swatch use-lent"></span>"Lent"</span>
     <span><span class="swatch use-free asked-back"></span>"Asked back by the holder"</span>
   </p>
@@ -37,11 +48,14 @@ pub view HarborChart(chart: Chart) {
   }
 }
 
-view BerthLine(row: ChartRow, period: Span, today: Day, on.open: Text) {
+view BerthLine(row: ChartRow, period: Span, today: Day, is_earlier: Bool, on.open: Text) {
+  live as_of: time.Date? = if is_earlier { nights.date(today) } else { none }
+  live month = nights.date(today.clamp(period.from, period.to - 1)).year_month()
+
   <div class="line">
     <a
       class="name"
-      href="/berths/{row.id}"
+      href={berth_link(row.id, @as_of, @month)}
       aria-label="Berth {row.name}"
       data-tip="Takes up to {row.room.text()}"
     >
@@ -56,12 +70,15 @@ view BerthLine(row: ChartRow, period: Span, today: Day, on.open: Text) {
           class.tonight={night.day == today}
           style.grid-column-start="{column(period, night.day)}"
         >
-          if night.use == :free and not night.is_asked_back { <Gap row={row} night={night}/> }
+          if night.use == :free and not night.is_asked_back and not is_earlier {
+            <Gap row={row} night={night}/>
+          }
         </div>
       }
       for bar in row.bars key bar.booking.id {
         <button
           class="plain bar"
+          disabled={is_earlier}
           style.grid-column-start="{column(period, bar.nights.from)}"
           style.grid-column-end="{column(period, bar.nights.to)}"
           data-tip="{bar.booking.visit.boat}, {dates.range(bar.nights)}"

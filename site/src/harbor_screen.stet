@@ -10,18 +10,26 @@ import ../../src/sample
 import ./berth_forms { NewBerthDialog }
 import ./harbor_chart { HarborChart }
 import ./layout { Book }
+import ./ribbon { Ribbon, TurnBack }
 
-view HarborScreen(edit from: time.Date? = none) at "/harbor" in Book {
+view HarborScreen(
+  edit from: time.Date? = none,
+  edit as_of: time.Date? = none,
+) at "/harbor" in Book {
   live me = await Server.account.me()
-  live chart = await Server.harbor.chart(@from)
+  live chart = await Server.harbor.chart(@from, @as_of)
 
   <title>"The harbor"</title>
   <header>
     <hgroup><h1>"The harbor"</h1><p>{dates.long(@chart.today)}</p></hgroup>
-    <Buttons may_manage={@me.rights.has(:manage)}/>
+    <div class="row no-print">
+      if @me.rights.has(:manage) { <TurnBack as_of={edit @as_of}/> }
+      if not @chart.is_earlier { <Buttons may_manage={@me.rights.has(:manage)}/> }
+    </div>
   </header>
+  if @chart.is_earlier { <Ribbon day={@chart.today} as_of={edit @as_of}/> }
   if @chart.rows.is_empty() {
-    <BlankBook may_fill={@me.rights.has(:manage)}/>
+    <BlankBook may_fill={@me.rights.has(:manage) and not @chart.is_earlier}/>
   } else {
     <dl class="stats movements">
       <Movements title="Visitors arriving" boats={@chart.movements.arriving}/>

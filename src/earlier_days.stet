@@ -1,0 +1,40 @@
+// Opening the book as it read at the close of an earlier day.
+part of state
+
+// The day at which the book is open. Only the manager can get one for a day before today.
+pub check Bookmark { pub readonly day: Day, pub readonly today: Day, close: Moment? }
+
+// A day that isn't over yet opens the book as it reads now.
+pub fn bookmark(user: User, now: Moment, local: Zone, as_of: time.Date?) -> Bookmark {
+  today = day_of(now, local)
+  day = min(as_of?.day_number() else today, today)
+  if day == today { return Bookmark { day, today, close: none } }
+
+  if not may(user, :manage) {
+    fail calls.forbidden("Only the manager can open the book at an earlier day.")
+  }
+
+  Bookmark { day, today, close: local.start_of_day(nights.date(day + 1)) }
+}
+
+pub fn Bookmark.is_earlier(self) -> Bool { @day < @today }
+
+// How many of a page's notes had been written. They're always its first ones, even if the server's
+// clock has been set back at some time.
+pub fn State.notes_written(self, berth_id: Str, mark: Bookmark) -> Int {
+  close = mark.close else return @notes.count_under(berth_id)
+  notes = @notes_of(berth_id)
+  notes.find_where(note => note.signature.at >= close) else notes.size
+}
+
+// Returns none if the page hadn't been opened by then.
+pub fn State.page_at(self, user: User, berth_id: Str, mark: Bookmark) -> Page? {
+  present = @page_for(user, berth_id)
+  if not mark.is_earlier() { return present }
+  shown_to(user, try replay(@notes_of(berth_id)[..@notes_written(berth_id, mark)]))
+}
+
+pub fn State.pages_at(self, user: User, mark: Bookmark) -> List<(Text, Page)> {
+  if not mark.is_earlier() { return @pages_for(user) }
+  @pages_for(user).filter_map(((id, _)) => some((copy id, try @page_at(user, id, mark))))
+}
