@@ -107,6 +107,9 @@ h3, .label { font-size: 0.78rem; font-weight: 600; letter-spacing: 0.09em; text-
 .pinned { display: flex; flex-wrap: wrap; gap: 0.5rem 1rem; align-items: center; padding: 0.7rem 1rem; border-inline-start: 4px solid var(--red-ink); background: var(--card); box-shadow: 0 1px 3px #0003 }
 .pinned p { flex: 1 1 18rem; margin: 0 }
 
+.bridge { max-width: 52rem }
+.bridge td:first-child { width: 70% }
+
 .movements dd { font-size: 1.1rem; font-weight: 400; letter-spacing: 0; color: inherit }
 .movements dd.muted { color: var(--muted-foreground) }
 

@@ -85,6 +85,10 @@ fn shifts_between(page: Page, was: Stay?, now: Stay?) -> List<Shift> {
   })
 }
 
+pub fn Step.moves(self, tenure: Tenure, period: Span) -> Bool {
+  @shifts.any(shift => shift.tenure == tenure and period.has(shift.night))
+}
+
 // How far the note moved one holder's credit for a period.
 pub fn Step.moved(self, tenure: Tenure, period: Span, today: Day) -> Balance {
   own = @shifts.filter(shift => shift.tenure == tenure and period.has(shift.night))

@@ -4,6 +4,7 @@ import site
 import ./account_screen
 import ./arrival_screen
 import ./berth_screen
+import ./credit_screen
 import ./harbor_screen
 import ./home_screen
 import ./layout { Cover, Layout }

@@ -7,11 +7,13 @@ import ../../share/nights { Day }
 import ../../src/absences { Trip }
 import ../../src/account { Me }
 import ../../src/ledger { Sheet }
+import ../../src/statements
 import ./berth_forms { HandoverDialog, ParticularsDialog }
 import ./layout { Book }
 import ./margin_notes { Margin }
 import ./nights_table { NightsTable }
 import ./ribbon { Ribbon, TurnBack }
+import ./since_then { SinceThen }
 import ./trip_forms { GiveDatesDialog }
 import ./trips { Trips, WaitingNotice }
 import ./visitors_screen { BerthVisitors }
@@ -45,6 +47,7 @@ view BerthScreen(
     if sheet.is_earlier {
       <Ribbon day={sheet.today} as_of={edit @as_of}/>
       <Totals sheet={sheet}/>
+      <LaterNotes id={id} sheet={sheet}/>
       <Nights sheet={sheet} on.turn={@month = value}/>
     } else {
       <PresentPage id={id} me={@me} sheet={sheet} all_trips={@all_trips} on.turn={@month = value}/>
@@ -81,6 +84,12 @@ view PresentPage(id: Text, me: Me, sheet: Sheet, all_trips: List<Trip>, on.turn:
       :visitors => <BerthVisitors berth_id={id} year={sheet.month.year}/>
     }
   </tabs.Panel>
+}
+
+view LaterNotes(id: Text, sheet: Sheet) {
+  live reckoning = Server.statements.reckoning(sheet.month.year, nights.date(sheet.today), id)
+
+  if @reckoning is some(reckoning) { <SinceThen reckoning={reckoning}/> }
 }
 
 view Nights(sheet: Sheet, on.turn: time.YearMonth) {

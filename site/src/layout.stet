@@ -69,6 +69,7 @@ view Contents(me: Me) {
     }
     if me.rights.has(:manage) {
       <ReturnsLink/>
+      <a href="/credit" aria-current={current_at("credit")}><Icon name={icons.coins}/>"Credit"</a>
       <a href="/people" aria-current={current_at("people")}><Icon name={icons.users}/>"People"</a>
     }
   </nav>

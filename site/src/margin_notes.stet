@@ -66,7 +66,7 @@ pub view NoteText(note: MarginNote) {
   </div>
 }
 
-pub view Moved(amount: Money) {
+view Moved(amount: Money) {
   if amount != 0 {
     <b class="moved" class.red-ink={amount < 0}>{money.signed_text(amount)}</b>
   }

@@ -1,0 +1,77 @@
+import calls { Seen }
+import test_tabs { css }
+import server/scenarios
+import ./corrections { change_dates }
+import ./ledger { marina_in_season, rows }
+import ./main { play }
+import ./marina { Marina, march_dates, visit_of, wait_days }
+import ./page { march }
+import ./stays
+import ./absences
+
+with scenarios
+
+test "the manager reads and downloads each holder's credit, which follows a boat that moves"
+    with test_tabs {
+  play(() => {
+    // Skua keeps its fee of €32.50 in Bo's berth, and Bo gets his own 40% of that.
+    marina = marina_in_season()
+    seen = Seen.of(marina.booking("Skua"))
+    marina.dee.send(Server.corrections.move(seen, nights.date(march(19)), marina.b1, "Swell"))
+    marina.dee.send(Server.stays.enter(marina.b1, visit_of("Auk", 1, 2)))
+    tab = marina.manager.open_tab("/credit")
+    expect rows(tab, ".holders")
+      == ["Ann | A1 | 2 | €24.00 | €23.38", "Bo | B1 | 1 | €12.00 | €13.00"]
+    expect tab.texts(css(".stats dd")) == ["€36.00", "3", "€36.38"]
+    tab.click("Download")
+    expect tab.downloads()[0].text().lines()[1..] == ["Ann,A1,2,24.00,23.38", "Bo,B1,1,12.00,13.00"]
+  })
+}
+
+test "the manager sees which later notes moved a holder's credit, and they add up" with test_tabs {
+  play(() => {
+    marina = marina_in_season()
+    change_dates(marina, "Puffin", 2, 3)
+    marina.enter("Auk", 1, 2)
+    marina.ann.send(Server.absences.give(marina.a1, march_dates(25, 28)))
+    wait_days(1)
+    tab = marina.manager.open_tab("/credit?as_of=2027-03-03")
+    expect rows(tab, ".holders")
+      == ["Ann | A1 | €12.00 | +€24.00 | −€12.62 | €23.38", "Bo | B1 | €0.00 | – | – | €0.00"]
+    expect tab.texts(css(".stats dd")) == ["€12.00", "+€24.00", "−€12.62", "€23.38"]
+
+    // The berth's own page explains it in the same way.
+    if each(false, true) { tab.click("A1") }
+    expect tab.texts(css(".bridge strong")) == ["Puffin corrected", "Auk entered"]
+    expect tab.texts(css(".bridge td:nth-child(2)"))
+      == ["€12.00", "+€24.00", "−€24.00", "+€11.38", "€23.38"]
+    expect tab.texts(css(".bridge td:nth-child(3)")) == ["€46.76", "−€24.00", "–", "–", "€22.76"]
+
+    tab.click("Day after")
+    expect tab.is_visible("Nothing written since then has moved the credit for 2027.")
+  })
+}
+
+test "credit stays with the holder who earned it when a berth changes hands" with test_tabs {
+  play(() => {
+    marina = marina_in_season()
+    margin.hand_a1_to_bo(marina)
+    tab = marina.manager.open_tab("/credit")
+    expect rows(tab, ".holders")[..2]
+      == ["Ann (former) | A1 | 2 | €24.00 | €0.00", "Bo | A1 | 0 | €0.00 | €0.00"]
+    tab.click("Later year")
+    expect rows(tab, ".holders").size == 2
+  })
+}
+
+test "a stay over New Year is credited to each year by its nights" {
+  play(() => {
+    marina = Marina()
+    marina.ann.send(Server.absences.give(marina.a1, march_dates(300, 320)))
+    marina.enter("Puffin", 306, 309)  // This is from 31 December to 3 January.
+    for (year, expected) in [(2027, 1200), (2028, 2400)] {
+      found = marina.manager.send(Server.statements.reckoning(year, none, marina.a1))
+      expect found.statements[0].now.to_come.units == expected
+    }
+  })
+}
