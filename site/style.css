@@ -54,6 +54,7 @@ h3, .label { font-size: 0.78rem; font-weight: 600; letter-spacing: 0.09em; text-
 .cover > header svg { width: 3rem; height: 3rem; stroke-width: 1.25 }
 .cover-title { font-size: 1.9rem; font-style: normal; line-height: 1.2; letter-spacing: 0.12em; text-transform: uppercase; text-shadow: 0 -1px #000a }
 .cover > main { padding: 1.75rem; background: var(--background); outline: 1px solid var(--red-rule); outline-offset: -0.5rem; box-shadow: 0 1px 4px #0008 }
+.cover > header p { margin: 0 }
 .cover h1 { font-size: 1.4rem }
 
 /* The open book. */
@@ -78,6 +79,12 @@ h3, .label { font-size: 0.78rem; font-weight: 600; letter-spacing: 0.09em; text-
 }
 
 @media (max-width: 48rem) {
+  .book .brand { font-size: 0.9rem; letter-spacing: 0; white-space: nowrap }
+  .book .stats { gap: 0.75rem; grid-template-columns: repeat(3, minmax(0, 1fr)) }
+  .book .stats dt { font-size: 0.8rem }
+  .book .stats dd { font-size: 1.3rem }
+  .book .movements dd { font-size: 0.95rem }
+  .book > main > header .row { gap: 0.25rem 0 }
   .book > header nav { background: var(--weave); border-color: #e5c87844 }
   .book > main { width: calc(100% - 0.75rem); margin-top: 0.4rem; padding: 1.25rem 0.9rem 2rem; background: var(--background); box-shadow: none }
 }
@@ -91,6 +98,7 @@ h3, .label { font-size: 0.78rem; font-weight: 600; letter-spacing: 0.09em; text-
 /* A berth's nights, with the margin beside them. */
 .spread { display: grid; gap: 1.5rem; grid-template-columns: minmax(0, 3fr) minmax(0, 2fr) }
 .nights { display: grid; gap: 0.5rem; align-content: start; grid-template-columns: minmax(0, 1fr) }
+.nights .row-link { white-space: nowrap }
 .nights .ruled td { height: auto; padding-block: 0.2rem }
 
 @media screen and (max-width: 60rem) {
@@ -105,10 +113,11 @@ h3, .label { font-size: 0.78rem; font-weight: 600; letter-spacing: 0.09em; text-
 
 /* A slip of paper that's pinned to the page. */
 .pinned { display: flex; flex-wrap: wrap; gap: 0.5rem 1rem; align-items: center; padding: 0.7rem 1rem; border-inline-start: 4px solid var(--red-ink); background: var(--card); box-shadow: 0 1px 3px #0003 }
-.pinned p { flex: 1 1 18rem; margin: 0 }
+.pinned p { flex: 1 1 18rem; max-width: none; margin: 0 }
 
-.bridge { max-width: 52rem }
-.bridge td:first-child { width: 70% }
+.since { gap: 1.5rem; padding: 1.25rem clamp(0.75rem, 2vw, 1.5rem); border: 1px solid var(--border); border-top: 4px solid var(--red-ink) }
+.bridge th:first-child { color: var(--foreground); font-size: 1.1rem; font-weight: 600; white-space: normal }
+.bridge td:not(:first-child) { width: 14% }
 
 .movements dd { font-size: 1.1rem; font-weight: 400; letter-spacing: 0; color: inherit }
 .movements dd.muted { color: var(--muted-foreground) }

@@ -80,16 +80,16 @@ test "the manager edits a berth and hands it over, and the margin has both"
   play(() => {
     marina = Marina()
     office = marina.manager.open_tab("/berths/{marina.a1}")
-    office.click("Change the berth")
-    office.click("Edit its particulars")
+    office.click("Particulars")
+    office.click("Edit the particulars")
     expect office.value("Signs in as") == "ann (ann@example.com)"
     office.type("Fee a night (€)", "34.50")
     office.click("Sign the book")
     expect newest_note(office)[2..4]
       == ["€30.00 a night, 40% to the holder", "€34.50 a night, 40% to the holder"]
 
-    office.click("Change the berth")
-    office.click("Hand it to a new holder")
+    office.click("Particulars")
+    office.click("Hand the berth to a new holder")
     office.type("Holder's name", "Cy")
     office.type("Holder's boat", "Tern")
     office.click("Hand it over")

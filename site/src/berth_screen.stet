@@ -111,18 +111,18 @@ type Form = dates_away | particulars | handover
 view Buttons(id: Text, me: Me) {
   var open_form: Form? = none
 
-  <div class="row no-print">
-    if me.rights.has(:manage) {
-      <menus.Menu class="ghost">
-        view label() { "Change the berth" }
-        <menus.MenuItem on.click={@open_form = :particulars}>"Edit its particulars"</menus.MenuItem>
-        <menus.MenuItem on.click={@open_form = :handover}>"Hand it to a new holder"</menus.MenuItem>
-      </menus.Menu>
-    }
-    if me.rights.has(:give_dates) {
-      <button class="primary" on.click={@open_form = :dates_away}>"Give dates away"</button>
-    }
-  </div>
+  if me.rights.has(:manage) {
+    <menus.Menu class="ghost">
+      view label() { "Particulars" }
+      <menus.MenuItem on.click={@open_form = :particulars}>"Edit the particulars"</menus.MenuItem>
+      <menus.MenuItem on.click={@open_form = :handover}>
+        "Hand the berth to a new holder"
+      </menus.MenuItem>
+    </menus.Menu>
+  }
+  if me.rights.has(:give_dates) {
+    <button class="primary" on.click={@open_form = :dates_away}>"Give dates away"</button>
+  }
   if @open_form is some(which) {
     match which {
       :dates_away => <GiveDatesDialog berth_id={id} on.close={@open_form = none}/>

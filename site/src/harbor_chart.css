@@ -15,6 +15,7 @@
 .night a:hover::after { content: "+"; font-size: 1.3rem }
 .asked-back { background-image: repeating-linear-gradient(135deg, var(--red-ink) 0 1.5px, #0000 1.5px 6px) }
 .bar { z-index: 1; display: block; grid-row: 1; align-self: center; width: auto; min-height: 0; margin-inline: 2px 3px; padding: 0.15rem 0.6rem; overflow: hidden; border-radius: 3px 1rem 1rem 3px; background: var(--lent); color: var(--background); font-size: 0.92rem; font-style: italic; text-align: start; text-overflow: ellipsis; white-space: nowrap }
+.legend { gap: 0.25rem 1.5rem; max-width: none }
 .bar:disabled { opacity: 1 }
 .bar:enabled:hover { filter: brightness(1.2) }
 

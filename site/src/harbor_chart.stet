@@ -34,7 +34,7 @@ pub view HarborChart(chart: Chart) {
       />
     }
   </div>
-  <p class="row hint">
+  <p class="row hint legend">
     <span><span class="swatch use-home"></span>"Holder's own"</span>
     <span>
       <span class="swatch use-free"></span>

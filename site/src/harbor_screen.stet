@@ -44,12 +44,10 @@ view HarborScreen(
 view Buttons(may_manage: Bool) {
   var is_adding = false
 
-  <div class="row no-print">
-    if may_manage {
-      <button class="ghost" on.click={@is_adding = true}>"Add a berth"</button>
-    }
-    <a class="button primary" href="/visitors/new">"Enter a visitor"</a>
-  </div>
+  if may_manage {
+    <button class="ghost" on.click={@is_adding = true}>"Add a berth"</button>
+  }
+  <a class="button primary" href="/visitors/new">"Enter a visitor"</a>
   if @is_adding { <NewBerthDialog on.close={@is_adding = false}/> }
 }
 
@@ -65,7 +63,7 @@ view WeekTurner(period: Span, edit from: time.Date?) {
     <button class="icon" aria-label="A week later" on.click={@from = nights.date(period.from + 7)}>
       <Icon name={icons.chevron_right}/>
     </button>
-    <h2>{dates.range(period)}</h2>
+    <h2>{dates.range(Span { from: period.from, to: period.to - 1 })}</h2>
     if @from is not none {
       <button class="link" on.click={@from = none}>"This week"</button>
     }
