@@ -136,3 +136,16 @@ test "the manager changes a stay's rate from the berth's page, and its credit fo
     expect tab.texts(test_tabs.css(".stats dd")) == ["€0.00", "0", "€30.00"]
   })
 }
+
+test "moving a boat that's already here leaves its past nights where they were" with test_tabs {
+  play(() => {
+    marina = ledger.marina_in_season()
+    tab = marina.dee.open_tab("/")
+    tab.click("Puffin")
+    tab.click("Move")
+    tab.type("To", "Berth B1")
+    tab.type("Why", "Swell")
+    tab.click("Move the boat")
+    expect marina.stays()[..2] == ["Puffin A1 2–4", "Puffin B1 4–5"]
+  })
+}

@@ -171,3 +171,14 @@ test "a holder reads the manager's reply in the margin" with test_tabs {
     ]
   })
 }
+
+test "the manager is asked before a visitor is left without a berth" with test_tabs {
+  play(() => {
+    marina = marina_with_clash()
+    office = marina.manager.open_tab("/returns")
+    office.click("Grant the return to A1")
+    expect marina.stays() == ["Puffin A1 2–9"]
+    office.click("Strike out their nights")
+    expect marina.stays() == ["Puffin A1 2–3"]
+  })
+}

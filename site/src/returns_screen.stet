@@ -1,5 +1,6 @@
 // The early returns that wait for the manager.
 import calls
+import widgets/dialog
 import widgets/toasts
 import ../../share/dates
 import ../../share/nights
@@ -30,6 +31,17 @@ view WaitingCard(waiting: Waiting) {
 
   fn grant() {
     choices: List<Text?> = @dispute.clashes.map(clash => @new_berths.get(clash.booking.id))
+    if choices.any(choice => choice is none) {
+      question = "Leave a visitor without a berth?"
+      if not await dialog.confirm(
+        question,
+        accept: "Strike out their nights",
+        is_destructive: true,
+      ) {
+        return
+      }
+    }
+
     await Server.returns.grant(@decision.seen, choices)
     toasts.show("{waiting.holder} has the berth back.", kind: :success)
   }

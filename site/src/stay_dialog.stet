@@ -1,6 +1,7 @@
 // The ways to amend a stay.
 import calls
 import editing { Draft }
+import locale
 import time
 import widgets/tabs
 import ../../share/dates
@@ -24,9 +25,13 @@ pub fn key_of(booking: Booking) -> Text { "{booking.berth_id}/{booking.id}" }
 pub view StayDialog(booking: Booking, on.close) {
   live me = Server.account.me()
   live offered = Amendment.all.filter(it => it != :reprice or @me?.rights.has(:manage) == true)
+  live stay = booking.visit.dates
   var chosen = Amendment.correct
 
   <FormDialog title="Amend the stay of {booking.visit.boat}" on.close={on.close()}>
+    <p class="hint">
+      "From {dates.short(@stay.from.day_number())} to {dates.short(@stay.to.day_number())}, at {money.text(booking.nightly_fee)} a night"
+    </p>
     <tabs.Tabs
       id="amendments"
       aria-label="Amendments"
@@ -66,7 +71,7 @@ view CorrectForm(booking: Booking, on.close) {
 
 view MoveForm(booking: Booking, on.close) {
   live decision = calls.deciding_on(booking)
-  var day = booking.visit.dates.from
+  var day = likely_move(booking.visit.dates, locale.local_date(Clock.now()))
   var berth_id = ""
 
   <form
@@ -89,6 +94,11 @@ view MoveForm(booking: Booking, on.close) {
     <ReasonField/>
     <FormButtons submit="Move the boat" on.cancel={on.close()}/>
   </form>
+}
+
+// A boat that's already here moves tonight, so that its holder keeps the nights lent so far.
+fn likely_move(stay: Dates, today: time.Date?) -> time.Date {
+  if today is some(day) and stay.from <= day and day < stay.to { day } else { stay.from }
 }
 
 // The berths that could take the rest of a stay, from `day` on.
