@@ -41,6 +41,26 @@ export mutation give(
   db.write(tx, berth_id, :absence(db.next_number(berth_id), absence))
 }
 
+// This is for news that arrives after the berth has changed hands.
+export mutation give_for_former_holder(
+  user: User,
+  zone: ServerZone,
+  edit db: State,
+  edit tx: Tx,
+  berth_id: Text,
+  tenure: Int,
+  away: Dates,
+) {
+  permit(user, :manage)
+  if not (0 <= tenure < db.page_for(user, berth_id).tenure()) {
+    fail calls.not_found("The berth has no such former holder.")
+  }
+
+  absence = Absence { tenure, nights: away.checked_span() }
+  check_is_over(absence.nights, day_of(tx.now, zone))
+  db.write(tx, berth_id, :absence(db.next_number(berth_id), absence))
+}
+
 // `away` is none to call the trip off. New dates take the place of any that were waiting.
 export mutation change(
   user: User,
@@ -55,6 +75,7 @@ export mutation change(
   wanted = away.map(given => given.checked_span())
   if wanted is some(span) {
     check_adds_no_past_night(user, span, absence.nights, day_of(tx.now, zone))
+    if absence.tenure != page.tenure() { check_is_over(span, day_of(tx.now, zone)) }
   }
 
   new_dates: Change = :absence(id, wanted.map(span => Absence { ..absence, nights: span }))
@@ -94,5 +115,11 @@ fn check_adds_no_past_night(user: User, wanted: Span, standing: Span?, today: Da
         "The night of {dates.short(night)} has passed. Ask the manager to enter it for you."
       )
     }
+  }
+}
+
+fn check_is_over(span: Span, today: Day) {
+  if span.to > today {
+    fail calls.invalid("A former holder's dates away have to be over.")
   }
 }

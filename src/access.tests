@@ -63,6 +63,7 @@ fn set_up_holder(name: Str) -> Customer {
       "/_calls/people/*",
       "/_calls/stays/*",
       "/_calls/harbor/*",
+      "/_calls/absences/give_for_former_holder",
       "/_calls/statements/*",
       "/_calls/sample/*",
       "/_calls/returns/*",

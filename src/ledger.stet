@@ -34,7 +34,8 @@ pub data Sheet {
   nightly_fee: Money,
   holder: Text,
   boat: Text,
-  today: Day,  // the day at which the book is open
+  former_holders: List<Text>,  // by tenure, and only for the manager
+  today: Day,                  // the day at which the book is open
   is_earlier: Bool,
   month: time.YearMonth,
   nights: List<Night>,
@@ -65,6 +66,7 @@ export query sheet(
     nightly_fee: page.berth.rate.fee,
     holder: page.berth.holder.name,
     boat: page.berth.holder.boat,
+    former_holders: if may(user, :manage) { page.former_holders.map(it => it.name) } else { [] },
     today,
     is_earlier: mark.is_earlier(),
     month: open_month,

@@ -13,6 +13,9 @@ pub data Page {
 
 pub fn Page.tenure(self) -> Tenure { @former_holders.size }
 
+// Everyone who has held the berth, by tenure.
+pub fn Page.holders(self) -> List<Holder> { @former_holders + [@berth.holder] }
+
 pub fn Page.is_away(self, night: Day) -> Bool {
   any _, absence in @absences { absence.nights.has(night) }
 }

@@ -25,8 +25,9 @@ export query waiting(user: User, db: State) -> List<Waiting> {
   permit(user, :manage)
   var found = List<Waiting>()
   for (berth_id, page) in db.pages_for(user) {
-    holder = page.berth.holder
-    for id, _ in page.early_returns {
+    for id, absence in page.absences {
+      if not page.early_returns.has(id) { continue }
+      holder = copy page.holders()[absence.tenure]
       dispute = dispute_over(db, user, berth_id, page, id)
       found.push(Waiting {
         dispute,

@@ -71,7 +71,7 @@ fn of_berth(
   }
 
   var found = List<Statement>()
-  for tenure, holder in present.former_holders + [present.berth.holder] {
+  for tenure, holder in present.holders() {
     then = earlier.map(page => credit.balance(page, tenure, year, mark.day)) else Balance {}
     uncorrected = earlier.map(page => credit.balance(page, tenure, year, mark.today))
       else Balance {}

@@ -75,3 +75,26 @@ test "a stay over New Year is credited to each year by its nights" {
     }
   })
 }
+
+test "late news about a former holder's time is credited to them" with test_tabs {
+  play(() => {
+    marina = marina_in_season()
+    margin.hand_a1_to_bo(marina)
+    tab = marina.manager.open_tab("/berths/{marina.a1}")
+    tab.click("Give dates away")
+    tab.type("Whose dates", "Ann (former)")
+    tab.type("Leaving on", "2027-02-20")
+    tab.type("Back on", "2027-02-25")
+    tab.click("Sign the book")
+    marina.enter("Auk", -6, -5)
+    tab.visit("/credit")
+    expect tab.texts(css(".holders b"))[..2] == ["€35.38", "€0.00"]
+
+    to_come = Server.absences.give_for_former_holder(marina.a1, 0, march_dates(4, 5))
+    expect marina.manager.send(to_come) fails e and e.message.contains("have to be over")
+    expect marina.bo.send(to_come) fails e and e.kind is :forbidden
+    last_trip = Seen.of(marina.manager.send(Server.absences.list(marina.a1))[0])
+    expect marina.manager.send(Server.absences.change(last_trip, march_dates(1, 5))) fails e
+      and e.message.contains("have to be over")
+  })
+}

@@ -41,7 +41,7 @@ view BerthScreen(
       <div class="row no-print">
         <button class="ghost wide-only" on.click={Window.print()}>"Print"</button>
         if @me.rights.has(:manage) { <TurnBack as_of={edit @as_of}/> }
-        if not sheet.is_earlier { <Buttons id={id} me={@me}/> }
+        if not sheet.is_earlier { <Buttons id={id} me={@me} sheet={sheet}/> }
       </div>
     </header>
     if sheet.is_earlier {
@@ -108,7 +108,7 @@ view Spread(sheet: Sheet) {
 
 type Form = dates_away | particulars | handover
 
-view Buttons(id: Text, me: Me) {
+view Buttons(id: Text, me: Me, sheet: Sheet) {
   var open_form: Form? = none
 
   if me.rights.has(:manage) {
@@ -125,7 +125,7 @@ view Buttons(id: Text, me: Me) {
   }
   if @open_form is some(which) {
     match which {
-      :dates_away => <GiveDatesDialog berth_id={id} on.close={@open_form = none}/>
+      :dates_away => <GiveDatesDialog berth_id={id} sheet={sheet} on.close={@open_form = none}/>
       :particulars => <ParticularsDialog id={id} on.close={@open_form = none}/>
       :handover => <HandoverDialog id={id} on.close={@open_form = none}/>
     }

@@ -6,18 +6,39 @@ import ../../share/dates
 import ../../share/nights { Span }
 import ../../src/absences { Trip }
 import ../../src/harbor_time { Dates }
+import ../../src/ledger { Sheet }
 import ./layout { Field, FormButtons, FormDialog }
 
-pub view GiveDatesDialog(berth_id: Text, on.close) {
+pub view GiveDatesDialog(berth_id: Text, sheet: Sheet, on.close) {
+  var whose = ""  // This is a former holder's tenure, or blank for the present holder.
+
+  fn give(away: Dates) {
+    match @whose.to_int() {
+      some(tenure) => await Server.absences.give_for_former_holder(berth_id, tenure, away)
+      none => await Server.absences.give(berth_id, away)
+    }
+  }
+
   <FormDialog title="Dates away" on.close={on.close()}>
     <form
       on.submit={
-        await Server.absences.give(berth_id, form)
+        await give(form)
         form.reset()
         toasts.show("Those dates are in the book.", kind: :success)
         on.close()
       }
     >
+      if not sheet.former_holders.is_empty() {
+        <label>
+          "Whose dates"
+          <select value={edit @whose}>
+            <option value="">{sheet.holder}</option>
+            for tenure, name in sheet.former_holders key tenure {
+              <option value="{tenure}">"{name} (former)"</option>
+            }
+          </select>
+        </label>
+      }
       <AwayFields span={none}/>
       <p class="hint">
         "The berth may be lent from the evening you leave until the morning you're back."
