@@ -1,10 +1,12 @@
-import test_tabs { open_tab }
+import test_tabs { css }
 import server/scenarios { TestClient, anonymous, checkpoint }
 import ./account { mailed_code, signed_in }
 import ./main { play }
+import ./marina { Marina, march_dates }
 import ./people
 import ./reset
 import ./roles { Role }
+import ./absences
 
 // Returns someone whom the manager has invited, and their account's id.
 pub fn invited(name: Str, role: Role = :holder) -> (TestClient, Text) {
@@ -32,9 +34,11 @@ test "the manager invites a dockhand, changes their role, and disables them"
 
     ann = signed_in("ann")
     expect ann.send(Server.account.me()).role == :dockhand
-    office.click("Make ann@example.com holder")
+    office.click("Change ann@example.com")
+    office.click("Make holder")
     expect ann.send(Server.account.me()).role == :holder
-    office.click("Disable ann@example.com")
+    office.click("Change ann@example.com")
+    office.click("Disable")
     expect ann.send(Server.account.me()) fails e and e.kind is :signed_out
   })
 }
@@ -56,5 +60,20 @@ test "a manager can disable another, even the first, but not themselves" with sc
     ann.send(Server.people.set_disabled(id_of(ann, "manager"), true))
     expect first.send(Server.people.list()) fails e and e.kind is :signed_out
     expect ann.send(Server.people.set_disabled(ann_id, true)) fails e and e.kind is :forbidden
+  })
+}
+
+test "a new name signs new notes, and leaves the old ones as they were" with scenarios, test_tabs {
+  play(() => {
+    marina = Marina()
+    office = marina.manager.open_tab("/people")
+    office.click("Change manager@example.com")
+    office.click("Rename")
+    office.type("Signs the book as", "Edith")
+    office.click("Save")
+    marina.manager.send(Server.absences.give(marina.a1, march_dates(5, 8)))
+    office.visit("/berths/{marina.a1}")
+    expect office.texts(css(".margin small"))
+      == ["Edith, manager, 1 Mar 2027, 09:00", "Harbor Manager, manager, 1 Mar 2027, 09:00"]
   })
 }
