@@ -1,14 +1,18 @@
-import calls { Seen }
+import calls { Edit, ExportCall, Seen }
 import server/access_test { Customer }
 import server/scenarios { TestClient, anonymous }
 import server/two_worlds
 import ./account { signed_in }
 import ./berths { berth_for }
 import ./main { play }
-import ./marina { march_dates, visit_of }
+import ./marina { Marina, march_dates, visit_of }
 import ./people { invited }
+import ../share/money { Rate }
 import ./absences { Trip }
-import ./stays
+import ./stays { Booking, Visit }
+import ./ledger
+import ./corrections
+import ./harbor
 
 // This finds each export by itself, and fails if one holder can see or change what's another's, or
 // if anyone can use what their role may not.
@@ -32,6 +36,75 @@ test "only the manager can tell what someone's email address is" with scenarios 
       () => manager.post_call(Server.people.invite("Ann", "ann@example.com", :holder)),
       () => manager.post_call(Server.people.invite("Ann", "amy@example.com", :holder)),
     )
+  })
+}
+
+test "nothing tells a holder their visitor's names, or what the staff remarked" with scenarios {
+  set_time_limit(5m)
+  two_worlds.run(play, worlds => {
+    marina = Marina.with_holders_away()
+    marina.enter("Puffin", 5, 12)
+    booking = marina.booking("Puffin")
+    _ = worlds.secretly_either(
+      owner: marina.dee,
+      outsiders: [copy marina.ann],
+      () => marina.dee.post_call(renaming(booking, "Auk")),
+      () => marina.dee.post_call(renaming(booking, "Guillemot")),
+    )
+
+    ask_to_return(marina.ann, marina.a1)
+    marina.ann.send(Server.absences.withdraw_return(seen_trip(marina.ann, marina.a1)))
+    _ = marina.ann.send(Server.ledger.sheet(marina.a1, none, none))
+
+    // A right guess at the name gets the same answer as a wrong one.
+    guess = Booking { ..booking, visit: Visit { ..booking.visit, boat: "Auk", skipper: "Auk" } }
+    _ = marina.ann.post_call(Server.corrections.strike_out(Seen.of(guess), "A guess"))
+    _ = marina.ann.post_call(Server.stays.enter(marina.a1, guess.visit))
+  })
+}
+
+fn renaming(booking: Booking, secret: Str) -> ExportCall<Visit> {
+  change = Edit.of(booking.visit, Visit { ..booking.visit, boat: secret, skipper: secret })
+  Server.corrections.correct(booking.berth_id, booking.id, change, secret)
+}
+
+test "nothing tells a holder or a stranger what happens in another's berth" with scenarios {
+  set_time_limit(5m)
+  two_worlds.run(play, worlds => {
+    Marina { ann, bo, dee, a1, .. } = Marina()
+    _ = worlds.secretly(owner: ann, outsiders: [copy bo, anonymous()], () => {
+      ann.send(Server.absences.give(a1, march_dates(5, 20)))
+      dee.post_call(Server.stays.enter(a1, visit_of("Puffin", 8, 12)))
+    })
+
+    guess = Seen.of(Trip { berth_id: a1, id: 2, nights: page.march_nights(5, 20), waiting: none })
+    _ = bo.post_call(Server.absences.change(guess, none))
+    _ = bo.post_call(Server.absences.withdraw_return(guess))
+    _ = bo.post_call(Server.absences.give(a1, march_dates(6, 7)))
+    _ = bo.post_call(Server.ledger.sheet(a1, none, none))
+  })
+}
+
+test "nothing tells a dockhand a holder's share" with scenarios {
+  set_time_limit(5m)
+  two_worlds.run(play, worlds => {
+    marina = Marina.with_holders_away()
+    marina.enter("Puffin", 5, 12)
+    Marina { manager, dee, a1, .. } = marina
+    seen = Seen.of(manager.send(Server.stays.list(none)).rows[0].booking)
+    _ = worlds.secretly_either(
+      owner: manager,
+      outsiders: [copy dee],
+      () => manager.post_call(
+        Server.corrections.reprice(seen, Rate { fee: 30, share: 50 }, "Agreed")
+      ),
+      () => manager.post_call(
+        Server.corrections.reprice(seen, Rate { fee: 30, share: 60 }, "Agreed")
+      ),
+    )
+
+    _ = dee.send(Server.ledger.sheet(a1, none, none))
+    _ = dee.send(Server.harbor.chart(none, none))
   })
 }
 
