@@ -8,10 +8,6 @@ import ./page { Page }
 // A night is owed once it's over. Until then it's still to come.
 pub data Balance { owed: Money = 0, to_come: Money = 0 }
 
-pub fn Balance.plus(self, other: Balance) -> Balance {
-  Balance { owed: @owed + other.owed, to_come: @to_come + other.to_come }
-}
-
 // What one of the berth's holders gets for one night, or none if they didn't lend it.
 pub fn for_night(page: Page, tenure: Tenure, night: Day) -> Fee? {
   // A night that was lent earns its stay's rate for the holder who was away, and for no other.
