@@ -14,6 +14,8 @@
   --popover: light-dark(#fdf9ed, #2a261f);
   --muted: light-dark(#f0e7d0, #302b23);
   --secondary: light-dark(#ece1c6, #3b352a);
+  --primary-text: light-dark(#1f3f7a, #a9c3f0);
+  --input: light-dark(#7d7462, #948b78);
   --accent: light-dark(#f0e7d0, #302b23);
   --border: light-dark(#dccfae, #443d30);
 

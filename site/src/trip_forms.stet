@@ -50,6 +50,7 @@ pub view GiveDatesDialog(berth_id: Text, sheet: Sheet, on.close) {
 
 pub view ChangeDatesDialog(trip: Trip, on.save: Dates, on.close) {
   <FormDialog title="Change the dates" on.close={on.close()}>
+    // allow(unchecked-edit): These are sent with a Seen of the trip, which refuses a stale change.
     <form on.submit={await on.save(form)}>
       <AwayFields span={trip.nights}/>
       <p class="hint">{may_wait}</p>
