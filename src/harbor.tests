@@ -5,6 +5,7 @@ import ./main { play }
 import ./marina { Marina, march_dates, wait_days }
 import ./people { invited }
 import ./absences
+import ./returns
 
 with scenarios
 
@@ -67,5 +68,14 @@ test "an empty book offers the manager a sample season" with test_tabs {
     tab.click("Berth A3")
     expect tab.texts(css(".margin small")).all(signed => signed.contains(", sample "))
     expect tab.texts(css(".stats dd")) == ["€140.80", "11", "€115.20"]
+  })
+}
+
+test "the chart marks the nights that a holder has asked back, and doesn't offer them"
+    with test_tabs {
+  play(() => {
+    tab = returns.marina_with_clash().dee.open_tab("/")
+    expect tab.count(css(".chart .asked-back")) == 16  // from the 3rd to the 18th
+    expect tab.count(css(".chart .asked-back a")) == 0
   })
 }

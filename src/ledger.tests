@@ -50,6 +50,9 @@ test "a holder reads each night and its credit, without the visitors' names"
     expect tab.count(css(".year .use-lent")) == 5 and tab.count(css(".year .use-free")) == 14
     expect not tab.received_text().contains("Puffin")
 
+    // Today is the Thursday of March's first week, so it's the fourth square.
+    expect tab.count(css(".days > .today:nth-child(4)")) == 1
+
     tab.click("February 2027")
     expect rows(tab, ".nights").size == 28
     tab.click("Later year")

@@ -55,6 +55,10 @@ test "picking a night leaves just the notes that explain its credit" with scenar
     expect tab.texts(css(".margin .moved")) == ["+€11.38", "−€12.00", "+€12.00"]
     expect ledger.rows(tab, ".nights")[2]
       == "Wed 3 Mar | Lent to a visitor | €32.50 | €11.38 | 3, 6, 7"
+
+    // A boat doesn't have the night of the day that it leaves.
+    tab.click("Sat 6 Mar")
+    expect tab.texts(css(".margin strong")) == ["Dates away given"]
   })
 }
 
@@ -83,6 +87,19 @@ test "a new holder sees none of the last one's notes, nights or credit" with sce
     expect tab.count(css(".margin li")) == 0 and tab.count(css(".year .use-home")) == 365
     expect tab.texts(css(".stats dd")) == ["€0.00", "0", "€0.00"]
     expect not tab.received_text().contains("Ann")
+  })
+}
+
+test "a new holder is shown only their own part of a stay that runs over the handover"
+    with scenarios, test_tabs {
+  play(() => {
+    marina = marina_in_season()
+    hand_a1_to_bo(marina)
+    marina.bo.send(Server.absences.give(marina.a1, march_dates(4, 10)))
+    change_dates(marina, "Puffin", 1, 6)
+    tab = marina.bo.open_tab("/berths/{marina.a1}")
+    expect tab.texts(css(".moved")) == ["+€24.00"]
+    expect tab.texts(css(".stats dd")) == ["€0.00", "0", "€24.00"]
   })
 }
 

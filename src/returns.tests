@@ -7,6 +7,7 @@ import ./main { play }
 import ./margin { newest_note }
 import ./marina { Marina, march_dates, visit_of, wait_days }
 import ./page { march_nights }
+import ./berths
 
 with scenarios
 
@@ -128,6 +129,15 @@ test "if a return and a visitor are entered at once, one is refused or the retur
       expect marina.trip().nights == march_nights(1, if is_lent { 20 } else { 3 })
       expect (marina.trip().waiting is not none) == is_lent
     })
+  })
+}
+
+test "a berth isn't handed over while a return is waiting" {
+  play(() => {
+    Marina { manager, a1, .. } = marina_with_clash()
+    holder = manager.send(Server.berths.particulars(a1)).holder
+    expect manager.send(Server.berths.hand_over(a1, Seen.of(holder), holder)) fails e
+      and e.message == "An early return is waiting on this berth. Answer it first."
   })
 }
 

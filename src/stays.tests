@@ -88,6 +88,17 @@ test "a berth can't be made too small for a visitor who has yet to leave" {
   })
 }
 
+test "the shortest berth is offered first" {
+  play(() => {
+    Marina { manager, a1, .. } = Marina.with_holders_away()
+    berth = manager.send(Server.berths.particulars(a1))
+    longer = Berth { ..berth, room: Dimensions { ..berth.room, length: 15 } }
+    _ = manager.send(Server.berths.update(a1, Edit.of(berth, longer)))
+    offered = manager.send(Server.stays.openings(small_boat, march_dates(5, 8)))
+    expect offered.map(it => it.name) == ["B1", "A1"]
+  })
+}
+
 // ## Through the page
 
 pub fn describe_boat(tab: BrowserTab, boat: Str) {
