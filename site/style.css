@@ -13,7 +13,7 @@
   --card: light-dark(#fdf9ed, #2a261f);
   --popover: light-dark(#fdf9ed, #2a261f);
   --muted: light-dark(#f0e7d0, #302b23);
-  --secondary: light-dark(#ece1c6, #3b352a);
+  --secondary: light-dark(#f0e7d0, #3b352a);
   --primary-text: light-dark(#1f3f7a, #a9c3f0);
   --input: light-dark(#7d7462, #948b78);
   --accent: light-dark(#f0e7d0, #302b23);
@@ -80,11 +80,21 @@ h3, .label { font-size: 0.78rem; font-weight: 600; letter-spacing: 0.09em; text-
   box-shadow: 2px 2px var(--border), 4px 4px var(--background), 6px 6px var(--border), 8px 10px 18px #0008;
 }
 
+@media (max-width: 72rem) {
+  .book > header .row span { display: none }
+}
+
+@media (48rem < width <= 72rem) {
+  .book .brand span { display: none }
+}
+
 @media (max-width: 48rem) {
   .book .brand { font-size: 0.9rem; letter-spacing: 0; white-space: nowrap }
   .book .stats { gap: 0.75rem; grid-template-columns: repeat(3, minmax(0, 1fr)) }
   .book .stats dt { font-size: 0.8rem }
   .book .stats dd { font-size: 1.3rem }
+  .trips li > div { flex-basis: 100% }
+  .nights :is(th, td):nth-child(5) { display: none }
   .book .movements dd { font-size: 0.95rem }
   .book > main > header .row { gap: 0.25rem 0 }
   .book > header nav { background: var(--weave); border-color: #e5c87844 }
@@ -130,6 +140,7 @@ h3, .label { font-size: 0.78rem; font-weight: 600; letter-spacing: 0.09em; text-
 .form-dialog h3 { margin-block: 0.25rem -0.5rem }
 .fields { display: grid; gap: 0.75rem; grid-template-columns: repeat(auto-fit, minmax(5.5rem, 1fr)) }
 .fields input, input[role=combobox] { width: 100%; min-width: 0 }
+button:not([class], [role], th *), button.small:not(.ghost) { box-shadow: inset 0 0 0 1px var(--border) }
 .hint { font-size: 0.92rem; color: var(--muted-foreground) }
 .slip { max-width: 30rem }
 .mishap { margin: 3rem auto }

@@ -149,9 +149,9 @@ view Totals(sheet: Sheet) {
 
   <dl class="stats">
     <div>
-      <dt>"Credit owed for {sheet.month.year}"</dt><dd>{money.text(summary.balance.owed)}</dd>
+      <dt>"Credit for {sheet.month.year}"</dt><dd>{money.text(summary.balance.owed)}</dd>
     </div>
     <div><dt>"Nights lent"</dt><dd>"{summary.nights_lent}"</dd></div>
-    <div><dt>"Credit still to come"</dt><dd>{money.text(summary.balance.to_come)}</dd></div>
+    <div><dt>"Credit to come"</dt><dd>{money.text(summary.balance.to_come)}</dd></div>
   </dl>
 }

@@ -39,11 +39,13 @@ pub view Book(children: view()) in Layout {
 
   <div class="shell book">
     <header>
-      <a class="brand" href="/"><Icon name={icons.anchor}/>"The Borrowed Berth Book"</a>
+      <a class="brand" href="/" aria-label="The Borrowed Berth Book">
+        <Icon name={icons.anchor}/><span>"The Borrowed Berth Book"</span>
+      </a>
       <Contents me={@me}/>
       <div class="row">
         <a href="/account" aria-label="Your account">
-          <Icon name={icons.signature}/><span class="wide-only">{@me.name}</span>
+          <Icon name={icons.signature}/><span>{@me.name}</span>
         </a>
         <button class="ghost small" on.click={Server.sign_out("/")}>"Sign out"</button>
       </div>

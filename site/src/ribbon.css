@@ -11,4 +11,4 @@
   print-color-adjust: exact;
 }
 .ribbon p { margin: 0 }
-.ribbon button { background: #00000038; color: inherit }
+.ribbon button { background: #00000038; color: inherit; --border: #fdf3dc66 }
