@@ -25,3 +25,18 @@ The book:
 
 ## Other rules
 - A night goes by the date of its evening. A boat that leaves on the 5th doesn't have the night of the 5th, so another can arrive that day.
+- Money is in euros, and sizes are in meters. A new berth credits its holder 40% unless the manager says otherwise. Each night is rounded to the cent by itself, and half a cent goes to the holder.
+- A stay keeps the rate that its berth had when it was entered, even if it's entered late. Only the manager can change that.
+- A boat that's moved keeps its fee, and the new berth's holder gets their own share of it.
+- Amending a stay takes a reason, which only the staff read. A holder does see their visitors' dates, sizes and fees.
+- A boat can't be in two berths on one night. It's the same boat if its name and its skipper's both match.
+- Dockhands may enter and correct past nights, and a holder may report a return late. Only the manager adds dates away that have passed.
+- Leaving later, or calling a trip off, waits for the manager as an early return does, if it takes back a visitor's night.
+- While a return waits, no visitor can gain a night that the holder has asked for. The holder can withdraw it, or replace it with other dates. It still waits if the visitor goes meanwhile.
+- Granting a return ends each clashing stay at the first night that's wanted back, and moves the rest of it or strikes that out. If that night has passed, the stay has to be corrected first.
+- The holder reads the manager's reply to a declined return. It's refused if it has the whole name of a boat or a skipper on that page, but a part of a name isn't noticed.
+- A berth can't be made too small for a visitor who has yet to leave. It can't be handed over until its holder's dates away are over and no return waits.
+- Changing who a berth's holder signs in as isn't a handover, so that account sees all of that holder's time.
+- An earlier day is read as it stood at its close, in the marina's time zone, when that day's own night was still to come.
+- An entry is for at most 366 nights, in the years 2000 to 2099. Two berths can't share a name, and a berth is never removed.
+- An account has one role, so a dockhand who also holds a berth needs two.
