@@ -18,11 +18,11 @@ An empty book offers to load a sample season. Nothing is ever erased, so start t
 - Only the staff write notes about visitors. Only a holder or the manager writes dates away. Only the manager changes a berth, or grants or declines a return.
 - A holder changes no page but their own.
 
-**Proved of the function that decides.** That the routes and screens use these functions rightly is only tested.
+**Proved of the function that decides.** That the routes and screens use these functions rightly is only tested. So are the short definitions that the claims share with the code: which nights a stay has, and which are away or asked back.
 - A page takes a new visitor exactly when the boat fits and, on every night, the holder is away, hasn't asked to be back, and has no other visitor (src/objections.stet).
-- No change that a page takes leaves two visitors on one night, a visitor on a night when the holder is home, or dates away that overlap.
+- No change that a page takes brings about two visitors on one night, a visitor on a night when the holder is home, or dates away that overlap.
 - Noting an early return that waits leaves the dates away and the stays as they were (src/page.stet). Deciding that it has to wait is only tested.
-- A night that's lent earns its stay's rate for the holder who was away, and for no other. A night with no visitor earns nothing. A balance is the sum of its nights (src/credit.stet).
+- On a page with none of those faults, a night that's lent earns its stay's rate for the holder who was away, and for no other. A night with no visitor earns nothing. A balance is the sum of its nights (src/credit.stet).
 - A night's credit is the holder's share of the fee, to the nearest cent, and is never more than the fee (share/money.stet).
 - One function can read saved visitors' names and remarks, and it gives them only to the staff. The one that hands out pages gives a holder only their own (src/access.stet).
 
