@@ -106,6 +106,11 @@ pub fn State.visitor_for(self, user: User, visitor_id: Str) -> Visitor? {
   for_staff(user, stored)
 }
 
+// Every visitor's names that were ever saved, even those since corrected. A holder gets none.
+pub fn State.visitors_for(self, user: User) -> List<Visitor> {
+  @visitors.all().values().filter_map(stored => copy for_staff(user, stored))
+}
+
 // Returns none to a holder, and for a note that has no remark.
 pub fn State.remark_for(self, user: User, berth_id: Str, number: Int) -> Remark? {
   stored = try @remarks.get((berth_id, number))

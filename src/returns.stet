@@ -1,6 +1,7 @@
 // Early returns that clash with a visitor, and the manager's answers to them.
 import calls { Seen }
 import text_search
+import unicode
 import server/backend { ServerZone, Tx, User }
 import ../share/dates
 import ../share/nights { Day, Span }
@@ -82,18 +83,24 @@ export mutation decline(
   seen: Seen<Dispute>,
   reply: Remark,
 ) {
-  page = unchanged(db, user, seen)
-  for _, stay in page.stays {
-    visitor = stays.visitor_of(db, user, stay)
-    if mentions(reply, visitor.boat) or mentions(reply, visitor.skipper) {
+  _ = unchanged(db, user, seen)
+  check_names_nobody(db, user, reply)
+  db.write(tx, seen.value.berth_id, :answer(seen.value.id, :declined(reply)))
+}
+
+// This goes by every name that was ever saved, since a boat that has left the page is no less
+// secret.
+fn check_names_nobody(db: State, user: User, reply: Str) {
+  if reply.is_blank() { return }
+  words = words_of(reply)
+  for visitor in db.visitors_for(user) {
+    if mentions(words, visitor.boat) or mentions(words, visitor.skipper) {
       fail calls.invalid(
         "The holder will read this, so leave out the names {visitor.boat} and {visitor.skipper}.",
         field: "reply",
       )
     }
   }
-
-  db.write(tx, seen.value.berth_id, :answer(seen.value.id, :declined(reply)))
 }
 
 fn dispute_over(db: State, user: User, berth_id: Str, page: Page, id: Int) -> Dispute {
@@ -126,16 +133,24 @@ fn check_is_to_come(clash: Clash, today: Day) {
 }
 
 // This goes by whole words, so that "stern" doesn't mention a boat called Tern.
-fn mentions(text: Str, name: Str) -> Bool {
+fn mentions(words: Str, name: Str) -> Bool {
   wanted = words_of(name)
-  not wanted.is_empty() and " {words_of(text).join(" ")} ".contains(" {wanted.join(" ")} ")
+  not wanted.is_blank() and words.contains(wanted)
 }
 
-fn words_of(text: Str) -> List<Text> {
+// In lower case, with one space on each side of every word. Everyday punctuation is left out, and
+// any other mark is a word by itself.
+fn words_of(text: Str) -> Text {
   var plain = ""
   for char in text_search.fold(text).chars {
-    plain.push_char(if `.,;:!?'"()/-–—‘’“”`.contains("{char}") { ' ' } else { char })
+    if unicode.is_letter(char) or unicode.is_digit(char) {
+      plain.push_char(char)
+    } else if `.,;:!?'"()/-–—‘’“”`.contains("{char}") {
+      plain.push(' ')
+    } else {
+      plain.add(" {unicode.trim("{char}")} ")
+    }
   }
 
-  plain.words().list().map(word => Text(word))
+  " {plain.words().list().join(" ")} "
 }

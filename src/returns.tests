@@ -1,3 +1,4 @@
+import calls { Edit }
 import tasks
 import test_tabs { css }
 import server/scenarios
@@ -7,6 +8,7 @@ import ./main { play }
 import ./margin { newest_note }
 import ./marina { Marina, march_dates, visit_of, wait_days }
 import ./page { march_nights }
+import ./stays { Visit }
 import ./berths
 
 with scenarios
@@ -89,6 +91,40 @@ test "declining changes neither entry, and the reply can't name the visitor" {
     expect marina.trip().nights == march_nights(1, 20) and marina.trip().waiting is none
     expect marina.stays() == ["Puffin A1 2–9"]
   })
+}
+
+test "the reply can't name a visitor who was struck out or renamed, or is in another berth" {
+  play(() => {
+    marina = Marina.with_holders_away()
+    marina.enter("Gannet", 12, 14)
+    marina.enter("Muffin", 2, 9)
+    Marina { dee, manager, a1, b1, .. } = marina
+    dee.send(Server.stays.enter(b1, visit_of("Auk", 2, 9)))
+    expect come_back(marina, 3) == :waits_for_manager
+    dee.send(Server.corrections.strike_out(Seen.of(marina.booking("Gannet")), "Not coming"))
+    misheard = marina.booking("Muffin")
+    renaming = Edit.of(misheard.visit, Visit { ..misheard.visit, boat: "Puffin" })
+    _ = dee.send(Server.corrections.correct(a1, misheard.id, renaming, "Misheard"))
+
+    for reply in ["Gannet has gone", "Muffin is staying", "Auk has the only other berth"] {
+      expect manager.send(Server.returns.decline(dispute(marina), reply)) fails e
+        and e.field == "reply"
+    }
+
+    manager.send(Server.returns.decline(dispute(marina), "One has gone, but one is staying."))
+    expect marina.trip().waiting is none
+  })
+}
+
+test "a name is noticed whatever marks stand around it" {
+  reply = each("*Tern*", "[Tern]", "Tern…", "«Tern»", "Auk&Tern", "_Tern_", "the\u{a0}TÉRN")
+  expect mentions(words_of(reply), "Tern")
+  expect not mentions(words_of("Moor stern to."), "Tern")
+}
+
+test "a name that's all marks is noticed too, and isn't found in every reply" {
+  expect mentions(words_of("★ is staying."), "★")
+  expect not mentions(words_of("Sorry - no. Why?"), each("★", "?", "-"))
 }
 
 test "an answer is refused if the stay has changed, or the return was withdrawn" {
