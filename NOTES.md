@@ -29,6 +29,7 @@ The book:
 - A stay keeps the rate that its berth had when it was entered, even if it's entered late. Only the manager can change that.
 - A boat that's moved keeps its fee, and the new berth's holder gets their own share of it.
 - Amending a stay takes a reason, which only the staff read. A holder does see their visitors' dates, sizes and fees.
+- If a stay runs over a handover, the new holder reads it as if it had only their own nights, and doesn't see a correction to the rest.
 - A boat can't be in two berths on one night. It's the same boat if its name and its skipper's both match.
 - Dockhands may enter and correct past nights, and a holder may report a return late. Only the manager adds dates away that have passed.
 - Leaving later, or calling a trip off, waits for the manager as an early return does, if it takes back a visitor's night.

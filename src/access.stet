@@ -75,12 +75,8 @@ pub fn State.pages_for(self, user: User) -> List<(Text, Page)> {
 // What each note did, leaving out the first `skipped`. A holder gets only those that concern them.
 pub fn State.steps_for(self, user: User, berth_id: Str, skipped: Int = 0) -> List<Step> {
   tenure = @page_for(user, berth_id).tenure()
-  var steps = history.steps(@notes_of(berth_id), skipped: skipped)
-  if not may(user, :see_harbor) {
-    steps.retain(step => step.tenures.has(tenure))
-    for edit step in steps { step.shifts.retain(shift => shift.tenure == tenure) }
-  }
-
+  holder: Tenure? = if may(user, :see_harbor) { none } else { tenure }
+  var steps = history.steps(@notes_of(berth_id), skipped: skipped, holder: holder)
   if not may(user, :see_credit) {
     for edit step in steps { step.shifts.clear() }
   }

@@ -42,7 +42,7 @@ fn notes_for(changes: [Change]) -> List<Note> {
   notes
 }
 
-test "the notes account for every night's credit, and each concerns the holder whose credit it moves" (
+test "the notes account for every night's credit, both in the whole margin and in each holder's" (
   attempts: List<Attempt>,
 ) {
   var changes: List<Change> = [away(0, 1, 8), away(1, 8, 16, tenure: 1)]
@@ -50,20 +50,21 @@ test "the notes account for every night's credit, and each concerns the holder w
   notes = notes_for(changes)
   page = replay(notes) else never
   shifts = steps(notes).flat_map(it => copy it.shifts)
-  for night in march(0)..march(20) {
-    for tenure in 0..2 {
-      explained =
-        shifts.filter(it => it.night == night and it.tenure == tenure).sum(it => it.amount)
+  for tenure in 0..2 {
+    own = shifts.filter(it => it.tenure == tenure)
+    expect steps(notes, holder: tenure).flat_map(it => copy it.shifts) == own
+    for night in march(0)..march(20) {
+      explained = own.filter(it => it.night == night).sum(it => it.amount)
       expect explained == (credit.for_night(page, tenure, night) else 0)
     }
   }
-
-  expect steps(notes).all(it => it.shifts.all(shift => it.tenures.has(shift.tenure)))
 }
 
 test "a correction knows what stood there before, and which nights it moved" {
   all = steps(notes_for([away(1, 1, 20), visit(2, 5, 8), visit(2, 6, 10)]))
-  expect all[0].before is none and all[2].before is none
-  expect all[3].before == visit(2, 5, 8)
+  expect all[0].effect is :other(none, _) and all[2].effect is :stay(none, _)
+  rate = berth_for("A1", "Ann", none).rate
+  expect all[3].effect is :stay(was, _)
+    and was == Lending { visitor_id: "", size: small_boat, nights: [march_nights(5, 8)], rate }
   expect all[3].moved(0, march_nights(1, 30), march(8)) == Balance { owed: -12, to_come: 24 }
 }

@@ -5,9 +5,9 @@ import ../share/dates
 import ../share/money { Rate }
 import ../share/nights { Day, Span }
 import ./account
-import ./entries { Change, Holder, Stay }
+import ./entries { Change, Holder }
 import ./harbor_time { day_of }
-import ./history { Shift, Step }
+import ./history { Effect, Lending, Shift, Step }
 import ./state { State, may }
 
 // One part of an entry. `was` is what stood there before, and `now` is none if it's struck out.
@@ -25,56 +25,67 @@ pub data MarginNote {
 }
 
 pub fn note(db: State, user: User, local: Zone, berth_id: Str, step: Step) -> MarginNote {
-  signature = step.note.signature
+  signature = step.signature
   writer: Text =
     "{signature.name}, {if signature.is_sample { "sample " } else { "" }}{signature.role.name}"
   MarginNote {
     number: step.number,
-    heading: heading(db, user, step),
-    lines: lines(db, user, step),
-    remark: match step.note.change {
-      :answer(_, :declined(reply)) if not reply.is_blank() => reply
+    heading: heading(db, user, step.effect),
+    lines: lines(db, user, step.effect),
+    remark: match step.effect {
+      :other(_, :answer(_, :declined(reply))) if not reply.is_blank() => reply
       else => db.remark_for(user, berth_id, step.number)
     },
     signed: "{writer}, {local.format("%-d %b %Y, %H:%M", signature.at)}",
     written_on: day_of(signature.at, local),
-    nights: step.nights,
+    nights: step.effect.nights(),
     shifts: step.shifts,
   }
 }
 
-fn heading(db: State, user: User, step: Step) -> Text {
-  match (step.before, step.note.change) {
-    (none, :berth(_)) => "Page opened"
-    (_, :berth(_)) => "Particulars changed"
-    (_, :handover(_)) => "Berth handed over"
-    (none, :absence(_, _)) => "Dates away given"
-    (_, :absence(_, none)) => "Dates away called off"
-    (_, :absence(_, _)) => "Dates away changed"
-    (_, :early_return(_, _)) => "Early return asked for"
-    (_, :answer(_, :granted)) => "Early return granted"
-    (_, :answer(_, :declined(_))) => "Early return declined"
-    (_, :answer(_, :withdrawn)) => "Early return withdrawn"
-    (none, :stay(_, some(stay))) => "{boat_name(db, user, stay)} entered"
-    (_, :stay(_, some(stay))) => "{boat_name(db, user, stay)} corrected"
-    (some(:stay(_, some(stay))), :stay(_, none)) => "{boat_name(db, user, stay)} struck out"
-    (_, :stay(_, none)) => panic("only a stay that's on the page is struck out")
+fn heading(db: State, user: User, effect: Effect) -> Text {
+  match effect {
+    :stay(none, some(stay)) => "{boat_name(db, user, stay)} entered"
+    :stay(some(_), some(stay)) => "{boat_name(db, user, stay)} corrected"
+    :stay(some(stay), none) => "{boat_name(db, user, stay)} struck out"
+    :stay(none, none) => panic("only a stay that's on the page is struck out")
+    :other(was, now) => match (was, now) {
+      (none, :berth(_)) => "Page opened"
+      (_, :berth(_)) => "Particulars changed"
+      (_, :handover(_)) => "Berth handed over"
+      (none, :absence(_, _)) => "Dates away given"
+      (_, :absence(_, none)) => "Dates away called off"
+      (_, :absence(_, _)) => "Dates away changed"
+      (_, :early_return(_, _)) => "Early return asked for"
+      (_, :answer(_, :granted)) => "Early return granted"
+      (_, :answer(_, :declined(_))) => "Early return declined"
+      (_, :answer(_, :withdrawn)) => "Early return withdrawn"
+      (_, :stay(_, _)) => panic("a stay has an effect of its own")
+    }
   }
 }
 
-fn boat_name(db: State, user: User, stay: Stay) -> Text {
+fn boat_name(db: State, user: User, stay: Lending) -> Text {
   db.visitor_for(user, stay.visitor_id)?.boat else "Visitor"
+}
+
+fn lines(db: State, user: User, effect: Effect) -> List<Line> {
+  match effect {
+    :stay(was, now) => compared(stay_parts(db, user, was), stay_parts(db, user, now))
+    :other(before, change) => {
+      (was, now) = (parts(db, user, before), parts(db, user, change))
+      if change is :early_return(_, _) | :answer(_, _) {
+        return (was + now).map(part => Line { was: none, now: part })
+      }
+
+      compared(was, now)
+    }
+  }
 }
 
 // A correction shows the entry's first part, which says which entry it is, and the parts it
 // changed.
-fn lines(db: State, user: User, step: Step) -> List<Line> {
-  was = if step.before is some(before) { parts(db, user, before) } else { [] }
-  now = parts(db, user, step.note.change)
-  if step.note.change is :early_return(_, _) | :answer(_, _) {
-    return (was + now).map(part => Line { was: none, now: part })
-  }
-
+fn compared(was: [Text], now: [Text]) -> List<Line> {
   var found = List<Line>()
   for i in 0..max(was.size, now.size) {
     if was.get(i) != now.get(i) {
@@ -87,7 +98,18 @@ fn lines(db: State, user: User, step: Step) -> List<Line> {
   found
 }
 
-fn parts(db: State, user: User, change: Change) -> List<Text> {
+fn stay_parts(db: State, user: User, entry: Lending?) -> List<Text> {
+  stay = entry else return []
+  ranges = stay.nights.map(run => dates.range(run)).join(" and ")
+  [
+    "{ranges}, {dates.night_count(stay.nights.sum(run => run.count()))}",
+    rate_text(user, stay.rate),
+    boat_text(db, user, stay),
+  ]
+}
+
+fn parts(db: State, user: User, entry: Change?) -> List<Text> {
+  change = entry else return []
   match change {
     :berth(berth) => [
       "{berth.name}, up to {berth.room.text()}",
@@ -96,11 +118,6 @@ fn parts(db: State, user: User, change: Change) -> List<Text> {
     ]
     :handover(holder) => [holder_text(db, holder)]
     :absence(_, some(absence)) => ["Away {dates.range(absence.nights)}"]
-    :stay(_, some(stay)) => [
-      "{dates.range(stay.nights)}, {dates.night_count(stay.nights.count())}",
-      rate_text(user, stay.rate),
-      boat_text(db, user, stay),
-    ]
     :early_return(_, request) => match request.wanted {
       some(span) => ["Asks for {dates.range(span)} instead"]
       none => ["Asks not to go at all"]
@@ -114,7 +131,7 @@ fn rate_text(user: User, rate: Rate) -> Text {
   if may(user, :see_credit) { "{fee}, {rate.share}% to the holder" } else { fee }
 }
 
-fn boat_text(db: State, user: User, stay: Stay) -> Text {
+fn boat_text(db: State, user: User, stay: Lending) -> Text {
   visitor = db.visitor_for(user, stay.visitor_id) else return "A boat of {stay.size.text()}"
   "{visitor.boat} ({visitor.skipper}), {stay.size.text()}"
 }

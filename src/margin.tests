@@ -100,6 +100,44 @@ test "a new holder is shown only their own part of a stay that runs over the han
     tab = marina.bo.open_tab("/berths/{marina.a1}")
     expect tab.texts(css(".moved")) == ["+€24.00"]
     expect tab.texts(css(".stats dd")) == ["€0.00", "0", "€24.00"]
+    expect newest_note(tab)[..2] == ["Visitor entered", "4–6 Mar 2027, 2 nights"]
+  })
+}
+
+// Each note's heading and first line, as Bo reads them on A1.
+fn bos_margin(marina: Marina) -> List<Text> {
+  sheet = marina.bo.send(Server.ledger.sheet(marina.a1, none, none)) else never
+  sheet.margin.map(it => "{it.heading}: {it.lines[0].was else "-"} > {it.lines[0].now else "-"}")
+}
+
+test "a new holder reads a correction only as far as it touches their own nights" with scenarios {
+  play(() => {
+    marina = marina_in_season()
+    hand_a1_to_bo(marina)
+    marina.bo.send(Server.absences.give(marina.a1, march_dates(4, 10)))
+    change_dates(marina, "Puffin", 1, 2)
+    marina.enter("Auk", 2, 6)
+    for (from, to) in [(3, 6), (2, 7), (2, 4), (2, 3)] { change_dates(marina, "Auk", from, to) }
+    expect bos_margin(marina) == [
+      "Dates away given: - > Away 4–10 Mar 2027",
+      "Visitor entered: - > 4–6 Mar 2027, 2 nights",
+      "Visitor corrected: 4–6 Mar 2027, 2 nights > 4–7 Mar 2027, 3 nights",
+      "Visitor struck out: 4–7 Mar 2027, 3 nights > -",
+    ]
+  })
+}
+
+test "a former holder's nights are left out even from the middle of a stay" with scenarios {
+  play(() => {
+    marina = marina_in_season()
+    hand_a1_to_bo(marina)
+    for away in [march_dates(-2, 1), march_dates(4, 5), march_dates(5, 10)] {
+      marina.manager.send(Server.absences.give(marina.a1, away))
+    }
+
+    change_dates(marina, "Puffin", 0, 6)
+    expect bos_margin(marina).last()
+      == "Visitor entered: - > 28 Feb – 1 Mar 2027 and 4–6 Mar 2027, 3 nights"
   })
 }
 

@@ -101,19 +101,35 @@ pub fn replay(notes: [Note]) -> Page? {
   page
 }
 
-// The page without anything from the time of its former holders.
+// The page without anything from the time of its former holders. A stay that runs over a handover
+// is cut down to this holder's nights, which may leave it in parts, so stays are numbered afresh.
 pub fn Page.of_present_holder(self) -> Page {
   var own = copy self
   own.former_holders = @former_holders.map(_ => Holder { name: "A former holder", boat: "A boat" })
   own.absences.retain((_, absence) => absence.tenure == @tenure())
   own.early_returns.retain((id, _) => @absences.get(id)?.tenure == @tenure())
-  own.stays.retain((_, stay) => @tenures_during(stay.nights).has(@tenure()))
+  own.stays = @stays_cut_to(@tenure())
   own
 }
 
-// Whose absences these nights fall in.
-pub fn Page.tenures_during(self, nights: Span) -> List<Tenure> {
-  @absences.values()
-    .filter(absence => absence.nights.overlaps(nights))
-    .map(absence => absence.tenure)
+fn Page.stays_cut_to(self, tenure: Tenure) -> Map<Int, Stay> {
+  var parts = Map<Int, Stay>()
+  for _, stay in @stays {
+    for run in @nights_away(tenure, stay.nights) { parts[parts.size] = Stay { ..stay, nights: run } }
+  }
+
+  parts
+}
+
+// The runs of these nights on which one holder is away.
+pub fn Page.nights_away(self, tenure: Tenure, nights: Span) -> List<Span> {
+  var runs = List<Span>(), from: Day = nights.from
+  for night in nights.from..nights.to {
+    if @absences.any((_, it) => it.tenure == tenure and it.nights.has(night)) { continue }
+    if from < night { runs.push(Span { from, to: night }) }
+    from = night + 1
+  }
+
+  if from < nights.to { runs.push(Span { from, to: nights.to }) }
+  runs
 }

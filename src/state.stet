@@ -13,7 +13,7 @@ import server/private_rows { Private }
 import server/saved_state { Tx }
 import server/store
 import ../share/nights { Day }
-import ./entries { Change, Name, Note, Remark, Signature, Visitor }
+import ./entries { Change, Name, Note, Remark, Signature, Tenure, Visitor }
 import ./harbor_time { day_of }
 import ./history { Step }
 import ./objections
