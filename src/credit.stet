@@ -3,6 +3,7 @@
 import ../share/money { Fee, Money }
 import ../share/nights { Day, Span }
 import ./entries { Tenure }
+import ./meaning { covers }
 import ./page { Page }
 
 // A night is owed once it's over. Until then it's still to come.
@@ -11,10 +12,10 @@ pub data Balance { owed: Money = 0, to_come: Money = 0 }
 // What one of the berth's holders gets for one night, or none if they didn't lend it.
 pub fn for_night(page: Page, tenure: Tenure, night: Day) -> Fee? {
   // A night that was lent earns its stay's rate for the holder who was away, and for no other.
-  claim if page.is_sound() {
+  claim if meaning.is_sound(page) {
     every _, stay in page.stays {
       every _, absence in page.absences {
-        if stay.nights.has(night) and absence.nights.has(night) {
+        if covers(stay.nights, night) and covers(absence.nights, night) {
           if absence.tenure == tenure { result == stay.rate.credit() } else { result is none }
         }
       }
@@ -22,9 +23,7 @@ pub fn for_night(page: Page, tenure: Tenure, night: Day) -> Fee? {
   }
 
   // Nobody is credited for an empty berth.
-  claim if result is not none {
-    any _, stay in page.stays { stay.nights.has(night) }
-  }
+  claim if result is not none { meaning.is_lent(page, night) }
 
   if page.tenure_on(night) != tenure { return none }
   page.stay_on(night)?.rate.credit()

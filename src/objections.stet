@@ -3,6 +3,7 @@ import ../share/dates
 import ../share/nights { Day, Span }
 import ../share/sizes { Dimensions }
 import ./entries { Absence, Berth, Change, Stay }
+import ./meaning { covers }
 import ./page { Page }
 
 // Each Day is the first night that stands in the way.
@@ -46,21 +47,23 @@ pub fn to_change(page: Page, change: Change) -> Objection? {
 
 // A change that meets no objection never puts two boats in one berth.
 pub proof fn keeps_pages_sound(page: Page, change: Change) {
-  claim if page.is_sound() and to_change(page, change) is none { changed(page, change).is_sound() }
+  claim if meaning.is_sound(page) and to_change(page, change) is none {
+    meaning.is_sound(changed(page, change))
+  }
 
   if change is :stay(id, stay) { stays_keep_pages_sound(page, id, stay) }
   if change is :absence(id, absence) { absences_keep_pages_sound(page, id, absence) }
 }
 
 proof fn stays_keep_pages_sound(page: Page, id: Int, stay: Stay?) {
-  claim if page.is_sound() and to_change(page, :stay(id, stay)) is none {
-    changed(page, :stay(id, stay)).is_sound()
+  claim if meaning.is_sound(page) and to_change(page, :stay(id, stay)) is none {
+    meaning.is_sound(changed(page, :stay(id, stay)))
   }
 }
 
 proof fn absences_keep_pages_sound(page: Page, id: Int, absence: Absence?) {
-  claim if page.is_sound() and to_change(page, :absence(id, absence)) is none {
-    changed(page, :absence(id, absence)).is_sound()
+  claim if meaning.is_sound(page) and to_change(page, :absence(id, absence)) is none {
+    meaning.is_sound(changed(page, :absence(id, absence)))
   }
 }
 
@@ -78,17 +81,18 @@ pub fn to_stay(page: Page, id: Int?, size: Dimensions, nights: Span) -> Objectio
         and size.beam <= page.berth.room.beam
         and size.draft <= page.berth.room.draft
         and every night in nights.from..nights.to {
-          page.is_away(night)
-            and not page.is_asked_back(night)
-            and every _, stay in page.stays { not stay.nights.has(night) }
+          meaning.is_away(page, night)
+            and not meaning.is_asked_back(page, night)
+            and not meaning.is_lent(page, night)
         })
   }
 
   // A stay that's corrected has a free berth every night too.
   claim if result is none {
     every night in nights.from..nights.to {
-      page.is_away(night)
-        and every other_id, other in page.stays { id == other_id or not other.nights.has(night) }
+      meaning.is_away(page, night) and every other_id, other in page.stays {
+        id == other_id or not covers(other.nights, night)
+      }
     }
   }
 

@@ -2,6 +2,7 @@
 // which changes may be made.
 import ../share/nights { Day, Span }
 import ./entries { Absence, Berth, Change, EarlyReturn, Holder, Note, Stay, Tenure }
+import ./meaning
 
 pub data Page {
   berth: Berth,
@@ -17,6 +18,8 @@ pub fn Page.tenure(self) -> Tenure { @former_holders.size }
 pub fn Page.holders(self) -> List<Holder> { @former_holders + [@berth.holder] }
 
 pub fn Page.is_away(self, night: Day) -> Bool {
+  claim result == meaning.is_away(self, night)
+
   any _, absence in @absences { absence.nights.has(night) }
 }
 
@@ -39,6 +42,8 @@ pub fn Page.stay_on(self, night: Day) -> read Stay? {
 
 // Whether the holder is waiting to hear if they can have this night back.
 pub fn Page.is_asked_back(self, night: Day) -> Bool {
+  claim result == meaning.is_asked_back(self, night)
+
   any id, request in @early_returns {
     @absences.get(id) is some(absence)
       and absence.nights.has(night)
@@ -48,22 +53,30 @@ pub fn Page.is_asked_back(self, night: Day) -> Bool {
 
 // Whether the berth has at most one boat on each night, and at most one holder to credit for it.
 pub fn Page.is_sound(self) -> Bool {
+  claim result == meaning.is_sound(self)
+
   @lends_only_when_away() and @lends_each_night_once() and @has_absences_apart()
 }
 
 fn Page.lends_only_when_away(self) -> Bool {
+  claim result == meaning.is_lent_only_when_away(self)
+
   every _, stay in @stays {
     every night in stay.nights.from..stay.nights.to { @is_away(night) }
   }
 }
 
 fn Page.lends_each_night_once(self) -> Bool {
+  claim result == meaning.has_one_visitor_a_night(self)
+
   every id, stay in @stays {
     every other_id, other in @stays { id == other_id or not stay.nights.overlaps(other.nights) }
   }
 }
 
 fn Page.has_absences_apart(self) -> Bool {
+  claim result == meaning.has_one_absence_a_night(self)
+
   every id, absence in @absences {
     every other_id, other in @absences {
       id == other_id or not absence.nights.overlaps(other.nights)
@@ -115,7 +128,9 @@ pub fn Page.of_present_holder(self) -> Page {
 fn Page.stays_cut_to(self, tenure: Tenure) -> Map<Int, Stay> {
   var parts = Map<Int, Stay>()
   for _, stay in @stays {
-    for run in @nights_away(tenure, stay.nights) { parts[parts.size] = Stay { ..stay, nights: run } }
+    for run in @nights_away(tenure, stay.nights) {
+      parts[parts.size] = Stay { ..stay, nights: run }
+    }
   }
 
   parts
