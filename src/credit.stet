@@ -53,6 +53,24 @@ spec fn cents_between(page: Page, tenure: Tenure, from: Day, to: Day) -> Int {
   range_list(from, to).sum(night => (for_night(page, tenure, night) else 0).units)
 }
 
+// Whether the stays are as they were, and each night that's lent is still in the same dates away.
+pub fn is_untouched(was: Page, now: Page) -> Bool {
+  now.stays == was.stays
+    and every id, absence in was.absences {
+      every _, stay in was.stays {
+        every night in max(stay.nights.from, absence.nights.from)..min(stay.nights.to, absence.nights.to) {
+          now.absences.get(id) is some(kept) and kept.tenure == absence.tenure and kept.nights.has(night)
+        }
+      }
+    }
+}
+
+// `State.rules` asks that of whatever a holder does, which therefore moves nobody's credit.
+pub proof fn untouched_credit_is_the_same(was: Page, now: Page, tenure: Tenure, night: Day) {
+  require meaning.is_sound(was) and meaning.is_sound(now) and is_untouched(was, now)
+  claim for_night(now, tenure, night) == for_night(was, tenure, night)
+}
+
 // How many nights the holder has lent, not counting those that are still to come.
 pub fn nights_lent(page: Page, tenure: Tenure, period: Span, today: Day) -> Int {
   var count = 0

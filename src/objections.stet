@@ -14,6 +14,7 @@ pub type Objection =
   | asked_back(Day)
   | already_away(Span)
   | visitor_in_the_way
+  | another_holders
 
 // No sentence names a visitor, since a holder may be reading it.
 pub fn Objection.sentence(self, berth: Berth) -> Text {
@@ -28,6 +29,7 @@ pub fn Objection.sentence(self, berth: Berth) -> Text {
       "The holder of {berth.name} has asked to be back for the night of {dates.short(night)}."
     :already_away(span) => "That overlaps other dates away, {dates.range(span)}."
     :visitor_in_the_way => "A visitor has {berth.name} on one of those nights."
+    :another_holders => "Dates away can't pass from one holder to another."
   }
 }
 
@@ -39,6 +41,9 @@ fn excess(size: Dimensions, room: Dimensions) -> Text {
 pub fn to_change(page: Page, change: Change) -> Objection? {
   match change {
     :stay(id, some(stay)) => to_stay(page, id, stay.size, stay.nights)
+    :absence(id, some(absence))
+      if page.absences.get(id) is some(standing) and standing.tenure != absence.tenure =>
+        :another_holders
     :absence(id, absence) => to_dates_away(page, id, absence?.nights)
     :early_return(id, request) => to_overlap(page, id, try request.wanted)
     else => none

@@ -42,6 +42,11 @@ test "dates away can't be taken from under a visitor, or laid over others" {
   expect to_change(page, away(1, 5, 23)) == :already_away(march_nights(22, 25))
 }
 
+test "dates away can't pass to another holder, who would get their credit" {
+  page = page_with([away(1, 5, 20), visit(2, 8, 11)])
+  expect to_change(page, away(1, 5, 20, tenure: 1)) == :another_holders
+}
+
 test "a stay in a berth that has since shrunk can be shortened, but not lengthened" {
   var page = page_with([away(1, 5, 20), visit(2, 8, 11)])
   page.apply(:berth(Berth { ..page.berth, room: Dimensions { ..small_boat, draft: 1 } }))

@@ -13,6 +13,7 @@ import server/private_rows { Private }
 import server/saved_state { Tx }
 import server/store
 import ../share/nights { Day }
+import ./credit
 import ./entries { Change, Name, Note, Remark, Signature, Tenure, Visitor }
 import ./harbor_time { day_of }
 import ./history { Step }
@@ -88,6 +89,13 @@ pub State is saved_state.Stored {
       pages.all_old_rows(before.pages, page => page.berth.holder.account_id == tx.user_id)
     kept_own_page = tx.keeps_rule("a holder changes only their own page", is_staff or is_own_page)
     proved require kept_own_page
+
+    credit_stands = is_staff or pages.all_changes(before.pages, (_, was, now) => {
+      was is some(earlier) and now is some(later) and credit.is_untouched(earlier, later)
+    })
+
+    kept_credit = tx.keeps_rule("nothing that a holder does moves credit", credit_stands)
+    proved require kept_credit
 
     boats_fit = pages.all_changes(before.pages, (_, was, now) => {
       now is some(page) and new_visitors_fit(was, page)

@@ -71,6 +71,18 @@ test "a holder changes only their own page" {
   expect broken_by_writing("bo", :holder, away(2, 5, 25)) == "a holder changes only their own page"
 }
 
+test "a holder can't take a lent night back, or pass it to another holder" {
+  change = each(away(2, 5, 10), away(2, 9, 20), :absence(2, none), away(2, 5, 20, tenure: 1))
+  expect broken_by_writing("ann", :holder, change) == "nothing that a holder does moves credit"
+  expect broken_by_writing("ann", :holder, away(2, 8, 11)) is none
+}
+
+test "a holder can't add or remove a stay, even without a note" {
+  change = each(visit(4, 12, 13), :stay(3, none))
+  expect broken_by("ann", :holder, db => { _ = db.pages.update("a1", page => page.apply(change)) })
+    == "nothing that a holder does moves credit"
+}
+
 test "a boat that doesn't fit can't be entered, or put in another's place" {
   too_deep = visit(each(3, 4), 12, 13, size: Dimensions { ..small_boat, draft: 2.5 })
   expect broken_by_writing("dee", :dockhand, too_deep)
