@@ -46,23 +46,41 @@ fn no_such_berth() -> calls.CallError { calls.not_found("There's no such berth i
 
 // As much of a page as the user may see.
 fn shown_to(user: User, page: Page) -> Page? {
-  // A holder gets a page only if it's theirs, and then only their own dates away.
-  claim if user.role < Role.dockhand.rank() and result is some(shown) {
-    page.berth.holder.account_id == user.id
-      and every _, absence in shown.absences { absence.tenure == page.former_holders.size }
-  }
+  claim (result is not none) == can_open(user, page)
+  claim if result is some(shown) { is_right_view(user, page, shown) }
 
   if may(user, :see_harbor) { return page }
   if page.berth.holder.account_id == user.id { page.of_present_holder() } else { none }
 }
 
+// The claims say this for themselves, so that a slip in `has_right` can't change them too.
+pub spec fn is_holder(user: User) -> Bool { user.role < Role.dockhand.rank() }
+
+spec fn can_open(user: User, page: Page) -> Bool {
+  not is_holder(user) or page.berth.holder.account_id == user.id
+}
+
+pub spec fn is_right_view(user: User, page: Page, shown: Page) -> Bool {
+  can_open(user, page)
+    and if is_holder(user) { meaning.is_own_part(shown, page) } else { identical(shown, page) }
+}
+
 pub fn State.page_for(self, user: User, berth_id: Str) -> Page {
+  claim succeeds == (@saved_page(berth_id) is some(saved) and can_open(user, saved))
+  claim if succeeds {
+    @saved_page(berth_id) is some(saved) and is_right_view(user, saved, result)
+  }
+
   page = @pages.get(berth_id) else fail no_such_berth()
   shown_to(user, page) else fail no_such_berth()
 }
 
 // Each page that the user may see, with its berth's id, in the order of the berths' names.
 pub fn State.pages_for(self, user: User) -> List<(Text, Page)> {
+  claim every entry in result {
+    @saved_page(entry.0) is some(saved) and is_right_view(user, saved, entry.1)
+  }
+
   var found = List<(Text, Page)>()
   for row in @pages.all() {
     if shown_to(user, row.value()) is some(page) { found.push((row.key(), page)) }

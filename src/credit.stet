@@ -55,20 +55,29 @@ spec fn cents_between(page: Page, tenure: Tenure, from: Day, to: Day) -> Int {
 
 // Whether the stays are as they were, and each night that's lent is still in the same dates away.
 pub fn is_untouched(was: Page, now: Page) -> Bool {
-  now.stays == was.stays
-    and every id, absence in was.absences {
-      every _, stay in was.stays {
-        every night in max(stay.nights.from, absence.nights.from)..min(stay.nights.to, absence.nights.to) {
-          now.absences.get(id) is some(kept) and kept.tenure == absence.tenure and kept.nights.has(night)
-        }
+  now.stays == was.stays and every id, absence in was.absences {
+    every _, stay in was.stays {
+      every night in max(stay.nights.from, absence.nights.from)..min(
+        stay.nights.to, absence.nights.to,
+      ) {
+        now.absences.get(id) is some(kept)
+          and kept.tenure == absence.tenure
+          and kept.nights.has(night)
       }
     }
+  }
 }
 
 // `State.rules` asks that of whatever a holder does, which therefore moves nobody's credit.
 pub proof fn untouched_credit_is_the_same(was: Page, now: Page, tenure: Tenure, night: Day) {
   require meaning.is_sound(was) and meaning.is_sound(now) and is_untouched(was, now)
   claim for_night(now, tenure, night) == for_night(was, tenure, night)
+}
+
+// A holder's own part of a page gives them the credit that the manager sees on the whole of it.
+pub proof fn own_part_has_all_their_credit(shown: Page, page: Page, night: Day) {
+  require meaning.is_sound(page) and meaning.is_own_part(shown, page)
+  claim for_night(shown, shown.tenure(), night) == for_night(page, page.tenure(), night)
 }
 
 // How many nights the holder has lent, not counting those that are still to come.

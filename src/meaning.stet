@@ -1,6 +1,7 @@
 // What the rules' words mean, for the claims. It's written from SPEC.md and NOTES.md, a night at a
 // time, and calls none of the code that it judges, so that one slip can't change both.
 import ../share/nights { Span }
+import ./entries { Stay }
 import ./page { Page }
 
 // A boat has the night of the day that it arrives, and not of the day that it leaves.
@@ -61,4 +62,45 @@ pub spec fn share_a_night(a: Span, b: Span) -> Bool {
   claim result == (covers(a, max(a.from, b.from)) and covers(b, max(a.from, b.from)))
 
   any night: Int { covers(a, night) and covers(b, night) }
+}
+
+// Whether `shown` has all of the page that's the present holder's, and nothing that's a former
+// one's.
+pub spec fn is_own_part(shown: Page, page: Page) -> Bool {
+  tenure = page.former_holders.size
+  shown.berth == page.berth
+    and shown.former_holders.size == tenure
+    and every holder in shown.former_holders {
+      holder.name == "A former holder" and holder.boat == "A boat" and holder.account_id is none
+    }
+    and every id: Int {
+      if page.absences.get(id)?.tenure == tenure {
+        shown.absences.get(id) == page.absences.get(id)
+          and shown.early_returns.get(id) == page.early_returns.get(id)
+      } else {
+        not shown.absences.has(id) and not shown.early_returns.has(id)
+      }
+    }
+    and every _, part in shown.stays { is_part_of_a_stay(part, page, tenure) }
+    and every _, stay in page.stays { has_their_nights(shown.stays, stay, page, tenure) }
+}
+
+// Whether the holder lent each of these nights, at this rate.
+pub spec fn is_part_of_a_stay(part: Stay, page: Page, tenure: Int) -> Bool {
+  any _, stay in page.stays {
+    stay.rate == part.rate and every night: Int {
+      if covers(part.nights, night) {
+        covers(stay.nights, night) and is_theirs(page, tenure, night)
+      }
+    }
+  }
+}
+
+// Whether `parts` has each night of the stay that's the holder's, at its rate.
+pub spec fn has_their_nights(parts: Map<Int, Stay>, stay: Stay, page: Page, tenure: Int) -> Bool {
+  every night: Int {
+    if covers(stay.nights, night) and is_theirs(page, tenure, night) {
+      any _, part in parts { covers(part.nights, night) and part.rate == stay.rate }
+    }
+  }
 }

@@ -2,7 +2,7 @@
 // which changes may be made.
 import ../share/nights { Day, Span }
 import ./entries { Absence, Berth, Change, EarlyReturn, Holder, Note, Stay, Tenure }
-import ./meaning
+import ./meaning { covers }
 
 pub data Page {
   berth: Berth,
@@ -117,6 +117,8 @@ pub fn replay(notes: [Note]) -> Page? {
 // The page without anything from the time of its former holders. A stay that runs over a handover
 // is cut down to this holder's nights, which may leave it in parts, so stays are numbered afresh.
 pub fn Page.of_present_holder(self) -> Page {
+  claim meaning.is_own_part(result, self)
+
   var own = copy self
   own.former_holders = @former_holders.map(_ => Holder { name: "A former holder", boat: "A boat" })
   own.absences.retain((_, absence) => absence.tenure == @tenure())
@@ -126,9 +128,28 @@ pub fn Page.of_present_holder(self) -> Page {
 }
 
 fn Page.stays_cut_to(self, tenure: Tenure) -> Map<Int, Stay> {
+  claim every _, part in result { meaning.is_part_of_a_stay(part, self, tenure) }
+  claim every _, stay in @stays { meaning.has_their_nights(result, stay, self, tenure) }
+
   var parts = Map<Int, Stay>()
   for _, stay in @stays {
-    for run in @nights_away(tenure, stay.nights) {
+    invariant every id, _ in parts { id < parts.size }
+    invariant every id, done in @stays {
+      _rest.has(id) or meaning.has_their_nights(parts, done, self, tenure)
+    }
+
+    spec earlier = parts
+    runs = @nights_away(tenure, stay.nights)
+    for index, run in runs {
+      invariant every id, _ in parts { id < parts.size }
+      invariant every id, part in earlier { parts.get(id) == part }
+      invariant parts.size == earlier.size + index
+      invariant every i in 0..index {
+        parts.get(earlier.size + i) is some(part)
+          and part.nights == runs[i]
+          and part.rate == stay.rate
+      }
+
       parts[parts.size] = Stay { ..stay, nights: run }
     }
   }
@@ -138,8 +159,20 @@ fn Page.stays_cut_to(self, tenure: Tenure) -> Map<Int, Stay> {
 
 // The runs of these nights on which one holder is away.
 pub fn Page.nights_away(self, tenure: Tenure, nights: Span) -> List<Span> {
+  claim every night: Int {
+    (any run in result { covers(run, night) })
+      == (covers(nights, night) and meaning.is_theirs(self, tenure, night))
+  }
+
   var runs = List<Span>(), from: Day = nights.from
   for night in nights.from..nights.to {
+    invariant nights.from <= from <= night
+    invariant every it in from..night { meaning.is_theirs(self, tenure, it) }
+    invariant every it: Int {
+      (any run in runs { covers(run, it) })
+        == (nights.from <= it < from and meaning.is_theirs(self, tenure, it))
+    }
+
     if @absences.any((_, it) => it.tenure == tenure and it.nights.has(night)) { continue }
     if from < night { runs.push(Span { from, to: night }) }
     from = night + 1

@@ -17,6 +17,7 @@ import ./credit
 import ./entries { Change, Name, Note, Remark, Signature, Tenure, Visitor }
 import ./harbor_time { day_of }
 import ./history { Step }
+import ./meaning
 import ./objections
 import ./page { Page, opened_by, replay }
 import ./roles { Role }
@@ -145,3 +146,6 @@ fn State.is_explained(self, berth_id: Str) -> Bool {
 }
 
 fn State.notes_of(self, berth_id: Str) -> List<Note> { @notes.all().under(berth_id).values() }
+
+// For claims: a berth's whole page as it's saved, whoever may see it.
+pub spec fn State.saved_page(self, berth_id: Str) -> Page? { @pages.row(berth_id) }
