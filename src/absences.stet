@@ -5,9 +5,10 @@ import ../share/dates
 import ../share/nights { Day, Span }
 import ./entries { Absence, Change, EarlyReturn }
 import ./harbor_time { Dates, day_of }
+import ./meaning
 import ./objections
 import ./page { Page }
-import ./state { State, may, permit }
+import ./state { State, is_holder, may, permit }
 
 // An absence as someone saw it. `waiting` is an early return that the manager has yet to answer.
 pub data Trip { berth_id: Text, key id: Int, nights: Span, waiting: EarlyReturn? }
@@ -70,6 +71,22 @@ export mutation change(
   seen: Seen<Trip>,
   away: Dates?,
 ) -> Outcome {
+  claim if succeeds {
+    (old db).saved_page(seen.value.berth_id) is some(was)
+      and db.saved_page(seen.value.berth_id) is some(now)
+      and is_right_outcome(was, now, seen.value.id, nights_of(away), result)
+  }
+
+  // A holder whose screen is up to date is never refused a return, or calling the trip off.
+  claim if is_holder(user)
+      and tx.role == user.role
+      and tx.user_id == user.id
+      and (old db).saved_page(seen.value.berth_id) is some(was)
+      and meaning.is_sound(was)
+      and is_own_return(user, was, seen, away) {
+    succeeds
+  }
+
   (page, absence) = unchanged(db, user, seen)
   Trip { berth_id, id, waiting, .. } = seen.value
   wanted = away.map(given => given.checked_span())
@@ -90,6 +107,41 @@ export mutation change(
   :written
 }
 
+// New dates wait exactly when they take back a visitor's night, and then both entries stand as they
+// were. Otherwise they're written at once.
+spec fn is_right_outcome(was: Page, now: Page, id: Int, wanted: Span?, outcome: Outcome) -> Bool {
+  now.stays == was.stays
+    and if meaning.clashes(was, id, wanted) {
+      outcome is :waits_for_manager
+        and now.absences == was.absences
+        and now.early_returns.get(id) is some(request)
+        and request.wanted == wanted
+    } else {
+      outcome is :written
+        and now.absences.get(id)?.nights == wanted
+        and not now.early_returns.has(id)
+    }
+}
+
+spec fn is_own_return(user: User, page: Page, seen: Seen<Trip>, away: Dates?) -> Bool {
+  page.berth.holder.account_id == user.id
+    and page.absences.get(seen.value.id) is some(absence)
+    and absence.tenure == page.former_holders.size
+    and absence.nights == seen.value.nights
+    and page.early_returns.get(seen.value.id) == seen.value.waiting
+    and identical(seen, Seen.of(seen.value))
+    and (away is none
+      or (nights_of(away) is some(wanted)
+        and absence.nights.from <= wanted.from
+        and wanted.to <= absence.nights.to
+        and wanted.to - wanted.from <= 366))
+}
+
+spec fn nights_of(away: Dates?) -> Span? {
+  given = try away
+  nights.span(given.from.day_number(), given.to.day_number())
+}
+
 export mutation withdraw_return(user: User, edit db: State, edit tx: Tx, seen: Seen<Trip>) {
   _ = unchanged(db, user, seen)
   if seen.value.waiting is none { fail calls.invalid("No early return is waiting.") }
@@ -98,6 +150,18 @@ export mutation withdraw_return(user: User, edit db: State, edit tx: Tx, seen: S
 
 // Finds the absence, if the user may change it and it's still as they saw it.
 fn unchanged(db: State, user: User, seen: Seen<Trip>) -> (Page, Absence) {
+  claim if succeeds {
+    db.saved_page(seen.value.berth_id) is some(saved)
+      and saved.absences.get(seen.value.id) == result.1
+      and result.0.absences.get(seen.value.id) == result.1
+      and saved.early_returns.get(seen.value.id) == seen.value.waiting
+      and every night: Int {
+        if meaning.covers(result.1.nights, night) {
+          meaning.is_lent(result.0, night) == meaning.is_lent(saved, night)
+        }
+      }
+  }
+
   permit(user, :give_dates)
   Trip { berth_id, id, .. } = seen.value
   page = db.page_for(user, berth_id)

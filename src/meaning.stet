@@ -31,6 +31,17 @@ pub spec fn is_asked_back(page: Page, night: Int) -> Bool {
   any id, request in page.early_returns { takes_back(page, id, request.wanted, night) }
 }
 
+// Whether that would take back a night that a visitor has.
+pub spec fn clashes(page: Page, id: Int, wanted: Span?) -> Bool {
+  any night: Int { is_lent(page, night) and takes_back(page, id, wanted, night) }
+}
+
+pub spec fn overlaps_others(page: Page, id: Int, wanted: Span?) -> Bool {
+  wanted is some(nights) and any other_id, other in page.absences {
+    other_id != id and share_a_night(other.nights, nights)
+  }
+}
+
 // On any night, the berth has at most one boat, and at most one holder to credit for it.
 pub spec fn is_sound(page: Page) -> Bool {
   is_lent_only_when_away(page) and has_one_visitor_a_night(page) and has_one_absence_a_night(page)

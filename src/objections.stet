@@ -120,6 +120,13 @@ pub fn to_stay(page: Page, id: Int?, size: Dimensions, nights: Span) -> Objectio
 }
 
 fn to_dates_away(page: Page, id: Int, wanted: Span?) -> Objection? {
+  claim match result {
+    none => not meaning.clashes(page, id, wanted) and not meaning.overlaps_others(page, id, wanted)
+    some(:visitor_in_the_way) =>
+      meaning.clashes(page, id, wanted) and not meaning.overlaps_others(page, id, wanted)
+    some(_) => meaning.overlaps_others(page, id, wanted)
+  }
+
   if wanted is some(nights) and to_overlap(page, id, nights) is some(objection) { return objection }
   if page.stays.any((_, stay) => first_clash(page, id, wanted, stay.nights) is not none) {
     return :visitor_in_the_way

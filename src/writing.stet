@@ -15,6 +15,11 @@ pub fn State.write_signed(
   change: Change,
   remark: Remark,
 ) {
+  // Only a note about a stay can move credit.
+  claim if succeeds and change is not :stay(_, _) and (old self).saved_page(berth_id) is some(was) {
+    @saved_page(berth_id) is some(now) and credit.is_untouched(was, now)
+  }
+
   var page = @pages.get(berth_id) else opened_by(change) else fail no_such_berth()
   permit_change(tx, page, change)
   if objections.to_change(page, change) is some(objection) {
