@@ -50,7 +50,16 @@ fn total(page: Page, tenure: Tenure, from: Day, to: Day) -> Money {
 }
 
 spec fn cents_between(page: Page, tenure: Tenure, from: Day, to: Day) -> Int {
-  range_list(from, to).sum(night => (for_night(page, tenure, night) else 0).units)
+  range_list(from, to).sum(night => cents(page, tenure, night))
+}
+
+// A page that hasn't been opened has no credit.
+pub spec fn cents(page: Page?, tenure: Tenure, night: Day) -> Int {
+  if page is some(opened) and for_night(opened, tenure, night) is some(amount) {
+    amount.units
+  } else {
+    0
+  }
 }
 
 // Whether the stays are as they were, and each night that's lent is still in the same dates away.

@@ -1,10 +1,14 @@
 // What each note did to its page. What stood there before is found by going through the notes in
 // order, so no writer can get it wrong.
+part proofs/history
+
 import ../share/money { Money, Rate }
 import ../share/nights { Day, Span }
 import ../share/sizes { Dimensions }
 import ./credit { Balance }
 import ./entries { Change, Note, Signature, Stay, Tenure }
+import ./meaning
+import ./objections
 import ./page { Page, opened_by }
 
 // A change to one holder's credit for one night.
@@ -21,9 +25,42 @@ pub data Step { number: Int, signature: Signature, effect: Effect, shifts: List<
 // The steps for the notes that come after the first `skipped`. With a `holder`, they leave out all
 // that's about the berth's other holders.
 pub fn steps(notes: [Note], skipped: Int = 0, holder: Tenure? = none) -> List<Step> {
+  // The margin's amounts add up to each night's credit.
+  claim if 0 <= skipped <= notes.size and page_after(notes) is not none {
+    every tenure: Int {
+      if is_for(holder, tenure) {
+        explain(result, tenure, page_after(notes[..skipped]), page_after(notes))
+      }
+    }
+  }
+
   var page = opened_by((notes.first() else return []).change) else return []
   var found = List<Step>()
+  proof earlier_pages_exist(notes)
   for index, note in notes {
+    invariant if page_after(notes) is not none {
+      if index == 0 {
+        opened_by(notes[0].change) is some(blank) and identical(page, blank)
+      } else {
+        page_after(notes[..index]) is some(so_far) and identical(page, so_far)
+      }
+    }
+
+    invariant if index <= skipped { found.is_empty() }
+    invariant if 0 <= skipped <= index and page_after(notes) is not none {
+      every tenure: Int {
+        if is_for(holder, tenure) {
+          explain(found, tenure, page_after(notes[..skipped]), page_after(notes[..index]))
+        }
+      }
+    }
+
+    prove if page_after(notes) is not none {
+      identical(page_after(notes[..index + 1]), objections.taken(page, note.change))
+        and page_after(notes[..index + 1]) is not none
+        and meaning.is_sound(page)
+    }
+
     if index >= skipped and step(page, index + 1, note, holder) is some(next) { found.push(next) }
     page.apply(note.change)
   }
@@ -32,14 +69,25 @@ pub fn steps(notes: [Note], skipped: Int = 0, holder: Tenure? = none) -> List<St
 }
 
 fn step(page: Page, number: Int, note: Note, holder: Tenure?) -> Step? {
+  claim if meaning.is_sound(page) and objections.taken(page, note.change) is some(after) {
+    every tenure: Int {
+      every night: Int {
+        if is_for(holder, tenure) {
+          (if result is some(made) { cents_on(made.shifts, tenure, night) } else { 0 })
+            == credit.cents(after, tenure, night) - credit.cents(page, tenure, night)
+        }
+      }
+    }
+  }
+
+  proof only_stays_move_credit(page, note.change)
   Note { signature, change } = note
   if change is :stay(id, entry) {
     earlier = page.stays.get(id)
     (was, now) = (lending(page, earlier, holder), lending(page, entry, holder))
     if holder is not none and was == now { return none }
 
-    shifts =
-      shifts_between(page, earlier, entry).filter(it => holder is none or holder == it.tenure)
+    shifts = shifts_between(page, earlier, entry, holder)
     return Step { number, signature, effect: :stay(was, now), shifts }
   }
 
@@ -96,21 +144,44 @@ fn nights_of(change: Change) -> Span? {
 }
 
 // Only a stay can move credit, since dates away can't be taken from under a visitor.
-fn shifts_between(page: Page, was: Stay?, now: Stay?) -> List<Shift> {
-  var amounts = Map<Day, Money>()
-  for (entry, sign) in [(was, -1), (now, 1)] {
-    stay = entry else continue
-    for night in stay.nights.from..stay.nights.to {
-      amounts.get_or_insert(night, 0) += stay.rate.credit() * sign
+fn shifts_between(page: Page, was: Stay?, now: Stay?, holder: Tenure?) -> List<Shift> {
+  claim every tenure: Int {
+    every night: Int {
+      cents_on(result, tenure, night)
+        == if page.tenure_on(night) == tenure and is_for(holder, tenure) {
+          earned(now, night).units - earned(was, night).units
+        } else {
+          0
+        }
     }
   }
 
-  amounts.retain((_, amount) => amount != 0)
-  amounts.map((night, amount) => Shift {
-    night,
-    tenure: page.tenure_on(night) else panic("a berth is only lent while a holder is away"),
-    amount,
-  })
+  (one, other) = ((was else now else return []).nights, (now else was else return []).nights)
+  first = min(one.from, other.from)
+  var shifts = List<Shift>()
+  for night in first..max(one.to, other.to) {
+    invariant every tenure: Int {
+      every done: Int {
+        cents_on(shifts, tenure, done)
+          == if done < night and page.tenure_on(done) == tenure and is_for(holder, tenure) {
+            earned(now, done).units - earned(was, done).units
+          } else {
+            0
+          }
+      }
+    }
+
+    amount = earned(now, night) - earned(was, night)
+    if amount == 0 { continue }
+    tenure = page.tenure_on(night) else panic("a berth is only lent while a holder is away")
+    if holder is none or holder == tenure { shifts.push(Shift { night, tenure, amount }) }
+  }
+
+  shifts
+}
+
+fn earned(entry: Stay?, night: Day) -> Money {
+  if entry is some(stay) and stay.nights.has(night) { stay.rate.credit() } else { 0 }
 }
 
 pub fn Step.moves(self, tenure: Tenure, period: Span) -> Bool {
@@ -125,3 +196,33 @@ pub fn Step.moved(self, tenure: Tenure, period: Span, today: Day) -> Balance {
     to_come: own.filter(shift => shift.night >= today).sum(shift => shift.amount),
   }
 }
+
+// ## For the claims
+
+// The page that these notes make, if it takes each in its turn, as `State.write` sees to.
+pub spec fn page_after(notes: [Note]) -> Page? {
+  claim if result is some(page) { meaning.is_sound(page) }
+
+  last = try notes.last()
+  before = if notes.size == 1 {
+    opened_by(last.change)
+  } else {
+    page_after(notes[..notes.size - 1])
+  }
+
+  objections.taken(try before, last.change)
+}
+
+// Whether, for every night, the steps' amounts lead from one page's credit to the other's.
+pub spec fn explain(steps: [Step], tenure: Tenure, then: Page?, now: Page?) -> Bool {
+  every night: Int {
+    credit.cents(then, tenure, night) + steps.sum(it => cents_on(it.shifts, tenure, night))
+      == credit.cents(now, tenure, night)
+  }
+}
+
+pub spec fn cents_on(shifts: [Shift], tenure: Tenure, night: Day) -> Int {
+  shifts.sum(it => if it.tenure == tenure and it.night == night { it.amount.units } else { 0 })
+}
+
+pub spec fn is_for(holder: Tenure?, tenure: Tenure) -> Bool { holder is none or holder == tenure }

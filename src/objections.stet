@@ -72,6 +72,14 @@ proof fn absences_keep_pages_sound(page: Page, id: Int, absence: Absence?) {
   }
 }
 
+// For claims: the page with the change made, or none if there's an objection.
+pub fn taken(page: Page, change: Change) -> Page? {
+  claim if meaning.is_sound(page) and result is some(after) { meaning.is_sound(after) }
+
+  proof keeps_pages_sound(page, change)
+  if to_change(page, change) is none { changed(page, change) } else { none }
+}
+
 fn changed(take page: Page, change: Change) -> Page {
   page.apply(change)
   page

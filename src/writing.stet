@@ -15,6 +15,11 @@ pub fn State.write_signed(
   change: Change,
   remark: Remark,
 ) {
+  // A page takes only a change that it has no objection to, which history.stet's claims rest on.
+  claim if succeeds and (old self).saved_page(berth_id) is some(was) {
+    identical(@saved_page(berth_id), objections.taken(was, change))
+  }
+
   // Only a note about a stay can move credit.
   claim if succeeds and change is not :stay(_, _) and (old self).saved_page(berth_id) is some(was) {
     @saved_page(berth_id) is some(now) and credit.is_untouched(was, now)
