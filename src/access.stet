@@ -92,6 +92,25 @@ pub fn State.pages_for(self, user: User) -> List<(Text, Page)> {
 
 // What each note did, leaving out the first `skipped`. A holder gets only those that concern them.
 pub fn State.steps_for(self, user: User, berth_id: Str, skipped: Int = 0) -> List<Step> {
+  spec notes = @saved_notes(berth_id)
+  claim if succeeds
+      and @is_in_order(berth_id)
+      and 0 <= skipped <= notes.size
+      and @saved_page(berth_id) is some(saved) {
+    (then, now) = (history.page_after(notes[..skipped]), history.page_after(notes))
+    own = saved.former_holders.size
+    if is_holder(user) {
+      // A holder's margin accounts for all of their credit, and has nothing of a former holder's.
+      can_open(user, saved)
+        and history.explain(result, own, then, now)
+        and history.are_own(result, notes, own)
+    } else if user.role >= Role.manager.rank() {
+      every tenure: Int { history.explain(result, tenure, then, now) }
+    } else {
+      every step in result { step.shifts.is_empty() }
+    }
+  }
+
   tenure = @page_for(user, berth_id).tenure()
   holder: Tenure? = if may(user, :see_harbor) { none } else { tenure }
   var steps = history.steps(@notes_of(berth_id), skipped: skipped, holder: holder)

@@ -34,6 +34,11 @@ pub fn steps(notes: [Note], skipped: Int = 0, holder: Tenure? = none) -> List<St
     }
   }
 
+  // A holder's margin has nothing of another holder's.
+  claim if holder is some(tenure) and page_after(notes) is not none {
+    are_own(result, notes, tenure)
+  }
+
   var page = opened_by((notes.first() else return []).change) else return []
   var found = List<Step>()
   proof earlier_pages_exist(notes)
@@ -44,6 +49,10 @@ pub fn steps(notes: [Note], skipped: Int = 0, holder: Tenure? = none) -> List<St
       } else {
         page_after(notes[..index]) is some(so_far) and identical(page, so_far)
       }
+    }
+
+    invariant if holder is some(tenure) and page_after(notes) is not none {
+      are_own(found, notes, tenure)
     }
 
     invariant if index <= skipped { found.is_empty() }
@@ -80,6 +89,14 @@ fn step(page: Page, number: Int, note: Note, holder: Tenure?) -> Step? {
     }
   }
 
+  claim if result is some(made) { made.number == number and made.signature == note.signature }
+
+  claim if result is some(made)
+      and holder is some(tenure)
+      and objections.taken(page, note.change) is some(after) {
+    is_own(made, after, tenure)
+  }
+
   proof only_stays_move_credit(page, note.change)
   Note { signature, change } = note
   if change is :stay(id, entry) {
@@ -92,7 +109,7 @@ fn step(page: Page, number: Int, note: Note, holder: Tenure?) -> Step? {
   }
 
   if holder is not none and holder != whose(page, change) { return none }
-  was = if number == 1 { none } else { standing(page, change) }
+  was = if number == 1 and change is :berth(_) { none } else { standing(page, change) }
   Step { number, signature, effect: :other(was, change) }
 }
 
@@ -145,6 +162,7 @@ fn nights_of(change: Change) -> Span? {
 
 // Only a stay can move credit, since dates away can't be taken from under a visitor.
 fn shifts_between(page: Page, was: Stay?, now: Stay?, holder: Tenure?) -> List<Shift> {
+  claim every shift in result { is_for(holder, shift.tenure) }
   claim every tenure: Int {
     every night: Int {
       cents_on(result, tenure, night)
@@ -218,6 +236,38 @@ pub spec fn explain(steps: [Step], tenure: Tenure, then: Page?, now: Page?) -> B
   every night: Int {
     credit.cents(then, tenure, night) + steps.sum(it => cents_on(it.shifts, tenure, night))
       == credit.cents(now, tenure, night)
+  }
+}
+
+pub spec fn are_own(steps: [Step], notes: [Note], tenure: Tenure) -> Bool {
+  every step in steps {
+    1 <= step.number <= notes.size
+      and page_after(notes[..step.number]) is some(page)
+      and is_own(step, page, tenure)
+  }
+}
+
+// Whether a step has only one holder's amounts, nights and dates away, or else is from their time.
+// `page` is as the step left it.
+spec fn is_own(step: Step, page: Page, tenure: Tenure) -> Bool {
+  step.shifts.all(it => it.tenure == tenure) and match step.effect {
+    :stay(was, now) =>
+      has_only_their_nights(was, page, tenure) and has_only_their_nights(now, page, tenure)
+    :other(some(:absence(_, some(was))), :absence(_, some(now))) =>
+      was.tenure == tenure and now.tenure == tenure
+    :other(some(:absence(_, some(absence))), _) | :other(_, :absence(_, some(absence))) =>
+      absence.tenure == tenure
+    :other(_, :handover(_)) => page.former_holders.size == tenure + 1
+    :other(_, _) => page.former_holders.size == tenure
+  }
+}
+
+spec fn has_only_their_nights(entry: Lending?, page: Page, tenure: Tenure) -> Bool {
+  stay = entry else return true
+  not stay.nights.is_empty() and every run in stay.nights {
+    every night: Int {
+      if meaning.covers(run, night) { meaning.is_theirs(page, tenure, night) }
+    }
   }
 }
 

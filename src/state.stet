@@ -149,3 +149,11 @@ fn State.notes_of(self, berth_id: Str) -> List<Note> { @notes.all().under(berth_
 
 // For claims: a berth's whole page as it's saved, whoever may see it.
 pub spec fn State.saved_page(self, berth_id: Str) -> Page? { @pages.row(berth_id) }
+
+pub spec fn State.saved_notes(self, berth_id: Str) -> List<Note> { @notes_of(berth_id) }
+
+// Whether the page took each of its notes in turn, which `write` sees to, and is what they add up
+// to, which `invariants` checks.
+pub spec fn State.is_in_order(self, berth_id: Str) -> Bool {
+  history.page_after(@saved_notes(berth_id)) is some(page) and @saved_page(berth_id) == page
+}
