@@ -49,7 +49,7 @@ fn total(page: Page, tenure: Tenure, from: Day, to: Day) -> Money {
   sum
 }
 
-spec fn cents_between(page: Page, tenure: Tenure, from: Day, to: Day) -> Int {
+pub spec fn cents_between(page: Page?, tenure: Tenure, from: Day, to: Day) -> Int {
   range_list(from, to).sum(night => cents(page, tenure, night))
 }
 
@@ -87,6 +87,14 @@ pub proof fn untouched_credit_is_the_same(was: Page, now: Page, tenure: Tenure, 
 pub proof fn own_part_has_all_their_credit(shown: Page, page: Page, night: Day) {
   require meaning.is_sound(page) and meaning.is_own_part(shown, page)
   claim for_night(shown, shown.tenure(), night) == for_night(page, page.tenure(), night)
+}
+
+// Equal pages may list their entries in different orders, which makes no difference to the credit.
+pub proof fn equal_pages_agree(a: Page, b: Page, tenure: Tenure) {
+  require a == b and meaning.is_sound(b)
+  claim every night: Int { cents(a, tenure, night) == cents(b, tenure, night) }
+
+  prove meaning.is_sound(a)
 }
 
 // How many nights the holder has lent, not counting those that are still to come.

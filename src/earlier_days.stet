@@ -3,6 +3,7 @@ part of state
 
 // The day at which the book is open. Only the manager can get one for a day before today.
 pub check Bookmark { pub readonly day: Day, pub readonly today: Day, close: Moment? }
+  where (day < today) == (close is not none)
 
 // A day that isn't over yet opens the book as it reads now.
 pub fn bookmark(user: User, now: Moment, local: Zone, as_of: time.Date?) -> Bookmark {
@@ -22,13 +23,28 @@ pub fn Bookmark.is_earlier(self) -> Bool { @day < @today }
 // How many of a page's notes had been written. They're always its first ones, even if the server's
 // clock has been set back at some time.
 pub fn State.notes_written(self, berth_id: Str, mark: Bookmark) -> Int {
+  claim if mark.day < mark.today { result == mark.count_written(@saved_notes(berth_id)) }
+
   close = mark.close else return @notes.count_under(berth_id)
   notes = @notes_of(berth_id)
   notes.find_where(note => note.signature.at >= close) else notes.size
 }
 
+pub spec fn Bookmark.count_written(self, notes: [Note]) -> Int {
+  claim 0 <= result <= notes.size
+
+  close = @close else return notes.size
+  notes.find_where(note => not (note.signature.at < close)) else notes.size
+}
+
 // Returns none if the page hadn't been opened by then.
 pub fn State.page_at(self, user: User, berth_id: Str, mark: Bookmark) -> Page? {
+  spec notes = @saved_notes(berth_id)
+  claim if succeeds and not is_holder(user) and mark.day < mark.today and @is_in_order(berth_id) {
+    identical(result, history.page_after(notes[..mark.count_written(notes)]))
+  }
+
+  proof history.earlier_pages_exist(notes)
   present = @page_for(user, berth_id)
   if not mark.is_earlier() { return present }
   shown_to(user, try replay(@notes_of(berth_id)[..@notes_written(berth_id, mark)]))

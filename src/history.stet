@@ -41,16 +41,8 @@ pub fn steps(notes: [Note], skipped: Int = 0, holder: Tenure? = none) -> List<St
 
   var page = opened_by((notes.first() else return []).change) else return []
   var found = List<Step>()
-  proof earlier_pages_exist(notes)
   for index, note in notes {
-    invariant if page_after(notes) is not none {
-      if index == 0 {
-        opened_by(notes[0].change) is some(blank) and identical(page, blank)
-      } else {
-        page_after(notes[..index]) is some(so_far) and identical(page, so_far)
-      }
-    }
-
+    invariant has_reached(page, notes, index)
     invariant if holder is some(tenure) and page_after(notes) is not none {
       are_own(found, notes, tenure)
     }
@@ -64,12 +56,7 @@ pub fn steps(notes: [Note], skipped: Int = 0, holder: Tenure? = none) -> List<St
       }
     }
 
-    prove if page_after(notes) is not none {
-      identical(page_after(notes[..index + 1]), objections.taken(page, note.change))
-        and page_after(notes[..index + 1]) is not none
-        and meaning.is_sound(page)
-    }
-
+    proof takes_next_note(page, notes, index)
     if index >= skipped and step(page, index + 1, note, holder) is some(next) { found.push(next) }
     page.apply(note.change)
   }
@@ -203,11 +190,21 @@ fn earned(entry: Stay?, night: Day) -> Money {
 }
 
 pub fn Step.moves(self, tenure: Tenure, period: Span) -> Bool {
+  claim if not result {
+    every from in period.from..=period.to {
+      every to in period.from..=period.to { cents_within(@shifts, tenure, from, to) == 0 }
+    }
+  }
+
   @shifts.any(shift => shift.tenure == tenure and period.has(shift.night))
 }
 
 // How far the note moved one holder's credit for a period.
 pub fn Step.moved(self, tenure: Tenure, period: Span, today: Day) -> Balance {
+  spec divide = today.clamp(period.from, period.to)
+  claim result.owed.units == cents_within(@shifts, tenure, period.from, divide)
+  claim result.to_come.units == cents_within(@shifts, tenure, divide, period.to)
+
   own = @shifts.filter(shift => shift.tenure == tenure and period.has(shift.night))
   Balance {
     owed: own.filter(shift => shift.night < today).sum(shift => shift.amount),
@@ -273,6 +270,10 @@ spec fn has_only_their_nights(entry: Lending?, page: Page, tenure: Tenure) -> Bo
 
 pub spec fn cents_on(shifts: [Shift], tenure: Tenure, night: Day) -> Int {
   shifts.sum(it => if it.tenure == tenure and it.night == night { it.amount.units } else { 0 })
+}
+
+pub spec fn cents_within(shifts: [Shift], tenure: Tenure, from: Day, to: Day) -> Int {
+  shifts.sum(it => if it.tenure == tenure and from <= it.night < to { it.amount.units } else { 0 })
 }
 
 pub spec fn is_for(holder: Tenure?, tenure: Tenure) -> Bool { holder is none or holder == tenure }

@@ -2,6 +2,7 @@
 // which changes may be made.
 import ../share/nights { Day, Span }
 import ./entries { Absence, Berth, Change, EarlyReturn, Holder, Note, Stay, Tenure }
+import ./history { page_after }
 import ./meaning { covers }
 
 pub data Page {
@@ -109,8 +110,18 @@ pub fn opened_by(change: Change) -> Page? {
 
 // The page that these notes add up to, or none if it hadn't been opened.
 pub fn replay(notes: [Note]) -> Page? {
+  claim if notes.is_empty() or page_after(notes) is not none {
+    identical(result, page_after(notes))
+  }
+
   var page = try opened_by((try notes.first()).change)
-  for note in notes { page.apply(note.change) }
+  for index, note in notes {
+    invariant history.has_reached(page, notes, index)
+
+    proof history.takes_next_note(page, notes, index)
+    page.apply(note.change)
+  }
+
   page
 }
 

@@ -5,8 +5,12 @@ import server/backend { Now, ServerZone, User }
 import ../share/money { Money }
 import ../share/nights { Day, Span }
 import ./credit { Balance }
+import ./entries { Tenure }
 import ./harbor_time
+import ./history { Step }
 import ./margin { MarginNote }
+import ./page { Page }
+import ./roles { Role }
 import ./state { Bookmark, State, bookmark, permit }
 
 pub data Correction { note: MarginNote, moved: Balance }
@@ -63,6 +67,17 @@ fn of_berth(
   year: Span,
   mark: Bookmark,
 ) -> List<Statement> {
+  spec is_in_order = user.role >= Role.manager.rank() and db.is_in_order(id)
+  claim if succeeds and is_in_order {
+    every statement in result { adds_up(statement) }
+  }
+
+  // Everyone who is owed something has a statement, and it's for the nights that they've lent.
+  spec divide = mark.today.clamp(year.from, year.to)
+  claim if succeeds and is_in_order and db.saved_page(id) is some(page) {
+    states_what_is_owed(result, page, page.former_holders.size + 1, year.from, divide)
+  }
+
   (present, earlier) = (db.page_for(user, id), db.page_at(user, id, mark))
   later_steps = if mark.is_earlier() {
     db.steps_for(user, id, skipped: db.notes_written(id, mark))
@@ -72,17 +87,36 @@ fn of_berth(
 
   var found = List<Statement>()
   for tenure, holder in present.holders() {
-    then = earlier.map(page => credit.balance(page, tenure, year, mark.day)) else Balance {}
-    uncorrected = earlier.map(page => credit.balance(page, tenure, year, mark.today))
-      else Balance {}
-    corrections = later_steps.filter(step => step.moves(tenure, year)).map(step => Correction {
-      note: margin.note(db, user, local, id, step),
-      moved: step.moved(tenure, year, mark.today),
-    })
+    invariant if is_in_order {
+      every statement in found { adds_up(statement) }
+    }
 
+    invariant if is_in_order {
+      states_what_is_owed(found, present, tenure, year.from, divide)
+    }
+
+    then = balance(earlier, tenure, year, mark.day)
+    uncorrected = balance(earlier, tenure, year, mark.today)
+    corrections = corrections_in(
+      later_steps,
+      tenure,
+      year,
+      mark.today,
+      step => margin.note(db, user, local, id, step),
+    )
     now = credit.balance(present, tenure, year, mark.today)
     is_former = tenure != present.tenure()
     if is_former and now == Balance {} and corrections.is_empty() { continue }
+
+    proof {
+      if is_in_order and history.page_after(db.saved_notes(id)) is some(replayed) {
+        credit.equal_pages_agree(present, replayed, tenure)
+        prove history.explain(later_steps, tenure, earlier, present)
+        history.runs_are_explained(later_steps, tenure, earlier, present, year.from, divide)
+        history.runs_are_explained(later_steps, tenure, earlier, present, divide, year.to)
+      }
+    }
+
     found.push(Statement {
       berth_id: id,
       tenure,
@@ -94,6 +128,63 @@ fn of_berth(
       corrections,
       now,
     })
+  }
+
+  found
+}
+
+// What the book said then, with the nights that have passed and the corrections, is what it says
+// now.
+spec fn adds_up(statement: Statement) -> Bool {
+  Statement { then, since_passed, corrections, now, .. } = statement
+  then.owed.units + since_passed.units + corrections.sum(it => it.moved.owed.units)
+      == now.owed.units
+    and then.to_come.units - since_passed.units + corrections.sum(it => it.moved.to_come.units)
+      == now.to_come.units
+}
+
+spec fn states_what_is_owed(
+  statements: [Statement],
+  page: Page,
+  holder_count: Int,
+  from: Day,
+  to: Day,
+) -> Bool {
+  statements.all(it => it.now.owed.units == credit.cents_between(page, it.tenure, from, to))
+    and every tenure in 0..holder_count {
+      credit.cents_between(page, tenure, from, to) == 0 or statements.any(it => it.tenure == tenure)
+    }
+}
+
+// `page` is none if it hadn't been opened.
+fn balance(page: Page?, tenure: Tenure, year: Span, day: Day) -> Balance {
+  spec divide = day.clamp(year.from, year.to)
+  claim result.owed.units == credit.cents_between(page, tenure, year.from, divide)
+  claim result.to_come.units == credit.cents_between(page, tenure, divide, year.to)
+  claim result.owed.units + result.to_come.units
+    == credit.cents_between(page, tenure, year.from, year.to)
+
+  if page is some(opened) { credit.balance(opened, tenure, year, day) } else { Balance {} }
+}
+
+fn corrections_in(
+  steps: [Step],
+  tenure: Tenure,
+  year: Span,
+  today: Day,
+  in_words: fn(Step) -> MarginNote,
+) -> List<Correction> {
+  spec divide = today.clamp(year.from, year.to)
+  claim result.sum(it => it.moved.owed.units)
+    == steps.sum(it => history.cents_within(it.shifts, tenure, year.from, divide))
+  claim result.sum(it => it.moved.to_come.units)
+    == steps.sum(it => history.cents_within(it.shifts, tenure, divide, year.to))
+
+  var found = List<Correction>()
+  for step in steps {
+    if step.moves(tenure, year) {
+      found.push(Correction { note: in_words(step), moved: step.moved(tenure, year, today) })
+    }
   }
 
   found
