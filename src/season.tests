@@ -1,115 +1,300 @@
-// Plays a generated fortnight against the real server, with everyone making mistakes, and then
-// reads the book back.
-import calls { CallError, Seen }
-import server/scenarios
+// Plays a generated fortnight against the real server, with everyone making mistakes, and compares
+// the book with a tally that's kept by hand.
+import calls { CallError, Edit, Seen }
+import server/scenarios { TestClient }
+import ../share/money { Money, Rate }
 import ../share/nights
 import ./absences
-import ./corrections { change_dates }
+import ./berths
+import ./corrections
 import ./credit { Balance }
+import ./entries { Berth }
 import ./ledger { Sheet }
-import ./main { play }
-import ./marina { Marina, march_dates, wait_days }
+import ./main { play_in }
+import ./marina { Marina, march_dates }
 import ./page { march }
 import ./returns
 import ./statements
-import ./stays
+import ./stays { Booking, Visit }
+import ./people
+
+// Alaska's clocks go forward early on the 3rd here, so that one day is an hour short.
+table Place  | setting: Str               | hours_ahead: Int | from_the_3rd: Int {
+  greenwich  | "UTC0"                     | 0                | 0
+  kiritimati | "LINT-14"                  | 14               | 14
+  alaska     | "AKST9AKDT,M3.1.3,M11.1.0" | -9               | -8
+}
 
 type When = Int where 1 <= it <= 12
 type Nights = Int where 1 <= it <= 4
 
 type Happening =
   | arrives(When, Nights)
+  | arrived_yesterday(Nights)
   | corrected(When, Nights)
   | moved(Nights)
   | struck_out
+  | repriced(Rate)
+  | new_berth_rate(Rate)
   | comes_back(When)
+  | comes_back_today
   | granted(is_moved: Bool)
   | declined
+  | handed_over
+  | last_hour_comes
   | day_ends
 
-fn happen(marina: Marina, index: Int, happening: Happening) {
-  Marina { ann, dee, manager, b1, .. } = marina
-  latest = dee.send(Server.stays.list(none)).rows.last()?.booking
-  dispute = manager.send(Server.returns.waiting()).first()?.dispute
-  match (happening, latest, dispute) {
-    (:arrives(from, count), _, _) => marina.enter("Boat {index}", from, from + count)
-    (:corrected(from, count), some(stay), _) =>
-      change_dates(marina, stay.visit.boat, from, from + count)
-    (:moved(night), some(stay), _) => {
-      day = stay.visit.dates.from.plus_days(night - 1) else never
-      dee.send(Server.corrections.move(Seen.of(stay), day, b1, "Swell"))
-    }
-    (:struck_out, some(stay), _) =>
-      dee.send(Server.corrections.strike_out(Seen.of(stay), "Never came"))
-    (:comes_back(day), _, _) =>
-      _ = ann.send(Server.absences.change(Seen.of(marina.trip()), march_dates(1, day + 1)))
-    (:granted(is_moved), _, some(open)) => {
-      new_berths: List<Text?> = open.clashes.map(_ => if is_moved { some(copy b1) } else { none })
-      manager.send(Server.returns.grant(Seen.of(open), new_berths))
-    }
-    (:declined, _, some(open)) => manager.send(Server.returns.decline(Seen.of(open), ""))
-    (:day_ends, _, _) => wait_days(1)
-    else => {}
+// ## The tally, which calls none of the book's code. A day is its number in March.
+
+data Tally {
+  today: Int = 1,
+  a1_rate: Rate = Rate { fee: 30, share: 40 },
+  lent: Map<(Text, Int), Rate> = Map(),  // by berth id and night
+  handover_days: List<Int> = [],         // A1 goes back and forth between Ann and Bo.
+}
+
+fn Tally.lend(edit self, berth_id: Text, from: Int, to: Int, rate: Rate) {
+  for night in from..to {
+    expect not @lent.has((berth_id, night))
+    @lent[(berth_id, night)] = rate
   }
 }
 
-fn anns_sheet(marina: Marina, day: Int? = none) -> Sheet {
-  as_of = day.map(number => nights.date(march(number)))
-  marina.manager.send(Server.ledger.sheet(marina.a1, none, as_of))
-    else panic("it opened on the 1st")
+// Strikes out a stay's nights from `from` on, and returns the rate that they had.
+fn Tally.end(edit self, stay: Booking, from: Int) -> Rate {
+  rate = @lent[(stay.berth_id, from)]
+  for night in from..stay.visit.dates.to.day {
+    expect @lent.swap_remove((stay.berth_id, night)) == rate
+  }
+
+  rate
 }
 
-// This goes by the dockhand's register alone, at €12.00 a night.
-fn counted_by_hand(marina: Marina, berth: Str, today: Int) -> Balance {
+fn Tally.move(edit self, stay: Booking, from: Int, b1: Text?) {
+  fee = @end(stay, from).fee
+  if b1 is some(id) {
+    @lend(id, from, stay.visit.dates.to.day, Rate { fee, share: 40 })
+  }
+}
+
+fn Tally.credit(self, berth_id: Text, night: Int) -> Money? {
+  rate = try @lent.get((berth_id, night))
+  hundredths = rate.fee.units * rate.share
+  Money.units(hundredths / 100 + if hundredths % 100 >= 50 { 1 } else { 0 })
+}
+
+fn Tally.balance(self, marina: Marina, berth_id: Text, tenure: Int) -> Balance {
   var balance = Balance {}
-  for row in marina.dee.send(Server.stays.list(none)).rows.filter(it => it.berth == berth) {
-    for night in row.booking.visit.dates.from.day..row.booking.visit.dates.to.day {
-      if night < today { balance.owed += 12 } else { balance.to_come += 12 }
-    }
+  for night in 0..32 {
+    holder = if berth_id == marina.a1 { @handover_days.count(day => day <= night) } else { 0 }
+    if holder != tenure { continue }
+    amount = @credit(berth_id, night) else continue
+    if night < @today { balance.owed += amount } else { balance.to_come += amount }
   }
 
   balance
 }
 
-fn check_season(happenings: [Happening]) {
-  marina = Marina.with_holders_away()
-  var closings = List<Sheet>()
-  for index, happening in happenings {
-    before = anns_sheet(marina)
-    if happening == :day_ends { closings.push(before) }
-    happen(marina, index, happening) catch CallError(refusal) {
-      expect refusal.kind is :invalid and anns_sheet(marina) == before
+fn Tally.holder(self, marina: Marina) -> TestClient {
+  if @handover_days.size % 2 == 0 { marina.ann } else { marina.bo }
+}
+
+// ## Playing a season
+
+// The tally changes only after the book has taken the change.
+fn happen(marina: Marina, edit tally: Tally, index: Int, happening: Happening) {
+  Marina { dee, manager, a1, b1, .. } = marina
+  today = tally.today
+  latest = dee.send(Server.stays.list(none)).rows.last()?.booking
+  dispute = manager.send(Server.returns.waiting()).first()?.dispute
+  match (happening, latest, dispute) {
+    (:arrives(from, count), _, _) => {
+      marina.enter("Boat {index}", from, from + count)
+      tally.lend(a1, from, from + count, tally.a1_rate)
     }
-
-    if happening is :comes_back(_) { expect anns_sheet(marina).summary == before.summary }
-  }
-
-  for index, closing in closings {
-    expect anns_sheet(marina, day: index + 1) == Sheet { ..closing, is_earlier: true }
-    check_statements(marina, index + 1, closings.size + 1)
+    (:arrived_yesterday(count), _, _) =>
+      happen(marina, edit tally, index, :arrives(When.of(today - 1) else return, count))
+    (:corrected(from, count), some(stay), _) => {
+      change = Edit.of(stay.visit, Visit { ..stay.visit, dates: march_dates(from, from + count) })
+      _ = dee.send(Server.corrections.correct(stay.berth_id, stay.id, change, "Late news"))
+      rate = tally.end(stay, stay.visit.dates.from.day)
+      tally.lend(stay.berth_id, from, from + count, rate)
+    }
+    (:moved(night), some(stay), _) => {
+      day = stay.visit.dates.from.plus_days(night - 1) else never
+      dee.send(Server.corrections.move(Seen.of(stay), day, b1, "Swell"))
+      tally.move(stay, day.day, b1)
+    }
+    (:struck_out, some(stay), _) => {
+      dee.send(Server.corrections.strike_out(Seen.of(stay), "Never came"))
+      _ = tally.end(stay, stay.visit.dates.from.day)
+    }
+    (:repriced(rate), some(stay), _) => {
+      with_share = manager.send(Server.stays.list(none)).rows.last()?.booking else never
+      manager.send(Server.corrections.reprice(Seen.of(with_share), rate, "Agreed"))
+      _ = tally.end(stay, stay.visit.dates.from.day)
+      tally.lend(stay.berth_id, stay.visit.dates.from.day, stay.visit.dates.to.day, rate)
+    }
+    (:new_berth_rate(rate), _, _) => {
+      berth = manager.send(Server.berths.particulars(a1))
+      _ = manager.send(Server.berths.update(a1, Edit.of(berth, Berth { ..berth, rate })))
+      tally.a1_rate = rate
+    }
+    (:comes_back(day), _, _) => come_back(marina, tally, day + 1)
+    (:comes_back_today, _, _) => come_back(marina, tally, today)
+    (:granted(is_moved), _, some(open)) => {
+      new_berth = if is_moved { some(copy b1) } else { none }
+      manager.send(Server.returns.grant(Seen.of(open), open.clashes.map(_ => copy new_berth)))
+      for clash in open.clashes { tally.move(clash.booking, clash.day - march(0), new_berth) }
+    }
+    (:declined, _, some(open)) => manager.send(Server.returns.decline(Seen.of(open), ""))
+    (:handed_over, _, _) => hand_over(marina, edit tally)
+    else => {}
   }
 }
 
-fn check_statements(marina: Marina, day: Int, today: Int) {
-  reckoning = marina.manager.send(Server.statements.reckoning(none, nights.date(march(day)), none))
-  for statement in reckoning.statements {
+fn come_back(marina: Marina, tally: Tally, day: Int) {
+  holder = tally.holder(marina)
+  trip = copy holder.send(Server.absences.list(marina.a1))[0]
+  (from, to) = (trip.nights.from - march(0), trip.nights.to - march(0))
+  outcome = holder.send(Server.absences.change(Seen.of(trip), march_dates(from, day)))
+  clashes = any night in day..to { tally.lent.has((marina.a1, night)) }
+  expect (outcome is :waits_for_manager) == clashes
+}
+
+// The new holder leaves at once.
+fn hand_over(marina: Marina, edit tally: Tally) {
+  Marina { manager, a1, .. } = marina
+  name = if tally.handover_days.size % 2 == 0 { "bo" } else { "ann" }
+  account_id = manager.send(Server.people.list()).first_where(it => it.name == name)?.id
+  from = manager.send(Server.berths.particulars(a1)).holder
+  to = berths.berth_for("A1", name, account_id).holder
+  manager.send(Server.berths.hand_over(a1, Seen.of(from), to))
+  tally.handover_days.push(tally.today)
+  tally.holder(marina).send(Server.absences.give(a1, march_dates(tally.today, 20)))
+}
+
+// Returns the last day's tally.
+fn play_season(place: Place, happenings: [Happening]) -> Tally {
+  marina = Marina.with_holders_away()
+  var tally = Tally {}, closings = List<(Sheet, Tally)>()
+  var hours_gone = 9  // since March began in Greenwich
+  for index, happening in happenings {
+    before = sheet_of_a1(marina, marina.manager)
+    if happening is :last_hour_comes | :day_ends {
+      ahead = if tally.today < 3 { place.hours_ahead } else { place.from_the_3rd }
+      until = 24 * tally.today - ahead - if happening is :day_ends { 0 } else { 1 }
+      scenarios.wait(1h * (until - hours_gone), jumps: 2)
+      hours_gone = until
+    }
+
+    if happening is :day_ends {
+      closings.push((before, tally))
+      tally.today += 1
+    }
+
+    happen(marina, edit tally, index, happening) catch CallError(refusal) {
+      expect refusal.kind is :invalid and sheet_of_a1(marina, marina.manager) == before
+    }
+
+    if happening is :comes_back(_) | :comes_back_today {
+      expect sheet_of_a1(marina, marina.manager).summary == before.summary
+    }
+  }
+
+  for (closing, then) in closings {
+    expect sheet_of_a1(marina, marina.manager, day: then.today)
+      == Sheet { ..closing, is_earlier: true }
+    check_statements(marina, then, tally)
+  }
+
+  check_nights(marina, tally, marina.manager, first_shown: 0)
+  check_nights(marina, tally, tally.holder(marina), first_shown: tally.handover_days.last() else 0)
+  tally
+}
+
+// ## Reading it back
+
+fn sheet_of_a1(marina: Marina, reader: TestClient, day: Int? = none) -> Sheet {
+  as_of = day.map(number => nights.date(march(number)))
+  reader.send(Server.ledger.sheet(marina.a1, none, as_of)) else panic("it opened on the 1st")
+}
+
+fn check_nights(marina: Marina, tally: Tally, reader: TestClient, first_shown: Int) {
+  sheet = sheet_of_a1(marina, reader)
+  expect sheet.summary?.balance == tally.balance(marina, marina.a1, tally.handover_days.size)
+  expect sheet.margin.all(note => note.nights.all(run => run.from >= march(first_shown)))
+  shifts = sheet.margin.flat_map(note => copy note.shifts)
+  for night in sheet.nights {
+    day = night.day - march(0)
+    expect night.credit == if day >= first_shown { tally.credit(marina.a1, day) } else { none }
+    expect shifts.filter(it => it.night == night.day).sum(it => it.amount) == (night.credit else 0)
+  }
+}
+
+fn check_statements(marina: Marina, then: Tally, now: Tally) {
+  as_of = nights.date(march(then.today))
+  found = marina.manager.send(Server.statements.reckoning(none, as_of, none)).statements
+  for statement in found {
+    expect statement.then == then.balance(marina, statement.berth_id, statement.tenure)
     passed = Balance { owed: statement.since_passed, to_come: -statement.since_passed }
     var sum = plus(statement.then, passed)
     for correction in statement.corrections { sum = plus(sum, correction.moved) }
-    expect sum == statement.now and sum == counted_by_hand(marina, statement.berth, today)
+    expect sum == statement.now and sum == now.balance(marina, statement.berth_id, statement.tenure)
   }
+
+  // Nobody's credit is left out.
+  expect found.sum(it => it.now.owed + it.now.to_come)
+    == now.lent.keys().sum(((berth_id, night)) => now.credit(berth_id, night) else never)
 }
 
 fn plus(a: Balance, b: Balance) -> Balance {
   Balance { owed: a.owed + b.owed, to_come: a.to_come + b.to_come }
 }
 
+const opening: List<Happening> = [:arrives(2, 4), :arrives(8, 3), :day_ends]
+
+// Chance would seldom bring these together. The last is a stay that runs over the handover.
+const handover: List<Happening> = [
+  :comes_back_today, :granted(true), :handed_over, :arrived_yesterday(3),
+]
+
 type Fortnight = List<Happening> where it.size <= 14
 
 test "every earlier day reads as it did then, and the notes since lead to the nights really lent" (
+  place: Place,
   happenings: Fortnight,
+  handover_after: u8?,
 ) with scenarios {
   set_time_limit(10m)
-  opening: List<Happening> = [:arrives(2, 4), :arrives(8, 3), :day_ends]
-  play(() => check_season(opening + happenings))
+  season = match handover_after.map(it => it % (happenings.size + 1)) {
+    some(count) => opening + happenings[..count] + handover + happenings[count..]
+    none => opening + happenings
+  }
+
+  play_in(place.setting, () => { _ = play_season(place, season) })
+}
+
+test "the book agrees with the tally through two handovers, new prices and a short day"
+    with scenarios {
+  place = each(Place.greenwich, :kiritimati, :alaska)
+  dearer: List<Happening> = [:last_hour_comes, :new_berth_rate(Rate { fee: 32.50, share: 35 })]
+  bos_time: List<Happening> = [
+    :day_ends,
+    :repriced(Rate { fee: 0.01, share: 50 }),
+    :last_hour_comes,
+    :arrives(5, 2),
+    :day_ends,
+    :corrected(11, 2),
+    :comes_back_today,
+    :granted(false),
+    :handed_over,
+    :arrives(4, 3),
+    :day_ends,
+  ]
+
+  play_in(place.setting, () => {
+    tally = play_season(place, opening + dearer + handover + bos_time)
+    expect tally.handover_days == [2, 4] and tally.lent.size == 12
+  })
 }
