@@ -1,18 +1,23 @@
 import calls { Edit, ExportCall, Seen }
 import server/access_test { Customer }
-import server/scenarios { TestClient, anonymous }
+import server/scenarios { Reply, TestClient, anonymous }
 import server/two_worlds
 import ./account { signed_in }
 import ./berths { berth_for }
 import ./main { play }
 import ./marina { Marina, march_dates, visit_of }
 import ./people { invited }
-import ../share/money { Rate }
+import ../share/money { Fee, Rate }
+import ../share/nights { Span }
+import ./entries { EarlyReturn }
+import ./page { march, march_nights }
+import ./returns { Clash, Dispute }
 import ./absences { Trip }
 import ./stays { Booking, Visit }
 import ./ledger
 import ./corrections
 import ./harbor
+import ./sample
 
 // This finds each export by itself, and fails if one holder can see or change what's another's, or
 // if anyone can use what their role may not.
@@ -29,13 +34,23 @@ test "each route keeps holders apart, and keeps to its roles" with scenarios {
 test "only the manager can tell what someone's email address is" with scenarios {
   set_time_limit(5m)
   two_worlds.run(play, worlds => {
-    (manager, (bo, _)) = (signed_in("manager"), invited("bo"))
+    (manager, (bo, bo_id)) = (signed_in("manager"), invited("bo"))
     _ = worlds.secretly_either(
       owner: manager,
-      outsiders: [bo, anonymous()],
+      outsiders: [copy bo, anonymous()],
       () => manager.post_call(Server.people.invite("Ann", "ann@example.com", :holder)),
       () => manager.post_call(Server.people.invite("Ann", "amy@example.com", :holder)),
     )
+
+    // Bo's margin now says that the berth's holder used to sign in as Ann.
+    ann_id = manager.send(Server.people.list()).first_where(it => it.name == "Ann")?.id
+    berth = berth_for("B1", "Bo", ann_id)
+    b1 = manager.send(Server.berths.add(berth))
+    _ = manager.send(Server.berths.update(b1, Edit.of(berth, berth_for("B1", "Bo", bo_id))))
+    for outsider in [bo, anonymous()] {
+      _ = outsider.post_call(Server.ledger.sheet(b1, none, none))
+      try_staff_routes(outsider, puffin_in(b1), march_nights(5, 20), b1)
+    }
   })
 }
 
@@ -53,13 +68,15 @@ test "nothing tells a holder their visitor's names, or what the staff remarked" 
     )
 
     ask_to_return(marina.ann, marina.a1)
-    marina.ann.send(Server.absences.withdraw_return(seen_trip(marina.ann, marina.a1)))
-    _ = marina.ann.send(Server.ledger.sheet(marina.a1, none, none))
 
     // A right guess at the name gets the same answer as a wrong one.
     guess = Booking { ..booking, visit: Visit { ..booking.visit, boat: "Auk", skipper: "Auk" } }
     _ = marina.ann.post_call(Server.corrections.strike_out(Seen.of(guess), "A guess"))
     _ = marina.ann.post_call(Server.stays.enter(marina.a1, guess.visit))
+    try_staff_routes(marina.ann, Booking { ..guess, share: 40 }, march_nights(1, 20), marina.b1)
+
+    marina.ann.send(Server.absences.withdraw_return(seen_trip(marina.ann, marina.a1)))
+    _ = marina.ann.send(Server.ledger.sheet(marina.a1, none, none))
   })
 }
 
@@ -71,18 +88,86 @@ fn renaming(booking: Booking, secret: Str) -> ExportCall<Visit> {
 test "nothing tells a holder or a stranger what happens in another's berth" with scenarios {
   set_time_limit(5m)
   two_worlds.run(play, worlds => {
-    Marina { ann, bo, dee, a1, .. } = Marina()
+    Marina { ann, bo, dee, a1, b1, .. } = Marina()
     _ = worlds.secretly(owner: ann, outsiders: [copy bo, anonymous()], () => {
       ann.send(Server.absences.give(a1, march_dates(5, 20)))
-      dee.post_call(Server.stays.enter(a1, visit_of("Puffin", 8, 12)))
+      entered = dee.post_call(Server.stays.enter(a1, visit_of("Puffin", 8, 12)))
+      ask_to_return(ann, a1)
+      entered
     })
 
-    guess = Seen.of(Trip { berth_id: a1, id: 2, nights: page.march_nights(5, 20), waiting: none })
-    _ = bo.post_call(Server.absences.change(guess, none))
-    _ = bo.post_call(Server.absences.withdraw_return(guess))
-    _ = bo.post_call(Server.absences.give(a1, march_dates(6, 7)))
-    _ = bo.post_call(Server.ledger.sheet(a1, none, none))
+    guess = Seen.of(Trip {
+      berth_id: a1,
+      id: 2,
+      nights: march_nights(5, 20),
+      waiting: EarlyReturn { wanted: march_nights(5, 10) },
+    })
+
+    for outsider in [bo, anonymous()] {
+      _ = outsider.post_call(Server.absences.change(guess, none))
+      _ = outsider.post_call(Server.absences.withdraw_return(guess))
+      _ = outsider.post_call(Server.absences.give(a1, march_dates(6, 7)))
+      _ = outsider.post_call(Server.ledger.sheet(a1, none, none))
+      try_staff_routes(outsider, puffin_in(a1), march_nights(5, 20), b1)
+    }
   })
+}
+
+fn puffin_in(berth_id: Str) -> Booking {
+  Booking { berth_id, id: 3, visit: visit_of("Puffin", 8, 12), nightly_fee: 30, share: 40 }
+}
+
+// two_worlds can't make up these calls. They answer the return that `ask_to_return` makes, and move
+// its visitor.
+fn try_staff_routes(outsider: TestClient, booking: Booking, away: Span, other_berth_id: Text) {
+  dispute = Seen.of(Dispute {
+    berth_id: booking.berth_id,
+    id: 2,
+    nights: away,
+    wanted: march_nights(5, 10),
+    clashes: [Clash { booking, day: march(10) }],
+  })
+
+  _ = outsider.post_call(Server.returns.grant(dispute, [other_berth_id]))
+  _ = outsider.post_call(Server.returns.decline(dispute, booking.visit.boat))
+  _ = outsider.post_call(Server.sample.load())
+  _ = outsider.post_call(
+    Server.corrections.move(Seen.of(booking), nights.date(march(10)), other_berth_id, "A guess")
+  )
+}
+
+test "nothing tells a new holder which nights the last one lent, or for how much" with scenarios {
+  set_time_limit(5m)
+  two_worlds.run(play, worlds => {
+    marina = Marina()
+    Marina { manager, bo, a1, b1, .. } = marina
+    manager.send(Server.absences.give(a1, march_dates(-9, 1)))
+    marina.enter("Auk", -9, -7)
+    (from, to) = (
+      manager.send(Server.berths.particulars(a1)).holder,
+      manager.send(Server.berths.particulars(b1)).holder,
+    )
+    manager.send(Server.berths.hand_over(a1, Seen.of(from), to))
+    bo.send(Server.absences.give(a1, march_dates(1, 20)))
+    _ = worlds.secretly_either(
+      owner: manager,
+      outsiders: [copy bo],
+      () => enter_late_news(marina, arrival: -3, fee: 50),
+      () => enter_late_news(marina, arrival: 1, fee: 60),
+    )
+
+    _ = bo.send(Server.ledger.sheet(a1, none, none))
+    ask_to_return(bo, a1)
+    try_staff_routes(bo, puffin_in(a1), march_nights(1, 20), b1)
+    bo.send(Server.absences.withdraw_return(seen_trip(bo, a1)))
+  })
+}
+
+// Puffin's stay may run over the handover on the 1st, and Auk's was wholly before it.
+fn enter_late_news(marina: Marina, arrival: Int, fee: Fee) -> Reply {
+  marina.enter("Puffin", arrival, 12)
+  auk = Seen.of(marina.manager.send(Server.stays.list(none)).rows[0].booking)
+  marina.manager.post_call(Server.corrections.reprice(auk, Rate { fee }, "Agreed"))
 }
 
 test "nothing tells a dockhand a holder's share" with scenarios {
@@ -105,6 +190,15 @@ test "nothing tells a dockhand a holder's share" with scenarios {
 
     _ = dee.send(Server.ledger.sheet(a1, none, none))
     _ = dee.send(Server.harbor.chart(none, none))
+
+    // Dee guesses at the share, and then moves the boat in earnest.
+    ask_to_return(marina.ann, a1)
+    for booking in [Booking { ..seen.value, share: 50 }, marina.booking("Puffin")] {
+      try_staff_routes(dee, booking, march_nights(1, 20), marina.b1)
+    }
+
+    expect marina.stays() == ["Puffin A1 5–10", "Puffin B1 10–12"]
+    _ = dee.post_call(Server.absences.withdraw_return(seen_trip(dee, a1)))
   })
 }
 
