@@ -1,0 +1,107 @@
+#!/usr/bin/env python3
+"""Plants each of these mistakes in a copy of the project, and fails if its check still passes.
+
+It takes some minutes, so the gate doesn't run it. Give it words to plant only the mistakes that
+have one of them in their names.
+"""
+import shutil
+import subprocess
+import sys
+import tempfile
+from pathlib import Path
+
+
+def test(module, title):
+    return ["test", f"src/{module}.tests", "--thorough", "--only", title]
+
+
+def prove(module, function):
+    return ["prove", f"src/{module}.stet", function]
+
+
+SEASONS = test("season", "every earlier day")
+
+# Each has a name, a file, the right code, the wrong code, and the check that has to notice.
+MISTAKES = [
+    # These six once got past the tests.
+    ("the chart offers a night that's asked back", "site/src/harbor_chart.stet",
+     " and not night.is_asked_back", "", test("harbor", "has asked back")),
+    ("the year marks the wrong day as today", "site/src/year_strip.stet",
+     "night.day == sheet.today", "night.day == sheet.today + 1", test("ledger", "reads each night")),
+    ("a note is about the night that its boat left", "site/src/margin_notes.stet",
+     "first < span.to", "first <= span.to", test("margin", "picking a night")),
+    ("a new holder sees the last one's amounts", "src/history.stet",
+     "earlier, entry, holder)", "earlier, entry, none)", test("margin", "their own part")),
+    ("a berth is handed over while a return waits", "src/berths.stet",
+     "not page.early_returns.is_empty()", "page.early_returns.size > 1", test("returns", "handed over")),
+    ("the longest berth is offered first", "src/stays.stet",
+     "=> opening.room.length", "=> -opening.room.length", test("stays", "shortest berth")),
+
+    # These show that the generated seasons and races, and two_worlds, reach what they're meant to.
+    ("a day closes at Greenwich's midnight", "src/earlier_days.stet",
+     "local.start_of_day(nights.date(day + 1))", "nights.date(day + 1).start_of_day()", SEASONS),
+    ("a moved boat takes the old berth's share along", "src/corrections.stet",
+     "share: db.page_for(user, new_berth_id).berth.rate.share", "share: stay.rate.share", SEASONS),
+    ("a new holder's dates go to the first holder", "src/absences.stet",
+     "Absence { tenure: page.tenure(),", "Absence { tenure: min(page.tenure(), 0),", SEASONS),
+    ("a new holder reads all of a stay's nights", "src/history.stet",
+     "size, nights: runs, rate", "size, nights: [nights], rate", test("access", "a new holder")),
+    ("a refused move tells a dockhand the share", "src/corrections.stet",
+     "  stay = unchanged(db, user, seen)\n  if not",
+     "  if seen.value.share == standing(db, user, seen.value.berth_id, seen.value.id).rate.share {\n"
+     '    fail calls.invalid("Right.")\n  }\n\n  stay = unchanged(db, user, seen)\n  if not',
+     test("access", "a holder's share")),
+    ("a refused answer tells a holder of another's notes", "src/returns.stet",
+     "-> Page {\n  permit",
+     '-> Page {\n  if db.next_number(seen.value.berth_id) > 2 { fail calls.invalid("No.") }\n  permit',
+     test("access", "another's berth")),
+
+    # These show that the claims wouldn't hold of code that did nothing.
+    ("calling a trip off is refused", "src/absences.stet",
+     "  new_dates: Change =", '  if away is none { fail calls.invalid("No.") }\n  new_dates: Change =',
+     prove("absences", "change")),
+    ("a holder is given no stays", "src/page.stet",
+     "@stays_cut_to(@tenure())", "@stays_cut_to(-1)", prove("page", "of_present_holder")),
+    ("a holder's margin is empty", "src/access.stet",
+     "{ none } else { tenure }", "{ none } else { tenure + 1 }", prove("state", "steps_for")),
+    ("the first later correction is left out", "src/statements.stet",
+     "db.notes_written(id, mark))", "db.notes_written(id, mark) + 1)", prove("statements", "of_berth")),
+]
+
+
+def passes(folder, arguments):
+    return subprocess.run(["stet", *arguments], cwd=folder, capture_output=True).returncode == 0
+
+
+def verdict(folder, file, right, wrong, check):
+    path = folder / file
+    original = path.read_text()
+    if original.count(right) != 1:
+        return "THE CODE HAS CHANGED"
+    if not passes(folder, check):
+        return "FAILS WITHOUT THE MISTAKE"
+
+    path.write_text(original.replace(right, wrong))
+    try:
+        if not passes(folder, ["check"]):
+            return "DOESN'T COMPILE"
+        return "MISSED" if passes(folder, check) else "caught"
+    finally:
+        path.write_text(original)
+
+
+def main(words):
+    verdicts = []
+    with tempfile.TemporaryDirectory() as scratch:
+        folder = Path(scratch) / "book"
+        left_out = shutil.ignore_patterns(".git", "tmp", "out", "data")
+        shutil.copytree(Path(__file__).resolve().parent.parent, folder, symlinks=True, ignore=left_out)
+        for name, *mistake in MISTAKES:
+            if not words or any(word in name for word in words):
+                verdicts.append(verdict(folder, *mistake))
+                print(f"{verdicts[-1]}: {name}", flush=True)
+
+    return 0 if set(verdicts) == {"caught"} else 1
+
+
+sys.exit(main(sys.argv[1:]))
