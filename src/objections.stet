@@ -56,8 +56,9 @@ pub proof fn keeps_pages_sound(page: Page, change: Change) {
     meaning.is_sound(changed(page, change))
   }
 
-  if change is :stay(id, stay) { stays_keep_pages_sound(page, id, stay) }
+  // No other kind of change touches the nights.
   if change is :absence(id, absence) { absences_keep_pages_sound(page, id, absence) }
+  if change is :stay(id, stay) { stays_keep_pages_sound(page, id, stay) }
 }
 
 proof fn stays_keep_pages_sound(page: Page, id: Int, stay: Stay?) {

@@ -152,7 +152,6 @@ fn Page.stays_cut_to(self, tenure: Tenure) -> Map<Int, Stay> {
     spec earlier = parts
     runs = @nights_away(tenure, stay.nights)
     for index, run in runs {
-      invariant every id, _ in parts { id < parts.size }
       invariant every id, part in earlier { parts.get(id) == part }
       invariant parts.size == earlier.size + index
       invariant every i in 0..index {

@@ -2,15 +2,13 @@
 // their head starts are generated, and each race is a scene of its own.
 import calls { Edit, Seen }
 import tasks
-import server/scenarios { Reply }
-import ../share/nights
+import server/scenarios
 import ./absences { Trip }
 import ./berths { berth_for }
 import ./corrections
 import ./ledger
 import ./main { play }
 import ./marina { Marina, march_dates, visit_of }
-import ./page { march }
 import ./returns { Dispute }
 import ./stays { Booking }
 

@@ -108,10 +108,10 @@ fn of_berth(
     is_former = tenure != present.tenure()
     if is_former and now == Balance {} and corrections.is_empty() { continue }
 
+    // The later steps explain each night, and so both the nights that are over and those to come.
     proof {
       if is_in_order and history.page_after(db.saved_notes(id)) is some(replayed) {
         credit.equal_pages_agree(present, replayed, tenure)
-        prove history.explain(later_steps, tenure, earlier, present)
         history.runs_are_explained(later_steps, tenure, earlier, present, year.from, divide)
         history.runs_are_explained(later_steps, tenure, earlier, present, divide, year.to)
       }

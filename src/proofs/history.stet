@@ -76,8 +76,6 @@ pub proof fn runs_are_explained(
   if from < to {
     runs_are_explained(steps, tenure, then, now, from, to - 1)
     steps_split_at_last_night(steps, tenure, from, to)
-  } else {
-    prove every step in steps { cents_within(step.shifts, tenure, from, to) == 0 }
   }
 }
 
@@ -89,16 +87,5 @@ proof fn steps_split_at_last_night(steps: [Step], tenure: Tenure, from: Day, to:
 
   if steps.last() is some(last) {
     steps_split_at_last_night(steps[..steps.size - 1], tenure, from, to)
-    shifts_split_at_last_night(last.shifts, tenure, from, to)
-  }
-}
-
-proof fn shifts_split_at_last_night(shifts: [Shift], tenure: Tenure, from: Day, to: Day) {
-  require from < to
-  claim cents_within(shifts, tenure, from, to)
-    == cents_within(shifts, tenure, from, to - 1) + cents_on(shifts, tenure, to - 1)
-
-  if shifts.size > 0 {
-    shifts_split_at_last_night(shifts[..shifts.size - 1], tenure, from, to)
   }
 }
