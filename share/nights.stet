@@ -17,6 +17,9 @@ pub data Span { from: BookDay, to: BookDay } where from < to
 
 // Returns none if that's no nights at all, or goes outside the book's years.
 pub fn span(from: Day, to: Day) -> Span? {
+  claim (result is not none) == (10_957 <= from < to <= 47_482)
+  claim if result is some(made) { made.from == from and made.to == to }
+
   if from < to { Span { from: try BookDay.of(from), to: try BookDay.of(to) } } else { none }
 }
 
