@@ -6,6 +6,7 @@ The brief is silent on these, and the book does as follows until the owner says 
 - **What does "signed" mean?** Each change carries the name, role and time of whoever was signed in. It isn't a cryptographic signature.
 - **Is paying the credit part of the book?** No. The book says what each calendar year has earned, and the marina's accounts pay it.
 - **What happens when a berth changes hands?** Credit stays with whoever was away. The new holder sees nothing of the old one's. The old one no longer sees the berth, and asks the manager for their credit.
+- **Which names must the manager's reply to a holder avoid?** Those of every visitor that the book has ever had. So once a boat called Patience has visited, no reply can use that word.
 
 ## Rules that always hold
 Who may see and do what:

@@ -17,22 +17,35 @@ An empty book offers to load a sample season. Nothing is ever erased, so start t
 - Each note is signed with its writer's account, name and role, and the time. Only sample notes, in an empty book, may make up the last three.
 - Only the staff write notes about visitors. Only a holder or the manager writes dates away. Only the manager changes a berth, or grants or declines a return.
 - A holder changes no page but their own.
+- Nothing that a holder does moves anyone's credit. The stays stand, and each lent night remains in the same holder's dates away.
 
-**Proved of the function that decides.** That the routes and screens use these functions rightly is only tested. So are the short definitions that the claims share with the code: which nights a stay has, and which are away or asked back.
+**Proved of the mutation that changes dates away** (src/absences.stet):
+- New dates wait for the manager exactly when they take back a visitor's night, and then the dates away and the stays stand as they were. Otherwise they're written at once.
+- A holder whose screen is up to date is never refused coming back early, leaving later or calling a trip off.
+
+**Proved of the function that decides.** That the routes and screens use these functions rightly is only tested.
 - A page takes a new visitor exactly when the boat fits and, on every night, the holder is away, hasn't asked to be back, and has no other visitor (src/objections.stet).
-- No change that a page takes brings about two visitors on one night, a visitor on a night when the holder is home, or dates away that overlap.
-- Noting an early return that waits leaves the dates away and the stays as they were (src/page.stet). Deciding that it has to wait is only tested.
-- On a page with none of those faults, a night that's lent earns its stay's rate for the holder who was away, and for no other. A night with no visitor earns nothing. A balance is the sum of its nights (src/credit.stet).
+- No change that a page takes brings about two visitors on one night, a visitor on a night when the holder is home, or dates away that overlap. A page with none of those faults is *sound*.
+- A night that's lent earns its stay's rate for the holder who was away, and for no other. A night with no visitor earns nothing. A balance is the sum of its nights (src/credit.stet).
 - A night's credit is the holder's share of the fee, to the nearest cent, and is never more than the fee (share/money.stet).
-- One function can read saved visitors' names and remarks, and it gives them only to the staff. The one that hands out pages gives a holder only their own (src/access.stet).
+- The margin's amounts add up to each night's credit: every holder's for the manager, and their own for a holder. A dockhand's margin has no amounts (src/history.stet, src/access.stet).
+- In a statement, the earlier day's credit, the nights that have passed and the later corrections add up to today's credit. Every holder who is owed something has a statement, for just that much (src/statements.stet).
+- One function can read saved visitors' names and remarks, and it gives them only to the staff (src/access.stet).
+- A holder is given their own page, and no other. It has all of their dates away, waiting returns and lent nights, with the credit that the manager sees, and none of a former holder's. Their margin has none of a former holder's nights, dates away or amounts either. Putting it into words is only tested.
 
-**Checked on every change,** which isn't saved if the check fails: a boat that's entered fits, a berth has one boat a night, and a page says just what its notes add up to.
+**Where the proofs stop.** Those about credit, and that a return isn't refused, are for a sound page. Those about the margin and the statements also suppose that the page is what its notes add up to, and took each of them in turn. It's proved that `State.write` adds only a note that its page takes, but nothing checks that again of the saved notes. What "away", "asked back" and "sound" mean is written apart from the code, in src/meaning.stet, and the code's versions are proved to agree. The claims still share with the code what a note does to a page (`Page.apply`), and the roles' ranks.
+
+**Checked on every change,** which isn't saved if the check fails: a boat that's entered fits, a page is sound, and it says just what its notes add up to.
 
 **Only tested:**
-- An earlier day reads as it did then, and the later corrections add up to today's credit. src/season.tests tries that on generated seasons.
-- No reply tells a holder a visitor's name, or about another berth or a former holder's credit. None tells a dockhand a holder's share.
-- What the margin and the other screens show, and what happens with races, stale screens, lost replies and crashes.
+- An earlier day reads as it did then. src/season.tests compares generated seasons with a tally of its own, in three time zones, with changes of price and of holder.
+- No route's answer tells a holder a visitor's saved name, or about another berth, or a former holder's nights or credit. None tells a dockhand a holder's share (src/access.tests). The notes' numbers do show a new holder how many notes they can't read.
+- The manager's reply to a declined return is refused if it has the whole name of any visitor in the book. A part of a name, a misspelled one or one that's entered later gets through.
+- Three calls at once end as they would one after another (src/races.tests).
+- What the screens show, and what happens with stale screens, lost replies and crashes.
 - The other rules in NOTES.md.
+
+slow/plant_mistakes.py puts mistakes into a copy of the code, and sees that a test or a proof catches each. It takes about ten minutes.
 
 ## Reading the code
 - In src/, start with entries, page and objections.stet, which are the book and its rules as plain values. state.stet saves it, with access.stet for who may see what, and writing.stet for the one way to change a page. routes.stet lists the files that the page calls.
