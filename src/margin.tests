@@ -1,6 +1,7 @@
 import calls { Edit, Seen }
 import test_tabs { BrowserTab, css }
 import server/scenarios
+import ./account { signed_in }
 import ./corrections { change_dates }
 import ./ledger { marina_in_season }
 import ./main { play }
@@ -8,6 +9,7 @@ import ./marina { Marina, march_dates }
 import ./stays { Visit }
 import ./absences
 import ./berths
+import ./people
 
 // The parts of the newest note that's showing.
 pub fn newest_note(tab: BrowserTab) -> List<Text> {
@@ -149,4 +151,22 @@ pub fn hand_a1_to_bo(marina: Marina) {
   from = marina.manager.send(Server.berths.particulars(marina.a1)).holder
   to = marina.manager.send(Server.berths.particulars(marina.b1)).holder
   marina.manager.send(Server.berths.hand_over(marina.a1, Seen.of(from), to))
+}
+
+test "an old note still says who the holder signed in as, after a new name or a withdrawal"
+    with scenarios {
+  play(() => {
+    manager = signed_in("manager")
+    manager.send(Server.people.invite("Cy", "cy@example.com", :holder))
+    cy_id = manager.send(Server.people.list()).last()?.id else never
+    c1 = manager.send(Server.berths.add(berths.berth_for("C1", "Cy", cy_id)))
+    if each(true, false) {
+      _ = manager.send(Server.people.rename(cy_id, Edit.of("Cy", "Di")))
+    } else {
+      manager.send(Server.people.withdraw(cy_id))
+    }
+
+    sheet = manager.send(Server.ledger.sheet(c1, none, none)) else never
+    expect sheet.margin[0].lines[2].now == "Held by Cy for Cy's boat, signing in as Cy"
+  })
 }
