@@ -1,0 +1,97 @@
+// What the manager does to accounts and berths, which the generated seasons mostly leave alone.
+import calls { CallError, Edit, Seen }
+import time
+import server/scenarios { TestClient }
+import ../share/nights
+import ./account { signed_in }
+import ./berths { berth_for }
+import ./entries { Berth }
+import ./harbor { Chart }
+import ./ledger { Sheet }
+import ./main { play }
+import ./page { march }
+import ./people
+import ./roles { Role }
+
+// These are few, so that the chores often meet.
+type Who = ann | bo
+type Label = auk | gull | tern
+
+type Chore =
+  | invites(Who, Label)
+  | renames(Who, Label)
+  | withdraws(Who)
+  | disables(Who)
+  | gives_role(Who, Role)
+  | renames_berth(Label)
+  | changes_holder(Who, Label)
+  | hands_over(Who, Label)
+
+fn id_of(manager: TestClient, who: Who) -> Text {
+  everyone = manager.send(Server.people.list())
+  everyone.first_where(it => it.email == "{who.name}@example.com")?.id else "nobody"
+}
+
+fn carry_out(manager: TestClient, berth_id: Text, chore: Chore) {
+  berth = manager.send(Server.berths.particulars(berth_id))
+  match chore {
+    :invites(who, label) =>
+      manager.send(Server.people.invite(label.name, "{who.name}@example.com", :holder))
+    :renames(who, label) => {
+      id = id_of(manager, who)
+      was = manager.send(Server.people.list()).first_where(it => it.id == id)?.name else return
+      _ = manager.send(Server.people.rename(id, Edit.of(was, label.name)))
+    }
+    :withdraws(who) => manager.send(Server.people.withdraw(id_of(manager, who)))
+    :disables(who) => manager.send(Server.people.set_disabled(id_of(manager, who), true))
+    :gives_role(who, role) => manager.send(Server.people.set_role(id_of(manager, who), role))
+    :renames_berth(label) => {
+      change = Edit.of(berth, Berth { ..berth, name: label.name })
+      _ = manager.send(Server.berths.update(berth_id, change))
+    }
+    :changes_holder(who, label) => {
+      change = Edit.of(berth, berth_for(berth.name, label.name, id_of(manager, who)))
+      _ = manager.send(Server.berths.update(berth_id, change))
+    }
+    :hands_over(who, label) => {
+      next = berth_for(berth.name, label.name, id_of(manager, who)).holder
+      manager.send(Server.berths.hand_over(berth_id, Seen.of(berth.holder), next))
+    }
+  }
+}
+
+fn reading(manager: TestClient, berth_id: Text, as_of: time.Date?) -> (Sheet, Chart) {
+  sheet = manager.send(Server.ledger.sheet(berth_id, none, as_of)) else never
+  chart = manager.send(Server.harbor.chart(none, as_of))
+  (Sheet { ..sheet, is_earlier: false }, Chart { ..chart, is_earlier: false })
+}
+
+type Chores = List<Chore> where it.size <= 8
+
+test "nothing that's done in the office changes how an earlier day reads" (chores: Chores)
+    with scenarios {
+  set_time_limit(5m)
+  play(() => {
+    manager = signed_in("manager")
+    for who in Who.all {
+      manager.send(Server.people.invite(who.name, "{who.name}@example.com", :holder))
+    }
+
+    _ = manager.send(Server.berths.add(berth_for("Middle", "Cy", none)))
+    berth_id = manager.send(Server.berths.add(berth_for("A1", "Ann", id_of(manager, :ann))))
+    var closings = List<(Sheet, Chart)>()
+    for chore in chores {
+      closings.push(reading(manager, berth_id, none))
+      scenarios.wait(24h, jumps: 2)
+      carry_out(manager, berth_id, chore) catch CallError(refusal) {
+        expect refusal.kind is :invalid | :not_found
+      }
+    }
+
+    for index, (sheet, chart) in closings {
+      (sheet_then, chart_then) = reading(manager, berth_id, nights.date(march(index + 1)))
+      expect sheet_then == sheet
+      expect chart_then == chart
+    }
+  })
+}
