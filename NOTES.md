@@ -39,6 +39,7 @@ The book:
 - The holder reads the manager's reply to a declined return. It's refused if it has the whole name of a boat or a skipper that was ever entered, in any berth. A part of a name isn't noticed, nor is one that's entered later.
 - A berth can't be made too small for a visitor who has yet to leave. It can't be handed over until its holder's dates away are over and no return waits.
 - Changing who a berth's holder signs in as isn't a handover, so that account sees all of that holder's time.
+- A note calls an account by the name that it had when the note was written, even after a new name or a withdrawn invitation.
 - An earlier day is read as it stood at its close, in the marina's time zone, when that day's own night was still to come.
 - An entry is for at most 366 nights, in the years 2000 to 2099. Two berths can't share a name, and a berth is never removed.
 - An account has one role, so a dockhand who also holds a berth needs two.

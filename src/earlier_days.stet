@@ -52,5 +52,10 @@ pub fn State.page_at(self, user: User, berth_id: Str, mark: Bookmark) -> Page? {
 
 pub fn State.pages_at(self, user: User, mark: Bookmark) -> List<(Text, Page)> {
   if not mark.is_earlier() { return @pages_for(user) }
-  @pages_for(user).filter_map(((id, _)) => some((copy id, try @page_at(user, id, mark))))
+  var found =
+    @pages_for(user).filter_map(((id, _)) => some((copy id, try @page_at(user, id, mark))))
+
+  // A berth may have had another name then.
+  text_order.sort_by(edit found, ((_, page)) => page.berth.name)
+  found
 }

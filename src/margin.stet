@@ -4,7 +4,6 @@ import server/backend { User }
 import ../share/dates
 import ../share/money { Rate }
 import ../share/nights { Day, Span }
-import ./account
 import ./entries { Change, Holder }
 import ./harbor_time { day_of }
 import ./history { Effect, Lending, Shift, Step }
@@ -31,7 +30,7 @@ pub fn note(db: State, user: User, local: Zone, berth_id: Str, step: Step) -> Ma
   MarginNote {
     number: step.number,
     heading: heading(db, user, step.effect),
-    lines: lines(db, user, step.effect),
+    lines: lines(db, user, step.effect, signature.at),
     remark: match step.effect {
       :other(_, :answer(_, :declined(reply))) if not reply.is_blank() => reply
       else => db.remark_for(user, berth_id, step.number)
@@ -69,11 +68,11 @@ fn boat_name(db: State, user: User, stay: Lending) -> Text {
   db.visitor_for(user, stay.visitor_id)?.boat else "Visitor"
 }
 
-fn lines(db: State, user: User, effect: Effect) -> List<Line> {
+fn lines(db: State, user: User, effect: Effect, written: Moment) -> List<Line> {
   match effect {
     :stay(was, now) => compared(stay_parts(db, user, was), stay_parts(db, user, now))
     :other(before, change) => {
-      (was, now) = (parts(db, user, before), parts(db, user, change))
+      (was, now) = (parts(db, user, before, written), parts(db, user, change, written))
       if change is :early_return(_, _) | :answer(_, _) {
         return (was + now).map(part => Line { was: none, now: part })
       }
@@ -108,15 +107,15 @@ fn stay_parts(db: State, user: User, entry: Lending?) -> List<Text> {
   ]
 }
 
-fn parts(db: State, user: User, entry: Change?) -> List<Text> {
+fn parts(db: State, user: User, entry: Change?, written: Moment) -> List<Text> {
   change = entry else return []
   match change {
     :berth(berth) => [
       "{berth.name}, up to {berth.room.text()}",
       rate_text(user, berth.rate),
-      holder_text(db, berth.holder),
+      holder_text(db, berth.holder, written),
     ]
-    :handover(holder) => [holder_text(db, holder)]
+    :handover(holder) => [holder_text(db, holder, written)]
     :absence(_, some(absence)) => ["Away {dates.range(absence.nights)}"]
     :early_return(_, request) => match request.wanted {
       some(span) => ["Asks for {dates.range(span)} instead"]
@@ -136,8 +135,10 @@ fn boat_text(db: State, user: User, stay: Lending) -> Text {
   "{visitor.boat} ({visitor.skipper}), {stay.size.text()}"
 }
 
-fn holder_text(db: State, holder: Holder) -> Text {
+fn holder_text(db: State, holder: Holder, written: Moment) -> Text {
   held: Text = "Held by {holder.name} for {holder.boat}"
   id = holder.account_id else return held
-  "{held}, signing in as {account.name_of(db, id)}"
+
+  // An older book didn't keep the name of someone whose invitation was withdrawn.
+  "{held}, signing in as {db.name_at(id, written) else "someone who never joined"}"
 }

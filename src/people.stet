@@ -61,20 +61,26 @@ Invitation is backend.Change {
   fn save(self, staff: Staff, edit db: State, edit tx: Tx) {
     member = password_reset.invite(edit tx, @email, members.as_staff(staff), database)
     members.set_role(edit tx, member.id, @role.rank(), members.as_staff(staff), database)
-    db.names.put(member.id, @name)
+    db.set_name(tx, member.id, @name)
   }
 }
 
 // Removes someone who hasn't accepted, which ends their link and frees their address.
 export mutation withdraw(staff: Staff, edit db: State, edit tx: Tx, id: Text) {
   members.withdraw_invitation(edit tx, id, members.as_staff(staff), database)
-  db.names.remove(id)
+  db.set_name(tx, id, none)
 }
 
 // The notes that they've already signed keep their old name.
-export mutation rename(_: Staff, edit db: State, id: Text, change: Edit<Name>) -> Name {
+export mutation rename(
+  _: Staff,
+  edit db: State,
+  edit tx: Tx,
+  id: Text,
+  change: Edit<Name>,
+) -> Name {
   name = change.over(db.names.get(id) else fail calls.not_found("That account no longer exists."))
-  db.names.put(id, name)
+  db.set_name(tx, id, name)
   name
 }
 

@@ -1,6 +1,7 @@
 // What the server saves, and the rules that every change has to follow.
 part access
 part earlier_days
+part naming
 part writing
 
 import calls
@@ -31,6 +32,9 @@ pub type State {
   // Only the staff can look inside these. A remark is here since it may name a visitor.
   visitors: store.Table<Text, Private<Visitor>> = store.Table(),
   remarks: store.Table<(Text, Int), Private<Remark>> = store.Table(),  // by its note's key
+
+  // by account id, and number from 1
+  former_names: store.Table<(Text, Int), FormerName> = store.Table(),
 }
 
 pub State is store.Tables
@@ -53,16 +57,24 @@ pub State is saved_state.Stored {
 
   // These run after every change, whichever mutation made it. If one is broken, nothing is saved.
   fn rules(before: State, after: State, edit tx: Tx) {
-    State { names, pages, notes, visitors, remarks } = after
+    State { names, pages, notes, visitors, remarks, former_names } = after
     is_manager = tx.role >= Role.manager.rank()
     is_staff = tx.role >= Role.dockhand.rank()
 
     same_names = names.all_changes(before.names, (_, _, _) => false)
     tx.guard_rule("only the manager names people", is_manager or same_names)
 
+    names_are_kept = names.all_changes(before.names, (id, was, now) => {
+      name = was else return true
+      now == name or after.has_kept_name(id, name, tx.now)
+    })
+
+    tx.guard_rule("a name that's replaced is kept", names_are_kept)
+
     history_stands = notes.all_old_rows(before.notes, _ => false)
       and visitors.all_old_rows(before.visitors, _ => false)
       and remarks.all_old_rows(before.remarks, _ => false)
+      and former_names.all_old_rows(before.former_names, _ => false)
     kept_history = tx.keeps_rule("no note is ever changed or removed", history_stands)
     proved require kept_history
 

@@ -35,7 +35,14 @@ fn broken_by_writing(user_id: Str, role: Role, change: Change) -> Text? {
 }
 
 test "only the manager names people" (role: Role) {
-  expect (broken_by("ann", role, db => db.names.put("ann", "Ann")) is none) == (role == :manager)
+  tx = saved_state.fake_tx("ann", Moment.epoch(), role.rank())
+  expect (broken_by("ann", role, db => db.set_name(tx, "ann", "Ann")) is none) == (role == :manager)
+}
+
+test "a name can't be replaced or removed without being kept" {
+  rule = "a name that's replaced is kept"
+  expect broken_by("max", :manager, db => db.names.put("max", "Max")) == rule
+  expect broken_by("max", :manager, db => db.names.remove("max")) == rule
 }
 
 test "not even the manager can change or remove a note" {

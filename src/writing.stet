@@ -62,6 +62,7 @@ fn State.signature_of(self, tx: Tx) -> Signature {
 // For the proof of a loop that writes: nothing is lost, and each new note is the caller's.
 pub spec fn State.only_adds_to(self, earlier: State, tx: Tx) -> Bool {
   identical(@names, earlier.names)
+    and identical(@former_names, earlier.former_names)
     and identical(@visitors, earlier.visitors)
     and every key: (Text, Int) {
       (earlier.remarks.row(key) is none or identical(@remarks.row(key), earlier.remarks.row(key)))
