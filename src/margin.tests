@@ -170,3 +170,18 @@ test "an old note still says who the holder signed in as, after a new name or a 
     expect sheet.margin[0].lines[2].now == "Held by Cy for Cy's boat, signing in as Cy"
   })
 }
+
+test "the margin shows a change of account, even to one of the same name" with scenarios {
+  play(() => {
+    Marina { manager, a1, .. } = Marina()
+    manager.send(Server.people.invite("ann", "another-ann@example.com", :holder))
+    namesake = berths.berth_for("A1", "Ann", manager.send(Server.people.list()).last()?.id)
+    change = Edit.of(manager.send(Server.berths.particulars(a1)), namesake)
+    _ = manager.send(Server.berths.update(a1, change))
+    sheet = manager.send(Server.ledger.sheet(a1, none, none)) else never
+    expect sheet.margin[1].lines.last() == Line {
+      was: "Held by Ann for Ann's boat, signing in as ann",
+      now: "Held by Ann for Ann's boat, signing in as ann (another account)",
+    }
+  })
+}
