@@ -3,6 +3,7 @@ import test_tabs { BrowserTab, css }
 import server/scenarios
 import ./account { signed_in }
 import ./corrections { change_dates }
+import ./entries { Berth }
 import ./ledger { marina_in_season }
 import ./main { play }
 import ./marina { Marina, march_dates }
@@ -183,5 +184,52 @@ test "the margin shows a change of account, even to one of the same name" with s
       was: "Held by Ann for Ann's boat, signing in as ann",
       now: "Held by Ann for Ann's boat, signing in as ann (another account)",
     }
+  })
+}
+
+type Particular =
+  | name
+  | length
+  | beam
+  | draft
+  | fee
+  | share
+  | holder
+  | boat
+  | no_account
+  | account
+  | namesake
+
+// Each is altered by as little as it can be.
+fn alter(edit berth: Berth, particular: Particular, other_account_id: Text?) {
+  match particular {
+    :name => berth.name = "a1"
+    :length => berth.room.length = 12.01
+    :beam => berth.room.beam = 4.01
+    :draft => berth.room.draft = 2.01
+    :fee => berth.rate.fee = 30.01
+    :share => berth.rate.share = 41
+    :holder => berth.holder.name = "ann"
+    :boat => berth.holder.boat = "Anns boat"
+    :no_account => berth.holder.account_id = none
+    :account | :namesake => berth.holder.account_id = other_account_id
+  }
+}
+
+test "the margin strikes out one line for any particular that changes" (particular: Particular)
+    with scenarios {
+  play(() => {
+    manager = signed_in("manager")
+    other_name = if particular is :namesake { "Ann" } else { "Bo" }
+    manager.send(Server.people.invite("Ann", "ann@example.com", :holder))
+    manager.send(Server.people.invite(other_name, "other@example.com", :holder))
+    everyone = manager.send(Server.people.list())
+    was = berths.berth_for("A1", "Ann", everyone[1].id)
+    a1 = manager.send(Server.berths.add(was))
+    var now = copy was
+    alter(edit now, particular, everyone[2].id)
+    _ = manager.send(Server.berths.update(a1, Edit.of(was, now)))
+    sheet = manager.send(Server.ledger.sheet(a1, none, none)) else never
+    expect sheet.margin[1].lines.count(line => line.was is not none and line.was != line.now) == 1
   })
 }
