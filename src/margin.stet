@@ -72,7 +72,8 @@ fn lines(db: State, user: User, effect: Effect, written: Moment) -> List<Line> {
   match effect {
     :stay(was, now) => compared(stay_parts(db, user, was), stay_parts(db, user, now))
     :other(before, change) => {
-      (was, now) = (parts(db, user, before, written), parts(db, user, change, written))
+      was = parts(db, user, before, written)
+      now = parts(db, user, change, written, replaced_id: account_of(before))
       if change is :early_return(_, _) | :answer(_, _) {
         return (was + now).map(part => Line { was: none, now: part })
       }
@@ -107,15 +108,21 @@ fn stay_parts(db: State, user: User, entry: Lending?) -> List<Text> {
   ]
 }
 
-fn parts(db: State, user: User, entry: Change?, written: Moment) -> List<Text> {
+fn parts(
+  db: State,
+  user: User,
+  entry: Change?,
+  written: Moment,
+  replaced_id: Text? = none,
+) -> List<Text> {
   change = entry else return []
   match change {
     :berth(berth) => [
       "{berth.name}, up to {berth.room.text()}",
       rate_text(user, berth.rate),
-      holder_text(db, berth.holder, written),
+      holder_text(db, berth.holder, written, replaced_id),
     ]
-    :handover(holder) => [holder_text(db, holder, written)]
+    :handover(holder) => [holder_text(db, holder, written, replaced_id)]
     :absence(_, some(absence)) => ["Away {dates.range(absence.nights)}"]
     :early_return(_, request) => match request.wanted {
       some(span) => ["Asks for {dates.range(span)} instead"]
@@ -135,10 +142,21 @@ fn boat_text(db: State, user: User, stay: Lending) -> Text {
   "{visitor.boat} ({visitor.skipper}), {stay.size.text()}"
 }
 
-fn holder_text(db: State, holder: Holder, written: Moment) -> Text {
+fn holder_text(db: State, holder: Holder, written: Moment, replaced_id: Text?) -> Text {
   held: Text = "Held by {holder.name} for {holder.boat}"
   id = holder.account_id else return held
+  name = db.name_at(id, written)
+  is_namesake = replaced_id is some(other) and other != id and db.name_at(other, written) == name
+  aside = if is_namesake { " (another account)" } else { "" }
 
   // An older book didn't keep the name of someone whose invitation was withdrawn.
-  "{held}, signing in as {db.name_at(id, written) else "someone who never joined"}"
+  "{held}, signing in as {name else "someone who never joined"}{aside}"
+}
+
+fn account_of(entry: Change?) -> Text? {
+  match try entry {
+    :berth(berth) => berth.holder.account_id
+    :handover(holder) => holder.account_id
+    else => none
+  }
 }
