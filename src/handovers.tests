@@ -1,10 +1,14 @@
 // Whose nights are whose, when news of dates away arrives after a berth has changed hands.
-import server/scenarios
+import calls { Seen }
+import server/scenarios { TestClient }
 import ./absences
+import ./account { signed_in }
+import ./berths { berth_for }
 import ./ledger { marina_in_season }
 import ./main { play }
 import ./margin { hand_a1_to_bo }
 import ./marina { march_dates, wait_days }
+import ./page { march }
 
 with scenarios
 
@@ -26,5 +30,72 @@ test "a new holder can't be given nights from before the last one's trip" {
     hand_a1_to_bo(marina)
     expect marina.manager.send(Server.absences.give(marina.a1, march_dates(-8, -3))) fails e
       and e.message == "The berth was another holder's then. Check whose dates these are."
+  })
+}
+
+// ## Generated news. A day is its number in March.
+
+type Whose = Int where 0 <= it <= 2
+type Start = Int where 1 <= it <= 10
+type Length = Int where 1 <= it <= 3
+
+data Away { tenure: Whose, from: Start, count: Length }
+
+// It comes as new dates, or as a change to that holder's first ones.
+data News { away: Away, is_change: Bool }
+
+const handover_days = [4, 8]
+
+// Whether each of them can have held the berth then, in turn. A handover may have been written
+// down late.
+fn could_all_be_true(trips: [Away]) -> Bool {
+  every i, trip in trips {
+    back = trip.from + trip.count
+    back <= (handover_days.get(trip.tenure) else back) and every j, other in trips {
+      i == j or other.from < trip.from or (back <= other.from and trip.tenure <= other.tenure)
+    }
+  }
+}
+
+fn is_taken(manager: TestClient, berth_id: Text, away: Away, replaced: Away?) -> Bool {
+  dates = march_dates(away.from, away.from + away.count)
+  reply = if replaced is some(standing) {
+    trips = manager.send(Server.absences.list(berth_id))
+    trip = trips.first_where(it => it.nights.from == march(standing.from)) else never
+    manager.post_call(Server.absences.change(Seen.of(trip), dates))
+  } else if away.tenure < handover_days.size {
+    manager.post_call(Server.absences.give_for_former_holder(berth_id, away.tenure, dates))
+  } else {
+    manager.post_call(Server.absences.give(berth_id, dates))
+  }
+
+  expect reply.status() is 200 | 400
+  reply.status() == 200
+}
+
+test "late dates away are taken exactly when that holder can have had the berth" (
+  tidings: [News; 24],
+) {
+  set_time_limit(5m)
+  play(() => {
+    (manager, berth) = (signed_in("manager"), berth_for("A1", "Ann", none))
+    a1 = manager.send(Server.berths.add(berth))
+    for day in 1..12 {
+      if handover_days.has(day) {
+        manager.send(Server.berths.hand_over(a1, Seen.of(berth.holder), berth.holder))
+      }
+
+      scenarios.wait(24h, jumps: 2)
+    }
+
+    var trips = List<Away>()
+    for news in tidings {
+      index = trips.find_where(it => news.is_change and it.tenure == news.away.tenure)
+      var wanted = copy trips
+      replaced = index.map(i => wanted.remove(i))
+      wanted.push(news.away)
+      expect is_taken(manager, a1, news.away, replaced) == could_all_be_true(wanted)
+      if could_all_be_true(wanted) { trips = wanted }
+    }
   })
 }
