@@ -38,6 +38,7 @@ The book:
 - Granting a return ends each clashing stay at the first night that's wanted back, and moves the rest of it or strikes that out. If that night has passed, the stay has to be corrected first.
 - The holder reads the manager's reply to a declined return. It's refused if it has the whole name of a boat or a skipper that was ever entered, in any berth. A part of a name isn't noticed, nor is one that's entered later.
 - A berth can't be made too small for a visitor who has yet to leave. It can't be handed over until its holder's dates away are over and no return waits.
+- A former holder's dates away have to be over by the day that the handover was written, and no holder's can come before an earlier holder's. Dates that are already in the book can always be shortened.
 - Changing who a berth's holder signs in as isn't a handover, so that account sees all of that holder's time.
 - A note calls an account by the name that it had when the note was written, even after a new name or a withdrawn invitation.
 - An earlier day is read as it stood at its close, in the marina's time zone, when that day's own night was still to come.

@@ -1,5 +1,6 @@
 // A holder's dates away.
 import calls { Seen }
+import zone { Zone }
 import server/backend { ServerZone, Tx, User }
 import ../share/dates
 import ../share/nights { Day, Span }
@@ -39,6 +40,7 @@ export mutation give(
   page = db.page_for(user, berth_id)
   absence = Absence { tenure: page.tenure(), nights: away.checked_span() }
   check_adds_no_past_night(user, absence.nights, none, day_of(tx.now, zone))
+  check_held_the_berth(db, zone, berth_id, page, absence, none)
   db.write(tx, berth_id, :absence(db.next_number(berth_id), absence))
 }
 
@@ -53,12 +55,13 @@ export mutation give_for_former_holder(
   away: Dates,
 ) {
   permit(user, :manage)
-  if not (0 <= tenure < db.page_for(user, berth_id).tenure()) {
+  page = db.page_for(user, berth_id)
+  if not (0 <= tenure < page.tenure()) {
     fail calls.not_found("The berth has no such former holder.")
   }
 
   absence = Absence { tenure, nights: away.checked_span() }
-  check_is_over(absence.nights, day_of(tx.now, zone))
+  check_held_the_berth(db, zone, berth_id, page, absence, none)
   db.write(tx, berth_id, :absence(db.next_number(berth_id), absence))
 }
 
@@ -92,7 +95,8 @@ export mutation change(
   wanted = away.map(given => given.checked_span())
   if wanted is some(span) {
     check_adds_no_past_night(user, span, absence.nights, day_of(tx.now, zone))
-    if absence.tenure != page.tenure() { check_is_over(span, day_of(tx.now, zone)) }
+    changed = Absence { ..absence, nights: span }
+    check_held_the_berth(db, zone, berth_id, page, changed, absence.nights)
   }
 
   new_dates: Change = :absence(id, wanted.map(span => Absence { ..absence, nights: span }))
@@ -182,8 +186,31 @@ fn check_adds_no_past_night(user: User, wanted: Span, standing: Span?, today: Da
   }
 }
 
-fn check_is_over(span: Span, today: Day) {
-  if span.to > today {
-    fail calls.invalid("A former holder's dates away have to be over.")
+// Credit goes to whoever is away, so it has to have been their berth. A handover may be written
+// down late, and so only says when the old holder's time was over.
+pub fn check_held_the_berth(
+  db: State,
+  local: Zone,
+  berth_id: Str,
+  page: Page,
+  wanted: Absence,
+  standing: Span?,
+) {
+  if standing is some(span) and wanted.nights.is_within(span) { return }
+
+  if db.handover_day(local, berth_id, wanted.tenure) is some(day) and day < wanted.nights.to {
+    fail calls.invalid(
+      "A former holder's dates away have to be over by the handover, on {dates.with_year(day)}."
+    )
   }
+
+  if page.absences.any(
+    (_, other) => is_out_of_turn(other, wanted) or is_out_of_turn(wanted, other)
+  ) {
+    fail calls.invalid("The berth was another holder's then. Check whose dates these are.")
+  }
+}
+
+fn is_out_of_turn(first: Absence, second: Absence) -> Bool {
+  first.nights.to <= second.nights.from and first.tenure > second.tenure
 }

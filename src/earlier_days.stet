@@ -59,3 +59,9 @@ pub fn State.pages_at(self, user: User, mark: Bookmark) -> List<(Text, Page)> {
   text_order.sort_by(edit found, ((_, page)) => page.berth.name)
   found
 }
+
+// When the book recorded that a holder gave the berth up, or none if they still hold it.
+pub fn State.handover_day(self, local: Zone, berth_id: Str, tenure: Tenure) -> Day? {
+  handovers = @notes_of(berth_id).filter(note => note.change is :handover(_))
+  day_of((try handovers.get(tenure)).signature.at, local)
+}

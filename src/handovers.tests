@@ -7,8 +7,10 @@ import ./berths { berth_for }
 import ./ledger { marina_in_season }
 import ./main { play }
 import ./margin { hand_a1_to_bo }
-import ./marina { march_dates, wait_days }
+import ./marina { Marina, march_dates, wait_days }
 import ./page { march }
+import ./returns
+import ./corrections
 
 with scenarios
 
@@ -30,6 +32,24 @@ test "a new holder can't be given nights from before the last one's trip" {
     hand_a1_to_bo(marina)
     expect marina.manager.send(Server.absences.give(marina.a1, march_dates(-8, -3))) fails e
       and e.message == "The berth was another holder's then. Check whose dates these are."
+  })
+}
+
+test "new dates that waited can't be granted once they're in the next holder's time" {
+  play(() => {
+    marina = Marina()
+    Marina { manager, dee, a1, .. } = marina
+    manager.send(Server.absences.give(a1, march_dates(-9, -7)))
+    marina.enter("Auk", -9, -7)
+    (anns_trip, holder) = (marina.trip(), manager.send(Server.berths.particulars(a1)).holder)
+    manager.send(Server.berths.hand_over(a1, Seen.of(holder), berth_for("A1", "Cy", none).holder))
+    expect manager.send(Server.absences.change(Seen.of(anns_trip), march_dates(-2, -1)))
+      == :waits_for_manager
+    manager.send(Server.absences.give(a1, march_dates(-5, -3)))
+    dee.send(Server.corrections.strike_out(Seen.of(marina.booking("Auk")), "Never came"))
+    dispute = Seen.of(manager.send(Server.returns.waiting())[0].dispute)
+    expect manager.send(Server.returns.grant(dispute, [])) fails e
+      and e.message.contains("another holder's then")
   })
 }
 

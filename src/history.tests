@@ -30,7 +30,7 @@ fn Attempt.change(self) -> Change {
 }
 
 // The notes of a new page that takes each of these changes if it can.
-fn notes_for(changes: [Change]) -> List<Note> {
+pub fn notes_for(changes: [Change]) -> List<Note> {
   signature = Signature { account_id: "max", name: "Max", role: :manager, at: Moment.epoch() }
   var notes: List<Note> = [Note { signature, change: :berth(berth_for("A1", "Ann", none)) }]
   for change in changes {

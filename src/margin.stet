@@ -100,12 +100,12 @@ fn compared(was: [Text], now: [Text]) -> List<Line> {
 
 fn stay_parts(db: State, user: User, entry: Lending?) -> List<Text> {
   stay = entry else return []
-  ranges = stay.nights.map(run => dates.range(run)).join(" and ")
-  [
-    "{ranges}, {dates.night_count(stay.nights.sum(run => run.count()))}",
-    rate_text(user, stay.rate),
-    boat_text(db, user, stay),
-  ]
+  [nights_text(stay.nights), rate_text(user, stay.rate), boat_text(db, user, stay)]
+}
+
+fn nights_text(runs: [Span]) -> Text {
+  ranges = runs.map(run => dates.range(run)).join(" and ")
+  "{ranges}, {dates.night_count(runs.sum(run => run.count()))}"
 }
 
 fn parts(

@@ -7,6 +7,7 @@ import ./entries { Berth }
 import ./ledger { marina_in_season }
 import ./main { play }
 import ./marina { Marina, march_dates }
+import ./page { away, visit }
 import ./stays { Visit }
 import ./absences
 import ./berths
@@ -130,18 +131,20 @@ test "a new holder reads a correction only as far as it touches their own nights
   })
 }
 
-test "a former holder's nights are left out even from the middle of a stay" with scenarios {
-  play(() => {
-    marina = marina_in_season()
-    hand_a1_to_bo(marina)
-    for away in [march_dates(-2, 1), march_dates(4, 5), march_dates(5, 10)] {
-      marina.manager.send(Server.absences.give(marina.a1, away))
-    }
+// The routes refuse dates away that are out of turn like these, but an older book may have them.
+test "a former holder's nights are left out even from the middle of a stay" {
+  notes = history.notes_for([
+    away(2, 1, 4),
+    visit(3, 2, 4),
+    :handover(berths.berth_for("A1", "Bo", none).holder),
+    away(5, -2, 1, tenure: 1),
+    away(6, 4, 5, tenure: 1),
+    away(7, 5, 10, tenure: 1),
+    visit(3, 0, 6),
+  ])
 
-    change_dates(marina, "Puffin", 0, 6)
-    expect bos_margin(marina).last()
-      == "Visitor entered: - > 28 Feb – 1 Mar 2027 and 4–6 Mar 2027, 3 nights"
-  })
+  expect history.steps(notes, holder: 1).last()?.effect is some(:stay(none, some(stay)))
+    and nights_text(stay.nights) == "28 Feb – 1 Mar 2027 and 4–6 Mar 2027, 3 nights"
 }
 
 // For a marina in season. Ann is left with the two nights that she has lent so far.

@@ -5,6 +5,7 @@ import unicode
 import server/backend { ServerZone, Tx, User }
 import ../share/dates
 import ../share/nights { Day, Span }
+import ./absences
 import ./corrections
 import ./entries { Absence, Remark }
 import ./harbor_time { day_of }
@@ -55,6 +56,12 @@ export mutation grant(
   Dispute { berth_id, id, wanted, clashes, .. } = seen.value
   if new_berths.size != clashes.size { fail calls.invalid("Say where each visitor is to go.") }
 
+  absence = page.absences.get(id) else panic("`unchanged` has found it")
+  granted = wanted.map(span => Absence { ..absence, nights: span })
+  if granted is some(changed) {
+    absences.check_held_the_berth(db, zone, berth_id, page, changed, absence.nights)
+  }
+
   db.write(tx, berth_id, :answer(id, :granted))
   for i, clash in clashes {
     invariant db.only_adds_to(old db, tx)
@@ -71,8 +78,7 @@ export mutation grant(
     )
   }
 
-  absence = page.absences.get(id) else panic("`unchanged` has found it")
-  db.write(tx, berth_id, :absence(id, wanted.map(span => Absence { ..absence, nights: span })))
+  db.write(tx, berth_id, :absence(id, granted))
 }
 
 // The reply is the only thing that the staff type and a holder reads.
