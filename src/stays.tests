@@ -38,6 +38,16 @@ test "one boat can't be entered in two berths for the same night" {
   })
 }
 
+test "it's the same boat though a phone curls the apostrophe in its name" {
+  play(() => {
+    marina = Marina.with_holders_away()
+    marina.enter("Fiddler's Green", 5, 8)
+    again = Server.stays.enter(marina.b1, visit_of("Fiddler’s Green", 5, 8))
+    expect marina.manager.send(again) fails e
+      and e.message == "Fiddler's Green is already entered in A1 for 5–8 Mar 2027."
+  })
+}
+
 test "four dockhands race for one gap, and exactly one gets it" {
   play(() => {
     marina = Marina.with_holders_away()
