@@ -48,6 +48,44 @@ test "it's the same boat though a phone curls the apostrophe in its name" {
   })
 }
 
+type Word = sean | brien | belle | ile
+
+table Gap    | text: Str {
+  space      | " "
+  spaces     | "  "
+  unbroken   | "\u{a0}"
+  hyphen     | "-"
+  apostrophe | "'"
+  curled     | "’"
+  stop       | ". "
+  nothing    | ""
+}
+
+// How one person types a word, and what they put after it.
+data Hand { is_upper: Bool, has_accents: Bool, gap: Gap }
+
+fn typed(words: [Word], hands: [Hand]) -> Text {
+  var name = ""
+  for i, word in words {
+    letters = word.name.replace("e", if hands[i].has_accents { "é" } else { "e" })
+    name.add(if hands[i].is_upper { unicode.upper(letters) } else { letters })
+    name.add(hands[i].gap.text)
+  }
+
+  name
+}
+
+test "two names are the same exactly when they have the same words, whoever types them" (
+  words: [Word; 3],
+  other_word: Word,
+  first: [Hand; 3],
+  second: [Hand; 3],
+) {
+  var others = copy words
+  others[each(0..3)] = other_word
+  expect is_same_name(typed(words, first), typed(others, second)) == (words == others)
+}
+
 test "four dockhands race for one gap, and exactly one gets it" {
   play(() => {
     marina = Marina.with_holders_away()
