@@ -31,7 +31,7 @@ The book:
 - A boat that's moved keeps its fee, and the new berth's holder gets their own share of it.
 - Amending a stay takes a reason, which only the staff read. A holder does see their visitors' dates, sizes and fees.
 - If a stay runs over a handover, the new holder reads it as if it had only their own nights, and doesn't see a correction to the rest.
-- A boat can't be in two berths on one night. It's the same boat if its name and its skipper's both match.
+- A boat can't be in two berths on one night. It's the same boat if its name and its skipper's both match, apart from case, accents, spaces and punctuation.
 - Dockhands may enter and correct past nights, and a holder may report a return late. Only the manager adds dates away that have passed.
 - Leaving later, or calling a trip off, waits for the manager as an early return does, if it takes back a visitor's night.
 - While a return waits, no visitor can gain a night that the holder has asked for. The holder can withdraw it, or replace it with other dates. It still waits if the visitor goes meanwhile.

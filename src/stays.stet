@@ -1,5 +1,6 @@
 // Finding a berth for a visiting boat, and entering it.
 import calls
+import text_search
 import unicode
 import server/backend { Now, ServerZone, Tx, User }
 import ../share/dates
@@ -108,4 +109,16 @@ pub fn check_not_entered_twice(
   }
 }
 
-fn is_same_name(a: Str, b: Str) -> Bool { unicode.name_key(a) == unicode.name_key(b) }
+// Two people seldom agree on a name's accents, spaces and punctuation.
+fn is_same_name(a: Str, b: Str) -> Bool { bare_letters(a) == bare_letters(b) }
+
+// A name that's all marks keeps them.
+fn bare_letters(name: Str) -> Text {
+  key = unicode.name_key(name)
+  var bare = ""
+  for char in text_search.fold(key).chars {
+    if unicode.is_word_char(char) { bare.push_char(char) }
+  }
+
+  if bare.is_empty() { key } else { bare }
+}
