@@ -116,6 +116,18 @@ test "the reply can't name a visitor who was struck out or renamed, or is in ano
   })
 }
 
+test "the reply can't call a visitor by a surname, or by the boat's name for short" {
+  play(() => {
+    marina = Marina.with_holders_away()
+    marina.enter("S/Y Puffin", 2, 9)
+    expect come_back(marina, 3) == :waits_for_manager
+    for reply in ["Mr Roe won't move.", "Puffin is staying."] {
+      expect marina.manager.send(Server.returns.decline(dispute(marina), reply)) fails e
+        and e.field == "reply"
+    }
+  })
+}
+
 test "a name is noticed whatever marks stand around it" {
   reply = each("*Tern*", "[Tern]", "Tern…", "«Tern»", "Auk&Tern", "_Tern_", "the\u{a0}TÉRN")
   expect mentions(words_of(reply), "Tern")
