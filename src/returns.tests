@@ -128,6 +128,60 @@ test "the reply can't call a visitor by a surname, or by the boat's name for sho
   })
 }
 
+// Each of a name's `clues` would tell the holder who it is.
+table Named | whole: Str             | clues: Str {
+  short     | "Wu Li"                | "Wu,Li"
+  irish     | "Seán O’Brien"         | "Sean,O'Brien"
+  doubled   | "Kit Vane-Tempest"     | "Kit,Vane,Tempest"
+  wordy     | "The Lady of the Lake" | "Lady of the Lake,LADY"
+  numbered  | "No Worries 2 ⛵"      | "No Worries"
+  unspaced  | "海风号"               | "海风号,海风号还在"
+}
+
+type Fate = stays | is_struck_out | is_renamed | is_moved
+
+test "a reply can have everyday words, but no clue to a visitor who was entered for that trip" (
+  fate: Fate,
+  is_skipper: Bool,
+) {
+  set_time_limit(5m)
+  play(() => {
+    marina = Marina.with_holders_away()
+    for i, named in Named.all {
+      boat: Text = if is_skipper { "Auk{i}" } else { named.whole }
+      var visit = visit_of(boat, 5 + i, 6 + i)
+      if is_skipper { visit.skipper = named.whole }
+      marina.dee.send(Server.stays.enter(marina.a1, visit))
+    }
+
+    expect come_back(marina, 3) == :waits_for_manager
+    for row in marina.dee.send(Server.stays.list(none)).rows { befall(marina, row.booking, fate) }
+    for named in Named.all {
+      for clue in named.clues.split(',') {
+        expect marina.manager.send(Server.returns.decline(dispute(marina), "Ask {clue}.")) fails e
+          and e.field == "reply"
+      }
+    }
+
+    harmless = "No. Use 2 of the buoys by the lighthouse, or the kitchen. 明天风大。"
+    marina.manager.send(Server.returns.decline(dispute(marina), harmless))
+  })
+}
+
+fn befall(marina: Marina, booking: Booking, fate: Fate) {
+  Marina { dee, a1, b1, .. } = marina
+  match fate {
+    :stays => {}
+    :is_struck_out => dee.send(Server.corrections.strike_out(Seen.of(booking), "Not coming"))
+    :is_renamed => {
+      change = Edit.of(booking.visit, Visit { ..booking.visit, boat: "Skua", skipper: "Al Doe" })
+      _ = dee.send(Server.corrections.correct(a1, booking.id, change, "Misheard"))
+    }
+    :is_moved =>
+      dee.send(Server.corrections.move(Seen.of(booking), booking.visit.dates.from, b1, "Swell"))
+  }
+}
+
 test "a name is noticed whatever marks stand around it" {
   reply = each("*Tern*", "[Tern]", "Tern…", "«Tern»", "Auk&Tern", "_Tern_", "the\u{a0}TÉRN")
   expect mentions(words_of(reply), "Tern")
