@@ -36,7 +36,7 @@ The book:
 - Leaving later, or calling a trip off, waits for the manager as an early return does, if it takes back a visitor's night.
 - While a return waits, no visitor can gain a night that the holder has asked for. The holder can withdraw it, or replace it with other dates. It still waits if the visitor goes meanwhile.
 - Granting a return ends each clashing stay at the first night that's wanted back, and moves the rest of it or strikes that out. If that night has passed, the stay has to be corrected first.
-- The holder reads the manager's reply to a declined return. It's refused if it has the whole name of a boat or a skipper that was ever entered, in any berth. A part of a name isn't noticed, nor is one that's entered later.
+- The holder reads the manager's reply to a declined return. It's refused if it has the whole name of a boat or a skipper that was ever entered, in any berth. For a visitor who was entered for that trip, one word of a name is enough, unless it's a single letter, a number or a word such as "the".
 - A berth can't be made too small for a visitor who has yet to leave. It can't be handed over until its holder's dates away are over and no return waits.
 - A former holder's dates away have to be over by the day that the handover was written, and no holder's can come before an earlier holder's. Dates that are already in the book can always be shortened.
 - Changing who a berth's holder signs in as isn't a handover, so that account sees all of that holder's time.

@@ -40,7 +40,7 @@ An empty book offers to load a sample season. Nothing is ever erased, so start t
 **Only tested:**
 - An earlier day reads as it did then. src/season.tests compares generated seasons with a tally of its own, in three time zones, with changes of price and of holder. src/office.tests draws changes to accounts and to berths' names.
 - No route's answer tells a holder a visitor's saved name, or about another berth, or a former holder's nights or credit. None tells a dockhand a holder's share (src/access.tests). The notes' numbers do show a new holder how many notes they can't read.
-- The manager's reply to a declined return is refused if it has the whole name of any visitor in the book. A part of a name, a misspelled one or one that's entered later gets through.
+- The manager's reply to a declined return is refused if it has the whole name of any visitor in the book, or a word of the name of one who was entered for that trip. A part of another visitor's name, a misspelled name or one that's entered later gets through.
 - Three calls at once end as they would one after another (src/races.tests).
 - What the screens show, and what happens with stale screens, lost replies and crashes.
 - The other rules in NOTES.md.

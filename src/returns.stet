@@ -91,6 +91,7 @@ export mutation decline(
 ) {
   _ = unchanged(db, user, seen)
   check_names_nobody(db, user, reply)
+  check_gives_no_clue(db, user, seen.value, reply)
   db.write(tx, seen.value.berth_id, :answer(seen.value.id, :declined(reply)))
 }
 
@@ -107,6 +108,32 @@ fn check_names_nobody(db: State, user: User, reply: Str) {
       )
     }
   }
+}
+
+// Even one word gives away a visitor who was entered for this trip. If that went for every visitor
+// in the book, few words would be left to reply with.
+fn check_gives_no_clue(db: State, user: User, dispute: Dispute, reply: Str) {
+  words = words_of(reply)
+  for step in db.steps_for(user, dispute.berth_id) {
+    :stay(_, some(stay)) = step.effect else continue
+    if not stay.nights.any(run => run.overlaps(dispute.nights)) { continue }
+    visitor = db.visitor_for(user, stay.visitor_id) else panic("a stay's visitor is saved with it")
+    names = words_of("{visitor.boat} {visitor.skipper}")
+    for word in names.words() {
+      if is_telling(word) and words.contains(" {word} ") {
+        fail calls.invalid(
+          "The holder will read this, so leave out “{word}”, from {visitor.boat} ({visitor.skipper}).",
+          field: "reply",
+        )
+      }
+    }
+  }
+}
+
+const small_words = " an and at be by for in is it my no of on or the to "
+
+fn is_telling(word: Str) -> Bool {
+  word.char_count() > 1 and word.to_int() is none and not small_words.contains(" {word} ")
 }
 
 fn dispute_over(db: State, user: User, berth_id: Str, page: Page, id: Int) -> Dispute {
@@ -145,11 +172,12 @@ fn mentions(words: Str, name: Str) -> Bool {
 }
 
 // In lower case, with one space on each side of every word. Everyday punctuation is left out, and
-// any other mark is a word by itself.
+// any other mark is a word by itself. So is a wide letter, since Chinese and Japanese have no
+// spaces.
 fn words_of(text: Str) -> Text {
   var plain = ""
   for char in text_search.fold(text).chars {
-    if unicode.is_letter(char) or unicode.is_digit(char) {
+    if (unicode.is_letter(char) and unicode.char_width(char) < 2) or unicode.is_digit(char) {
       plain.push_char(char)
     } else if `.,;:!?'"()/-–—‘’“”`.contains("{char}") {
       plain.push(' ')
