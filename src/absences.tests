@@ -1,4 +1,4 @@
-import test_tabs { css }
+import test_tabs { BrowserTab, css }
 import server/scenarios { anonymous, kill, start, wait }
 import ./berths
 import ./main { play }
@@ -154,4 +154,32 @@ test "a holder is told that a clashing return waits, and can withdraw it" with t
     tab.click("Withdraw")
     expect tab.count(css(".waiting")) == 0 and marina.trip().waiting is none
   })
+}
+
+test "coming back early can't make a trip longer" with test_tabs {
+  play(() => {
+    marina = Marina.with_holders_away()
+    tab = return_early(marina, "2027-04-06")
+    expect marina.trip().nights == march_nights(1, 20)
+    expect tab.is_visible("Choose a day before Sat 20 Mar. To stay away longer, change the dates.")
+  })
+}
+
+test "coming back early doesn't withdraw a wish to leave later" with test_tabs {
+  play(() => {
+    marina = Marina.with_holders_away()
+    marina.enter("Puffin", 2, 9)
+    _ = marina.ann.send(Server.absences.change(Seen.of(marina.trip()), march_dates(3, 20)))
+    _ = return_early(marina, "2027-03-15")
+    expect marina.trip().waiting == EarlyReturn { wanted: march_nights(3, 15) }
+  })
+}
+
+fn return_early(marina: Marina, day: Str) -> BrowserTab {
+  tab = marina.ann.open_tab("/berths/{marina.a1}")
+  tab.click("Dates away")
+  tab.click("Return early from 1–20 Mar 2027")
+  tab.type("Back on", day)
+  tab.click("Sign the book")
+  tab
 }
