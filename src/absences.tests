@@ -159,7 +159,7 @@ test "a holder is told that a clashing return waits, and can withdraw it" with t
 test "coming back early can't make a trip longer" with test_tabs {
   play(() => {
     marina = Marina.with_holders_away()
-    tab = return_early(marina, "2027-04-06")
+    tab = say_back_on(marina, "2027-04-06")
     expect marina.trip().nights == march_nights(1, 20)
     expect tab.is_visible("Choose a day before Sat 20 Mar. To stay away longer, change the dates.")
   })
@@ -170,15 +170,33 @@ test "coming back early doesn't withdraw a wish to leave later" with test_tabs {
     marina = Marina.with_holders_away()
     marina.enter("Puffin", 2, 9)
     _ = marina.ann.send(Server.absences.change(Seen.of(marina.trip()), march_dates(3, 20)))
-    _ = return_early(marina, "2027-03-15")
+    _ = say_back_on(marina, "2027-03-15")
     expect marina.trip().waiting == EarlyReturn { wanted: march_nights(3, 15) }
   })
 }
 
-fn return_early(marina: Marina, day: Str) -> BrowserTab {
+test "a new day to be back frees just the nights from the holder's own day of leaving until then"
+    with test_tabs {
+  set_time_limit(5m)
+  (leaving, back) = each((1, 20), (3, 20), (1, 6), (3, 6))
+  (button, day) = (each("Return early from", "Change"), each(2, 8, 15, 20, 25))
+  play(() => {
+    marina = Marina.with_holders_away()
+    marina.enter("Puffin", 2, 9)
+    _ = marina.ann.send(Server.absences.change(Seen.of(marina.trip()), march_dates(leaving, back)))
+    _ = say_back_on(marina, "2027-03-{day.zero_pad(2)}", button: button)
+
+    is_taken = leaving < day and (day < 20 or button == "Change")
+    trip = marina.trip()
+    expect (trip.waiting?.wanted else trip.nights)
+      == march_nights(leaving, if is_taken { day } else { back })
+  })
+}
+
+fn say_back_on(marina: Marina, day: Str, button: Str = "Return early from") -> BrowserTab {
   tab = marina.ann.open_tab("/berths/{marina.a1}")
   tab.click("Dates away")
-  tab.click("Return early from 1–20 Mar 2027")
+  tab.click("{button} 1–20 Mar 2027")
   tab.type("Back on", day)
   tab.click("Sign the book")
   tab
