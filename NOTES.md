@@ -35,6 +35,7 @@ The book:
 - Dockhands may enter and correct past nights, and a holder may report a return late. Only the manager adds dates away that have passed.
 - Leaving later, or calling a trip off, waits for the manager as an early return does, if it takes back a visitor's night.
 - While a return waits, no visitor can gain a night that the holder has asked for. The holder can withdraw it, or replace it with other dates. It still waits if the visitor goes meanwhile.
+- "Return early" never lengthens a trip, and keeps a later day of leaving that's waiting for the manager.
 - Granting a return ends each clashing stay at the first night that's wanted back, and moves the rest of it or strikes that out. If that night has passed, the stay has to be corrected first.
 - The holder reads the manager's reply to a declined return. It's refused if it has the whole name of a boat or a skipper that was ever entered, in any berth. For a visitor who was entered for that trip, one word of a name is enough, unless it's a single letter, a number or a word such as "the".
 - A berth can't be made too small for a visitor who has yet to leave. It can't be handed over until its holder's dates away are over and no return waits.

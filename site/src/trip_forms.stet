@@ -48,11 +48,14 @@ pub view GiveDatesDialog(berth_id: Text, sheet: Sheet, on.close) {
   </FormDialog>
 }
 
+// New dates replace any that are waiting, so the forms start from those.
+fn asked_for(trip: Trip) -> Span { trip.waiting?.wanted else trip.nights }
+
 pub view ChangeDatesDialog(trip: Trip, on.save: Dates, on.close) {
   <FormDialog title="Change the dates" on.close={on.close()}>
     // allow(unchecked-edit): These are sent with a Seen of the trip, which refuses a stale change.
     <form on.submit={await on.save(form)}>
-      <AwayFields span={trip.nights}/>
+      <AwayFields span={asked_for(trip)}/>
       <p class="hint">{may_wait}</p>
       <FormButtons submit="Sign the book" on.cancel={on.close()}/>
     </form>
@@ -61,14 +64,22 @@ pub view ChangeDatesDialog(trip: Trip, on.save: Dates, on.close) {
 
 pub view ReturnDialog(trip: Trip, on.save: Dates, on.close) {
   fn come_back(day: time.Date) {
-    if day.day_number() <= trip.nights.from {
+    (leaving, latest) = (asked_for(trip).from, max(asked_for(trip).to, trip.nights.to))
+    if day.day_number() <= leaving {
       fail calls.invalid(
-        "Choose a day after {dates.short(trip.nights.from)}, or call the trip off.",
+        "Choose a day after {dates.short(leaving)}, or call the trip off.",
         field: "day",
       )
     }
 
-    await on.save(Dates { from: nights.date(trip.nights.from), to: day })
+    if day.day_number() >= latest {
+      fail calls.invalid(
+        "Choose a day before {dates.short(latest)}. To stay away longer, change the dates.",
+        field: "day",
+      )
+    }
+
+    await on.save(Dates { from: nights.date(leaving), to: day })
   }
 
   <FormDialog title="Coming back early" on.close={on.close()}>
