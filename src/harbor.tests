@@ -6,6 +6,8 @@ import ./marina { Marina, march_dates, wait_days }
 import ./people { invited }
 import ./absences
 import ./returns
+import ./ledger
+import ./margin
 
 with scenarios
 
@@ -33,6 +35,14 @@ test "the chart draws each visitor over their nights, and lists the day's moveme
     expect tab.texts(css(".bar")) == ["Auk"]
     tab.click("Auk")
     expect tab.value("Leaves") == "2027-03-24"
+  })
+}
+
+test "a new holder isn't due back from the last one's trip" {
+  play(() => {
+    marina = ledger.marina_in_season()
+    margin.hand_a1_to_bo(marina)
+    expect marina.dee.send(Server.harbor.chart(none, none)).movements.returning == []
   })
 }
 
