@@ -1,3 +1,4 @@
+import calls { Seen }
 import test_tabs { css }
 import server/scenarios
 import ./account { signed_in }
@@ -8,6 +9,7 @@ import ./absences
 import ./returns
 import ./ledger
 import ./margin
+import ./berths
 
 with scenarios
 
@@ -43,6 +45,25 @@ test "a new holder isn't due back from the last one's trip" {
     marina = ledger.marina_in_season()
     margin.hand_a1_to_bo(marina)
     expect marina.dee.send(Server.harbor.chart(none, none)).movements.returning == []
+  })
+}
+
+test "a holder is due back exactly when they were away last night, and aren't tonight" {
+  set_time_limit(2m)
+  (back, is_handed_over, leaves_today) = (each(0, 1), each(false, true), each(false, true))
+  play(() => {
+    (manager, berth) = (signed_in("manager"), berths.berth_for("A1", "Ann", none))
+    a1 = manager.send(Server.berths.add(berth))
+    manager.send(Server.absences.give(a1, march_dates(-3, back)))
+    if is_handed_over {
+      next = berths.berth_for("A1", "Bo", none).holder
+      manager.send(Server.berths.hand_over(a1, Seen.of(berth.holder), next))
+    }
+
+    if leaves_today { manager.send(Server.absences.give(a1, march_dates(1, 5))) }
+    is_due = back == 1 and not is_handed_over and not leaves_today
+    due = manager.send(Server.harbor.chart(none, none)).movements.returning
+    expect due.map(it => it.boat).join(", ") == if is_due { "Ann's boat" } else { "" }
   })
 }
 
