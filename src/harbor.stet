@@ -86,7 +86,7 @@ fn movements(db: State, user: User, pages: [(Text, Page)], today: Day) -> Moveme
   var found = Movements {}
   for (_, page) in pages {
     berth = page.berth.name
-    if page.is_away(today - 1) and not page.is_away(today) {
+    if page.tenure_on(today - 1) == page.tenure() and not page.is_away(today) {
       found.returning.push(Movement { boat: page.berth.holder.boat, berth })
     }
 
