@@ -149,3 +149,17 @@ test "moving a boat that's already here leaves its past nights where they were" 
     expect marina.stays()[..2] == ["Puffin A1 2–4", "Puffin B1 4–5"]
   })
 }
+
+test "a correction is still there after a look at where the boat could move" with test_tabs {
+  play(() => {
+    marina = ledger.marina_in_season()
+    tab = marina.dee.open_tab("/visitors")
+    tab.click("Amend Puffin")
+    tab.type("Leaves", "2027-03-09")
+    tab.click("Move")
+    tab.click("Correct")
+    tab.type("Why", "Weatherbound")
+    tab.click("Sign the book")
+    expect marina.stays()[0] == "Puffin A1 2–9"
+  })
+}
