@@ -163,3 +163,29 @@ test "a correction is still there after a look at where the boat could move" wit
     expect marina.stays()[0] == "Puffin A1 2–9"
   })
 }
+
+test "each way to amend a stay keeps its own typing while the others are open" with test_tabs {
+  typing: List<(Text, Text, Text)> = [
+    ("Correct", "Skipper", "Al Doe"),
+    ("Move", "From the night of", "2027-03-03"),
+    ("Change the rate", "Holder's share (%)", "55"),
+    ("Strike out", "Why", "Never came"),
+    ("Correct", "Why", "Misheard"),
+    ("Change the rate", "Why", "Agreed"),
+    ("Move", "Why", "Swell"),
+  ]
+
+  play(() => {
+    tab = ledger.marina_in_season().manager.open_tab("/visitors")
+    tab.click("Amend Puffin")
+    for (amendment, field, text) in typing {
+      tab.click(amendment)
+      tab.type(field, text)
+    }
+
+    for (amendment, field, text) in typing {
+      tab.click(amendment)
+      expect tab.value(field) == text
+    }
+  })
+}
