@@ -42,11 +42,16 @@ pub view StayDialog(booking: Booking, on.close) {
       view label(item) { {item.label} }
     </tabs.Tabs>
     <tabs.Panel id="amendments">
-      match @chosen {
-        :correct => <CorrectForm booking={booking} on.close={await on.close()}/>
-        :move => <MoveForm booking={booking} on.close={await on.close()}/>
-        :reprice => <RateForm booking={booking} on.close={await on.close()}/>
-        :strike_out => <StrikeForm booking={booking} on.close={await on.close()}/>
+      // The other forms are only hidden, so that they keep what was typed.
+      for amendment in @offered key amendment {
+        <div hidden={amendment != @chosen}>
+          match amendment {
+            :correct => <CorrectForm booking={booking} on.close={await on.close()}/>
+            :move => <MoveForm booking={booking} on.close={await on.close()}/>
+            :reprice => <RateForm booking={booking} on.close={await on.close()}/>
+            :strike_out => <StrikeForm booking={booking} on.close={await on.close()}/>
+          }
+        </div>
       }
     </tabs.Panel>
   </FormDialog>
