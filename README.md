@@ -20,20 +20,21 @@ An empty book offers to load a sample season. Nothing is ever erased, so start t
 - Nothing that a holder does moves anyone's credit. The stays stand, and each lent night remains in the same holder's dates away.
 
 **Proved of the mutation that changes dates away** (src/absences.stet):
-- New dates wait for the manager exactly when they take back a visitor's night, and then the dates away and the stays stand as they were. Otherwise they're written at once.
+- New dates wait for the manager exactly when they take back a visitor's night, and then the dates away and the stays stand as they were. Otherwise they're written at once. Either way, the page's other trips and waiting returns are left alone.
 - A holder whose screen is up to date is never refused coming back early, leaving later or calling a trip off.
 
 **Proved of the function that decides.** That the routes and screens use these functions rightly is only tested.
-- A page takes a new visitor exactly when the boat fits and, on every night, the holder is away, hasn't asked to be back, and has no other visitor (src/objections.stet).
+- A page takes a new visitor exactly when the boat fits and, on every night, the holder is away, hasn't asked to be back, and has no other visitor (src/objections.stet). A correction gains no night that the holder has asked for, or that the boat is too big for.
+- A note sets the one stay or trip that it's about, and no other (src/page.stet).
 - No change that a page takes brings about two visitors on one night, a visitor on a night when the holder is home, or dates away that overlap. A page with none of those faults is *sound*.
 - A night that's lent earns its stay's rate for the holder who was away, and for no other. A night with no visitor earns nothing. A balance is the sum of its nights (src/credit.stet).
 - A night's credit is the holder's share of the fee, to the nearest cent, and is never more than the fee (share/money.stet).
 - The margin's amounts add up to each night's credit: every holder's for the manager, and their own for a holder. A dockhand's margin has no amounts (src/history.stet, src/access.stet).
-- In a statement, the earlier day's credit, the nights that have passed and the later corrections add up to today's credit. Every holder who is owed something has a statement, for just that much (src/statements.stet).
+- In a statement, the earlier day's credit, the nights that have passed and the later corrections add up to today's credit. The first of those comes from just the notes written by that day's close, though finding when it closed is only tested. Every holder who is owed something has a statement, for just that much (src/statements.stet).
 - One function can read saved visitors' names and remarks, and it gives them only to the staff (src/access.stet).
-- A holder is given their own page, and no other. It has all of their dates away, waiting returns and lent nights, with the credit that the manager sees, and none of a former holder's. Their margin has none of a former holder's nights, dates away or amounts either. Putting it into words is only tested.
+- The staff are given every page. A holder is given their own, and no other. It has all of their dates away, waiting returns and lent nights, with the credit that the manager sees, and none of a former holder's. Their margin has none of a former holder's nights, dates away or amounts either. Putting it into words is only tested.
 
-**Where the proofs stop.** Those about credit, and that a return isn't refused, are for a sound page. Those about the margin and the statements also suppose that the page is what its notes add up to, and took each of them in turn. It's proved that `State.write` adds only a note that its page takes, but nothing checks that again of the saved notes. What "away", "asked back" and "sound" mean is written apart from the code, in src/meaning.stet, and the code's versions are proved to agree. The claims still share with the code what a note does to a page (`Page.apply`), and the roles' ranks.
+**Where the proofs stop.** Those about credit, and that a return isn't refused, are for a sound page. Those about the margin and the statements also suppose that the page is what its notes add up to, and took each of them in turn. It's proved that `State.write` adds only a note that its page takes, but nothing checks that again of the saved notes. What "away", "asked back" and "sound" mean is written apart from the code, in src/meaning.stet, and the code's versions are proved to agree. The claims still share with the code what a note does to the particulars and the waiting returns (`Page.apply`), and the roles' ranks.
 
 **Checked on every change,** which isn't saved if the check fails: a boat that's entered fits, a page is sound, and it says just what its notes add up to.
 

@@ -115,6 +115,11 @@ export mutation change(
 // were. Otherwise they're written at once.
 spec fn is_right_outcome(was: Page, now: Page, id: Int, wanted: Span?, outcome: Outcome) -> Bool {
   now.stays == was.stays
+    and every other: Int {
+      other == id
+        or (now.absences.get(other) == was.absences.get(other)
+          and now.early_returns.get(other) == was.early_returns.get(other))
+    }
     and if meaning.clashes(was, id, wanted) {
       outcome is :waits_for_manager
         and now.absences == was.absences

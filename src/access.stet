@@ -81,8 +81,19 @@ pub fn State.pages_for(self, user: User) -> List<(Text, Page)> {
     @saved_page(entry.0) is some(saved) and is_right_view(user, saved, entry.1)
   }
 
+  // No berth is left out of the chart or the statements.
+  claim every id: Text {
+    if @saved_page(id) is some(saved) and can_open(user, saved) { result.any(it => it.0 == id) }
+  }
+
   var found = List<(Text, Page)>()
   for row in @pages.all() {
+    invariant every id: Text {
+      if @saved_page(id) is some(saved) and can_open(user, saved) {
+        _rest.rows_left().has(id) or found.any(it => it.0 == id)
+      }
+    }
+
     if shown_to(user, row.value()) is some(page) { found.push((row.key(), page)) }
   }
 

@@ -1,12 +1,17 @@
 // What the rules' words mean, for the claims. It's written from SPEC.md and NOTES.md, a night at a
 // time, and calls none of the code that it judges, so that one slip can't change both.
 import ../share/nights { Span }
+import ../share/sizes { Dimensions }
 import ./entries { Stay }
 import ./page { Page }
 
 // A boat has the night of the day that it arrives, and not of the day that it leaves.
 pub spec fn covers(span: Span?, night: Int) -> Bool {
   span is some(known) and night >= known.from and night + 1 <= known.to
+}
+
+pub spec fn fits(boat: Dimensions, room: Dimensions) -> Bool {
+  boat.length <= room.length and boat.beam <= room.beam and boat.draft <= room.draft
 }
 
 pub spec fn is_away(page: Page, night: Int) -> Bool {

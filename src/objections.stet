@@ -91,14 +91,11 @@ pub fn to_stay(page: Page, id: Int?, size: Dimensions, nights: Span) -> Objectio
   // A new visitor is taken exactly when the boat fits and the berth is free every night.
   claim if id is none {
     (result is none)
-      == (size.length <= page.berth.room.length
-        and size.beam <= page.berth.room.beam
-        and size.draft <= page.berth.room.draft
-        and every night in nights.from..nights.to {
-          meaning.is_away(page, night)
-            and not meaning.is_asked_back(page, night)
-            and not meaning.is_lent(page, night)
-        })
+      == (meaning.fits(size, page.berth.room) and every night in nights.from..nights.to {
+        meaning.is_away(page, night)
+          and not meaning.is_asked_back(page, night)
+          and not meaning.is_lent(page, night)
+      })
   }
 
   // A stay that's corrected has a free berth every night too.
@@ -107,6 +104,14 @@ pub fn to_stay(page: Page, id: Int?, size: Dimensions, nights: Span) -> Objectio
       meaning.is_away(page, night) and every other_id, other in page.stays {
         id == other_id or not covers(other.nights, night)
       }
+    }
+  }
+
+  // A correction gains no night that the holder has asked for, or that the boat is too big for.
+  claim if result is none and id is some(known) {
+    every night in nights.from..nights.to {
+      covers(page.stays.get(known)?.nights, night)
+        or (not meaning.is_asked_back(page, night) and meaning.fits(size, page.berth.room))
     }
   }
 

@@ -92,6 +92,21 @@ pub fn Page.apply(edit self, change: Change) {
     identical(@absences, old @absences) and identical(@stays, old @stays)
   }
 
+  // A note sets the one stay or the dates away that it's about, and leaves all the others.
+  claim every id: Int {
+    @stays.get(id)
+      == if change is :stay(named, entry) and named == id { entry } else { (old @stays).get(id) }
+  }
+
+  claim every id: Int {
+    @absences.get(id)
+      == if change is :absence(named, entry) and named == id {
+        entry
+      } else {
+        (old @absences).get(id)
+      }
+  }
+
   match change {
     :berth(berth) => @berth = berth
     :handover(holder) => @former_holders.push(replace(edit @berth.holder, holder))

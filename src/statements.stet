@@ -78,6 +78,13 @@ fn of_berth(
     states_what_is_owed(result, page, page.former_holders.size + 1, year.from, divide)
   }
 
+  // The earlier day's figure comes from just the notes that had been written by its close.
+  spec notes = db.saved_notes(id)
+  spec page_then = history.page_after(notes[..mark.count_written(notes)])
+  claim if succeeds and is_in_order and mark.day < mark.today {
+    every it in result { is_balance_on(it.then, page_then, it.tenure, year, mark.day) }
+  }
+
   (present, earlier) = (db.page_for(user, id), db.page_at(user, id, mark))
   later_steps = if mark.is_earlier() {
     db.steps_for(user, id, skipped: db.notes_written(id, mark))
@@ -94,6 +101,8 @@ fn of_berth(
     invariant if is_in_order {
       states_what_is_owed(found, present, tenure, year.from, divide)
     }
+
+    invariant every it in found { is_balance_on(it.then, earlier, it.tenure, year, mark.day) }
 
     then = balance(earlier, tenure, year, mark.day)
     uncorrected = balance(earlier, tenure, year, mark.today)
@@ -141,6 +150,12 @@ spec fn adds_up(statement: Statement) -> Bool {
       == now.owed.units
     and then.to_come.units - since_passed.units + corrections.sum(it => it.moved.to_come.units)
       == now.to_come.units
+}
+
+spec fn is_balance_on(stated: Balance, page: Page?, tenure: Tenure, year: Span, day: Day) -> Bool {
+  divide = day.clamp(year.from, year.to)
+  stated.owed.units == credit.cents_between(page, tenure, year.from, divide)
+    and stated.to_come.units == credit.cents_between(page, tenure, divide, year.to)
 }
 
 spec fn states_what_is_owed(
