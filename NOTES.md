@@ -6,7 +6,12 @@ The brief is silent on these, and the book does as follows until the owner says 
 - **What does "signed" mean?** Each change carries the name, role and time of whoever was signed in. It isn't a cryptographic signature.
 - **Is paying the credit part of the book?** No. The book says what each calendar year has earned, and the marina's accounts pay it.
 - **What happens when a berth changes hands?** Credit stays with whoever was away. The new holder sees nothing of the old one's. The old one no longer sees the berth, and asks the manager for their credit.
-- **Which names must the manager's reply to a holder avoid?** Those of every visitor that the book has ever had. So once a boat called Patience has visited, no reply can use that word.
+- **Which names must the manager's reply to a holder avoid?** Those of every visitor that the book has ever had. So once a boat called Patience has visited, no reply can use that word. Even so, a misspelled name, a part of the name of another trip's visitor, or a name that's entered later reaches the holder. Only a choice of set replies, with nothing typed, would stop that.
+- **May a new holder tell how many notes came before theirs?** They can, since they and the manager go by the same numbers. The alternative is to number each holder's notes from 1.
+- **Should a handover have a date of its own?** It has only the day that it was written. So the manager can give the nights between the old holder's last trip and that day to either holder, and the form starts with the new one.
+- **If a holder wants back only a visitor's first nights, does the visitor keep the rest?** No. Granting one night of a fortnight moves or strikes out all of it, as the screen says. The alternative is to take just the nights that clash.
+- **While a return waits, may a dockhand record a night that's asked back but has already passed?** No, even if a visitor really lay there. It isn't credited until the manager declines the return and someone enters it.
+- **Is there a limit to how much a holder may write?** No. A script could fill their margin for good, and slow their page, until the manager disables them. The alternative is a limit for each day.
 
 ## Rules that always hold
 Who may see and do what:

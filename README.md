@@ -13,7 +13,7 @@ An empty book offers to load a sample season. Nothing is ever erased, so start t
 ## How sure each rule is
 
 **Proved for every mutation** (src/state.stet):
-- No note, saved visitor's name or remark is ever changed or removed.
+- No note, saved visitor's name, remark or account's former name is ever changed or removed.
 - Each note is signed with its writer's account, name and role, and the time. Only sample notes, in an empty book, may make up the last three.
 - Only the staff write notes about visitors. Only a holder or the manager writes dates away. Only the manager changes a berth, or grants or declines a return.
 - A holder changes no page but their own.
@@ -36,9 +36,11 @@ An empty book offers to load a sample season. Nothing is ever erased, so start t
 
 **Where the proofs stop.** Those about credit, and that a return isn't refused, are for a sound page. Those about the margin and the statements also suppose that the page is what its notes add up to, and took each of them in turn. It's proved that `State.write` adds only a note that its page takes, but nothing checks that again of the saved notes. What "away", "asked back" and "sound" mean is written apart from the code, in src/meaning.stet, and the code's versions are proved to agree. The claims still share with the code what a note does to the particulars and the waiting returns (`Page.apply`), and the roles' ranks.
 
-**Checked on every change,** which isn't saved if the check fails: a boat that's entered fits, a page is sound, and it says just what its notes add up to.
+**Checked on every change,** which isn't saved if the check fails: a boat that's entered fits, a page is sound and says just what its notes add up to, and an account's old name is kept.
 
 **Only tested:**
+- Dates away go only to a holder who can have had the berth then (src/handovers.tests). The proofs credit whoever is written down as away.
+- What granting or declining a return, or moving a boat, does to the stays, and that a boat isn't in two berths at once.
 - An earlier day reads as it did then. src/season.tests compares generated seasons with a tally of its own, in three time zones, with changes of price and of holder. src/office.tests draws changes to accounts and to berths' names.
 - No route's answer tells a holder a visitor's saved name, or about another berth, or a former holder's nights or credit. None tells a dockhand a holder's share (src/access.tests). The notes' numbers do show a new holder how many notes they can't read.
 - The manager's reply to a declined return is refused if it has the whole name of any visitor in the book, or a word of the name of one who was entered for that trip. A part of another visitor's name, a misspelled name or one that's entered later gets through.
@@ -49,7 +51,7 @@ An empty book offers to load a sample season. Nothing is ever erased, so start t
 slow/plant_mistakes.py puts mistakes into a copy of the code, and sees that a test or a proof catches each. It takes about ten minutes.
 
 ## Reading the code
-- In src/, start with entries, page and objections.stet, which are the book and its rules as plain values. state.stet saves it, with access.stet for who may see what, and writing.stet for the one way to change a page. routes.stet lists the files that the page calls.
+- In src/, start with entries, page and objections.stet, which are the book and its rules as plain values. state.stet saves it, with access.stet for who may see what, naming.stet for accounts' names, and writing.stet for the one way to change a page. routes.stet lists the files that the page calls.
 - site/src/ is the page, which starts in app.stet. share/ has the dates, sizes and money that both sides use.
 - The page uses Stet's look, data_table, dialog, toasts, tabs, menus, tooltips, combobox and icons. The harbor chart is drawn by hand, since its boats span columns, which data_table's cells don't. The margin doesn't use diff_view, since a log strikes out a whole line and not single words.
 - Run `stet accept` after changing a saved type.
