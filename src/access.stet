@@ -88,6 +88,10 @@ pub fn State.pages_for(self, user: User) -> List<(Text, Page)> {
 
   var found = List<(Text, Page)>()
   for row in @pages.all() {
+    invariant every entry in found {
+      @saved_page(entry.0) is some(saved) and is_right_view(user, saved, entry.1)
+    }
+
     invariant every id: Text {
       if @saved_page(id) is some(saved) and can_open(user, saved) {
         _rest.rows_left().has(id) or found.any(it => it.0 == id)
