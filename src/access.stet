@@ -81,7 +81,7 @@ pub fn State.pages_for(self, user: User) -> List<(Text, Page)> {
     @saved_page(entry.0) is some(saved) and is_right_view(user, saved, entry.1)
   }
 
-  // No berth is left out of the chart or the statements.
+  // No page that the user may open is left out.
   claim every id: Text {
     if @saved_page(id) is some(saved) and can_open(user, saved) { result.any(it => it.0 == id) }
   }
