@@ -25,7 +25,7 @@ pub fn marina_with_clash() -> Marina {
   marina
 }
 
-fn dispute(marina: Marina) -> Seen<Dispute> {
+pub fn dispute(marina: Marina) -> Seen<Dispute> {
   Seen.of(marina.manager.send(Server.returns.waiting())[0].dispute)
 }
 
