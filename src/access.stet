@@ -126,6 +126,10 @@ pub fn State.steps_for(self, user: User, berth_id: Str, skipped: Int = 0) -> Lis
     }
   }
 
+  claim if succeeds and is_holder(user) {
+    every step in result { not history.has_typed_reply(step) }
+  }
+
   tenure = @page_for(user, berth_id).tenure()
   holder: Tenure? = if may(user, :see_harbor) { none } else { tenure }
   var steps = history.steps(@notes_of(berth_id), skipped: skipped, holder: holder)

@@ -80,6 +80,28 @@ test "nothing tells a holder their visitor's names, or what the staff remarked" 
   })
 }
 
+test "nothing tells a holder what was typed when their return was declined" with scenarios {
+  set_time_limit(5m)
+  two_worlds.run(play, worlds => {
+    marina = Marina.with_holders_away()
+    Marina { manager, ann, a1, b1, .. } = marina
+    marina.enter("Puffin", 8, 12)
+    ask_to_return(ann, a1)
+    seen = returns.dispute(marina)
+    _ = worlds.secretly_either(
+      owner: manager,
+      outsiders: [copy ann],
+      () => manager.post_call(Server.returns.decline(seen, "Pufin won't move")),
+      () => manager.post_call(Server.returns.decline(seen, "")),
+    )
+
+    _ = ann.send(Server.ledger.sheet(a1, none, none))
+    ask_to_return(ann, a1)
+    try_staff_routes(ann, puffin_in(a1), march_nights(1, 20), b1)
+    ann.send(Server.absences.withdraw_return(seen_trip(ann, a1)))
+  })
+}
+
 fn renaming(booking: Booking, secret: Str) -> ExportCall<Visit> {
   change = Edit.of(booking.visit, Visit { ..booking.visit, boat: secret, skipper: secret })
   Server.corrections.correct(booking.berth_id, booking.id, change, secret)

@@ -268,6 +268,10 @@ spec fn has_only_their_nights(entry: Lending?, page: Page, tenure: Tenure) -> Bo
   }
 }
 
+pub spec fn has_typed_reply(step: Step) -> Bool {
+  step.effect is :other(_, :answer(_, :declined(reply))) and not reply.is_empty()
+}
+
 pub spec fn cents_on(shifts: [Shift], tenure: Tenure, night: Day) -> Int {
   shifts.sum(it => if it.tenure == tenure and it.night == night { it.amount.units } else { 0 })
 }

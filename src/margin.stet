@@ -7,7 +7,7 @@ import ../share/nights { Day, Span }
 import ./entries { Change, Holder }
 import ./harbor_time { day_of }
 import ./history { Effect, Lending, Shift, Step }
-import ./state { State, may }
+import ./state { State, is_holder, may }
 
 // One part of an entry. `was` is what stood there before, and `now` is none if it's struck out.
 pub data Line { was: Text?, now: Text? }
@@ -24,6 +24,8 @@ pub data MarginNote {
 }
 
 pub fn note(db: State, user: User, local: Zone, berth_id: Str, step: Step) -> MarginNote {
+  claim if is_holder(user) { result.remark is none }
+
   signature = step.signature
   writer: Text =
     "{signature.name}, {if signature.is_sample { "sample " } else { "" }}{signature.role.name}"
