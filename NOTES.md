@@ -6,7 +6,6 @@ The brief is silent on these, and the book does as follows until the owner says 
 - **What does "signed" mean?** Each change carries the name, role and time of whoever was signed in. It isn't a cryptographic signature.
 - **Is paying the credit part of the book?** No. The book says what each calendar year has earned, and the marina's accounts pay it.
 - **What happens when a berth changes hands?** Credit stays with whoever was away. The new holder sees nothing of the old one's. The old one no longer sees the berth, and asks the manager for their credit.
-- **Which names must the manager's reply to a holder avoid?** Those of every visitor that the book has ever had. So once a boat called Patience has visited, no reply can use that word. Even so, a misspelled name, a part of the name of another trip's visitor, or a name that's entered later reaches the holder. Only a choice of set replies, with nothing typed, would stop that.
 - **May a new holder tell how many notes came before theirs?** They can, since they and the manager go by the same numbers. The alternative is to number each holder's notes from 1.
 - **Should a handover have a date of its own?** It has only the day that it was written. So the manager can give the nights between the old holder's last trip and that day to either holder, and the form starts with the new one.
 - **If a holder wants back only a visitor's first nights, does the visitor keep the rest?** No. Granting one night of a fortnight moves or strikes out all of it, as the screen says. The alternative is to take just the nights that clash.
@@ -15,7 +14,7 @@ The brief is silent on these, and the book does as follows until the owner says 
 
 ## Rules that always hold
 Who may see and do what:
-- A **holder** sees only their own berth, and never a visitor's name or a remark by the staff. They give, change and call off their own dates away.
+- A **holder** sees only their own berth, and never a visitor's name, or a remark or a reply that the staff typed. They give, change and call off their own dates away.
 - A **dockhand** sees every berth and visitor, but no credit. They enter, correct, move and strike out visitors.
 - The **manager** can do all of that for any berth. Only the manager sets up berths, rates and people, answers early returns, and opens the book at an earlier day.
 - Anyone else sees nothing. People join only by the manager's invitation.
@@ -42,7 +41,7 @@ The book:
 - While a return waits, no visitor can gain a night that the holder has asked for. The holder can withdraw it, or replace it with other dates. It still waits if the visitor goes meanwhile.
 - "Return early" never lengthens a trip, and keeps a later day of leaving that's waiting for the manager.
 - Granting a return ends each clashing stay at the first night that's wanted back, and moves the rest of it or strikes that out. If that night has passed, the stay has to be corrected first.
-- The holder reads the manager's reply to a declined return. It's refused if it has the whole name of a boat or a skipper that was ever entered, in any berth. For a visitor who was entered for that trip, one word of a name is enough, unless it's a single letter, a number or a word such as "the".
+- With a declined return, the manager may type a remark of up to 300 characters, which only the staff read. It may name anyone. A reply that was typed into an older book counts as such a remark.
 - A berth can't be made too small for a visitor who has yet to leave. It can't be handed over until its holder's dates away are over and no return waits.
 - A former holder's dates away have to be over by the day that the handover was written, and no holder's can come before an earlier holder's. Dates that are already in the book can always be shortened.
 - Changing who a berth's holder signs in as isn't a handover, so that account sees all of that holder's time.

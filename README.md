@@ -2,6 +2,11 @@
 
 A marina's register of absences and visiting boats. Holders give their dates away, dockhands enter visitors in the gaps, and each berth's page has signed notes in its margin that explain every night's credit. The manager answers early returns, and can turn the book back to an earlier day to see which later corrections moved a holder's credit. NOTES.md has the rules and the open questions.
 
+A holder never reads a reply that was typed. Replies to a declined return are limited to these three, and anything else that the manager writes is a remark for the staff:
+- "The visitor keeps the berth on those nights."
+- "The office will find you another berth for those nights."
+- "Please call the office."
+
 ## Starting it
 
     ADMIN_EMAIL=you@example.com ADMIN_PASSWORD=a-long-password stet run --watch
@@ -31,7 +36,7 @@ An empty book offers to load a sample season. Nothing is ever erased, so start t
 - A night's credit is the holder's share of the fee, to the nearest cent, and is never more than the fee (share/money.stet).
 - The margin's amounts add up to each night's credit: every holder's for the manager, and their own for a holder. A dockhand's margin has no amounts (src/history.stet, src/access.stet).
 - In a statement, the earlier day's credit, the nights that have passed and the later corrections add up to today's credit. The first of those comes from just the notes written by that day's close, though finding when it closed is only tested. Every holder who is owed something has a statement, for just that much (src/statements.stet).
-- One function can read saved visitors' names and remarks, and it gives them only to the staff (src/access.stet).
+- One function can read saved visitors' names and remarks, and it gives them only to the staff (src/access.stet). A holder's margin notes have no remark, and aren't worded from a reply that was typed into an older book (src/margin.stet).
 - The staff are given every page. A holder is given their own, and no other. It has all of their dates away, waiting returns and lent nights, with the credit that the manager sees, and none of a former holder's. Their margin has none of a former holder's nights, dates away or amounts either. Putting it into words is only tested.
 
 **Where the proofs stop.** Those about credit, and that a return isn't refused, are for a sound page. Those about the margin and the statements also suppose that the page is what its notes add up to, and took each of them in turn. It's proved that `State.write` adds only a note that its page takes, but nothing checks that again of the saved notes. What "away", "asked back" and "sound" mean is written apart from the code, in src/meaning.stet, and the code's versions are proved to agree. The claims still share with the code what a note does to the particulars and the waiting returns (`Page.apply`), and the roles' ranks.
@@ -43,7 +48,7 @@ An empty book offers to load a sample season. Nothing is ever erased, so start t
 - What granting or declining a return, or moving a boat, does to the stays, and that a boat isn't in two berths at once.
 - An earlier day reads as it did then. src/season.tests compares generated seasons with a tally of its own, in three time zones, with changes of price and of holder. src/office.tests draws changes to accounts and to berths' names.
 - No route's answer tells a holder a visitor's saved name, or about another berth, or a former holder's nights or credit. None tells a dockhand a holder's share (src/access.tests). The notes' numbers do show a new holder how many notes they can't read.
-- The manager's reply to a declined return is refused if it has the whole name of any visitor in the book, or a word of the name of one who was entered for that trip. A part of another visitor's name, a misspelled name or one that's entered later gets through.
+- No route's answer tells a holder what was typed when their return was declined, and the staff still read an older book's typed replies (src/replies.tests).
 - Three calls at once end as they would one after another (src/races.tests).
 - What the screens show, and what happens with stale screens, lost replies and crashes.
 - The other rules in NOTES.md.
@@ -52,7 +57,7 @@ slow/plant_mistakes.py puts mistakes into a copy of the code, and sees that a te
 
 ## Reading the code
 - In src/, start with entries, page and objections.stet, which are the book and its rules as plain values. state.stet saves it, with access.stet for who may see what, naming.stet for accounts' names, and writing.stet for the one way to change a page. routes.stet lists the files that the page calls.
-- site/src/ is the page, which starts in app.stet. share/ has the dates, sizes and money that both sides use.
+- site/src/ is the page, which starts in app.stet. share/ has the dates, sizes, money and replies that both sides use.
 - The page uses Stet's look, data_table, dialog, toasts, tabs, menus, tooltips, combobox and icons. The harbor chart is drawn by hand, since its boats span columns, which data_table's cells don't. The margin doesn't use diff_view, since a log strikes out a whole line and not single words.
 - Run `stet accept` after changing a saved type.
 

@@ -126,7 +126,7 @@ pub fn State.steps_for(self, user: User, berth_id: Str, skipped: Int = 0) -> Lis
     }
   }
 
-  claim if succeeds and is_holder(user) {
+  claim if succeeds {
     every step in result { not history.has_typed_reply(step) }
   }
 
@@ -158,13 +158,11 @@ pub fn State.visitor_for(self, user: User, visitor_id: Str) -> Visitor? {
   for_staff(user, stored)
 }
 
-// Every visitor's names that were ever saved, even those since corrected. A holder gets none.
-pub fn State.visitors_for(self, user: User) -> List<Visitor> {
-  @visitors.all().values().filter_map(stored => copy for_staff(user, stored))
-}
-
 // Returns none to a holder, and for a note that has no remark.
 pub fn State.remark_for(self, user: User, berth_id: Str, number: Int) -> Remark? {
-  stored = try @remarks.get((berth_id, number))
-  for_staff(user, stored)
+  claim if is_holder(user) { result is none }
+
+  if @remarks.get((berth_id, number)) is some(stored) { return for_staff(user, stored) }
+  :answer(_, :declined(typed)) = (try @notes.get((berth_id, number))).change else return none
+  if may(user, :see_harbor) and not typed.is_blank() { typed } else { none }
 }

@@ -91,8 +91,8 @@ test "nothing tells a holder what was typed when their return was declined" with
     _ = worlds.secretly_either(
       owner: manager,
       outsiders: [copy ann],
-      () => manager.post_call(Server.returns.decline(seen, "Pufin won't move")),
-      () => manager.post_call(Server.returns.decline(seen, "")),
+      () => manager.post_call(Server.returns.decline(seen, :call_office, "Pufin won't move")),
+      () => manager.post_call(Server.returns.decline(seen, :call_office, "")),
     )
 
     _ = ann.send(Server.ledger.sheet(a1, none, none))
@@ -151,7 +151,7 @@ fn try_staff_routes(outsider: TestClient, booking: Booking, away: Span, other_be
   })
 
   _ = outsider.post_call(Server.returns.grant(dispute, [other_berth_id]))
-  _ = outsider.post_call(Server.returns.decline(dispute, booking.visit.boat))
+  _ = outsider.post_call(Server.returns.decline(dispute, :call_office, booking.visit.boat))
   _ = outsider.post_call(Server.sample.load())
   _ = outsider.post_call(
     Server.corrections.move(Seen.of(booking), nights.date(march(10)), other_berth_id, "A guess")

@@ -1,6 +1,7 @@
 // The things that are written in the book. A form shows the message that follows each `where`.
 import ../share/money { Rate }
 import ../share/nights { Span }
+import ../share/replies { Reply }
 import ../share/sizes { Dimensions }
 import ./roles { Role }
 
@@ -33,7 +34,8 @@ pub data EarlyReturn { wanted: Span? }
 
 pub type Remark = Text where it.char_count() <= 300, "Keep it to 300 characters."
 
-pub type Answer = granted | declined(reply: Remark) | withdrawn
+// Only an older book has `declined`. Its typed reply counts as a remark, which only the staff read.
+pub type Answer = granted | declined(reply: Remark) | withdrawn | declined_with(reply: Reply)
 
 // One change to a page. An absence or a stay that's none is struck out. An early return has the id
 // of its absence.

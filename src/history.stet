@@ -39,6 +39,8 @@ pub fn steps(notes: [Note], skipped: Int = 0, holder: Tenure? = none) -> List<St
     are_own(result, notes, tenure)
   }
 
+  claim every step in result { not has_typed_reply(step) }
+
   var page = opened_by((notes.first() else return []).change) else return []
   var found = List<Step>()
   for index, note in notes {
@@ -77,6 +79,7 @@ fn step(page: Page, number: Int, note: Note, holder: Tenure?) -> Step? {
   }
 
   claim if result is some(made) { made.number == number and made.signature == note.signature }
+  claim if result is some(made) { not has_typed_reply(made) }
 
   claim if result is some(made)
       and holder is some(tenure)
@@ -97,7 +100,12 @@ fn step(page: Page, number: Int, note: Note, holder: Tenure?) -> Step? {
 
   if holder is not none and holder != whose(page, change) { return none }
   was = if number == 1 and change is :berth(_) { none } else { standing(page, change) }
-  Step { number, signature, effect: :other(was, change) }
+  Step { number, signature, effect: :other(was, without_typed_reply(change)) }
+}
+
+// The staff get that from `State.remark_for`.
+fn without_typed_reply(change: Change) -> Change {
+  if change is :answer(id, :declined(_)) { :answer(id, :declined("")) } else { change }
 }
 
 // Returns none if the stay has none of the holder's nights.

@@ -6,7 +6,11 @@ import ./account { joined, signed_in }  // so that stet eval has them
 pub fn play(scene: fn()) { play_in("UTC0", scene) }
 
 pub fn play_in(time_zone: Str, scene: fn()) {
-  settings: [Str] = [
+  scenarios.run(main, settings: settings_in(time_zone), scene)
+}
+
+pub fn settings_in(time_zone: Str) -> List<Text> {
+  [
     "ADMIN_EMAIL=manager@example.com",
     "ADMIN_PASSWORD=a-password",
     "SMTP={scenarios.mail_relay_address("smtp")}",
@@ -14,6 +18,4 @@ pub fn play_in(time_zone: Str, scene: fn()) {
     "MAIL_FROM=app@example.com",
     "SITE_URL=https://app.example",
   ]
-
-  scenarios.run(main, settings: settings, scene)
 }

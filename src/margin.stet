@@ -33,10 +33,7 @@ pub fn note(db: State, user: User, local: Zone, berth_id: Str, step: Step) -> Ma
     number: step.number,
     heading: heading(db, user, step.effect),
     lines: lines(db, user, step.effect, signature.at),
-    remark: match step.effect {
-      :other(_, :answer(_, :declined(reply))) if not reply.is_blank() => reply
-      else => db.remark_for(user, berth_id, step.number)
-    },
+    remark: db.remark_for(user, berth_id, step.number),
     signed: "{writer}, {local.format("%-d %b %Y, %H:%M", signature.at)}",
     written_on: day_of(signature.at, local),
     nights: step.effect.nights(),
@@ -59,7 +56,7 @@ fn heading(db: State, user: User, effect: Effect) -> Text {
       (_, :absence(_, _)) => "Dates away changed"
       (_, :early_return(_, _)) => "Early return asked for"
       (_, :answer(_, :granted)) => "Early return granted"
-      (_, :answer(_, :declined(_))) => "Early return declined"
+      (_, :answer(_, :declined(_) | :declined_with(_))) => "Early return declined"
       (_, :answer(_, :withdrawn)) => "Early return withdrawn"
       (_, :stay(_, _)) => panic("a stay has an effect of its own")
     }
@@ -130,6 +127,7 @@ fn parts(
       some(span) => ["Asks for {dates.range(span)} instead"]
       none => ["Asks not to go at all"]
     }
+    :answer(_, :declined_with(reply)) => [reply.words]
     else => []
   }
 }

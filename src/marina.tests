@@ -1,10 +1,13 @@
 // The marina that most scenes begin with. A scene starts on Monday 1 March 2027, and a day is given
 // as its number in that month.
+import calls { Edit, Seen }
 import server/scenarios { TestClient, wait }
+import ../share/money { Rate }
 import ../share/nights
 import ./absences { Trip }
 import ./account { signed_in }
 import ./berths { berth_for }
+import ./entries { Berth }
 import ./harbor_time { Dates }
 import ./page { march, small_boat }
 import ./people { invited }
@@ -64,4 +67,38 @@ pub fn Marina.stays(self) -> List<Text> {
     Visit { boat, dates, .. } = row.booking.visit
     "{boat} {row.berth} {dates.from.day}–{dates.to.day}"
   })
+}
+
+// ## In May and June
+
+pub fn may_dates(from: Int, to: Int) -> Dates { march_dates(61 + from, 61 + to) }
+pub fn june_dates(from: Int, to: Int) -> Dates { may_dates(31 + from, 31 + to) }
+
+// It's the 20th. A1 is €30 a night at 40%, and B1 is €50 at 50%.
+pub fn Marina.in_may() -> Marina {
+  scenarios.move_clock(24h * 80)
+  marina = Marina()
+  marina.set_rate(marina.b1, Rate { fee: 50, share: 50 })
+  marina
+}
+
+pub fn Marina.set_rate(self, berth_id: Str, rate: Rate) {
+  berth = @manager.send(Server.berths.particulars(berth_id))
+  _ = @manager.send(Server.berths.update(berth_id, Edit.of(berth, Berth { ..berth, rate })))
+}
+
+pub fn Marina.enter_in(self, berth_id: Str, boat: Str, dates: Dates) {
+  @dee.send(Server.stays.enter(berth_id, Visit { ..visit_of(boat, 1, 2), dates }))
+}
+
+// Ann gives dates away, and Puffin is entered for some of them.
+pub fn Marina.lend_a1(self, away: Dates, visit: Dates) {
+  @ann.send(Server.absences.give(@a1, away))
+  @enter_in(@a1, "Puffin", visit)
+}
+
+// Ann asks for other dates for her first trip, and has to wait.
+pub fn Marina.ask_for(self, wanted: Dates?) {
+  first = @ann.send(Server.absences.list(@a1)).last() else never
+  expect @ann.send(Server.absences.change(Seen.of(first), wanted)) == :waits_for_manager
 }

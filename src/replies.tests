@@ -1,9 +1,20 @@
 // What a holder reads when their return is declined.
 import test_tabs { css }
-import server/scenarios
-import ./main { play }
-import ./marina { visit_of }
+import server/backend
+import server/http
+import server/saved_state
+import server/scenarios { TestClient }
+import server/verbs { Verbs }
+import ../share/nights
+import ../share/replies { Reply }
+import ./ledger
+import ./main { play, settings_in }
+import ./margin { newest_note }
+import ./marina { Marina, june_dates, visit_of, wait_days }
+import ./page { march }
 import ./returns { dispute, marina_with_clash }
+import ./routes
+import ./state { database }
 import ./stays
 
 with scenarios
@@ -12,7 +23,7 @@ test "a holder isn't sent a misspelled name, or one that's yet to be entered" wi
   play(() => {
     marina = marina_with_clash()
     typed = "Pufin won't move, and Razorbill comes next"
-    marina.manager.send(Server.returns.decline(dispute(marina), typed))
+    marina.manager.send(Server.returns.decline(dispute(marina), :visitor_stays, typed))
     home = marina.ann.open_tab("/")
     expect home.texts(css(".margin strong"))[0] == "Early return declined"
     expect not home.received_text().contains(each("Pufin", "Razorbill"))
@@ -23,7 +34,135 @@ test "what the manager types isn't refused for having a boat's name in it" {
   play(() => {
     marina = marina_with_clash()
     marina.dee.send(Server.stays.enter(marina.b1, visit_of("Patience", 2, 9)))
-    marina.manager.send(Server.returns.decline(dispute(marina), "Thank you for your patience"))
+    marina.manager.send(
+      Server.returns.decline(dispute(marina), :call_office, "Thank you for your patience")
+    )
     expect marina.trip().waiting is none
+  })
+}
+
+test "the holder reads the set reply, and only the staff read the remark" with test_tabs {
+  play(() => {
+    marina = Marina.in_may()
+    marina.lend_a1(away: june_dates(1, 20), visit: june_dates(1, 11))
+    marina.ask_for(june_dates(1, 6))
+    office = marina.manager.open_tab("/returns")
+    office.click("Decline the return to A1")
+    office.click("Please call the office.")
+    office.type("Remark (optional)", "Mr Roe of Puffin won't move")
+    office.click("Sign the book")
+
+    page: Text = "/berths/{marina.a1}?month=2027-06"
+    told: List<Text> = ["Early return declined", "Away 1–20 Jun 2027", "Please call the office."]
+    signed: Text = "Harbor Manager, manager, 20 May 2027, 09:00"
+    for staff in [copy marina.manager, copy marina.dee] {
+      expect newest_note(staff.open_tab(page)) == told + ["“Mr Roe of Puffin won't move”", signed]
+    }
+
+    home = marina.ann.open_tab(page)
+    expect newest_note(home) == told + [signed]
+    expect home.texts(css(".stats dd")) == ["€0.00", "0", "€120.00"]
+    for words in ["Mr Roe", "Puffin", "won't move"] {
+      expect not home.received_text().contains(words)
+    }
+  })
+}
+
+test "the form offers three replies, and starts with the first" with test_tabs {
+  play(() => {
+    marina = marina_with_clash()
+    office = marina.manager.open_tab("/returns")
+    office.click("Decline the return to A1")
+    expect office.texts(css("fieldset label")) == [
+      "The visitor keeps the berth on those nights.",
+      "The office will find you another berth for those nights.",
+      "Please call the office.",
+    ]
+
+    office.click("Sign the book")
+    expect newest_note(marina.ann.open_tab("/")) == [
+      "Early return declined",
+      "Away 1–20 Mar 2027",
+      "The visitor keeps the berth on those nights.",
+      "Harbor Manager, manager, 1 Mar 2027, 09:00",
+    ]
+  })
+}
+
+test "a remark has up to 300 characters" with test_tabs {
+  play(() => {
+    marina = marina_with_clash()
+    office = marina.manager.open_tab("/returns")
+    office.click("Decline the return to A1")
+    office.type("Remark (optional)", "é".repeat(301))
+    office.click("Sign the book")
+    expect office.is_visible("Keep it to 300 characters.") and marina.trip().waiting is not none
+    office.type("Remark (optional)", "é".repeat(300))
+    office.click("Sign the book")
+    expect marina.trip().waiting is none
+  })
+}
+
+// ## An older book
+
+fn either_release() -> u8 {
+  (if Env.get("RELEASE") == "older" { older_release() } else { main.main() }) catch e {
+    panic("the server didn't start: {e}")
+  }
+}
+
+// This stands in for the release that saved a typed reply in the note itself.
+fn older_release() -> u8 {
+  with saved_state.Store = database.open(state.store_options) {
+    http.serve(
+      "127.0.0.1",
+      scenarios.port,
+      routes.config(),
+      routes.identify,
+      backend.error_response,
+      store: database.upkeep(),
+      router => router.write("POST /decline/:berth_id", decline_in_words),
+    )
+  }
+
+  0
+}
+
+fn decline_in_words(
+  manager: http.SignedIn<Text>,
+  request: http.Request,
+  berth_id: Str,
+) -> http.Response {
+  database.write(request, manager, (db, tx) => {
+    db.write(tx, berth_id, :answer(2, :declined("Fullmar won't move"))) catch _ {
+      panic("a return is waiting")
+    }
+
+    http.empty(204)
+  })
+}
+
+test "a reply that was typed into an older book is now only for the staff" with test_tabs {
+  scenarios.run(either_release, settings: settings_in("UTC0"), () => {
+    marina = marina_with_clash()
+    scenarios.start(["RELEASE=older"])
+    expect marina.manager.post("/decline/{marina.a1}", "").status() == 204
+    scenarios.start(["RELEASE=this"])
+    wait_days(2)
+
+    page: Text = "/berths/{marina.a1}"
+    told: List<Text> = ["Early return declined", "Away 1–20 Mar 2027"]
+    signed: Text = "Harbor Manager, manager, 1 Mar 2027, 09:00"
+    for tab in [
+      marina.dee.open_tab(page),
+      marina.manager.open_tab(page),
+      marina.manager.open_tab("{page}?as_of=2027-03-01"),
+    ] {
+      expect newest_note(tab) == told + ["“Fullmar won't move”", signed]
+    }
+
+    home = marina.ann.open_tab(page)
+    expect newest_note(home) == told + [signed]
+    expect not home.received_text().contains("Fullmar")
   })
 }

@@ -1,10 +1,9 @@
 // Early returns that clash with a visitor, and the manager's answers to them.
 import calls { Seen }
-import text_search
-import unicode
 import server/backend { ServerZone, Tx, User }
 import ../share/dates
 import ../share/nights { Day, Span }
+import ../share/replies { Reply }
 import ./absences
 import ./corrections
 import ./entries { Absence, Remark }
@@ -81,59 +80,17 @@ export mutation grant(
   db.write(tx, berth_id, :absence(id, granted))
 }
 
-// The reply is the only thing that the staff type and a holder reads.
+// The holder reads the reply, and only the staff read the remark.
 export mutation decline(
   user: User,
   edit db: State,
   edit tx: Tx,
   seen: Seen<Dispute>,
-  reply: Remark,
+  reply: Reply,
+  remark: Remark,
 ) {
   _ = unchanged(db, user, seen)
-  check_names_nobody(db, user, reply)
-  check_gives_no_clue(db, user, seen.value, reply)
-  db.write(tx, seen.value.berth_id, :answer(seen.value.id, :declined(reply)))
-}
-
-// This goes by every name that was ever saved, since a boat that has left the page is no less
-// secret.
-fn check_names_nobody(db: State, user: User, reply: Str) {
-  if reply.is_blank() { return }
-  words = words_of(reply)
-  for visitor in db.visitors_for(user) {
-    if mentions(words, visitor.boat) or mentions(words, visitor.skipper) {
-      fail calls.invalid(
-        "The holder will read this, so leave out the names {visitor.boat} and {visitor.skipper}.",
-        field: "reply",
-      )
-    }
-  }
-}
-
-// Even one word gives away a visitor who was entered for this trip. If that went for every visitor
-// in the book, few words would be left to reply with.
-fn check_gives_no_clue(db: State, user: User, dispute: Dispute, reply: Str) {
-  words = words_of(reply)
-  for step in db.steps_for(user, dispute.berth_id) {
-    :stay(_, some(stay)) = step.effect else continue
-    if not stay.nights.any(run => run.overlaps(dispute.nights)) { continue }
-    visitor = db.visitor_for(user, stay.visitor_id) else panic("a stay's visitor is saved with it")
-    names = words_of("{visitor.boat} {visitor.skipper}")
-    for word in names.words() {
-      if is_telling(word) and words.contains(" {word} ") {
-        fail calls.invalid(
-          "The holder will read this, so leave out “{word}”, from {visitor.boat} ({visitor.skipper}).",
-          field: "reply",
-        )
-      }
-    }
-  }
-}
-
-const small_words = " an and at be by for in is it my no of on or the to "
-
-fn is_telling(word: Str) -> Bool {
-  word.char_count() > 1 and word.to_int() is none and not small_words.contains(" {word} ")
+  db.write(tx, seen.value.berth_id, :answer(seen.value.id, :declined_with(reply)), remark: remark)
 }
 
 fn dispute_over(db: State, user: User, berth_id: Str, page: Page, id: Int) -> Dispute {
@@ -163,28 +120,4 @@ fn check_is_to_come(clash: Clash, today: Day) {
   fail calls.invalid(
     "The night of {dates.short(clash.day)} has passed. If {clash.booking.visit.boat} had left by then, correct its stay first."
   )
-}
-
-// This goes by whole words, so that "stern" doesn't mention a boat called Tern.
-fn mentions(words: Str, name: Str) -> Bool {
-  wanted = words_of(name)
-  not wanted.is_blank() and words.contains(wanted)
-}
-
-// In lower case, with one space on each side of every word. Everyday punctuation is left out, and
-// any other mark is a word by itself. So is a wide letter, since Chinese and Japanese have no
-// spaces.
-fn words_of(text: Str) -> Text {
-  var plain = ""
-  for char in text_search.fold(text).chars {
-    if (unicode.is_letter(char) and unicode.char_width(char) < 2) or unicode.is_digit(char) {
-      plain.push_char(char)
-    } else if `.,;:!?'"()/-–—‘’“”`.contains("{char}") {
-      plain.push(' ')
-    } else {
-      plain.add(" {unicode.trim("{char}")} ")
-    }
-  }
-
-  " {plain.words().list().join(" ")} "
 }

@@ -1,14 +1,12 @@
-import calls { Edit }
 import tasks
 import test_tabs { css }
 import server/scenarios
 import ./absences { Outcome }
 import ./entries { EarlyReturn }
 import ./main { play }
-import ./margin { newest_note }
 import ./marina { Marina, march_dates, visit_of, wait_days }
 import ./page { march_nights }
-import ./stays { Visit }
+import ./stays
 import ./berths
 
 with scenarios
@@ -79,118 +77,13 @@ test "a late answer can't take away nights that were really lent" {
   })
 }
 
-test "declining changes neither entry, and the reply can't name the visitor" {
+test "declining changes neither entry" (reply: Reply) {
   play(() => {
     marina = marina_with_clash()
-    for reply in ["PUFFIN's staying.", "Ask Sam  Roe."] {
-      expect marina.manager.send(Server.returns.decline(dispute(marina), reply)) fails e
-        and e.field == "reply"
-    }
-
-    marina.manager.send(Server.returns.decline(dispute(marina), "No huffing or puffing, please."))
+    marina.manager.send(Server.returns.decline(dispute(marina), reply, ""))
     expect marina.trip().nights == march_nights(1, 20) and marina.trip().waiting is none
     expect marina.stays() == ["Puffin A1 2–9"]
   })
-}
-
-test "the reply can't name a visitor who was struck out or renamed, or is in another berth" {
-  play(() => {
-    marina = Marina.with_holders_away()
-    marina.enter("Gannet", 12, 14)
-    marina.enter("Muffin", 2, 9)
-    Marina { dee, manager, a1, b1, .. } = marina
-    dee.send(Server.stays.enter(b1, visit_of("Auk", 2, 9)))
-    expect come_back(marina, 3) == :waits_for_manager
-    dee.send(Server.corrections.strike_out(Seen.of(marina.booking("Gannet")), "Not coming"))
-    misheard = marina.booking("Muffin")
-    renaming = Edit.of(misheard.visit, Visit { ..misheard.visit, boat: "Puffin" })
-    _ = dee.send(Server.corrections.correct(a1, misheard.id, renaming, "Misheard"))
-
-    for reply in ["Gannet has gone", "Muffin is staying", "Auk has the only other berth"] {
-      expect manager.send(Server.returns.decline(dispute(marina), reply)) fails e
-        and e.field == "reply"
-    }
-
-    manager.send(Server.returns.decline(dispute(marina), "One has gone, but one is staying."))
-    expect marina.trip().waiting is none
-  })
-}
-
-test "the reply can't call a visitor by a surname, or by the boat's name for short" {
-  play(() => {
-    marina = Marina.with_holders_away()
-    marina.enter("S/Y Puffin", 2, 9)
-    expect come_back(marina, 3) == :waits_for_manager
-    for reply in ["Mr Roe won't move.", "Puffin is staying."] {
-      expect marina.manager.send(Server.returns.decline(dispute(marina), reply)) fails e
-        and e.field == "reply"
-    }
-  })
-}
-
-// Each of a name's `clues` would tell the holder who it is.
-table Named | whole: Str             | clues: Str {
-  short     | "Wu Li"                | "Wu,Li"
-  irish     | "Seán O’Brien"         | "Sean,O'Brien"
-  doubled   | "Kit Vane-Tempest"     | "Kit,Vane,Tempest"
-  wordy     | "The Lady of the Lake" | "Lady of the Lake,LADY"
-  numbered  | "No Worries 2 ⛵"      | "No Worries"
-  unspaced  | "海风号"               | "海风号,海风号还在"
-}
-
-type Fate = stays | is_struck_out | is_renamed | is_moved
-
-test "a reply can have everyday words, but no clue to a visitor who was entered for that trip" (
-  fate: Fate,
-  is_skipper: Bool,
-) {
-  set_time_limit(5m)
-  play(() => {
-    marina = Marina.with_holders_away()
-    for i, named in Named.all {
-      boat: Text = if is_skipper { "Auk{i}" } else { named.whole }
-      var visit = visit_of(boat, 5 + i, 6 + i)
-      if is_skipper { visit.skipper = named.whole }
-      marina.dee.send(Server.stays.enter(marina.a1, visit))
-    }
-
-    expect come_back(marina, 3) == :waits_for_manager
-    for row in marina.dee.send(Server.stays.list(none)).rows { befall(marina, row.booking, fate) }
-    for named in Named.all {
-      for clue in named.clues.split(',') {
-        expect marina.manager.send(Server.returns.decline(dispute(marina), "Ask {clue}.")) fails e
-          and e.field == "reply"
-      }
-    }
-
-    harmless = "No. Use 2 of the buoys by the lighthouse, or the kitchen. 明天风大。"
-    marina.manager.send(Server.returns.decline(dispute(marina), harmless))
-  })
-}
-
-fn befall(marina: Marina, booking: Booking, fate: Fate) {
-  Marina { dee, a1, b1, .. } = marina
-  match fate {
-    :stays => {}
-    :is_struck_out => dee.send(Server.corrections.strike_out(Seen.of(booking), "Not coming"))
-    :is_renamed => {
-      change = Edit.of(booking.visit, Visit { ..booking.visit, boat: "Skua", skipper: "Al Doe" })
-      _ = dee.send(Server.corrections.correct(a1, booking.id, change, "Misheard"))
-    }
-    :is_moved =>
-      dee.send(Server.corrections.move(Seen.of(booking), booking.visit.dates.from, b1, "Swell"))
-  }
-}
-
-test "a name is noticed whatever marks stand around it" {
-  reply = each("*Tern*", "[Tern]", "Tern…", "«Tern»", "Auk&Tern", "_Tern_", "the\u{a0}TÉRN")
-  expect mentions(words_of(reply), "Tern")
-  expect not mentions(words_of("Moor stern to."), "Tern")
-}
-
-test "a name that's all marks is noticed too, and isn't found in every reply" {
-  expect mentions(words_of("★ is staying."), "★")
-  expect not mentions(words_of("Sorry - no. Why?"), each("★", "?", "-"))
 }
 
 test "an answer is refused if the stay has changed, or the return was withdrawn" {
@@ -211,7 +104,7 @@ test "only the manager answers a return" {
       expect other.send(Server.returns.waiting()) fails e and e.kind is :forbidden
       expect other.send(Server.returns.grant(dispute(marina), [none])) fails e
         and e.kind is :forbidden
-      expect other.send(Server.returns.decline(dispute(marina), "")) fails e
+      expect other.send(Server.returns.decline(dispute(marina), :call_office, "")) fails e
         and e.kind is :forbidden
     }
   })
@@ -265,22 +158,6 @@ test "the manager moves the visitor and grants the return, and the holder's open
       15s,
       () => home.texts(css(".stats dd")) == ["€0.00", "0", "€12.00"],
     )
-  })
-}
-
-test "a holder reads the manager's reply in the margin" with test_tabs {
-  play(() => {
-    marina = marina_with_clash()
-    office = marina.manager.open_tab("/returns")
-    office.click("Decline the return to A1")
-    office.type("A word to the holder", "Use the fuel dock.")
-    office.click("Sign the book")
-    expect newest_note(marina.ann.open_tab("/")) == [
-      "Early return declined",
-      "Away 1–20 Mar 2027",
-      "“Use the fuel dock.”",
-      "Harbor Manager, manager, 1 Mar 2027, 09:00",
-    ]
   })
 }
 

@@ -147,7 +147,7 @@ fn happen(marina: Marina, edit tally: Tally, index: Int, happening: Happening) {
       manager.send(Server.returns.grant(Seen.of(open), open.clashes.map(_ => copy new_berth)))
       for clash in open.clashes { tally.move(clash.booking, clash.day - march(0), new_berth) }
     }
-    (:declined, _, some(open)) => manager.send(Server.returns.decline(Seen.of(open), ""))
+    (:declined, _, some(open)) => manager.send(Server.returns.decline(Seen.of(open), :call_office, ""))
     (:handed_over, _, _) => hand_over(marina, edit tally)
     else => {}
   }

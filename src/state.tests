@@ -70,7 +70,12 @@ test "each role writes only its own kinds of note" (role: Role) {
   expect (broken_by_writing("ann", role, :stay(3, none)) is none) == (role != :holder)
   expect (broken_by_writing("ann", role, away(2, 5, 25)) is none) == (role != :dockhand)
   berth = berth_for("A9", "Ann", "ann")
-  for_manager: Change = each(:berth(berth), :handover(berth.holder), :answer(2, :granted))
+  for_manager: Change = each(
+    :berth(berth),
+    :handover(berth.holder),
+    :answer(2, :granted),
+    :answer(2, :declined_with(:call_office)),
+  )
   expect (broken_by_writing("ann", role, for_manager) is none) == (role == :manager)
 }
 

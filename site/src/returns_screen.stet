@@ -4,6 +4,7 @@ import widgets/dialog
 import widgets/toasts
 import ../../share/dates
 import ../../share/nights
+import ../../share/replies { Reply }
 import ../../src/returns { Clash, Dispute, Waiting }
 import ./layout { Book, Field, FormButtons, FormDialog }
 import ./stay_dialog { OtherBerths }
@@ -115,13 +116,21 @@ view DeclineDialog(dispute: Dispute, on.close) {
   <FormDialog title="Decline the return" on.close={on.close()}>
     <form on.submit={await Server.returns.decline(@decision.seen, form)}>
       <p>"The visitor keeps the berth, and the holder keeps the credit."</p>
+      <fieldset>
+        <legend>"Reply to the holder"</legend>
+        for reply in Reply.all {
+          <label>
+            <input type="radio" name="reply" value={reply.name} checked={reply == :visitor_stays}/>
+            {reply.words}
+          </label>
+        }
+      </fieldset>
       <Field
-        label="A word to the holder"
-        name="reply"
-        placeholder="Lie on the hammerhead until then"
+        label="Remark (optional)"
+        name="remark"
+        placeholder="Only the staff will read this"
         autocomplete="off"
       />
-      <p class="hint">"The holder will read this in their margin, so don't name the visitor."</p>
       <FormButtons submit="Sign the book" on.cancel={on.close()}/>
     </form>
   </FormDialog>
