@@ -33,6 +33,11 @@ pub fn Span.overlaps(self, other: Span) -> Bool {
   @from < other.to and other.from < @to
 }
 
+// The nights before `gap` and those after it, if there are some on both sides.
+pub fn Span.around(self, gap: Span) -> (Span, Span)? {
+  (try span(@from, gap.from), try span(gap.to, @to))
+}
+
 pub fn date(day: Day) -> time.Date { time.Date.from_day_number(day) }
 
 pub fn of_year(year: Year) -> Span {

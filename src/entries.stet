@@ -38,7 +38,8 @@ pub type Remark = Text where it.char_count() <= 300, "Keep it to 300 characters.
 pub type Answer = granted | declined(reply: Remark) | withdrawn | declined_with(reply: Reply)
 
 // One change to a page. An absence or a stay that's none is struck out. An early return has the id
-// of its absence.
+// of its absence. A split takes `gap` out of the middle of a stay, and makes the nights after it a
+// stay of their own.
 pub type Change =
   | berth(Berth)
   | handover(Holder)
@@ -46,6 +47,7 @@ pub type Change =
   | stay(id: Int, entry: Stay?)
   | early_return(id: Int, request: EarlyReturn)
   | answer(id: Int, answer: Answer)
+  | split(id: Int, gap: Span, later_id: Int)
 
 // The name and the role are the writer's at the time, whatever they become later. A sample
 // signature has a made-up name and time, and the margin says so.

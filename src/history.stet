@@ -98,6 +98,16 @@ fn step(page: Page, number: Int, note: Note, holder: Tenure?) -> Step? {
     return Step { number, signature, effect: :stay(was, now), shifts }
   }
 
+  // This reads as a correction that leaves out the gap's nights.
+  if change is :split(id, gap, _) {
+    stay = try page.stays.get(id)
+    (was, now) = (lending(page, stay, holder), lending(page, stay, holder, without: gap))
+    if holder is not none and was == now { return none }
+
+    shifts = shifts_between(page, Stay { ..stay, nights: gap }, none, holder)
+    return Step { number, signature, effect: :stay(was, now), shifts }
+  }
+
   if holder is not none and holder != whose(page, change) { return none }
   was = if number == 1 and change is :berth(_) { none } else { standing(page, change) }
   Step { number, signature, effect: :other(was, without_typed_reply(change)) }
@@ -109,15 +119,19 @@ fn without_typed_reply(change: Change) -> Change {
 }
 
 // Returns none if the stay has none of the holder's nights.
-fn lending(page: Page, entry: Stay?, holder: Tenure?) -> Lending? {
+fn lending(page: Page, entry: Stay?, holder: Tenure?, without: Span? = none) -> Lending? {
   Stay { visitor_id, size, nights, rate } = try entry
-  runs: List<Span> = if holder is some(tenure) {
-    page.nights_away(tenure, nights)
+  runs = if without is some(gap) and nights.around(gap) is some((earlier, later)) {
+    shown_runs(page, earlier, holder) + shown_runs(page, later, holder)
   } else {
-    [nights]
+    shown_runs(page, nights, holder)
   }
 
   if runs.is_empty() { none } else { Lending { visitor_id, size, nights: runs, rate } }
+}
+
+fn shown_runs(page: Page, nights: Span, holder: Tenure?) -> List<Span> {
+  if holder is some(tenure) { page.nights_away(tenure, nights) } else { [nights] }
 }
 
 // The holder whom a change is about, if it isn't a stay.
@@ -132,7 +146,7 @@ fn standing(page: Page, change: Change) -> Change? {
   match change {
     :berth(_) => :berth(page.berth)
     :handover(_) => :handover(page.berth.holder)
-    :stay(id, _) => :stay(id, try page.stays.get(id))
+    :stay(id, _) | :split(id, _, _) => :stay(id, try page.stays.get(id))
     :absence(id, _) | :early_return(id, _) | :answer(id, _) =>
       :absence(id, try page.absences.get(id))
   }

@@ -14,6 +14,7 @@ type Attempt =
   | call_off(Slot)
   | lend(Slot, Start, Length, Rate)
   | strike_out(Slot)
+  | split(Slot, Start, Length, Slot)
 
 fn Attempt.change(self) -> Change {
   match self {
@@ -26,6 +27,7 @@ fn Attempt.change(self) -> Change {
       rate,
     })
     :strike_out(id) => :stay(id, none)
+    :split(id, from, length, later_id) => :split(id, march_nights(from, from + length), later_id)
   }
 }
 
@@ -67,4 +69,32 @@ test "a correction knows what stood there before, and which nights it moved" {
   expect all[3].effect is :stay(was, _)
     and was == Lending { visitor_id: "", size: small_boat, nights: [march_nights(5, 8)], rate }
   expect all[3].moved(0, march_nights(1, 30), march(8)) == Balance { owed: -12, to_come: 24 }
+}
+
+test "a split is one note, which moves credit only on the nights of its gap" {
+  notes = notes_for([away(2, 1, 20), visit(3, 6, 14), :split(3, march_nights(8, 10), 4)])
+  page = replay(notes) else never
+  expect page.stays.get(3)?.nights == march_nights(6, 8)
+  expect page.stays.get(4)?.nights == march_nights(10, 14)
+
+  last = steps(notes, holder: each(none, some(0))).last() else never
+  expect last.effect is :stay(some(was), some(now))
+    and was.nights == [march_nights(6, 14)]
+    and now.nights == [march_nights(6, 8), march_nights(10, 14)]
+  expect last.shifts.map(it => (it.night - march(0), it.amount.units)) == [(8, -1200), (9, -1200)]
+}
+
+test "a split shows each holder only their own nights of a stay that runs over a handover" {
+  notes = notes_for([
+    away(2, 1, 4),
+    :handover(berth_for("A1", "Bo", none).holder),
+    away(4, 4, 20, tenure: 1),
+    visit(5, 2, 12),
+    :split(5, march_nights(4, 6), 6),
+  ])
+
+  expect steps(notes, skipped: 5, holder: 0).is_empty()
+  expect steps(notes, holder: 1).last()?.effect is some(:stay(some(was), some(now)))
+    and was.nights == [march_nights(4, 12)]
+    and now.nights == [march_nights(6, 12)]
 }

@@ -58,7 +58,7 @@ fn heading(db: State, user: User, effect: Effect) -> Text {
       (_, :answer(_, :granted)) => "Early return granted"
       (_, :answer(_, :declined(_) | :declined_with(_))) => "Early return declined"
       (_, :answer(_, :withdrawn)) => "Early return withdrawn"
-      (_, :stay(_, _)) => panic("a stay has an effect of its own")
+      (_, :stay(_, _) | :split(_, _, _)) => panic("a stay has an effect of its own")
     }
   }
 }

@@ -15,6 +15,7 @@ pub type Objection =
   | already_away(Span)
   | visitor_in_the_way
   | another_holders
+  | cannot_split
 
 // No sentence names a visitor, since a holder may be reading it.
 pub fn Objection.sentence(self, berth: Berth) -> Text {
@@ -30,6 +31,7 @@ pub fn Objection.sentence(self, berth: Berth) -> Text {
     :already_away(span) => "That overlaps other dates away, {dates.range(span)}."
     :visitor_in_the_way => "A visitor has {berth.name} on one of those nights."
     :another_holders => "Dates away can't pass from one holder to another."
+    :cannot_split => "The stay can't be split around those nights."
   }
 }
 
@@ -46,6 +48,8 @@ pub fn to_change(page: Page, change: Change) -> Objection? {
         :another_holders
     :absence(id, absence) => to_dates_away(page, id, absence?.nights)
     :early_return(id, request) => to_overlap(page, id, try request.wanted)
+    :split(id, gap, later_id)
+      if page.stays.get(id)?.nights.around(gap) is none or page.stays.has(later_id) => :cannot_split
     else => none
   }
 }
@@ -59,11 +63,18 @@ pub proof fn keeps_pages_sound(page: Page, change: Change) {
   // No other kind of change touches the nights.
   if change is :absence(id, absence) { absences_keep_pages_sound(page, id, absence) }
   if change is :stay(id, stay) { stays_keep_pages_sound(page, id, stay) }
+  if change is :split(id, gap, later_id) { splits_keep_pages_sound(page, id, gap, later_id) }
 }
 
 proof fn stays_keep_pages_sound(page: Page, id: Int, stay: Stay?) {
   claim if meaning.is_sound(page) and to_change(page, :stay(id, stay)) is none {
     meaning.is_sound(changed(page, :stay(id, stay)))
+  }
+}
+
+proof fn splits_keep_pages_sound(page: Page, id: Int, gap: Span, later_id: Int) {
+  claim if meaning.is_sound(page) and to_change(page, :split(id, gap, later_id)) is none {
+    meaning.is_sound(changed(page, :split(id, gap, later_id)))
   }
 }
 

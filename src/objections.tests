@@ -53,3 +53,15 @@ test "a stay in a berth that has since shrunk can be shortened, but not lengthen
   expect to_change(page, visit(2, 8, 10)) is none
   expect to_change(page, visit(2, 8, 12)) == :too_big(small_boat)
 }
+
+test "a split leaves nights on both sides, and doesn't take another stay's id" {
+  page = page_with([away(1, 1, 20), visit(2, 5, 10), visit(3, 12, 14)])
+  expect to_change(page, :split(2, march_nights(6, 9), 4)) is none
+  refused: Change = each(
+    :split(2, march_nights(5, 9), 4),
+    :split(2, march_nights(6, 10), 4),
+    :split(2, march_nights(6, 9), 3),
+    :split(5, march_nights(6, 9), 4),
+  )
+  expect to_change(page, refused) == :cannot_split
+}

@@ -93,9 +93,17 @@ pub fn Page.apply(edit self, change: Change) {
   }
 
   // A note sets the one stay or the dates away that it's about, and leaves all the others.
-  claim every id: Int {
-    @stays.get(id)
-      == if change is :stay(named, entry) and named == id { entry } else { (old @stays).get(id) }
+  claim if change is not :split(_, _, _) {
+    every id: Int {
+      @stays.get(id)
+        == if change is :stay(named, entry) and named == id { entry } else { (old @stays).get(id) }
+    }
+  }
+
+  claim if change is :split(named, _, later_id) {
+    every id: Int {
+      id == named or id == later_id or @stays.get(id) == (old @stays).get(id)
+    }
   }
 
   claim every id: Int {
@@ -116,6 +124,12 @@ pub fn Page.apply(edit self, change: Change) {
     :stay(id, none) => _ = @stays.swap_remove(id)
     :early_return(id, request) => @early_returns[id] = request
     :answer(id, _) => _ = @early_returns.swap_remove(id)
+    :split(id, gap, later_id) => {
+      stay = copy (@stays.get(id) else return)
+      (earlier, later) = stay.nights.around(gap) else return
+      @stays[id] = Stay { ..stay, nights: earlier }
+      @stays[later_id] = Stay { ..stay, nights: later }
+    }
   }
 }
 

@@ -2,7 +2,7 @@
 // rule were weakened or removed.
 import ../share/sizes { Dimensions }
 import ./berths { berth_for }
-import ./page { away, small_boat, visit }
+import ./page { away, march_nights, small_boat, visit }
 
 fn by(id: Str, role: Role) -> Signature {
   Signature { account_id: id, name: id, role, at: Moment.epoch() }
@@ -74,7 +74,7 @@ test "each role writes only its own kinds of note" (role: Role) {
     :berth(berth),
     :handover(berth.holder),
     :answer(2, :granted),
-    :answer(2, :declined_with(:call_office)),
+    :answer(2, :declined_with(:call_office)), :split(3, march_nights(9, 10), 4),
   )
   expect (broken_by_writing("ann", role, for_manager) is none) == (role == :manager)
 }

@@ -6,6 +6,8 @@ spec fn is_moved_rightly(page: Page, change: Change, tenure: Tenure, night: Day)
     moved = credit.cents(after, tenure, night) - credit.cents(page, tenure, night)
     if change is :stay(id, entry) and page.tenure_on(night) == tenure {
       moved == earned(entry, night).units - earned(page.stays.get(id), night).units
+    } else if change is :split(id, gap, _) and page.tenure_on(night) == tenure and gap.has(night) {
+      moved == -earned(page.stays.get(id), night).units
     } else {
       moved == 0
     }
