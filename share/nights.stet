@@ -38,6 +38,19 @@ pub fn Span.around(self, gap: Span) -> (Span, Span)? {
   (try span(@from, gap.from), try span(gap.to, @to))
 }
 
+// The runs of these nights that none of `others` has, in order.
+pub fn Span.without(self, others: [Span]) -> List<Span> {
+  var runs = List<Span>(), from: Day = @from
+  for night in @from..@to {
+    if not others.any(other => other.has(night)) { continue }
+    if from < night { runs.push(Span { from, to: night }) }
+    from = night + 1
+  }
+
+  if from < @to { runs.push(Span { from, to: @to }) }
+  runs
+}
+
 pub fn date(day: Day) -> time.Date { time.Date.from_day_number(day) }
 
 pub fn of_year(year: Year) -> Span {

@@ -147,7 +147,7 @@ fn try_staff_routes(outsider: TestClient, booking: Booking, away: Span, other_be
     id: 2,
     nights: away,
     wanted: march_nights(5, 10),
-    clashes: [Clash { booking, day: march(10) }],
+    clashes: [Clash { booking, lost: [march_nights(10, 12)], kept: [march_nights(booking.visit.dates.from.day, 10)] }],
   })
 
   _ = outsider.post_call(Server.returns.grant(dispute, [other_berth_id]))

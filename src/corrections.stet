@@ -5,8 +5,8 @@ import time
 import server/backend { Tx, User }
 import ../share/dates
 import ../share/money { Rate }
-import ../share/nights { Day }
-import ./entries { Remark, Stay }
+import ../share/nights { Span }
+import ./entries { Change, Remark, Stay }
 import ./state { State, permit }
 import ./stays { Booking, Visit }
 
@@ -59,7 +59,8 @@ export mutation move(
     fail calls.invalid("Choose one of the nights of the stay, {dates.range(stay.nights)}.")
   }
 
-  vacate(edit db, tx, user, seen.value, day.day_number(), to_berth_id, reason)
+  rest = Span { from: day.day_number(), to: stay.nights.to }
+  vacate(edit db, tx, user, seen.value, rest, to_berth_id, reason)
 }
 
 export mutation reprice(
@@ -76,28 +77,35 @@ export mutation reprice(
   db.write(tx, seen.value.berth_id, :stay(seen.value.id, Stay { ..stay, rate }), remark: reason)
 }
 
-// Ends a stay on `day`, and gives the boat the rest of its nights in another berth if there is one.
+// Takes a run of nights out of a stay, and gives the boat those in another berth if there is one.
 // It keeps the fee that it was quoted, and that berth's holder gets their own share of it.
 pub fn vacate(
   edit db: State,
   tx: Tx,
   user: User,
   booking: Booking,
-  day: Day,
+  lost: Span,
   to_berth_id: Text?,
   reason: Remark,
 ) {
   if to_berth_id == booking.berth_id { fail calls.invalid("The boat is already in that berth.") }
 
   stay = standing(db, user, booking.berth_id, booking.id)
-  shortened = nights.span(stay.nights.from, day).map(span => Stay { ..stay, nights: span })
-  db.write(tx, booking.berth_id, :stay(booking.id, shortened), remark: reason)
+  if not lost.is_within(stay.nights) { panic("a stay loses only nights that it has") }
+  change = cut(booking.id, stay, lost, db.next_number(booking.berth_id))
+  db.write(tx, booking.berth_id, change, remark: reason)
 
   new_berth_id = to_berth_id else return
-  rest = nights.span(day, stay.nights.to) else panic("`day` is one of the stay's nights")
   rate = Rate { fee: stay.rate.fee, share: db.page_for(user, new_berth_id).berth.rate.share }
-  moved = Stay { ..stay, nights: rest, rate }
+  moved = Stay { ..stay, nights: lost, rate }
   db.write(tx, new_berth_id, :stay(db.next_number(new_berth_id), moved), remark: reason)
+}
+
+// The first of the nights that are left keep the stay's id.
+fn cut(id: Int, stay: Stay, lost: Span, later_id: Int) -> Change {
+  if stay.nights.around(lost) is not none { return :split(id, lost, later_id) }
+  kept = nights.span(stay.nights.from, lost.from) else nights.span(lost.to, stay.nights.to)
+  :stay(id, kept.map(span => Stay { ..stay, nights: span }))
 }
 
 fn standing(db: State, user: User, berth_id: Str, id: Int) -> Stay {

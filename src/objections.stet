@@ -169,7 +169,7 @@ fn to_overlap(page: Page, id: Int, nights: Span) -> Objection? {
 }
 
 // The first night of a stay that the holder would take back, if their absence became `wanted`.
-pub fn first_clash(page: Page, absence_id: Int, wanted: Span?, stay: Span) -> Day? {
+fn first_clash(page: Page, absence_id: Int, wanted: Span?, stay: Span) -> Day? {
   absence = try page.absences.get(absence_id)
   for night in stay.from..stay.to {
     if absence.nights.has(night) and not (wanted is some(kept) and kept.has(night)) { return night }

@@ -67,7 +67,8 @@ fn make(marina: Marina, course: Course, move: Move) -> Text {
       ann.post_call(Server.absences.change(Seen.of(trip), march_dates(1, day + 1)))
     (:withdraws, _) => ann.post_call(Server.absences.withdraw_return(Seen.of(trip)))
     (:grants, some(open)) => manager.post_call(Server.returns.grant(Seen.of(open), [none]))
-    (:declines, some(open)) => manager.post_call(Server.returns.decline(Seen.of(open), :call_office, ""))
+    (:declines, some(open)) =>
+      manager.post_call(Server.returns.decline(Seen.of(open), :call_office, ""))
     (:grants | :declines, none) => return "nothing to answer"
   }
 

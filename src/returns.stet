@@ -8,13 +8,14 @@ import ./absences
 import ./corrections
 import ./entries { Absence, Remark }
 import ./harbor_time { day_of }
-import ./objections
 import ./page { Page }
 import ./state { State, permit }
 import ./stays { Booking }
 
-// A visitor who would have to give up the berth on `day`.
-pub data Clash { booking: Booking, day: Day }
+// The runs of a visitor's nights that are asked back, and those that aren't, each in order.
+pub data Clash { booking: Booking, lost: List<Span>, kept: List<Span> }
+
+fn Clash.first_lost(self) -> Day { @lost[0].from }
 
 // Everything that the manager's answer depends on. `id` is the absence's.
 pub data Dispute { berth_id: Text, id: Int, nights: Span, wanted: Span?, clashes: List<Clash> }
@@ -39,7 +40,7 @@ export query waiting(user: User, db: State) -> List<Waiting> {
     }
   }
 
-  found.sorted_by(it => it.dispute.clashes.first()?.day else 0)
+  found.sorted_by(it => it.dispute.clashes.first()?.first_lost() else 0)
 }
 
 // `new_berths` has a berth's id for each clash, or none for a visitor who leaves the marina.
@@ -62,19 +63,18 @@ export mutation grant(
   }
 
   db.write(tx, berth_id, :answer(id, :granted))
+  reason: Remark = "The holder of {page.berth.name} came back early."
   for i, clash in clashes {
     invariant db.only_adds_to(old db, tx)
 
     check_is_to_come(clash, day_of(tx.now, zone))
-    corrections.vacate(
-      edit db,
-      tx,
-      user,
-      clash.booking,
-      clash.day,
-      new_berths[i],
-      "The holder of {page.berth.name} came back early.",
-    )
+
+    // The last run goes first, so that the one before it is still in the stay with this id.
+    for run in clash.lost.reversed() {
+      invariant db.only_adds_to(old db, tx)
+
+      corrections.vacate(edit db, tx, user, clash.booking, run, new_berths[i], reason)
+    }
   }
 
   db.write(tx, berth_id, :absence(id, granted))
@@ -97,13 +97,16 @@ fn dispute_over(db: State, user: User, berth_id: Str, page: Page, id: Int) -> Di
   (some(request), some(absence)) = (page.early_returns.get(id), page.absences.get(id))
     else fail calls.not_found("That early return has already been answered or withdrawn.")
 
+  asked_back = absence.nights.without(if request.wanted is some(span) { [span] } else { [] })
   var clashes = List<Clash>()
   for stay_id, stay in page.stays {
-    day = objections.first_clash(page, id, request.wanted, stay.nights) else continue
-    clashes.push(Clash { booking: stays.booking(db, user, berth_id, stay_id, stay), day })
+    if not asked_back.any(run => run.overlaps(stay.nights)) { continue }
+    kept = stay.nights.without(asked_back)
+    booking = stays.booking(db, user, berth_id, stay_id, stay)
+    clashes.push(Clash { booking, lost: stay.nights.without(kept), kept })
   }
 
-  clashes.sort_by(clash => clash.day)
+  clashes.sort_by(clash => clash.first_lost())
   Dispute { berth_id, id, nights: absence.nights, wanted: request.wanted, clashes }
 }
 
@@ -116,8 +119,8 @@ fn unchanged(db: State, user: User, seen: Seen<Dispute>) -> Page {
 
 // A late answer mustn't strike out nights that the visitor really spent in the berth.
 fn check_is_to_come(clash: Clash, today: Day) {
-  if clash.day >= today { return }
+  if clash.first_lost() >= today { return }
   fail calls.invalid(
-    "The night of {dates.short(clash.day)} has passed. If {clash.booking.visit.boat} had left by then, correct its stay first."
+    "The night of {dates.short(clash.first_lost())} has passed. If {clash.booking.visit.boat} had left by then, correct its stay first."
   )
 }

@@ -147,7 +147,7 @@ test "the manager moves the visitor and grants the return, and the holder's open
     expect office.texts(css("nav .count, .dispute p")) == [
       "1",
       "Ann of Ann's boat asks to be back on Wed 3 Mar instead of Sat 20 Mar.",
-      "Puffin has the berth until Tue 9 Mar, and would lose 6 nights from Wed 3 Mar.",
+      "Puffin would lose 3–9 Mar 2027 (6 nights), and keep the night of Tue 2 Mar.",
     ]
 
     office.type("Puffin goes to", "Berth B1")

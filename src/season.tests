@@ -38,6 +38,7 @@ type Happening =
   | new_berth_rate(Rate)
   | comes_back(When)
   | comes_back_today
+  | goes_only_for(When, Nights)
   | granted(is_moved: Bool)
   | declined
   | handed_over
@@ -70,11 +71,14 @@ fn Tally.end(edit self, stay: Booking, from: Int) -> Rate {
   rate
 }
 
-fn Tally.move(edit self, stay: Booking, from: Int, b1: Text?) {
+fn Tally.move(edit self, stay: Booking, from: Int, b1: Text) {
   fee = @end(stay, from).fee
-  if b1 is some(id) {
-    @lend(id, from, stay.visit.dates.to.day, Rate { fee, share: 40 })
-  }
+  @lend(b1, from, stay.visit.dates.to.day, Rate { fee, share: 40 })
+}
+
+fn Tally.take_back(edit self, a1: Text, night: Int, b1: Text?) {
+  fee = (@lent.swap_remove((a1, night)) else return).fee
+  if b1 is some(id) { @lend(id, night, night + 1, Rate { fee, share: 40 }) }
 }
 
 fn Tally.credit(self, berth_id: Text, night: Int) -> Money? {
@@ -142,23 +146,34 @@ fn happen(marina: Marina, edit tally: Tally, index: Int, happening: Happening) {
     }
     (:comes_back(day), _, _) => come_back(marina, tally, day + 1)
     (:comes_back_today, _, _) => come_back(marina, tally, today)
+    (:goes_only_for(from, count), _, _) => ask_for(marina, tally, from, from + count)
     (:granted(is_moved), _, some(open)) => {
       new_berth = if is_moved { some(copy b1) } else { none }
       manager.send(Server.returns.grant(Seen.of(open), open.clashes.map(_ => copy new_berth)))
-      for clash in open.clashes { tally.move(clash.booking, clash.day - march(0), new_berth) }
+      for night in open.nights.from..open.nights.to {
+        if open.wanted?.has(night) != true { tally.take_back(a1, night - march(0), new_berth) }
+      }
     }
-    (:declined, _, some(open)) => manager.send(Server.returns.decline(Seen.of(open), :call_office, ""))
+    (:declined, _, some(open)) =>
+      manager.send(Server.returns.decline(Seen.of(open), :call_office, ""))
     (:handed_over, _, _) => hand_over(marina, edit tally)
     else => {}
   }
 }
 
-fn come_back(marina: Marina, tally: Tally, day: Int) {
+fn come_back(marina: Marina, tally: Tally, day: Int) { ask_for(marina, tally, none, day) }
+
+// `leaving` is none to keep that day as it is.
+fn ask_for(marina: Marina, tally: Tally, leaving: Int?, back: Int) {
   holder = tally.holder(marina)
   trip = copy holder.send(Server.absences.list(marina.a1))[0]
   (from, to) = (trip.nights.from - march(0), trip.nights.to - march(0))
-  outcome = holder.send(Server.absences.change(Seen.of(trip), march_dates(from, day)))
-  clashes = any night in day..to { tally.lent.has((marina.a1, night)) }
+  first = leaving else from
+  outcome = holder.send(Server.absences.change(Seen.of(trip), march_dates(first, back)))
+  clashes = any night in from..to {
+    (night < first or back <= night) and tally.lent.has((marina.a1, night))
+  }
+
   expect (outcome is :waits_for_manager) == clashes
 }
 
@@ -197,7 +212,7 @@ fn play_season(place: Place, happenings: [Happening]) -> Tally {
       expect refusal.kind is :invalid and sheet_of_a1(marina, marina.manager) == before
     }
 
-    if happening is :comes_back(_) | :comes_back_today {
+    if happening is :comes_back(_) | :comes_back_today | :goes_only_for(_, _) | :declined {
       expect sheet_of_a1(marina, marina.manager).summary == before.summary
     }
   }

@@ -64,17 +64,26 @@ export query list(user: User, now: Now, zone: ServerZone, db: State, year: Int?)
   Register { year: open_year, rows: rows.sorted_by(row => row.booking.visit.dates.from) }
 }
 
-// The shortest berth comes first, which leaves the long ones for long boats.
-export query openings(user: User, db: State, size: Dimensions, wanted: Dates) -> List<Opening> {
+// A berth has to be free for each run in `wanted`, but not in between. The shortest berth comes
+// first, which leaves the long ones for long boats.
+export query openings(
+  user: User,
+  db: State,
+  size: Dimensions,
+  wanted: List<Dates>,
+) -> List<Opening> {
   permit(user, :enter_visitors)
-  span = wanted.checked_span()
+  runs = wanted.map(it => it.checked_span())
   db.pages_for(user)
     .map(((berth_id, page)) => Opening {
       berth_id,
       name: page.berth.name,
       room: page.berth.room,
       nightly_fee: page.berth.rate.fee,
-      objection: objections.to_stay(page, none, size, span)?.sentence(page.berth),
+      objection: runs
+        .filter_map(run => objections.to_stay(page, none, size, run))
+        .first()
+        ?.sentence(page.berth),
     })
     .sorted_by(opening => opening.room.length)
 }

@@ -118,7 +118,7 @@ test "a holder can't enter, list or look for room for visitors, even in their ow
     expect ann.send(Server.stays.enter(a1, visit_of("Puffin", 5, 8))) fails e
       and e.kind is :forbidden
     expect ann.send(Server.stays.list(2027)) fails e and e.kind is :forbidden
-    expect ann.send(Server.stays.openings(small_boat, march_dates(5, 8))) fails e
+    expect ann.send(Server.stays.openings(small_boat, [march_dates(5, 8)])) fails e
       and e.kind is :forbidden
   })
 }
@@ -142,7 +142,7 @@ test "the shortest berth is offered first" {
     berth = manager.send(Server.berths.particulars(a1))
     longer = Berth { ..berth, room: Dimensions { ..berth.room, length: 15 } }
     _ = manager.send(Server.berths.update(a1, Edit.of(berth, longer)))
-    offered = manager.send(Server.stays.openings(small_boat, march_dates(5, 8)))
+    offered = manager.send(Server.stays.openings(small_boat, [march_dates(5, 8)]))
     expect offered.map(it => it.name) == ["B1", "A1"]
   })
 }

@@ -76,7 +76,7 @@ pub view VisitFields(edit visit: Draft<Visit>) {
 }
 
 view Openings(size: Dimensions, wanted: Dates, edit chosen: Text) {
-  live found = Server.stays.openings(size, wanted)
+  live found = Server.stays.openings(size, [wanted])
   live night_count = time.days_between(wanted.from, wanted.to)
 
   if @found.failure is some(error) { <p class="empty">{error.message}</p> }

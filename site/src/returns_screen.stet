@@ -3,8 +3,9 @@ import calls
 import widgets/dialog
 import widgets/toasts
 import ../../share/dates
-import ../../share/nights
+import ../../share/nights { Span }
 import ../../share/replies { Reply }
+import ../../src/harbor_time { Dates }
 import ../../src/returns { Clash, Dispute, Waiting }
 import ./layout { Book, Field, FormButtons, FormDialog }
 import ./stay_dialog { OtherBerths }
@@ -88,26 +89,36 @@ view WaitingCard(waiting: Waiting) {
 
 view ClashRow(clash: Clash, initial: Text, on.choose: Text) {
   live visit = clash.booking.visit
-  live leaves = @visit.dates.to.day_number()
   var chosen: Text = initial
 
   <div class="clash">
     <p>
       <i>{@visit.boat}</i>
-      " has the berth until {dates.short(@leaves)}, and would lose {dates.night_count(@leaves - clash.day)} from {dates.short(clash.day)}."
+      " would lose {nights_text(clash.lost)}, and keep {nights_text(clash.kept)}."
     </p>
     <label>
       "{@visit.boat} goes to"
       <OtherBerths
         booking={clash.booking}
-        day={nights.date(clash.day)}
-        blank="No berth: strike out those nights"
+        wanted={clash.lost.map(run => Dates { from: nights.date(run.from), to: nights.date(run.to) })}
+        blank="No berth: strike out the lost nights"
         chosen={edit @chosen}
         aria-label="{@visit.boat} goes to"
         on.change={on.choose(@chosen)}
       />
     </label>
   </div>
+}
+
+fn nights_text(runs: [Span]) -> Text {
+  match runs {
+    [] => "no nights"
+    [run] if run.count() == 1 => "the night of {dates.short(run.from)}"
+    else => {
+      ranges = runs.map(run => dates.range(run)).join(" and ")
+      "{ranges} ({dates.night_count(runs.sum(run => run.count()))})"
+    }
+  }
 }
 
 view DeclineDialog(dispute: Dispute, on.close) {

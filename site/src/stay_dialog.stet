@@ -90,7 +90,7 @@ view MoveForm(booking: Booking, on.close) {
       "To"
       <OtherBerths
         booking={booking}
-        day={@day}
+        wanted={[Dates { from: @day, to: booking.visit.dates.to }]}
         blank="Choose a berth"
         chosen={edit @berth_id}
         required
@@ -106,10 +106,9 @@ fn likely_move(stay: Dates, today: time.Date?) -> time.Date {
   if today is some(day) and stay.from <= day and day < stay.to { day } else { stay.from }
 }
 
-// The berths that could take the rest of a stay, from `day` on.
-pub view OtherBerths(booking: Booking, day: time.Date, blank: Str, edit chosen: Text, ...select) {
-  live found =
-    Server.stays.openings(booking.visit.size, Dates { from: day, to: booking.visit.dates.to })
+// The berths that could take a visitor for some of its nights.
+pub view OtherBerths(booking: Booking, wanted: List<Dates>, blank: Str, edit chosen: Text, ...select) {
+  live found = Server.stays.openings(booking.visit.size, wanted)
 
   // One that's taken after it was chosen stays in the list, so that the choice doesn't change
   // unseen.
