@@ -28,6 +28,7 @@ export query list(user: User, db: State, berth_id: Text) -> List<Trip> {
     .sorted_by(it => -it.nights.from)
 }
 
+// The dates are the present holder's.
 export mutation give(
   user: User,
   zone: ServerZone,
@@ -40,12 +41,18 @@ export mutation give(
   page = db.page_for(user, berth_id)
   absence = Absence { tenure: page.tenure(), nights: away.checked_span() }
   check_adds_no_past_night(user, absence.nights, none, day_of(tx.now, zone))
+  if db.latest_handover_day(zone, berth_id, page) is some(day) and absence.nights.from < day {
+    fail calls.invalid(
+      "These dates begin before the handover on {dates.with_year(day)}. Choose whose they are."
+    )
+  }
+
   check_held_the_berth(db, zone, berth_id, page, absence, none)
   db.write(tx, berth_id, :absence(db.next_number(berth_id), absence))
 }
 
 // This is for news that arrives after the berth has changed hands.
-export mutation give_for_former_holder(
+export mutation give_for_holder(
   user: User,
   zone: ServerZone,
   edit db: State,
@@ -56,8 +63,8 @@ export mutation give_for_former_holder(
 ) {
   permit(user, :manage)
   page = db.page_for(user, berth_id)
-  if not (0 <= tenure < page.tenure()) {
-    fail calls.not_found("The berth has no such former holder.")
+  if not (0 <= tenure <= page.tenure()) {
+    fail calls.not_found("The berth has had no such holder.")
   }
 
   absence = Absence { tenure, nights: away.checked_span() }

@@ -147,7 +147,13 @@ fn try_staff_routes(outsider: TestClient, booking: Booking, away: Span, other_be
     id: 2,
     nights: away,
     wanted: march_nights(5, 10),
-    clashes: [Clash { booking, lost: [march_nights(10, 12)], kept: [march_nights(booking.visit.dates.from.day, 10)] }],
+    clashes: [
+      Clash {
+        booking,
+        lost: [march_nights(10, 12)],
+        kept: [march_nights(booking.visit.dates.from.day, 10)],
+      },
+    ],
   })
 
   _ = outsider.post_call(Server.returns.grant(dispute, [other_berth_id]))
@@ -252,7 +258,7 @@ fn set_up_holder(name: Str) -> Customer {
       "/_calls/people/*",
       "/_calls/stays/*",
       "/_calls/harbor/*",
-      "/_calls/absences/give_for_former_holder",
+      "/_calls/absences/give_for_holder",
       "/_calls/statements/*",
       "/_calls/sample/*",
       "/_calls/returns/*",

@@ -65,3 +65,8 @@ pub fn State.handover_day(self, local: Zone, berth_id: Str, tenure: Tenure) -> D
   handovers = @notes_of(berth_id).filter(note => note.change is :handover(_))
   day_of((try handovers.get(tenure)).signature.at, local)
 }
+
+// When the book recorded that the page's present holder took the berth over, if they did.
+pub fn State.latest_handover_day(self, local: Zone, berth_id: Str, page: Page) -> Day? {
+  if page.tenure() == 0 { none } else { @handover_day(local, berth_id, page.tenure() - 1) }
+}

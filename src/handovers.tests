@@ -1,5 +1,6 @@
 // Whose nights are whose, when news of dates away arrives after a berth has changed hands.
 import calls { Seen }
+import test_tabs { BrowserTab, css }
 import server/scenarios { TestClient }
 import ./absences
 import ./account { signed_in }
@@ -7,10 +8,11 @@ import ./berths { berth_for }
 import ./ledger { marina_in_season }
 import ./main { play }
 import ./margin { hand_a1_to_bo }
-import ./marina { Marina, march_dates, wait_days }
+import ./marina { Marina, march_dates, may_dates, wait_days }
 import ./page { march }
 import ./returns
 import ./corrections
+import ./statements
 
 with scenarios
 
@@ -19,7 +21,7 @@ test "a former holder can't be given nights from after the handover" {
     marina = marina_in_season()
     hand_a1_to_bo(marina)
     wait_days(6)
-    giving = Server.absences.give_for_former_holder(marina.a1, 0, march_dates(6, 9))
+    giving = Server.absences.give_for_holder(marina.a1, 0, march_dates(6, 9))
     expect marina.manager.send(giving) fails e
       and e.message
         == "A former holder's dates away have to be over by the handover, on 4 Mar 2027."
@@ -30,8 +32,9 @@ test "a new holder can't be given nights from before the last one's trip" {
   play(() => {
     marina = marina_in_season()
     hand_a1_to_bo(marina)
-    expect marina.manager.send(Server.absences.give(marina.a1, march_dates(-8, -3))) fails e
-      and e.message == "The berth was another holder's then. Check whose dates these are."
+    expect marina.manager.send(
+      Server.absences.give_for_holder(marina.a1, 1, march_dates(-8, -3))
+    ) fails e and e.message == "The berth was another holder's then. Check whose dates these are."
   })
 }
 
@@ -45,11 +48,88 @@ test "new dates that waited can't be granted once they're in the next holder's t
     manager.send(Server.berths.hand_over(a1, Seen.of(holder), berth_for("A1", "Cy", none).holder))
     expect manager.send(Server.absences.change(Seen.of(anns_trip), march_dates(-2, -1)))
       == :waits_for_manager
-    manager.send(Server.absences.give(a1, march_dates(-5, -3)))
+    manager.send(Server.absences.give_for_holder(a1, 1, march_dates(-5, -3)))
     dee.send(Server.corrections.strike_out(Seen.of(marina.booking("Auk")), "Never came"))
     dispute = Seen.of(manager.send(Server.returns.waiting())[0].dispute)
     expect manager.send(Server.returns.grant(dispute, [])) fails e
       and e.message.contains("another holder's then")
+  })
+}
+
+// ## Choosing whose dates they are
+
+fn hand_a1_to(marina: Marina, name: Str) {
+  from = Seen.of(marina.manager.send(Server.berths.particulars(marina.a1)).holder)
+  marina.manager.send(Server.berths.hand_over(marina.a1, from, berth_for("A1", name, none).holder))
+}
+
+// It's 20 May. Ann's last trip was from the 1st to the 5th, and A1 went to Cy on the 15th.
+fn marina_after_handover() -> Marina {
+  scenarios.move_clock(24h * 75)
+  marina = Marina()
+  marina.manager.send(Server.absences.give(marina.a1, may_dates(1, 5)))
+  hand_a1_to(marina, "Cy")
+  wait_days(5)
+  marina
+}
+
+fn form_for(marina: Marina, from: Int, to: Int) -> BrowserTab {
+  tab = marina.manager.open_tab("/berths/{marina.a1}")
+  tab.click("Give dates away")
+  tab.type("Leaving on", "2027-05-{from}")
+  tab.type("Back on", "2027-05-{to}")
+  tab
+}
+
+// Each of A1's holders, with what they're owed and what's to come.
+fn credits(marina: Marina) -> List<Text> {
+  found = marina.manager.send(Server.statements.reckoning(2027, none, marina.a1)).statements
+  found.map(it => "{it.holder} {it.now.owed} {it.now.to_come}")
+}
+
+test "dates from before the handover can't be signed until a holder is chosen" with test_tabs {
+  (choice, expected): (Str, List<Text>) =
+    each(("Ann (former)", ["Ann (former) 24.00 0.00", "Cy 0.00 0.00"]), ("Cy", ["Cy 24.00 0.00"]))
+  play(() => {
+    marina = marina_after_handover()
+    tab = form_for(marina, 10, 12)
+    expect tab.texts(css("option:checked")) == ["Choose a holder"]
+    tab.click("Sign the book")
+    expect tab.count(css(".field-error")) == 1
+    expect marina.manager.send(Server.absences.list(marina.a1)).size == 1
+
+    tab.type("Whose dates", choice)
+    tab.click("Sign the book")
+    marina.enter_in(marina.a1, "Puffin", may_dates(10, 12))
+    expect credits(marina) == expected
+  })
+}
+
+test "dates from the day of the handover on are the new holder's, with no choice" with test_tabs {
+  (from, to, expected) = each((25, 28, "Cy 0.00 36.00"), (15, 17, "Cy 24.00 0.00"))
+  play(() => {
+    marina = marina_after_handover()
+    tab = form_for(marina, 14, to)
+    expect tab.texts(css("option:checked")) == ["Choose a holder"]
+    tab.type("Leaving on", "2027-05-{from}")
+    expect tab.texts(css("option:checked")) == ["Cy"]
+    tab.click("Sign the book")
+    marina.enter_in(marina.a1, "Puffin", may_dates(from, to))
+    expect credits(marina) == [expected]
+  })
+}
+
+test "the server takes no dates from before the latest handover without a holder" {
+  play(() => {
+    marina = marina_after_handover()
+    hand_a1_to(marina, "Di")
+    expect marina.manager.send(Server.absences.give(marina.a1, may_dates(19, 22))) fails e
+      and e.message
+        == "These dates begin before the handover on 20 May 2027. Choose whose they are."
+    expect marina.manager.send(
+      Server.absences.give_for_holder(marina.a1, 3, may_dates(19, 22))
+    ) fails e and e.kind is :not_found
+    marina.manager.send(Server.absences.give(marina.a1, may_dates(20, 22)))
   })
 }
 
@@ -83,8 +163,8 @@ fn is_taken(manager: TestClient, berth_id: Text, away: Away, replaced: Away?) ->
     trips = manager.send(Server.absences.list(berth_id))
     trip = trips.first_where(it => it.nights.from == march(standing.from)) else never
     manager.post_call(Server.absences.change(Seen.of(trip), dates))
-  } else if away.tenure < handover_days.size {
-    manager.post_call(Server.absences.give_for_former_holder(berth_id, away.tenure, dates))
+  } else if away.tenure < handover_days.size or away.from < handover_days[1] {
+    manager.post_call(Server.absences.give_for_holder(berth_id, away.tenure, dates))
   } else {
     manager.post_call(Server.absences.give(berth_id, dates))
   }

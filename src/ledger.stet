@@ -35,6 +35,7 @@ pub data Sheet {
   holder: Text,
   boat: Text,
   former_holders: List<Text>,  // by tenure, and only for the manager
+  handed_over_on: Day?,        // the latest time, and only for the manager
   today: Day,                  // the day at which the book is open
   is_earlier: Bool,
   month: time.YearMonth,
@@ -67,6 +68,7 @@ export query sheet(
     holder: page.berth.holder.name,
     boat: page.berth.holder.boat,
     former_holders: if may(user, :manage) { page.former_holders.map(it => it.name) } else { [] },
+    handed_over_on: if may(user, :manage) { db.latest_handover_day(zone, id, page) } else { none },
     today,
     is_earlier: mark.is_earlier(),
     month: open_month,

@@ -5,13 +5,9 @@ import server/http
 import server/saved_state
 import server/scenarios { TestClient }
 import server/verbs { Verbs }
-import ../share/nights
-import ../share/replies { Reply }
-import ./ledger
 import ./main { play, settings_in }
 import ./margin { newest_note }
 import ./marina { Marina, june_dates, visit_of, wait_days }
-import ./page { march }
 import ./returns { dispute, marina_with_clash }
 import ./routes
 import ./state { database }

@@ -74,7 +74,8 @@ test "each role writes only its own kinds of note" (role: Role) {
     :berth(berth),
     :handover(berth.holder),
     :answer(2, :granted),
-    :answer(2, :declined_with(:call_office)), :split(3, march_nights(9, 10), 4),
+    :answer(2, :declined_with(:call_office)),
+    :split(3, march_nights(9, 10), 4),
   )
   expect (broken_by_writing("ann", role, for_manager) is none) == (role == :manager)
 }

@@ -90,7 +90,7 @@ test "late news about a former holder's time is credited to them" with test_tabs
     tab.visit("/credit")
     expect tab.texts(css(".holders b"))[..2] == ["€35.38", "€0.00"]
 
-    to_come = Server.absences.give_for_former_holder(marina.a1, 0, march_dates(4, 5))
+    to_come = Server.absences.give_for_holder(marina.a1, 0, march_dates(4, 5))
     expect marina.manager.send(to_come) fails e and e.message.contains("have to be over")
     expect marina.bo.send(to_come) fails e and e.kind is :forbidden
     last_trip = Seen.of(marina.manager.send(Server.absences.list(marina.a1))[0])

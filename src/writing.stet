@@ -21,7 +21,9 @@ pub fn State.write_signed(
   }
 
   // Only a note about a stay can move credit.
-  claim if succeeds and change is not (:stay(_, _) | :split(_, _, _)) and (old self).saved_page(berth_id) is some(was) {
+  claim if succeeds
+      and change is not (:stay(_, _) | :split(_, _, _))
+      and (old self).saved_page(berth_id) is some(was) {
     @saved_page(berth_id) is some(now) and credit.is_untouched(was, now)
   }
 

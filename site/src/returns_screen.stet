@@ -100,7 +100,10 @@ view ClashRow(clash: Clash, initial: Text, on.choose: Text) {
       "{@visit.boat} goes to"
       <OtherBerths
         booking={clash.booking}
-        wanted={clash.lost.map(run => Dates { from: nights.date(run.from), to: nights.date(run.to) })}
+        wanted={clash.lost.map(run => Dates {
+          from: nights.date(run.from),
+          to: nights.date(run.to),
+        })}
         blank="No berth: strike out the lost nights"
         chosen={edit @chosen}
         aria-label="{@visit.boat} goes to"

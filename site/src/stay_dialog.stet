@@ -107,7 +107,13 @@ fn likely_move(stay: Dates, today: time.Date?) -> time.Date {
 }
 
 // The berths that could take a visitor for some of its nights.
-pub view OtherBerths(booking: Booking, wanted: List<Dates>, blank: Str, edit chosen: Text, ...select) {
+pub view OtherBerths(
+  booking: Booking,
+  wanted: List<Dates>,
+  blank: Str,
+  edit chosen: Text,
+  ...select,
+) {
   live found = Server.stays.openings(booking.visit.size, wanted)
 
   // One that's taken after it was chosen stays in the list, so that the choice doesn't change

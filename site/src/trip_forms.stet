@@ -10,11 +10,18 @@ import ../../src/ledger { Sheet }
 import ./layout { Field, FormButtons, FormDialog }
 
 pub view GiveDatesDialog(berth_id: Text, sheet: Sheet, on.close) {
-  var whose = ""  // This is a former holder's tenure, or blank for the present holder.
+  var leaving: time.Date? = none
+  var chosen: Int? = none  // a holder's tenure
+
+  // Dates from before the latest handover could be either holder's, so they start as nobody's.
+  live must_choose =
+    @leaving is some(day) and sheet.handed_over_on is some(handover) and day.day_number() < handover
+  live present = sheet.former_holders.size
+  live whose: Int? = if @chosen is none and not @must_choose { @present } else { @chosen }
 
   fn give(away: Dates) {
-    match @whose.to_int() {
-      some(tenure) => await Server.absences.give_for_former_holder(berth_id, tenure, away)
+    match @chosen {
+      some(tenure) => await Server.absences.give_for_holder(berth_id, tenure, away)
       none => await Server.absences.give(berth_id, away)
     }
   }
@@ -28,18 +35,21 @@ pub view GiveDatesDialog(berth_id: Text, sheet: Sheet, on.close) {
         on.close()
       }
     >
+      <AwayFields span={none} on.leaving={@leaving = value}/>
       if not sheet.former_holders.is_empty() {
-        <label>
-          "Whose dates"
-          <select value={edit @whose}>
-            <option value="">{sheet.holder}</option>
-            for tenure, name in sheet.former_holders key tenure {
-              <option value="{tenure}">"{name} (former)"</option>
-            }
-          </select>
-        </label>
+        <div>
+          <label>
+            "Whose dates"
+            <select value={@whose} on.change={@chosen = value} required>
+              if @whose is none { <option value="">"Choose a holder"</option> }
+              <option value="{@present}">{sheet.holder}</option>
+              for tenure, name in sheet.former_holders key tenure {
+                <option value="{tenure}">"{name} (former)"</option>
+              }
+            </select>
+          </label>
+        </div>
       }
-      <AwayFields span={none}/>
       <p class="hint">
         "The berth may be lent from the evening you leave until the morning you're back."
       </p>
@@ -95,13 +105,14 @@ pub view ReturnDialog(trip: Trip, on.save: Dates, on.close) {
 const may_wait =
   "If a visitor has the berth on a night that you want back, the manager will decide."
 
-view AwayFields(span: Span?) {
+view AwayFields(span: Span?, on.leaving: time.Date?) {
   <div class="fields">
     <Field
       label="Leaving on"
       name="from"
       type="date"
       value={span.map(it => nights.date(it.from))}
+      on.input={on.leaving(value)}
       required
     />
     <Field
