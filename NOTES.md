@@ -1,7 +1,7 @@
 # Notes
 
 ## Open questions
-None.
+- **Is a boat with two stays in one trip one visitor or two, when a return is granted?** The book takes it as two, so the manager chooses a berth, or none, for each stay.
 
 ## Rules that always hold
 Who may see and do what:

@@ -28,9 +28,13 @@ An empty book offers to load a sample season. Nothing is ever erased, so start t
 - New dates wait for the manager exactly when they take back a visitor's night, and then the dates away and the stays stand as they were. Otherwise they're written at once. Either way, the page's other trips and waiting returns are left alone.
 - A holder whose screen is up to date is never refused coming back early, leaving later or calling a trip off.
 
+**Proved of the mutations that answer a return** (src/returns.stet):
+- A grant that's accepted gives the holder the dates that they asked for, and an empty berth on the nights that they asked back. Every other night in that berth keeps its visitor, its rate and its credit.
+- Declining changes no dates away and no stay, in any berth, and so no credit.
+
 **Proved of the function that decides.** That the routes and screens use these functions rightly is only tested.
 - A page takes a new visitor exactly when the boat fits and, on every night, the holder is away, hasn't asked to be back, and has no other visitor (src/objections.stet). A correction gains no night that the holder has asked for, or that the boat is too big for.
-- A note sets the one stay or trip that it's about, and no other (src/page.stet).
+- A note sets the one stay or trip that it's about, and no other. One that splits a stay touches only its two parts (src/page.stet).
 - No change that a page takes brings about two visitors on one night, a visitor on a night when the holder is home, or dates away that overlap. A page with none of those faults is *sound*.
 - A night that's lent earns its stay's rate for the holder who was away, and for no other. A night with no visitor earns nothing. A balance is the sum of its nights (src/credit.stet).
 - A night's credit is the holder's share of the fee, to the nearest cent, and is never more than the fee (share/money.stet).
@@ -39,16 +43,17 @@ An empty book offers to load a sample season. Nothing is ever erased, so start t
 - One function can read saved visitors' names and remarks, and it gives them only to the staff (src/access.stet). A holder's margin notes have no remark, and aren't worded from a reply that was typed into an older book (src/margin.stet).
 - The staff are given every page. A holder is given their own, and no other. It has all of their dates away, waiting returns and lent nights, with the credit that the manager sees, and none of a former holder's. Their margin has none of a former holder's nights, dates away or amounts either. Putting it into words is only tested.
 
-**Where the proofs stop.** Those about credit, and that a return isn't refused, are for a sound page. Those about the margin and the statements also suppose that the page is what its notes add up to, and took each of them in turn. It's proved that `State.write` adds only a note that its page takes, but nothing checks that again of the saved notes. What "away", "asked back" and "sound" mean is written apart from the code, in src/meaning.stet, and the code's versions are proved to agree. The claims still share with the code what a note does to the particulars and the waiting returns (`Page.apply`), and the roles' ranks.
+**Where the proofs stop.** Those about credit, about a grant, and that a return isn't refused, are for a sound page. Those about the margin and the statements also suppose that the page is what its notes add up to, and took each of them in turn. It's proved that `State.write` adds only a note that its page takes, but nothing checks that again of the saved notes. What "away", "asked back" and "sound" mean is written apart from the code, in src/meaning.stet, and the code's versions are proved to agree. The claims still share with the code what a note does to the particulars and the waiting returns (`Page.apply`), and the roles' ranks.
 
 **Checked on every change,** which isn't saved if the check fails: a boat that's entered fits, a page is sound and says just what its notes add up to, and an account's old name is kept.
 
 **Only tested:**
-- Dates away go only to a holder who can have had the berth then (src/handovers.tests). The proofs credit whoever is written down as away.
-- What granting or declining a return, or moving a boat, does to the stays, and that a boat isn't in two berths at once.
+- Dates away go only to a holder who can have had the berth then, and the manager has to choose whom if they begin before the latest handover (src/handovers.tests). The proofs credit whoever is written down as away.
+- When a grant is accepted, how the kept nights fall into stays, and what another berth gets from a grant or a move. src/grants.tests compares drawn returns with a model that goes a night at a time.
+- A boat isn't in two berths at once.
 - An earlier day reads as it did then. src/season.tests compares generated seasons with a tally of its own, in three time zones, with changes of price and of holder. src/office.tests draws changes to accounts and to berths' names.
 - No route's answer tells a holder a visitor's saved name, or about another berth, or a former holder's nights or credit. None tells a dockhand a holder's share (src/access.tests). The notes' numbers do show a new holder how many notes they can't read.
-- No route's answer tells a holder what was typed when their return was declined, and the staff still read an older book's typed replies (src/replies.tests).
+- No route's answer tells a holder what was typed when their return was declined, and the staff still read an older book's typed replies (src/access.tests, src/replies.tests).
 - Three calls at once end as they would one after another (src/races.tests).
 - What the screens show, and what happens with stale screens, lost replies and crashes.
 - The other rules in NOTES.md.

@@ -40,8 +40,19 @@ pub fn Span.around(self, gap: Span) -> (Span, Span)? {
 
 // The runs of these nights that none of `others` has, in order.
 pub fn Span.without(self, others: [Span]) -> List<Span> {
+  claim every night: Int {
+    result.any(run => run.has(night)) == (@has(night) and not others.any(it => it.has(night)))
+  }
+
   var runs = List<Span>(), from: Day = @from
   for night in @from..@to {
+    invariant @from <= from <= night
+    invariant every it in from..night { not others.any(other => other.has(it)) }
+    invariant every it: Int {
+      runs.any(run => run.has(it))
+        == (@from <= it < from and not others.any(other => other.has(it)))
+    }
+
     if not others.any(other => other.has(night)) { continue }
     if from < night { runs.push(Span { from, to: night }) }
     from = night + 1

@@ -64,6 +64,10 @@ MISTAKES = [
      "@stays_cut_to(@tenure())", "@stays_cut_to(-1)", prove("page", "of_present_holder")),
     ("a holder's margin is empty", "src/access.stet",
      "{ none } else { tenure }", "{ none } else { tenure + 1 }", prove("state", "steps_for")),
+    ("a grant takes the kept nights too", "src/returns.stet",
+     "lost: stay.nights.without(kept)", "lost: [stay.nights]", prove("returns", "dispute_over")),
+    ("a split reprices the later nights", "src/page.stet",
+     "..stay, nights: later }", "..stay, nights: later, rate: @berth.rate }", prove("corrections", "vacate")),
     ("the first later correction is left out", "src/statements.stet",
      "db.notes_written(id, mark))", "db.notes_written(id, mark) + 1)", prove("statements", "of_berth")),
 ]

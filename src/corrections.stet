@@ -7,6 +7,9 @@ import ../share/dates
 import ../share/money { Rate }
 import ../share/nights { Span }
 import ./entries { Change, Remark, Stay }
+import ./meaning
+import ./objections
+import ./page { Page }
 import ./state { State, permit }
 import ./stays { Booking, Visit }
 
@@ -88,11 +91,23 @@ pub fn vacate(
   to_berth_id: Text?,
   reason: Remark,
 ) {
+  claim if succeeds
+      and (old db).saved_page(booking.berth_id) is some(was)
+      and meaning.is_sound(was) {
+    db.saved_page(booking.berth_id) is some(now) and is_vacated(lost, was, now)
+  }
+
   if to_berth_id == booking.berth_id { fail calls.invalid("The boat is already in that berth.") }
 
   stay = standing(db, user, booking.berth_id, booking.id)
   if not lost.is_within(stay.nights) { panic("a stay loses only nights that it has") }
   change = cut(booking.id, stay, lost, db.next_number(booking.berth_id))
+  proof {
+    if db.saved_page(booking.berth_id) is some(was) {
+      cuts_vacate(was, booking.id, stay, lost, db.next_number(booking.berth_id))
+    }
+  }
+
   db.write(tx, booking.berth_id, change, remark: reason)
 
   new_berth_id = to_berth_id else return
@@ -106,6 +121,26 @@ fn cut(id: Int, stay: Stay, lost: Span, later_id: Int) -> Change {
   if stay.nights.around(lost) is not none { return :split(id, lost, later_id) }
   kept = nights.span(stay.nights.from, lost.from) else nights.span(lost.to, stay.nights.to)
   :stay(id, kept.map(span => Stay { ..stay, nights: span }))
+}
+
+// The berth is empty on the lost nights, and as it was on all the others.
+spec fn is_vacated(lost: Span, was: Page, now: Page) -> Bool {
+  meaning.is_sound(now) and identical(now.absences, was.absences) and every night: Int {
+    if meaning.covers(lost, night) {
+      not meaning.is_lent(now, night)
+    } else {
+      meaning.is_lent_alike(was, now, night)
+    }
+  }
+}
+
+proof fn cuts_vacate(page: Page, id: Int, stay: Stay, lost: Span, later_id: Int) {
+  claim if meaning.is_sound(page)
+      and page.stays.get(id) == stay
+      and lost.is_within(stay.nights)
+      and objections.taken(page, cut(id, stay, lost, later_id)) is some(after) {
+    is_vacated(lost, page, after)
+  }
 }
 
 fn standing(db: State, user: User, berth_id: Str, id: Int) -> Stay {

@@ -41,6 +41,24 @@ pub spec fn clashes(page: Page, id: Int, wanted: Span?) -> Bool {
   any night: Int { is_lent(page, night) and takes_back(page, id, wanted, night) }
 }
 
+// Whether the night has the same visitor at the same rate on both pages, or none on either.
+pub spec fn is_lent_alike(one: Page, other: Page, night: Int) -> Bool {
+  has_its_visitor(one, other, night) and has_its_visitor(other, one, night)
+}
+
+spec fn has_its_visitor(page: Page, original: Page, night: Int) -> Bool {
+  every _, stay in original.stays {
+    if covers(stay.nights, night) {
+      any _, same in page.stays {
+        covers(same.nights, night)
+          and same.visitor_id == stay.visitor_id
+          and same.size == stay.size
+          and same.rate == stay.rate
+      }
+    }
+  }
+}
+
 pub spec fn overlaps_others(page: Page, id: Int, wanted: Span?) -> Bool {
   wanted is some(nights) and any other_id, other in page.absences {
     other_id != id and share_a_night(other.nights, nights)

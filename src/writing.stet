@@ -27,6 +27,10 @@ pub fn State.write_signed(
     @saved_page(berth_id) is some(now) and credit.is_untouched(was, now)
   }
 
+  claim every id: Text {
+    id == berth_id or identical(@saved_page(id), (old self).saved_page(id))
+  }
+
   var page = @pages.get(berth_id) else opened_by(change) else fail no_such_berth()
   permit_change(tx, page, change)
   if objections.to_change(page, change) is some(objection) {
