@@ -73,6 +73,9 @@ export query openings(
   wanted: List<Dates>,
 ) -> List<Opening> {
   permit(user, :enter_visitors)
+
+  // A return takes back at most a run at each end of a trip.
+  if wanted.size is not (1 | 2) { fail calls.invalid("Give one or two runs of nights.") }
   runs = wanted.map(it => it.checked_span())
   db.pages_for(user)
     .map(((berth_id, page)) => Opening {

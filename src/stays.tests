@@ -147,6 +147,13 @@ test "the shortest berth is offered first" {
   })
 }
 
+test "a berth is looked for with one run of nights or two" {
+  play(() => {
+    runs = List.filled(each(0, 3), march_dates(5, 8))
+    expect Marina().dee.send(Server.stays.openings(small_boat, runs)) fails e and e.kind is :invalid
+  })
+}
+
 // ## Through the page
 
 pub fn describe_boat(tab: BrowserTab, boat: Str) {
