@@ -52,8 +52,9 @@ MISTAKES = [
      '    fail calls.invalid("Right.")\n  }\n\n  stay = unchanged(db, user, seen)\n  if not',
      test("access", "a holder's share")),
     ("a refused answer tells a holder of another's notes", "src/returns.stet",
-     "-> Page {\n  permit",
-     '-> Page {\n  if db.next_number(seen.value.berth_id) > 2 { fail calls.invalid("No.") }\n  permit',
+     "  permit(user, :manage)\n  page =",
+     '  if db.next_number(seen.value.berth_id) > 2 { fail calls.invalid("No.") }\n'
+     "  permit(user, :manage)\n  page =",
      test("access", "another's berth")),
 
     # These show that the claims wouldn't hold of code that did nothing.
@@ -67,7 +68,7 @@ MISTAKES = [
     ("a grant takes the kept nights too", "src/returns.stet",
      "lost: stay.nights.without(kept)", "lost: [stay.nights]", prove("returns", "dispute_over")),
     ("a split reprices the later nights", "src/page.stet",
-     "..stay, nights: later }", "..stay, nights: later, rate: @berth.rate }", prove("corrections", "vacate")),
+     "..stay, nights: later }", "..stay, nights: later, rate: @berth.rate }", prove("corrections", "cuts_vacate")),
     ("the first later correction is left out", "src/statements.stet",
      "db.notes_written(id, mark))", "db.notes_written(id, mark) + 1)", prove("statements", "of_berth")),
 ]
