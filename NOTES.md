@@ -1,13 +1,13 @@
 # Notes
 
 ## Open questions
-- **Is a boat with two stays in one trip one visitor or two, when a return is granted?** The book takes it as two, so the manager chooses a berth, or none, for each stay.
+- **May a dockhand tell that there's a note they can't read?** Everyone goes by the same note numbers, so a payment leaves a gap in a dockhand's margin. It says nothing of what the note is, whom it's for or how much.
 
 ## Rules that always hold
 Who may see and do what:
-- A **holder** sees only their own berth, and never a visitor's name, or a remark or a reply that the staff typed. They give, change and call off their own dates away.
-- A **dockhand** sees every berth and visitor, but no credit. They enter, correct, move and strike out visitors.
-- The **manager** can do all of that for any berth. Only the manager sets up berths, rates and people, answers early returns, and opens the book at an earlier day.
+- A **holder** sees only their own berth, and never a visitor's name, or a remark or a reply that the staff typed. They give, change and call off their own dates away, and open their own statement. They see no payment or statement of a former holder's, even one written after the handover.
+- A **dockhand** sees every berth and visitor, but no credit, payment or statement, and no note about a payment. They enter, correct, move and strike out visitors.
+- The **manager** can do all of that for any berth. Only the manager sets up berths, rates and people, answers early returns, opens the book at an earlier day, and records or strikes out a payment or refund. Only the manager reads the remark or reason on those.
 - Anyone else sees nothing. People join only by the manager's invitation.
 
 The book:
@@ -18,19 +18,21 @@ The book:
 - Declining a return changes no dates away, stay or credit.
 - A holder is credited once for each night that their berth was lent, and for no other night.
 - Nothing that a holder does moves their own credit.
+- No payment is ever recorded for more than is left to pay at that moment, even with two managers at once. No refund is for more than is overpaid, and Paid never goes below zero.
+- Payments, refunds and striking them out change no night's credit. They never block a correction, a late stay or a handover.
+- No statement has a visitor's name, or anything typed as a remark or reason.
 - Every change to a berth's page is a note in its margin, which says who made it and when. Nobody can sign as someone else, or backdate a note. The one exception is the sample season, which goes only into an empty book, and whose notes are all marked as samples.
 - No note is ever changed or removed, and a page always says just what its notes add up to.
 
 ## Other rules
 - A night goes by the date of its evening. A boat that leaves on the 5th doesn't have the night of the 5th, so another can arrive that day.
-- A night is lent once it's over. A visitor's nights from tonight on are shown as still to come, and aren't owed yet.
+- A night is lent once it's over. A visitor's nights from tonight on are shown as still to come, and aren't earned yet.
 - A note is signed with the name and role of whoever was signed in, and the time. It isn't a cryptographic signature.
-- Paying is outside the book, which only says what each calendar year has earned.
 - Money is in euros, and sizes are in meters. A new berth credits its holder 40% unless the manager says otherwise. Each night is rounded to the cent by itself, and half a cent goes to the holder.
 - A stay keeps the rate that its berth had when it was entered, even if it's entered late. Only the manager can change that.
 - A boat that's moved keeps its fee, and the new berth's holder gets their own share of it.
 - Amending a stay takes a reason, which only the staff read. A holder does see their visitors' dates, sizes and fees.
-- When a berth changes hands, credit stays with whoever was away. The new holder sees nothing of the old one's. The old one no longer sees the berth, and asks the manager for their credit.
+- When a berth changes hands, credit stays with whoever was away. The new holder sees nothing of the old one's. The old one no longer sees the berth, and asks the manager for their statement.
 - Everyone goes by the same note numbers, so a new holder can tell how many notes came before theirs.
 - If a stay runs over a handover, the new holder reads it as if it had only their own nights, and doesn't see a correction to the rest.
 - A boat can't be in two berths on one night. It's the same boat if its name and its skipper's both match, apart from case, accents, spaces and punctuation.
@@ -39,7 +41,7 @@ The book:
 - While a return waits, no visitor can gain a night that the holder has asked for, even once that night has passed. The holder can withdraw the return, or replace it with other dates. It still waits if the visitor goes meanwhile.
 - "Return early" never lengthens a trip, and keeps a later day of leaving that's waiting for the manager.
 - Granting a return takes from each visitor just the nights that were asked back. The other nights stay in that berth, at the stay's own fee and share. Nights that are kept on both sides become two stays, each amended separately.
-- For each stay that clashes, the manager chooses one other berth for all of its lost nights, or none. The boat has to fit it, and it has to be free on just those nights. The screen first says which nights are lost and which are kept.
+- For each stay that clashes, the manager chooses one other berth for all of its lost nights, or none. A boat with two stays gets a choice for each. The boat has to fit the berth, which has to be free on just those nights. The screen first says which nights are lost and which are kept, and how many berths could take the stay.
 - A grant happens whole or not at all, and is refused if a lost night has passed, until the stay is corrected. It writes a note for each run of lost nights, which moves credit only on those.
 - With a declined return, the manager may type a remark of up to 300 characters, which only the staff read. It may name anyone. A reply that was typed into an older book counts as such a remark.
 - A berth can't be made too small for a visitor who has yet to leave. It can't be handed over until its holder's dates away are over and no return waits.
@@ -51,3 +53,14 @@ The book:
 - An entry is for at most 366 nights, in the years 2000 to 2099. Two berths can't share a name, and a berth is never removed.
 - There's no limit to how much a holder may write.
 - An account has one role, so a dockhand who also holds a berth needs two.
+
+Settling up:
+- Money moves outside, and the book records it. Each holder of a berth, present or former, is settled separately for each calendar year. Nothing carries between years, berths or holders.
+- *Earned* is the credit for nights that are over, and *Paid* is payments less refunds. The difference is *left to pay*, or *overpaid*. Those two are totaled separately.
+- A payment is from one cent up to what's left, and a refund from one cent up to the overpayment. The form starts with all of it. Each is a signed note, dated when written, with an optional remark of up to 300 characters. It's in the margin of the month in which it was written.
+- A payment or refund can be struck out once, with a reason, unless Paid would go below zero. That's a new note, and the old one stays but no longer counts. Striking out a refund may leave the holder overpaid.
+- Paying everyone gives each holder who has something left for the year a payment of the amount shown, with no remark. If the list would now read differently, even in a name, nothing is written and the new list is shown.
+- A former holder stays on the credit screen for any year for which they had a payment, even one that was refunded or struck out.
+- Turned back, the credit screen and a berth's page show Paid as it stood at that day's close. Payments aren't listed among the changes to credit.
+- A statement is for one holder, berth and year, as the book reads today, and is the same whoever opens it. It has each stay's run of nights earned, the credit still to come, each payment and refund, and Earned, Paid and the difference.
+- A statement also goes from the latest payment or refund that still counts to today's difference. Passing nights are counted as the page stood just after it, and each later note by what it did to the nights that are over today, or to Paid. A later payment that was struck out is listed, and so is its striking out. A note that left the difference as it was isn't.
