@@ -39,7 +39,7 @@ An empty book offers to load a sample season. Nothing is ever erased, so start t
 - A night that's lent earns its stay's rate for the holder who was away, and for no other. A night with no visitor earns nothing. A balance is the sum of its nights (src/credit.stet).
 - A night's credit is the holder's share of the fee, to the nearest cent, and is never more than the fee (share/money.stet).
 - The margin's amounts add up to each night's credit: every holder's for the manager, and their own for a holder. A dockhand's margin has no amounts (src/history.stet, src/access.stet).
-- In a statement, the earlier day's credit, the nights that have passed and the later corrections add up to today's credit. The first of those comes from just the notes written by that day's close, though finding when it closed is only tested. Every holder who is owed something has a statement, for just that much (src/statements.stet).
+- In a statement, the earlier day's credit, the nights that have passed and the later corrections add up to today's credit. The first of those comes from just the notes written by that day's close, though finding when it closed is only tested. Every holder who has earned something has a statement, for just that much (src/statements.stet).
 - One function can read saved visitors' names and remarks, and it gives them only to the staff (src/access.stet). A holder's margin notes have no remark, and aren't worded from a reply that was typed into an older book (src/margin.stet).
 - The staff are given every page. A holder is given their own, and no other. It has all of their dates away, waiting returns and lent nights, with the credit that the manager sees, and none of a former holder's. Their margin has none of a former holder's nights, dates away or amounts either. Putting it into words is only tested.
 

@@ -6,8 +6,8 @@ import ./entries { Tenure }
 import ./meaning { covers }
 import ./page { Page }
 
-// A night is owed once it's over. Until then it's still to come.
-pub data Balance { owed: Money = 0, to_come: Money = 0 }
+// A night is earned once it's over. Until then it's still to come.
+pub data Balance { earned: Money = 0, to_come: Money = 0 }
 
 // What one of the berth's holders gets for one night, or none if they didn't lend it.
 pub fn for_night(page: Page, tenure: Tenure, night: Day) -> Fee? {
@@ -31,12 +31,12 @@ pub fn for_night(page: Page, tenure: Tenure, night: Day) -> Fee? {
 
 pub fn balance(page: Page, tenure: Tenure, period: Span, today: Day) -> Balance {
   spec divide = today.clamp(period.from, period.to)
-  claim result.owed.units == cents_between(page, tenure, period.from, divide)
+  claim result.earned.units == cents_between(page, tenure, period.from, divide)
   claim result.to_come.units == cents_between(page, tenure, divide, period.to)
 
   first_to_come = today.clamp(period.from, period.to)
   Balance {
-    owed: total(page, tenure, period.from, first_to_come),
+    earned: total(page, tenure, period.from, first_to_come),
     to_come: total(page, tenure, first_to_come, period.to),
   }
 }

@@ -81,10 +81,10 @@ fn form_for(marina: Marina, from: Int, to: Int) -> BrowserTab {
   tab
 }
 
-// Each of A1's holders, with what they're owed and what's to come.
+// Each of A1's holders, with what they have earned and what's to come.
 fn credits(marina: Marina) -> List<Text> {
   found = marina.manager.send(Server.statements.reckoning(2027, none, marina.a1)).statements
-  found.map(it => "{it.holder} {it.now.owed} {it.now.to_come}")
+  found.map(it => "{it.holder} {it.now.earned} {it.now.to_come}")
 }
 
 test "dates from before the handover can't be signed until a holder is chosen" with test_tabs {

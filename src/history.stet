@@ -224,12 +224,12 @@ pub fn Step.moves(self, tenure: Tenure, period: Span) -> Bool {
 // How far the note moved one holder's credit for a period.
 pub fn Step.moved(self, tenure: Tenure, period: Span, today: Day) -> Balance {
   spec divide = today.clamp(period.from, period.to)
-  claim result.owed.units == cents_within(@shifts, tenure, period.from, divide)
+  claim result.earned.units == cents_within(@shifts, tenure, period.from, divide)
   claim result.to_come.units == cents_within(@shifts, tenure, divide, period.to)
 
   own = @shifts.filter(shift => shift.tenure == tenure and period.has(shift.night))
   Balance {
-    owed: own.filter(shift => shift.night < today).sum(shift => shift.amount),
+    earned: own.filter(shift => shift.night < today).sum(shift => shift.amount),
     to_come: own.filter(shift => shift.night >= today).sum(shift => shift.amount),
   }
 }

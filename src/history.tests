@@ -68,7 +68,7 @@ test "a correction knows what stood there before, and which nights it moved" {
   rate = berth_for("A1", "Ann", none).rate
   expect all[3].effect is :stay(was, _)
     and was == Lending { visitor_id: "", size: small_boat, nights: [march_nights(5, 8)], rate }
-  expect all[3].moved(0, march_nights(1, 30), march(8)) == Balance { owed: -12, to_come: 24 }
+  expect all[3].moved(0, march_nights(1, 30), march(8)) == Balance { earned: -12, to_come: 24 }
 }
 
 test "a split is one note, which moves credit only on the nights of its gap" {

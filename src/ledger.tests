@@ -114,8 +114,8 @@ test "a day closes at the marina's midnight" with scenarios {
     marina.enter("Skua", 2, 3)
     then = marina.manager.send(Server.ledger.sheet(marina.a1, none, time.Date.of(2027, 3, 1)))
     now = marina.manager.send(Server.ledger.sheet(marina.a1, none, none))
-    expect then?.summary?.balance == Balance { owed: 0, to_come: 12 }
-    expect now?.summary?.balance == Balance { owed: 12, to_come: 12 }
+    expect then?.summary?.balance == Balance { earned: 0, to_come: 12 }
+    expect now?.summary?.balance == Balance { earned: 12, to_come: 12 }
   })
 }
 

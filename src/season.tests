@@ -93,7 +93,7 @@ fn Tally.balance(self, marina: Marina, berth_id: Text, tenure: Int) -> Balance {
     holder = if berth_id == marina.a1 { @handover_days.count(day => day <= night) } else { 0 }
     if holder != tenure { continue }
     amount = @credit(berth_id, night) else continue
-    if night < @today { balance.owed += amount } else { balance.to_come += amount }
+    if night < @today { balance.earned += amount } else { balance.to_come += amount }
   }
 
   balance
@@ -252,19 +252,19 @@ fn check_statements(marina: Marina, then: Tally, now: Tally) {
   found = marina.manager.send(Server.statements.reckoning(none, as_of, none)).statements
   for statement in found {
     expect statement.then == then.balance(marina, statement.berth_id, statement.tenure)
-    passed = Balance { owed: statement.since_passed, to_come: -statement.since_passed }
+    passed = Balance { earned: statement.since_passed, to_come: -statement.since_passed }
     var sum = plus(statement.then, passed)
     for correction in statement.corrections { sum = plus(sum, correction.moved) }
     expect sum == statement.now and sum == now.balance(marina, statement.berth_id, statement.tenure)
   }
 
   // Nobody's credit is left out.
-  expect found.sum(it => it.now.owed + it.now.to_come)
+  expect found.sum(it => it.now.earned + it.now.to_come)
     == now.lent.keys().sum(((berth_id, night)) => now.credit(berth_id, night) else never)
 }
 
 fn plus(a: Balance, b: Balance) -> Balance {
-  Balance { owed: a.owed + b.owed, to_come: a.to_come + b.to_come }
+  Balance { earned: a.earned + b.earned, to_come: a.to_come + b.to_come }
 }
 
 const opening: List<Happening> = [:arrives(2, 4), :arrives(8, 3), :day_ends]

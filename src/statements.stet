@@ -1,4 +1,4 @@
-// What each holder is owed for a year, and what has moved that since an earlier day.
+// What each holder has earned for a year, and what has moved that since an earlier day.
 import time
 import zone { Zone }
 import server/backend { Now, ServerZone, User }
@@ -16,7 +16,7 @@ import ./state { Bookmark, State, bookmark, permit }
 pub data Correction { note: MarginNote, moved: Balance }
 
 // One holder's credit from one berth. To get from `then` to `now`, move `since_passed` from what
-// was to come to what's owed, and add the corrections.
+// was to come to what's earned, and add the corrections.
 pub data Statement {
   berth_id: Text,
   tenure: Int,
@@ -72,10 +72,10 @@ fn of_berth(
     every statement in result { adds_up(statement) }
   }
 
-  // Everyone who is owed something has a statement, and it's for the nights that they've lent.
+  // Everyone who has earned something has a statement, and it's for the nights that they've lent.
   spec divide = mark.today.clamp(year.from, year.to)
   claim if succeeds and is_in_order and db.saved_page(id) is some(page) {
-    states_what_is_owed(result, page, page.former_holders.size + 1, year.from, divide)
+    states_what_is_earned(result, page, page.former_holders.size + 1, year.from, divide)
   }
 
   // The earlier day's figure comes from just the notes that had been written by its close.
@@ -99,7 +99,7 @@ fn of_berth(
     }
 
     invariant if is_in_order {
-      states_what_is_owed(found, present, tenure, year.from, divide)
+      states_what_is_earned(found, present, tenure, year.from, divide)
     }
 
     invariant every it in found { is_balance_on(it.then, earlier, it.tenure, year, mark.day) }
@@ -133,7 +133,7 @@ fn of_berth(
       holder: if is_former { "{holder.name} (former)" } else { holder.name },
       nights_lent: credit.nights_lent(present, tenure, year, mark.today),
       then,
-      since_passed: uncorrected.owed - then.owed,
+      since_passed: uncorrected.earned - then.earned,
       corrections,
       now,
     })
@@ -146,26 +146,26 @@ fn of_berth(
 // now.
 spec fn adds_up(statement: Statement) -> Bool {
   Statement { then, since_passed, corrections, now, .. } = statement
-  then.owed.units + since_passed.units + corrections.sum(it => it.moved.owed.units)
-      == now.owed.units
+  then.earned.units + since_passed.units + corrections.sum(it => it.moved.earned.units)
+      == now.earned.units
     and then.to_come.units - since_passed.units + corrections.sum(it => it.moved.to_come.units)
       == now.to_come.units
 }
 
 spec fn is_balance_on(stated: Balance, page: Page?, tenure: Tenure, year: Span, day: Day) -> Bool {
   divide = day.clamp(year.from, year.to)
-  stated.owed.units == credit.cents_between(page, tenure, year.from, divide)
+  stated.earned.units == credit.cents_between(page, tenure, year.from, divide)
     and stated.to_come.units == credit.cents_between(page, tenure, divide, year.to)
 }
 
-spec fn states_what_is_owed(
+spec fn states_what_is_earned(
   statements: [Statement],
   page: Page,
   holder_count: Int,
   from: Day,
   to: Day,
 ) -> Bool {
-  statements.all(it => it.now.owed.units == credit.cents_between(page, it.tenure, from, to))
+  statements.all(it => it.now.earned.units == credit.cents_between(page, it.tenure, from, to))
     and every tenure in 0..holder_count {
       credit.cents_between(page, tenure, from, to) == 0 or statements.any(it => it.tenure == tenure)
     }
@@ -174,9 +174,9 @@ spec fn states_what_is_owed(
 // `page` is none if it hadn't been opened.
 fn balance(page: Page?, tenure: Tenure, year: Span, day: Day) -> Balance {
   spec divide = day.clamp(year.from, year.to)
-  claim result.owed.units == credit.cents_between(page, tenure, year.from, divide)
+  claim result.earned.units == credit.cents_between(page, tenure, year.from, divide)
   claim result.to_come.units == credit.cents_between(page, tenure, divide, year.to)
-  claim result.owed.units + result.to_come.units
+  claim result.earned.units + result.to_come.units
     == credit.cents_between(page, tenure, year.from, year.to)
 
   if page is some(opened) { credit.balance(opened, tenure, year, day) } else { Balance {} }
@@ -190,7 +190,7 @@ fn corrections_in(
   in_words: fn(Step) -> MarginNote,
 ) -> List<Correction> {
   spec divide = today.clamp(year.from, year.to)
-  claim result.sum(it => it.moved.owed.units)
+  claim result.sum(it => it.moved.earned.units)
     == steps.sum(it => history.cents_within(it.shifts, tenure, year.from, divide))
   claim result.sum(it => it.moved.to_come.units)
     == steps.sum(it => history.cents_within(it.shifts, tenure, divide, year.to))

@@ -149,7 +149,7 @@ view Totals(sheet: Sheet) {
 
   <dl class="stats">
     <div>
-      <dt>"Credit for {sheet.month.year}"</dt><dd>{money.text(summary.balance.owed)}</dd>
+      <dt>"Earned in {sheet.month.year}"</dt><dd>{money.text(summary.balance.earned)}</dd>
     </div>
     <div><dt>"Nights lent"</dt><dd>"{summary.nights_lent}"</dd></div>
     <div><dt>"Credit to come"</dt><dd>{money.text(summary.balance.to_come)}</dd></div>

@@ -1,4 +1,4 @@
-// The manager's reckoning of what each holder is owed.
+// The manager's reckoning of what each holder has earned.
 import browser
 import csv
 import fields
@@ -30,16 +30,16 @@ view CreditScreen(edit year: Int? = none, edit as_of: time.Date? = none) at "/cr
   if @reckoning.is_earlier { <Ribbon day={@reckoning.day} as_of={edit @as_of}/> }
   <dl class="stats">
     if @reckoning.is_earlier {
-      <div><dt>"Owed then"</dt><dd>{money.text(@lines.sum(it => it.owed_then))}</dd></div>
+      <div><dt>"Earned then"</dt><dd>{money.text(@lines.sum(it => it.earned_then))}</dd></div>
       <div>
         <dt>"Nights since"</dt><dd>{money.signed_text(@lines.sum(it => it.since_passed))}</dd>
       </div>
       <div>
         <dt>"Later changes"</dt><dd>{money.signed_text(@lines.sum(it => it.corrected))}</dd>
       </div>
-      <div><dt>"Owed today"</dt><dd>{money.text(@lines.sum(it => it.owed))}</dd></div>
+      <div><dt>"Earned today"</dt><dd>{money.text(@lines.sum(it => it.earned))}</dd></div>
     } else {
-      <div><dt>"Owed to holders"</dt><dd>{money.text(@lines.sum(it => it.owed))}</dd></div>
+      <div><dt>"Earned"</dt><dd>{money.text(@lines.sum(it => it.earned))}</dd></div>
       <div><dt>"Nights lent"</dt><dd>"{@lines.sum(it => it.nights_lent)}"</dd></div>
       <div><dt>"Still to come"</dt><dd>{money.text(@lines.sum(it => it.to_come))}</dd></div>
     }
@@ -54,10 +54,10 @@ data Line {
   berth: Text,
   holder: Text,
   nights_lent: Int,
-  owed_then: Money,
+  earned_then: Money,
   since_passed: Money,
   corrected: Money,
-  owed: Money,
+  earned: Money,
   to_come: Money,
 }
 
@@ -70,10 +70,10 @@ fn Line.new(statement: Statement) -> Line {
     berth: statement.berth,
     holder: statement.holder,
     nights_lent: statement.nights_lent,
-    owed_then: statement.then.owed,
+    earned_then: statement.then.earned,
     since_passed: statement.since_passed,
-    corrected: statement.corrections.sum(it => it.moved.owed),
-    owed: statement.now.owed,
+    corrected: statement.corrections.sum(it => it.moved.earned),
+    earned: statement.now.earned,
     to_come: statement.now.to_come,
   }
 }
@@ -83,10 +83,10 @@ fn columns(is_earlier: Bool) -> List<data_table.Column> {
     data_table.column("holder", "Holder"),
     data_table.column("berth", "Berth"),
     data_table.column("nights_lent", "Nights lent", hidden: is_earlier),
-    data_table.column("owed_then", "Owed then", hidden: not is_earlier),
+    data_table.column("earned_then", "Earned then", hidden: not is_earlier),
     data_table.column("since_passed", "Nights since", hidden: not is_earlier),
     data_table.column("corrected", "Later changes", hidden: not is_earlier),
-    data_table.column("owed", "Owed today"),
+    data_table.column("earned", if is_earlier { "Earned today" } else { "Earned" }),
     data_table.column("to_come", "Still to come", hidden: is_earlier),
   ]
 }
@@ -107,10 +107,10 @@ view HoldersTable(reckoning: Reckoning, lines: List<Line>) {
     view cell(line, field) {
       match field {
         "berth" => <a href={berth_link(line.berth_id, @as_of, @month)}>{line.berth}</a>
-        "owed_then" => "{money.text(line.owed_then)}"
+        "earned_then" => "{money.text(line.earned_then)}"
         "since_passed" => <Change amount={line.since_passed}/>
         "corrected" => <Change amount={line.corrected}/>
-        "owed" => <b>{money.text(line.owed)}</b>
+        "earned" => <b>{money.text(line.earned)}</b>
         "to_come" => "{money.text(line.to_come)}"
         else => "{@table.cell_text(line, field)}"
       }
@@ -121,13 +121,13 @@ view HoldersTable(reckoning: Reckoning, lines: List<Line>) {
 
 fn download(year: Int, lines: [Line]) {
   var sheet = csv.Writer.for_people(',', [:words, :words])
-  sheet.write_row(["Holder", "Berth", "Nights lent", "Owed", "Still to come"])
+  sheet.write_row(["Holder", "Berth", "Nights lent", "Earned", "Still to come"])
   for line in lines {
     sheet.write_row([
       line.holder,
       line.berth,
       "{line.nights_lent}",
-      "{line.owed}",
+      "{line.earned}",
       "{line.to_come}",
     ])
   }

@@ -62,7 +62,7 @@ pub view NightsTable(sheet: Sheet, edit picked: Day?) {
     </data_table.Table>
     if sheet.summary is not none {
       <p class="hint">
-        "Pick a night to see the notes that explain it. Credit in brackets is owed once its night is over."
+        "Pick a night to see the notes that explain it. Credit in brackets is earned once its night is over."
       </p>
     }
   </div>

@@ -24,7 +24,7 @@ pub view SinceThen(reckoning: Reckoning) {
 // A line that's for a correction has its place in the statement's list.
 data Line {
   label: Text,
-  owed: Money,
+  earned: Money,
   to_come: Money,
   is_total: Bool = false,
   correction: Int? = none,
@@ -37,7 +37,7 @@ fn lines(statement: Statement, day: Day) -> List<Line> {
   var found = List<Line>()
   found.push(Line {
     label: "As it read on {dates.short(day)}",
-    owed: then.owed,
+    earned: then.earned,
     to_come: then.to_come,
     is_total: true,
   })
@@ -45,7 +45,7 @@ fn lines(statement: Statement, day: Day) -> List<Line> {
   if since_passed != 0 {
     found.push(Line {
       label: "Nights that have passed since",
-      owed: since_passed,
+      earned: since_passed,
       to_come: -since_passed,
     })
   }
@@ -54,7 +54,7 @@ fn lines(statement: Statement, day: Day) -> List<Line> {
     moved = correction.moved
     found.push(Line {
       label: "Note {correction.note.number}",
-      owed: moved.owed,
+      earned: moved.earned,
       to_come: moved.to_come,
       correction: i,
     })
@@ -62,7 +62,7 @@ fn lines(statement: Statement, day: Day) -> List<Line> {
 
   found.push(Line {
     label: "As it reads today",
-    owed: now.owed,
+    earned: now.earned,
     to_come: now.to_come,
     is_total: true,
   })
@@ -74,7 +74,7 @@ view Bridge(statement: Statement, day: Day) {
   live title: Text = "{statement.holder}, berth {statement.berth}"
   live columns = [
     data_table.column("label", @title, sortable: false, cell_class: "wrap"),
-    data_table.column("owed", "Owed", sortable: false),
+    data_table.column("earned", "Earned", sortable: false),
     data_table.column("to_come", "To come", sortable: false),
   ]
   live table =
@@ -82,7 +82,7 @@ view Bridge(statement: Statement, day: Day) {
 
   <data_table.Table table={@table} label={@title} cards={false} class="ruled bridge">
     view cell(line, field) {
-      amount = if field == "owed" { line.owed } else { line.to_come }
+      amount = if field == "earned" { line.earned } else { line.to_come }
       if field == "label" {
         <Label line={line} statement={statement}/>
       } else if line.is_total {
