@@ -102,3 +102,22 @@ pub fn Marina.ask_for(self, wanted: Dates?) {
   first = @ann.send(Server.absences.list(@a1)).last() else never
   expect @ann.send(Server.absences.change(Seen.of(first), wanted)) == :waits_for_manager
 }
+
+// ## In the autumn
+
+// 0 is the last day of September, and 93 is the first of January.
+pub fn october_dates(from: Int, to: Int) -> Dates { march_dates(214 + from, 214 + to) }
+
+// It's 1 October. Ann has earned €120 from Puffin in June, and Bo €100 from Tern.
+pub fn Marina.in_october() -> Marina {
+  scenarios.move_clock(24h * 214)
+  marina = Marina()
+  marina.set_rate(marina.b1, Rate { fee: 50, share: 50 })
+  for berth_id in [copy marina.a1, copy marina.b1] {
+    marina.manager.send(Server.absences.give(berth_id, june_dates(1, 20)))
+  }
+
+  marina.enter_in(marina.a1, "Puffin", june_dates(1, 11))
+  marina.enter_in(marina.b1, "Tern", june_dates(4, 8))
+  marina
+}

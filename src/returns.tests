@@ -4,7 +4,7 @@ import server/scenarios
 import ./absences { Outcome }
 import ./entries { EarlyReturn }
 import ./main { play }
-import ./marina { Marina, march_dates, visit_of, wait_days }
+import ./marina { Marina, march_dates, october_dates, visit_of, wait_days }
 import ./page { march_nights }
 import ./stays
 import ./berths
@@ -169,5 +169,30 @@ test "the manager is asked before a visitor is left without a berth" with test_t
     expect marina.stays() == ["Puffin A1 2–9"]
     office.click("Strike out their nights")
     expect marina.stays() == ["Puffin A1 2–3"]
+  })
+}
+
+test "the screen says how many berths could take each stay, with its list unopened" with test_tabs {
+  play(() => {
+    marina = Marina.in_october()
+    Marina { manager, ann, bo, a1, b1, .. } = marina
+    ann.send(Server.absences.give(a1, october_dates(10, 20)))
+    marina.enter_in(a1, "Skua", october_dates(12, 16))
+    _ = ann.send(Server.absences.change(Seen.of(marina.trip()), october_dates(10, 14)))
+    office = manager.open_tab("/returns")
+    says = css(".clash small")
+    expect office.texts(says) == ["No berth could take Skua."]
+
+    bo.send(Server.absences.give(b1, october_dates(14, 18)))
+    expect scenarios.becomes_true(15s, () => office.texts(says) == ["1 berth could take Skua."])
+
+    c1 = manager.send(Server.berths.add(berths.berth_for("C1", "Cy", none)))
+    manager.send(Server.absences.give(c1, october_dates(14, 16)))
+    expect scenarios.becomes_true(15s, () => office.texts(says) == ["2 berths could take Skua."])
+
+    // A berth that's taken after it was chosen stays in the list, but isn't counted.
+    office.type("Skua goes to", "Berth B1")
+    marina.enter_in(b1, "Auk", october_dates(15, 16))
+    expect scenarios.becomes_true(15s, () => office.texts(says) == ["1 berth could take Skua."])
   })
 }

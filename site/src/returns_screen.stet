@@ -106,6 +106,7 @@ view ClashRow(clash: Clash, initial: Text, on.choose: Text) {
         })}
         blank="No berth: strike out the lost nights"
         chosen={edit @chosen}
+        shows_count
         aria-label="{@visit.boat} goes to"
         on.change={on.choose(@chosen)}
       />

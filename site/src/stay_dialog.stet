@@ -112,6 +112,7 @@ pub view OtherBerths(
   wanted: List<Dates>,
   blank: Str,
   edit chosen: Text,
+  shows_count: Bool = false,
   ...select,
 ) {
   live found = Server.stays.openings(booking.visit.size, wanted)
@@ -128,6 +129,10 @@ pub view OtherBerths(
   </select>
   if @found.failure is not none {
     <small>"The boat leaves on {dates.short(booking.visit.dates.to.day_number())}."</small>
+  } else if shows_count and @found is some(openings) {
+    count = openings.count(it => it.objection is none)
+    berths: Text = if count == 0 { "No berth" } else { count.with_noun("berth", "berths") }
+    <small>"{berths} could take {booking.visit.boat}."</small>
   } else if @found is not none and @offered.is_empty() {
     <small>"No other berth fits this boat and is free for those nights."</small>
   }
