@@ -1,9 +1,10 @@
-// What a visitor pays, and the holder's part of it.
+// What a visitor pays, the holder's part of it, and how much of that has been paid.
 
 pub const currency_sign = "€"
 
 pub type Money = Decimal(2)
 pub type Fee = Money where 0 <= it <= 10_000, "Enter a fee from 0 to 10,000."
+pub type Amount = Money where it > 0, "Enter at least one cent."
 pub type Percent = Int where 0 <= it <= 100, "Enter a share from 0 to 100."
 
 // A visitor pays `fee` for each night, and the holder is credited `share` percent of it.
@@ -18,6 +19,12 @@ pub fn Rate.credit(self) -> Fee {
 
   Money.units((@fee.units * @share + 50) / 100)
 }
+
+// Where one holder of a berth stands for a year. `paid` is payments less refunds.
+pub data Settlement { earned: Money, paid: Money }
+
+pub fn Settlement.left(self) -> Money { max(@earned - @paid, 0) }
+pub fn Settlement.overpaid(self) -> Money { max(@paid - @earned, 0) }
 
 pub fn text(amount: Money) -> Text {
   cents = amount.units.abs()

@@ -105,7 +105,8 @@ pub fn State.pages_for(self, user: User) -> List<(Text, Page)> {
   found
 }
 
-// What each note did, leaving out the first `skipped`. A holder gets only those that concern them.
+// What each note did, leaving out the first `skipped`. A holder gets only those that concern them,
+// and a dockhand gets none about money.
 pub fn State.steps_for(self, user: User, berth_id: Str, skipped: Int = 0) -> List<Step> {
   spec notes = @saved_notes(berth_id)
   claim if succeeds
@@ -134,6 +135,7 @@ pub fn State.steps_for(self, user: User, berth_id: Str, skipped: Int = 0) -> Lis
   holder: Tenure? = if may(user, :see_harbor) { none } else { tenure }
   var steps = history.steps(@notes_of(berth_id), skipped: skipped, holder: holder)
   if not may(user, :see_credit) {
+    steps.retain(step => step.effect is not :settling(_))
     for edit step in steps { step.shifts.clear() }
   }
 
@@ -158,11 +160,14 @@ pub fn State.visitor_for(self, user: User, visitor_id: Str) -> Visitor? {
   for_staff(user, stored)
 }
 
-// Returns none to a holder, and for a note that has no remark.
+// Returns none to a holder, and for a note that has no remark. Only the manager gets one that's
+// about a payment or a refund.
 pub fn State.remark_for(self, user: User, berth_id: Str, number: Int) -> Remark? {
   claim if is_holder(user) { result is none }
 
+  change = (try @notes.get((berth_id, number))).change
+  if change is :transfer(_, _) and not may(user, :manage) { return none }
   if @remarks.get((berth_id, number)) is some(stored) { return for_staff(user, stored) }
-  :answer(_, :declined(typed)) = (try @notes.get((berth_id, number))).change else return none
+  :answer(_, :declined(typed)) = change else return none
   if may(user, :see_harbor) and not typed.is_blank() { typed } else { none }
 }

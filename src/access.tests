@@ -18,6 +18,7 @@ import ./ledger
 import ./corrections
 import ./harbor
 import ./sample
+import ./payments
 
 // This finds each export by itself, and fails if one holder can see or change what's another's, or
 // if anyone can use what their role may not.
@@ -159,6 +160,7 @@ fn try_staff_routes(outsider: TestClient, booking: Booking, away: Span, other_be
   _ = outsider.post_call(Server.returns.grant(dispute, [other_berth_id]))
   _ = outsider.post_call(Server.returns.decline(dispute, :call_office, booking.visit.boat))
   _ = outsider.post_call(Server.sample.load())
+  _ = outsider.post_call(Server.payments.record(booking.berth_id, 0, 2027, :payment, 12, ""))
   _ = outsider.post_call(
     Server.corrections.move(Seen.of(booking), nights.date(march(10)), other_berth_id, "A guess")
   )
@@ -260,6 +262,7 @@ fn set_up_holder(name: Str) -> Customer {
       "/_calls/harbor/*",
       "/_calls/absences/give_for_holder",
       "/_calls/statements/*",
+      "/_calls/payments/*",
       "/_calls/sample/*",
       "/_calls/returns/*",
       "/_calls/corrections/*",

@@ -1,6 +1,6 @@
 // The things that are written in the book. A form shows the message that follows each `where`.
-import ../share/money { Rate }
-import ../share/nights { Span }
+import ../share/money { Amount, Rate }
+import ../share/nights { Day, Span, Year }
 import ../share/replies { Reply }
 import ../share/sizes { Dimensions }
 import ./roles { Role }
@@ -37,6 +37,14 @@ pub type Remark = Text where it.char_count() <= 300, "Keep it to 300 characters.
 // Only an older book has `declined`. Its typed reply counts as a remark, which only the staff read.
 pub type Answer = granted | declined(reply: Remark) | withdrawn | declined_with(reply: Reply)
 
+pub table Direction | label: Str {
+  payment | "Payment"
+  refund  | "Refund"
+}
+
+// Money that has gone to a holder for one year's credit, or come back. `day` is when it was written.
+pub data Transfer { tenure: Tenure, year: Year, direction: Direction, amount: Amount, day: Day }
+
 // One change to a page. An absence or a stay that's none is struck out. An early return has the id
 // of its absence. A split takes `gap` out of the middle of a stay, and makes the nights after it a
 // stay of their own.
@@ -48,6 +56,7 @@ pub type Change =
   | early_return(id: Int, request: EarlyReturn)
   | answer(id: Int, answer: Answer)
   | split(id: Int, gap: Span, later_id: Int)
+  | transfer(id: Int, transfer: Transfer)
 
 // The name and the role are the writer's at the time, whatever they become later. A sample
 // signature has a made-up name and time, and the margin says so.

@@ -6,7 +6,7 @@ import ../share/money { Money, Rate }
 import ../share/nights { Day, Span }
 import ../share/sizes { Dimensions }
 import ./credit { Balance }
-import ./entries { Change, Note, Signature, Stay, Tenure }
+import ./entries { Change, Note, Signature, Stay, Tenure, Transfer }
 import ./meaning
 import ./objections
 import ./page { Page, opened_by }
@@ -17,8 +17,14 @@ pub data Shift { night: Day, tenure: Tenure, amount: Money }
 // A stay, with just those of its nights that the reader may see.
 pub data Lending { visitor_id: Text, size: Dimensions, nights: List<Span>, rate: Rate }
 
+// A payment or a refund, with what its holder was called when the note was written.
+pub data Settling { id: Int, transfer: Transfer, holder: Text }
+
 // The entry that a note is about, as it stood and as the note left it.
-pub type Effect = stay(was: Lending?, now: Lending?) | other(was: Change?, now: Change)
+pub type Effect =
+  | stay(was: Lending?, now: Lending?)
+  | settling(Settling)
+  | other(was: Change?, now: Change)
 
 pub data Step { number: Int, signature: Signature, effect: Effect, shifts: List<Shift> = [] }
 
@@ -108,6 +114,12 @@ fn step(page: Page, number: Int, note: Note, holder: Tenure?) -> Step? {
     return Step { number, signature, effect: :stay(was, now), shifts }
   }
 
+  if change is :transfer(id, transfer) {
+    if holder is not none and holder != transfer.tenure { return none }
+    settling = Settling { id, transfer, holder: page.holders()[transfer.tenure].name }
+    return Step { number, signature, effect: :settling(settling) }
+  }
+
   if holder is not none and holder != whose(page, change) { return none }
   was = if number == 1 and change is :berth(_) { none } else { standing(page, change) }
   Step { number, signature, effect: :other(was, without_typed_reply(change)) }
@@ -134,7 +146,7 @@ fn shown_runs(page: Page, nights: Span, holder: Tenure?) -> List<Span> {
   if holder is some(tenure) { page.nights_away(tenure, nights) } else { [nights] }
 }
 
-// The holder whom a change is about, if it isn't a stay.
+// The holder whom a change is about, if it isn't a stay, a payment or a refund.
 fn whose(page: Page, change: Change) -> Tenure {
   match (standing(page, change), change) {
     (some(:absence(_, some(absence))), _) | (_, :absence(_, some(absence))) => absence.tenure
@@ -149,6 +161,7 @@ fn standing(page: Page, change: Change) -> Change? {
     :stay(id, _) | :split(id, _, _) => :stay(id, try page.stays.get(id))
     :absence(id, _) | :early_return(id, _) | :answer(id, _) =>
       :absence(id, try page.absences.get(id))
+    :transfer(_, _) => none
   }
 }
 
@@ -156,6 +169,7 @@ fn standing(page: Page, change: Change) -> Change? {
 pub fn Effect.nights(self) -> List<Span> {
   match self {
     :stay(was, now) => (was?.nights else []) + (now?.nights else [])
+    :settling(_) => []
     :other(was, now) => [was, now].filter_map(change => nights_of(try change))
   }
 }
@@ -266,12 +280,13 @@ pub spec fn are_own(steps: [Step], notes: [Note], tenure: Tenure) -> Bool {
   }
 }
 
-// Whether a step has only one holder's amounts, nights and dates away, or else is from their time.
-// `page` is as the step left it.
+// Whether a step has only one holder's amounts, nights, dates away and payments, or else is from
+// their time. `page` is as the step left it.
 spec fn is_own(step: Step, page: Page, tenure: Tenure) -> Bool {
   step.shifts.all(it => it.tenure == tenure) and match step.effect {
     :stay(was, now) =>
       has_only_their_nights(was, page, tenure) and has_only_their_nights(now, page, tenure)
+    :settling(settling) => settling.transfer.tenure == tenure
     :other(some(:absence(_, some(was))), :absence(_, some(now))) =>
       was.tenure == tenure and now.tenure == tenure
     :other(some(:absence(_, some(absence))), _) | :other(_, :absence(_, some(absence))) =>

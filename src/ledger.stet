@@ -3,12 +3,13 @@ import fields
 import time
 import server/backend { Now, ServerZone, User }
 import ../share/money { Money }
-import ../share/nights { Day, Span }
+import ../share/nights { Day, Span, Year }
 import ../share/sizes { Dimensions }
 import ./credit { Balance }
 import ./harbor_time
 import ./margin { MarginNote }
 import ./page { Page }
+import ./paid
 import ./state { State, bookmark, may }
 
 pub type Use = home | free | lent
@@ -25,8 +26,8 @@ pub data Night {
 
 pub Night is fields.Fields
 
-// The present holder's credit for the year.
-pub data Summary { share: Int, nights_lent: Int, balance: Balance }
+// The present holder's credit for the year, and what they've been paid for it.
+pub data Summary { share: Int, nights_lent: Int, balance: Balance, paid: Money }
 
 pub data Sheet {
   name: Text,
@@ -60,7 +61,7 @@ export query sheet(
   written = db.notes_written(id, mark)
   steps = db.steps_for(user, id).filter(step => step.number <= written)
   open_month = month else nights.date(today).year_month()
-  year = nights.of_year(harbor_time.checked_year(open_month.year))
+  year = harbor_time.checked_year(open_month.year)
   Sheet {
     name: page.berth.name,
     room: page.berth.room,
@@ -72,17 +73,19 @@ export query sheet(
     today,
     is_earlier: mark.is_earlier(),
     month: open_month,
-    nights: nights_of(db, user, page, year),
+    nights: nights_of(db, user, page, nights.of_year(year)),
     margin: steps.map(step => margin.note(db, user, zone, id, step)),
     summary: if may(user, :see_credit) { summary(page, year, today) } else { none },
   }
 }
 
-fn summary(page: Page, year: Span, today: Day) -> Summary {
+fn summary(page: Page, year: Year, today: Day) -> Summary {
+  period = nights.of_year(year)
   Summary {
     share: page.berth.rate.share,
-    nights_lent: credit.nights_lent(page, page.tenure(), year, today),
-    balance: credit.balance(page, page.tenure(), year, today),
+    nights_lent: credit.nights_lent(page, page.tenure(), period, today),
+    balance: credit.balance(page, page.tenure(), period, today),
+    paid: paid.total(page, page.tenure(), year),
   }
 }
 

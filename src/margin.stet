@@ -6,7 +6,7 @@ import ../share/money { Rate }
 import ../share/nights { Day, Span }
 import ./entries { Change, Holder }
 import ./harbor_time { day_of }
-import ./history { Effect, Lending, Shift, Step }
+import ./history { Effect, Lending, Settling, Shift, Step }
 import ./state { State, is_holder, may }
 
 // One part of an entry. `was` is what stood there before, and `now` is none if it's struck out.
@@ -47,6 +47,7 @@ fn heading(db: State, user: User, effect: Effect) -> Text {
     :stay(some(_), some(stay)) => "{boat_name(db, user, stay)} corrected"
     :stay(some(stay), none) => "{boat_name(db, user, stay)} struck out"
     :stay(none, none) => panic("only a stay that's on the page is struck out")
+    :settling(settling) => settling_heading(settling)
     :other(was, now) => match (was, now) {
       (none, :berth(_)) => "Page opened"
       (_, :berth(_)) => "Particulars changed"
@@ -58,9 +59,19 @@ fn heading(db: State, user: User, effect: Effect) -> Text {
       (_, :answer(_, :granted)) => "Early return granted"
       (_, :answer(_, :declined(_) | :declined_with(_))) => "Early return declined"
       (_, :answer(_, :withdrawn)) => "Early return withdrawn"
-      (_, :stay(_, _) | :split(_, _, _)) => panic("a stay has an effect of its own")
+      (_, :stay(_, _) | :split(_, _, _) | :transfer(_, _)) => panic("it has an effect of its own")
     }
   }
+}
+
+fn settling_heading(settling: Settling) -> Text {
+  "{settling.transfer.direction.label} recorded"
+}
+
+fn settling_line(settling: Settling) -> Line {
+  Settling { transfer, holder, .. } = settling
+  way = if transfer.direction is :payment { "to" } else { "from" }
+  Line { was: none, now: "{money.text(transfer.amount)} {way} {holder}, for {transfer.year}" }
 }
 
 fn boat_name(db: State, user: User, stay: Lending) -> Text {
@@ -70,6 +81,7 @@ fn boat_name(db: State, user: User, stay: Lending) -> Text {
 fn lines(db: State, user: User, effect: Effect, written: Moment) -> List<Line> {
   match effect {
     :stay(was, now) => compared(stay_parts(db, user, was), stay_parts(db, user, now))
+    :settling(settling) => [settling_line(settling)]
     :other(before, change) => {
       was = parts(db, user, before, written)
       now = parts(db, user, change, written, replaced_id: account_of(before))

@@ -2,16 +2,18 @@
 // as its number in that month.
 import calls { Edit, Seen }
 import server/scenarios { TestClient, wait }
-import ../share/money { Rate }
+import ../share/money { Amount, Rate }
 import ../share/nights
 import ./absences { Trip }
 import ./account { signed_in }
 import ./berths { berth_for }
-import ./entries { Berth }
+import ./entries { Berth, Remark }
 import ./harbor_time { Dates }
 import ./page { march, small_boat }
 import ./people { invited }
 import ./stays { Booking, Visit }
+import ./corrections
+import ./payments
 
 // Ann holds berth A1 and Bo holds B1. Dee is a dockhand.
 pub data Marina {
@@ -120,4 +122,26 @@ pub fn Marina.in_october() -> Marina {
   marina.enter_in(marina.a1, "Puffin", june_dates(1, 11))
   marina.enter_in(marina.b1, "Tern", june_dates(4, 8))
   marina
+}
+
+pub fn Marina.correct(self, boat: Str, dates: Dates) {
+  Booking { berth_id, id, visit, .. } = @booking(boat)
+  change = Edit.of(visit, Visit { ..visit, dates })
+  _ = @dee.send(Server.corrections.correct(berth_id, id, change, "Late news of {boat}"))
+}
+
+// Returns the new holder of A1.
+pub fn Marina.hand_a1_to_cy(self) -> TestClient {
+  (cy, cy_id) = invited("cy")
+  from = Seen.of(@manager.send(Server.berths.particulars(@a1)).holder)
+  @manager.send(Server.berths.hand_over(@a1, from, berth_for("A1", "Cy", cy_id).holder))
+  cy
+}
+
+pub fn Marina.pay_ann(self, amount: Amount, remark: Remark = "") {
+  @manager.send(Server.payments.record(@a1, 0, 2027, :payment, amount, remark))
+}
+
+pub fn Marina.refund_from_ann(self, amount: Amount) {
+  @manager.send(Server.payments.record(@a1, 0, 2027, :refund, amount, ""))
 }

@@ -1,10 +1,12 @@
 // Which changes a page can take, whoever makes them.
 import ../share/dates
+import ../share/money { Money }
 import ../share/nights { Day, Span }
 import ../share/sizes { Dimensions }
-import ./entries { Absence, Berth, Change, Stay }
+import ./entries { Absence, Berth, Change, Stay, Transfer }
 import ./meaning { covers }
 import ./page { Page }
+import ./paid
 
 // Each Day is the first night that stands in the way.
 pub type Objection =
@@ -16,6 +18,8 @@ pub type Objection =
   | visitor_in_the_way
   | another_holders
   | cannot_split
+  | more_than_left(Money)
+  | more_than_overpaid(Money)
 
 // No sentence names a visitor, since a holder may be reading it.
 pub fn Objection.sentence(self, berth: Berth) -> Text {
@@ -32,6 +36,10 @@ pub fn Objection.sentence(self, berth: Berth) -> Text {
     :visitor_in_the_way => "A visitor has {berth.name} on one of those nights."
     :another_holders => "Dates away can't pass from one holder to another."
     :cannot_split => "The stay can't be split around those nights."
+    :more_than_left(left) if left == 0 => "Nothing is left to pay."
+    :more_than_left(left) => "Only {money.text(left)} is left to pay."
+    :more_than_overpaid(over) if over == 0 => "Nothing has been overpaid."
+    :more_than_overpaid(over) => "Only {money.text(over)} has been overpaid."
   }
 }
 
@@ -50,6 +58,7 @@ pub fn to_change(page: Page, change: Change) -> Objection? {
     :early_return(id, request) => to_overlap(page, id, try request.wanted)
     :split(id, gap, later_id)
       if page.stays.get(id)?.nights.around(gap) is none or page.stays.has(later_id) => :cannot_split
+    :transfer(_, transfer) => to_transfer(page, transfer)
     else => none
   }
 }
@@ -176,4 +185,14 @@ fn first_clash(page: Page, absence_id: Int, wanted: Span?, stay: Span) -> Day? {
   }
 
   none
+}
+
+fn to_transfer(page: Page, transfer: Transfer) -> Objection? {
+  Transfer { tenure, year, direction, amount, day } = transfer
+  standing = paid.settlement(page, tenure, year, day)
+  match direction {
+    :payment if amount > standing.left() => :more_than_left(standing.left())
+    :refund if amount > standing.overpaid() => :more_than_overpaid(standing.overpaid())
+    else => none
+  }
 }

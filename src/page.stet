@@ -1,9 +1,12 @@
 // One berth's page as it reads at one time, and what a change does to it. objections.stet says
 // which changes may be made.
 import ../share/nights { Day, Span }
-import ./entries { Absence, Berth, Change, EarlyReturn, Holder, Note, Stay, Tenure }
+import ./entries { Absence, Berth, Change, EarlyReturn, Holder, Note, Stay, Tenure, Transfer }
 import ./history { page_after }
 import ./meaning { covers }
+
+// A payment or a refund on a page. Its id is its note's number.
+pub data Recorded { id: Int, transfer: Transfer }
 
 pub data Page {
   berth: Berth,
@@ -11,6 +14,7 @@ pub data Page {
   absences: Map<Int, Absence> = Map(),
   stays: Map<Int, Stay> = Map(),
   early_returns: Map<Int, EarlyReturn> = Map(),  // those that wait for the manager, by absence
+  transfers: List<Recorded> = [],
 }
 
 pub fn Page.tenure(self) -> Tenure { @former_holders.size }
@@ -130,6 +134,7 @@ pub fn Page.apply(edit self, change: Change) {
       @stays[id] = Stay { ..stay, nights: earlier }
       @stays[later_id] = Stay { ..stay, nights: later }
     }
+    :transfer(id, transfer) => @transfers.push(Recorded { id, transfer })
   }
 }
 
@@ -164,6 +169,7 @@ pub fn Page.of_present_holder(self) -> Page {
   own.absences.retain((_, absence) => absence.tenure == @tenure())
   own.early_returns.retain((id, _) => @absences.get(id)?.tenure == @tenure())
   own.stays = @stays_cut_to(@tenure())
+  own.transfers.retain(it => it.transfer.tenure == @tenure())
   own
 }
 

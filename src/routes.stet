@@ -8,6 +8,7 @@ import ./berths
 import ./corrections
 import ./harbor
 import ./ledger
+import ./payments
 import ./people
 import ./reset
 import ./returns
@@ -31,6 +32,7 @@ pub fn add(edit router: backend.Router) {
   corrections.add_routes(edit router)
   harbor.add_routes(edit router)
   ledger.add_routes(edit router)
+  payments.add_routes(edit router)
   people.add_routes(edit router)
   reset.add_routes(edit router)
   returns.add_routes(edit router)

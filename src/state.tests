@@ -2,7 +2,8 @@
 // rule were weakened or removed.
 import ../share/sizes { Dimensions }
 import ./berths { berth_for }
-import ./page { away, march_nights, small_boat, visit }
+import ./entries { Transfer }
+import ./page { away, march, march_nights, small_boat, visit }
 
 fn by(id: Str, role: Role) -> Signature {
   Signature { account_id: id, name: id, role, at: Moment.epoch() }
@@ -76,6 +77,7 @@ test "each role writes only its own kinds of note" (role: Role) {
     :answer(2, :granted),
     :answer(2, :declined_with(:call_office)),
     :split(3, march_nights(9, 10), 4),
+    :transfer(4, Transfer { tenure: 0, year: 2027, direction: :payment, amount: 1, day: march(9) }),
   )
   expect (broken_by_writing("ann", role, for_manager) is none) == (role == :manager)
 }

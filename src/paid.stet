@@ -1,0 +1,27 @@
+// What a holder has been paid, and how that stands against their credit. Like the credit, it's
+// worked out from the page each time.
+import ../share/money { Money, Settlement }
+import ../share/nights { Day, Year }
+import ./credit
+import ./entries { Tenure, Transfer }
+import ./page { Page }
+
+pub fn is_for(transfer: Transfer, tenure: Tenure, year: Year) -> Bool {
+  transfer.tenure == tenure and transfer.year == year
+}
+
+// What a payment or a refund adds to Paid.
+pub fn added_by(transfer: Transfer) -> Money {
+  if transfer.direction is :payment { transfer.amount } else { -transfer.amount }
+}
+
+pub fn total(page: Page, tenure: Tenure, year: Year) -> Money {
+  page.transfers.filter(it => is_for(it.transfer, tenure, year)).sum(it => added_by(it.transfer))
+}
+
+pub fn settlement(page: Page, tenure: Tenure, year: Year, today: Day) -> Settlement {
+  Settlement {
+    earned: credit.balance(page, tenure, nights.of_year(year), today).earned,
+    paid: total(page, tenure, year),
+  }
+}

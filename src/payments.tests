@@ -1,0 +1,120 @@
+import calls { Seen }
+import tasks
+import test_tabs { css }
+import server/scenarios { TestClient }
+import ../share/money { Settlement }
+import ./main { play, play_in }
+import ./margin { newest_note }
+import ./marina { Marina, june_dates, october_dates }
+import ./ledger
+import ./absences
+import ./people
+
+with scenarios
+
+// What A1's page says of its present holder.
+fn standing(marina: Marina, reader: TestClient) -> Settlement {
+  summary = reader.send(Server.ledger.sheet(marina.a1, none, none))?.summary else never
+  Settlement { earned: summary.balance.earned, paid: summary.paid }
+}
+
+test "a holder is paid from one cent up to what's left, and only by the manager" {
+  play(() => {
+    marina = Marina.in_october()
+    marina.pay_ann(50)
+    expect standing(marina, marina.ann) == Settlement { earned: 120, paid: 50 }
+    expect marina.pay_ann(70.01) fails e and e.message == "Only €70.00 is left to pay."
+    expect marina.refund_from_ann(0.01) fails e and e.message == "Nothing has been overpaid."
+    for other in [copy marina.ann, copy marina.dee] {
+      expect other.send(Server.payments.record(marina.a1, 0, 2027, :payment, 1, "")) fails e
+        and e.kind is :forbidden
+    }
+
+    marina.pay_ann(69.99)
+    marina.pay_ann(0.01)
+    expect marina.pay_ann(0.01) fails e and e.message == "Nothing is left to pay."
+    expect standing(marina, marina.ann) == Settlement { earned: 120, paid: 120 }
+  })
+}
+
+test "nothing can be paid for another year, or to a holder that the berth never had" {
+  play(() => {
+    Marina { manager, a1, .. } = Marina.in_october()
+    for (tenure, year) in [(0, 2026), (0, 2028), (1, 2027), (-1, 2027)] {
+      expect manager.send(Server.payments.record(a1, tenure, year, :payment, 1, "")) fails e
+        and e.message == "Nothing is left to pay."
+    }
+
+    expect manager.send(Server.payments.record("z9", 0, 2027, :payment, 1, "")) fails e
+      and e.kind is :not_found
+  })
+}
+
+test "a night can be paid for once the marina's midnight has passed" {
+  // It's 23:00 there as the scene starts.
+  play_in("LINT-14", () => {
+    marina = Marina.with_holders_away()
+    marina.enter("Puffin", 1, 3)
+    expect marina.pay_ann(0.01) fails e and e.message == "Nothing is left to pay."
+    scenarios.wait(90m)
+    expect marina.pay_ann(12.01) fails e and e.message == "Only €12.00 is left to pay."
+    marina.pay_ann(12)
+  })
+}
+
+test "late news leaves a holder overpaid, and up to that much can be refunded" {
+  play(() => {
+    marina = Marina.in_october()
+    marina.pay_ann(120)
+    marina.correct("Puffin", june_dates(1, 9))
+    expect marina.pay_ann(0.01) fails e and e.message == "Nothing is left to pay."
+    expect marina.refund_from_ann(24.01) fails e and e.message == "Only €24.00 has been overpaid."
+    marina.refund_from_ann(24)
+    expect standing(marina, marina.ann) == Settlement { earned: 96, paid: 96 }
+  })
+}
+
+test "two managers at once can't pay more than is left between them" {
+  play(() => {
+    marina = Marina.in_october()
+    managers = [copy marina.manager, people.invited("max", :manager).0]
+    paying = Server.payments.record(marina.a1, 0, 2027, :payment, 70, "")
+    simulate(only: [], () => {
+      statuses = tasks.map_index(2, i => managers[i].post_call(paying).status())
+      expect statuses.count(it => it < 300) == 1 and statuses.all(it => it < 500)
+      expect standing(marina, marina.ann) == Settlement { earned: 120, paid: 70 }
+    })
+  })
+}
+
+test "a payment is a signed note, whose remark only the manager reads" with test_tabs {
+  play(() => {
+    marina = Marina.in_october()
+    marina.pay_ann(50, remark: "Cheque 41")
+    page: Text = "/berths/{marina.a1}"
+    told: List<Text> = ["Payment recorded", "€50.00 to Ann, for 2027"]
+    signed: Text = "Harbor Manager, manager, 1 Oct 2027, 09:00"
+    expect newest_note(marina.manager.open_tab(page)) == told + ["“Cheque 41”", signed]
+
+    (home, pontoon) = (marina.ann.open_tab(page), marina.dee.open_tab(page))
+    expect newest_note(home) == told + [signed] and not home.received_text().contains("Cheque")
+    expect pontoon.texts(css(".margin strong")) == ["Page opened"]
+  })
+}
+
+test "neither a new holder nor a dockhand is sent a former holder's payment" with test_tabs {
+  play(() => {
+    marina = Marina.in_october()
+    cy = marina.hand_a1_to_cy()
+    marina.pay_ann(120, remark: "Cheque 41, for Puffin")
+    page: Text = "/berths/{marina.a1}"
+    expect newest_note(marina.manager.open_tab(page))[..3]
+      == ["Payment recorded", "€120.00 to Ann, for 2027", "“Cheque 41, for Puffin”"]
+
+    expect standing(marina, cy) == Settlement { earned: 0, paid: 0 }
+    for outsider in [cy, copy marina.dee] {
+      sent = outsider.open_tab(page).received_text()
+      expect not ["Payment", "120.00", "Cheque"].any(words => sent.contains(words))
+    }
+  })
+}
