@@ -133,7 +133,7 @@ test "the manager changes a stay's rate from the berth's page, and its credit fo
     tab.click("Sign the book")
     expect rows(tab, ".visitors")
       == ["Puffin | Sam Roe | A1 | Fri 5 Mar | Mon 8 Mar | 3 | €75.00 | Amend"]
-    expect tab.texts(test_tabs.css(".stats dd")) == ["€0.00", "0", "€30.00"]
+    expect tab.texts(test_tabs.css(".stats dd")) == ["€0.00", "€0.00", "€0.00", "0", "€30.00"]
   })
 }
 

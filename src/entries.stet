@@ -38,11 +38,12 @@ pub type Remark = Text where it.char_count() <= 300, "Keep it to 300 characters.
 pub type Answer = granted | declined(reply: Remark) | withdrawn | declined_with(reply: Reply)
 
 pub table Direction | label: Str {
-  payment | "Payment"
-  refund  | "Refund"
+  payment           | "Payment"
+  refund            | "Refund"
 }
 
-// Money that has gone to a holder for one year's credit, or come back. `day` is when it was written.
+// Money that has gone to a holder for one year's credit, or come back. `day` is when it was
+// written.
 pub data Transfer { tenure: Tenure, year: Year, direction: Direction, amount: Amount, day: Day }
 
 // One change to a page. An absence or a stay that's none is struck out. An early return has the id

@@ -98,7 +98,7 @@ test "an empty book offers the manager a sample season" with test_tabs {
     tab.click("Load it")
     tab.click("Berth A3")
     expect tab.texts(css(".margin small")).all(signed => signed.contains(", sample "))
-    expect tab.texts(css(".stats dd")) == ["€140.80", "11", "€115.20"]
+    expect tab.texts(css(".stats dd")) == ["€140.80", "€0.00", "€140.80", "11", "€115.20"]
   })
 }
 

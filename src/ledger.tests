@@ -35,7 +35,7 @@ test "a holder reads each night and its credit, without the visitors' names"
   play(() => {
     marina = marina_in_season()
     tab = marina.ann.open_tab("/berths/{marina.a1}")
-    expect tab.texts(css(".stats dd")) == ["€24.00", "2", "€34.76"]
+    expect tab.texts(css(".stats dd")) == ["€24.00", "€0.00", "€24.00", "2", "€34.76"]
     lines = rows(tab, ".nights")
     expect lines.size == 31
     expect lines[0..5] == [
@@ -56,7 +56,7 @@ test "a holder reads each night and its credit, without the visitors' names"
     tab.click("February 2027")
     expect rows(tab, ".nights").size == 28
     tab.click("Later year")
-    expect tab.texts(css(".stats dd")) == ["€0.00", "0", "€0.00"]
+    expect tab.texts(css(".stats dd")) == ["€0.00", "€0.00", "€0.00", "0", "€0.00"]
       and rows(tab, ".nights").size == 29
   })
 }
@@ -93,7 +93,7 @@ test "the manager turns back to before a correction, and can't write there"
     expect tab.count(css(".chart .use-lent")) == 5 and tab.is_disabled("Puffin")
 
     tab.click("Berth A1")
-    expect tab.texts(css(".stats dd")) == ["€12.00", "1", "€46.76"]
+    expect tab.texts(css(".stats dd")) == ["€12.00", "€0.00", "€12.00", "1", "€46.76"]
     expect rows(tab, ".nights")[2] == "Wed 3 Mar | Lent to Puffin | €30.00 | (€12.00) | 3"
     expect tab.texts(css(".margin strong"))[0] == "Skua entered"
     expect not tab.is_visible("Give dates away")
@@ -101,7 +101,7 @@ test "the manager turns back to before a correction, and can't write there"
     for _ in 0..3 { tab.click("Day before") }
     expect tab.is_visible("This berth's page hadn't been opened yet.")
     tab.click("Back to today")
-    expect tab.texts(css(".stats dd")) == ["€12.00", "1", "€22.76"]
+    expect tab.texts(css(".stats dd")) == ["€12.00", "€0.00", "€12.00", "1", "€22.76"]
   })
 }
 

@@ -64,9 +64,7 @@ fn heading(db: State, user: User, effect: Effect) -> Text {
   }
 }
 
-fn settling_heading(settling: Settling) -> Text {
-  "{settling.transfer.direction.label} recorded"
-}
+fn settling_heading(settling: Settling) -> Text { "{settling.transfer.direction.label} recorded" }
 
 fn settling_line(settling: Settling) -> Line {
   Settling { transfer, holder, .. } = settling

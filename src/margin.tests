@@ -89,7 +89,7 @@ test "a new holder sees none of the last one's notes, nights or credit" with sce
     tab = marina.bo.open_tab("/berths/{marina.a1}")
     tab.click("Every note")
     expect tab.count(css(".margin li")) == 0 and tab.count(css(".year .use-home")) == 365
-    expect tab.texts(css(".stats dd")) == ["€0.00", "0", "€0.00"]
+    expect tab.texts(css(".stats dd")) == ["€0.00", "€0.00", "€0.00", "0", "€0.00"]
     expect not tab.received_text().contains("Ann")
   })
 }
@@ -103,7 +103,7 @@ test "a new holder is shown only their own part of a stay that runs over the han
     change_dates(marina, "Puffin", 1, 6)
     tab = marina.bo.open_tab("/berths/{marina.a1}")
     expect tab.texts(css(".moved")) == ["+€24.00"]
-    expect tab.texts(css(".stats dd")) == ["€0.00", "0", "€24.00"]
+    expect tab.texts(css(".stats dd")) == ["€0.00", "€0.00", "€0.00", "0", "€24.00"]
     expect newest_note(tab)[..2] == ["Visitor entered", "4–6 Mar 2027, 2 nights"]
   })
 }

@@ -6,9 +6,9 @@ import ../share/money { Settlement }
 import ./main { play, play_in }
 import ./margin { newest_note }
 import ./marina { Marina, june_dates, october_dates }
-import ./ledger
-import ./absences
+import ./ledger { rows }
 import ./people
+import ./corrections
 
 with scenarios
 
@@ -116,5 +116,116 @@ test "neither a new holder nor a dockhand is sent a former holder's payment" wit
       sent = outsider.open_tab(page).received_text()
       expect not ["Payment", "120.00", "Cheque"].any(words => sent.contains(words))
     }
+  })
+}
+
+// ## The screens
+
+test "the manager pays part of it, and the screens and the download say what's left"
+    with test_tabs {
+  play(() => {
+    marina = Marina.in_october()
+    office = marina.manager.open_tab("/credit")
+    office.click("Pay Ann, berth A1")
+    expect office.value("Amount (€)") == "120.00"
+    office.type("Amount (€)", "50")
+    office.click("Sign the book")
+    expect rows(office, ".holders")[0]
+      == "Ann | A1 | 10 | €120.00 | €50.00 | €70.00 | €0.00 | €0.00 | Pay"
+    office.click("Download")
+    expect office.downloads()[0].text().lines() == [
+      "Holder,Berth,Nights lent,Earned,Paid,Left to pay,Overpaid,Still to come",
+      "Ann,A1,10,120.00,50.00,70.00,0.00,0.00",
+      "Bo,B1,4,100.00,0.00,100.00,0.00,0.00",
+    ]
+
+    expect marina.ann.open_tab("/").texts(css(".stats dt, .stats dd"))[..6]
+      == ["Earned in 2027", "€120.00", "Paid", "€50.00", "Left to pay", "€70.00"]
+  })
+}
+
+test "the form refuses too much, nothing, less than nothing and a long remark" with test_tabs {
+  play(() => {
+    marina = Marina.in_october()
+    marina.pay_ann(50)
+    office = marina.manager.open_tab("/credit")
+    office.click("Pay Ann, berth A1")
+    expect office.value("Amount (€)") == "70.00"
+    for (typed, told) in [
+      ("70.01", "Only €70.00 is left to pay."),
+      ("0", "Enter at least one cent."),
+      ("-5", "Enter at least one cent."),
+    ] {
+      office.type("Amount (€)", typed)
+      office.click("Sign the book")
+      expect office.is_visible(told)
+    }
+
+    office.type("Amount (€)", "70")
+    office.type("Remark (optional)", "é".repeat(301))
+    office.click("Sign the book")
+    expect office.is_visible("Keep it to 300 characters.")
+    expect standing(marina, marina.ann).paid == 50
+
+    office.type("Remark (optional)", "é".repeat(300))
+    office.click("Sign the book")
+    expect rows(office, ".holders")[0]
+      == "Ann | A1 | 10 | €120.00 | €120.00 | €0.00 | €0.00 | €0.00"
+  })
+}
+
+test "a payment whose reply is lost is recorded once" with test_tabs {
+  play(() => {
+    marina = Marina.in_october()
+    office = marina.manager.open_tab("/credit")
+    office.click("Pay Ann, berth A1")
+    office.type("Amount (€)", "50")
+    office.set_network(:lost_reply(1))
+    office.click("Sign the book")
+    scenarios.wait(1m)
+    expect standing(marina, marina.ann).paid == 50 and office.count(css("dialog[open]")) == 0
+  })
+}
+
+test "what's left and what's overpaid are totaled apart, and the manager records a refund"
+    with test_tabs {
+  play(() => {
+    marina = Marina.in_october()
+    marina.pay_ann(120)
+    marina.correct("Puffin", june_dates(1, 9))
+    office = marina.manager.open_tab("/credit")
+    expect office.texts(css(".stats dt"))[..4] == ["Earned", "Paid", "Left to pay", "Overpaid"]
+    expect office.texts(css(".stats dd"))[..4] == ["€196.00", "€120.00", "€100.00", "€24.00"]
+    expect marina.ann.open_tab("/").texts(css(".stats dt, .stats dd"))[4..6]
+      == ["Overpaid", "€24.00"]
+
+    office.click("Refund from Ann, berth A1")
+    expect office.value("Amount (€)") == "24.00"
+    office.click("Sign the book")
+    expect rows(office, ".holders")[0] == "Ann | A1 | 8 | €96.00 | €96.00 | €0.00 | €0.00 | €0.00"
+    expect newest_note(marina.ann.open_tab("/"))[..2]
+      == ["Refund recorded", "€24.00 from Ann, for 2027"]
+  })
+}
+
+test "a former holder who had a payment stays listed, though they've earned nothing"
+    with test_tabs {
+  play(() => {
+    marina = Marina.in_october()
+    _ = marina.hand_a1_to_cy()
+    marina.pay_ann(120)
+    marina.dee.send(Server.corrections.strike_out(Seen.of(marina.booking("Puffin")), "Never came"))
+    office = marina.manager.open_tab("/credit")
+    expect rows(office, ".holders")[..2] == [
+      "Ann (former) | A1 | 0 | €0.00 | €120.00 | €0.00 | €120.00 | €0.00 | Refund",
+      "Cy | A1 | 0 | €0.00 | €0.00 | €0.00 | €0.00 | €0.00",
+    ]
+
+    office.click("Refund from Ann (former), berth A1")
+    office.click("Sign the book")
+    expect rows(office, ".holders")[0]
+      == "Ann (former) | A1 | 0 | €0.00 | €0.00 | €0.00 | €0.00 | €0.00"
+    office.click("Later year")
+    expect rows(office, ".holders").size == 2
   })
 }

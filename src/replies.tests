@@ -57,7 +57,7 @@ test "the holder reads the set reply, and only the staff read the remark" with t
 
     home = marina.ann.open_tab(page)
     expect newest_note(home) == told + [signed]
-    expect home.texts(css(".stats dd")) == ["€0.00", "0", "€120.00"]
+    expect home.texts(css(".stats dd")) == ["€0.00", "€0.00", "€0.00", "0", "€120.00"]
     for words in ["Mr Roe", "Puffin", "won't move"] {
       expect not home.received_text().contains(words)
     }

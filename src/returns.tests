@@ -143,7 +143,7 @@ test "the manager moves the visitor and grants the return, and the holder's open
   play(() => {
     marina = marina_with_clash()
     (office, home) = (marina.manager.open_tab("/returns"), marina.ann.open_tab("/"))
-    expect home.texts(css(".stats dd")) == ["€0.00", "0", "€84.00"]
+    expect home.texts(css(".stats dd")) == ["€0.00", "€0.00", "€0.00", "0", "€84.00"]
     expect office.texts(css("nav .count, .dispute p")) == [
       "1",
       "Ann of Ann's boat asks to be back on Wed 3 Mar instead of Sat 20 Mar.",
@@ -156,7 +156,7 @@ test "the manager moves the visitor and grants the return, and the holder's open
     expect marina.stays() == ["Puffin A1 2–3", "Puffin B1 3–9"]
     expect scenarios.becomes_true(
       15s,
-      () => home.texts(css(".stats dd")) == ["€0.00", "0", "€12.00"],
+      () => home.texts(css(".stats dd")) == ["€0.00", "€0.00", "€0.00", "0", "€12.00"],
     )
   })
 }

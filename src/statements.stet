@@ -1,15 +1,17 @@
-// What each holder has earned for a year, and what has moved that since an earlier day.
+// What each holder has earned and been paid for a year, and what has moved that since an earlier
+// day.
 import time
 import zone { Zone }
 import server/backend { Now, ServerZone, User }
 import ../share/money { Money }
-import ../share/nights { Day, Span }
+import ../share/nights { Day, Span, Year }
 import ./credit { Balance }
 import ./entries { Tenure }
 import ./harbor_time
 import ./history { Step }
 import ./margin { MarginNote }
 import ./page { Page }
+import ./paid
 import ./roles { Role }
 import ./state { Bookmark, State, bookmark, permit }
 
@@ -27,9 +29,11 @@ pub data Statement {
   since_passed: Money,
   corrections: List<Correction>,
   now: Balance,
+  paid_then: Money,
+  paid: Money,
 }
 
-pub data Reckoning { year: Int, day: Day, is_earlier: Bool, statements: List<Statement> }
+pub data Reckoning { year: Year, day: Day, is_earlier: Bool, statements: List<Statement> }
 
 // It covers every berth unless it's given one.
 export query reckoning(
@@ -54,37 +58,41 @@ export query reckoning(
     year: open_year,
     day: mark.day,
     is_earlier: mark.is_earlier(),
-    statements: ids.flat_map(id => of_berth(db, user, zone, id, nights.of_year(open_year), mark)),
+    statements: ids.flat_map(id => of_berth(db, user, zone, id, open_year, mark)),
   }
 }
 
-// A former holder has a statement only for a year in which they had some credit.
+// A former holder has a statement only for a year in which they had some credit, or a payment.
 fn of_berth(
   db: State,
   user: User,
   local: Zone,
   id: Str,
-  year: Span,
+  which: Year,
   mark: Bookmark,
 ) -> List<Statement> {
+  spec period = nights.of_year(which)
   spec is_in_order = user.role >= Role.manager.rank() and db.is_in_order(id)
   claim if succeeds and is_in_order {
     every statement in result { adds_up(statement) }
   }
 
   // Everyone who has earned something has a statement, and it's for the nights that they've lent.
-  spec divide = mark.today.clamp(year.from, year.to)
+  spec divide = mark.today.clamp(period.from, period.to)
   claim if succeeds and is_in_order and db.saved_page(id) is some(page) {
-    states_what_is_earned(result, page, page.former_holders.size + 1, year.from, divide)
+    states_what_is_earned(result, page, page.former_holders.size + 1, period.from, divide)
   }
 
   // The earlier day's figure comes from just the notes that had been written by its close.
   spec notes = db.saved_notes(id)
   spec page_then = history.page_after(notes[..mark.count_written(notes)])
   claim if succeeds and is_in_order and mark.day < mark.today {
-    every it in result { is_balance_on(it.then, page_then, it.tenure, year, mark.day) }
+    every it in result {
+      is_balance_on(it.then, page_then, it.tenure, period, mark.day)
+    }
   }
 
+  year = nights.of_year(which)
   (present, earlier) = (db.page_for(user, id), db.page_at(user, id, mark))
   later_steps = if mark.is_earlier() {
     db.steps_for(user, id, skipped: db.notes_written(id, mark))
@@ -115,7 +123,8 @@ fn of_berth(
     )
     now = credit.balance(present, tenure, year, mark.today)
     is_former = tenure != present.tenure()
-    if is_former and now == Balance {} and corrections.is_empty() { continue }
+    was_paid = present.transfers.any(it => paid.is_for(it.transfer, tenure, which))
+    if is_former and now == Balance {} and corrections.is_empty() and not was_paid { continue }
 
     // The later steps explain each night, and so both the nights that are over and those to come.
     proof {
@@ -136,6 +145,8 @@ fn of_berth(
       since_passed: uncorrected.earned - then.earned,
       corrections,
       now,
+      paid_then: if earlier is some(opened) { paid.total(opened, tenure, which) } else { 0 },
+      paid: paid.total(present, tenure, which),
     })
   }
 

@@ -20,11 +20,14 @@ test "the manager reads and downloads each holder's credit, which follows a boat
     marina.dee.send(Server.corrections.move(seen, nights.date(march(19)), marina.b1, "Swell"))
     marina.dee.send(Server.stays.enter(marina.b1, visit_of("Auk", 1, 2)))
     tab = marina.manager.open_tab("/credit")
-    expect rows(tab, ".holders")
-      == ["Ann | A1 | 2 | €24.00 | €23.38", "Bo | B1 | 1 | €12.00 | €13.00"]
-    expect tab.texts(css(".stats dd")) == ["€36.00", "3", "€36.38"]
+    expect rows(tab, ".holders") == [
+      "Ann | A1 | 2 | €24.00 | €0.00 | €24.00 | €0.00 | €23.38 | Pay",
+      "Bo | B1 | 1 | €12.00 | €0.00 | €12.00 | €0.00 | €13.00 | Pay",
+    ]
+    expect tab.texts(css(".stats dd")) == ["€36.00", "€0.00", "€36.00", "€0.00", "3", "€36.38"]
     tab.click("Download")
-    expect tab.downloads()[0].text().lines()[1..] == ["Ann,A1,2,24.00,23.38", "Bo,B1,1,12.00,13.00"]
+    expect tab.downloads()[0].text().lines()[1..]
+      == ["Ann,A1,2,24.00,0.00,24.00,0.00,23.38", "Bo,B1,1,12.00,0.00,12.00,0.00,13.00"]
   })
 }
 
@@ -36,9 +39,11 @@ test "the manager sees which later notes moved a holder's credit, and they add u
     marina.ann.send(Server.absences.give(marina.a1, march_dates(25, 28)))
     wait_days(1)
     tab = marina.manager.open_tab("/credit?as_of=2027-03-03")
-    expect rows(tab, ".holders")
-      == ["Ann | A1 | €12.00 | +€24.00 | −€12.62 | €23.38", "Bo | B1 | €0.00 | – | – | €0.00"]
-    expect tab.texts(css(".stats dd")) == ["€12.00", "+€24.00", "−€12.62", "€23.38"]
+    expect rows(tab, ".holders") == [
+      "Ann | A1 | €12.00 | €0.00 | +€24.00 | −€12.62 | €23.38",
+      "Bo | B1 | €0.00 | €0.00 | – | – | €0.00",
+    ]
+    expect tab.texts(css(".stats dd")) == ["€12.00", "€0.00", "+€24.00", "−€12.62", "€23.38"]
 
     // The berth's own page explains it in the same way.
     if each(false, true) { tab.click("A1") }
@@ -57,8 +62,10 @@ test "credit stays with the holder who earned it when a berth changes hands" wit
     marina = marina_in_season()
     margin.hand_a1_to_bo(marina)
     tab = marina.manager.open_tab("/credit")
-    expect rows(tab, ".holders")[..2]
-      == ["Ann (former) | A1 | 2 | €24.00 | €0.00", "Bo | A1 | 0 | €0.00 | €0.00"]
+    expect rows(tab, ".holders")[..2] == [
+      "Ann (former) | A1 | 2 | €24.00 | €0.00 | €24.00 | €0.00 | €0.00 | Pay",
+      "Bo | A1 | 0 | €0.00 | €0.00 | €0.00 | €0.00 | €0.00",
+    ]
     tab.click("Later year")
     expect rows(tab, ".holders").size == 2
   })

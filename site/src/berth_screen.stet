@@ -2,7 +2,7 @@
 import time
 import widgets/menus
 import widgets/tabs
-import ../../share/money
+import ../../share/money { Settlement }
 import ../../share/nights { Day }
 import ../../src/absences { Trip }
 import ../../src/account { Me }
@@ -148,10 +148,22 @@ view Totals(sheet: Sheet) {
   summary = sheet.summary else return
 
   <dl class="stats">
-    <div>
-      <dt>"Earned in {sheet.month.year}"</dt><dd>{money.text(summary.balance.earned)}</dd>
-    </div>
+    <SettlementFigures
+      year={sheet.month.year}
+      standing={Settlement { earned: summary.balance.earned, paid: summary.paid }}
+    />
     <div><dt>"Nights lent"</dt><dd>"{summary.nights_lent}"</dd></div>
     <div><dt>"Credit to come"</dt><dd>{money.text(summary.balance.to_come)}</dd></div>
   </dl>
+}
+
+// These go inside a list of stats.
+pub view SettlementFigures(year: Int, standing: Settlement) {
+  <div><dt>"Earned in {year}"</dt><dd>{money.text(standing.earned)}</dd></div>
+  <div><dt>"Paid"</dt><dd>{money.text(standing.paid)}</dd></div>
+  if standing.overpaid() > 0 {
+    <div><dt>"Overpaid"</dt><dd class="red-ink">{money.text(standing.overpaid())}</dd></div>
+  } else {
+    <div><dt>"Left to pay"</dt><dd>{money.text(standing.left())}</dd></div>
+  }
 }

@@ -1,13 +1,14 @@
-// The manager's reckoning of what each holder has earned.
+// The manager's reckoning of what each holder has earned and been paid.
 import browser
 import csv
 import fields
 import time
 import extra/data_table
-import ../../share/money { Money }
-import ../../share/nights
+import ../../share/money { Money, Settlement }
+import ../../share/nights { Year }
 import ../../src/statements { Reckoning, Statement }
 import ./layout { Book }
+import ./payment_forms { Due, TransferDialog }
 import ./ribbon { Ribbon, TurnBack, berth_link }
 import ./since_then { Change, SinceThen }
 import ./year_strip { YearTurner }
@@ -31,6 +32,7 @@ view CreditScreen(edit year: Int? = none, edit as_of: time.Date? = none) at "/cr
   <dl class="stats">
     if @reckoning.is_earlier {
       <div><dt>"Earned then"</dt><dd>{money.text(@lines.sum(it => it.earned_then))}</dd></div>
+      <div><dt>"Paid then"</dt><dd>{money.text(@lines.sum(it => it.paid_then))}</dd></div>
       <div>
         <dt>"Nights since"</dt><dd>{money.signed_text(@lines.sum(it => it.since_passed))}</dd>
       </div>
@@ -40,6 +42,9 @@ view CreditScreen(edit year: Int? = none, edit as_of: time.Date? = none) at "/cr
       <div><dt>"Earned today"</dt><dd>{money.text(@lines.sum(it => it.earned))}</dd></div>
     } else {
       <div><dt>"Earned"</dt><dd>{money.text(@lines.sum(it => it.earned))}</dd></div>
+      <div><dt>"Paid"</dt><dd>{money.text(@lines.sum(it => it.paid))}</dd></div>
+      <div><dt>"Left to pay"</dt><dd>{money.text(@lines.sum(it => it.left))}</dd></div>
+      <div><dt>"Overpaid"</dt><dd>{money.text(@lines.sum(it => it.overpaid))}</dd></div>
       <div><dt>"Nights lent"</dt><dd>"{@lines.sum(it => it.nights_lent)}"</dd></div>
       <div><dt>"Still to come"</dt><dd>{money.text(@lines.sum(it => it.to_come))}</dd></div>
     }
@@ -51,30 +56,55 @@ view CreditScreen(edit year: Int? = none, edit as_of: time.Date? = none) at "/cr
 data Line {
   id: Text,
   berth_id: Text,
+  tenure: Int,
   berth: Text,
   holder: Text,
   nights_lent: Int,
   earned_then: Money,
+  paid_then: Money,
   since_passed: Money,
   corrected: Money,
   earned: Money,
+  paid: Money,
+  left: Money,
+  overpaid: Money,
   to_come: Money,
 }
 
 pub Line is fields.Fields
 
 fn Line.new(statement: Statement) -> Line {
+  standing = Settlement { earned: statement.now.earned, paid: statement.paid }
   Line {
     id: "{statement.berth_id}/{statement.tenure}",
     berth_id: statement.berth_id,
+    tenure: statement.tenure,
     berth: statement.berth,
     holder: statement.holder,
     nights_lent: statement.nights_lent,
     earned_then: statement.then.earned,
+    paid_then: statement.paid_then,
     since_passed: statement.since_passed,
     corrected: statement.corrections.sum(it => it.moved.earned),
     earned: statement.now.earned,
+    paid: statement.paid,
+    left: standing.left(),
+    overpaid: standing.overpaid(),
     to_come: statement.now.to_come,
+  }
+}
+
+// Returns none if the holder is settled.
+fn Line.due(self, year: Year) -> Due? {
+  if @paid == @earned { return none }
+  Due {
+    berth_id: @berth_id,
+    tenure: @tenure,
+    year,
+    berth: @berth,
+    holder: @holder,
+    direction: if @left > 0 { :payment } else { :refund },
+    amount: (@earned - @paid).abs(),
   }
 }
 
@@ -84,10 +114,15 @@ fn columns(is_earlier: Bool) -> List<data_table.Column> {
     data_table.column("berth", "Berth"),
     data_table.column("nights_lent", "Nights lent", hidden: is_earlier),
     data_table.column("earned_then", "Earned then", hidden: not is_earlier),
+    data_table.column("paid_then", "Paid then", hidden: not is_earlier),
     data_table.column("since_passed", "Nights since", hidden: not is_earlier),
     data_table.column("corrected", "Later changes", hidden: not is_earlier),
     data_table.column("earned", if is_earlier { "Earned today" } else { "Earned" }),
+    data_table.column("paid", "Paid", hidden: is_earlier),
+    data_table.column("left", "Left to pay", hidden: is_earlier),
+    data_table.column("overpaid", "Overpaid", hidden: is_earlier),
     data_table.column("to_come", "Still to come", hidden: is_earlier),
+    data_table.Column { ..data_table.actions_column("Settling up"), hidden: is_earlier },
   ]
 }
 
@@ -96,6 +131,7 @@ view HoldersTable(reckoning: Reckoning, lines: List<Line>) {
   live day = nights.date(reckoning.day)
   live as_of: time.Date? = if reckoning.is_earlier { @day } else { none }
   live month = time.YearMonth { year: reckoning.year, month: @day.month }
+  var settling: Due? = none
 
   <data_table.Search table={@table} label="Find a holder"/>
   <data_table.Table
@@ -111,23 +147,50 @@ view HoldersTable(reckoning: Reckoning, lines: List<Line>) {
         "since_passed" => <Change amount={line.since_passed}/>
         "corrected" => <Change amount={line.corrected}/>
         "earned" => <b>{money.text(line.earned)}</b>
+        "paid_then" => "{money.text(line.paid_then)}"
+        "paid" => "{money.text(line.paid)}"
+        "left" => "{money.text(line.left)}"
+        "overpaid" => <span class.red-ink={line.overpaid > 0}>{money.text(line.overpaid)}</span>
         "to_come" => "{money.text(line.to_come)}"
+        "actions" => <Actions line={line} year={reckoning.year} on.settle={@settling = value}/>
         else => "{@table.cell_text(line, field)}"
       }
     }
   </data_table.Table>
   if lines.size > 25 { <data_table.Footer table={@table}/> }
+  if @settling is some(due) { <TransferDialog due={due} on.close={@settling = none}/> }
+}
+
+view Actions(line: Line, year: Year, on.settle: Due) {
+  <div class="row no-print">
+    if line.due(year) is some(due) {
+      verb = if due.direction is :payment { "Pay" } else { "Refund" }
+      whom: Text = "{if due.direction is :refund { "from " } else { "" }}{line.holder}"
+      <button
+        class="small"
+        aria-label="{verb} {whom}, berth {line.berth}"
+        on.click={on.settle(due)}
+      >
+        {verb}
+      </button>
+    }
+  </div>
 }
 
 fn download(year: Int, lines: [Line]) {
   var sheet = csv.Writer.for_people(',', [:words, :words])
-  sheet.write_row(["Holder", "Berth", "Nights lent", "Earned", "Still to come"])
+  sheet.write_row([
+    "Holder", "Berth", "Nights lent", "Earned", "Paid", "Left to pay", "Overpaid", "Still to come",
+  ])
   for line in lines {
     sheet.write_row([
       line.holder,
       line.berth,
       "{line.nights_lent}",
       "{line.earned}",
+      "{line.paid}",
+      "{line.left}",
+      "{line.overpaid}",
       "{line.to_come}",
     ])
   }

@@ -1,0 +1,58 @@
+// The manager's forms for settling up with a holder.
+import widgets/toasts
+import ../../share/money { Money, currency_sign }
+import ../../share/nights { Year }
+import ../../src/entries { Direction }
+import ../../src/payments
+import ./layout { Field, FormButtons, FormDialog }
+
+// What's left to pay to one holder, or what they were overpaid, as the form was opened.
+pub data Due {
+  berth_id: Text,
+  tenure: Int,
+  year: Year,
+  berth: Text,
+  holder: Text,
+  direction: Direction,
+  amount: Money,
+}
+
+pub view TransferDialog(due: Due, on.close) {
+  live is_payment = due.direction is :payment
+
+  <FormDialog
+    title="{due.direction.label} {if @is_payment { "to" } else { "from" }} {due.holder}"
+    on.close={on.close()}
+  >
+    // An amount that was typed and never saved mustn't come back, or turn up for another holder.
+    <form
+      data-never-store=""
+      on.submit={
+        // allow(unchecked-edit): This only adds a note, and the server checks what's left then.
+        await Server.payments.record(due.berth_id, due.tenure, due.year, due.direction, form)
+        toasts.show("{due.direction.label} recorded.", kind: :success)
+        await on.close()
+      }
+    >
+      <p>
+        "For berth {due.berth} in {due.year}, {money.text(due.amount)} "
+        if @is_payment { "is left to pay." } else { "has been overpaid." }
+      </p>
+      <Field
+        label="Amount ({currency_sign})"
+        name="amount"
+        inputmode="decimal"
+        value={due.amount}
+        autocomplete="off"
+        required
+      />
+      <Field
+        label="Remark (optional)"
+        name="remark"
+        placeholder="Only the manager will read this"
+        autocomplete="off"
+      />
+      <FormButtons submit="Sign the book" on.cancel={on.close()}/>
+    </form>
+  </FormDialog>
+}
