@@ -166,7 +166,7 @@ pub fn State.remark_for(self, user: User, berth_id: Str, number: Int) -> Remark?
   claim if is_holder(user) { result is none }
 
   change = (try @notes.get((berth_id, number))).change
-  if change is :transfer(_, _) and not may(user, :manage) { return none }
+  if change is (:transfer(_, _) | :struck_transfer(_)) and not may(user, :manage) { return none }
   if @remarks.get((berth_id, number)) is some(stored) { return for_staff(user, stored) }
   :answer(_, :declined(typed)) = change else return none
   if may(user, :see_harbor) and not typed.is_blank() { typed } else { none }

@@ -160,6 +160,7 @@ fn try_staff_routes(outsider: TestClient, booking: Booking, away: Span, other_be
   _ = outsider.post_call(Server.returns.grant(dispute, [other_berth_id]))
   _ = outsider.post_call(Server.returns.decline(dispute, :call_office, booking.visit.boat))
   _ = outsider.post_call(Server.sample.load())
+  _ = outsider.post_call(Server.payments.strike_out(booking.berth_id, 4, "A guess"))
   _ = outsider.post_call(Server.payments.record(booking.berth_id, 0, 2027, :payment, 12, ""))
   _ = outsider.post_call(
     Server.corrections.move(Seen.of(booking), nights.date(march(10)), other_berth_id, "A guess")

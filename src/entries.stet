@@ -58,6 +58,7 @@ pub type Change =
   | answer(id: Int, answer: Answer)
   | split(id: Int, gap: Span, later_id: Int)
   | transfer(id: Int, transfer: Transfer)
+  | struck_transfer(id: Int)
 
 // The name and the role are the writer's at the time, whatever they become later. A sample
 // signature has a made-up name and time, and the margin says so.

@@ -17,8 +17,8 @@ pub data Shift { night: Day, tenure: Tenure, amount: Money }
 // A stay, with just those of its nights that the reader may see.
 pub data Lending { visitor_id: Text, size: Dimensions, nights: List<Span>, rate: Rate }
 
-// A payment or a refund, with what its holder was called when the note was written.
-pub data Settling { id: Int, transfer: Transfer, holder: Text }
+// A payment or a refund that a note recorded or struck out, with what its holder was called then.
+pub data Settling { id: Int, transfer: Transfer, holder: Text, strikes_out: Bool }
 
 // The entry that a note is about, as it stood and as the note left it.
 pub type Effect =
@@ -114,15 +114,24 @@ fn step(page: Page, number: Int, note: Note, holder: Tenure?) -> Step? {
     return Step { number, signature, effect: :stay(was, now), shifts }
   }
 
-  if change is :transfer(id, transfer) {
-    if holder is not none and holder != transfer.tenure { return none }
-    settling = Settling { id, transfer, holder: page.holders()[transfer.tenure].name }
+  if settling_by(page, change) is some(settling) {
+    if holder is not none and holder != settling.transfer.tenure { return none }
     return Step { number, signature, effect: :settling(settling) }
   }
 
   if holder is not none and holder != whose(page, change) { return none }
   was = if number == 1 and change is :berth(_) { none } else { standing(page, change) }
   Step { number, signature, effect: :other(was, without_typed_reply(change)) }
+}
+
+fn settling_by(page: Page, change: Change) -> Settling? {
+  (id, transfer, strikes_out) = match change {
+    :transfer(id, transfer) => (id, transfer, false)
+    :struck_transfer(id) => (id, page.counting(id) else panic("it counted until now"), true)
+    else => return none
+  }
+
+  Settling { id, transfer, holder: page.holders()[transfer.tenure].name, strikes_out }
 }
 
 // The staff get that from `State.remark_for`.
@@ -161,7 +170,7 @@ fn standing(page: Page, change: Change) -> Change? {
     :stay(id, _) | :split(id, _, _) => :stay(id, try page.stays.get(id))
     :absence(id, _) | :early_return(id, _) | :answer(id, _) =>
       :absence(id, try page.absences.get(id))
-    :transfer(_, _) => none
+    :transfer(_, _) | :struck_transfer(_) => none
   }
 }
 

@@ -42,6 +42,7 @@ pub data Sheet {
   month: time.YearMonth,
   nights: List<Night>,
   margin: List<MarginNote>,
+  strikable: List<Int>,  // the notes whose payment or refund still counts, and only for the manager
   summary: Summary?,
 }
 
@@ -75,6 +76,11 @@ export query sheet(
     month: open_month,
     nights: nights_of(db, user, page, nights.of_year(year)),
     margin: steps.map(step => margin.note(db, user, zone, id, step)),
+    strikable: if may(user, :manage) {
+      page.transfers.filter(it => not it.is_struck_out).map(it => it.id)
+    } else {
+      []
+    },
     summary: if may(user, :see_credit) { summary(page, year, today) } else { none },
   }
 }

@@ -59,17 +59,22 @@ fn heading(db: State, user: User, effect: Effect) -> Text {
       (_, :answer(_, :granted)) => "Early return granted"
       (_, :answer(_, :declined(_) | :declined_with(_))) => "Early return declined"
       (_, :answer(_, :withdrawn)) => "Early return withdrawn"
-      (_, :stay(_, _) | :split(_, _, _) | :transfer(_, _)) => panic("it has an effect of its own")
+      (_, :stay(_, _) | :split(_, _, _) | :transfer(_, _) | :struck_transfer(_)) =>
+        panic("it has an effect of its own")
     }
   }
 }
 
-fn settling_heading(settling: Settling) -> Text { "{settling.transfer.direction.label} recorded" }
+fn settling_heading(settling: Settling) -> Text {
+  "{settling.transfer.direction.label} {if settling.strikes_out { "struck out" } else { "recorded" }}"
+}
 
-fn settling_line(settling: Settling) -> Line {
-  Settling { transfer, holder, .. } = settling
+fn settling_lines(settling: Settling) -> List<Line> {
+  Settling { id, transfer, holder, strikes_out } = settling
   way = if transfer.direction is :payment { "to" } else { "from" }
-  Line { was: none, now: "{money.text(transfer.amount)} {way} {holder}, for {transfer.year}" }
+  entry: Text = "{money.text(transfer.amount)} {way} {holder}, for {transfer.year}"
+  if not strikes_out { return [Line { was: none, now: entry }] }
+  [Line { was: entry, now: "Note {id} no longer counts" }]
 }
 
 fn boat_name(db: State, user: User, stay: Lending) -> Text {
@@ -79,7 +84,7 @@ fn boat_name(db: State, user: User, stay: Lending) -> Text {
 fn lines(db: State, user: User, effect: Effect, written: Moment) -> List<Line> {
   match effect {
     :stay(was, now) => compared(stay_parts(db, user, was), stay_parts(db, user, now))
-    :settling(settling) => [settling_line(settling)]
+    :settling(settling) => settling_lines(settling)
     :other(before, change) => {
       was = parts(db, user, before, written)
       now = parts(db, user, change, written, replaced_id: account_of(before))

@@ -145,3 +145,8 @@ pub fn Marina.pay_ann(self, amount: Amount, remark: Remark = "") {
 pub fn Marina.refund_from_ann(self, amount: Amount) {
   @manager.send(Server.payments.record(@a1, 0, 2027, :refund, amount, ""))
 }
+
+// The notes that `in_october` writes on A1's page are 1 to 3.
+pub fn Marina.strike_out_note(self, number: Int) {
+  @manager.send(Server.payments.strike_out(@a1, number, "Wrong cheque"))
+}

@@ -20,6 +20,8 @@ pub type Objection =
   | cannot_split
   | more_than_left(Money)
   | more_than_overpaid(Money)
+  | nothing_to_strike_out
+  | paid_below_zero
 
 // No sentence names a visitor, since a holder may be reading it.
 pub fn Objection.sentence(self, berth: Berth) -> Text {
@@ -40,6 +42,8 @@ pub fn Objection.sentence(self, berth: Berth) -> Text {
     :more_than_left(left) => "Only {money.text(left)} is left to pay."
     :more_than_overpaid(over) if over == 0 => "Nothing has been overpaid."
     :more_than_overpaid(over) => "Only {money.text(over)} has been overpaid."
+    :nothing_to_strike_out => "That isn't a payment or a refund that still counts."
+    :paid_below_zero => "That would leave more refunded than paid. Strike out the refund first."
   }
 }
 
@@ -59,6 +63,7 @@ pub fn to_change(page: Page, change: Change) -> Objection? {
     :split(id, gap, later_id)
       if page.stays.get(id)?.nights.around(gap) is none or page.stays.has(later_id) => :cannot_split
     :transfer(_, transfer) => to_transfer(page, transfer)
+    :struck_transfer(id) => to_striking_out(page, id)
     else => none
   }
 }
@@ -195,4 +200,10 @@ fn to_transfer(page: Page, transfer: Transfer) -> Objection? {
     :refund if amount > standing.overpaid() => :more_than_overpaid(standing.overpaid())
     else => none
   }
+}
+
+fn to_striking_out(page: Page, id: Int) -> Objection? {
+  transfer = page.counting(id) else return :nothing_to_strike_out
+  so_far = paid.total(page, transfer.tenure, transfer.year)
+  if so_far < paid.added_by(transfer) { :paid_below_zero } else { none }
 }

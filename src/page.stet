@@ -5,8 +5,9 @@ import ./entries { Absence, Berth, Change, EarlyReturn, Holder, Note, Stay, Tenu
 import ./history { page_after }
 import ./meaning { covers }
 
-// A payment or a refund on a page. Its id is its note's number.
-pub data Recorded { id: Int, transfer: Transfer }
+// A payment or a refund on a page. Its id is its note's number. One that's struck out stays, but
+// no longer counts.
+pub data Recorded { id: Int, transfer: Transfer, is_struck_out: Bool = false }
 
 pub data Page {
   berth: Berth,
@@ -43,6 +44,15 @@ pub fn Page.stay_on(self, night: Day) -> read Stay? {
   }
 
   none
+}
+
+fn Page.position_of_counting(self, id: Int) -> Int? {
+  @transfers.find_where(it => it.id == id and not it.is_struck_out)
+}
+
+// The payment or refund with this id, unless it has been struck out.
+pub fn Page.counting(self, id: Int) -> Transfer? {
+  @transfers[try @position_of_counting(id)].transfer
 }
 
 // Whether the holder is waiting to hear if they can have this night back.
@@ -135,6 +145,7 @@ pub fn Page.apply(edit self, change: Change) {
       @stays[later_id] = Stay { ..stay, nights: later }
     }
     :transfer(id, transfer) => @transfers.push(Recorded { id, transfer })
+    :struck_transfer(id) => @transfers[@position_of_counting(id) else return].is_struck_out = true
   }
 }
 

@@ -16,7 +16,9 @@ pub fn added_by(transfer: Transfer) -> Money {
 }
 
 pub fn total(page: Page, tenure: Tenure, year: Year) -> Money {
-  page.transfers.filter(it => is_for(it.transfer, tenure, year)).sum(it => added_by(it.transfer))
+  page.transfers
+    .filter(it => is_for(it.transfer, tenure, year) and not it.is_struck_out)
+    .sum(it => added_by(it.transfer))
 }
 
 pub fn settlement(page: Page, tenure: Tenure, year: Year, today: Day) -> Settlement {

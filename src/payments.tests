@@ -5,7 +5,7 @@ import server/scenarios { TestClient }
 import ../share/money { Settlement }
 import ./main { play, play_in }
 import ./margin { newest_note }
-import ./marina { Marina, june_dates, october_dates }
+import ./marina { Marina, wait_days, june_dates, october_dates }
 import ./ledger { rows }
 import ./people
 import ./corrections
@@ -227,5 +227,93 @@ test "a former holder who had a payment stays listed, though they've earned noth
       == "Ann (former) | A1 | 0 | €0.00 | €0.00 | €0.00 | €0.00 | €0.00"
     office.click("Later year")
     expect rows(office, ".holders").size == 2
+  })
+}
+
+// ## Mistakes
+
+test "a payment or refund is struck out once, and never so that Paid goes below zero" {
+  play(() => {
+    marina = Marina.in_october()
+    (payment, refund) = (4, 6)
+    marina.pay_ann(120)
+    marina.correct("Puffin", june_dates(1, 9))
+    marina.refund_from_ann(24)
+    expect marina.strike_out_note(payment) fails e and e.message.contains("more refunded than paid")
+    for other in [copy marina.ann, copy marina.dee] {
+      expect other.send(Server.payments.strike_out(marina.a1, refund, "Mine")) fails e
+        and e.kind is :forbidden
+    }
+
+    marina.strike_out_note(refund)
+    expect standing(marina, marina.ann) == Settlement { earned: 96, paid: 120 }
+    marina.strike_out_note(payment)
+    expect standing(marina, marina.ann) == Settlement { earned: 96, paid: 0 }
+    for number in 0..10 {
+      expect marina.strike_out_note(number) fails e and e.message.contains("that still counts")
+    }
+
+    margin = marina.ann.send(Server.ledger.sheet(marina.a1, none, none))?.margin else never
+    expect margin[3..].map(it => it.heading) == [
+      "Payment recorded", "Visitor corrected", "Refund recorded", "Refund struck out",
+      "Payment struck out",
+    ]
+  })
+}
+
+test "the manager strikes a payment out from the margin, and only they read why" with test_tabs {
+  play(() => {
+    marina = Marina.in_october()
+    marina.pay_ann(50)
+    page: Text = "/berths/{marina.a1}"
+    expect not marina.ann.open_tab(page).is_visible("Strike out")
+    office = marina.manager.open_tab(page)
+    office.click("Strike out note 4")
+    office.type("Why", " ")
+    office.click("Strike it out")
+    expect standing(marina, marina.ann).paid == 50
+    office.type("Why", "It bounced")
+    office.click("Strike it out")
+
+    told: List<Text> = ["Payment struck out", "€50.00 to Ann, for 2027", "Note 4 no longer counts"]
+    signed: Text = "Harbor Manager, manager, 1 Oct 2027, 09:00"
+    expect newest_note(office) == told + ["“It bounced”", signed]
+    expect not office.is_visible("Strike out")
+
+    (home, pontoon) = (marina.ann.open_tab(page), marina.dee.open_tab(page))
+    expect newest_note(home) == told + [signed] and not home.received_text().contains("bounced")
+    expect pontoon.texts(css(".margin strong")) == ["Page opened"]
+  })
+}
+
+// Ann is paid €50 on the 2nd and €70 on the 3rd, and the €50 is struck out on the 4th. It's the
+// 6th.
+pub fn marina_with_a_mistake() -> Marina {
+  marina = Marina.in_october()
+  wait_days(1)
+  marina.pay_ann(50)
+  wait_days(1)
+  marina.pay_ann(70)
+  wait_days(1)
+  marina.strike_out_note(4)
+  wait_days(2)
+  marina
+}
+
+test "turned back, Paid is as it stood at each day's close, and isn't a change to credit"
+    with test_tabs {
+  play(() => {
+    office = marina_with_a_mistake().manager.open_tab("/credit?as_of=2027-10-01")
+    for paid in ["€0.00", "€50.00", "€120.00", "€70.00"] {
+      expect rows(office, ".holders")[0] == "Ann | A1 | €120.00 | {paid} | – | – | €120.00"
+      expect office.texts(css(".stats dt, .stats dd"))[2..4] == ["Paid then", paid]
+      expect office.is_visible("Nothing written since then has moved the credit for 2027.")
+      office.click("Day after")
+    }
+
+    office.visit("/credit?as_of=2027-10-02")
+    office.click("A1")
+    expect office.texts(css(".stats dd"))[..3] == ["€120.00", "€50.00", "€70.00"]
+    expect not office.is_visible("Strike out")
   })
 }

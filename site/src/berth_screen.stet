@@ -48,7 +48,7 @@ view BerthScreen(
       <Ribbon day={sheet.today} as_of={edit @as_of}/>
       <Totals sheet={sheet}/>
       <LaterNotes id={id} sheet={sheet}/>
-      <Nights sheet={sheet} on.turn={@month = value}/>
+      <Nights id={id} sheet={sheet} on.turn={@month = value}/>
     } else {
       <PresentPage id={id} me={@me} sheet={sheet} all_trips={@all_trips} on.turn={@month = value}/>
     }
@@ -79,7 +79,7 @@ view PresentPage(id: Text, me: Me, sheet: Sheet, all_trips: List<Trip>, on.turn:
   </tabs.Tabs>
   <tabs.Panel id="parts" class="stack">
     match @open_part {
-      :nights => <Nights sheet={sheet} on.turn={on.turn(value)}/>
+      :nights => <Nights id={id} sheet={sheet} on.turn={on.turn(value)}/>
       :away => <Trips trips={all_trips} today={sheet.today} may_change={@may_give_dates}/>
       :visitors => <BerthVisitors berth_id={id} year={sheet.month.year}/>
     }
@@ -92,17 +92,17 @@ view LaterNotes(id: Text, sheet: Sheet) {
   if @reckoning is some(reckoning) { <SinceThen reckoning={reckoning}/> }
 }
 
-view Nights(sheet: Sheet, on.turn: time.YearMonth) {
+view Nights(id: Text, sheet: Sheet, on.turn: time.YearMonth) {
   <YearStrip sheet={sheet} on.turn={on.turn(value)}/>
-  <Spread sheet={sheet} key="{sheet.month}"/>
+  <Spread id={id} sheet={sheet} key="{sheet.month}"/>
 }
 
-view Spread(sheet: Sheet) {
+view Spread(id: Text, sheet: Sheet) {
   var picked: Day? = none
 
   <div class="spread">
     <NightsTable sheet={sheet} picked={edit @picked}/>
-    <Margin sheet={sheet} picked={edit @picked}/>
+    <Margin berth_id={id} sheet={sheet} picked={edit @picked}/>
   </div>
 }
 

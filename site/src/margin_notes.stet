@@ -4,10 +4,12 @@ import ../../share/money { Money }
 import ../../share/nights { Day }
 import ../../src/ledger { Sheet }
 import ../../src/margin { MarginNote }
+import ./payment_forms { StrikeOutDialog }
 
 // It has the notes about the month that's open, or just those about the night that's picked.
-pub view Margin(sheet: Sheet, edit picked: Day?) {
+pub view Margin(berth_id: Text, sheet: Sheet, edit picked: Day?) {
   var shows_all = false
+  var striking: MarginNote? = none
   live first = @picked else sheet.month.first_day().day_number()
   live last = @picked else sheet.month.last_day().day_number()
   live shown = sheet.margin.filter(note => {
@@ -44,10 +46,24 @@ pub view Margin(sheet: Sheet, edit picked: Day?) {
               .filter(shift => @picked is none or @picked == shift.night)
               .sum(shift => shift.amount)}
           />
+          if not sheet.is_earlier and sheet.strikable.has(note.number) {
+            <button
+              class="link no-print"
+              aria-label="Strike out note {note.number}"
+              on.click={@striking = note}
+            >
+              "Strike out"
+            </button>
+          }
         </li>
       }
     </ol>
   </aside>
+  if @striking is some(note) {
+    <StrikeOutDialog berth_id={berth_id} id={note.number} on.close={@striking = none}>
+      <NoteText note={note}/>
+    </StrikeOutDialog>
+  }
 }
 
 fn is_about(note: MarginNote, first: Day, last: Day) -> Bool {

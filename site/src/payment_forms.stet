@@ -56,3 +56,27 @@ pub view TransferDialog(due: Due, on.close) {
     </form>
   </FormDialog>
 }
+
+// `children` shows the note.
+pub view StrikeOutDialog(berth_id: Text, id: Int, on.close, children: view()) {
+  <FormDialog title="Strike out note {id}" on.close={on.close()}>
+    <form
+      data-never-store=""
+      on.submit={
+        await Server.payments.strike_out(berth_id, id, form)
+        await on.close()
+      }
+    >
+      children()
+      <p>"This is for a mistake. The note stays in the margin, but no longer counts."</p>
+      <Field
+        label="Why"
+        name="reason"
+        placeholder="Only the manager will read this"
+        autocomplete="off"
+        required
+      />
+      <FormButtons submit="Strike it out" on.cancel={on.close()}/>
+    </form>
+  </FormDialog>
+}
