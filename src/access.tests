@@ -11,6 +11,7 @@ import ../share/money { Fee, Rate }
 import ../share/nights { Span }
 import ./entries { EarlyReturn }
 import ./page { march, march_nights }
+import ./payments { PayList }
 import ./returns { Clash, Dispute }
 import ./absences { Trip }
 import ./stays { Booking, Visit }
@@ -160,6 +161,8 @@ fn try_staff_routes(outsider: TestClient, booking: Booking, away: Span, other_be
   _ = outsider.post_call(Server.returns.grant(dispute, [other_berth_id]))
   _ = outsider.post_call(Server.returns.decline(dispute, :call_office, booking.visit.boat))
   _ = outsider.post_call(Server.sample.load())
+  _ = outsider.post_call(Server.payments.list(2027))
+  _ = outsider.post_call(Server.payments.pay_everyone(Seen.of(PayList { year: 2027, payees: [] })))
   _ = outsider.post_call(Server.payments.strike_out(booking.berth_id, 4, "A guess"))
   _ = outsider.post_call(Server.payments.record(booking.berth_id, 0, 2027, :payment, 12, ""))
   _ = outsider.post_call(

@@ -23,6 +23,11 @@ pub fn Page.tenure(self) -> Tenure { @former_holders.size }
 // Everyone who has held the berth, by tenure.
 pub fn Page.holders(self) -> List<Holder> { @former_holders + [@berth.holder] }
 
+// What a list of everyone's credit calls one of them.
+pub fn Page.holder_label(self, tenure: Tenure) -> Text {
+  if tenure == @tenure() { @berth.holder.name } else { "{@former_holders[tenure].name} (former)" }
+}
+
 pub fn Page.is_away(self, night: Day) -> Bool {
   claim result == meaning.is_away(self, night)
 

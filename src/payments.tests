@@ -9,6 +9,7 @@ import ./marina { Marina, wait_days, june_dates, october_dates }
 import ./ledger { rows }
 import ./people
 import ./corrections
+import ./absences
 
 with scenarios
 
@@ -315,5 +316,87 @@ test "turned back, Paid is as it stood at each day's close, and isn't a change t
     office.click("A1")
     expect office.texts(css(".stats dd"))[..3] == ["€120.00", "€50.00", "€70.00"]
     expect not office.is_visible("Strike out")
+  })
+}
+
+// ## Paying everyone
+
+// Each note about money on both pages, in words.
+fn transfers(marina: Marina) -> List<Text> {
+  [copy marina.a1, copy marina.b1].flat_map(id => {
+    margin = marina.manager.send(Server.ledger.sheet(id, none, none))?.margin else never
+    margin.filter(it => it.heading.ends_with("recorded")).map(it => it.lines[0].now else never)
+  })
+}
+
+test "a list that has changed pays nobody, and of two managers who sign at once one is refused" {
+  play(() => {
+    marina = Marina.in_october()
+    managers = [copy marina.manager, people.invited("max", :manager).0]
+    stale = marina.manager.send(Server.payments.list(2027))
+    expect stale.payees.map(it => "{it.holder} {it.amount}") == ["Ann 120.00", "Bo 100.00"]
+    marina.correct("Tern", june_dates(4, 7))
+    expect marina.manager.send(Server.payments.pay_everyone(Seen.of(stale))) fails e
+      and e.code == "changed_elsewhere"
+    expect transfers(marina).is_empty()
+
+    signing = Server.payments.pay_everyone(Seen.of(marina.manager.send(Server.payments.list(2027))))
+    for other in [copy marina.ann, copy marina.dee] {
+      expect other.send(signing) fails e and e.kind is :forbidden
+    }
+
+    simulate(only: [], () => {
+      replies = tasks.map_index(2, i => managers[i].post_call(signing)).sorted_by(it => it.status())
+      expect replies[0].status() == 200 and replies[1].body.contains("changed_elsewhere")
+      expect transfers(marina) == ["€120.00 to Ann, for 2027", "€75.00 to Bo, for 2027"]
+    })
+  })
+}
+
+test "the list has former holders and what's left of a part payment, but nobody who is overpaid" {
+  play(() => {
+    marina = Marina.in_october()
+    Marina { manager, a1, b1, .. } = marina
+    marina.pay_ann(50)
+    manager.send(Server.payments.record(b1, 0, 2027, :payment, 100, ""))
+    marina.correct("Tern", june_dates(4, 7))
+    marina.hand_a1_to_cy().send(Server.absences.give(a1, october_dates(1, 9)))
+    marina.enter_in(a1, "Skua", october_dates(1, 5))
+    wait_days(1)
+
+    // A night that passes changes the list too.
+    stale = manager.send(Server.payments.list(2027))
+    wait_days(1)
+    expect manager.send(Server.payments.pay_everyone(Seen.of(stale))) fails e
+      and e.code == "changed_elsewhere"
+
+    list = manager.send(Server.payments.list(2027))
+    expect list.payees.map(it => "{it.holder} {it.amount}") == ["Ann (former) 70.00", "Cy 24.00"]
+    manager.send(Server.payments.pay_everyone(Seen.of(list)))
+    expect transfers(marina)[1..3] == ["€70.00 to Ann, for 2027", "€24.00 to Cy, for 2027"]
+    expect manager.send(Server.payments.list(2027)).payees.is_empty()
+  })
+}
+
+test "the manager is shown the new list if it changed before they signed" with test_tabs {
+  play(() => {
+    marina = Marina.in_october()
+    office = marina.manager.open_tab("/credit")
+    office.click("Pay everyone")
+    expect rows(office, ".payees") == ["Ann | A1 | €120.00", "Bo | B1 | €100.00"]
+    expect office.texts(css(".stats dd")) == ["€220.00"]
+
+    // The page may or may not have heard of the correction.
+    marina.correct("Tern", june_dates(4, 7))
+    scenarios.wait(each(0s, 30s))
+    office.click("Sign the book")
+    expect transfers(marina).is_empty()
+    expect rows(office, ".payees") == ["Ann | A1 | €120.00", "Bo | B1 | €75.00"]
+    expect office.texts(css(".stats dd")) == ["€195.00"]
+
+    office.click("Sign the book")
+    expect office.texts(css(".stats dd"))[..4] == ["€195.00", "€195.00", "€0.00", "€0.00"]
+    office.click("Pay everyone")
+    expect office.is_visible("Nobody has anything left to pay for 2027.")
   })
 }

@@ -101,7 +101,7 @@ fn of_berth(
   }
 
   var found = List<Statement>()
-  for tenure, holder in present.holders() {
+  for tenure in 0..=present.tenure() {
     invariant if is_in_order {
       every statement in found { adds_up(statement) }
     }
@@ -139,7 +139,7 @@ fn of_berth(
       berth_id: id,
       tenure,
       berth: present.berth.name,
-      holder: if is_former { "{holder.name} (former)" } else { holder.name },
+      holder: present.holder_label(tenure),
       nights_lent: credit.nights_lent(present, tenure, year, mark.today),
       then,
       since_passed: uncorrected.earned - then.earned,

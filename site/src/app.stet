@@ -8,6 +8,7 @@ import ./credit_screen
 import ./harbor_screen
 import ./home_screen
 import ./layout { Cover, Layout }
+import ./pay_everyone_screen
 import ./people_screen
 import ./reset_screens
 import ./returns_screen

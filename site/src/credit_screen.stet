@@ -25,6 +25,7 @@ view CreditScreen(edit year: Int? = none, edit as_of: time.Date? = none) at "/cr
       <TurnBack as_of={edit @as_of}/>
       if not @reckoning.is_earlier {
         <button on.click={download(@reckoning.year, @lines)}>"Download"</button>
+        <a class="button primary" href="/credit/{@reckoning.year}/pay">"Pay everyone"</a>
       }
     </div>
   </header>
