@@ -142,6 +142,17 @@ pub fn State.steps_for(self, user: User, berth_id: Str, skipped: Int = 0) -> Lis
   steps
 }
 
+// The margin as one of the berth's holders reads it. Only the manager may ask for another's.
+pub fn State.steps_of_holder(self, user: User, berth_id: Str, tenure: Tenure) -> List<Step> {
+  permit(user, :see_credit)
+  present = @page_for(user, berth_id).tenure()
+  if not (tenure == present or (0 <= tenure < present and may(user, :manage))) {
+    fail calls.not_found("There's no such statement in your book.")
+  }
+
+  history.steps(@notes_of(berth_id), holder: tenure)
+}
+
 // The owner of every private row.
 const staff = "staff"
 

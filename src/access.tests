@@ -20,6 +20,7 @@ import ./corrections
 import ./harbor
 import ./sample
 import ./payments
+import ./holder_statements
 
 // This finds each export by itself, and fails if one holder can see or change what's another's, or
 // if anyone can use what their role may not.
@@ -161,6 +162,10 @@ fn try_staff_routes(outsider: TestClient, booking: Booking, away: Span, other_be
   _ = outsider.post_call(Server.returns.grant(dispute, [other_berth_id]))
   _ = outsider.post_call(Server.returns.decline(dispute, :call_office, booking.visit.boat))
   _ = outsider.post_call(Server.sample.load())
+  for tenure in 0..2 {
+    _ = outsider.post_call(Server.holder_statements.open(booking.berth_id, tenure, 2027))
+  }
+
   _ = outsider.post_call(Server.payments.list(2027))
   _ = outsider.post_call(Server.payments.pay_everyone(Seen.of(PayList { year: 2027, payees: [] })))
   _ = outsider.post_call(Server.payments.strike_out(booking.berth_id, 4, "A guess"))

@@ -27,7 +27,7 @@ pub data Night {
 pub Night is fields.Fields
 
 // The present holder's credit for the year, and what they've been paid for it.
-pub data Summary { share: Int, nights_lent: Int, balance: Balance, paid: Money }
+pub data Summary { tenure: Int, share: Int, nights_lent: Int, balance: Balance, paid: Money }
 
 pub data Sheet {
   name: Text,
@@ -88,6 +88,7 @@ export query sheet(
 fn summary(page: Page, year: Year, today: Day) -> Summary {
   period = nights.of_year(year)
   Summary {
+    tenure: page.tenure(),
     share: page.berth.rate.share,
     nights_lent: credit.nights_lent(page, page.tenure(), period, today),
     balance: credit.balance(page, page.tenure(), period, today),

@@ -132,7 +132,7 @@ test "the manager pays part of it, and the screens and the download say what's l
     office.type("Amount (€)", "50")
     office.click("Sign the book")
     expect rows(office, ".holders")[0]
-      == "Ann | A1 | 10 | €120.00 | €50.00 | €70.00 | €0.00 | €0.00 | Pay"
+      == "Ann | A1 | 10 | €120.00 | €50.00 | €70.00 | €0.00 | €0.00 | Statement Pay"
     office.click("Download")
     expect office.downloads()[0].text().lines() == [
       "Holder,Berth,Nights lent,Earned,Paid,Left to pay,Overpaid,Still to come",
@@ -171,7 +171,7 @@ test "the form refuses too much, nothing, less than nothing and a long remark" w
     office.type("Remark (optional)", "é".repeat(300))
     office.click("Sign the book")
     expect rows(office, ".holders")[0]
-      == "Ann | A1 | 10 | €120.00 | €120.00 | €0.00 | €0.00 | €0.00"
+      == "Ann | A1 | 10 | €120.00 | €120.00 | €0.00 | €0.00 | €0.00 | Statement"
   })
 }
 
@@ -203,7 +203,8 @@ test "what's left and what's overpaid are totaled apart, and the manager records
     office.click("Refund from Ann, berth A1")
     expect office.value("Amount (€)") == "24.00"
     office.click("Sign the book")
-    expect rows(office, ".holders")[0] == "Ann | A1 | 8 | €96.00 | €96.00 | €0.00 | €0.00 | €0.00"
+    expect rows(office, ".holders")[0]
+      == "Ann | A1 | 8 | €96.00 | €96.00 | €0.00 | €0.00 | €0.00 | Statement"
     expect newest_note(marina.ann.open_tab("/"))[..2]
       == ["Refund recorded", "€24.00 from Ann, for 2027"]
   })
@@ -218,14 +219,14 @@ test "a former holder who had a payment stays listed, though they've earned noth
     marina.dee.send(Server.corrections.strike_out(Seen.of(marina.booking("Puffin")), "Never came"))
     office = marina.manager.open_tab("/credit")
     expect rows(office, ".holders")[..2] == [
-      "Ann (former) | A1 | 0 | €0.00 | €120.00 | €0.00 | €120.00 | €0.00 | Refund",
-      "Cy | A1 | 0 | €0.00 | €0.00 | €0.00 | €0.00 | €0.00",
+      "Ann (former) | A1 | 0 | €0.00 | €120.00 | €0.00 | €120.00 | €0.00 | Statement Refund",
+      "Cy | A1 | 0 | €0.00 | €0.00 | €0.00 | €0.00 | €0.00 | Statement",
     ]
 
     office.click("Refund from Ann (former), berth A1")
     office.click("Sign the book")
     expect rows(office, ".holders")[0]
-      == "Ann (former) | A1 | 0 | €0.00 | €0.00 | €0.00 | €0.00 | €0.00"
+      == "Ann (former) | A1 | 0 | €0.00 | €0.00 | €0.00 | €0.00 | €0.00 | Statement"
     office.click("Later year")
     expect rows(office, ".holders").size == 2
   })

@@ -7,6 +7,7 @@ import ./account_mail
 import ./berths
 import ./corrections
 import ./harbor
+import ./holder_statements
 import ./ledger
 import ./payments
 import ./people
@@ -31,6 +32,7 @@ pub fn add(edit router: backend.Router) {
   berths.add_routes(edit router)
   corrections.add_routes(edit router)
   harbor.add_routes(edit router)
+  holder_statements.add_routes(edit router)
   ledger.add_routes(edit router)
   payments.add_routes(edit router)
   people.add_routes(edit router)

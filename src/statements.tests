@@ -21,8 +21,8 @@ test "the manager reads and downloads each holder's credit, which follows a boat
     marina.dee.send(Server.stays.enter(marina.b1, visit_of("Auk", 1, 2)))
     tab = marina.manager.open_tab("/credit")
     expect rows(tab, ".holders") == [
-      "Ann | A1 | 2 | €24.00 | €0.00 | €24.00 | €0.00 | €23.38 | Pay",
-      "Bo | B1 | 1 | €12.00 | €0.00 | €12.00 | €0.00 | €13.00 | Pay",
+      "Ann | A1 | 2 | €24.00 | €0.00 | €24.00 | €0.00 | €23.38 | Statement Pay",
+      "Bo | B1 | 1 | €12.00 | €0.00 | €12.00 | €0.00 | €13.00 | Statement Pay",
     ]
     expect tab.texts(css(".stats dd")) == ["€36.00", "€0.00", "€36.00", "€0.00", "3", "€36.38"]
     tab.click("Download")
@@ -63,8 +63,8 @@ test "credit stays with the holder who earned it when a berth changes hands" wit
     margin.hand_a1_to_bo(marina)
     tab = marina.manager.open_tab("/credit")
     expect rows(tab, ".holders")[..2] == [
-      "Ann (former) | A1 | 2 | €24.00 | €0.00 | €24.00 | €0.00 | €0.00 | Pay",
-      "Bo | A1 | 0 | €0.00 | €0.00 | €0.00 | €0.00 | €0.00",
+      "Ann (former) | A1 | 2 | €24.00 | €0.00 | €24.00 | €0.00 | €0.00 | Statement Pay",
+      "Bo | A1 | 0 | €0.00 | €0.00 | €0.00 | €0.00 | €0.00 | Statement",
     ]
     tab.click("Later year")
     expect rows(tab, ".holders").size == 2

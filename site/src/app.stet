@@ -13,6 +13,7 @@ import ./people_screen
 import ./reset_screens
 import ./returns_screen
 import ./sign_in { SignInForm }
+import ./statement_screen
 import ./visitors_screen
 
 // The page's settings, which an ordinary app leaves as they are.

@@ -14,6 +14,7 @@ import ./margin_notes { Margin }
 import ./nights_table { NightsTable }
 import ./ribbon { Ribbon, TurnBack }
 import ./since_then { SinceThen }
+import ./statement_screen { SettlementFigures, statement_link }
 import ./trip_forms { GiveDatesDialog }
 import ./trips { Trips, WaitingNotice }
 import ./visitors_screen { BerthVisitors }
@@ -111,6 +112,11 @@ type Form = dates_away | particulars | handover
 view Buttons(id: Text, me: Me, sheet: Sheet) {
   var open_form: Form? = none
 
+  if sheet.summary is some(summary) {
+    <a class="button ghost" href={statement_link(id, summary.tenure, sheet.month.year)}>
+      "Statement"
+    </a>
+  }
   if me.rights.has(:manage) {
     <menus.Menu class="ghost">
       view label() { "Particulars" }
@@ -155,15 +161,4 @@ view Totals(sheet: Sheet) {
     <div><dt>"Nights lent"</dt><dd>"{summary.nights_lent}"</dd></div>
     <div><dt>"Credit to come"</dt><dd>{money.text(summary.balance.to_come)}</dd></div>
   </dl>
-}
-
-// These go inside a list of stats.
-pub view SettlementFigures(year: Int, standing: Settlement) {
-  <div><dt>"Earned in {year}"</dt><dd>{money.text(standing.earned)}</dd></div>
-  <div><dt>"Paid"</dt><dd>{money.text(standing.paid)}</dd></div>
-  if standing.overpaid() > 0 {
-    <div><dt>"Overpaid"</dt><dd class="red-ink">{money.text(standing.overpaid())}</dd></div>
-  } else {
-    <div><dt>"Left to pay"</dt><dd>{money.text(standing.left())}</dd></div>
-  }
 }

@@ -11,6 +11,7 @@ import ./layout { Book }
 import ./payment_forms { Due, TransferDialog }
 import ./ribbon { Ribbon, TurnBack, berth_link }
 import ./since_then { Change, SinceThen }
+import ./statement_screen { statement_link }
 import ./year_strip { YearTurner }
 
 view CreditScreen(edit year: Int? = none, edit as_of: time.Date? = none) at "/credit" in Book {
@@ -123,7 +124,10 @@ fn columns(is_earlier: Bool) -> List<data_table.Column> {
     data_table.column("left", "Left to pay", hidden: is_earlier),
     data_table.column("overpaid", "Overpaid", hidden: is_earlier),
     data_table.column("to_come", "Still to come", hidden: is_earlier),
-    data_table.Column { ..data_table.actions_column("Settling up"), hidden: is_earlier },
+    data_table.Column {
+      ..data_table.actions_column("Settling up", width: 190),
+      hidden: is_earlier,
+    },
   ]
 }
 
@@ -164,6 +168,12 @@ view HoldersTable(reckoning: Reckoning, lines: List<Line>) {
 
 view Actions(line: Line, year: Year, on.settle: Due) {
   <div class="row no-print">
+    <a
+      href={statement_link(line.berth_id, line.tenure, year)}
+      aria-label="Statement for {line.holder}, berth {line.berth}"
+    >
+      "Statement"
+    </a>
     if line.due(year) is some(due) {
       verb = if due.direction is :payment { "Pay" } else { "Refund" }
       whom: Text = "{if due.direction is :refund { "from " } else { "" }}{line.holder}"

@@ -7,6 +7,7 @@ import ../../share/money
 import ../../share/nights { Year }
 import ../../src/payments { Payee }
 import ./layout { Book }
+import ./statement_screen { whole }
 
 view PayEveryoneScreen(year: Year) at "/credit/{year}/pay" in Book {
   live list = await Server.payments.list(year)
@@ -46,12 +47,8 @@ view PayeesTable(payees: List<Payee>) {
     data_table.column("berth", "Berth"),
     data_table.column("amount", "Left to pay"),
   ]
-  live table = data_table.table(
-    payees,
-    it => "{it.berth_id}/{it.tenure}",
-    @columns,
-    data_table.Query { page_size: max(payees.size, 1) },
-  )
+  live table =
+    data_table.table(payees, it => "{it.berth_id}/{it.tenure}", @columns, whole(payees.size))
 
   <data_table.Table table={@table} label="Payments" cards={false} class="ruled payees">
     view cell(payee, field) {

@@ -1,0 +1,101 @@
+// The statement that one holder of a berth is given for a year. It's the same whoever opens it.
+import fields
+import server/backend { Now, ServerZone, User }
+import ../share/money { Amount, Money, Rate, Settlement }
+import ../share/nights { Day, Span, Year }
+import ./credit
+import ./entries { Direction, Tenure }
+import ./harbor_time { day_of }
+import ./history { Step }
+import ./page { Page }
+import ./paid
+import ./state { State }
+
+// The nights of one stay that the holder has earned in the year.
+pub data Run { nights: Span, rate: Rate, credit: Money }
+
+pub Run is fields.Fields
+
+// A payment or a refund. `number` is its note's.
+pub data TransferLine {
+  number: Int,
+  direction: Direction,
+  amount: Amount,
+  day: Day,
+  signer: Text,
+  is_struck_out: Bool,
+}
+
+pub TransferLine is fields.Fields
+
+pub data HolderStatement {
+  berth: Text,
+  holder: Text,
+  boat: Text,
+  today: Day,
+  runs: List<Run>,
+  to_come: Money,
+  transfers: List<TransferLine>,
+  standing: Settlement,
+}
+
+export query open(
+  user: User,
+  now: Now,
+  zone: ServerZone,
+  db: State,
+  berth_id: Text,
+  tenure: Int,
+  year: Year,
+) -> HolderStatement {
+  steps = db.steps_of_holder(user, berth_id, tenure)
+  drawn_up(db.page_for(user, berth_id), steps, tenure, year, day_of(now, zone))
+}
+
+// This isn't told who is reading, and can't reach the saved names and remarks.
+fn drawn_up(page: Page, steps: [Step], tenure: Tenure, year: Year, today: Day) -> HolderStatement {
+  (holder, period) = (copy page.holders()[tenure], nights.of_year(year))
+  HolderStatement {
+    berth: page.berth.name,
+    holder: holder.name,
+    boat: holder.boat,
+    today,
+    runs: runs(page, tenure, period, today),
+    to_come: credit.balance(page, tenure, period, today).to_come,
+    transfers: steps.filter_map(step => transfer_line(page, step, tenure, year)),
+    standing: paid.settlement(page, tenure, year, today),
+  }
+}
+
+fn runs(page: Page, tenure: Tenure, period: Span, today: Day) -> List<Run> {
+  var found = List<Run>()
+  for night in period.from..today.clamp(period.from, period.to) {
+    amount = credit.for_night(page, tenure, night) else continue
+    stay = page.stay_on(night) else panic("only a night that's lent earns credit")
+    var run = Run { nights: Span { from: night, to: night + 1 }, rate: stay.rate, credit: amount }
+    if stay.nights.from < night and found.last()?.nights.to == night {
+      so_far = found.pop() else panic("it has just been read")
+      run.nights.from = so_far.nights.from
+      run.credit += so_far.credit
+    }
+
+    found.push(run)
+  }
+
+  found
+}
+
+// Returns none unless the note recorded one of the year's payments or refunds.
+fn transfer_line(page: Page, step: Step, tenure: Tenure, year: Year) -> TransferLine? {
+  :settling(settling) = step.effect else return none
+  transfer = settling.transfer
+  if settling.strikes_out or not paid.is_for(transfer, tenure, year) { return none }
+  TransferLine {
+    number: step.number,
+    direction: transfer.direction,
+    amount: transfer.amount,
+    day: transfer.day,
+    signer: step.signature.name,
+    is_struck_out: page.counting(settling.id) is none,
+  }
+}

@@ -1,0 +1,138 @@
+import calls { Seen }
+import test_tabs { BrowserTab, css }
+import server/scenarios
+import ./account { signed_in }
+import ./ledger { rows }
+import ./main { play }
+import ./marina { Marina, june_dates, october_dates, wait_days }
+import ./payments { marina_with_a_mistake }
+import ./absences
+import ./corrections
+
+with scenarios, test_tabs
+
+fn anns_own(marina: Marina) -> BrowserTab {
+  home = marina.ann.open_tab("/")
+  home.click("Statement")
+  home
+}
+
+fn figures(tab: BrowserTab) -> Text { tab.texts(css(".stats dt, .stats dd")).join(" ") }
+
+test "a holder opens their statement from their page, and the manager's copy reads the same" {
+  play(() => {
+    marina = Marina.in_october()
+    marina.pay_ann(50, remark: "Cheque 41")
+    home = anns_own(marina)
+    expect figures(home) == "Earned in 2027 €120.00 Paid €50.00 Left to pay €70.00"
+    expect rows(home, ".runs") == ["1–11 Jun 2027 | 10 | €30.00 | 40% | €120.00"]
+    expect rows(home, ".transfers") == ["1 Oct 2027 | Payment, note 4 | Harbor Manager | €50.00"]
+
+    office = marina.manager.open_tab("/credit")
+    office.click("Statement for Ann, berth A1")
+    expect office.texts(css("main")) == home.texts(css("main"))
+  })
+}
+
+test "each stay has a run at its own rate, and what's to come is apart" {
+  play(() => {
+    marina = Marina.in_october()
+    Marina { manager, a1, .. } = marina
+    marina.enter_in(a1, "Auk", june_dates(11, 13))
+    marina.set_rate(a1, Rate { fee: 32.50, share: 35 })
+    manager.send(Server.absences.give(a1, october_dates(-2, 10)))
+    marina.enter_in(a1, "Skua", october_dates(-1, 4))
+    home = anns_own(marina)
+    expect rows(home, ".runs") == [
+      "1–11 Jun 2027 | 10 | €30.00 | 40% | €120.00",
+      "11–13 Jun 2027 | 2 | €30.00 | 40% | €24.00",
+      "29 Sep – 1 Oct 2027 | 2 | €32.50 | 35% | €22.76",
+    ]
+    expect home.texts(css(".runs > p b")) == ["€34.14"]
+    expect figures(home) == "Earned in 2027 €166.76 Paid €0.00 Left to pay €166.76"
+    expect home.is_visible("Nothing has been paid.")
+  })
+}
+
+test "a refund is taken off, and what's struck out is marked" {
+  play(() => {
+    marina = marina_with_a_mistake()
+    marina.correct("Puffin", june_dates(1, 5))
+    marina.refund_from_ann(20)
+    home = anns_own(marina)
+    expect rows(home, ".transfers") == [
+      "2 Oct 2027 | Payment, note 4 · struck out | Harbor Manager | €50.00",
+      "3 Oct 2027 | Payment, note 5 | Harbor Manager | €70.00",
+      "6 Oct 2027 | Refund, note 8 | Harbor Manager | −€20.00",
+    ]
+    expect figures(home) == "Earned in 2027 €48.00 Paid €50.00 Overpaid €2.00"
+  })
+}
+
+test "only the manager opens a former holder's statement, which has no name or remark" {
+  play(() => {
+    marina = Marina.in_october()
+    Marina { manager, dee, ann, bo, a1, .. } = marina
+    cy = marina.hand_a1_to_cy()
+    marina.pay_ann(120, remark: "Cheque 41, for Puffin")
+    for outsider in [copy cy, ann, bo] {
+      expect outsider.send(Server.holder_statements.open(a1, 0, 2027)) fails e
+        and e.kind is :not_found
+    }
+
+    for tenure in 0..2 {
+      expect dee.send(Server.holder_statements.open(a1, tenure, 2027)) fails e
+        and e.kind is :forbidden
+    }
+
+    for tenure in [-1, 2] {
+      expect manager.send(Server.holder_statements.open(a1, tenure, 2027)) fails e
+        and e.kind is :not_found
+    }
+
+    office = manager.open_tab("/credit")
+    office.click("Statement for Ann (former), berth A1")
+    expect office.is_visible("Ann of Ann's boat, berth A1")
+    expect rows(office, ".runs") == ["1–11 Jun 2027 | 10 | €30.00 | 40% | €120.00"]
+    expect rows(office, ".transfers") == ["1 Oct 2027 | Payment, note 5 | Harbor Manager | €120.00"]
+
+    marina.dee.send(Server.corrections.strike_out(Seen.of(marina.booking("Puffin")), "Never came"))
+    office.reload()
+    expect figures(office) == "Earned in 2027 €0.00 Paid €120.00 Overpaid €120.00"
+    expect not ["Puffin", "Cheque", "Never came"].any(
+      words => office.received_text().contains(words)
+    )
+
+    own = cy.open_tab("/")
+    own.click("Statement")
+    expect figures(own) == "Earned in 2027 €0.00 Paid €0.00 Left to pay €0.00"
+    expect own.is_visible("No nights have been earned.")
+      and own.is_visible("Nothing has been paid.")
+  })
+}
+
+test "each year is settled by itself" {
+  play(() => {
+    marina = Marina.in_october()
+    marina.ann.send(Server.absences.give(marina.a1, october_dates(89, 97)))
+    marina.enter_in(marina.a1, "Skua", october_dates(91, 95))
+
+    // It's 10 January. A session ends after a month, so they sign in again.
+    scenarios.wait(24h * 101, jumps: 2)
+    later = Marina { ..marina, manager: signed_in("manager"), ann: signed_in("ann") }
+    expect later.pay_ann(168) fails e and e.message == "Only €144.00 is left to pay."
+    later.pay_ann(144)
+
+    home = anns_own(later)
+    expect figures(home) == "Earned in 2028 €24.00 Paid €0.00 Left to pay €24.00"
+    expect rows(home, ".runs") == ["1–3 Jan 2028 | 2 | €30.00 | 40% | €24.00"]
+    expect home.is_visible("Nothing has been paid.")
+
+    home.back()
+    home.click("Earlier year")
+    home.click("Statement")
+    expect figures(home) == "Earned in 2027 €144.00 Paid €144.00 Left to pay €0.00"
+    expect rows(home, ".runs")[1] == "30 Dec 2027 – 1 Jan 2028 | 2 | €30.00 | 40% | €24.00"
+    expect rows(home, ".transfers") == ["10 Jan 2028 | Payment, note 6 | Harbor Manager | €144.00"]
+  })
+}
