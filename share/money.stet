@@ -23,8 +23,9 @@ pub fn Rate.credit(self) -> Fee {
 // Where one holder of a berth stands for a year. `paid` is payments less refunds.
 pub data Settlement { earned: Money, paid: Money }
 
-pub fn Settlement.left(self) -> Money { max(@earned - @paid, 0) }
-pub fn Settlement.overpaid(self) -> Money { max(@paid - @earned, 0) }
+pub fn Settlement.difference(self) -> Money { @earned - @paid }
+pub fn Settlement.left(self) -> Money { max(@difference(), 0) }
+pub fn Settlement.overpaid(self) -> Money { max(-@difference(), 0) }
 
 pub fn text(amount: Money) -> Text {
   cents = amount.units.abs()

@@ -3,13 +3,14 @@
 part proofs/history
 
 import ../share/money { Money, Rate }
-import ../share/nights { Day, Span }
+import ../share/nights { Day, Span, Year }
 import ../share/sizes { Dimensions }
 import ./credit { Balance }
 import ./entries { Change, Note, Signature, Stay, Tenure, Transfer }
 import ./meaning
 import ./objections
 import ./page { Page, opened_by }
+import ./paid
 
 // A change to one holder's credit for one night.
 pub data Shift { night: Day, tenure: Tenure, amount: Money }
@@ -255,6 +256,14 @@ pub fn Step.moved(self, tenure: Tenure, period: Span, today: Day) -> Balance {
     earned: own.filter(shift => shift.night < today).sum(shift => shift.amount),
     to_come: own.filter(shift => shift.night >= today).sum(shift => shift.amount),
   }
+}
+
+// How far the note moved what one holder has been paid for a year.
+pub fn Step.paid(self, tenure: Tenure, year: Year) -> Money {
+  :settling(settling) = @effect else return 0
+  if not paid.is_for(settling.transfer, tenure, year) { return 0 }
+  amount = paid.added_by(settling.transfer)
+  if settling.strikes_out { -amount } else { amount }
 }
 
 // ## For the claims

@@ -1,5 +1,6 @@
 // The statement that one holder of a berth is given for a year. It's the same whoever opens it.
 import fields
+import zone { Zone }
 import server/backend { Now, ServerZone, User }
 import ../share/money { Amount, Money, Rate, Settlement }
 import ../share/nights { Day, Span, Year }
@@ -7,6 +8,7 @@ import ./credit
 import ./entries { Direction, Tenure }
 import ./harbor_time { day_of }
 import ./history { Step }
+import ./margin { MarginNote }
 import ./page { Page }
 import ./paid
 import ./state { State }
@@ -28,6 +30,17 @@ pub data TransferLine {
 
 pub TransferLine is fields.Fields
 
+pub data LaterNote { note: MarginNote, moved: Money }
+
+// What has happened since the latest payment or refund that still counts. Each figure is of Earned
+// less Paid, and together they make today's.
+pub data Since {
+  latest: TransferLine,
+  just_after: Money,
+  from_nights: Money,
+  notes: List<LaterNote>,
+}
+
 pub data HolderStatement {
   berth: Text,
   holder: Text,
@@ -37,6 +50,7 @@ pub data HolderStatement {
   to_come: Money,
   transfers: List<TransferLine>,
   standing: Settlement,
+  since: Since?,
 }
 
 export query open(
@@ -49,12 +63,21 @@ export query open(
   year: Year,
 ) -> HolderStatement {
   steps = db.steps_of_holder(user, berth_id, tenure)
-  drawn_up(db.page_for(user, berth_id), steps, tenure, year, day_of(now, zone))
+  drawn_up(db.page_for(user, berth_id), steps, tenure, year, zone, day_of(now, zone))
 }
 
 // This isn't told who is reading, and can't reach the saved names and remarks.
-fn drawn_up(page: Page, steps: [Step], tenure: Tenure, year: Year, today: Day) -> HolderStatement {
+fn drawn_up(
+  page: Page,
+  steps: [Step],
+  tenure: Tenure,
+  year: Year,
+  local: Zone,
+  today: Day,
+) -> HolderStatement {
   (holder, period) = (copy page.holders()[tenure], nights.of_year(year))
+  transfers = steps.filter_map(step => transfer_line(page, step, tenure, year))
+  latest = transfers.last_where(it => not it.is_struck_out)
   HolderStatement {
     berth: page.berth.name,
     holder: holder.name,
@@ -62,8 +85,9 @@ fn drawn_up(page: Page, steps: [Step], tenure: Tenure, year: Year, today: Day) -
     today,
     runs: runs(page, tenure, period, today),
     to_come: credit.balance(page, tenure, period, today).to_come,
-    transfers: steps.filter_map(step => transfer_line(page, step, tenure, year)),
+    transfers,
     standing: paid.settlement(page, tenure, year, today),
+    since: latest.map(line => since(line, steps, tenure, year, local, today)),
   }
 }
 
@@ -98,4 +122,34 @@ fn transfer_line(page: Page, step: Step, tenure: Tenure, year: Year) -> Transfer
     signer: step.signature.name,
     is_struck_out: page.counting(settling.id) is none,
   }
+}
+
+// As when the book is turned back, nights pass as the page stood then, and a later note counts for
+// what it did to the nights that are over today.
+fn since(
+  latest: TransferLine,
+  steps: [Step],
+  tenure: Tenure,
+  year: Year,
+  local: Zone,
+  today: Day,
+) -> Since {
+  var found = Since { latest, just_after: 0, from_nights: 0, notes: [] }
+  for step in steps {
+    moved = difference_made(step, tenure, year, today)
+    if step.number <= latest.number {
+      by_then = difference_made(step, tenure, year, latest.day)
+      found.just_after += by_then
+      found.from_nights += moved - by_then
+    } else if moved != 0 {
+      found.notes.push(LaterNote { note: margin.statement_note(local, step), moved })
+    }
+  }
+
+  found
+}
+
+// How far a note moved Earned less Paid, counting the nights that are over on `day`.
+fn difference_made(step: Step, tenure: Tenure, year: Year, day: Day) -> Money {
+  step.moved(tenure, nights.of_year(year), day).earned - step.paid(tenure, year)
 }

@@ -50,7 +50,7 @@ test "each stay has a run at its own rate, and what's to come is apart" {
     ]
     expect home.texts(css(".runs > p b")) == ["€34.14"]
     expect figures(home) == "Earned in 2027 €166.76 Paid €0.00 Left to pay €166.76"
-    expect home.is_visible("Nothing has been paid.")
+    expect home.is_visible("Nothing has been paid.") and home.count(css(".since-paid")) == 0
   })
 }
 
@@ -134,5 +134,73 @@ test "each year is settled by itself" {
     expect figures(home) == "Earned in 2027 €144.00 Paid €144.00 Left to pay €0.00"
     expect rows(home, ".runs")[1] == "30 Dec 2027 – 1 Jan 2028 | 2 | €30.00 | 40% | €24.00"
     expect rows(home, ".transfers") == ["10 Jan 2028 | Payment, note 6 | Harbor Manager | €144.00"]
+  })
+}
+
+// ## Since the latest payment
+
+fn since_amounts(tab: BrowserTab) -> List<Text> {
+  tab.texts(css(".since-paid tbody tr > :last-child"))
+}
+
+test "passing nights and a correction on the day of the payment add up to today's difference" {
+  play(() => {
+    marina = Marina.in_october()
+    marina.manager.send(Server.absences.give(marina.a1, october_dates(-2, 10)))
+    marina.enter_in(marina.a1, "Skua", october_dates(-1, 4))
+    home = anns_own(marina)
+    expect figures(home) == "Earned in 2027 €144.00 Paid €0.00 Left to pay €144.00"
+    expect home.texts(css(".runs > p b")) == ["€36.00"]
+    expect marina.pay_ann(144.01) fails e and e.message == "Only €144.00 is left to pay."
+    marina.pay_ann(144)
+
+    scenarios.wait(1h)
+    marina.correct("Puffin", june_dates(1, 9))
+    home.reload()
+    expect figures(home) == "Earned in 2027 €120.00 Paid €144.00 Overpaid €24.00"
+    expect rows(home, ".since-paid").last() == "Overpaid today | −€24.00"
+
+    home.close()
+    wait_days(4)
+    office = marina.manager.open_tab("/credit")
+    office.click("Statement for Ann, berth A1")
+    expect figures(office) == "Earned in 2027 €156.00 Paid €144.00 Left to pay €12.00"
+    expect office.texts(css(".since-paid h2")) == ["Since the payment of 1 Oct 2027"]
+    expect since_amounts(office) == ["€0.00", "+€36.00", "−€24.00", "€12.00"]
+    expect office.texts(css(".since-paid .note > *")) == [
+      "Visitor corrected",
+      "1–11 Jun 2027, 10 nights",
+      "1–9 Jun 2027, 8 nights",
+      "dee, dockhand, 1 Oct 2027, 10:00",
+    ]
+    expect office.texts(css("main")) == anns_own(marina).texts(css("main"))
+  })
+}
+
+test "striking out an earlier payment moves the difference since the latest" {
+  play(() => {
+    home = anns_own(marina_with_a_mistake())
+    expect rows(home, ".since-paid")[0] == "Left to pay just after note 5 | €0.00"
+    expect since_amounts(home) == ["€0.00", "–", "+€50.00", "€50.00"]
+    expect home.texts(css(".since-paid strong")) == ["Payment struck out"]
+    expect not home.received_text().contains("Wrong cheque")
+  })
+}
+
+test "a later payment that's struck out is listed both ways, and a note that moved nothing isn't" {
+  play(() => {
+    marina = Marina.in_october()
+    marina.pay_ann(50)
+    marina.pay_ann(70)
+    marina.strike_out_note(5)
+    marina.correct("Puffin", june_dates(2, 12))
+    marina.ann.send(Server.absences.give(marina.a1, october_dates(10, 20)))
+    marina.enter_in(marina.a1, "Skua", october_dates(12, 16))
+    home = anns_own(marina)
+    expect since_amounts(home) == ["€70.00", "–", "−€70.00", "+€70.00", "€70.00"]
+
+    marina.strike_out_note(4)
+    home.reload()
+    expect home.count(css(".since-paid")) == 0
   })
 }

@@ -26,14 +26,41 @@ pub data MarginNote {
 pub fn note(db: State, user: User, local: Zone, berth_id: Str, step: Step) -> MarginNote {
   claim if is_holder(user) { result.remark is none }
 
+  boat = if step.effect is :stay(was, now) and (now else was) is some(stay) {
+    db.visitor_for(user, stay.visitor_id)?.boat
+  } else {
+    none
+  }
+
+  MarginNote {
+    ..outline(local, step, boat),
+    lines: lines(db, user, step.effect, step.signature.at),
+    remark: db.remark_for(user, berth_id, step.number),
+  }
+}
+
+// A note that moved what's left to pay, as a statement has it. It names no boat, and has no remark.
+pub fn statement_note(local: Zone, step: Step) -> MarginNote {
+  MarginNote {
+    ..outline(local, step, none),
+    lines: match step.effect {
+      :stay(was, now) => compared(terms(was), terms(now))
+      :settling(settling) => settling_lines(settling)
+      :other(_, _) => panic("no other note moves money")
+    },
+  }
+}
+
+// All of a note but its lines and its remark.
+fn outline(local: Zone, step: Step, boat: Text?) -> MarginNote {
   signature = step.signature
   writer: Text =
     "{signature.name}, {if signature.is_sample { "sample " } else { "" }}{signature.role.name}"
   MarginNote {
     number: step.number,
-    heading: heading(db, user, step.effect),
-    lines: lines(db, user, step.effect, signature.at),
-    remark: db.remark_for(user, berth_id, step.number),
+    heading: heading(step.effect, boat else "Visitor"),
+    lines: [],
+    remark: none,
     signed: "{writer}, {local.format("%-d %b %Y, %H:%M", signature.at)}",
     written_on: day_of(signature.at, local),
     nights: step.effect.nights(),
@@ -41,11 +68,11 @@ pub fn note(db: State, user: User, local: Zone, berth_id: Str, step: Step) -> Ma
   }
 }
 
-fn heading(db: State, user: User, effect: Effect) -> Text {
+fn heading(effect: Effect, boat: Str) -> Text {
   match effect {
-    :stay(none, some(stay)) => "{boat_name(db, user, stay)} entered"
-    :stay(some(_), some(stay)) => "{boat_name(db, user, stay)} corrected"
-    :stay(some(stay), none) => "{boat_name(db, user, stay)} struck out"
+    :stay(none, some(_)) => "{boat} entered"
+    :stay(some(_), some(_)) => "{boat} corrected"
+    :stay(some(_), none) => "{boat} struck out"
     :stay(none, none) => panic("only a stay that's on the page is struck out")
     :settling(settling) => settling_heading(settling)
     :other(was, now) => match (was, now) {
@@ -75,10 +102,6 @@ fn settling_lines(settling: Settling) -> List<Line> {
   entry: Text = "{money.text(transfer.amount)} {way} {holder}, for {transfer.year}"
   if not strikes_out { return [Line { was: none, now: entry }] }
   [Line { was: entry, now: "Note {id} no longer counts" }]
-}
-
-fn boat_name(db: State, user: User, stay: Lending) -> Text {
-  db.visitor_for(user, stay.visitor_id)?.boat else "Visitor"
 }
 
 fn lines(db: State, user: User, effect: Effect, written: Moment) -> List<Line> {
@@ -117,6 +140,11 @@ fn stay_parts(db: State, user: User, entry: Lending?) -> List<Text> {
   [nights_text(stay.nights), rate_text(user, stay.rate), boat_text(db, user, stay)]
 }
 
+fn terms(entry: Lending?) -> List<Text> {
+  stay = entry else return []
+  [nights_text(stay.nights), fee_and_share_text(stay.rate)]
+}
+
 fn nights_text(runs: [Span]) -> Text {
   ranges = runs.map(run => dates.range(run)).join(" and ")
   "{ranges}, {dates.night_count(runs.sum(run => run.count()))}"
@@ -148,9 +176,11 @@ fn parts(
 }
 
 fn rate_text(user: User, rate: Rate) -> Text {
-  fee: Text = "{money.text(rate.fee)} a night"
-  if may(user, :see_credit) { "{fee}, {rate.share}% to the holder" } else { fee }
+  if may(user, :see_credit) { fee_and_share_text(rate) } else { fee_text(rate) }
 }
+
+fn fee_text(rate: Rate) -> Text { "{money.text(rate.fee)} a night" }
+fn fee_and_share_text(rate: Rate) -> Text { "{fee_text(rate)}, {rate.share}% to the holder" }
 
 fn boat_text(db: State, user: User, stay: Lending) -> Text {
   visitor = db.visitor_for(user, stay.visitor_id) else return "A boat of {stay.size.text()}"

@@ -1,10 +1,13 @@
 // One holder's statement for a year, to print. The manager's copy has nothing more on it.
+import fields
 import extra/data_table { Query }
 import ../../share/dates
-import ../../share/money { Settlement }
+import ../../share/money { Money, Settlement }
 import ../../share/nights { Year }
-import ../../src/holder_statements { Run, TransferLine }
+import ../../src/holder_statements { Run, Since, TransferLine }
 import ./layout { Book }
+import ./margin_notes { NoteText }
+import ./since_then { Change }
 
 pub fn statement_link(berth_id: Str, tenure: Int, year: Int) -> Href {
   "/berths/{berth_id}/holders/{tenure}/statements/{year}"
@@ -41,6 +44,12 @@ view StatementScreen(
     <h2>"Payments and refunds"</h2>
     <Transfers lines={@statement.transfers}/>
   </section>
+  if @statement.since is some(since) {
+    <section class="stack since-paid">
+      <h2>"Since the {since.latest.direction.name} of {dates.with_year(since.latest.day)}"</h2>
+      <SincePaid since={since} difference={@statement.standing.difference()}/>
+    </section>
+  }
 }
 
 // These go inside a list of stats.
@@ -112,6 +121,57 @@ view Transfers(lines: List<TransferLine>) {
         }
         "signer" => "{line.signer}"
         else => if line.is_struck_out { <del>{amount}</del> } else { <b>{amount}</b> }
+      }
+    }
+  </data_table.Table>
+}
+
+// A total is a difference, and any other line is a change to it. One that's for a later note has
+// its place in that list.
+data Line { label: Text, amount: Money, is_total: Bool = false, later: Int? = none }
+
+pub Line is fields.Fields
+
+fn since_lines(since: Since, difference: Money) -> List<Line> {
+  var found = List<Line>()
+  found.push(total_line("just after note {since.latest.number}", since.just_after))
+  found.push(Line { label: "Nights that have passed since", amount: since.from_nights })
+  for i, later in since.notes {
+    found.push(Line { label: "Note {later.note.number}", amount: later.moved, later: i })
+  }
+
+  found.push(total_line("today", difference))
+  found
+}
+
+// An overpayment keeps its minus sign, so that the column adds up.
+fn total_line(when: Str, difference: Money) -> Line {
+  label: Text = "{if difference < 0 { "Overpaid" } else { "Left to pay" }} {when}"
+  Line { label, amount: difference, is_total: true }
+}
+
+view SincePaid(since: Since, difference: Money) {
+  live columns = [
+    data_table.column("label", "What happened", sortable: false, cell_class: "wrap"),
+    data_table.column("amount", "Left to pay", sortable: false),
+  ]
+  live lines = since_lines(since, difference)
+  live table = data_table.table(@lines, line => line.label, @columns, whole(@lines.size))
+
+  <data_table.Table table={@table} label="What has happened since" cards={false} class="ruled">
+    view cell(line, field) {
+      if field == "amount" {
+        if line.is_total {
+          <b>{money.text(line.amount)}</b>
+        } else {
+          <Change amount={line.amount}/>
+        }
+      } else if line.later is some(i) and since.notes.get(i) is some(later) {
+        <NoteText note={later.note}/>
+      } else if line.is_total {
+        <b>{line.label}</b>
+      } else {
+        "{line.label}"
       }
     }
   </data_table.Table>
