@@ -2,17 +2,19 @@
 // the book with a tally that's kept by hand.
 import calls { CallError, Edit, Seen }
 import server/scenarios { TestClient }
-import ../share/money { Money, Rate }
+import ../share/money { Amount, Money, Rate, Settlement }
 import ../share/nights
 import ./absences
 import ./berths
 import ./corrections
 import ./credit { Balance }
-import ./entries { Berth }
+import ./entries { Berth, Direction }
+import ./holder_statements
 import ./ledger { Sheet }
 import ./main { play_in }
 import ./marina { Marina, march_dates }
 import ./page { march }
+import ./payments
 import ./returns
 import ./statements
 import ./stays { Booking, Visit }
@@ -44,14 +46,32 @@ type Happening =
   | handed_over
   | last_hour_comes
   | day_ends
+  | settled(Settling)
+
+type Portion = one_cent | half | all | one_cent_too_much
+
+// These are all about A1. A u8 picks one of its holders, or one of its payments and refunds.
+type Settling = paid(u8, Portion) | refunded(u8, Portion) | struck_out(u8) | everyone_paid
 
 // ## The tally, which calls none of the book's code. A day is its number in March.
+
+// A payment, or a refund if it's negative, with the holder's credit as it stood then.
+data Slip {
+  berth_id: Text,
+  tenure: Int,
+  amount: Money,
+  counts: Bool = true,
+  day: Int,
+  difference_after: Money,
+  credit_by_night: List<Money>,
+}
 
 data Tally {
   today: Int = 1,
   a1_rate: Rate = Rate { fee: 30, share: 40 },
   lent: Map<(Text, Int), Rate> = Map(),  // by berth id and night
   handover_days: List<Int> = [],         // A1 goes back and forth between Ann and Bo.
+  slips: List<Slip> = [],
 }
 
 fn Tally.lend(edit self, berth_id: Text, from: Int, to: Int, rate: Rate) {
@@ -89,14 +109,47 @@ fn Tally.credit(self, berth_id: Text, night: Int) -> Money? {
 
 fn Tally.balance(self, marina: Marina, berth_id: Text, tenure: Int) -> Balance {
   var balance = Balance {}
-  for night in 0..32 {
-    holder = if berth_id == marina.a1 { @handover_days.count(day => day <= night) } else { 0 }
-    if holder != tenure { continue }
-    amount = @credit(berth_id, night) else continue
+  for night, amount in @credit_by_night(marina, berth_id, tenure) {
     if night < @today { balance.earned += amount } else { balance.to_come += amount }
   }
 
   balance
+}
+
+fn Tally.credit_by_night(self, marina: Marina, berth_id: Text, tenure: Int) -> List<Money> {
+  List.filled_by(32, night => {
+    holder = if berth_id == marina.a1 { @handover_days.count(day => day <= night) } else { 0 }
+    if holder == tenure { @credit(berth_id, night) else 0 } else { 0 }
+  })
+}
+
+fn Tally.slips_of(self, berth_id: Text, tenure: Int) -> List<Slip> {
+  @slips.filter(it => it.berth_id == berth_id and it.tenure == tenure)
+}
+
+fn Tally.paid(self, berth_id: Text, tenure: Int) -> Money {
+  @slips_of(berth_id, tenure).filter(it => it.counts).sum(it => it.amount)
+}
+
+fn Tally.difference(self, marina: Marina, berth_id: Text, tenure: Int) -> Money {
+  @balance(marina, berth_id, tenure).earned - @paid(berth_id, tenure)
+}
+
+fn Tally.add_slip(edit self, marina: Marina, berth_id: Text, tenure: Int, amount: Money) {
+  @slips.push(Slip {
+    berth_id,
+    tenure,
+    amount,
+    day: @today,
+    difference_after: @difference(marina, berth_id, tenure) - amount,
+    credit_by_night: @credit_by_night(marina, berth_id, tenure),
+  })
+}
+
+// Each berth's id, with each of its holders.
+fn Tally.accounts(self, marina: Marina) -> List<(Text, Int)> {
+  List.filled_by(@handover_days.size + 1, tenure => (copy marina.a1, tenure))
+    + [(copy marina.b1, 0)]
 }
 
 fn Tally.holder(self, marina: Marina) -> TestClient {
@@ -157,7 +210,62 @@ fn happen(marina: Marina, edit tally: Tally, index: Int, happening: Happening) {
     (:declined, _, some(open)) =>
       manager.send(Server.returns.decline(Seen.of(open), :call_office, ""))
     (:handed_over, _, _) => hand_over(marina, edit tally)
+    (:settled(settling), _, _) => settle(marina, edit tally, settling)
     else => {}
+  }
+}
+
+// The book has to take just what the tally says that it should.
+fn settle(marina: Marina, edit tally: Tally, settling: Settling) {
+  Marina { manager, a1, .. } = marina
+  match settling {
+    :paid(pick, portion) => transfer(marina, edit tally, pick, :payment, portion)
+    :refunded(pick, portion) => transfer(marina, edit tally, pick, :refund, portion)
+    :struck_out(pick) => {
+      numbers = sheet_of_a1(marina, manager).margin
+        .filter(it => it.heading.ends_with("recorded"))
+        .map(it => it.number)
+      places = List.filled_by(tally.slips.size, i => i).filter(i => tally.slips[i].berth_id == a1)
+      expect numbers.size == places.size
+      if places.is_empty() { return }
+
+      which = Int(pick) % places.size
+      slip = copy tally.slips[places[which]]
+      reply = manager.post_call(Server.payments.strike_out(a1, numbers[which], "A slip"))
+      is_taken = slip.counts and tally.paid(a1, slip.tenure) - slip.amount >= 0
+      expect reply.status() == if is_taken { 200 } else { 400 }
+      if is_taken { tally.slips[places[which]].counts = false }
+    }
+    :everyone_paid => {
+      due = tally.accounts(marina)
+        .map(((id, tenure)) => (copy id, tenure, tally.difference(marina, id, tenure)))
+        .filter(it => it.2 > 0)
+      list = manager.send(Server.payments.list(2027))
+      expect list.payees.map(it => (copy it.berth_id, it.tenure, it.amount.units))
+        == due.map(it => (copy it.0, it.1, it.2.units))
+      expect manager.post_call(Server.payments.pay_everyone(Seen.of(list))).status() == 200
+      for (id, tenure, amount) in due { tally.add_slip(marina, id, tenure, amount) }
+    }
+  }
+}
+
+fn transfer(marina: Marina, edit tally: Tally, pick: u8, direction: Direction, portion: Portion) {
+  tenure = Int(pick) % (tally.handover_days.size + 1)
+  sign = if direction is :payment { 1 } else { -1 }
+  most = tally.difference(marina, marina.a1, tenure).units * sign
+  cents = match portion {
+    :one_cent => 1
+    :half => most / 2
+    :all => most
+    :one_cent_too_much => most + 1
+  }
+
+  amount = Amount.of(Money.units(max(cents, 1))) else never
+  call = Server.payments.record(marina.a1, tenure, 2027, direction, amount, "")
+  is_taken = amount.units <= most
+  expect marina.manager.post_call(call).status() == if is_taken { 200 } else { 400 }
+  if is_taken {
+    tally.add_slip(marina, marina.a1, tenure, Money.units(amount.units * sign))
   }
 }
 
@@ -215,6 +323,10 @@ fn play_season(place: Place, happenings: [Happening]) -> Tally {
     if happening is :comes_back(_) | :comes_back_today | :goes_only_for(_, _) | :declined {
       expect sheet_of_a1(marina, marina.manager).summary == before.summary
     }
+
+    if happening is :settled(_) {
+      expect sheet_of_a1(marina, marina.manager).nights == before.nights
+    }
   }
 
   for (closing, then) in closings {
@@ -225,6 +337,10 @@ fn play_season(place: Place, happenings: [Happening]) -> Tally {
 
   check_nights(marina, tally, marina.manager, first_shown: 0)
   check_nights(marina, tally, tally.holder(marina), first_shown: tally.handover_days.last() else 0)
+  for (berth_id, tenure) in tally.accounts(marina) {
+    check_holder_statement(marina, tally, berth_id, tenure)
+  }
+
   tally
 }
 
@@ -238,6 +354,7 @@ fn sheet_of_a1(marina: Marina, reader: TestClient, day: Int? = none) -> Sheet {
 fn check_nights(marina: Marina, tally: Tally, reader: TestClient, first_shown: Int) {
   sheet = sheet_of_a1(marina, reader)
   expect sheet.summary?.balance == tally.balance(marina, marina.a1, tally.handover_days.size)
+  expect sheet.summary?.paid == tally.paid(marina.a1, tally.handover_days.size)
   expect sheet.margin.all(note => note.nights.all(run => run.from >= march(first_shown)))
   shifts = sheet.margin.flat_map(note => copy note.shifts)
   for night in sheet.nights {
@@ -252,15 +369,52 @@ fn check_statements(marina: Marina, then: Tally, now: Tally) {
   found = marina.manager.send(Server.statements.reckoning(none, as_of, none)).statements
   for statement in found {
     expect statement.then == then.balance(marina, statement.berth_id, statement.tenure)
+    expect statement.paid_then == then.paid(statement.berth_id, statement.tenure)
+    expect statement.paid == now.paid(statement.berth_id, statement.tenure)
     passed = Balance { earned: statement.since_passed, to_come: -statement.since_passed }
     var sum = plus(statement.then, passed)
     for correction in statement.corrections { sum = plus(sum, correction.moved) }
     expect sum == statement.now and sum == now.balance(marina, statement.berth_id, statement.tenure)
   }
 
-  // Nobody's credit is left out.
+  // Nobody's credit or payment is left out.
+  expect now.slips.all(
+    slip => found.any(it => it.berth_id == slip.berth_id and it.tenure == slip.tenure)
+  )
   expect found.sum(it => it.now.earned + it.now.to_come)
     == now.lent.keys().sum(((berth_id, night)) => now.credit(berth_id, night) else never)
+}
+
+fn check_holder_statement(marina: Marina, tally: Tally, berth_id: Text, tenure: Int) {
+  call = Server.holder_statements.open(berth_id, tenure, 2027)
+  statement = marina.manager.send(call)
+  if berth_id == marina.a1 and tenure == tally.handover_days.size {
+    expect tally.holder(marina).send(call) == statement
+  }
+
+  (balance, slips) = (tally.balance(marina, berth_id, tenure), tally.slips_of(berth_id, tenure))
+  expect statement.standing
+    == Settlement { earned: balance.earned, paid: tally.paid(berth_id, tenure) }
+  expect statement.to_come == balance.to_come
+    and statement.runs.sum(it => it.credit) == balance.earned
+  for run in statement.runs {
+    expect run.credit == run.rate.credit() * run.nights.count()
+    for night in run.nights.from..run.nights.to {
+      expect tally.lent.get((berth_id, night - march(0))) == run.rate
+    }
+  }
+
+  expect statement.transfers.map(
+    it => (it.amount.units, it.direction is :refund, it.day, it.is_struck_out)
+  ) == slips.map(it => (it.amount.units.abs(), it.amount < 0, march(it.day), not it.counts))
+
+  latest = slips.last_where(it => it.counts)
+  expect (statement.since is none) == (latest is none)
+  (some(since), some(slip)) = (statement.since, latest) else return
+  expect since.just_after == slip.difference_after
+  expect since.from_nights == slip.credit_by_night[slip.day..tally.today].sum(it => it)
+  expect since.just_after + since.from_nights + since.notes.sum(it => it.moved)
+    == tally.difference(marina, berth_id, tenure)
 }
 
 fn plus(a: Balance, b: Balance) -> Balance {
@@ -311,5 +465,49 @@ test "the book agrees with the tally through two handovers, new prices and a sho
   play_in(place.setting, () => {
     tally = play_season(place, opening + dearer + handover + bos_time)
     expect tally.handover_days == [2, 4] and tally.lent.size == 12
+  })
+}
+
+type Autumn = List<(Settling, Happening)> where it.size <= 8
+
+// Two nights have been earned as it starts.
+test "payments, refunds and statements agree with the tally, whatever news comes between them" (
+  turns: Autumn,
+  is_handed_over: Bool,
+) with scenarios {
+  set_time_limit(10m)
+  var season: List<Happening> = [
+    :arrives(1, 2), :arrives(5, 3), :day_ends, :day_ends, :day_ends, :settled(:paid(0, :half)),
+  ]
+  if is_handed_over { season += handover }
+  for (settling, happening) in turns { season += [:settled(settling), happening] }
+  play_in("UTC0", () => { _ = play_season(:greenwich, season) })
+}
+
+test "the book agrees with the tally through an overpayment, a refund, mistakes and a handover"
+    with scenarios {
+  place = each(Place.greenwich, :kiritimati, :alaska)
+  anns_time: List<Happening> = [
+    :arrives(1, 2),
+    :day_ends,
+    :day_ends,
+    :last_hour_comes,
+    :settled(:paid(0, :all)),
+    :day_ends,
+    :repriced(Rate { fee: 10, share: 35 }),
+    :settled(:refunded(0, :one_cent_too_much)),
+    :settled(:refunded(0, :all)),
+    :settled(:struck_out(0)),
+    :arrives(5, 3),
+  ]
+  bos_time: List<Happening> = [
+    :day_ends, :settled(:everyone_paid), :settled(:struck_out(1)), :day_ends, :corrected(3, 4),
+    :settled(:refunded(0, :half)),
+  ]
+
+  play_in(place.setting, () => {
+    tally = play_season(place, anns_time + handover + bos_time)
+    expect tally.slips.map(it => (it.tenure, it.amount.units, it.counts))
+      == [(0, 2400, true), (0, -1700, false), (0, 1200, true), (1, 1200, true), (0, -850, true)]
   })
 }
