@@ -105,6 +105,8 @@ h3, .label { font-size: 0.78rem; font-weight: 600; letter-spacing: 0.09em; text-
   body, .book > main { background: none; box-shadow: none }
   .book > header, .no-print { display: none }
   .book > main { width: auto; margin: 0; padding: 0 }
+  .holders :is(td, th) { font-size: 0.85rem }
+  .holders tr > :nth-child(9) { display: none }  /* the column of buttons */
 }
 
 /* A berth's nights, with the margin beside them. */
@@ -116,6 +118,11 @@ h3, .label { font-size: 0.78rem; font-weight: 600; letter-spacing: 0.09em; text-
 @media screen and (max-width: 60rem) {
   .spread { grid-template-columns: minmax(0, 1fr) }
   .nights .ruled :is(td, th) { padding-inline: 0.25rem; font-size: 0.85rem }
+}
+
+/* On a phone or on paper, a statement's columns all have to fit. */
+@media (max-width: 48rem) {
+  :is(.runs, .transfers, .since-paid) .ruled :is(td, th) { min-width: 0; padding-inline: 0.25rem; font-size: 0.85rem }
 }
 
 /* Tables are ruled like a ledger. */
