@@ -123,7 +123,7 @@ pub fn State.steps_for(self, user: User, berth_id: Str, skipped: Int = 0) -> Lis
     } else if user.role >= Role.manager.rank() {
       every tenure: Int { history.explain(result, tenure, then, now) }
     } else {
-      every step in result { step.shifts.is_empty() }
+      every step in result { step.shifts.is_empty() and step.effect is not :settling(_) }
     }
   }
 
@@ -144,6 +144,9 @@ pub fn State.steps_for(self, user: User, berth_id: Str, skipped: Int = 0) -> Lis
 
 // The margin as one of the berth's holders reads it. Only the manager may ask for another's.
 pub fn State.steps_of_holder(self, user: User, berth_id: Str, tenure: Tenure) -> List<Step> {
+  claim succeeds
+    == (@saved_page(berth_id) is some(saved) and can_open_statement(user, saved, tenure))
+
   permit(user, :see_credit)
   present = @page_for(user, berth_id).tenure()
   if not (tenure == present or (0 <= tenure < present and may(user, :manage))) {
@@ -151,6 +154,12 @@ pub fn State.steps_of_holder(self, user: User, berth_id: Str, tenure: Tenure) ->
   }
 
   history.steps(@notes_of(berth_id), holder: tenure)
+}
+
+// The manager may open any holder's, and a holder only their own.
+spec fn can_open_statement(user: User, page: Page, tenure: Tenure) -> Bool {
+  if user.role >= Role.manager.rank() { return 0 <= tenure <= page.former_holders.size }
+  is_holder(user) and page.berth.holder.account_id == user.id and tenure == page.former_holders.size
 }
 
 // The owner of every private row.
@@ -175,6 +184,10 @@ pub fn State.visitor_for(self, user: User, visitor_id: Str) -> Visitor? {
 // about a payment or a refund.
 pub fn State.remark_for(self, user: User, berth_id: Str, number: Int) -> Remark? {
   claim if is_holder(user) { result is none }
+  claim if user.role < Role.manager.rank()
+      and @notes.row((berth_id, number))?.change is some(:transfer(_, _) | :struck_transfer(_)) {
+    result is none
+  }
 
   change = (try @notes.get((berth_id, number))).change
   if change is (:transfer(_, _) | :struck_transfer(_)) and not may(user, :manage) { return none }

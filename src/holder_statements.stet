@@ -2,6 +2,7 @@
 import fields
 import zone { Zone }
 import server/backend { Now, ServerZone, User }
+import server/private_rows
 import ../share/money { Amount, Money, Rate, Settlement }
 import ../share/nights { Day, Span, Year }
 import ./credit
@@ -62,6 +63,9 @@ export query open(
   tenure: Int,
   year: Year,
 ) -> HolderStatement {
+  // It never looks at a visitor's saved names, or at a remark.
+  claim never uses private_rows.read_as
+
   steps = db.steps_of_holder(user, berth_id, tenure)
   drawn_up(db.page_for(user, berth_id), steps, tenure, year, zone, day_of(now, zone))
 }
@@ -92,6 +96,10 @@ fn drawn_up(
 }
 
 fn runs(page: Page, tenure: Tenure, period: Span, today: Day) -> List<Run> {
+  // The runs add up to what's earned.
+  claim result.sum(it => it.credit.units)
+    == credit.cents_between(page, tenure, period.from, today.clamp(period.from, period.to))
+
   var found = List<Run>()
   for night in period.from..today.clamp(period.from, period.to) {
     amount = credit.for_night(page, tenure, night) else continue

@@ -2,7 +2,7 @@
 // time, and calls none of the code that it judges, so that one slip can't change both.
 import ../share/nights { Span }
 import ../share/sizes { Dimensions }
-import ./entries { Stay }
+import ./entries { Stay, Transfer }
 import ./page { Page }
 
 // A boat has the night of the day that it arrives, and not of the day that it leaves.
@@ -98,6 +98,16 @@ pub spec fn share_a_night(a: Span, b: Span) -> Bool {
   any night: Int { covers(a, night) and covers(b, night) }
 }
 
+// Paid is one holder's payments for a year less their refunds, leaving out what's struck out.
+pub spec fn cents_paid(page: Page, tenure: Int, year: Int) -> Int {
+  page.transfers.sum(it => if it.is_struck_out { 0 } else { cents_to(it.transfer, tenure, year) })
+}
+
+pub spec fn cents_to(transfer: Transfer, tenure: Int, year: Int) -> Int {
+  if transfer.tenure != tenure or transfer.year != year { return 0 }
+  if transfer.direction is :refund { -transfer.amount.units } else { transfer.amount.units }
+}
+
 // Whether `shown` has all of the page that's the present holder's, and nothing that's a former
 // one's.
 pub spec fn is_own_part(shown: Page, page: Page) -> Bool {
@@ -115,6 +125,7 @@ pub spec fn is_own_part(shown: Page, page: Page) -> Bool {
         not shown.absences.has(id) and not shown.early_returns.has(id)
       }
     }
+    and shown.transfers == page.transfers.filter(it => it.transfer.tenure == tenure)
     and every _, part in shown.stays { is_part_of_a_stay(part, page, tenure) }
     and every _, stay in page.stays { has_their_nights(shown.stays, stay, page, tenure) }
 }

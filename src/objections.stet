@@ -193,6 +193,11 @@ fn first_clash(page: Page, absence_id: Int, wanted: Span?, stay: Span) -> Day? {
 }
 
 fn to_transfer(page: Page, transfer: Transfer) -> Objection? {
+  // A payment is taken exactly when that much is left, and a refund when that much is overpaid.
+  spec left = paid.cents_left(page, transfer.tenure, transfer.year, transfer.day)
+  claim (result is none)
+    == (transfer.amount.units <= if transfer.direction is :payment { left } else { -left })
+
   Transfer { tenure, year, direction, amount, day } = transfer
   standing = paid.settlement(page, tenure, year, day)
   match direction {
@@ -206,4 +211,25 @@ fn to_striking_out(page: Page, id: Int) -> Objection? {
   transfer = page.counting(id) else return :nothing_to_strike_out
   so_far = paid.total(page, transfer.tenure, transfer.year)
   if so_far < paid.added_by(transfer) { :paid_below_zero } else { none }
+}
+
+// A payment or a refund moves Paid by its amount, for its own holder and year, and striking it out
+// undoes that. No other change moves Paid, and none takes it below zero.
+pub proof fn moves_paid_rightly(page: Page, change: Change, tenure: Int, year: Int) {
+  claim if taken(page, change) is some(after) {
+    (was, now) = (meaning.cents_paid(page, tenure, year), meaning.cents_paid(after, tenure, year))
+    (was < 0 or now >= 0) and match change {
+      :transfer(_, transfer) => now == was + meaning.cents_to(transfer, tenure, year)
+      :struck_transfer(id) => page.counting(id) is some(transfer)
+        and now == was - meaning.cents_to(transfer, tenure, year)
+      else => now == was
+    }
+  }
+}
+
+// What has been paid makes no difference to whether a page takes any other kind of change.
+pub proof fn payments_block_nothing(page: Page, change: Change) {
+  claim if change is not (:transfer(_, _) | :struck_transfer(_)) {
+    (to_change(page, change) is none) == (to_change(Page { ..page, transfers: [] }, change) is none)
+  }
 }

@@ -23,6 +23,17 @@ export mutation record(
   amount: Amount,
   remark: Remark,
 ) {
+  // A payment is never for more than is left at that moment, nor a refund for more than is
+  // overpaid.
+  claim if succeeds {
+    (old db).saved_page(berth_id) is some(was) and {
+      left = paid.cents_left(was, tenure, year, day_of(tx.now, zone))
+      amount.units <= if direction is :payment { left } else { -left }
+    }
+  }
+
+  claim if succeeds { keeps_every_night(old db, db) }
+
   permit(user, :manage)
   transfer = Transfer { tenure, year, direction, amount, day: day_of(tx.now, zone) }
   db.write(tx, berth_id, :transfer(db.next_number(berth_id), transfer), remark: remark)
@@ -37,8 +48,18 @@ export mutation strike_out(
   id: Int,
   reason: Reason,
 ) {
+  claim if succeeds { keeps_every_night(old db, db) }
+
   permit(user, :manage)
   db.write(tx, berth_id, :struck_transfer(id), remark: reason)
+}
+
+// No berth's dates away or stays change, and credit is worked out from those alone.
+spec fn keeps_every_night(was: State, now: State) -> Bool {
+  every berth_id: Text {
+    (before, after) = (was.saved_page(berth_id), now.saved_page(berth_id))
+    identical(after?.absences, before?.absences) and identical(after?.stays, before?.stays)
+  }
 }
 
 // ## Paying everyone
@@ -62,6 +83,8 @@ export mutation pay_everyone(
   edit tx: Tx,
   seen: Seen<PayList>,
 ) {
+  claim if succeeds { keeps_every_night(old db, db) }
+
   permit(user, :manage)
   (year, day) = (seen.value.year, day_of(tx.now, zone))
   current = PayList { year, payees: payees(db, user, year, day) }
@@ -70,6 +93,8 @@ export mutation pay_everyone(
     message: "The list has changed, so nothing was recorded. Check it, and sign again.",
   )
   for Payee { berth_id, tenure, amount, .. } in current.payees {
+    invariant db.only_adds_to(old db, tx) and keeps_every_night(old db, db)
+
     transfer = Transfer { tenure, year, direction: :payment, amount, day }
     db.write(tx, berth_id, :transfer(db.next_number(berth_id), transfer))
   }
