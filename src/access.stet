@@ -147,6 +147,14 @@ pub fn State.steps_of_holder(self, user: User, berth_id: Str, tenure: Tenure) ->
   claim succeeds
     == (@saved_page(berth_id) is some(saved) and can_open_statement(user, saved, tenure))
 
+  // They account for all of that holder's credit and payments, and have nothing of another's.
+  spec notes = @saved_notes(berth_id)
+  claim if succeeds and history.page_after(notes) is some(page) {
+    history.explain(result, tenure, none, page)
+      and history.explain_paid(result, tenure, page)
+      and history.are_own(result, notes, tenure)
+  }
+
   permit(user, :see_credit)
   present = @page_for(user, berth_id).tenure()
   if not (tenure == present or (0 <= tenure < present and may(user, :manage))) {

@@ -41,6 +41,13 @@ pub fn steps(notes: [Note], skipped: Int = 0, holder: Tenure? = none) -> List<St
     }
   }
 
+  // Its payments, refunds and strikings out add up to what's been paid.
+  claim if skipped == 0 and page_after(notes) is some(last) {
+    every tenure: Int {
+      if is_for(holder, tenure) { explain_paid(result, tenure, last) }
+    }
+  }
+
   // A holder's margin has nothing of another holder's.
   claim if holder is some(tenure) and page_after(notes) is not none {
     are_own(result, notes, tenure)
@@ -65,6 +72,12 @@ pub fn steps(notes: [Note], skipped: Int = 0, holder: Tenure? = none) -> List<St
       }
     }
 
+    invariant if skipped == 0 and page_after(notes) is not none {
+      every tenure: Int {
+        if is_for(holder, tenure) { explain_paid(found, tenure, page) }
+      }
+    }
+
     proof takes_next_note(page, notes, index)
     if index >= skipped and step(page, index + 1, note, holder) is some(next) { found.push(next) }
     page.apply(note.change)
@@ -80,6 +93,17 @@ fn step(page: Page, number: Int, note: Note, holder: Tenure?) -> Step? {
         if is_for(holder, tenure) {
           (if result is some(made) { cents_on(made.shifts, tenure, night) } else { 0 })
             == credit.cents(after, tenure, night) - credit.cents(page, tenure, night)
+        }
+      }
+    }
+  }
+
+  claim if objections.taken(page, note.change) is some(after) {
+    every tenure: Int {
+      every year: Int {
+        if is_for(holder, tenure) {
+          (if result is some(made) { cents_paid_by(made, tenure, year) } else { 0 })
+            == meaning.cents_paid(after, tenure, year) - meaning.cents_paid(page, tenure, year)
         }
       }
     }
@@ -260,6 +284,8 @@ pub fn Step.moved(self, tenure: Tenure, period: Span, today: Day) -> Balance {
 
 // How far the note moved what one holder has been paid for a year.
 pub fn Step.paid(self, tenure: Tenure, year: Year) -> Money {
+  claim result.units == cents_paid_by(self, tenure, year)
+
   :settling(settling) = @effect else return 0
   if not paid.is_for(settling.transfer, tenure, year) { return 0 }
   amount = paid.added_by(settling.transfer)
@@ -288,6 +314,18 @@ pub spec fn explain(steps: [Step], tenure: Tenure, then: Page?, now: Page?) -> B
     credit.cents(then, tenure, night) + steps.sum(it => cents_on(it.shifts, tenure, night))
       == credit.cents(now, tenure, night)
   }
+}
+
+pub spec fn explain_paid(steps: [Step], tenure: Tenure, page: Page) -> Bool {
+  every year: Int {
+    steps.sum(it => cents_paid_by(it, tenure, year)) == meaning.cents_paid(page, tenure, year)
+  }
+}
+
+pub spec fn cents_paid_by(step: Step, tenure: Tenure, year: Int) -> Int {
+  :settling(settling) = step.effect else return 0
+  cents = meaning.cents_to(settling.transfer, tenure, year)
+  if settling.strikes_out { -cents } else { cents }
 }
 
 pub spec fn are_own(steps: [Step], notes: [Note], tenure: Tenure) -> Bool {

@@ -10,9 +10,10 @@ import ./entries { Direction, Tenure }
 import ./harbor_time { day_of }
 import ./history { Step }
 import ./margin { MarginNote }
+import ./meaning
 import ./page { Page }
 import ./paid
-import ./state { State }
+import ./state { State, is_holder }
 
 // The nights of one stay that the holder has earned in the year.
 pub data Run { nights: Span, rate: Rate, credit: Money }
@@ -66,8 +67,47 @@ export query open(
   // It never looks at a visitor's saved names, or at a remark.
   claim never uses private_rows.read_as
 
+  // Whoever opens it, its figures are those of the whole page, and its parts add up to them.
+  spec today = day_of(now, zone)
+  claim if succeeds and db.is_in_order(berth_id) and db.saved_page(berth_id) is some(saved) {
+    result.standing.earned.units == paid.cents_earned(saved, tenure, year, today)
+      and result.standing.paid.units == meaning.cents_paid(saved, tenure, year)
+      and adds_up(result)
+  }
+
   steps = db.steps_of_holder(user, berth_id, tenure)
-  drawn_up(db.page_for(user, berth_id), steps, tenure, year, zone, day_of(now, zone))
+  page = db.page_for(user, berth_id)
+  proof {
+    if db.is_in_order(berth_id)
+        and db.saved_page(berth_id) is some(saved)
+        and history.page_after(db.saved_notes(berth_id)) is some(replayed) {
+      credit.equal_pages_agree(saved, replayed, tenure)
+      prove meaning.is_sound(saved)
+      prove every night: Int {
+        credit.cents(page, tenure, night) == credit.cents(saved, tenure, night)
+      } by {
+        if is_holder(user) { credit.own_part_has_all_their_credit(page, saved, night) }
+      }
+
+      period = nights.of_year(year)
+      divide = today.clamp(period.from, period.to)
+      history.runs_are_explained(steps, tenure, none, page, period.from, divide)
+      history.runs_are_explained(steps, tenure, none, saved, period.from, divide)
+    }
+  }
+
+  drawn_up(page, steps, tenure, year, zone, day_of(now, zone))
+}
+
+// The runs make up what's earned, and what has happened since leads to today's difference.
+spec fn adds_up(statement: HolderStatement) -> Bool {
+  Settlement { earned, paid: so_far } = statement.standing
+  statement.runs.sum(it => it.credit.units) == earned.units
+    and if statement.since is some(since) { cents_in(since) == earned.units - so_far.units }
+}
+
+spec fn cents_in(since: Since) -> Int {
+  since.just_after.units + since.from_nights.units + since.notes.sum(it => it.moved.units)
 }
 
 // This isn't told who is reading, and can't reach the saved names and remarks.
@@ -142,6 +182,12 @@ fn since(
   local: Zone,
   today: Day,
 ) -> Since {
+  spec period = nights.of_year(year)
+  spec divide = today.clamp(period.from, period.to)
+  claim cents_in(result)
+    == steps.sum(it => history.cents_within(it.shifts, tenure, period.from, divide))
+      - steps.sum(it => history.cents_paid_by(it, tenure, year))
+
   var found = Since { latest, just_after: 0, from_nights: 0, notes: [] }
   for step in steps {
     moved = difference_made(step, tenure, year, today)

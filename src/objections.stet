@@ -216,7 +216,11 @@ fn to_striking_out(page: Page, id: Int) -> Objection? {
 // A payment or a refund moves Paid by its amount, for its own holder and year, and striking it out
 // undoes that. No other change moves Paid, and none takes it below zero.
 pub proof fn moves_paid_rightly(page: Page, change: Change, tenure: Int, year: Int) {
-  claim if taken(page, change) is some(after) {
+  claim is_paid_moved_rightly(page, change, tenure, year)
+}
+
+pub spec fn is_paid_moved_rightly(page: Page, change: Change, tenure: Int, year: Int) -> Bool {
+  if taken(page, change) is some(after) {
     (was, now) = (meaning.cents_paid(page, tenure, year), meaning.cents_paid(after, tenure, year))
     (was < 0 or now >= 0) and match change {
       :transfer(_, transfer) => now == was + meaning.cents_to(transfer, tenure, year)
@@ -224,6 +228,8 @@ pub proof fn moves_paid_rightly(page: Page, change: Change, tenure: Int, year: I
         and now == was - meaning.cents_to(transfer, tenure, year)
       else => now == was
     }
+  } else {
+    true
   }
 }
 

@@ -44,3 +44,8 @@ pub spec fn cents_earned(page: Page, tenure: Tenure, year: Year, today: Day) -> 
 pub spec fn cents_left(page: Page, tenure: Tenure, year: Year, today: Day) -> Int {
   cents_earned(page, tenure, year, today) - meaning.cents_paid(page, tenure, year)
 }
+
+pub proof fn same_nights_earn_the_same(a: Page, b: Page, tenure: Tenure, year: Year, today: Day) {
+  require identical(a.absences, b.absences) and identical(a.stays, b.stays)
+  claim cents_earned(a, tenure, year, today) == cents_earned(b, tenure, year, today)
+}

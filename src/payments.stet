@@ -5,10 +5,13 @@ import server/backend { Now, ServerZone, Tx, User }
 import ../share/money { Amount }
 import ../share/nights { Day, Year }
 import ./corrections { Reason }
-import ./entries { Direction, Remark, Transfer }
+import ./entries { Change, Direction, Remark, Transfer }
 import ./harbor_time { day_of }
+import ./meaning
+import ./objections
+import ./page { Page }
 import ./paid
-import ./state { State, permit }
+import ./state { State, is_holder, permit }
 
 // The berth's page objects to more than is left to pay, or than has been overpaid.
 export mutation record(
@@ -85,6 +88,20 @@ export mutation pay_everyone(
 ) {
   claim if succeeds { keeps_every_night(old db, db) }
 
+  // Everyone who had something left is paid just that, and nobody else's Paid changes.
+  spec today = day_of((old tx).now, zone)
+  claim if succeeds {
+    every id: Text {
+      if (old db).saved_page(id) is some(was) {
+        db.saved_page(id) is some(now) and every tenure in 0..=was.former_holders.size {
+          meaning.cents_paid(now, tenure, seen.value.year)
+            == meaning.cents_paid(was, tenure, seen.value.year)
+              + max(paid.cents_left(was, tenure, seen.value.year, today), 0)
+        }
+      }
+    }
+  }
+
   permit(user, :manage)
   (year, day) = (seen.value.year, day_of(tx.now, zone))
   current = PayList { year, payees: payees(db, user, year, day) }
@@ -92,18 +109,64 @@ export mutation pay_everyone(
     current,
     message: "The list has changed, so nothing was recorded. Check it, and sign again.",
   )
-  for Payee { berth_id, tenure, amount, .. } in current.payees {
+  for index, payee in current.payees {
     invariant db.only_adds_to(old db, tx) and keeps_every_night(old db, db)
+    invariant every id: Text {
+      every tenure: Int {
+        if (old db).saved_page(id) is some(was) {
+          db.saved_page(id) is some(now)
+            and meaning.cents_paid(now, tenure, year)
+              == if has(current.payees[..index], id, tenure) {
+                paid.cents_earned(was, tenure, year, day)
+              } else {
+                meaning.cents_paid(was, tenure, year)
+              }
+        }
+      }
+    }
 
+    Payee { berth_id, tenure, amount, .. } = payee
     transfer = Transfer { tenure, year, direction: :payment, amount, day }
-    db.write(tx, berth_id, :transfer(db.next_number(berth_id), transfer))
+    change: Change = :transfer(db.next_number(berth_id), transfer)
+    proof {
+      if db.saved_page(berth_id) is some(page) and (old db).saved_page(berth_id) is some(was) {
+        paid.same_nights_earn_the_same(was, page, tenure, year, day)
+        prove every other: Int { objections.is_paid_moved_rightly(page, change, other, year) } by {
+          objections.moves_paid_rightly(page, change, other, year)
+        }
+      }
+    }
+
+    db.write(tx, berth_id, change)
   }
 }
 
 fn payees(db: State, user: User, year: Year, today: Day) -> List<Payee> {
+  // The manager's list has each holder who has something left, for just that much.
+  claim if not is_holder(user) {
+    result.all(it => is_what_is_left(it, db, year, today)) and every id: Text {
+      if db.saved_page(id) is some(page) {
+        has_all_due(result, id, page, page.former_holders.size + 1, year, today)
+      }
+    }
+  }
+
   var found = List<Payee>()
-  for (berth_id, page) in db.pages_for(user) {
+  pages = db.pages_for(user)
+  for index, (berth_id, page) in pages {
+    invariant is_holder(user) or found.all(it => is_what_is_left(it, db, year, today))
+    invariant every done in pages[..index] {
+      has_all_due(found, done.0, done.1, done.1.former_holders.size + 1, year, today)
+    }
+
     for tenure in 0..=page.tenure() {
+      invariant is_holder(user) or found.all(it => is_what_is_left(it, db, year, today))
+      invariant every done in pages[..index] {
+        has_all_due(found, done.0, done.1, done.1.former_holders.size + 1, year, today)
+      }
+
+      invariant has_all_due(found, berth_id, page, tenure, year, today)
+
       amount = Amount.of(paid.settlement(page, tenure, year, today).left()) else continue
       holder = page.holder_label(tenure)
       found.push(Payee { berth_id, tenure, berth: page.berth.name, holder, amount })
@@ -111,4 +174,26 @@ fn payees(db: State, user: User, year: Year, today: Day) -> List<Payee> {
   }
 
   found
+}
+
+spec fn has(payees: [Payee], berth_id: Str, tenure: Int) -> Bool {
+  payees.any(it => it.berth_id == berth_id and it.tenure == tenure)
+}
+
+spec fn is_what_is_left(payee: Payee, db: State, year: Year, today: Day) -> Bool {
+  db.saved_page(payee.berth_id) is some(page)
+    and payee.amount.units == paid.cents_left(page, payee.tenure, year, today)
+}
+
+spec fn has_all_due(
+  payees: [Payee],
+  berth_id: Str,
+  page: Page,
+  holder_count: Int,
+  year: Year,
+  today: Day,
+) -> Bool {
+  every tenure in 0..holder_count {
+    paid.cents_left(page, tenure, year, today) <= 0 or has(payees, berth_id, tenure)
+  }
 }

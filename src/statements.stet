@@ -10,6 +10,7 @@ import ./entries { Tenure }
 import ./harbor_time
 import ./history { Step }
 import ./margin { MarginNote }
+import ./meaning
 import ./page { Page }
 import ./paid
 import ./roles { Role }
@@ -92,6 +93,11 @@ fn of_berth(
     }
   }
 
+  // Everyone who has had a payment has a statement too, which says what they've been paid.
+  claim if succeeds and is_in_order and db.saved_page(id) is some(page) {
+    states_what_is_paid(result, page, page.former_holders.size + 1, which)
+  }
+
   year = nights.of_year(which)
   (present, earlier) = (db.page_for(user, id), db.page_at(user, id, mark))
   later_steps = if mark.is_earlier() {
@@ -110,6 +116,7 @@ fn of_berth(
       states_what_is_earned(found, present, tenure, year.from, divide)
     }
 
+    invariant states_what_is_paid(found, present, tenure, which)
     invariant every it in found { is_balance_on(it.then, earlier, it.tenure, year, mark.day) }
 
     then = balance(earlier, tenure, year, mark.day)
@@ -179,6 +186,20 @@ spec fn states_what_is_earned(
   statements.all(it => it.now.earned.units == credit.cents_between(page, it.tenure, from, to))
     and every tenure in 0..holder_count {
       credit.cents_between(page, tenure, from, to) == 0 or statements.any(it => it.tenure == tenure)
+    }
+}
+
+spec fn states_what_is_paid(
+  statements: [Statement],
+  page: Page,
+  holder_count: Int,
+  year: Year,
+) -> Bool {
+  statements.all(it => it.paid.units == meaning.cents_paid(page, it.tenure, year))
+    and every recorded in page.transfers {
+      if recorded.transfer.year == year and 0 <= recorded.transfer.tenure < holder_count {
+        statements.any(it => it.tenure == recorded.transfer.tenure)
+      }
     }
 }
 
