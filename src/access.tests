@@ -7,9 +7,9 @@ import ./berths { berth_for }
 import ./main { play }
 import ./marina { Marina, march_dates, visit_of }
 import ./people { invited }
-import ../share/money { Fee, Rate }
+import ../share/money { Amount, Fee, Rate }
 import ../share/nights { Span }
-import ./entries { EarlyReturn }
+import ./entries { EarlyReturn, Remark }
 import ./page { march, march_nights }
 import ./payments { PayList }
 import ./returns { Clash, Dispute }
@@ -35,7 +35,7 @@ test "each route keeps holders apart, and keeps to its roles" with scenarios {
 // This plays a scene twice, changing only a secret, and fails if any route then sends an outsider
 // something different.
 test "only the manager can tell what someone's email address is" with scenarios {
-  set_time_limit(5m)
+  set_time_limit(10m)
   two_worlds.run(play, worlds => {
     (manager, (bo, bo_id)) = (signed_in("manager"), invited("bo"))
     _ = worlds.secretly_either(
@@ -52,13 +52,14 @@ test "only the manager can tell what someone's email address is" with scenarios 
     _ = manager.send(Server.berths.update(b1, Edit.of(berth, berth_for("B1", "Bo", bo_id))))
     for outsider in [bo, anonymous()] {
       _ = outsider.post_call(Server.ledger.sheet(b1, none, none))
+      _ = outsider.post_call(Server.stays.enter(b1, visit_of("Puffin", 8, 12)))
       try_staff_routes(outsider, puffin_in(b1), march_nights(5, 20), b1)
     }
   })
 }
 
 test "nothing tells a holder their visitor's names, or what the staff remarked" with scenarios {
-  set_time_limit(5m)
+  set_time_limit(10m)
   two_worlds.run(play, worlds => {
     marina = Marina.with_holders_away()
     marina.enter("Puffin", 5, 12)
@@ -84,7 +85,7 @@ test "nothing tells a holder their visitor's names, or what the staff remarked" 
 }
 
 test "nothing tells a holder what was typed when their return was declined" with scenarios {
-  set_time_limit(5m)
+  set_time_limit(10m)
   two_worlds.run(play, worlds => {
     marina = Marina.with_holders_away()
     Marina { manager, ann, a1, b1, .. } = marina
@@ -111,7 +112,7 @@ fn renaming(booking: Booking, secret: Str) -> ExportCall<Visit> {
 }
 
 test "nothing tells a holder or a stranger what happens in another's berth" with scenarios {
-  set_time_limit(5m)
+  set_time_limit(10m)
   two_worlds.run(play, worlds => {
     Marina { ann, bo, dee, a1, b1, .. } = Marina()
     _ = worlds.secretly(owner: ann, outsiders: [copy bo, anonymous()], () => {
@@ -176,7 +177,7 @@ fn try_staff_routes(outsider: TestClient, booking: Booking, away: Span, other_be
 }
 
 test "nothing tells a new holder which nights the last one lent, or for how much" with scenarios {
-  set_time_limit(5m)
+  set_time_limit(10m)
   two_worlds.run(play, worlds => {
     marina = Marina()
     Marina { manager, bo, a1, b1, .. } = marina
@@ -210,7 +211,7 @@ fn enter_late_news(marina: Marina, arrival: Int, fee: Fee) -> Reply {
 }
 
 test "nothing tells a dockhand a holder's share" with scenarios {
-  set_time_limit(5m)
+  set_time_limit(10m)
   two_worlds.run(play, worlds => {
     marina = Marina.with_holders_away()
     marina.enter("Puffin", 5, 12)
@@ -241,6 +242,68 @@ test "nothing tells a dockhand a holder's share" with scenarios {
   })
 }
 
+test "nothing tells a dockhand or a new holder what the last one was paid" with scenarios {
+  set_time_limit(10m)
+  two_worlds.run(play, worlds => {
+    marina = marina_with_credit()
+    Marina { manager, dee, a1, .. } = marina
+    cy = marina.hand_a1_to_cy()
+    _ = worlds.secretly_either(
+      owner: manager,
+      outsiders: [copy cy, copy dee],
+      () => pay_and_strike_out(marina, 24, "Cheque 41, for Auk"),
+      () => pay_and_strike_out(marina, 0.01, ""),
+    )
+
+    cy.send(Server.absences.give(a1, march_dates(1, 20)))
+    try_reading_payments(marina, [cy, dee])
+  })
+}
+
+test "nothing tells a holder what was typed about their payment" with scenarios {
+  set_time_limit(10m)
+  two_worlds.run(play, worlds => {
+    marina = marina_with_credit()
+    _ = worlds.secretly_either(
+      owner: marina.manager,
+      outsiders: [copy marina.ann],
+      () => pay_and_strike_out(marina, 12, "Cheque 41, for Auk"),
+      () => pay_and_strike_out(marina, 12, ""),
+    )
+
+    marina.ann.send(Server.absences.give(marina.a1, march_dates(1, 20)))
+    try_reading_payments(marina, [marina.ann])
+  })
+}
+
+// Ann has earned €48 from Auk.
+fn marina_with_credit() -> Marina {
+  marina = Marina()
+  marina.manager.send(Server.absences.give(marina.a1, march_dates(-9, 1)))
+  marina.enter("Auk", -9, -5)
+  marina
+}
+
+// Pays Ann twice, and strikes out the second payment.
+fn pay_and_strike_out(marina: Marina, amount: Amount, typed: Remark) -> Reply {
+  for _ in 0..2 { marina.pay_ann(amount, remark: typed) }
+  sheet = marina.manager.send(Server.ledger.sheet(marina.a1, none, none)) else never
+  marina.manager.post_call(
+    Server.payments.strike_out(marina.a1, sheet.strikable[1], "Twice. {typed}")
+  )
+}
+
+fn try_reading_payments(marina: Marina, outsiders: [TestClient]) {
+  Marina { a1, b1, .. } = marina
+  marina.enter("Puffin", 8, 12)
+  for outsider in outsiders {
+    _ = outsider.send(Server.ledger.sheet(a1, none, none))
+    _ = outsider.post_call(Server.absences.change(seen_trip(outsider, a1), march_dates(5, 10)))
+    try_staff_routes(outsider, puffin_in(a1), march_nights(1, 20), b1)
+    _ = outsider.post_call(Server.absences.withdraw_return(seen_trip(outsider, a1)))
+  }
+}
+
 // What a dockhand may use comes after `except`, so a route that's added later is refused too.
 const not_for_dockhands = """
   /_calls/* except /_calls/account/* /_calls/reset/* /_calls/session /_calls/sign_out
@@ -262,6 +325,7 @@ fn set_up_holder(name: Str) -> Customer {
   ask_to_return(holder, berth_id)
   holder.send(Server.absences.withdraw_return(seen_trip(holder, berth_id)))
   ask_to_return(holder, berth_id)
+  _ = holder.send(Server.holder_statements.open(berth_id, 0, 2027))
   Customer {
     people: [holder],
     staff: [copy manager, copy dockhand],
