@@ -58,6 +58,7 @@ Settling up:
 - Money moves outside, and the book records it. Each holder of a berth, present or former, is settled separately for each calendar year. Nothing carries between years, berths or holders.
 - *Earned* is the credit for nights that are over, and *Paid* is payments less refunds. The difference is *left to pay*, or *overpaid*. Those two are totaled separately.
 - A payment is from one cent up to what's left, and a refund from one cent up to the overpayment. The form starts with all of it. Each is a signed note, dated when written, with an optional remark of up to 300 characters. It's in the margin of the month in which it was written.
+- Two part payments of the same amount are both recorded if that much is left, even from two managers at once.
 - A payment or refund can be struck out once, with a reason, unless Paid would go below zero. That's a new note, and the old one stays but no longer counts. Striking out a refund may leave the holder overpaid.
 - Paying everyone gives each holder who has something left for the year a payment of the amount shown, with no remark. If the list would now read differently, even in a name, nothing is written and the new list is shown.
 - A former holder stays on the credit screen for any year for which they had a payment, even one that was refunded or struck out.

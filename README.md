@@ -2,6 +2,8 @@
 
 A marina's register of absences and visiting boats. Holders give their dates away, dockhands enter visitors in the gaps, and each berth's page has signed notes in its margin that explain every night's credit. The manager answers early returns, and can turn the book back to an earlier day to see which later corrections moved a holder's credit. NOTES.md has the rules and the open questions.
 
+In the autumn the manager settles up from the credit screen, paying one holder or everyone at once. The money moves outside, and each payment or refund is a note in the berth's margin, which is also where a mistaken one is struck out. A holder opens a printable statement from their berth's page, and the manager opens anyone's from the credit screen.
+
 A holder never reads a reply that was typed. Replies to a declined return are limited to these three, and anything else that the manager writes is a remark for the staff:
 - "The visitor keeps the berth on those nights."
 - "The office will find you another berth for those nights."
@@ -20,7 +22,7 @@ An empty book offers to load a sample season. Nothing is ever erased, so start t
 **Proved for every mutation** (src/state.stet):
 - No note, saved visitor's name, remark or account's former name is ever changed or removed.
 - Each note is signed with its writer's account, name and role, and the time. Only sample notes, in an empty book, may make up the last three.
-- Only the staff write notes about visitors. Only a holder or the manager writes dates away. Only the manager changes a berth, or grants or declines a return.
+- Only the staff write notes about visitors. Only a holder or the manager writes dates away. Only the manager changes a berth, grants or declines a return, or records or strikes out a payment or refund.
 - A holder changes no page but their own.
 - Nothing that a holder does moves anyone's credit. The stays stand, and each lent night remains in the same holder's dates away.
 
@@ -32,18 +34,29 @@ An empty book offers to load a sample season. Nothing is ever erased, so start t
 - A grant that's accepted gives the holder the dates that they asked for, and an empty berth on the nights that they asked back. Every other night in that berth keeps its visitor, its rate and its credit.
 - Declining changes no dates away and no stay, in any berth, and so no credit.
 
+**Proved of the mutations that settle up** (src/payments.stet):
+- A payment that's recorded is for no more than is left to pay at that moment, and a refund for no more than is overpaid.
+- Paying everyone gives each holder just what they had left for the year, and changes nobody else's Paid for it. That it's refused if the list has changed is only tested.
+- Payments, refunds and striking them out change no dates away and no stay, in any berth, and so no credit.
+
+**Proved of the query for a holder's statement** (src/holder_statements.stet, src/access.stet):
+- The manager can open any holder's, a holder only their own, and a dockhand none.
+- Whoever opens it, Earned and Paid are those of the berth's whole page. The runs add up to Earned. The difference just after the latest payment, the nights since and the later notes add up to today's difference. Which payment is the latest, and how the sum falls into those three, is only tested.
+- It never reads a visitor's saved names or a saved remark, which the compiler checks.
+
 **Proved of the function that decides.** That the routes and screens use these functions rightly is only tested.
 - A page takes a new visitor exactly when the boat fits and, on every night, the holder is away, hasn't asked to be back, and has no other visitor (src/objections.stet). A correction gains no night that the holder has asked for, or that the boat is too big for.
 - A note sets the one stay or trip that it's about, and no other. One that splits a stay touches only its two parts (src/page.stet).
 - No change that a page takes brings about two visitors on one night, a visitor on a night when the holder is home, or dates away that overlap. A page with none of those faults is *sound*.
+- A page takes a payment exactly when that much is left, and a refund exactly when that much is overpaid. Each moves Paid by its amount, for its own holder and year, and striking it out undoes that. No other change moves Paid, and none takes it below zero. What has been paid makes no difference to whether a page takes any other change (src/objections.stet).
 - A night that's lent earns its stay's rate for the holder who was away, and for no other. A night with no visitor earns nothing. A balance is the sum of its nights (src/credit.stet).
 - A night's credit is the holder's share of the fee, to the nearest cent, and is never more than the fee (share/money.stet).
-- The margin's amounts add up to each night's credit: every holder's for the manager, and their own for a holder. A dockhand's margin has no amounts (src/history.stet, src/access.stet).
-- In a statement, the earlier day's credit, the nights that have passed and the later corrections add up to today's credit. The first of those comes from just the notes written by that day's close, though finding when it closed is only tested. Every holder who has earned something has a statement, for just that much (src/statements.stet).
-- One function can read saved visitors' names and remarks, and it gives them only to the staff (src/access.stet). A holder's margin notes have no remark, and aren't worded from a reply that was typed into an older book (src/margin.stet).
-- The staff are given every page. A holder is given their own, and no other. It has all of their dates away, waiting returns and lent nights, with the credit that the manager sees, and none of a former holder's. Their margin has none of a former holder's nights, dates away or amounts either. Putting it into words is only tested.
+- The margin's amounts add up to each night's credit: every holder's for the manager, and their own for a holder. A dockhand's margin has no amounts, and no note about a payment or refund (src/history.stet, src/access.stet).
+- On the credit screen, the earlier day's credit, the nights that have passed and the later corrections add up to today's credit. The first of those comes from just the notes written by that day's close, though finding when it closed is only tested. Every holder who has earned something or had a payment is listed, with just what they've earned and been paid today (src/statements.stet).
+- One function can read saved visitors' names and remarks, and it gives them only to the staff (src/access.stet). Only the manager is given the remark on a payment or refund, or the reason for striking one out. A holder's margin notes have no remark, and aren't worded from a reply that was typed into an older book (src/margin.stet).
+- The staff are given every page. A holder is given their own, and no other. It has all of their dates away, waiting returns, payments and lent nights, with the credit that the manager sees, and none of a former holder's. Their margin has none of a former holder's nights, dates away, amounts or payments either. Putting it into words is only tested.
 
-**Where the proofs stop.** Those about credit, about a grant, and that a return isn't refused, are for a sound page. Those about the margin and the statements also suppose that the page is what its notes add up to, and took each of them in turn. It's proved that `State.write` adds only a note that its page takes, but nothing checks that again of the saved notes. What "away", "asked back" and "sound" mean is written apart from the code, in src/meaning.stet, and the code's versions are proved to agree. The claims still share with the code what a note does to the particulars and the waiting returns (`Page.apply`), and the roles' ranks.
+**Where the proofs stop.** Those about credit, about a grant, and that a return isn't refused, are for a sound page. Those about the margin, the credit screen and the statements also suppose that the page is what its notes add up to, and took each of them in turn. It's proved that `State.write` adds only a note that its page takes, but nothing checks that again of the saved notes. What "away", "asked back", "sound" and "paid" mean is written apart from the code, in src/meaning.stet, and the code's versions are proved to agree. The claims still share with the code what a note does to the particulars and the waiting returns (`Page.apply`), which payment a note number stands for, where a day and a year begin, and the roles' ranks.
 
 **Checked on every change,** which isn't saved if the check fails: a boat that's entered fits, a page is sound and says just what its notes add up to, and an account's old name is kept.
 
@@ -51,17 +64,18 @@ An empty book offers to load a sample season. Nothing is ever erased, so start t
 - Dates away go only to a holder who can have had the berth then, and the manager has to choose whom if they begin before the latest handover (src/handovers.tests). The proofs credit whoever is written down as away.
 - When a grant is accepted, how the kept nights fall into stays, and what another berth gets from a grant or a move. src/grants.tests compares drawn returns with a model that goes a night at a time.
 - A boat isn't in two berths at once.
-- An earlier day reads as it did then. src/season.tests compares generated seasons with a tally of its own, in three time zones, with changes of price and of holder. src/office.tests draws changes to accounts and to berths' names.
-- No route's answer tells a holder a visitor's saved name, or about another berth, or a former holder's nights or credit. None tells a dockhand a holder's share (src/access.tests). The notes' numbers do show a new holder how many notes they can't read.
+- An earlier day reads as it did then. src/season.tests compares generated seasons with a tally of its own, in three time zones, with changes of price and of holder. The tally also has payments, refunds, Paid on earlier days and each holder's statement. src/office.tests draws changes to accounts and to berths' names.
+- No route's answer tells a holder a visitor's saved name, or about another berth, or a former holder's nights, credit or payments. None tells a dockhand a holder's share or payments, or a holder what was typed about a payment (src/access.tests). The notes' numbers do show a new holder or a dockhand how many notes they can't read.
 - No route's answer tells a holder what was typed when their return was declined, and the staff still read an older book's typed replies (src/access.tests, src/replies.tests).
-- Three calls at once end as they would one after another (src/races.tests).
+- Three calls at once end as they would one after another (src/races.tests). Two managers at once can't pay more than is left, or both sign the list for paying everyone (src/payments.tests).
+- A payment or refund is struck out only once, and an older book opens with nothing paid.
 - What the screens show, and what happens with stale screens, lost replies and crashes.
 - The other rules in NOTES.md.
 
-slow/plant_mistakes.py puts mistakes into a copy of the code, and sees that a test or a proof catches each. It takes about ten minutes.
+slow/plant_mistakes.py puts mistakes into a copy of the code, and sees that a test or a proof catches each. It takes about a quarter of an hour.
 
 ## Reading the code
-- In src/, start with entries, page and objections.stet, which are the book and its rules as plain values. state.stet saves it, with access.stet for who may see what, naming.stet for accounts' names, and writing.stet for the one way to change a page. routes.stet lists the files that the page calls.
+- In src/, start with entries, page and objections.stet, which are the book and its rules as plain values. credit.stet and paid.stet work out a holder's figures from a page. statements.stet has those for the credit screen, and holder_statements.stet the statement that a holder is given. state.stet saves the book, with access.stet for who may see what, naming.stet for accounts' names, and writing.stet for the one way to change a page. routes.stet lists the files that the page calls.
 - site/src/ is the page, which starts in app.stet. share/ has the dates, sizes, money and replies that both sides use.
 - The page uses Stet's look, data_table, dialog, toasts, tabs, menus, tooltips, combobox and icons. The harbor chart is drawn by hand, since its boats span columns, which data_table's cells don't. The margin doesn't use diff_view, since a log strikes out a whole line and not single words.
 - Run `stet accept` after changing a saved type.

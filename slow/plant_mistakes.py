@@ -71,6 +71,18 @@ MISTAKES = [
      "..stay, nights: later }", "..stay, nights: later, rate: @berth.rate }", prove("corrections", "cuts_vacate")),
     ("the first later correction is left out", "src/statements.stet",
      "db.notes_written(id, mark))", "db.notes_written(id, mark) + 1)", prove("statements", "of_berth")),
+
+    # These are about settling up.
+    ("a payment may take in tonight", "src/payments.stet",
+     "day: day_of(tx.now, zone) }", "day: day_of(tx.now, zone) + 1 }", prove("payments", "record")),
+    ("a payment list leaves out former holders", "src/payments.stet",
+     "for tenure in 0..=page.tenure()", "for tenure in page.tenure()..=page.tenure()", prove("payments", "payees")),
+    ("a payment is struck out from under its refund", "src/objections.stet",
+     "if so_far < paid.added_by(transfer)", "if so_far < 0", prove("objections", "moves_paid_rightly")),
+    ("a payment's own note counts as a later one", "src/holder_statements.stet",
+     "step.number <= latest.number", "step.number < latest.number", test("season", "whatever news")),
+    ("a payment of the last holder's is in the new one's margin", "src/history.stet",
+     "holder != settling.transfer.tenure", "holder != page.tenure()", test("access", "the last one was paid")),
 ]
 
 
