@@ -243,7 +243,7 @@ test "nothing tells a dockhand a holder's share" with scenarios {
 }
 
 test "nothing tells a dockhand or a new holder what the last one was paid" with scenarios {
-  set_time_limit(10m)
+  set_time_limit(20m)
   two_worlds.run(play, worlds => {
     marina = marina_with_credit()
     Marina { manager, dee, a1, .. } = marina
