@@ -1,4 +1,5 @@
 // The things that are written in the book. A form shows the message that follows each `where`.
+import server/store
 import ../share/money { Amount, Rate }
 import ../share/nights { Day, Span, Year }
 import ../share/replies { Reply }
@@ -42,9 +43,21 @@ pub table Direction | label: Str {
   refund            | "Refund"
 }
 
-// Money that has gone to a holder for one year's credit, or come back. `day` is when it was
-// written.
-pub data Transfer { tenure: Tenure, year: Year, direction: Direction, amount: Amount, day: Day }
+// Money that has gone to a holder for one year's credit, or come back. Its amount is judged as of
+// `written_on`. `paid_on` is the day that the manager chose, and only an older book has none.
+pub data Transfer {
+  tenure: Tenure,
+  year: Year,
+  direction: Direction,
+  amount: Amount,
+  written_on: Day,
+  paid_on: Day? = none,
+}
+
+pub Transfer is store.Row { written_on as "day" }
+
+// The day that the money moved.
+pub fn Transfer.date(self) -> Day { @paid_on else @written_on }
 
 // One change to a page. An absence or a stay that's none is struck out. An early return has the id
 // of its absence. A split takes `gap` out of the middle of a stay, and makes the nights after it a

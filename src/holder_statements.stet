@@ -25,7 +25,8 @@ pub data TransferLine {
   number: Int,
   direction: Direction,
   amount: Amount,
-  day: Day,
+  paid_on: Day,
+  written_on: Day,
   signer: Text,
   is_struck_out: Bool,
 }
@@ -34,8 +35,8 @@ pub TransferLine is fields.Fields
 
 pub data LaterNote { note: MarginNote, moved: Money }
 
-// What has happened since the latest payment or refund that still counts. Each figure is of Earned
-// less Paid, and together they make today's.
+// What has happened since the writing of the latest payment or refund that still counts. Each
+// figure is of Earned less Paid, and together they make today's.
 pub data Since {
   latest: TransferLine,
   just_after: Money,
@@ -129,7 +130,7 @@ fn drawn_up(
     today,
     runs: runs(page, tenure, period, today),
     to_come: credit.balance(page, tenure, period, today).to_come,
-    transfers,
+    transfers: transfers.sorted_by(it => (it.paid_on, it.number)),
     standing: paid.settlement(page, tenure, year, today),
     since: latest.map(line => since(line, steps, tenure, year, local, today)),
   }
@@ -166,7 +167,8 @@ fn transfer_line(page: Page, step: Step, tenure: Tenure, year: Year) -> Transfer
     number: step.number,
     direction: transfer.direction,
     amount: transfer.amount,
-    day: transfer.day,
+    paid_on: transfer.date(),
+    written_on: transfer.written_on,
     signer: step.signature.name,
     is_struck_out: page.counting(settling.id) is none,
   }
@@ -192,7 +194,7 @@ fn since(
   for step in steps {
     moved = difference_made(step, tenure, year, today)
     if step.number <= latest.number {
-      by_then = difference_made(step, tenure, year, latest.day)
+      by_then = difference_made(step, tenure, year, latest.written_on)
       found.just_after += by_then
       found.from_nights += moved - by_then
     } else if moved != 0 {

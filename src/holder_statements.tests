@@ -4,7 +4,7 @@ import server/scenarios
 import ./account { signed_in }
 import ./ledger { rows }
 import ./main { play }
-import ./marina { Marina, june_dates, october_dates, wait_days }
+import ./marina { Marina, june_dates, october, october_dates, wait_days }
 import ./payments { marina_with_a_mistake }
 import ./absences
 import ./corrections
@@ -202,5 +202,27 @@ test "a later payment that's struck out is listed both ways, and a note that mov
     marina.strike_out_note(4)
     home.reload()
     expect home.count(css(".since-paid")) == 0
+  })
+}
+
+test "what has happened since counts from the last payment's writing, whatever its day" {
+  play(() => {
+    marina = Marina.on_6_october()
+    marina.manager.send(Server.absences.give(marina.a1, october_dates(1, 10)))
+    marina.enter_in(marina.a1, "Skua", october_dates(1, 9))
+    marina.pay_ann(50)
+    expect anns_own(marina).count(css(".since-paid > p")) == 0
+    marina.pay_ann(130, paid_on: october(-2))
+    wait_days(2)
+    home = anns_own(marina)
+    expect home.texts(css(".since-paid h2, .since-paid > p")) == [
+      "Since the payment of 28 Sep 2027",
+      "It was written in the book on 6 Oct 2027, so this counts from then.",
+    ]
+    expect rows(home, ".since-paid") == [
+      "Left to pay just after note 7 | €0.00",
+      "Nights that have passed since | +€24.00",
+      "Left to pay today | €24.00",
+    ]
   })
 }

@@ -1,6 +1,7 @@
 // The marina that most scenes begin with. A scene starts on Monday 1 March 2027, and a day is given
 // as its number in that month.
 import calls { Edit, Seen }
+import time
 import server/scenarios { TestClient, wait }
 import ../share/money { Amount, Rate }
 import ../share/nights
@@ -138,12 +139,24 @@ pub fn Marina.hand_a1_to_cy(self) -> TestClient {
   cy
 }
 
-pub fn Marina.pay_ann(self, amount: Amount, remark: Remark = "") {
-  @manager.send(Server.payments.record(@a1, 0, 2027, :payment, amount, remark))
+// As `in_october`, but it's the 6th.
+pub fn Marina.on_6_october() -> Marina {
+  marina = Marina.in_october()
+  wait_days(5)
+  marina
 }
 
-pub fn Marina.refund_from_ann(self, amount: Amount) {
-  @manager.send(Server.payments.record(@a1, 0, 2027, :refund, amount, ""))
+pub fn october(day: Int) -> time.Date { nights.date(march(214 + day)) }
+
+// Without a day, these use the one that the form starts with.
+pub fn Marina.pay_ann(self, amount: Amount, remark: Remark = "", paid_on: time.Date? = none) {
+  day = paid_on else @manager.send(Server.payments.starting_day())
+  @manager.send(Server.payments.record(@a1, 0, 2027, :payment, amount, day, remark))
+}
+
+pub fn Marina.refund_from_ann(self, amount: Amount, paid_on: time.Date? = none) {
+  day = paid_on else @manager.send(Server.payments.starting_day())
+  @manager.send(Server.payments.record(@a1, 0, 2027, :refund, amount, day, ""))
 }
 
 // The notes that `in_october` writes on A1's page are 1 to 3.

@@ -194,12 +194,12 @@ fn first_clash(page: Page, absence_id: Int, wanted: Span?, stay: Span) -> Day? {
 
 fn to_transfer(page: Page, transfer: Transfer) -> Objection? {
   // A payment is taken exactly when that much is left, and a refund when that much is overpaid.
-  spec left = paid.cents_left(page, transfer.tenure, transfer.year, transfer.day)
+  spec left = paid.cents_left(page, transfer.tenure, transfer.year, transfer.written_on)
   claim (result is none)
     == (transfer.amount.units <= if transfer.direction is :payment { left } else { -left })
 
-  Transfer { tenure, year, direction, amount, day } = transfer
-  standing = paid.settlement(page, tenure, year, day)
+  Transfer { tenure, year, direction, amount, written_on, .. } = transfer
+  standing = paid.settlement(page, tenure, year, written_on)
   match direction {
     :payment if amount > standing.left() => :more_than_left(standing.left())
     :refund if amount > standing.overpaid() => :more_than_overpaid(standing.overpaid())

@@ -1,7 +1,9 @@
 // Settling up with the holders. The money moves outside, and the manager writes it in the book.
 import calls { Seen }
 import fields
+import time
 import server/backend { Now, ServerZone, Tx, User }
+import ../share/dates
 import ../share/money { Amount }
 import ../share/nights { Day, Year }
 import ./corrections { Reason }
@@ -12,6 +14,21 @@ import ./objections
 import ./page { Page }
 import ./paid
 import ./state { State, is_holder, permit }
+
+// The day with which the forms start. It's the marina's, wherever the browser is.
+export query starting_day(user: User, now: Now, zone: ServerZone) -> time.Date {
+  permit(user, :manage)
+  nights.date(day_of(now, zone))
+}
+
+fn checked_day(paid_on: time.Date, year: Year, today: Day) -> Day {
+  (first, day) = (nights.of_year(year).from, paid_on.day_number())
+  if day < first or day > today {
+    fail calls.invalid("Choose a day from {dates.with_year(first)} up to today.", field: "paid_on")
+  }
+
+  day
+}
 
 // The berth's page objects to more than is left to pay, or than has been overpaid.
 export mutation record(
@@ -24,6 +41,7 @@ export mutation record(
   year: Year,
   direction: Direction,
   amount: Amount,
+  paid_on: time.Date,
   remark: Remark,
 ) {
   // A payment is never for more than is left at that moment, nor a refund for more than is
@@ -38,7 +56,9 @@ export mutation record(
   claim if succeeds { keeps_every_night(old db, db) }
 
   permit(user, :manage)
-  transfer = Transfer { tenure, year, direction, amount, day: day_of(tx.now, zone) }
+  today = day_of(tx.now, zone)
+  day = checked_day(paid_on, year, today)
+  transfer = Transfer { tenure, year, direction, amount, written_on: today, paid_on: day }
   db.write(tx, berth_id, :transfer(db.next_number(berth_id), transfer), remark: remark)
 }
 
@@ -126,7 +146,7 @@ export mutation pay_everyone(
     }
 
     Payee { berth_id, tenure, amount, .. } = payee
-    transfer = Transfer { tenure, year, direction: :payment, amount, day }
+    transfer = Transfer { tenure, year, direction: :payment, amount, written_on: day }
     change: Change = :transfer(db.next_number(berth_id), transfer)
     proof {
       if db.saved_page(berth_id) is some(page) and (old db).saved_page(berth_id) is some(was) {

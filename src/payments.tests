@@ -1,11 +1,12 @@
 import calls { Seen }
 import tasks
 import test_tabs { css }
+import time
 import server/scenarios { TestClient }
 import ../share/money { Settlement }
 import ./main { play, play_in }
 import ./margin { newest_note }
-import ./marina { Marina, wait_days, june_dates, october_dates }
+import ./marina { Marina, wait_days, june_dates, october, october_dates }
 import ./ledger { rows }
 import ./people
 import ./corrections
@@ -27,8 +28,9 @@ test "a holder is paid from one cent up to what's left, and only by the manager"
     expect marina.pay_ann(70.01) fails e and e.message == "Only €70.00 is left to pay."
     expect marina.refund_from_ann(0.01) fails e and e.message == "Nothing has been overpaid."
     for other in [copy marina.ann, copy marina.dee] {
-      expect other.send(Server.payments.record(marina.a1, 0, 2027, :payment, 1, "")) fails e
-        and e.kind is :forbidden
+      expect other.send(
+        Server.payments.record(marina.a1, 0, 2027, :payment, 1, october(1), "")
+      ) fails e and e.kind is :forbidden
     }
 
     marina.pay_ann(69.99)
@@ -41,12 +43,15 @@ test "a holder is paid from one cent up to what's left, and only by the manager"
 test "nothing can be paid for another year, or to a holder that the berth never had" {
   play(() => {
     Marina { manager, a1, .. } = Marina.in_october()
-    for (tenure, year) in [(0, 2026), (0, 2028), (1, 2027), (-1, 2027)] {
-      expect manager.send(Server.payments.record(a1, tenure, year, :payment, 1, "")) fails e
-        and e.message == "Nothing is left to pay."
+    for (tenure, year) in [(0, 2026), (1, 2027), (-1, 2027)] {
+      expect manager.send(
+        Server.payments.record(a1, tenure, year, :payment, 1, october(1), "")
+      ) fails e and e.message == "Nothing is left to pay."
     }
 
-    expect manager.send(Server.payments.record("z9", 0, 2027, :payment, 1, "")) fails e
+    expect manager.send(Server.payments.record(a1, 0, 2028, :payment, 1, october(1), "")) fails e
+      and e.message == "Choose a day from 1 Jan 2028 up to today."
+    expect manager.send(Server.payments.record("z9", 0, 2027, :payment, 1, october(1), "")) fails e
       and e.kind is :not_found
   })
 }
@@ -79,7 +84,7 @@ test "two managers at once can't pay more than is left between them" {
   play(() => {
     marina = Marina.in_october()
     managers = [copy marina.manager, people.invited("max", :manager).0]
-    paying = Server.payments.record(marina.a1, 0, 2027, :payment, 70, "")
+    paying = Server.payments.record(marina.a1, 0, 2027, :payment, 70, october(1), "")
     simulate(only: [], () => {
       statuses = tasks.map_index(2, i => managers[i].post_call(paying).status())
       expect statuses.count(it => it < 300) == 1 and statuses.all(it => it < 500)
@@ -232,6 +237,113 @@ test "a former holder who had a payment stays listed, though they've earned noth
   })
 }
 
+// ## The day
+
+const wrong_day = "Choose a day from 1 Jan 2027 up to today."
+
+fn date(text: Str) -> time.Date { time.Date.parse(text) else never }
+
+// The payments and refunds on a holder's statement for 2027.
+fn statement_rows(holder: TestClient, berth_id: Str) -> List<Text> {
+  rows(holder.open_tab("/berths/{berth_id}/holders/0/statements/2027"), ".transfers")
+}
+
+test "the form starts with today, and the statement goes by the days that were chosen"
+    with test_tabs {
+  play(() => {
+    marina = Marina.on_6_october()
+    office = marina.manager.open_tab("/credit")
+    office.click("Pay Ann, berth A1")
+    expect office.value("Amount (€)") == "120.00" and office.value("Paid on") == "2027-10-06"
+    office.type("Amount (€)", "50")
+    office.click("Sign the book")
+    office.click("Pay Ann, berth A1")
+    office.type("Paid on", "2027-10-07")
+    office.click("Sign the book")
+    expect office.is_visible(wrong_day)
+    office.type("Paid on", "2027-09-28")
+    office.click("Sign the book")
+    expect statement_rows(marina.ann, marina.a1) == [
+      "28 Sep 2027 | Payment, note 5 | Harbor Manager | €70.00",
+      "6 Oct 2027 | Payment, note 4 | Harbor Manager | €50.00",
+    ]
+    expect standing(marina, marina.ann) == Settlement { earned: 120, paid: 120 }
+
+    office.click("Pay Bo, berth B1")
+    expect office.value("Paid on") == "2027-10-06"
+  })
+}
+
+test "today is the marina's, even on a screen that has been open since yesterday" with test_tabs {
+  // It's 23:00 there as the scene starts.
+  play_in("LINT-14", () => {
+    marina = Marina.in_october()
+    office = marina.manager.open_tab("/credit")
+    expect marina.pay_ann(1, paid_on: october(2)) fails e and e.message == wrong_day
+    scenarios.wait(90m)
+    office.click("Pay Ann, berth A1")
+    expect office.value("Paid on") == "2027-10-02"
+    office.click("Sign the book")
+    expect statement_rows(marina.ann, marina.a1)
+      == ["2 Oct 2027 | Payment, note 4 | Harbor Manager | €120.00"]
+  })
+}
+
+test "a payment's day is from 1 January up to today, and doesn't change how much can be paid" {
+  play(() => {
+    marina = Marina.on_6_october()
+    for day in ["2027-10-07", "2026-12-31", "0001-01-01", "9999-12-31"] {
+      expect marina.pay_ann(50, paid_on: date(day)) fails e and e.message == wrong_day
+    }
+
+    call = Server.payments.record(marina.a1, 0, 2027, :payment, 50, date("2027-02-28"), "")
+    expect marina.manager.post(call.path, call.body.replace("02-28", "02-30")).status() == 400
+    expect transfers(marina).is_empty()
+
+    // Ann had earned nothing by the first of these, and part of it by the second.
+    days = [date("2027-01-01"), date("2027-06-05"), october(6)]
+    for day in days {
+      expect marina.pay_ann(120.01, paid_on: day) fails e
+        and e.message == "Only €120.00 is left to pay."
+    }
+
+    marina.pay_ann(120, paid_on: days[0])
+    for day in days {
+      expect marina.pay_ann(0.01, paid_on: day) fails e and e.message == "Nothing is left to pay."
+    }
+
+    expect standing(marina, marina.ann) == Settlement { earned: 120, paid: 120 }
+  })
+}
+
+test "a refund's day doesn't change how much it can be, and one day's entries go by their notes"
+    with test_tabs {
+  play(() => {
+    marina = Marina.on_6_october()
+    marina.pay_ann(120, paid_on: october(1))
+    marina.correct("Puffin", june_dates(1, 9))
+    for day in [date("2027-06-05"), october(6)] {
+      expect marina.refund_from_ann(24.01, paid_on: day) fails e
+        and e.message == "Only €24.00 has been overpaid."
+    }
+
+    for day in [date("2026-12-31"), october(7)] {
+      expect marina.refund_from_ann(24, paid_on: day) fails e and e.message == wrong_day
+    }
+
+    office = marina.manager.open_tab("/credit")
+    office.click("Refund from Ann, berth A1")
+    expect office.value("Paid on") == "2027-10-06"
+    office.type("Paid on", "2027-10-01")
+    office.click("Sign the book")
+    expect statement_rows(marina.ann, marina.a1) == [
+      "1 Oct 2027 | Payment, note 4 | Harbor Manager | €120.00",
+      "1 Oct 2027 | Refund, note 6 | Harbor Manager | −€24.00",
+    ]
+    expect standing(marina, marina.ann) == Settlement { earned: 96, paid: 96 }
+  })
+}
+
 // ## Mistakes
 
 test "a payment or refund is struck out once, and never so that Paid goes below zero" {
@@ -359,7 +471,7 @@ test "the list has former holders and what's left of a part payment, but nobody 
     marina = Marina.in_october()
     Marina { manager, a1, b1, .. } = marina
     marina.pay_ann(50)
-    manager.send(Server.payments.record(b1, 0, 2027, :payment, 100, ""))
+    manager.send(Server.payments.record(b1, 0, 2027, :payment, 100, october(1), ""))
     marina.correct("Tern", june_dates(4, 7))
     marina.hand_a1_to_cy().send(Server.absences.give(a1, october_dates(1, 9)))
     marina.enter_in(a1, "Skua", october_dates(1, 5))

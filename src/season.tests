@@ -261,7 +261,15 @@ fn transfer(marina: Marina, edit tally: Tally, pick: u8, direction: Direction, p
   }
 
   amount = Amount.of(Money.units(max(cents, 1))) else never
-  call = Server.payments.record(marina.a1, tenure, 2027, direction, amount, "")
+  call = Server.payments.record(
+    marina.a1,
+    tenure,
+    2027,
+    direction,
+    amount,
+    nights.date(march(tally.today)),
+    "",
+  )
   is_taken = amount.units <= most
   expect marina.manager.post_call(call).status() == if is_taken { 200 } else { 400 }
   if is_taken {
@@ -405,7 +413,7 @@ fn check_holder_statement(marina: Marina, tally: Tally, berth_id: Text, tenure: 
   }
 
   expect statement.transfers.map(
-    it => (it.amount.units, it.direction is :refund, it.day, it.is_struck_out)
+    it => (it.amount.units, it.direction is :refund, it.paid_on, it.is_struck_out)
   ) == slips.map(it => (it.amount.units.abs(), it.amount < 0, march(it.day), not it.counts))
 
   latest = slips.last_where(it => it.counts)

@@ -77,7 +77,13 @@ test "each role writes only its own kinds of note" (role: Role) {
     :answer(2, :granted),
     :answer(2, :declined_with(:call_office)),
     :split(3, march_nights(9, 10), 4),
-    :transfer(4, Transfer { tenure: 0, year: 2027, direction: :payment, amount: 1, day: march(9) }),
+    :transfer(4, Transfer {
+      tenure: 0,
+      year: 2027,
+      direction: :payment,
+      amount: 1,
+      written_on: march(9),
+    }),
     :struck_transfer(4),
   )
   expect (broken_by_writing("ann", role, for_manager) is none) == (role == :manager)

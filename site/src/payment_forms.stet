@@ -20,6 +20,11 @@ pub data Due {
 pub view TransferDialog(due: Due, on.close) {
   live is_payment = due.direction is :payment
 
+  // This is asked as the form opens, since the screen behind it may be yesterday's.
+  live starting_day = Server.payments.starting_day()
+
+  today = @starting_day else return
+
   <FormDialog
     title="{due.direction.label} {if @is_payment { "to" } else { "from" }} {due.holder}"
     on.close={on.close()}
@@ -46,6 +51,7 @@ pub view TransferDialog(due: Due, on.close) {
         autocomplete="off"
         required
       />
+      <Field label="Paid on" name="paid_on" type="date" value={today} required/>
       <Field
         label="Remark (optional)"
         name="remark"

@@ -46,7 +46,13 @@ view StatementScreen(
   </section>
   if @statement.since is some(since) {
     <section class="stack since-paid">
-      <h2>"Since the {since.latest.direction.name} of {dates.with_year(since.latest.day)}"</h2>
+      TransferLine { direction, paid_on, written_on, .. } = since.latest
+      <h2>"Since the {direction.name} of {dates.with_year(paid_on)}"</h2>
+      if written_on != paid_on {
+        <p>
+          "It was written in the book on {dates.with_year(written_on)}, so this counts from then."
+        </p>
+      }
       <SincePaid since={since} difference={@statement.standing.difference()}/>
     </section>
   }
@@ -114,7 +120,7 @@ view Transfers(lines: List<TransferLine>) {
     view cell(line, field) {
       amount = money.text(if line.direction is :payment { line.amount } else { -line.amount })
       match field {
-        "date" => "{dates.with_year(line.day)}"
+        "date" => "{dates.with_year(line.paid_on)}"
         "entry" => {
           "{line.direction.label}, note {line.number}"
           if line.is_struck_out { <i class="red-ink">" · struck out"</i> }
