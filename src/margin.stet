@@ -18,7 +18,7 @@ pub data MarginNote {
   lines: List<Line>,
   remark: Text?,
   signed: Text,
-  written_on: Day,
+  filed_under: Day,  // A note that's about no nights is in this day's month.
   nights: List<Span>,
   shifts: List<Shift>,
 }
@@ -62,7 +62,10 @@ fn outline(local: Zone, step: Step, boat: Text?) -> MarginNote {
     lines: [],
     remark: none,
     signed: "{writer}, {local.format("%-d %b %Y, %H:%M", signature.at)}",
-    written_on: day_of(signature.at, local),
+    filed_under: match step.effect {
+      :settling(settling) if not settling.strikes_out => settling.transfer.date()
+      else => day_of(signature.at, local)
+    },
     nights: step.effect.nights(),
     shifts: step.shifts,
   }
@@ -100,8 +103,12 @@ fn settling_lines(settling: Settling) -> List<Line> {
   Settling { id, transfer, holder, strikes_out } = settling
   way = if transfer.direction is :payment { "to" } else { "from" }
   entry: Text = "{money.text(transfer.amount)} {way} {holder}, for {transfer.year}"
-  if not strikes_out { return [Line { was: none, now: entry }] }
-  [Line { was: entry, now: "Note {id} no longer counts" }]
+  day: Text = "Paid on {dates.with_year(transfer.date())}"
+  if not strikes_out {
+    return [Line { was: none, now: entry }, Line { was: none, now: day }]
+  }
+
+  [Line { was: entry, now: none }, Line { was: day, now: "Note {id} no longer counts" }]
 }
 
 fn lines(db: State, user: User, effect: Effect, written: Moment) -> List<Line> {

@@ -4,6 +4,7 @@ import test_tabs { css }
 import time
 import server/scenarios { TestClient }
 import ../share/money { Settlement }
+import ./account { signed_in }
 import ./main { play, play_in }
 import ./margin { newest_note }
 import ./marina { Marina, wait_days, june_dates, october, october_dates }
@@ -11,6 +12,7 @@ import ./ledger { rows }
 import ./people
 import ./corrections
 import ./absences
+import ./holder_statements
 
 with scenarios
 
@@ -98,7 +100,7 @@ test "a payment is a signed note, whose remark only the manager reads" with test
     marina = Marina.in_october()
     marina.pay_ann(50, remark: "Cheque 41")
     page: Text = "/berths/{marina.a1}"
-    told: List<Text> = ["Payment recorded", "€50.00 to Ann, for 2027"]
+    told: List<Text> = ["Payment recorded", "€50.00 to Ann, for 2027", "Paid on 1 Oct 2027"]
     signed: Text = "Harbor Manager, manager, 1 Oct 2027, 09:00"
     expect newest_note(marina.manager.open_tab(page)) == told + ["“Cheque 41”", signed]
 
@@ -114,8 +116,12 @@ test "neither a new holder nor a dockhand is sent a former holder's payment" wit
     cy = marina.hand_a1_to_cy()
     marina.pay_ann(120, remark: "Cheque 41, for Puffin")
     page: Text = "/berths/{marina.a1}"
-    expect newest_note(marina.manager.open_tab(page))[..3]
-      == ["Payment recorded", "€120.00 to Ann, for 2027", "“Cheque 41, for Puffin”"]
+    expect newest_note(marina.manager.open_tab(page))[..4] == [
+      "Payment recorded",
+      "€120.00 to Ann, for 2027",
+      "Paid on 1 Oct 2027",
+      "“Cheque 41, for Puffin”",
+    ]
 
     expect standing(marina, cy) == Settlement { earned: 0, paid: 0 }
     for outsider in [cy, copy marina.dee] {
@@ -344,6 +350,68 @@ test "a refund's day doesn't change how much it can be, and one day's entries go
   })
 }
 
+// Each note about money in one month of A1's margin, newest first and without its signature.
+fn money_notes(marina: Marina, reader: TestClient, month: Str) -> List<Text> {
+  tab = reader.open_tab("/berths/{marina.a1}?month={month}")
+  List
+    .filled_by(tab.count(css(".margin li")), i => {
+      tab.texts(css(".margin li:nth-child({i + 1}) .note > :not(small)")).join(" | ")
+    })
+    .filter(it => it.contains("€") and it.contains(", for "))
+}
+
+test "a payment's note is under the month that it was paid in, and signed when it was written"
+    with test_tabs {
+  play(() => {
+    marina = Marina.on_6_october()
+    marina.pay_ann(50)
+    marina.pay_ann(70, paid_on: date("2027-09-28"))
+    for reader in [copy marina.ann, copy marina.manager] {
+      expect newest_note(reader.open_tab("/berths/{marina.a1}?month=2027-09")) == [
+        "Payment recorded",
+        "€70.00 to Ann, for 2027",
+        "Paid on 28 Sep 2027",
+        "Harbor Manager, manager, 6 Oct 2027, 09:00",
+      ]
+      expect money_notes(marina, reader, "2027-10")
+        == ["Payment recorded | €50.00 to Ann, for 2027 | Paid on 6 Oct 2027"]
+    }
+
+    pontoon = marina.dee.open_tab("/berths/{marina.a1}?month=2027-09")
+    expect pontoon.is_visible("Nothing has been written about this.")
+    pontoon.click("Every note")
+    expect pontoon.texts(css(".margin strong"))
+      == ["Puffin entered", "Dates away given", "Page opened"]
+    expect not pontoon.received_text().contains("Paid on")
+  })
+}
+
+test "a payment that's paid in the next year still belongs to the year that it's for"
+    with test_tabs {
+  play(() => {
+    marina = Marina.in_october()
+
+    // It's 10 January. A session ends after a month, so they sign in again.
+    scenarios.wait(24h * 101, jumps: 2)
+    later = Marina { ..marina, manager: signed_in("manager"), ann: signed_in("ann") }
+    later.pay_ann(120, paid_on: date("2028-01-03"))
+    expect statement_rows(later.ann, later.a1)
+      == ["3 Jan 2028 | Payment, note 4 | Harbor Manager | €120.00"]
+    expect money_notes(later, later.ann, "2028-01")
+      == ["Payment recorded | €120.00 to Ann, for 2027 | Paid on 3 Jan 2028"]
+    expect later.ann.send(Server.holder_statements.open(later.a1, 0, 2028)).transfers.is_empty()
+  })
+}
+
+test "turned back, the book doesn't have a payment that was written later" {
+  play(() => {
+    marina = Marina.on_6_october()
+    marina.pay_ann(70, paid_on: october(2))
+    sheet = marina.manager.send(Server.ledger.sheet(marina.a1, none, october(5))) else never
+    expect sheet.summary?.paid == 0 and sheet.margin.size == 3
+  })
+}
+
 // ## Mistakes
 
 test "a payment or refund is struck out once, and never so that Paid goes below zero" {
@@ -389,7 +457,12 @@ test "the manager strikes a payment out from the margin, and only they read why"
     office.type("Why", "It bounced")
     office.click("Strike it out")
 
-    told: List<Text> = ["Payment struck out", "€50.00 to Ann, for 2027", "Note 4 no longer counts"]
+    told: List<Text> = [
+      "Payment struck out",
+      "€50.00 to Ann, for 2027",
+      "Paid on 1 Oct 2027",
+      "Note 4 no longer counts",
+    ]
     signed: Text = "Harbor Manager, manager, 1 Oct 2027, 09:00"
     expect newest_note(office) == told + ["“It bounced”", signed]
     expect not office.is_visible("Strike out")

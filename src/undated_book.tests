@@ -1,5 +1,5 @@
 // A book that was saved before the manager could choose a payment's day.
-import test_tabs
+import test_tabs { css }
 import server/rules
 import server/saved_state
 import server/scenarios
@@ -101,5 +101,9 @@ test "an older payment is dated the day that it was written" with scenarios, tes
       "1 Oct 2027 | Payment, note 5 | Harbor Manager | €70.00",
       "2 Oct 2027 | Payment, note 4 | Max | €50.00",
     ]
+
+    office.click("The berth's page")
+    expect office.texts(css(".margin p")).filter(it => it.starts_with("Paid on"))
+      == ["Paid on 1 Oct 2027", "Paid on 2 Oct 2027"]
   })
 }

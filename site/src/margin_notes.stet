@@ -15,7 +15,7 @@ pub view Margin(berth_id: Text, sheet: Sheet, edit picked: Day?) {
   live shown = sheet.margin.filter(note => {
     is_about(note, @first, @last)
       or (@picked is none
-        and (@shows_all or (note.nights.is_empty() and @first <= note.written_on <= @last)))
+        and (@shows_all or (note.nights.is_empty() and @first <= note.filed_under <= @last)))
   })
 
   <aside
