@@ -168,11 +168,10 @@ fn try_staff_routes(outsider: TestClient, booking: Booking, away: Span, other_be
   }
 
   _ = outsider.post_call(Server.payments.list(2027))
-  _ = outsider.post_call(Server.payments.pay_everyone(Seen.of(PayList { year: 2027, payees: [] })))
+  (nobody, today) = (Seen.of(PayList { year: 2027, payees: [] }), nights.date(march(1)))
+  _ = outsider.post_call(Server.payments.pay_everyone(nobody, today))
   _ = outsider.post_call(Server.payments.strike_out(booking.berth_id, 4, "A guess"))
-  _ = outsider.post_call(
-    Server.payments.record(booking.berth_id, 0, 2027, :payment, 12, nights.date(march(1)), "")
-  )
+  _ = outsider.post_call(Server.payments.record(booking.berth_id, 0, 2027, :payment, 12, today, ""))
   _ = outsider.post_call(
     Server.corrections.move(Seen.of(booking), nights.date(march(10)), other_berth_id, "A guess")
   )

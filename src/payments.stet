@@ -105,6 +105,7 @@ export mutation pay_everyone(
   edit db: State,
   edit tx: Tx,
   seen: Seen<PayList>,
+  paid_on: time.Date,
 ) {
   claim if succeeds { keeps_every_night(old db, db) }
 
@@ -123,8 +124,9 @@ export mutation pay_everyone(
   }
 
   permit(user, :manage)
-  (year, day) = (seen.value.year, day_of(tx.now, zone))
-  current = PayList { year, payees: payees(db, user, year, day) }
+  (year, written_on) = (seen.value.year, day_of(tx.now, zone))
+  day = checked_day(paid_on, year, written_on)
+  current = PayList { year, payees: payees(db, user, year, written_on) }
   seen.check_unchanged(
     current,
     message: "The list has changed, so nothing was recorded. Check it, and sign again.",
@@ -137,7 +139,7 @@ export mutation pay_everyone(
           db.saved_page(id) is some(now)
             and meaning.cents_paid(now, tenure, year)
               == if has(current.payees[..index], id, tenure) {
-                paid.cents_earned(was, tenure, year, day)
+                paid.cents_earned(was, tenure, year, written_on)
               } else {
                 meaning.cents_paid(was, tenure, year)
               }
@@ -146,11 +148,11 @@ export mutation pay_everyone(
     }
 
     Payee { berth_id, tenure, amount, .. } = payee
-    transfer = Transfer { tenure, year, direction: :payment, amount, written_on: day }
+    transfer = Transfer { tenure, year, direction: :payment, amount, written_on, paid_on: day }
     change: Change = :transfer(db.next_number(berth_id), transfer)
     proof {
       if db.saved_page(berth_id) is some(page) and (old db).saved_page(berth_id) is some(was) {
-        paid.same_nights_earn_the_same(was, page, tenure, year, day)
+        paid.same_nights_earn_the_same(was, page, tenure, year, written_on)
         prove every other: Int { objections.is_paid_moved_rightly(page, change, other, year) } by {
           objections.moves_paid_rightly(page, change, other, year)
         }

@@ -522,11 +522,12 @@ test "a list that has changed pays nobody, and of two managers who sign at once 
     stale = marina.manager.send(Server.payments.list(2027))
     expect stale.payees.map(it => "{it.holder} {it.amount}") == ["Ann 120.00", "Bo 100.00"]
     marina.correct("Tern", june_dates(4, 7))
-    expect marina.manager.send(Server.payments.pay_everyone(Seen.of(stale))) fails e
+    expect marina.manager.send(Server.payments.pay_everyone(Seen.of(stale), october(1))) fails e
       and e.code == "changed_elsewhere"
     expect transfers(marina).is_empty()
 
-    signing = Server.payments.pay_everyone(Seen.of(marina.manager.send(Server.payments.list(2027))))
+    fresh = marina.manager.send(Server.payments.list(2027))
+    signing = Server.payments.pay_everyone(Seen.of(fresh), october(1))
     for other in [copy marina.ann, copy marina.dee] {
       expect other.send(signing) fails e and e.kind is :forbidden
     }
@@ -553,12 +554,12 @@ test "the list has former holders and what's left of a part payment, but nobody 
     // A night that passes changes the list too.
     stale = manager.send(Server.payments.list(2027))
     wait_days(1)
-    expect manager.send(Server.payments.pay_everyone(Seen.of(stale))) fails e
+    expect manager.send(Server.payments.pay_everyone(Seen.of(stale), october(2))) fails e
       and e.code == "changed_elsewhere"
 
     list = manager.send(Server.payments.list(2027))
     expect list.payees.map(it => "{it.holder} {it.amount}") == ["Ann (former) 70.00", "Cy 24.00"]
-    manager.send(Server.payments.pay_everyone(Seen.of(list)))
+    manager.send(Server.payments.pay_everyone(Seen.of(list), october(1)))
     expect transfers(marina)[1..3] == ["€70.00 to Ann, for 2027", "€24.00 to Cy, for 2027"]
     expect manager.send(Server.payments.list(2027)).payees.is_empty()
   })
@@ -584,5 +585,40 @@ test "the manager is shown the new list if it changed before they signed" with t
     expect office.texts(css(".stats dd"))[..4] == ["€195.00", "€195.00", "€0.00", "€0.00"]
     office.click("Pay everyone")
     expect office.is_visible("Nobody has anything left to pay for 2027.")
+  })
+}
+
+test "paying everyone takes one day for the whole list" with test_tabs {
+  play(() => {
+    marina = Marina.on_6_october()
+    office = marina.manager.open_tab("/credit/2027/pay")
+    expect office.value("Paid on") == "2027-10-06"
+    for day in ["2027-10-07", "2026-12-31"] {
+      office.type("Paid on", day)
+      office.click("Sign the book")
+      expect office.is_visible(wrong_day) and transfers(marina).is_empty()
+    }
+
+    office.type("Paid on", "2027-10-04")
+    office.click("Sign the book")
+    expect statement_rows(marina.ann, marina.a1)
+      == ["4 Oct 2027 | Payment, note 4 | Harbor Manager | €120.00"]
+    expect statement_rows(marina.bo, marina.b1)
+      == ["4 Oct 2027 | Payment, note 5 | Harbor Manager | €100.00"]
+  })
+}
+
+test "the day that was typed stays when the list changes" with test_tabs {
+  play(() => {
+    marina = Marina.on_6_october()
+    office = marina.manager.open_tab("/credit/2027/pay")
+    office.type("Paid on", "2027-06-05")
+    marina.correct("Tern", june_dates(4, 7))
+    scenarios.wait(each(0s, 30s))
+    office.click("Sign the book")
+    expect transfers(marina).is_empty() and office.value("Paid on") == "2027-06-05"
+    office.click("Sign the book")
+    expect statement_rows(marina.bo, marina.b1)
+      == ["5 Jun 2027 | Payment, note 6 | Harbor Manager | €75.00"]
   })
 }

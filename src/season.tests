@@ -243,7 +243,7 @@ fn settle(marina: Marina, edit tally: Tally, settling: Settling) {
       list = manager.send(Server.payments.list(2027))
       expect list.payees.map(it => (copy it.berth_id, it.tenure, it.amount.units))
         == due.map(it => (copy it.0, it.1, it.2.units))
-      expect manager.post_call(Server.payments.pay_everyone(Seen.of(list))).status() == 200
+      expect manager.post_call(Server.payments.pay_everyone(Seen.of(list), nights.date(march(tally.today)))).status() == 200
       for (id, tenure, amount) in due { tally.add_slip(marina, id, tenure, amount) }
     }
   }

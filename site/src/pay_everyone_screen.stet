@@ -1,22 +1,24 @@
 // The list of everyone who has something left for a year, which the manager signs once.
 import calls
 import router
+import time
 import extra/data_table
 import widgets/toasts
 import ../../share/money
 import ../../share/nights { Year }
 import ../../src/payments { Payee }
-import ./layout { Book }
+import ./layout { Book, Field }
 import ./statement_screen { whole }
 
 view PayEveryoneScreen(year: Year) at "/credit/{year}/pay" in Book {
   live list = await Server.payments.list(year)
+  live today = await Server.payments.starting_day()
   live decision = calls.deciding_on(@list)
   live total = @list.payees.sum(it => it.amount)
 
-  fn sign() {
+  fn sign(paid_on: time.Date) {
     count = @list.payees.size
-    await Server.payments.pay_everyone(@decision.seen)
+    await Server.payments.pay_everyone(@decision.seen, paid_on)
     toasts.show("{count.with_noun("payment", "payments")} recorded.", kind: :success)
     router.push("/credit?year={year}")
   }
@@ -35,7 +37,11 @@ view PayEveryoneScreen(year: Year) at "/credit/{year}/pay" in Book {
     <PayeesTable payees={@list.payees}/>
     <div class="row">
       <dl class="stats"><div><dt>"In all"</dt><dd>{money.text(@total)}</dd></div></dl>
-      <button class="primary end no-print" on.click={await sign()}>"Sign the book"</button>
+      // A day that was typed and never signed for mustn't come back in place of today.
+      <form class="end no-print" data-never-store="" on.submit={await sign(form)}>
+        <Field label="Paid on" name="paid_on" type="date" value={@today} required/>
+        <button class="primary">"Sign the book"</button>
+      </form>
     </div>
   }
 }
