@@ -61,6 +61,7 @@ export query sheet(
   (page, today) = (try db.page_at(user, id, mark), mark.day)
   written = db.notes_written(id, mark)
   steps = db.steps_for(user, id).filter(step => step.number <= written)
+  struck_out = Set.of(page.transfers.filter(it => it.is_struck_out).map(it => it.id))
   open_month = month else nights.date(today).year_month()
   year = harbor_time.checked_year(open_month.year)
   Sheet {
@@ -75,7 +76,10 @@ export query sheet(
     is_earlier: mark.is_earlier(),
     month: open_month,
     nights: nights_of(db, user, page, nights.of_year(year)),
-    margin: steps.map(step => margin.note(db, user, zone, id, step)),
+    margin: steps.map(step => MarginNote {
+      ..margin.note(db, user, zone, id, step),
+      is_struck_out: struck_out.has(step.number),
+    }),
     strikable: if may(user, :manage) {
       page.transfers.filter(it => not it.is_struck_out).map(it => it.id)
     } else {

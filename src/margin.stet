@@ -21,6 +21,7 @@ pub data MarginNote {
   filed_under: Day,  // A note that's about no nights is in this day's month.
   nights: List<Span>,
   shifts: List<Shift>,
+  is_struck_out: Bool = false,  // whether a later note has struck out its payment or refund
 }
 
 pub fn note(db: State, user: User, local: Zone, berth_id: Str, step: Step) -> MarginNote {

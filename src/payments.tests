@@ -473,6 +473,45 @@ test "the manager strikes a payment out from the margin, and only they read why"
   })
 }
 
+test "a wrong day is struck out and recorded again, and only the first is marked" with test_tabs {
+  play(() => {
+    marina = Marina.on_6_october()
+    marina.pay_ann(50, paid_on: date("2027-09-28"))
+    marina.manager.send(Server.payments.strike_out(marina.a1, 4, "Wrong day"))
+    marina.pay_ann(50, paid_on: date("2027-09-29"))
+    for reader in [copy marina.ann, copy marina.manager] {
+      expect money_notes(marina, reader, "2027-09") == [
+        "Payment recorded | €50.00 to Ann, for 2027 | Paid on 29 Sep 2027",
+        "Payment recorded · struck out | €50.00 to Ann, for 2027 | Paid on 28 Sep 2027",
+      ]
+    }
+
+    home = marina.ann.open_tab("/berths/{marina.a1}?month=2027-09")
+    expect home.texts(css(".margin del")) == ["€50.00 to Ann, for 2027", "Paid on 28 Sep 2027"]
+    home.click("Statement")
+    expect money_notes(marina, marina.ann, "2027-10") == [
+      "Payment struck out | €50.00 to Ann, for 2027 | Paid on 28 Sep 2027 | Note 4 no longer counts",
+    ]
+    expect not home.received_text().contains("Wrong day")
+    expect standing(marina, marina.ann) == Settlement { earned: 120, paid: 50 }
+  })
+}
+
+test "a refund that's struck out is marked too, but not on a day when it still counted" {
+  play(() => {
+    marina = Marina.in_october()
+    marina.pay_ann(120)
+    marina.correct("Puffin", june_dates(1, 9))
+    marina.refund_from_ann(24)
+    wait_days(1)
+    marina.strike_out_note(6)
+    then = marina.manager.send(Server.ledger.sheet(marina.a1, none, october(1))) else never
+    now = marina.manager.send(Server.ledger.sheet(marina.a1, none, none)) else never
+    expect then.margin.size == 6 and not then.margin.any(it => it.is_struck_out)
+    expect now.margin.filter(it => it.is_struck_out).map(it => it.number) == [6]
+  })
+}
+
 // Ann is paid €50 on the 2nd and €70 on the 3rd, and the €50 is struck out on the 4th. It's the
 // 6th.
 pub fn marina_with_a_mistake() -> Marina {

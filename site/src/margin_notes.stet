@@ -72,10 +72,15 @@ fn is_about(note: MarginNote, first: Day, last: Day) -> Bool {
 
 pub view NoteText(note: MarginNote) {
   <div class="note">
-    <strong>{note.heading}</strong>
+    <strong>
+      {note.heading}
+      if note.is_struck_out { <i class="red-ink">" · struck out"</i> }
+    </strong>
     for i, line in note.lines key i {
       if line.was is some(was) { <p><del>{was}</del></p> }
-      if line.now is some(now) { <p>{now}</p> }
+      if line.now is some(now) {
+        <p>if note.is_struck_out { <del>{now}</del> } else { {now} }</p>
+      }
     }
     if note.remark is some(remark) { <p>"“{remark}”"</p> }
     <small>{note.signed}</small>
