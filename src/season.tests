@@ -1,6 +1,7 @@
 // Plays a generated fortnight against the real server, with everyone making mistakes, and compares
 // the book with a tally that's kept by hand.
 import calls { CallError, Edit, Seen }
+import time
 import server/scenarios { TestClient }
 import ../share/money { Amount, Money, Rate, Settlement }
 import ../share/nights
@@ -51,7 +52,14 @@ type Happening =
 type Portion = one_cent | half | all | one_cent_too_much
 
 // These are all about A1. A u8 picks one of its holders, or one of its payments and refunds.
-type Settling = paid(u8, Portion) | refunded(u8, Portion) | struck_out(u8) | everyone_paid
+type Settling =
+  | paid(u8, Portion, DaysAgo)
+  | refunded(u8, Portion, DaysAgo)
+  | struck_out(u8)
+  | everyone_paid(DaysAgo)
+
+// When the money moved. From 1 March, the most goes back to New Year's Day.
+type DaysAgo = Int where 0 <= it <= 59
 
 // ## The tally, which calls none of the book's code. A day is its number in March.
 
@@ -62,6 +70,7 @@ data Slip {
   amount: Money,
   counts: Bool = true,
   day: Int,
+  paid_on: Int,
   difference_after: Money,
   credit_by_night: List<Money>,
 }
@@ -135,16 +144,29 @@ fn Tally.difference(self, marina: Marina, berth_id: Text, tenure: Int) -> Money 
   @balance(marina, berth_id, tenure).earned - @paid(berth_id, tenure)
 }
 
-fn Tally.add_slip(edit self, marina: Marina, berth_id: Text, tenure: Int, amount: Money) {
+fn Tally.add_slip(
+  edit self,
+  marina: Marina,
+  berth_id: Text,
+  tenure: Int,
+  amount: Money,
+  days_ago: Int,
+) {
   @slips.push(Slip {
     berth_id,
     tenure,
     amount,
     day: @today,
+    paid_on: @today - days_ago,
     difference_after: @difference(marina, berth_id, tenure) - amount,
     credit_by_night: @credit_by_night(marina, berth_id, tenure),
   })
 }
+
+fn Tally.date(self, days_ago: Int) -> time.Date { nights.date(march(@today - days_ago)) }
+
+// Tomorrow, and last New Year's Eve.
+fn Tally.wrong_dates(self) -> List<time.Date> { [@date(-1), time.Date.of(2026, 12, 31) else never] }
 
 // Each berth's id, with each of its holders.
 fn Tally.accounts(self, marina: Marina) -> List<(Text, Int)> {
@@ -219,8 +241,8 @@ fn happen(marina: Marina, edit tally: Tally, index: Int, happening: Happening) {
 fn settle(marina: Marina, edit tally: Tally, settling: Settling) {
   Marina { manager, a1, .. } = marina
   match settling {
-    :paid(pick, portion) => transfer(marina, edit tally, pick, :payment, portion)
-    :refunded(pick, portion) => transfer(marina, edit tally, pick, :refund, portion)
+    :paid(pick, portion, ago) => transfer(marina, edit tally, pick, :payment, portion, ago)
+    :refunded(pick, portion, ago) => transfer(marina, edit tally, pick, :refund, portion, ago)
     :struck_out(pick) => {
       numbers = sheet_of_a1(marina, manager).margin
         .filter(it => it.heading.ends_with("recorded"))
@@ -236,20 +258,32 @@ fn settle(marina: Marina, edit tally: Tally, settling: Settling) {
       expect reply.status() == if is_taken { 200 } else { 400 }
       if is_taken { tally.slips[places[which]].counts = false }
     }
-    :everyone_paid => {
+    :everyone_paid(ago) => {
       due = tally.accounts(marina)
         .map(((id, tenure)) => (copy id, tenure, tally.difference(marina, id, tenure)))
         .filter(it => it.2 > 0)
       list = manager.send(Server.payments.list(2027))
       expect list.payees.map(it => (copy it.berth_id, it.tenure, it.amount.units))
         == due.map(it => (copy it.0, it.1, it.2.units))
-      expect manager.post_call(Server.payments.pay_everyone(Seen.of(list), nights.date(march(tally.today)))).status() == 200
-      for (id, tenure, amount) in due { tally.add_slip(marina, id, tenure, amount) }
+      for wrong in tally.wrong_dates() {
+        expect manager.post_call(Server.payments.pay_everyone(Seen.of(list), wrong)).status() == 400
+      }
+
+      signing = Server.payments.pay_everyone(Seen.of(list), tally.date(ago))
+      expect manager.post_call(signing).status() == 200
+      for (id, tenure, amount) in due { tally.add_slip(marina, id, tenure, amount, ago) }
     }
   }
 }
 
-fn transfer(marina: Marina, edit tally: Tally, pick: u8, direction: Direction, portion: Portion) {
+fn transfer(
+  marina: Marina,
+  edit tally: Tally,
+  pick: u8,
+  direction: Direction,
+  portion: Portion,
+  days_ago: Int,
+) {
   tenure = Int(pick) % (tally.handover_days.size + 1)
   sign = if direction is :payment { 1 } else { -1 }
   most = tally.difference(marina, marina.a1, tenure).units * sign
@@ -261,19 +295,17 @@ fn transfer(marina: Marina, edit tally: Tally, pick: u8, direction: Direction, p
   }
 
   amount = Amount.of(Money.units(max(cents, 1))) else never
-  call = Server.payments.record(
-    marina.a1,
-    tenure,
-    2027,
-    direction,
-    amount,
-    nights.date(march(tally.today)),
-    "",
-  )
+  for wrong in tally.wrong_dates() {
+    misdated = Server.payments.record(marina.a1, tenure, 2027, direction, amount, wrong, "")
+    expect marina.manager.post_call(misdated).status() == 400
+  }
+
+  call =
+    Server.payments.record(marina.a1, tenure, 2027, direction, amount, tally.date(days_ago), "")
   is_taken = amount.units <= most
   expect marina.manager.post_call(call).status() == if is_taken { 200 } else { 400 }
   if is_taken {
-    tally.add_slip(marina, marina.a1, tenure, Money.units(amount.units * sign))
+    tally.add_slip(marina, marina.a1, tenure, Money.units(amount.units * sign), days_ago)
   }
 }
 
@@ -364,6 +396,14 @@ fn check_nights(marina: Marina, tally: Tally, reader: TestClient, first_shown: I
   expect sheet.summary?.balance == tally.balance(marina, marina.a1, tally.handover_days.size)
   expect sheet.summary?.paid == tally.paid(marina.a1, tally.handover_days.size)
   expect sheet.margin.all(note => note.nights.all(run => run.from >= march(first_shown)))
+  shown = tally.slips.filter(it => {
+    it.berth_id == marina.a1 and (reader == marina.manager or it.tenure == tally.handover_days.size)
+  })
+
+  expect sheet.margin
+      .filter(it => it.heading.ends_with("recorded"))
+      .map(it => (it.filed_under, it.is_struck_out))
+    == shown.map(it => (march(it.paid_on), not it.counts))
   shifts = sheet.margin.flat_map(note => copy note.shifts)
   for night in sheet.nights {
     day = night.day - march(0)
@@ -412,9 +452,12 @@ fn check_holder_statement(marina: Marina, tally: Tally, berth_id: Text, tenure: 
     }
   }
 
+  by_day = List
+    .filled_by(tally.today + 59, i => i - 58)
+    .flat_map(day => slips.filter(it => it.paid_on == day))
   expect statement.transfers.map(
     it => (it.amount.units, it.direction is :refund, it.paid_on, it.is_struck_out)
-  ) == slips.map(it => (it.amount.units.abs(), it.amount < 0, march(it.day), not it.counts))
+  ) == by_day.map(it => (it.amount.units.abs(), it.amount < 0, march(it.paid_on), not it.counts))
 
   latest = slips.last_where(it => it.counts)
   expect (statement.since is none) == (latest is none)
@@ -485,7 +528,7 @@ test "payments, refunds and statements agree with the tally, whatever news comes
 ) with scenarios {
   set_time_limit(10m)
   var season: List<Happening> = [
-    :arrives(1, 2), :arrives(5, 3), :day_ends, :day_ends, :day_ends, :settled(:paid(0, :half)),
+    :arrives(1, 2), :arrives(5, 3), :day_ends, :day_ends, :day_ends, :settled(:paid(0, :half, 1)),
   ]
   if is_handed_over { season += handover }
   for (settling, happening) in turns { season += [:settled(settling), happening] }
@@ -500,17 +543,17 @@ test "the book agrees with the tally through an overpayment, a refund, mistakes 
     :day_ends,
     :day_ends,
     :last_hour_comes,
-    :settled(:paid(0, :all)),
+    :settled(:paid(0, :all, 0)),
     :day_ends,
     :repriced(Rate { fee: 10, share: 35 }),
-    :settled(:refunded(0, :one_cent_too_much)),
-    :settled(:refunded(0, :all)),
+    :settled(:refunded(0, :one_cent_too_much, 3)),
+    :settled(:refunded(0, :all, 3)),
     :settled(:struck_out(0)),
     :arrives(5, 3),
   ]
   bos_time: List<Happening> = [
-    :day_ends, :settled(:everyone_paid), :settled(:struck_out(1)), :day_ends, :corrected(3, 4),
-    :settled(:refunded(0, :half)),
+    :day_ends, :settled(:everyone_paid(2)), :settled(:struck_out(1)), :day_ends, :corrected(3, 4),
+    :settled(:refunded(0, :half, 59)),
   ]
 
   play_in(place.setting, () => {
