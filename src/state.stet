@@ -115,6 +115,17 @@ pub State is saved_state.Stored {
     })
 
     tx.guard_rule("a visitor is only entered where the boat fits", boats_fit)
+
+    days_fit = notes.all_new_values(
+      before.notes,
+      note => note.change,
+      change => {
+        :transfer(_, transfer) = change else return true
+        nights.of_year(transfer.year).from <= transfer.date() <= transfer.written_on
+      },
+    )
+
+    tx.guard_rule("a payment isn't dated before its year, or after it's written", days_fit)
   }
 
   fn invariants(before: State, after: State, edit checks: saved_state.Checks) {

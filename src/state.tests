@@ -2,7 +2,7 @@
 // rule were weakened or removed.
 import ../share/sizes { Dimensions }
 import ./berths { berth_for }
-import ./entries { Transfer }
+import ./entries { Direction, Transfer }
 import ./page { away, march, march_nights, small_boat, visit }
 
 fn by(id: Str, role: Role) -> Signature {
@@ -109,6 +109,27 @@ test "a boat that doesn't fit can't be entered, or put in another's place" {
   too_deep = visit(each(3, 4), 12, 13, size: Dimensions { ..small_boat, draft: 2.5 })
   expect broken_by_writing("dee", :dockhand, too_deep)
     == "a visitor is only entered where the boat fits"
+}
+
+test "a payment or refund is dated from 1 January up to the day that it's written" (
+  direction: Direction,
+) {
+  day = each(-59, -58, 9, 10)
+  transfer = Transfer {
+    tenure: 0,
+    year: 2027,
+    direction,
+    amount: 1,
+    written_on: march(9),
+    paid_on: march(day),
+  }
+
+  broken = broken_by_writing("max", :manager, :transfer(4, transfer))
+  if day is -58 | 9 {
+    expect broken is none
+  } else {
+    expect broken == "a payment isn't dated before its year, or after it's written"
+  }
 }
 
 test "a berth has one boat a night" {
