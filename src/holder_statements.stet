@@ -76,6 +76,13 @@ export query open(
       and adds_up(result)
   }
 
+  // Payments and refunds are in order of their days, and those on one day in order of their notes.
+  claim if succeeds {
+    every i in 1..result.transfers.size {
+      may_come_before(result.transfers[i - 1], result.transfers[i])
+    }
+  }
+
   steps = db.steps_of_holder(user, berth_id, tenure)
   page = db.page_for(user, berth_id)
   proof {
@@ -105,6 +112,10 @@ spec fn adds_up(statement: HolderStatement) -> Bool {
   Settlement { earned, paid: so_far } = statement.standing
   statement.runs.sum(it => it.credit.units) == earned.units
     and if statement.since is some(since) { cents_in(since) == earned.units - so_far.units }
+}
+
+spec fn may_come_before(one: TransferLine, other: TransferLine) -> Bool {
+  one.paid_on < other.paid_on or (one.paid_on == other.paid_on and one.number <= other.number)
 }
 
 spec fn cents_in(since: Since) -> Int {

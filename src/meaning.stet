@@ -108,6 +108,18 @@ pub spec fn cents_to(transfer: Transfer, tenure: Int, year: Int) -> Int {
   if transfer.direction is :refund { -transfer.amount.units } else { transfer.amount.units }
 }
 
+// Whether `now` has just the payments and refunds that `was` has, and perhaps more that are dated
+// `day`. None of those is dated after today, or before the year that it's for.
+pub spec fn only_gains_dated(was: Page, now: Page, day: Int, today: Int) -> Bool {
+  was.transfers.size <= now.transfers.size and every i, it in now.transfers {
+    if i < was.transfers.size {
+      it == was.transfers[i]
+    } else {
+      it.transfer.paid_on == day and nights.of_year(it.transfer.year).from <= day <= today
+    }
+  }
+}
+
 // Whether `shown` has all of the page that's the present holder's, and nothing that's a former
 // one's.
 pub spec fn is_own_part(shown: Page, page: Page) -> Bool {

@@ -13,6 +13,7 @@ import ./meaning
 import ./objections
 import ./page { Page }
 import ./paid
+import ./roles { Role }
 import ./state { State, is_holder, permit }
 
 // The day with which the forms start. It's the marina's, wherever the browser is.
@@ -53,12 +54,31 @@ export mutation record(
     }
   }
 
+  // On any day that the manager may choose, just those amounts are accepted.
+  spec today = day_of((old tx).now, zone)
+  claim if user.role >= Role.manager.rank()
+      and (old tx).role == user.role
+      and nights.of_year(year).from <= paid_on.day_number() <= today
+      and (old db).saved_page(berth_id) is some(was) {
+    left = paid.cents_left(was, tenure, year, today)
+    succeeds == (amount.units <= if direction is :payment { left } else { -left })
+  }
+
+  // Paid moves by the amount, whatever the day.
+  claim if succeeds and (old db).saved_page(berth_id) is some(was) {
+    db.saved_page(berth_id) is some(now)
+      and meaning.cents_paid(now, tenure, year)
+        == meaning.cents_paid(was, tenure, year)
+          + if direction is :payment { amount.units } else { -amount.units }
+  }
+
+  claim if succeeds { only_gains_dated(old db, db, paid_on.day_number(), today) }
   claim if succeeds { keeps_every_night(old db, db) }
 
   permit(user, :manage)
-  today = day_of(tx.now, zone)
-  day = checked_day(paid_on, year, today)
-  transfer = Transfer { tenure, year, direction, amount, written_on: today, paid_on: day }
+  written_on = day_of(tx.now, zone)
+  day = checked_day(paid_on, year, written_on)
+  transfer = Transfer { tenure, year, direction, amount, written_on, paid_on: day }
   db.write(tx, berth_id, :transfer(db.next_number(berth_id), transfer), remark: remark)
 }
 
@@ -82,6 +102,15 @@ spec fn keeps_every_night(was: State, now: State) -> Bool {
   every berth_id: Text {
     (before, after) = (was.saved_page(berth_id), now.saved_page(berth_id))
     identical(after?.absences, before?.absences) and identical(after?.stays, before?.stays)
+  }
+}
+
+spec fn only_gains_dated(was: State, now: State, day: Day, today: Day) -> Bool {
+  every berth_id: Text {
+    if was.saved_page(berth_id) is some(before) {
+      now.saved_page(berth_id) is some(after)
+        and meaning.only_gains_dated(before, after, day, today)
+    }
   }
 }
 
@@ -123,6 +152,8 @@ export mutation pay_everyone(
     }
   }
 
+  claim if succeeds { only_gains_dated(old db, db, paid_on.day_number(), today) }
+
   permit(user, :manage)
   (year, written_on) = (seen.value.year, day_of(tx.now, zone))
   day = checked_day(paid_on, year, written_on)
@@ -133,6 +164,7 @@ export mutation pay_everyone(
   )
   for index, payee in current.payees {
     invariant db.only_adds_to(old db, tx) and keeps_every_night(old db, db)
+    invariant only_gains_dated(old db, db, day, written_on)
     invariant every id: Text {
       every tenure: Int {
         if (old db).saved_page(id) is some(was) {

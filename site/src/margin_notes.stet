@@ -79,7 +79,9 @@ pub view NoteText(note: MarginNote) {
     for i, line in note.lines key i {
       if line.was is some(was) { <p><del>{was}</del></p> }
       if line.now is some(now) {
-        <p>if note.is_struck_out { <del>{now}</del> } else { {now} }</p>
+        <p>
+          if note.is_struck_out { <del>{now}</del> } else { {now} }
+        </p>
       }
     }
     if note.remark is some(remark) { <p>"“{remark}”"</p> }
