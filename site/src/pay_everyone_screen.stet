@@ -38,7 +38,14 @@ view PayEveryoneScreen(year: Year) at "/credit/{year}/pay" in Book {
     <div class="row">
       <dl class="stats"><div><dt>"In all"</dt><dd>{money.text(@total)}</dd></div></dl>
       // A day that was typed and never signed for mustn't come back in place of today.
-      <form class="end no-print" data-never-store="" on.submit={await sign(form)}>
+      <form
+        class="end no-print"
+        data-never-store=""
+        on.submit={
+          // allow(unchecked-edit): The day is only a suggestion, and replaces nothing.
+          await sign(form)
+        }
+      >
         <Field label="Paid on" name="paid_on" type="date" value={@today} required/>
         <button class="primary">"Sign the book"</button>
       </form>
