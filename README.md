@@ -2,7 +2,7 @@
 
 A marina's register of absences and visiting boats. Holders give their dates away, dockhands enter visitors in the gaps, and each berth's page has signed notes in its margin that explain every night's credit. The manager answers early returns, and can turn the book back to an earlier day to see which later corrections moved a holder's credit. NOTES.md has the rules and the open questions.
 
-In the autumn the manager settles up from the credit screen, paying one holder or everyone at once. The money moves outside, and each payment or refund is a note in the berth's margin, which is also where a mistaken one is struck out. A holder opens a printable statement from their berth's page, and the manager opens anyone's from the credit screen.
+In the autumn the manager settles up from the credit screen, paying one holder or everyone at once. The money moves outside, and each payment or refund is a note in the berth's margin, under the month of the day that it was paid on. That's also where a mistaken one is struck out, and marked so. A holder opens a printable statement from their berth's page, and the manager opens anyone's from the credit screen.
 
 A holder never reads a reply that was typed. Replies to a declined return are limited to these three, and anything else that the manager writes is a remark for the staff:
 - "The visitor keeps the berth on those nights."
@@ -36,12 +36,15 @@ An empty book offers to load a sample season. Nothing is ever erased, so start t
 
 **Proved of the mutations that settle up** (src/payments.stet):
 - A payment that's recorded is for no more than is left to pay at that moment, and a refund for no more than is overpaid.
-- Paying everyone gives each holder just what they had left for the year, and changes nobody else's Paid for it. That it's refused if the list has changed is only tested.
+- A payment or refund is saved with the day that was chosen, which is never after today or before the year that it's for. That goes for paying everyone too.
+- On any day in that range, the manager's payment or refund is accepted for just the same amounts, and moves Paid by its amount.
+- Paying everyone gives each holder just what they had left for the year, whatever the day, and changes nobody else's Paid for it. That it's accepted on any day in the range, and refused if the list has changed, is only tested.
 - Payments, refunds and striking them out change no dates away and no stay, in any berth, and so no credit.
 
 **Proved of the query for a holder's statement** (src/holder_statements.stet, src/access.stet):
 - The manager can open any holder's, a holder only their own, and a dockhand none.
 - Whoever opens it, Earned and Paid are those of the berth's whole page. The runs add up to Earned. The difference just after the latest payment, the nights since and the later notes add up to today's difference. Which payment is the latest, and how the sum falls into those three, is only tested.
+- Its payments and refunds are in order of the days that it gives, and then of their notes. That those are the days that were chosen is only tested.
 - It never reads a visitor's saved names or a saved remark, which the compiler checks.
 
 **Proved of the function that decides.** That the routes and screens use these functions rightly is only tested.
@@ -58,17 +61,18 @@ An empty book offers to load a sample season. Nothing is ever erased, so start t
 
 **Where the proofs stop.** Those about credit, about a grant, and that a return isn't refused, are for a sound page. Those about the margin, the credit screen and the statements also suppose that the page is what its notes add up to, and took each of them in turn. It's proved that `State.write` adds only a note that its page takes, but nothing checks that again of the saved notes. What "away", "asked back", "sound" and "paid" mean is written apart from the code, in src/meaning.stet, and the code's versions are proved to agree. The claims still share with the code what a note does to the particulars and the waiting returns (`Page.apply`), which payment a note number stands for, where a day and a year begin, and the roles' ranks.
 
-**Checked on every change,** which isn't saved if the check fails: a boat that's entered fits, a page is sound and says just what its notes add up to, and an account's old name is kept.
+**Checked on every change,** which isn't saved if the check fails: a boat that's entered fits, a new payment or refund is dated from its year's first day up to the day that it's written, a page is sound and says just what its notes add up to, and an account's old name is kept.
 
 **Only tested:**
 - Dates away go only to a holder who can have had the berth then, and the manager has to choose whom if they begin before the latest handover (src/handovers.tests). The proofs credit whoever is written down as away.
 - When a grant is accepted, how the kept nights fall into stays, and what another berth gets from a grant or a move. src/grants.tests compares drawn returns with a model that goes a night at a time.
 - A boat isn't in two berths at once.
-- An earlier day reads as it did then. src/season.tests compares generated seasons with a tally of its own, in three time zones, with changes of price and of holder. The tally also has payments, refunds, Paid on earlier days and each holder's statement. src/office.tests draws changes to accounts and to berths' names.
+- An earlier day reads as it did then. src/season.tests compares generated seasons with a tally of its own, in three time zones, with changes of price and of holder. The tally also has payments and refunds with their days, Paid on earlier days and each holder's statement. src/office.tests draws changes to accounts and to berths' names.
 - No route's answer tells a holder a visitor's saved name, or about another berth, or a former holder's nights, credit or payments. None tells a dockhand a holder's share or payments, or a holder what was typed about a payment (src/access.tests). The notes' numbers do show a new holder or a dockhand how many notes they can't read.
 - No route's answer tells a holder what was typed when their return was declined, and the staff still read an older book's typed replies (src/access.tests, src/replies.tests).
 - Three calls at once end as they would one after another (src/races.tests). Two managers at once can't pay more than is left, or both sign the list for paying everyone (src/payments.tests).
-- A payment or refund is struck out only once, and an older book opens with nothing paid.
+- A payment or refund is struck out only once. The margin has it under its day's month, and marks it once it's struck out.
+- A book from before paying opens with nothing paid, and one from before "Paid on" has each payment dated the day that it was written.
 - What the screens show, and what happens with stale screens, lost replies and crashes.
 - The other rules in NOTES.md.
 

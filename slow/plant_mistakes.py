@@ -74,7 +74,7 @@ MISTAKES = [
 
     # These are about settling up.
     ("a payment may take in tonight", "src/payments.stet",
-     "day: day_of(tx.now, zone) }", "day: day_of(tx.now, zone) + 1 }", prove("payments", "record")),
+     "written_on = day_of(tx.now, zone)", "written_on = day_of(tx.now, zone) + 1", prove("payments", "record")),
     ("a payment list leaves out former holders", "src/payments.stet",
      "for tenure in 0..=page.tenure()", "for tenure in page.tenure()..=page.tenure()", prove("payments", "payees")),
     ("a payment is struck out from under its refund", "src/objections.stet",
@@ -83,6 +83,18 @@ MISTAKES = [
      "step.number <= latest.number", "step.number < latest.number", test("season", "whatever news")),
     ("a payment of the last holder's is in the new one's margin", "src/history.stet",
      "holder != settling.transfer.tenure", "holder != page.tenure()", test("access", "the last one was paid")),
+
+    # These are about the day that a payment was paid on.
+    ("a dated payment may be for tomorrow", "src/payments.stet",
+     "day > today", "day > today + 1", prove("payments", "pay_everyone")),
+    ("a dated payment can't be for New Year's Day", "src/payments.stet",
+     "day < first", "day <= first", prove("payments", "record")),
+    ("a dated payment is judged as of its day", "src/objections.stet",
+     "tenure, year, written_on)", "tenure, year, transfer.date())", test("payments", "how much can be paid")),
+    ("nights are counted from a dated payment's day", "src/holder_statements.stet",
+     "latest.written_on", "latest.paid_on", test("season", "whatever news")),
+    ("a dated payment is under the month that it was written in", "src/margin.stet",
+     "=> settling.transfer.date()", "=> settling.transfer.written_on", test("payments", "under the month")),
 ]
 
 
