@@ -18,6 +18,7 @@ Open http://127.0.0.1:8081, and sign in with those as the manager. `stet run --w
 An empty book offers to load a sample season. Nothing is ever erased, so start the real book in a new data folder. To try the other roles, invite someone under People, and open the link that `stet run` prints in place of the mail. To give a holder their berth, choose their account in its particulars. Any manager can demote or disable another.
 
 ## How sure each rule is
+The proofs are about the server. What the screens show, and what their forms send, is only tested. REVIEWS.md lists the known bugs.
 
 **Proved for every mutation** (src/state.stet):
 - No note, saved visitor's name, remark or account's former name is ever changed or removed.
@@ -28,7 +29,7 @@ An empty book offers to load a sample season. Nothing is ever erased, so start t
 
 **Proved of the mutation that changes dates away** (src/absences.stet):
 - New dates wait for the manager exactly when they take back a visitor's night, and then the dates away and the stays stand as they were. Otherwise they're written at once. Either way, the page's other trips and waiting returns are left alone.
-- A holder whose screen is up to date is never refused coming back early, leaving later or calling a trip off.
+- A holder whose screen is up to date is never refused coming back early, leaving later or calling a trip off. That's proved for new dates that lie within the trip. The "Return early" form can send others, and be refused, while a wish to leave earlier is waiting.
 
 **Proved of the mutations that answer a return** (src/returns.stet):
 - A grant that's accepted gives the holder the dates that they asked for, and an empty berth on the nights that they asked back. Every other night in that berth keeps its visitor, its rate and its credit.
@@ -37,29 +38,35 @@ An empty book offers to load a sample season. Nothing is ever erased, so start t
 **Proved of the mutations that settle up** (src/payments.stet):
 - A payment that's recorded is for no more than is left to pay at that moment, and a refund for no more than is overpaid.
 - A payment or refund is saved with the day that was chosen, which is never after today or before the year that it's for. That goes for paying everyone too.
-- On any day in that range, the manager's payment or refund is accepted for just the same amounts, and moves Paid by its amount.
+- Whichever of those days is chosen, the same amounts are accepted, and Paid moves by the amount.
 - Paying everyone gives each holder just what they had left for the year, whatever the day, and changes nobody else's Paid for it. That it's accepted on any day in the range, and refused if the list has changed, is only tested.
 - Payments, refunds and striking them out change no dates away and no stay, in any berth, and so no credit.
 
-**Proved of the query for a holder's statement** (src/holder_statements.stet, src/access.stet):
-- The manager can open any holder's, a holder only their own, and a dockhand none.
-- Whoever opens it, Earned and Paid are those of the berth's whole page. The runs add up to Earned. The difference just after the latest payment, the nights since and the later notes add up to today's difference. Which payment is the latest, and how the sum falls into those three, is only tested.
-- Its payments and refunds are in order of the days that it gives, and then of their notes. That those are the days that were chosen is only tested.
+**Proved of the query for a holder's statement** (src/holder_statements.stet):
+- Whoever opens it, Earned and Paid are that holder's for the year, as the manager sees them.
+- The credit on its lines of nights adds up to Earned. Each line's dates, fee and share, and the credit still to come, are only tested.
+- Its payments and refunds are in order of their days, and then of their notes. That it lists them all, each with the right amount, day and struck-out mark, is only tested.
+- The part headed "Since the payment of…" adds up to today's Earned less Paid. Which payment it starts from, and the amount on each line, are only tested.
 - It never reads a visitor's saved names or a saved remark, which the compiler checks.
 
-**Proved of the function that decides.** That the routes and screens use these functions rightly is only tested.
-- A page takes a new visitor exactly when the boat fits and, on every night, the holder is away, hasn't asked to be back, and has no other visitor (src/objections.stet). A correction gains no night that the holder has asked for, or that the boat is too big for.
+**Proved of the function that decides.** That the routes use these functions rightly is only tested.
+- A berth is offered for a new visitor exactly when the boat fits and, on every night, the holder is away, hasn't asked to be back, and has no other visitor (src/objections.stet). No entry or correction gives a boat a new night on any other terms. That a berth which is offered then takes the boat is only tested.
 - A note sets the one stay or trip that it's about, and no other. One that splits a stay touches only its two parts (src/page.stet).
 - No change that a page takes brings about two visitors on one night, a visitor on a night when the holder is home, or dates away that overlap. A page with none of those faults is *sound*.
 - A page takes a payment exactly when that much is left, and a refund exactly when that much is overpaid. Each moves Paid by its amount, for its own holder and year, and striking it out undoes that. No other change moves Paid, and none takes it below zero. What has been paid makes no difference to whether a page takes any other change (src/objections.stet).
 - A night that's lent earns its stay's rate for the holder who was away, and for no other. A night with no visitor earns nothing. A balance is the sum of its nights (src/credit.stet).
 - A night's credit is the holder's share of the fee, to the nearest cent, and is never more than the fee (share/money.stet).
-- The margin's amounts add up to each night's credit: every holder's for the manager, and their own for a holder. A dockhand's margin has no amounts, and no note about a payment or refund (src/history.stet, src/access.stet).
-- On the credit screen, the earlier day's credit, the nights that have passed and the later corrections add up to today's credit. The first of those comes from just the notes written by that day's close, though finding when it closed is only tested. Every holder who has earned something or had a payment is listed, with just what they've earned and been paid today (src/statements.stet).
+- The margin's amounts add up to each night's credit: every holder's for the manager, and their own for a holder. A dockhand's margin has no amounts of credit, and no note about a payment or refund (src/history.stet, src/access.stet).
+- The credit screen lists every holder who has earned something or had a payment, with just what they've earned and been paid up to today (src/statements.stet).
+- When it's turned back, the earlier day's credit, the nights that have passed and the later corrections add up to today's credit. The earlier day's credit comes from just the notes written by its close. Finding when it closed is only tested.
+- The manager can open any holder's statement, a holder only their own, and a dockhand none (src/access.stet).
 - One function can read saved visitors' names and remarks, and it gives them only to the staff (src/access.stet). Only the manager is given the remark on a payment or refund, or the reason for striking one out. A holder's margin notes have no remark, and aren't worded from a reply that was typed into an older book (src/margin.stet).
 - The staff are given every page. A holder is given their own, and no other. It has all of their dates away, waiting returns, payments and lent nights, with the credit that the manager sees, and none of a former holder's. Their margin has none of a former holder's nights, dates away, amounts or payments either. Putting it into words is only tested.
 
-**Where the proofs stop.** Those about credit, about a grant, and that a return isn't refused, are for a sound page. Those about the margin, the credit screen and the statements also suppose that the page is what its notes add up to, and took each of them in turn. It's proved that `State.write` adds only a note that its page takes, but nothing checks that again of the saved notes. What "away", "asked back", "sound" and "paid" mean is written apart from the code, in src/meaning.stet, and the code's versions are proved to agree. The claims still share with the code what a note does to the particulars and the waiting returns (`Page.apply`), which payment a note number stands for, where a day and a year begin, and the roles' ranks.
+**Where the proofs stop.**
+- The proofs about credit, grants and returns that aren't refused assume a sound page.
+- Those about the margin, the credit screen and the statements also assume that the page is what its notes add up to, and that each note was allowed when it was written. `State.write` is proved to add only such notes, but the saved ones aren't checked for that again.
+- The claims trust the code on what a note does to the particulars and the waiting returns (`Page.apply`), which payment a note number stands for, where a day and a year begin, and the roles' ranks. They don't trust it on what "away", "asked back", "sound" and "paid" mean, which src/meaning.stet says separately.
 
 **Checked on every change,** which isn't saved if the check fails: a boat that's entered fits, a new payment or refund is dated from its year's first day up to the day that it's written, a page is sound and says just what its notes add up to, and an account's old name is kept.
 
@@ -73,7 +80,7 @@ An empty book offers to load a sample season. Nothing is ever erased, so start t
 - Three calls at once end as they would one after another (src/races.tests). Two managers at once can't pay more than is left, or both sign the list for paying everyone (src/payments.tests).
 - A payment or refund is struck out only once. The margin has it under its day's month, and marks it once it's struck out.
 - A book from before paying opens with nothing paid, and one from before "Paid on" has each payment dated the day that it was written.
-- What the screens show, and what happens with stale screens, lost replies and crashes.
+- What happens with stale screens, lost replies and crashes.
 - The other rules in NOTES.md.
 
 slow/plant_mistakes.py puts mistakes into a copy of the code, and sees that a test or a proof catches each. It takes about twenty minutes.
