@@ -24,3 +24,35 @@ Each of these was seen, and follows the rules as they're written.
 - **Should a mistaken handover be reversible?** Handing A1 back to Ann makes her a new holder with nothing earned. Her €120 stays under "Ann (former)", where she can't see it.
 - **Should the manager's page say whose credit a night is?** After a handover it reads "Held by Cy" and "Earned €0.00" above Ann's nights at €12 each, and her dates away don't name her. Turned back to before the handover, the credit screen still lists Cy and "Ann (former)".
 - **Should a likely double entry get a warning?** Puffin was taken in two berths on the same nights, under "Sam Roe" and "S. Roe". Two of eight identical part payments sent at once were recorded, since that much was left.
+
+## 8 January 2027, second review, at a4ca5de
+Looked where the first review didn't: accounts and signatures, the built page in Chromium, printing, and the data folder. Two more bugs were found, and the first review's two are still open.
+
+These held:
+- Two managers demoting each other at once, inviting an address that's taken, a role changed under an open page, and restarts with another ADMIN_EMAIL or a misspelled TZ.
+- Dates typed key by key, decimal commas in a German browser, reloading a half-filled form, signing out, random clicks in each role, and a printed statement of 70 stays.
+- 25,000 random changes, with handovers and grants among them. None panicked or put a boat in two berths, and a holder's figures matched the manager's at every check.
+- Paying 300 holders at once, a berth with 21 seasons, and 3,000 trips from one holder. The slowest screen was credit turned back over 7,500 later stays, at 9 s.
+- A data file cut short, and a second server on the same folder through a link. Both refuse to start.
+
+### Bugs
+**1. A manager can sign as another manager, and the book shows no trace of it.**
+- *Input:* "Harbor Manager" and "edith" are both managers, and edith has recorded a payment of €50 to Ann. Under People, Harbor Manager renames their own account "edith", records €70 to Ann, and takes the old name back.
+- *Right answer:* The name is refused, or a reader can tell that the €70 isn't edith's. SPEC.md has the margin say who made each change, and NOTES.md says "Nobody can sign as someone else". The margin already tells two holders' accounts of one name apart.
+- *What it did:* Both notes are signed "edith, manager", and Ann's statement has both under "Signed by" as edith. Read from edith's own account, nothing in the margin or the statement tells them apart, and People doesn't show that a name was ever changed.
+
+**2. The credit screen can leave out holders, with no sign that there are more.** It needs a year with over 25 rows beside one with 25 or fewer.
+- *Input:* There are 25 berths, A1 to A25. A1's former holder earned something in 2026, which gives that year 26 rows. A25's holder has earned €60 in 2027. Open the credit for 2026, set "Rows per page" to 10, and turn to 2027.
+- *Right answer:* All 25 holders, or ten and a way to the rest. README.md says that this screen "lists every holder who has earned something".
+- *What it did:* It listed A1 to A10, each at €0.00, under "Left to pay €60.00". The count of rows, the page buttons and "Rows per page" were all gone.
+
+### For the owner to decide
+Each of these was seen.
+- **Should a holder be told plainly that their return was declined?** In January, Ann asked to be back early from a trip in June, and was declined with "Please call the office." Her "Waiting for the manager" notice just went away. The answer is only in June's margin, or under "Every note", so she may think that it was granted.
+- **Should "Change" ask whose dates they are, as "Give dates away" does?** A1 passed from Ann to Cy on 8 January 2027. The manager changed Cy's trip from February to 1–10 September 2026, with no question and neither holder named. A late stay for 1–6 September then earned Cy €60. NOTES.md has the manager choose for dates before a handover, and doesn't say whether that goes for changed ones.
+- **Should a late stay be judged by the berth's size at the time?** After a berth's draft was cut from 2 m to 1.2 m, a boat of 1.5 m that had lain there the June before was refused. Its holder can't be credited unless a false size is written for the boat or the berth.
+- **Should a new trip be allowed on nights that a waiting wish asks for?** With 10–20 March waiting to become 5–12, a second trip of 5–10 March was taken. The grant was then refused: "That overlaps other dates away".
+
+### Small things
+- Once an invitation is withdrawn, "Signs in as" in that berth's particulars shows the account's raw id.
+- Printed on A4, a berth's page has twelve blank calendars, and lacks the "Notes" column that ties each night to the margin.
