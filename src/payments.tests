@@ -17,7 +17,7 @@ import ./holder_statements
 with scenarios
 
 // What A1's page says of its present holder.
-fn standing(marina: Marina, reader: TestClient) -> Settlement {
+pub fn standing(marina: Marina, reader: TestClient) -> Settlement {
   summary = reader.send(Server.ledger.sheet(marina.a1, none, none))?.summary else never
   Settlement { earned: summary.balance.earned, paid: summary.paid }
 }
@@ -245,12 +245,12 @@ test "a former holder who had a payment stays listed, though they've earned noth
 
 // ## The day
 
-const wrong_day = "Choose a day from 1 Jan 2027 up to today."
+pub const wrong_day = "Choose a day from 1 Jan 2027 up to today."
 
 fn date(text: Str) -> time.Date { time.Date.parse(text) else never }
 
 // The payments and refunds on a holder's statement for 2027.
-fn statement_rows(holder: TestClient, berth_id: Str) -> List<Text> {
+pub fn statement_rows(holder: TestClient, berth_id: Str) -> List<Text> {
   rows(holder.open_tab("/berths/{berth_id}/holders/0/statements/2027"), ".transfers")
 }
 
@@ -351,7 +351,7 @@ test "a refund's day doesn't change how much it can be, and one day's entries go
 }
 
 // Each note about money in one month of A1's margin, newest first and without its signature.
-fn money_notes(marina: Marina, reader: TestClient, month: Str) -> List<Text> {
+pub fn money_notes(marina: Marina, reader: TestClient, month: Str) -> List<Text> {
   tab = reader.open_tab("/berths/{marina.a1}?month={month}")
   List
     .filled_by(tab.count(css(".margin li")), i => {
