@@ -1,13 +1,13 @@
 # Notes
 
 ## Open questions
-- **Which payment is a statement's "latest", if they were written up out of order?** It's the last one written, whatever its day, and what has happened since is counted from when it was written. So it may not be the last in the statement's list. Going by its day would show a payment that was made earlier as something that has happened since.
+None.
 
 ## Rules that always hold
 Who may see and do what:
 - A **holder** sees only their own berth, and never a visitor's name, or a remark or a reply that the staff typed. They give, change and call off their own dates away, and open their own statement. They see no payment or statement of a former holder's, even one written after the handover.
 - A **dockhand** sees every berth and visitor, but no credit, payment or statement, and no note about a payment. They may see a gap in the note numbers where one is. They enter, correct, move and strike out visitors.
-- The **manager** can do all of that for any berth. Only the manager sets up berths, rates and people, answers early returns, opens the book at an earlier day, and records or strikes out a payment or refund. Only the manager reads the remark or reason on those.
+- The **manager** can do all of that for any berth. Only the manager sets up berths, rates and people, answers early returns, opens the book at an earlier day, and records or strikes out a payment or refund or corrects its day. Only the manager reads the remark or reason on those.
 - Anyone else sees nothing. People join only by the manager's invitation.
 
 The book:
@@ -21,6 +21,7 @@ The book:
 - No payment is ever recorded for more than is left to pay at that moment, even with two managers at once. No refund is for more than is overpaid, and Paid never goes below zero.
 - No payment or refund is dated after today, or before the year that it's for.
 - The day that's chosen for a payment or refund makes no difference to which amounts are accepted, or to today's Earned, Paid, Left to pay or Overpaid.
+- Correcting a day changes no Earned, Paid, Left to pay or Overpaid, today or on any earlier day.
 - Payments, refunds and striking them out change no night's credit. They never block a correction, a late stay or a handover.
 - No statement has a visitor's name, or anything typed as a remark or reason.
 - Every change to a berth's page is a note in its margin, which says who made it and when. Nobody can sign as someone else, or backdate a note. The one exception is the sample season, which goes only into an empty book, and whose notes are all marked as samples.
@@ -60,12 +61,14 @@ Settling up:
 - Money moves outside, and the book records it. Each holder of a berth, present or former, is settled separately for each calendar year. Nothing carries between years, berths or holders.
 - *Earned* is the credit for nights that are over, and *Paid* is payments less refunds. The difference is *left to pay*, or *overpaid*. Those two are totaled separately.
 - A payment is from one cent up to what's left, and a refund from one cent up to the overpayment. The form starts with all of it. Each is a signed note, with an optional remark of up to 300 characters.
-- A payment or refund is dated the day that it was "Paid on", which is from 1 January of its year up to today in the marina, and starts as today. One from an older book is dated the day that it was written. A wrong day is put right by striking it out and recording it again.
+- A payment or refund is dated the day that it was "Paid on", which is from 1 January of its year up to today in the marina, and starts as today. One from an older book is dated the day that it was written.
 - Its note gives that day, and is in the margin of that day's month and no other. The signature still says when it was written.
+- The manager can correct just the day of a payment or refund that still counts, to any other in that range, whatever is left to pay. That's a new note with both days and a reason, in the new day's month. Each note that gave it an earlier day stays, marked as corrected. The statement lists it once, on its new day, with its first note's number and signer.
 - Two part payments of the same amount are both recorded if that much is left, even from two managers at once.
 - A payment or refund can be struck out once, with a reason, unless Paid would go below zero. That's a new note, in the month in which it's written, and it gives the old one's day. The old one stays, marked as struck out, but no longer counts. Striking out a refund may leave the holder overpaid.
 - Paying everyone gives each holder who has something left for the year a payment of the amount shown, with one day for the whole list and no remark. If the list would now read differently, even in a name, nothing is written and the new list is shown.
 - A former holder stays on the credit screen for any year for which they had a payment, even one that was refunded or struck out.
-- Turned back, the credit screen and a berth's page show Paid as it stood at that day's close. A payment, or its mark as struck out, is there only if it had been written by then, whatever its day. Payments aren't listed among the changes to credit.
+- Turned back, the credit screen and a berth's page show Paid as it stood at that day's close. A payment, a correction of its day or a mark on it is there only if it had been written by then, whatever its day. Payments aren't listed among the changes to credit.
 - A statement is for one holder, berth and year, as the book reads today, and is the same whoever opens it. It has each stay's run of nights earned, the credit still to come, each payment and refund, and Earned, Paid and the difference. Payments and refunds are in order of their days, and those on one day in the order of their notes.
-- A statement also goes from the last payment or refund written that still counts to today's difference, and says when that was written if it was paid on another day. Passing nights are counted from its writing, as the page stood just after it, and each later note by what it did to the nights that are over today, or to Paid. A later payment that was struck out is listed, and so is its striking out. A note that left the difference as it was isn't.
+- A statement's "latest" payment or refund is the last one written that still counts, even if its day is corrected, so it may not be the last in the list.
+- A statement also goes from the latest to today's difference, and says when that was written if it was paid on another day. Passing nights are counted from its writing, as the page stood just after it, and each later note by what it did to the nights that are over today, or to Paid. A later payment that was struck out is listed, and so is its striking out. A note that left the difference as it was isn't.

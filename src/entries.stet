@@ -61,7 +61,7 @@ pub fn Transfer.date(self) -> Day { @paid_on else @written_on }
 
 // One change to a page. An absence or a stay that's none is struck out. An early return has the id
 // of its absence. A split takes `gap` out of the middle of a stay, and makes the nights after it a
-// stay of their own.
+// stay of their own. Redating corrects just the day on which a payment or a refund was paid.
 pub type Change =
   | berth(Berth)
   | handover(Holder)
@@ -72,6 +72,7 @@ pub type Change =
   | split(id: Int, gap: Span, later_id: Int)
   | transfer(id: Int, transfer: Transfer)
   | struck_transfer(id: Int)
+  | redated_transfer(id: Int, paid_on: Day, written_on: Day)
 
 // The name and the role are the writer's at the time, whatever they become later. A sample
 // signature has a made-up name and time, and the margin says so.

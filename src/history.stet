@@ -18,8 +18,11 @@ pub data Shift { night: Day, tenure: Tenure, amount: Money }
 // A stay, with just those of its nights that the reader may see.
 pub data Lending { visitor_id: Text, size: Dimensions, nights: List<Span>, rate: Rate }
 
-// A payment or a refund that a note recorded or struck out, with what its holder was called then.
-pub data Settling { id: Int, transfer: Transfer, holder: Text, strikes_out: Bool }
+pub type Act = recorded | struck_out | redated(was: Day)
+
+// What a note did to a payment or a refund, with its day and its holder's name as the note left
+// them.
+pub data Settling { id: Int, transfer: Transfer, holder: Text, act: Act }
 
 // The entry that a note is about, as it stood and as the note left it.
 pub type Effect =
@@ -150,13 +153,18 @@ fn step(page: Page, number: Int, note: Note, holder: Tenure?) -> Step? {
 }
 
 fn settling_by(page: Page, change: Change) -> Settling? {
-  (id, transfer, strikes_out) = match change {
-    :transfer(id, transfer) => (id, transfer, false)
-    :struck_transfer(id) => (id, page.counting(id) else panic("it counted until now"), true)
+  (id, transfer, act) = match change {
+    :transfer(id, transfer) => (id, transfer, Act.recorded)
+    :struck_transfer(id) =>
+      (id, page.counting(id) else panic("it counted until now"), Act.struck_out)
+    :redated_transfer(id, paid_on, _) => {
+      was = page.counting(id) else panic("only one that counts is redated")
+      (id, Transfer { ..was, paid_on }, Act.redated(was.date()))
+    }
     else => return none
   }
 
-  Settling { id, transfer, holder: page.holders()[transfer.tenure].name, strikes_out }
+  Settling { id, transfer, holder: page.holders()[transfer.tenure].name, act }
 }
 
 // The staff get that from `State.remark_for`.
@@ -195,7 +203,7 @@ fn standing(page: Page, change: Change) -> Change? {
     :stay(id, _) | :split(id, _, _) => :stay(id, try page.stays.get(id))
     :absence(id, _) | :early_return(id, _) | :answer(id, _) =>
       :absence(id, try page.absences.get(id))
-    :transfer(_, _) | :struck_transfer(_) => none
+    :transfer(_, _) | :struck_transfer(_) | :redated_transfer(_, _, _) => none
   }
 }
 
@@ -289,7 +297,11 @@ pub fn Step.paid(self, tenure: Tenure, year: Year) -> Money {
   :settling(settling) = @effect else return 0
   if not paid.is_for(settling.transfer, tenure, year) { return 0 }
   amount = paid.added_by(settling.transfer)
-  if settling.strikes_out { -amount } else { amount }
+  match settling.act {
+    :recorded => amount
+    :struck_out => -amount
+    :redated(_) => 0
+  }
 }
 
 // ## For the claims
@@ -325,7 +337,11 @@ pub spec fn explain_paid(steps: [Step], tenure: Tenure, page: Page) -> Bool {
 pub spec fn cents_paid_by(step: Step, tenure: Tenure, year: Int) -> Int {
   :settling(settling) = step.effect else return 0
   cents = meaning.cents_to(settling.transfer, tenure, year)
-  if settling.strikes_out { -cents } else { cents }
+  match settling.act {
+    :recorded => cents
+    :struck_out => -cents
+    :redated(_) => 0
+  }
 }
 
 pub spec fn are_own(steps: [Step], notes: [Note], tenure: Tenure) -> Bool {

@@ -173,15 +173,16 @@ fn runs(page: Page, tenure: Tenure, period: Span, today: Day) -> List<Run> {
 fn transfer_line(page: Page, step: Step, tenure: Tenure, year: Year) -> TransferLine? {
   :settling(settling) = step.effect else return none
   transfer = settling.transfer
-  if settling.strikes_out or not paid.is_for(transfer, tenure, year) { return none }
+  if settling.act is not :recorded or not paid.is_for(transfer, tenure, year) { return none }
+  standing = page.transfers.first_where(it => it.id == settling.id) else panic("none is removed")
   TransferLine {
     number: step.number,
     direction: transfer.direction,
     amount: transfer.amount,
-    paid_on: transfer.date(),
+    paid_on: standing.transfer.date(),
     written_on: transfer.written_on,
     signer: step.signature.name,
-    is_struck_out: page.counting(settling.id) is none,
+    is_struck_out: standing.is_struck_out,
   }
 }
 

@@ -29,6 +29,9 @@ pub Night is fields.Fields
 // The present holder's credit for the year, and what they've been paid for it.
 pub data Summary { tenure: Int, share: Int, nights_lent: Int, balance: Balance, paid: Money }
 
+// A payment or a refund that still counts. Its id is its first note's number.
+pub data Counting { id: Int, paid_on: Day }
+
 pub data Sheet {
   name: Text,
   room: Dimensions,
@@ -42,7 +45,7 @@ pub data Sheet {
   month: time.YearMonth,
   nights: List<Night>,
   margin: List<MarginNote>,
-  strikable: List<Int>,  // the notes whose payment or refund still counts, and only for the manager
+  counting: List<Counting>,  // only for the manager
   summary: Summary?,
 }
 
@@ -61,7 +64,6 @@ export query sheet(
   (page, today) = (try db.page_at(user, id, mark), mark.day)
   written = db.notes_written(id, mark)
   steps = db.steps_for(user, id).filter(step => step.number <= written)
-  struck_out = Set.of(page.transfers.filter(it => it.is_struck_out).map(it => it.id))
   open_month = month else nights.date(today).year_month()
   year = harbor_time.checked_year(open_month.year)
   Sheet {
@@ -76,17 +78,30 @@ export query sheet(
     is_earlier: mark.is_earlier(),
     month: open_month,
     nights: nights_of(db, user, page, nights.of_year(year)),
-    margin: steps.map(step => MarginNote {
-      ..margin.note(db, user, zone, id, step),
-      is_struck_out: struck_out.has(step.number),
-    }),
-    strikable: if may(user, :manage) {
-      page.transfers.filter(it => not it.is_struck_out).map(it => it.id)
+    margin: marked(steps.map(step => margin.note(db, user, zone, id, step)), page),
+    counting: if may(user, :manage) {
+      page.transfers
+        .filter(it => not it.is_struck_out)
+        .map(it => Counting { id: it.id, paid_on: it.transfer.date() })
     } else {
       []
     },
     summary: if may(user, :see_credit) { summary(page, year, today) } else { none },
   }
+}
+
+// Marks each note whose payment or refund has since been struck out, or given another day.
+fn marked(take notes: List<MarginNote>, page: Page) -> List<MarginNote> {
+  struck_out = Set.of(page.transfers.filter(it => it.is_struck_out).map(it => it.id))
+  var last_dated_by = Map<Int, Int>()
+  for note in notes { last_dated_by[note.transfer_id else continue] = note.number }
+  for edit note in notes {
+    id = note.transfer_id else continue
+    note.is_struck_out = struck_out.has(id)
+    note.is_corrected = last_dated_by[id] != note.number
+  }
+
+  notes
 }
 
 fn summary(page: Page, year: Year, today: Day) -> Summary {

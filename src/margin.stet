@@ -21,7 +21,9 @@ pub data MarginNote {
   filed_under: Day,  // A note that's about no nights is in this day's month.
   nights: List<Span>,
   shifts: List<Shift>,
-  is_struck_out: Bool = false,  // whether a later note has struck out its payment or refund
+  transfer_id: Int? = none,     // the payment or refund that it recorded or redated
+  is_struck_out: Bool = false,  // whether a later note has struck that out
+  is_corrected: Bool = false,   // whether a later note has given that another day
 }
 
 pub fn note(db: State, user: User, local: Zone, berth_id: Str, step: Step) -> MarginNote {
@@ -57,18 +59,22 @@ fn outline(local: Zone, step: Step, boat: Text?) -> MarginNote {
   signature = step.signature
   writer: Text =
     "{signature.name}, {if signature.is_sample { "sample " } else { "" }}{signature.role.name}"
+  dated: Settling? = if step.effect is :settling(settling) and settling.act is not :struck_out {
+    settling
+  } else {
+    none
+  }
+
   MarginNote {
     number: step.number,
     heading: heading(step.effect, boat else "Visitor"),
     lines: [],
     remark: none,
     signed: "{writer}, {local.format("%-d %b %Y, %H:%M", signature.at)}",
-    filed_under: match step.effect {
-      :settling(settling) if not settling.strikes_out => settling.transfer.date()
-      else => day_of(signature.at, local)
-    },
+    filed_under: dated?.transfer.date() else day_of(signature.at, local),
     nights: step.effect.nights(),
     shifts: step.shifts,
+    transfer_id: dated?.id,
   }
 }
 
@@ -90,27 +96,40 @@ fn heading(effect: Effect, boat: Str) -> Text {
       (_, :answer(_, :granted)) => "Early return granted"
       (_, :answer(_, :declined(_) | :declined_with(_))) => "Early return declined"
       (_, :answer(_, :withdrawn)) => "Early return withdrawn"
-      (_, :stay(_, _) | :split(_, _, _) | :transfer(_, _) | :struck_transfer(_)) =>
-        panic("it has an effect of its own")
+      (_, :stay(_, _) | :split(_, _, _) | :transfer(_, _) | :struck_transfer(_))
+        | (_, :redated_transfer(_, _, _)) => panic("it has an effect of its own")
     }
   }
 }
 
 fn settling_heading(settling: Settling) -> Text {
-  "{settling.transfer.direction.label} {if settling.strikes_out { "struck out" } else { "recorded" }}"
+  label = settling.transfer.direction.label
+  match settling.act {
+    :recorded => "{label} recorded"
+    :struck_out => "{label} struck out"
+    :redated(_) => "{label}'s day corrected"
+  }
 }
 
 fn settling_lines(settling: Settling) -> List<Line> {
-  Settling { id, transfer, holder, strikes_out } = settling
+  Settling { id, transfer, holder, act } = settling
   way = if transfer.direction is :payment { "to" } else { "from" }
   entry: Text = "{money.text(transfer.amount)} {way} {holder}, for {transfer.year}"
-  day: Text = "Paid on {dates.with_year(transfer.date())}"
-  if not strikes_out {
-    return [Line { was: none, now: entry }, Line { was: none, now: day }]
+  day = paid_on_text(transfer.date())
+  match act {
+    :recorded => [Line { was: none, now: entry }, Line { was: none, now: day }]
+    :struck_out => [
+      Line { was: entry, now: none },
+      Line { was: day, now: "Note {id} no longer counts" },
+    ]
+    :redated(was) => [
+      Line { was: none, now: "{entry}, in note {id}" },
+      Line { was: paid_on_text(was), now: day },
+    ]
   }
-
-  [Line { was: entry, now: none }, Line { was: day, now: "Note {id} no longer counts" }]
 }
+
+fn paid_on_text(day: Day) -> Text { "Paid on {dates.with_year(day)}" }
 
 fn lines(db: State, user: User, effect: Effect, written: Moment) -> List<Line> {
   match effect {

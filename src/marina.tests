@@ -1,6 +1,6 @@
 // The marina that most scenes begin with. A scene starts on Monday 1 March 2027, and a day is given
 // as its number in that month.
-import calls { Edit, Seen }
+import calls { Edit, ExportCall, Seen }
 import time
 import server/scenarios { TestClient, wait }
 import ../share/money { Amount, Rate }
@@ -157,6 +157,10 @@ pub fn Marina.pay_ann(self, amount: Amount, remark: Remark = "", paid_on: time.D
 pub fn Marina.refund_from_ann(self, amount: Amount, paid_on: time.Date? = none) {
   day = paid_on else @manager.send(Server.payments.starting_day())
   @manager.send(Server.payments.record(@a1, 0, 2027, :refund, amount, day, ""))
+}
+
+pub fn Marina.redating(self, number: Int, was: time.Date, day: time.Date) -> ExportCall<time.Date> {
+  Server.payments.correct_day(@a1, number, Edit.of(was, day), "Bank slip")
 }
 
 // The notes that `in_october` writes on A1's page are 1 to 3.

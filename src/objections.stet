@@ -20,7 +20,7 @@ pub type Objection =
   | cannot_split
   | more_than_left(Money)
   | more_than_overpaid(Money)
-  | nothing_to_strike_out
+  | not_counting
   | paid_below_zero
 
 // No sentence names a visitor, since a holder may be reading it.
@@ -42,7 +42,7 @@ pub fn Objection.sentence(self, berth: Berth) -> Text {
     :more_than_left(left) => "Only {money.text(left)} is left to pay."
     :more_than_overpaid(over) if over == 0 => "Nothing has been overpaid."
     :more_than_overpaid(over) => "Only {money.text(over)} has been overpaid."
-    :nothing_to_strike_out => "That isn't a payment or a refund that still counts."
+    :not_counting => "That isn't a payment or a refund that still counts."
     :paid_below_zero => "That would leave more refunded than paid. Strike out the refund first."
   }
 }
@@ -64,6 +64,7 @@ pub fn to_change(page: Page, change: Change) -> Objection? {
       if page.stays.get(id)?.nights.around(gap) is none or page.stays.has(later_id) => :cannot_split
     :transfer(_, transfer) => to_transfer(page, transfer)
     :struck_transfer(id) => to_striking_out(page, id)
+    :redated_transfer(id, _, _) if page.counting(id) is none => :not_counting
     else => none
   }
 }
@@ -208,7 +209,7 @@ fn to_transfer(page: Page, transfer: Transfer) -> Objection? {
 }
 
 fn to_striking_out(page: Page, id: Int) -> Objection? {
-  transfer = page.counting(id) else return :nothing_to_strike_out
+  transfer = page.counting(id) else return :not_counting
   so_far = paid.total(page, transfer.tenure, transfer.year)
   if so_far < paid.added_by(transfer) { :paid_below_zero } else { none }
 }
@@ -235,7 +236,7 @@ pub spec fn is_paid_moved_rightly(page: Page, change: Change, tenure: Int, year:
 
 // What has been paid makes no difference to whether a page takes any other kind of change.
 pub proof fn payments_block_nothing(page: Page, change: Change) {
-  claim if change is not (:transfer(_, _) | :struck_transfer(_)) {
+  claim if change is not (:transfer(_, _) | :struck_transfer(_) | :redated_transfer(_, _, _)) {
     (to_change(page, change) is none) == (to_change(Page { ..page, transfers: [] }, change) is none)
   }
 }

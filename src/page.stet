@@ -6,7 +6,7 @@ import ./history { page_after }
 import ./meaning { covers }
 
 // A payment or a refund on a page. Its id is its note's number. One that's struck out stays, but
-// no longer counts.
+// no longer counts. It has the day that it was last given.
 pub data Recorded { id: Int, transfer: Transfer, is_struck_out: Bool = false }
 
 pub data Page {
@@ -151,6 +151,8 @@ pub fn Page.apply(edit self, change: Change) {
     }
     :transfer(id, transfer) => @transfers.push(Recorded { id, transfer })
     :struck_transfer(id) => @transfers[@position_of_counting(id) else return].is_struck_out = true
+    :redated_transfer(id, paid_on, _) =>
+      @transfers[@position_of_counting(id) else return].transfer.paid_on = paid_on
   }
 }
 

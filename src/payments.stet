@@ -1,5 +1,5 @@
 // Settling up with the holders. The money moves outside, and the manager writes it in the book.
-import calls { Seen }
+import calls { Edit, Seen }
 import fields
 import time
 import server/backend { Now, ServerZone, Tx, User }
@@ -10,7 +10,7 @@ import ./corrections { Reason }
 import ./entries { Change, Direction, Remark, Transfer }
 import ./harbor_time { day_of }
 import ./meaning
-import ./objections
+import ./objections { Objection }
 import ./page { Page }
 import ./paid
 import ./roles { Role }
@@ -22,10 +22,10 @@ export query starting_day(user: User, now: Now, zone: ServerZone) -> time.Date {
   nights.date(day_of(now, zone))
 }
 
-fn checked_day(paid_on: time.Date, year: Year, today: Day) -> Day {
+fn checked_day(paid_on: time.Date, year: Year, today: Day, field: Str = "paid_on") -> Day {
   (first, day) = (nights.of_year(year).from, paid_on.day_number())
   if day < first or day > today {
-    fail calls.invalid("Choose a day from {dates.with_year(first)} up to today.", field: "paid_on")
+    fail calls.invalid("Choose a day from {dates.with_year(first)} up to today.", field: field)
   }
 
   day
@@ -95,6 +95,30 @@ export mutation strike_out(
 
   permit(user, :manage)
   db.write(tx, berth_id, :struck_transfer(id), remark: reason)
+}
+
+// `id` is the number of the note that recorded the payment or the refund.
+export mutation correct_day(
+  user: User,
+  zone: ServerZone,
+  edit db: State,
+  edit tx: Tx,
+  berth_id: Text,
+  id: Int,
+  change: Edit<time.Date>,
+  reason: Reason,
+) -> time.Date {
+  permit(user, :manage)
+  page = db.page_for(user, berth_id)
+  transfer = page.counting(id) else fail calls.invalid(Objection.not_counting.sentence(page.berth))
+  was = nights.date(transfer.date())
+  paid_on = change.over(was)
+  if paid_on == was { return paid_on }
+
+  today = day_of(tx.now, zone)
+  day = checked_day(paid_on, transfer.year, today, field: "change")
+  db.write(tx, berth_id, :redated_transfer(id, day, today), remark: reason)
+  paid_on
 }
 
 // No berth's dates away or stays change, and credit is worked out from those alone.

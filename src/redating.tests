@@ -1,11 +1,15 @@
 // Correcting the day of a payment or a refund.
+import tasks
 import test_tabs { BrowserTab, css }
 import server/scenarios
 import ../share/money { Amount, Money, Settlement }
 import ./holder_statements
+import ./ledger
 import ./main { play }
+import ./margin { newest_note }
+import ./people
 import ./marina { Marina, june_dates, october, wait_days }
-import ./payments { standing, statement_rows }
+import ./payments { money_notes, standing, statement_rows, wrong_day }
 import ./statements { Reckoning }
 
 with scenarios, test_tabs
@@ -18,7 +22,7 @@ fn marina_with_overpayment() -> Marina {
   marina
 }
 
-fn correct_by_form(office: BrowserTab, number: Int, day: Str) {
+pub fn correct_by_form(office: BrowserTab, number: Int, day: Str) {
   office.click("Correct the day of note {number}")
   office.type("Paid on", day)
   office.type("Why", "Bank slip")
@@ -35,6 +39,151 @@ test "an overpayment is still there once its day has been put right" {
       == ["28 Sep 2027 | Payment, note 4 | Harbor Manager | €120.00"]
     expect standing(marina, marina.ann) == Settlement { earned: 96, paid: 120 }
     expect office.texts(css(".stats dt, .stats dd"))[4..6] == ["Overpaid", "€24.00"]
+  })
+}
+
+test "only the manager corrects a day, and only to one from 1 January up to today" {
+  play(() => {
+    marina = marina_with_overpayment()
+    for other in [copy marina.ann, copy marina.dee] {
+      expect other.send(marina.redating(4, october(1), october(-2))) fails e
+        and e.kind is :forbidden
+    }
+
+    office = marina.manager.open_tab("/berths/{marina.a1}")
+    for day in ["2027-10-07", "2026-12-31"] {
+      correct_by_form(office, 4, day)
+      expect office.is_visible(wrong_day)
+      office.click("Cancel")
+    }
+
+    // The day that it already has writes nothing.
+    correct_by_form(office, 4, "2027-10-01")
+    expect marina.ann.send(Server.ledger.sheet(marina.a1, none, none))?.margin.size == 5
+    expect not marina.ann.open_tab("/").is_visible("Correct the day")
+  })
+}
+
+test "the new note has both days and is under the new one, and the old note is marked" {
+  play(() => {
+    marina = marina_with_overpayment()
+    _ = marina.manager.send(marina.redating(4, october(1), october(-2)))
+    september: Text = "/berths/{marina.a1}?month=2027-09"
+    told: List<Text> = [
+      "Payment's day corrected",
+      "€120.00 to Ann, for 2027, in note 4",
+      "Paid on 1 Oct 2027",
+      "Paid on 28 Sep 2027",
+    ]
+    signed: Text = "Harbor Manager, manager, 6 Oct 2027, 09:00"
+    expect newest_note(marina.manager.open_tab(september)) == told + ["“Bank slip”", signed]
+    for reader in [copy marina.ann, copy marina.manager] {
+      expect money_notes(marina, reader, "2027-10")
+        == ["Payment recorded · corrected | €120.00 to Ann, for 2027 | Paid on 1 Oct 2027"]
+    }
+
+    (home, pontoon) = (marina.ann.open_tab(september), marina.dee.open_tab(september))
+    expect newest_note(home) == told + [signed]
+    home.click("Statement")
+    expect home.texts(css(".since-paid h2, .since-paid > p")) == [
+      "Since the payment of 28 Sep 2027",
+      "It was written in the book on 6 Oct 2027, so this counts from then.",
+    ]
+    expect not home.received_text().contains("Bank slip")
+
+    pontoon.click("Every note")
+    expect pontoon.texts(css(".margin strong"))
+      == ["Puffin corrected", "Puffin entered", "Dates away given", "Page opened"]
+    expect not ["Paid on", "Bank slip"].any(words => pontoon.received_text().contains(words))
+  })
+}
+
+test "a refund's day is corrected too, but not as of an earlier day, or once it's struck out" {
+  play(() => {
+    marina = Marina.in_october()
+    Marina { manager, ann, a1, .. } = marina
+    wait_days(1)
+    marina.pay_ann(120)
+    wait_days(1)
+    marina.correct("Puffin", june_dates(1, 9))
+    marina.refund_from_ann(24)
+    wait_days(3)
+    _ = manager.send(marina.redating(6, october(3), october(0)))
+    _ = manager.send(marina.redating(4, october(2), october(-2)))
+    expect statement_rows(ann, a1) == [
+      "28 Sep 2027 | Payment, note 4 | Harbor Manager | €120.00",
+      "30 Sep 2027 | Refund, note 6 | Harbor Manager | −€24.00",
+    ]
+    expect standing(marina, ann).paid == 96
+
+    // The refund was written last, so it's still the latest.
+    since = ann.send(Server.holder_statements.open(a1, 0, 2027)).since else never
+    expect (since.latest.number, since.latest.written_on) == (6, october(3).day_number())
+    expect since.notes.is_empty()
+
+    earlier = manager.open_tab("/berths/{a1}?as_of=2027-10-05")
+    earlier.click("Every note")
+    expect earlier.texts(css(".margin strong"))[..3]
+      == ["Refund recorded", "Puffin corrected", "Payment recorded"]
+    expect not earlier.is_visible("Correct the day")
+
+    marina.strike_out_note(6)
+    expect standing(marina, ann).paid == 120
+    for number in [3, 6, 7, 8, 9, 10] {
+      expect manager.send(marina.redating(number, october(0), october(1))) fails e
+        and e.message == "That isn't a payment or a refund that still counts."
+    }
+
+    expect money_notes(marina, ann, "2027-10")[..2] == [
+      "Refund struck out | €24.00 from Ann, for 2027 | Paid on 30 Sep 2027 | Note 6 no longer counts",
+      "Refund recorded · corrected · struck out | €24.00 from Ann, for 2027 | Paid on 3 Oct 2027",
+    ]
+    expect ann.open_tab("/berths/{a1}?month=2027-09").texts(css(".margin strong"))
+      == ["Payment's day corrected", "Refund's day corrected · struck out"]
+  })
+}
+
+test "a day can be corrected again from its correction, which is then marked too" {
+  play(() => {
+    marina = marina_with_overpayment()
+    _ = marina.manager.send(marina.redating(4, october(1), october(-2)))
+    office = marina.manager.open_tab("/berths/{marina.a1}?month=2027-09")
+    expect not office.is_visible("Strike out")
+    office.set_network(each(:ok, :lost_reply(1)))
+    correct_by_form(office, 6, "2027-09-29")
+    scenarios.wait(1m)
+    expect office.texts(css(".margin strong"))
+      == ["Payment's day corrected", "Payment's day corrected · corrected"]
+    expect newest_note(office)[2..4] == ["Paid on 28 Sep 2027", "Paid on 29 Sep 2027"]
+  })
+}
+
+test "of two managers who correct one day at once, the second is told" {
+  play(() => {
+    marina = marina_with_overpayment()
+    managers = [copy marina.manager, people.invited("max", :manager).0]
+    simulate(only: [], () => {
+      replies = tasks.map_index(
+        2,
+        i => managers[i].post_call(marina.redating(4, october(1), october(2 + i))),
+      )
+      winner = replies.find_where(it => it.status() == 200) else panic("both were refused")
+      expect replies[1 - winner].body.contains("changed_elsewhere")
+      listed = marina.ann.send(Server.holder_statements.open(marina.a1, 0, 2027)).transfers
+      expect listed.map(it => it.paid_on) == [october(2 + winner).day_number()]
+    })
+  })
+}
+
+test "the form for striking out says what to do about a wrong day" {
+  play(() => {
+    marina = marina_with_overpayment()
+    office = marina.manager.open_tab("/berths/{marina.a1}")
+    office.click("Strike out note 4")
+    expect office.has_text(
+      css("dialog[open]"),
+      "If only its day is wrong, cancel this and use “Correct the day”.",
+    )
   })
 }
 

@@ -12,6 +12,7 @@ import ./ledger { rows }
 import ./main { settings_in }
 import ./marina { october }
 import ./page { away, replay, visit }
+import ./redating { correct_by_form }
 import ./state
 
 data UndatedTransfer { tenure: Int, year: Int, direction: Direction, amount: Amount, day: Int }
@@ -87,7 +88,8 @@ fn start_on_undated_book() -> u8 {
   }
 }
 
-test "an older payment is dated the day that it was written" with scenarios, test_tabs {
+test "an older payment is dated the day that it was written, until that's corrected"
+    with scenarios, test_tabs {
   scenarios.run(start_on_undated_book, settings: settings_in("UTC0"), () => {
     scenarios.move_clock(24h * 219)
     office = signed_in("manager").open_tab("/credit")
@@ -105,5 +107,9 @@ test "an older payment is dated the day that it was written" with scenarios, tes
     office.click("The berth's page")
     expect office.texts(css(".margin p")).filter(it => it.starts_with("Paid on"))
       == ["Paid on 1 Oct 2027", "Paid on 2 Oct 2027"]
+
+    correct_by_form(office, 4, "2027-09-28")
+    office.click("Statement")
+    expect rows(office, ".transfers")[0] == "28 Sep 2027 | Payment, note 4 | Max | €50.00"
   })
 }

@@ -2,14 +2,15 @@
 import ../../share/dates
 import ../../share/money { Money }
 import ../../share/nights { Day }
-import ../../src/ledger { Sheet }
+import ../../src/ledger { Counting, Sheet }
 import ../../src/margin { MarginNote }
-import ./payment_forms { StrikeOutDialog }
+import ./payment_forms { CorrectDayDialog, StrikeOutDialog }
 
 // It has the notes about the month that's open, or just those about the night that's picked.
 pub view Margin(berth_id: Text, sheet: Sheet, edit picked: Day?) {
   var shows_all = false
   var striking: MarginNote? = none
+  var redating: MarginNote? = none
   live first = @picked else sheet.month.first_day().day_number()
   live last = @picked else sheet.month.last_day().day_number()
   live shown = sheet.margin.filter(note => {
@@ -46,14 +47,27 @@ pub view Margin(berth_id: Text, sheet: Sheet, edit picked: Day?) {
               .filter(shift => @picked is none or @picked == shift.night)
               .sum(shift => shift.amount)}
           />
-          if not sheet.is_earlier and sheet.strikable.has(note.number) {
-            <button
-              class="link no-print"
-              aria-label="Strike out note {note.number}"
-              on.click={@striking = note}
-            >
-              "Strike out"
-            </button>
+          if not sheet.is_earlier and counting(sheet, note) is some(entry) {
+            <div class="row no-print">
+              <button
+                class="link"
+                aria-label="Correct the day of note {note.number}"
+                on.click={@redating = note}
+              >
+                "Correct the day"
+              </button>
+
+              // Under a correction, this would seem to strike out only that.
+              if entry.id == note.number {
+                <button
+                  class="link"
+                  aria-label="Strike out note {note.number}"
+                  on.click={@striking = note}
+                >
+                  "Strike out"
+                </button>
+              }
+            </div>
           }
         </li>
       }
@@ -64,6 +78,17 @@ pub view Margin(berth_id: Text, sheet: Sheet, edit picked: Day?) {
       <NoteText note={note}/>
     </StrikeOutDialog>
   }
+  if @redating is some(note) and counting(sheet, note) is some(entry) {
+    <CorrectDayDialog berth_id={berth_id} entry={entry} on.close={@redating = none}>
+      <NoteText note={note}/>
+    </CorrectDayDialog>
+  }
+}
+
+// The note's payment or refund, if the reader may still amend it.
+fn counting(sheet: Sheet, note: MarginNote) -> Counting? {
+  id = try note.transfer_id
+  sheet.counting.first_where(it => it.id == id)
 }
 
 fn is_about(note: MarginNote, first: Day, last: Day) -> Bool {
@@ -74,6 +99,7 @@ pub view NoteText(note: MarginNote) {
   <div class="note">
     <strong>
       {note.heading}
+      if note.is_corrected { <i class="red-ink">" · corrected"</i> }
       if note.is_struck_out { <i class="red-ink">" · struck out"</i> }
     </strong>
     for i, line in note.lines key i {

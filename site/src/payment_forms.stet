@@ -1,8 +1,10 @@
 // The manager's forms for settling up with a holder.
+import editing { Draft }
 import widgets/toasts
 import ../../share/money { Money, currency_sign }
 import ../../share/nights { Year }
 import ../../src/entries { Direction }
+import ../../src/ledger { Counting }
 import ../../src/payments
 import ./layout { Field, FormButtons, FormDialog }
 
@@ -75,14 +77,44 @@ pub view StrikeOutDialog(berth_id: Text, id: Int, on.close, children: view()) {
     >
       children()
       <p>"This is for a mistake. The note stays in the margin, but no longer counts."</p>
-      <Field
-        label="Why"
-        name="reason"
-        placeholder="Only the manager will read this"
-        autocomplete="off"
-        required
-      />
+      <p class="hint">
+        "If only its day is wrong, cancel this and use “Correct the day”. Once it's struck out, no more than is left to pay can be recorded again."
+      </p>
+      <ReasonField/>
       <FormButtons submit="Strike it out" on.cancel={on.close()}/>
     </form>
   </FormDialog>
+}
+
+// `children` shows the note.
+pub view CorrectDayDialog(berth_id: Text, entry: Counting, on.close, children: view()) {
+  var draft = Draft.of(nights.date(entry.paid_on))
+
+  <FormDialog title="Correct the day of note {entry.id}" on.close={on.close()}>
+    <form
+      data-never-store=""
+      edits={edit @draft}
+      key="{berth_id}/{entry.id}"
+      on.submit={
+        await Server.payments.correct_day(berth_id, entry.id, form)
+        await on.close()
+      }
+    >
+      children()
+      <Field label="Paid on" type="date" value={edit @draft} required/>
+      <ReasonField/>
+      <p class="hint">"No amount changes. The new note goes in the margin of that day's month."</p>
+      <FormButtons submit="Sign the book" on.cancel={on.close()}/>
+    </form>
+  </FormDialog>
+}
+
+view ReasonField() {
+  <Field
+    label="Why"
+    name="reason"
+    placeholder="Only the manager will read this"
+    autocomplete="off"
+    required
+  />
 }
