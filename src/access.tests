@@ -171,7 +171,14 @@ fn try_staff_routes(outsider: TestClient, booking: Booking, away: Span, other_be
   (nobody, today) = (Seen.of(PayList { year: 2027, payees: [] }), nights.date(march(1)))
   _ = outsider.post_call(Server.payments.pay_everyone(nobody, today))
   _ = outsider.post_call(Server.payments.strike_out(booking.berth_id, 4, "A guess"))
-  _ = outsider.post_call(Server.payments.correct_day(booking.berth_id, 4, Edit.of(today, nights.date(march(0))), "A guess"))
+  _ = outsider.post_call(
+    Server.payments.correct_day(
+      booking.berth_id,
+      4,
+      Edit.of(today, nights.date(march(0))),
+      "A guess",
+    )
+  )
   _ = outsider.post_call(Server.payments.record(booking.berth_id, 0, 2027, :payment, 12, today, ""))
   _ = outsider.post_call(
     Server.corrections.move(Seen.of(booking), nights.date(march(10)), other_berth_id, "A guess")
@@ -291,7 +298,9 @@ fn pay_and_strike_out(marina: Marina, amount: Amount, typed: Remark) -> Reply {
   for _ in 0..2 { marina.pay_ann(amount, remark: typed) }
   sheet = marina.manager.send(Server.ledger.sheet(marina.a1, none, none)) else never
   yesterday = Edit.of(nights.date(march(1)), nights.date(march(0)))
-  _ = marina.manager.send(Server.payments.correct_day(marina.a1, sheet.counting[0].id, yesterday, "Late. {typed}"))
+  _ = marina.manager.send(
+    Server.payments.correct_day(marina.a1, sheet.counting[0].id, yesterday, "Late. {typed}")
+  )
   marina.manager.post_call(
     Server.payments.strike_out(marina.a1, sheet.counting[1].id, "Twice. {typed}")
   )

@@ -3,7 +3,7 @@
 import ../share/nights { Span }
 import ../share/sizes { Dimensions }
 import ./entries { Stay, Transfer }
-import ./page { Page }
+import ./page { Page, Recorded }
 
 // A boat has the night of the day that it arrives, and not of the day that it leaves.
 pub spec fn covers(span: Span?, night: Int) -> Bool {
@@ -117,6 +117,16 @@ pub spec fn only_gains_dated(was: Page, now: Page, day: Int, today: Int) -> Bool
     } else {
       it.transfer.paid_on == day and nights.of_year(it.transfer.year).from <= day <= today
     }
+  }
+}
+
+// Whether `now` has the payments and refunds that `was` has, but for the day of the one with this id.
+pub spec fn is_only_redated(was: Page, now: Page, id: Int, day: Int) -> Bool {
+  was.transfers.size == now.transfers.size and every i, it in was.transfers {
+    now.transfers[i] == it
+      or (it.id == id
+        and not it.is_struck_out
+        and now.transfers[i] == Recorded { ..it, transfer: Transfer { ..it.transfer, paid_on: day } })
   }
 }
 

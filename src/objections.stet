@@ -234,6 +234,12 @@ pub spec fn is_paid_moved_rightly(page: Page, change: Change, tenure: Int, year:
   }
 }
 
+// A page takes a new day for any payment or refund that still counts, whatever is left to pay.
+pub proof fn takes_any_new_day(page: Page, id: Int, paid_on: Day, written_on: Day) {
+  spec after = taken(page, :redated_transfer(id, paid_on, written_on))
+  claim (after is not none) == page.transfers.any(it => it.id == id and not it.is_struck_out)
+}
+
 // What has been paid makes no difference to whether a page takes any other kind of change.
 pub proof fn payments_block_nothing(page: Page, change: Change) {
   claim if change is not (:transfer(_, _) | :struck_transfer(_) | :redated_transfer(_, _, _)) {

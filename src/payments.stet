@@ -108,6 +108,16 @@ export mutation correct_day(
   change: Edit<time.Date>,
   reason: Reason,
 ) -> time.Date {
+  // No holder's Earned or Paid changes, in any berth or year.
+  claim if succeeds { keeps_every_night(old db, db) and keeps_what_is_paid(old db, db) }
+
+  // Only this one's day changes, and only if it still counts.
+  claim if succeeds and (old db).saved_page(berth_id) is some(was) {
+    db.saved_page(berth_id) is some(now)
+      and now.counting(id)?.date() == result.day_number()
+      and meaning.is_only_redated(was, now, id, result.day_number())
+  }
+
   permit(user, :manage)
   page = db.page_for(user, berth_id)
   transfer = page.counting(id) else fail calls.invalid(Objection.not_counting.sentence(page.berth))
@@ -126,6 +136,18 @@ spec fn keeps_every_night(was: State, now: State) -> Bool {
   every berth_id: Text {
     (before, after) = (was.saved_page(berth_id), now.saved_page(berth_id))
     identical(after?.absences, before?.absences) and identical(after?.stays, before?.stays)
+  }
+}
+
+spec fn keeps_what_is_paid(was: State, now: State) -> Bool {
+  every berth_id: Text {
+    if was.saved_page(berth_id) is some(before) {
+      now.saved_page(berth_id) is some(after) and every tenure: Int {
+        every year: Int {
+          meaning.cents_paid(after, tenure, year) == meaning.cents_paid(before, tenure, year)
+        }
+      }
+    }
   }
 }
 

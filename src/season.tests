@@ -56,6 +56,7 @@ type Settling =
   | paid(u8, Portion, DaysAgo)
   | refunded(u8, Portion, DaysAgo)
   | struck_out(u8)
+  | redated(u8, DaysAgo)
   | everyone_paid(DaysAgo)
 
 // When the money moved. From 1 March, the most goes back to New Year's Day.
@@ -71,6 +72,8 @@ data Slip {
   counts: Bool = true,
   day: Int,
   paid_on: Int,
+  first_paid_on: Int,
+  is_corrected: Bool = false,
   difference_after: Money,
   credit_by_night: List<Money>,
 }
@@ -158,6 +161,7 @@ fn Tally.add_slip(
     amount,
     day: @today,
     paid_on: @today - days_ago,
+    first_paid_on: @today - days_ago,
     difference_after: @difference(marina, berth_id, tenure) - amount,
     credit_by_night: @credit_by_night(marina, berth_id, tenure),
   })
@@ -244,19 +248,26 @@ fn settle(marina: Marina, edit tally: Tally, settling: Settling) {
     :paid(pick, portion, ago) => transfer(marina, edit tally, pick, :payment, portion, ago)
     :refunded(pick, portion, ago) => transfer(marina, edit tally, pick, :refund, portion, ago)
     :struck_out(pick) => {
-      numbers = sheet_of_a1(marina, manager).margin
-        .filter(it => it.heading.ends_with("recorded"))
-        .map(it => it.number)
-      places = List.filled_by(tally.slips.size, i => i).filter(i => tally.slips[i].berth_id == a1)
-      expect numbers.size == places.size
-      if places.is_empty() { return }
-
-      which = Int(pick) % places.size
-      slip = copy tally.slips[places[which]]
-      reply = manager.post_call(Server.payments.strike_out(a1, numbers[which], "A slip"))
+      (place, number) = pick_slip(marina, tally, pick) else return
+      slip = copy tally.slips[place]
+      reply = manager.post_call(Server.payments.strike_out(a1, number, "A slip"))
       is_taken = slip.counts and tally.paid(a1, slip.tenure) - slip.amount >= 0
       expect reply.status() == if is_taken { 200 } else { 400 }
-      if is_taken { tally.slips[places[which]].counts = false }
+      if is_taken { tally.slips[place].counts = false }
+    }
+    :redated(pick, ago) => {
+      (place, number) = pick_slip(marina, tally, pick) else return
+      slip = copy tally.slips[place]
+      was = nights.date(march(slip.paid_on))
+      for wrong in tally.wrong_dates() {
+        expect manager.post_call(marina.redating(number, was, wrong)).status() == 400
+      }
+
+      reply = manager.post_call(marina.redating(number, was, tally.date(ago)))
+      expect reply.status() == if slip.counts { 200 } else { 400 }
+      if slip.counts and tally.date(ago) != was {
+        tally.slips[place] = Slip { ..slip, paid_on: tally.today - ago, is_corrected: true }
+      }
     }
     :everyone_paid(ago) => {
       due = tally.accounts(marina)
@@ -274,6 +285,20 @@ fn settle(marina: Marina, edit tally: Tally, settling: Settling) {
       for (id, tenure, amount) in due { tally.add_slip(marina, id, tenure, amount, ago) }
     }
   }
+}
+
+// One of A1's payments and refunds, by its place in the tally and its note's number.
+fn pick_slip(marina: Marina, tally: Tally, pick: u8) -> (Int, Int)? {
+  numbers = sheet_of_a1(marina, marina.manager).margin
+    .filter(it => it.heading.ends_with("recorded"))
+    .map(it => it.number)
+  places =
+    List.filled_by(tally.slips.size, i => i).filter(i => tally.slips[i].berth_id == marina.a1)
+  expect numbers.size == places.size
+  if places.is_empty() { return none }
+
+  which = Int(pick) % places.size
+  (places[which], numbers[which])
 }
 
 fn transfer(
@@ -402,8 +427,8 @@ fn check_nights(marina: Marina, tally: Tally, reader: TestClient, first_shown: I
 
   expect sheet.margin
       .filter(it => it.heading.ends_with("recorded"))
-      .map(it => (it.filed_under, it.is_struck_out))
-    == shown.map(it => (march(it.paid_on), not it.counts))
+      .map(it => (it.filed_under, it.is_struck_out, it.is_corrected))
+    == shown.map(it => (march(it.first_paid_on), not it.counts, it.is_corrected))
   shifts = sheet.margin.flat_map(note => copy note.shifts)
   for night in sheet.nights {
     day = night.day - march(0)
@@ -553,7 +578,8 @@ test "the book agrees with the tally through an overpayment, a refund, mistakes 
   ]
   bos_time: List<Happening> = [
     :day_ends, :settled(:everyone_paid(2)), :settled(:struck_out(1)), :day_ends, :corrected(3, 4),
-    :settled(:refunded(0, :half, 59)),
+    :settled(:refunded(0, :half, 59)), :settled(:redated(0, 0)), :settled(:redated(1, 9)),
+    :settled(:redated(3, 59)),
   ]
 
   play_in(place.setting, () => {

@@ -116,14 +116,16 @@ pub State is saved_state.Stored {
 
     tx.guard_rule("a visitor is only entered where the boat fits", boats_fit)
 
-    days_fit = notes.all_new_values(
-      before.notes,
-      note => note.change,
-      change => {
-        :transfer(_, transfer) = change else return true
-        nights.of_year(transfer.year).from <= transfer.date() <= transfer.written_on
-      },
-    )
+    days_fit = notes.all_changes(before.notes, ((berth_id, _), _, now) => {
+      (year, paid_on, written_on) = match now?.change {
+        some(:transfer(_, transfer)) => (transfer.year, transfer.date(), transfer.written_on)
+        some(:redated_transfer(id, day, today)) =>
+          (pages.get(berth_id)?.counting(id)?.year else return false, day, today)
+        else => return true
+      }
+
+      nights.of_year(year).from <= paid_on <= written_on
+    })
 
     tx.guard_rule("a payment isn't dated before its year, or after it's written", days_fit)
   }

@@ -89,6 +89,14 @@ test "each role writes only its own kinds of note" (role: Role) {
   expect (broken_by_writing("ann", role, for_manager) is none) == (role == :manager)
 }
 
+test "only the manager corrects a payment's day" {
+  expect broken_by_writing(
+    "ann",
+    each(:holder, :dockhand),
+    :redated_transfer(4, march(8), march(9)),
+  ) == "each role writes only its own kinds of note"
+}
+
 test "a holder changes only their own page" {
   expect broken_by_writing("bo", :holder, away(2, 5, 25)) == "a holder changes only their own page"
 }
@@ -124,7 +132,16 @@ test "a payment or refund is dated from 1 January up to the day that it's writte
     paid_on: march(day),
   }
 
-  broken = broken_by_writing("max", :manager, :transfer(4, transfer))
+  is_correction = each(false, true)
+  broken = broken_by("max", :manager, db => {
+    if is_correction {
+      db.force(by_max, :transfer(4, Transfer { ..transfer, written_on: march(2), paid_on: none }))
+      db.force(by_max, :redated_transfer(4, march(day), march(9)))
+    } else {
+      db.force(by_max, :transfer(4, transfer))
+    }
+  })
+
   if day is -58 | 9 {
     expect broken is none
   } else {
