@@ -5,6 +5,7 @@ import server/http
 import server/saved_state
 import server/scenarios { TestClient }
 import server/verbs { Verbs }
+import ./account { signed_in }
 import ./main { play, settings_in }
 import ./margin { newest_note }
 import ./marina { Marina, june_dates, visit_of, wait_days }
@@ -96,6 +97,36 @@ test "a remark has up to 300 characters" with test_tabs {
     office.type("Remark (optional)", "é".repeat(300))
     office.click("Sign the book")
     expect marina.trip().waiting is none
+  })
+}
+
+// ## The notice on the holder's page
+
+// It's 1 March, and Ann has been refused a return on 12 June.
+fn marina_with_refusal() -> Marina {
+  marina = Marina()
+  marina.lend_a1(away: june_dates(1, 20), visit: june_dates(10, 18))
+  marina.ask_for(june_dates(1, 12))
+  marina.manager.send(Server.returns.decline(dispute(marina), :call_office, "Puffin won't move"))
+  marina
+}
+
+test "a holder is told of a declined return in any month, until the trip is over" with test_tabs {
+  play(() => {
+    home = marina_with_refusal().ann.open_tab("/")
+    told: List<Text> = [
+      "Early return declined. The holder asked to be back on Sat 12 Jun instead of Sun 20 Jun. The old dates stand. Please call the office.",
+    ]
+    expect home.texts(css(".pinned")) == told
+    expect not home.received_text().contains("Puffin")
+    home.close()
+
+    // It's 19 June. A session ends after a month, so she signs in again.
+    scenarios.wait(24h * 110, jumps: 2)
+    ann = signed_in("ann")
+    expect ann.open_tab("/").texts(css(".pinned")) == told
+    wait_days(1)
+    expect ann.open_tab("/").count(css(".pinned")) == 0
   })
 }
 
