@@ -1,14 +1,20 @@
 // What a holder reads when their return is declined.
+import calls { CallError, Seen }
 import test_tabs { css }
 import server/backend
 import server/http
 import server/saved_state
 import server/scenarios { TestClient }
 import server/verbs { Verbs }
+import ../share/dates
+import ../share/replies { Reply }
+import ./absences
+import ./ledger
+import ./page { march }
 import ./account { signed_in }
 import ./main { play, settings_in }
 import ./margin { newest_note }
-import ./marina { Marina, june_dates, visit_of, wait_days }
+import ./marina { Marina, june_dates, march_dates, visit_of, wait_days }
 import ./returns { dispute, marina_with_clash }
 import ./routes
 import ./state { database }
@@ -127,6 +133,97 @@ test "a holder is told of a declined return in any month, until the trip is over
     expect ann.open_tab("/").texts(css(".pinned")) == told
     wait_days(1)
     expect ann.open_tab("/").count(css(".pinned")) == 0
+  })
+}
+
+type Voyage = first | second
+type Back = Int where 1 <= it <= 8
+type Days = Int where 1 <= it <= 3
+
+// `Back` is counted from the day of leaving.
+type Turn =
+  | asks(Voyage, Back)
+  | calls_off(Voyage)
+  | withdraws(Voyage)
+  | grants(Voyage)
+  | declines(Voyage, Reply)
+  | days_pass(Days)
+
+type Turns = List<Turn> where it.size <= 8
+
+table Voyage.leaving(self) -> Int {
+  :first  => 3
+  :second => 12
+}
+
+// `told` has what the holder has to read, for each trip whose last word was a refusal.
+fn take_turn(marina: Marina, edit told: Map<Int, Text>, turn: Turn) {
+  Marina { ann, manager, a1, .. } = marina
+  voyage = match turn {
+    :days_pass(count) => return scenarios.wait(24h * count, jumps: 2)
+    :asks(it, _) | :calls_off(it) | :withdraws(it) | :grants(it) | :declines(it, _) => it
+  }
+
+  leaving = voyage.leaving()
+  trips = ann.send(Server.absences.list(a1))
+  trip = trips.first_where(it => it.nights.from == march(leaving)) else return
+  open = manager.send(Server.returns.waiting()).first_where(it => it.dispute.id == trip.id)?.dispute
+  match (turn, open) {
+    (:asks(_, back), _) => {
+      _ = ann.send(Server.absences.change(Seen.of(trip), march_dates(leaving, leaving + back)))
+      if march(leaving + back) != trip.nights.to { _ = told.swap_remove(trip.id) }
+    }
+    (:calls_off(_), _) => {
+      _ = ann.send(Server.absences.change(Seen.of(trip), none))
+      _ = told.swap_remove(trip.id)
+    }
+    (:withdraws(_), some(_)) => ann.send(Server.absences.withdraw_return(Seen.of(trip)))
+    (:grants(_), some(asked)) =>
+      manager.send(Server.returns.grant(Seen.of(asked), asked.clashes.map(_ => none)))
+    (:declines(_, reply), some(asked)) => {
+      manager.send(Server.returns.decline(Seen.of(asked), reply, ""))
+      wish: Text = match asked.wanted {
+        some(span) =>
+          "to be back on {dates.short(span.to)} instead of {dates.short(trip.nights.to)}"
+        none => "to call off {dates.range(trip.nights)}"
+      }
+
+      told[trip.id] = "The holder asked {wish}. The old dates stand. {reply.words}"
+    }
+    else => {}
+  }
+}
+
+test "a refusal is on the holder's page for just as long as it's the last word on a trip to come" (
+  turns: Turns,
+) with test_tabs {
+  set_time_limit(10m)
+  play(() => {
+    marina = Marina()
+    Marina { ann, a1, .. } = marina
+    var opening = List<Turn>(), told = Map<Int, Text>()
+    for voyage in Voyage.all {
+      leaving = voyage.leaving()
+      marina.lend_a1(
+        away: march_dates(leaving, leaving + 7),
+        visit: march_dates(leaving + 2, leaving + 5),
+      )
+      opening.push(:asks(voyage, 3))
+    }
+
+    for turn in opening + [:declines(:first, :call_office)] + turns {
+      take_turn(marina, edit told, turn) catch CallError(refusal) {
+        expect refusal.kind is :invalid
+      }
+
+      today = ann.send(Server.ledger.sheet(a1, none, none))?.today else never
+      expected = ann.send(Server.absences.list(a1))
+        .filter(it => today < it.nights.to)
+        .filter_map(it => some("Early return declined. {try told.get(it.id)}"))
+      home = ann.open_tab("/berths/{a1}?month=2026-11")
+      expect home.texts(css(".pinned:not(.waiting)")).sorted() == expected.sorted()
+      home.close()
+    }
   })
 }
 
