@@ -47,6 +47,7 @@ The book:
 - For each stay that clashes, the manager chooses one other berth for all of its lost nights, or none. A boat with two stays gets a choice for each. The boat has to fit the berth, which has to be free on just those nights. The screen first says which nights are lost and which are kept, and how many berths could take the stay.
 - A grant happens whole or not at all, and is refused if a lost night has passed, until the stay is corrected. It writes a note for each run of lost nights, which moves credit only on those.
 - With a declined return, the manager may type a remark of up to 300 characters, which only the staff read. It may name anyone. A reply that was typed into an older book counts as such a remark.
+- A declined return is pinned to the berth's page as it reads today, in every month, with the dates that were asked for and the set reply. It stays until the trip is changed, asked about again, called off or over, which is on the day of coming back. The staff see it too. An older book's typed reply is left off it.
 - A berth can't be made too small for a visitor who has yet to leave. It can't be handed over until its holder's dates away are over and no return waits.
 - A handover has no date but the day that it was written. For dates away that begin before the day of the berth's latest one, the manager has to choose whose they are. Later dates start as the present holder's.
 - A former holder's dates away have to be over by the day that the handover was written, and no holder's can come before an earlier holder's. Dates that are already in the book can always be shortened.

@@ -4,9 +4,12 @@ import time
 import server/backend { Now, ServerZone, User }
 import ../share/money { Money }
 import ../share/nights { Day, Span, Year }
+import ../share/replies { Reply }
 import ../share/sizes { Dimensions }
 import ./credit { Balance }
+import ./entries { EarlyReturn }
 import ./harbor_time
+import ./history { Step }
 import ./margin { MarginNote }
 import ./page { Page }
 import ./paid
@@ -32,6 +35,9 @@ pub data Summary { tenure: Int, share: Int, nights_lent: Int, balance: Balance, 
 // A payment or a refund that still counts. Its id is its first note's number.
 pub data Counting { id: Int, paid_on: Day }
 
+// A return that was declined. `id` and `nights` are its trip's. An older book has no set reply.
+pub data Declined { key id: Int, nights: Span, wanted: Span?, reply: Reply? }
+
 pub data Sheet {
   name: Text,
   room: Dimensions,
@@ -46,6 +52,7 @@ pub data Sheet {
   nights: List<Night>,
   margin: List<MarginNote>,
   counting: List<Counting>,  // only for the manager
+  declined: List<Declined>,
   summary: Summary?,
 }
 
@@ -86,6 +93,7 @@ export query sheet(
     } else {
       []
     },
+    declined: declined(steps, page, today),
     summary: if may(user, :see_credit) { summary(page, year, today) } else { none },
   }
 }
@@ -102,6 +110,27 @@ fn marked(take notes: List<MarginNote>, page: Page) -> List<MarginNote> {
   }
 
   notes
+}
+
+// Each refusal that's the last note about a trip that isn't over, with the soonest trip first.
+fn declined(steps: [Step], page: Page, today: Day) -> List<Declined> {
+  var requests = Map<Int, EarlyReturn>(), replies = Map<Int, Reply?>()
+  for step in steps {
+    :other(_, change) = step.effect else continue
+    match change {
+      :answer(id, :declined_with(reply)) => replies[id] = reply
+      :answer(id, :declined(_)) => replies[id] = none
+      :absence(id, _) | :early_return(id, _) => _ = replies.swap_remove(id)
+      else => {}
+    }
+
+    if change is :early_return(id, request) { requests[id] = request }
+  }
+
+  replies
+    .map((id, reply) => Declined { id, nights: page.absences[id].nights, wanted: requests[id].wanted, reply })
+    .filter(it => today < it.nights.to)
+    .sorted_by(it => it.nights.from)
 }
 
 fn summary(page: Page, year: Year, today: Day) -> Summary {

@@ -136,6 +136,19 @@ test "a holder is told of a declined return in any month, until the trip is over
   })
 }
 
+test "the notice goes once the trip is changed" with test_tabs {
+  play(() => {
+    marina = marina_with_refusal()
+    home = marina.ann.open_tab("/")
+    expect home.count(css(".pinned")) == 1
+    home.click("Dates away")
+    home.click("Change 1–20 Jun 2027")
+    home.type("Back on", "2027-06-19")
+    home.click("Sign the book")
+    expect home.texts(css(".trips b")) == ["1–19 Jun 2027"] and home.count(css(".pinned")) == 0
+  })
+}
+
 type Voyage = first | second
 type Back = Int where 1 <= it <= 8
 type Days = Int where 1 <= it <= 3
@@ -287,6 +300,9 @@ test "a reply that was typed into an older book is now only for the staff" with 
 
     home = marina.ann.open_tab(page)
     expect newest_note(home) == told + [signed]
+    expect home.texts(css(".pinned")) == [
+      "Early return declined. The holder asked to be back on Wed 3 Mar instead of Sat 20 Mar. The old dates stand.",
+    ]
     expect not home.received_text().contains("Fullmar")
   })
 }

@@ -16,7 +16,7 @@ import ./ribbon { Ribbon, TurnBack }
 import ./since_then { SinceThen }
 import ./statement_screen { SettlementFigures, statement_link }
 import ./trip_forms { GiveDatesDialog }
-import ./trips { Trips, WaitingNotice }
+import ./trips { DeclinedNotice, Trips, WaitingNotice }
 import ./visitors_screen { BerthVisitors }
 import ./year_strip { YearStrip }
 
@@ -66,6 +66,9 @@ view PresentPage(id: Text, me: Me, sheet: Sheet, all_trips: List<Trip>, on.turn:
 
   for trip in all_trips {
     <WaitingNotice trip={trip} may_change={@may_give_dates}/>
+  }
+  for declined in sheet.declined {
+    <DeclinedNotice declined={declined}/>
   }
   <Totals sheet={sheet}/>
   <tabs.Tabs

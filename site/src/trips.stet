@@ -6,6 +6,7 @@ import ../../share/dates
 import ../../share/nights { Day, Span }
 import ../../src/absences { Trip }
 import ../../src/harbor_time { Dates }
+import ../../src/ledger { Declined }
 import ./trip_forms { ChangeDatesDialog, ReturnDialog }
 
 pub view Trips(trips: List<Trip>, today: Day, may_change: Bool) {
@@ -79,7 +80,7 @@ fn progress(span: Span, today: Day) -> Str {
   if today < span.from { "still to come" } else if span.has(today) { "away now" } else { "over" }
 }
 
-// What a holder is asking for, to follow "asks" or "has asked".
+// What a holder is asking for, to follow "asks" or "asked".
 pub fn wish(standing: Span, wanted: Span?) -> Text {
   span = wanted else return "to call off {dates.range(standing)}"
   if span.from == standing.from {
@@ -103,4 +104,14 @@ pub view WaitingNotice(trip: Trip, may_change: Bool) {
       }
     </div>
   }
+}
+
+pub view DeclinedNotice(declined: Declined) {
+  <div class="pinned">
+    <p>
+      <b>"Early return declined. "</b>
+      "The holder asked {wish(declined.nights, declined.wanted)}. The old dates stand."
+      if declined.reply is some(reply) { " {reply.words}" }
+    </p>
+  </div>
 }
