@@ -193,10 +193,37 @@ test "a new day to be back frees just the nights from the holder's own day of le
   })
 }
 
+// Ann is away from the 10th to the 20th, Puffin has the 15th to the 18th, and her change to 5–12
+// waits.
+fn marina_with_earlier_wish() -> Marina {
+  marina = Marina()
+  marina.lend_a1(away: march_dates(10, 20), visit: march_dates(15, 18))
+  marina.ask_for(march_dates(5, 12))
+  marina
+}
+
+test "coming back early goes by the book's day of leaving, and not an earlier one that waits"
+    with test_tabs {
+  (today, day, booked, waiting) = each(
+    (1, 19, (10, 19), none),
+    (1, 8, (10, 20), some((5, 12))),
+    (11, 19, (10, 19), none),
+    (11, 13, (10, 20), some((10, 13))),
+  )
+  play(() => {
+    marina = marina_with_earlier_wish()
+    wait(24h * (today - 1), jumps: 2)
+    tab = say_back_on(marina, "2027-03-{day.zero_pad(2)}")
+    expect marina.trip().nights == march_nights(booked.0, booked.1)
+    expect marina.trip().waiting?.wanted == waiting.map(((from, to)) => march_nights(from, to))
+    expect tab.is_visible("Choose a day after Wed 10 Mar, or call the trip off.") == (day == 8)
+  })
+}
+
 fn say_back_on(marina: Marina, day: Str, button: Str = "Return early from") -> BrowserTab {
   tab = marina.ann.open_tab("/berths/{marina.a1}")
   tab.click("Dates away")
-  tab.click("{button} 1–20 Mar 2027")
+  tab.click("{button} {dates.range(marina.trip().nights)}")
   tab.type("Back on", day)
   tab.click("Sign the book")
   tab
