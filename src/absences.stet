@@ -1,5 +1,6 @@
 // A holder's dates away.
 import calls { Seen }
+import time
 import zone { Zone }
 import server/backend { ServerZone, Tx, User }
 import ../share/dates
@@ -156,6 +157,48 @@ spec fn is_own_return(user: User, page: Page, seen: Seen<Trip>, away: Dates?) ->
 spec fn nights_of(away: Dates?) -> Span? {
   given = try away
   nights.span(given.from.day_number(), given.to.day_number())
+}
+
+// `day` is when the holder will be back.
+export mutation return_early(
+  user: User,
+  zone: ServerZone,
+  edit db: State,
+  edit tx: Tx,
+  seen: Seen<Trip>,
+  day: time.Date,
+) -> Outcome {
+  // The trip gains no night, and asks for none that it would gain if that were granted.
+  spec id = seen.value.id
+  claim if succeeds {
+    (old db).saved_page(seen.value.berth_id) is some(was)
+      and db.saved_page(seen.value.berth_id) is some(now)
+      and every night: Int {
+        if meaning.has_or_asks_for(now, id, night) {
+          meaning.covers(was.absences.get(id)?.nights, night)
+        }
+      }
+  }
+
+  _ = unchanged(db, user, seen)
+  booked = seen.value.nights
+  asked = seen.value.waiting?.wanted else booked
+  (leaving, latest) = (asked.from, max(asked.to, booked.to))
+  if day.day_number() <= leaving {
+    fail calls.invalid(
+      "Choose a day after {dates.short(leaving)}, or call the trip off.",
+      field: "day",
+    )
+  }
+
+  if day.day_number() >= latest {
+    fail calls.invalid(
+      "Choose a day before {dates.short(latest)}. To stay away longer, change the dates.",
+      field: "day",
+    )
+  }
+
+  change(user, zone, edit db, edit tx, seen, Dates { from: nights.date(leaving), to: day })
 }
 
 export mutation withdraw_return(user: User, edit db: State, edit tx: Tx, seen: Seen<Trip>) {

@@ -36,6 +36,11 @@ pub spec fn is_asked_back(page: Page, night: Int) -> Bool {
   any id, request in page.early_returns { takes_back(page, id, request.wanted, night) }
 }
 
+// Whether the absence `id` has this night, or would if its waiting return were granted.
+pub spec fn has_or_asks_for(page: Page, id: Int, night: Int) -> Bool {
+  covers(page.absences.get(id)?.nights, night) or covers(page.early_returns.get(id)?.wanted, night)
+}
+
 // Whether that would take back a night that a visitor has.
 pub spec fn clashes(page: Page, id: Int, wanted: Span?) -> Bool {
   any night: Int { is_lent(page, night) and takes_back(page, id, wanted, night) }

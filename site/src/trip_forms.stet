@@ -1,5 +1,4 @@
 // The forms for giving and changing dates away.
-import calls
 import time
 import widgets/toasts
 import ../../share/dates
@@ -72,25 +71,8 @@ pub view ChangeDatesDialog(trip: Trip, on.save: Dates, on.close) {
   </FormDialog>
 }
 
-pub view ReturnDialog(trip: Trip, on.save: Dates, on.close) {
-  fn come_back(day: time.Date) {
-    (leaving, latest) = (asked_for(trip).from, max(asked_for(trip).to, trip.nights.to))
-    if day.day_number() <= leaving {
-      fail calls.invalid(
-        "Choose a day after {dates.short(leaving)}, or call the trip off.",
-        field: "day",
-      )
-    }
-
-    if day.day_number() >= latest {
-      fail calls.invalid(
-        "Choose a day before {dates.short(latest)}. To stay away longer, change the dates.",
-        field: "day",
-      )
-    }
-
-    await on.save(Dates { from: nights.date(leaving), to: day })
-  }
+pub view ReturnDialog(trip: Trip, on.save: time.Date, on.close) {
+  fn come_back(day: time.Date) { await on.save(day) }
 
   <FormDialog title="Coming back early" on.close={on.close()}>
     <form on.submit={await come_back(form)}>

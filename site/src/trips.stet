@@ -4,7 +4,7 @@ import widgets/dialog
 import widgets/toasts
 import ../../share/dates
 import ../../share/nights { Day, Span }
-import ../../src/absences { Trip }
+import ../../src/absences { Outcome, Trip }
 import ../../src/harbor_time { Dates }
 import ../../src/ledger { Declined }
 import ./trip_forms { ChangeDatesDialog, ReturnDialog }
@@ -24,8 +24,9 @@ view TripRow(trip: Trip, today: Day, may_change: Bool) {
   var is_returning = false
   var is_changing = false
 
-  fn change_to(away: Dates?) {
-    outcome = await Server.absences.change(@decision.seen, away)
+  fn change_to(away: Dates?) { finish(await Server.absences.change(@decision.seen, away)) }
+
+  fn finish(outcome: Outcome) {
     (@is_returning, @is_changing) = (false, false)
     match outcome {
       :written => toasts.show("That's in the book.", kind: :success)
@@ -64,7 +65,7 @@ view TripRow(trip: Trip, today: Day, may_change: Bool) {
       </button>
     }
     if @is_returning {
-      <ReturnDialog trip={trip} on.save={await change_to(value)} on.close={@is_returning = false}/>
+      <ReturnDialog trip={trip} on.save={finish(await Server.absences.return_early(@decision.seen, value))} on.close={@is_returning = false}/>
     }
     if @is_changing {
       <ChangeDatesDialog
