@@ -14,6 +14,7 @@ The book:
 - A visitor is entered only where the boat's length, beam and draft all fit.
 - A visitor has a berth only on nights when its holder is away, and no two visitors have it on the same night.
 - A holder's early return that clashes with a visitor waits for the manager. Until then, the dates away and the visitor's stay both stand as they were.
+- "Return early" never adds a night to a trip, or asks for one.
 - Granting a return changes no night's visitor, rate or credit in that berth, except on the nights asked back.
 - Declining a return changes no dates away, stay or credit.
 - A holder is credited once for each night that their berth was lent, and for no other night.
@@ -42,7 +43,7 @@ The book:
 - Dockhands may enter and correct past nights, and a holder may report a return late. Only the manager adds dates away that have passed.
 - Leaving later, or calling a trip off, waits for the manager as an early return does, if it takes back a visitor's night.
 - While a return waits, no visitor can gain a night that the holder has asked for, even once that night has passed. The holder can withdraw the return, or replace it with other dates. It still waits if the visitor goes meanwhile.
-- "Return early" never lengthens a trip, and keeps a later day of leaving that's waiting for the manager.
+- "Return early" goes by the day of leaving that's in the book, or a later one that's waiting, and its form says which. It replaces the dates that were waiting, and is refused if those lie wholly after the trip.
 - Granting a return takes from each visitor just the nights that were asked back. The other nights stay in that berth, at the stay's own fee and share. Nights that are kept on both sides become two stays, each amended separately.
 - For each stay that clashes, the manager chooses one other berth for all of its lost nights, or none. A boat with two stays gets a choice for each. The boat has to fit the berth, which has to be free on just those nights. The screen first says which nights are lost and which are kept, and how many berths could take the stay.
 - A grant happens whole or not at all, and is refused if a lost night has passed, until the stay is corrected. It writes a note for each run of lost nights, which moves credit only on those.

@@ -62,6 +62,9 @@ pub fn Span.without(self, others: [Span]) -> List<Span> {
   runs
 }
 
+// The day of leaving that "Return early" goes by: the book's, or a later one that's waiting.
+pub fn day_of_leaving(booked: Span, wished: Span?) -> Day { max(booked.from, wished?.from else booked.from) }
+
 pub fn date(day: Day) -> time.Date { time.Date.from_day_number(day) }
 
 pub fn of_year(year: Year) -> Span {

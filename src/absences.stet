@@ -180,10 +180,28 @@ export mutation return_early(
       }
   }
 
+  // A holder whose screen is up to date can come back on any day after leaving, and before the end.
+  claim if is_holder(user)
+      and tx.role == user.role
+      and tx.user_id == user.id
+      and (old db).saved_page(seen.value.berth_id) is some(was)
+      and meaning.is_sound(was)
+      and is_own_return(user, was, seen, none)
+      and seen.value.nights.count() <= 366
+      and seen.value.nights.from < day.day_number() < seen.value.nights.to
+      and not (seen.value.waiting?.wanted is some(wish) and day.day_number() <= wish.from) {
+    succeeds
+  }
+
   _ = unchanged(db, user, seen)
-  booked = seen.value.nights
-  asked = seen.value.waiting?.wanted else booked
-  (leaving, latest) = (asked.from, max(asked.to, booked.to))
+  (booked, wished) = (seen.value.nights, seen.value.waiting?.wanted)
+  leaving = nights.day_of_leaving(booked, wished)
+  if leaving >= booked.to {
+    fail calls.invalid("The dates that are waiting are after this trip. Change or withdraw them.")
+  }
+
+  // The book's own day of coming back is early for someone who has asked to stay away longer.
+  latest = if wished is some(span) and span.to > booked.to { booked.to + 1 } else { booked.to }
   if day.day_number() <= leaving {
     fail calls.invalid(
       "Choose a day after {dates.short(leaving)}, or call the trip off.",

@@ -3,7 +3,7 @@ import server/scenarios { anonymous, kill, start, wait }
 import ./berths
 import ./main { play }
 import ./marina { Marina, march_dates, wait_days }
-import ./page { march_nights }
+import ./page { march, march_nights }
 
 with scenarios
 
@@ -218,6 +218,41 @@ test "coming back early goes by the book's day of leaving, and not an earlier on
     expect marina.trip().waiting?.wanted == waiting.map(((from, to)) => march_nights(from, to))
     expect tab.is_visible("Choose a day after Wed 10 Mar, or call the trip off.") == (day == 8)
   })
+}
+
+test "the form for coming back early says which day of leaving it goes by" with test_tabs {
+  (leaving, told) = each(
+    (5, "Wednesday 10 March 2027, as in the book."),
+    (11, "Thursday 11 March 2027, which is waiting for the manager."),
+  )
+  play(() => {
+    marina = marina_with_earlier_wish()
+    marina.ask_for(march_dates(leaving, 12))
+    tab = marina.ann.open_tab("/")
+    tab.click("Dates away")
+    tab.click("Return early from 10–20 Mar 2027")
+    expect tab.is_visible("This goes by leaving on {told}")
+  })
+}
+
+test "coming back early adds no night from a wish to stay away longer" {
+  play(() => {
+    marina = marina_with_earlier_wish()
+    marina.ask_for(march_dates(16, 25))
+    expect come_back_on(marina, 21) fails e
+      and e.message.starts_with("Choose a day before Sun 21 Mar.")
+    expect come_back_on(marina, 20) == :waits_for_manager
+    expect marina.trip().waiting?.wanted == march_nights(16, 20)
+
+    marina.ask_for(march_dates(20, 25))
+    for day in [19, 20, 22] {
+      expect come_back_on(marina, day) fails e and e.message.contains("are after this trip")
+    }
+  })
+}
+
+fn come_back_on(marina: Marina, day: Int) -> Outcome {
+  marina.ann.send(Server.absences.return_early(Seen.of(marina.trip()), nights.date(march(day))))
 }
 
 fn say_back_on(marina: Marina, day: Str, button: Str = "Return early from") -> BrowserTab {

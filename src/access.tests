@@ -131,6 +131,7 @@ test "nothing tells a holder or a stranger what happens in another's berth" with
 
     for outsider in [bo, anonymous()] {
       _ = outsider.post_call(Server.absences.change(guess, none))
+      _ = outsider.post_call(Server.absences.return_early(guess, nights.date(march(9))))
       _ = outsider.post_call(Server.absences.withdraw_return(guess))
       _ = outsider.post_call(Server.absences.give(a1, march_dates(6, 7)))
       _ = outsider.post_call(Server.ledger.sheet(a1, none, none))
@@ -337,7 +338,7 @@ fn set_up_holder(name: Str) -> Customer {
   dockhand.send(Server.stays.enter(berth_id, visit_of("guest-of-{name}", 8, 12)))
   ask_to_return(holder, berth_id)
   holder.send(Server.absences.withdraw_return(seen_trip(holder, berth_id)))
-  ask_to_return(holder, berth_id)
+  _ = holder.send(Server.absences.return_early(seen_trip(holder, berth_id), nights.date(march(10))))
   _ = holder.send(Server.holder_statements.open(berth_id, 0, 2027))
   Customer {
     people: [holder],

@@ -57,14 +57,12 @@ pub view GiveDatesDialog(berth_id: Text, sheet: Sheet, on.close) {
   </FormDialog>
 }
 
-// New dates replace any that are waiting, so the forms start from those.
-fn asked_for(trip: Trip) -> Span { trip.waiting?.wanted else trip.nights }
-
+// New dates replace any that are waiting, so the form starts from those.
 pub view ChangeDatesDialog(trip: Trip, on.save: Dates, on.close) {
   <FormDialog title="Change the dates" on.close={on.close()}>
     // allow(unchecked-edit): These are sent with a Seen of the trip, which refuses a stale change.
     <form on.submit={await on.save(form)}>
-      <AwayFields span={asked_for(trip)}/>
+      <AwayFields span={trip.waiting?.wanted else trip.nights}/>
       <p class="hint">{may_wait}</p>
       <FormButtons submit="Sign the book" on.cancel={on.close()}/>
     </form>
@@ -72,11 +70,17 @@ pub view ChangeDatesDialog(trip: Trip, on.save: Dates, on.close) {
 }
 
 pub view ReturnDialog(trip: Trip, on.save: time.Date, on.close) {
+  live leaving = nights.day_of_leaving(trip.nights, trip.waiting?.wanted)
+
   fn come_back(day: time.Date) { await on.save(day) }
 
   <FormDialog title="Coming back early" on.close={on.close()}>
     <form on.submit={await come_back(form)}>
       <p>"The book has the berth free until {dates.long(trip.nights.to)}."</p>
+      <p>
+        "This goes by leaving on {dates.long(@leaving)}, "
+        if @leaving == trip.nights.from { "as in the book." } else { "which is waiting for the manager." }
+      </p>
       <Field label="Back on" name="day" type="date" required/>
       <p class="hint">{may_wait}</p>
       <FormButtons submit="Sign the book" on.cancel={on.close()}/>
