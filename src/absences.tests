@@ -3,6 +3,7 @@ import server/scenarios { anonymous, kill, start, wait }
 import ./berths
 import ./main { play }
 import ./marina { Marina, march_dates, wait_days }
+import ./returns
 import ./page { march, march_nights }
 
 with scenarios
@@ -248,6 +249,27 @@ test "coming back early adds no night from a wish to stay away longer" {
     for day in [19, 20, 22] {
       expect come_back_on(marina, day) fails e and e.message.contains("are after this trip")
     }
+  })
+}
+
+test "a night that a waiting return asks for goes to no other trip, so it can be granted" {
+  play(() => {
+    marina = marina_with_earlier_wish()
+    Marina { ann, manager, a1, .. } = marina
+    refusal = "That overlaps dates that are waiting for the manager, 5–12 Mar 2027."
+    for writer in [copy ann, copy manager] {
+      expect writer.send(Server.absences.give(a1, march_dates(5, 10))) fails e
+        and e.message == refusal
+    }
+
+    ann.send(Server.absences.give(a1, march_dates(2, 5)))
+    second = Seen.of(ann.send(Server.absences.list(a1))[1])
+    expect ann.send(Server.absences.change(second, march_dates(2, 6))) fails e
+      and e.message == refusal
+
+    manager.send(Server.returns.grant(returns.dispute(marina), [none]))
+    expect ann.send(Server.absences.list(a1)).map(it => it.nights)
+      == [march_nights(5, 12), march_nights(2, 5)]
   })
 }
 
