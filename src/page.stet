@@ -71,6 +71,13 @@ pub fn Page.is_asked_back(self, night: Day) -> Bool {
   }
 }
 
+pub fn Page.has_or_asks_for(self, absence_id: Int, night: Day) -> Bool {
+  claim result == meaning.has_or_asks_for(self, absence_id, night)
+
+  @absences.get(absence_id)?.nights.has(night) == true
+    or @early_returns.get(absence_id)?.wanted?.has(night) == true
+}
+
 // Whether the berth has at most one boat on each night, and at most one holder to credit for it.
 pub fn Page.is_sound(self) -> Bool {
   claim result == meaning.is_sound(self)

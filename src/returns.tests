@@ -136,6 +136,50 @@ test "a berth isn't handed over while a return is waiting" {
   })
 }
 
+type Leaving = Int where 1 <= it <= 22
+type Length = Int where 1 <= it <= 6
+
+// A u8 picks one of Ann's trips.
+type Way = gives | manager_gives | changes(u8)
+data Plan { way: Way, from: Leaving, count: Length }
+type Plans = List<Plan> where it.size <= 8
+
+test "dates are taken just when no other trip has or asks for them, and every wish can be granted" (
+  plans: Plans,
+) {
+  set_time_limit(5m)
+  play(() => {
+    marina = Marina()
+    Marina { ann, manager, a1, .. } = marina
+    for from in [6, 16] {
+      marina.lend_a1(away: march_dates(from, from + 3), visit: march_dates(from, from + 3))
+    }
+
+    for plan in [Plan { way: :changes(0), from: 11, count: 6 }] + plans {
+      Plan { way, from, count } = plan
+      var others = ann.send(Server.absences.list(a1))
+      (away, wanted) = (march_dates(from, from + count), march_nights(from, from + count))
+      reply = match way {
+        :gives => ann.post_call(Server.absences.give(a1, away))
+        :manager_gives => manager.post_call(Server.absences.give_for_holder(a1, 0, away))
+        :changes(pick) => {
+          trip = Seen.of(others.remove(Int(pick) % others.size))
+          ann.post_call(Server.absences.change(trip, away))
+        }
+      }
+
+      is_taken =
+        others.any(it => it.nights.overlaps(wanted) or it.waiting?.wanted?.overlaps(wanted) == true)
+      expect reply.status() == if is_taken { 400 } else { 200 }
+    }
+
+    for _ in manager.send(Server.returns.waiting()) {
+      seen = dispute(marina)
+      manager.send(Server.returns.grant(seen, seen.value.clashes.map(_ => none)))
+    }
+  })
+}
+
 // ## Through the page
 
 test "the manager moves the visitor and grants the return, and the holder's open page follows"

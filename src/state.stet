@@ -116,6 +116,13 @@ pub State is saved_state.Stored {
 
     tx.guard_rule("a visitor is only entered where the boat fits", boats_fit)
 
+    wishes_stay_open = pages.all_changes(before.pages, (_, was, now) => {
+      (some(earlier), some(later)) = (was, now) else return true
+      keeps_wishes_open(earlier, later)
+    })
+
+    tx.guard_rule("no trip takes a night that another's waiting return asks for", wishes_stay_open)
+
     days_fit = notes.all_changes(before.notes, ((berth_id, _), _, now) => {
       (year, paid_on, written_on) = match now?.change {
         some(:transfer(_, transfer)) => (transfer.year, transfer.date(), transfer.written_on)
@@ -164,6 +171,24 @@ fn new_visitors_fit(was: Page?, now: Page) -> Bool {
         and earlier.size == stay.size
         and stay.nights.is_within(earlier.nights))
   }
+}
+
+// This only looks at the nights that a trip gains, since an older book may have an overlap.
+fn keeps_wishes_open(was: Page, now: Page) -> Bool {
+  for id, absence in now.absences {
+    wish = now.early_returns.get(id)
+    if was.absences.get(id) == absence and was.early_returns.get(id) == wish { continue }
+    for other_id, other in now.early_returns {
+      wanted = other.wanted else continue
+      gains_one = any night in wanted.from..wanted.to {
+        now.has_or_asks_for(id, night) and not was.has_or_asks_for(id, night)
+      }
+
+      if other_id != id and gains_one { return false }
+    }
+  }
+
+  true
 }
 
 fn State.is_explained(self, berth_id: Str) -> Bool {

@@ -2,7 +2,7 @@
 // rule were weakened or removed.
 import ../share/sizes { Dimensions }
 import ./berths { berth_for }
-import ./entries { Direction, Transfer }
+import ./entries { Direction, EarlyReturn, Transfer }
 import ./page { away, march, march_nights, small_boat, visit }
 
 fn by(id: Str, role: Role) -> Signature {
@@ -147,6 +147,20 @@ test "a payment or refund is dated from 1 January up to the day that it's writte
   } else {
     expect broken == "a payment isn't dated before its year, or after it's written"
   }
+}
+
+test "no trip takes or asks for a night that another's waiting return asks for" {
+  (from, is_wish) = (each(24, 25), each(false, true))
+  broken = broken_by("max", :manager, db => {
+    db.force(by_max, :early_return(2, EarlyReturn { wanted: march_nights(10, 25) }))
+    db.force(by_max, away(5, if is_wish { 26 } else { from }, 28))
+    if is_wish {
+      db.force(by_max, :early_return(5, EarlyReturn { wanted: march_nights(from, 27) }))
+    }
+  })
+
+  expect (broken == "no trip takes a night that another's waiting return asks for") == (from == 24)
+  expect (broken is none) == (from == 25)
 }
 
 test "a berth has one boat a night" {
