@@ -14,6 +14,7 @@ The book:
 - A visitor is entered only where the boat's length, beam and draft all fit.
 - A visitor has a berth only on nights when its holder is away, and no two visitors have it on the same night.
 - A holder's early return that clashes with a visitor waits for the manager. Until then, the dates away and the visitor's stay both stand as they were.
+- No other trip gains, or asks for, a night that a waiting return asks for. In an older book, a trip that has such a night can keep it, and of two returns that ask for one, either can be granted.
 - "Return early" never adds a night to a trip, or asks for one.
 - Granting a return changes no night's visitor, rate or credit in that berth, except on the nights asked back.
 - Declining a return changes no dates away, stay or credit.

@@ -49,6 +49,7 @@ export mutation give(
   }
 
   check_held_the_berth(db, zone, berth_id, page, absence, none)
+  check_not_asked_for(page, none, absence.nights)
   db.write(tx, berth_id, :absence(db.next_number(berth_id), absence))
 }
 
@@ -70,6 +71,7 @@ export mutation give_for_holder(
 
   absence = Absence { tenure, nights: away.checked_span() }
   check_held_the_berth(db, zone, berth_id, page, absence, none)
+  check_not_asked_for(page, none, absence.nights)
   db.write(tx, berth_id, :absence(db.next_number(berth_id), absence))
 }
 
@@ -105,6 +107,7 @@ export mutation change(
     check_adds_no_past_night(user, span, absence.nights, day_of(tx.now, zone))
     changed = Absence { ..absence, nights: span }
     check_held_the_berth(db, zone, berth_id, page, changed, absence.nights)
+    check_not_asked_for(page, id, span)
   }
 
   new_dates: Change = :absence(id, wanted.map(span => Absence { ..absence, nights: span }))
@@ -255,6 +258,22 @@ fn check_adds_no_past_night(user: User, wanted: Span, standing: Span?, today: Da
       fail calls.invalid(
         "The night of {dates.short(night)} has passed. Ask the manager to enter it for you."
       )
+    }
+  }
+}
+
+// Otherwise the return that's waiting couldn't be granted. `id` is none for a new trip. In an older
+// book a trip may have such a night already, and can keep it.
+fn check_not_asked_for(page: Page, id: Int?, wanted: Span) {
+  standing = if id is some(known) { page.absences.get(known)?.nights } else { none }
+  for other_id, request in page.early_returns {
+    asked = request.wanted else continue
+    for night in max(wanted.from, asked.from)..min(wanted.to, asked.to) {
+      if id != other_id and standing?.has(night) != true {
+        fail calls.invalid(
+          "That overlaps dates that are waiting for the manager, {dates.range(asked)}."
+        )
+      }
     }
   }
 }
