@@ -1,3 +1,4 @@
+import calls { Edit }
 import test_tabs { css }
 import server/scenarios { TestClient, anonymous, checkpoint }
 import ./account { mailed_code, signed_in }
@@ -75,5 +76,32 @@ test "a new name signs new notes, and leaves the old ones as they were" with sce
     office.visit("/berths/{marina.a1}")
     expect office.texts(css(".margin small"))
       == ["Edith, manager, 1 Mar 2027, 09:00", "Harbor Manager, manager, 1 Mar 2027, 09:00"]
+  })
+}
+
+// ## Names
+
+pub const name_is_taken = "Another account has that name, or has had it. Choose another."
+
+pub fn rename_as(manager: TestClient, id: Str, name: Name) {
+  was = manager.send(Server.people.list()).first_where(it => it.id == id)?.name else never
+  _ = manager.send(Server.people.rename(id, Edit.of(was, name)))
+}
+
+test "a name that one account has had goes to no other, however it's spelled" with scenarios {
+  play(() => {
+    ((_, edith_id), first) = (invited("edith", :manager), signed_in("manager"))
+    for edith_is in ["edith", "Edith Roe"] {
+      rename_as(first, edith_id, edith_is)
+      for name in ["edith", "Edith.", "EDITH", " Édith"] {
+        expect rename_as(first, id_of(first, "manager"), name) fails e
+          and e.message == name_is_taken
+        expect first.send(Server.people.invite(name, "other@example.com", :holder)) fails e
+          and e.message == name_is_taken
+      }
+    }
+
+    rename_as(first, edith_id, "edith")
+    expect first.send(Server.people.list()).map(it => copy it.name) == ["Harbor Manager", "edith"]
   })
 }
