@@ -24,3 +24,21 @@ pub fn State.name_at(self, account_id: Str, moment: Moment) -> Name? {
 fn State.has_kept_name(self, account_id: Str, name: Name, now: Moment) -> Bool {
   @former_names.all().under(account_id).values().has(FormerName { name, until: now })
 }
+
+// A withdrawn invitation has no name any more, which frees all that it had. The signatures are read
+// too, since an older book didn't keep former names. A sample's are made up, and marked so.
+fn State.is_anothers_name(self, account_id: Str, name: Str) -> Bool {
+  var taken = Set<Text>()
+  for row in @names.all() {
+    if row.key() == account_id { continue }
+    taken.add(row.value())
+    for former in @former_names.all().under(row.key()).values() { taken.add(former.name) }
+  }
+
+  for row in @notes.all() {
+    signature = row.value().signature
+    if signature.account_id != account_id and not signature.is_sample { taken.add(signature.name) }
+  }
+
+  taken.any(other => is_same_name(other, name))
+}

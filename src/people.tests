@@ -105,3 +105,63 @@ test "a name that one account has had goes to no other, however it's spelled" wi
     expect first.send(Server.people.list()).map(it => copy it.name) == ["Harbor Manager", "edith"]
   })
 }
+
+type Who = manager | ann | bo
+
+// Those that stand for one name share a number.
+table Spelling | words: Str       | number: Int {
+  plain        | "edith"          | 1
+  dotted       | "Edith."         | 1
+  accented     | "É DITH"         | 1
+  longer       | "Edith Roe"      | 2
+  joined       | "edith-roe"      | 2
+  first        | "harbor manager" | 3
+}
+
+type Naming = invites(Who, Spelling) | renames(Who, Spelling) | withdraws(Who)
+type Namings = List<Naming> where it.size <= 12
+
+test "a name is given just when no other account that's left has ever had it" (namings: Namings)
+    with scenarios {
+  set_time_limit(5m)
+  play(() => {
+    manager = signed_in("manager")
+    var had: List<(Who, Int)> = [(:manager, 3)]
+    for naming in namings {
+      everyone = manager.send(Server.people.list())
+      (who, spelling, reply) = match naming {
+        :invites(:manager, _) | :withdraws(:manager) => continue
+        :invites(who, spelling) => (
+          who,
+          spelling,
+          manager.post_call(
+            Server.people.invite(spelling.words, "{who.name}@example.com", :holder)
+          ),
+        )
+        :renames(who, spelling) => {
+          person = everyone.first_where(it => it.email.starts_with(who.name)) else continue
+          (
+            who,
+            spelling,
+            manager.post_call(
+              Server.people.rename(person.id, Edit.of(person.name, spelling.words))
+            ),
+          )
+        }
+        :withdraws(who) => {
+          person = everyone.first_where(it => it.email.starts_with(who.name)) else continue
+          manager.send(Server.people.withdraw(person.id))
+          had.retain(it => it.0 != who)
+          continue
+        }
+      }
+
+      if had.any(it => it.0 != who and it.1 == spelling.number) {
+        expect reply.status() == 400 and manager.send(Server.people.list()) == everyone
+      } else {
+        expect reply.status() == 200
+        had.push((who, spelling.number))
+      }
+    }
+  })
+}

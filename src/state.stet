@@ -22,6 +22,7 @@ import ./meaning
 import ./objections
 import ./page { Page, opened_by, replay }
 import ./roles { Role }
+import ./spelling { is_same_name }
 
 // The notes are the record. A page is only what they add up to, kept so that it's quick to read.
 pub type State {
@@ -70,6 +71,13 @@ pub State is saved_state.Stored {
     })
 
     tx.guard_rule("a name that's replaced is kept", names_are_kept)
+
+    names_are_own = names.all_changes(before.names, (id, was, now) => {
+      name = now else return true
+      was == name or not after.is_anothers_name(id, name)
+    })
+
+    tx.guard_rule("no account is given a name that another has had or signed under", names_are_own)
 
     history_stands = notes.all_old_rows(before.notes, _ => false)
       and visitors.all_old_rows(before.visitors, _ => false)

@@ -46,6 +46,19 @@ test "a name can't be replaced or removed without being kept" {
   expect broken_by("max", :manager, db => db.names.remove("max")) == rule
 }
 
+test "no account is given a name that another has, has had or has signed under" {
+  rule = "no account is given a name that another has had or signed under"
+  expect broken_by("eve", :manager, db => db.names.put("new", "Eve.")) == rule
+  expect broken_by("eve", :manager, db => {
+    db.set_name(saved_state.fake_tx("eve", Moment.epoch()), "eve", "Eve Roe")
+    db.names.put("new", "eve")
+  }) == rule
+
+  // Max has signed, but has no name on record.
+  expect broken_by("eve", :manager, db => db.names.put("new", "MAX")) == rule
+  expect broken_by("eve", :manager, db => db.names.put("max", "MAX")) is none
+}
+
 test "not even the manager can change or remove a note" {
   rule = "no note is ever changed or removed"
   expect broken_by("max", :manager, db => db.notes.remove(("a1", 3))) == rule

@@ -1,7 +1,5 @@
 // Finding a berth for a visiting boat, and entering it.
 import calls
-import text_search
-import unicode
 import server/backend { Now, ServerZone, Tx, User }
 import ../share/dates
 import ../share/money { Money }
@@ -10,6 +8,7 @@ import ../share/sizes { Dimensions }
 import ./entries { Name, Stay, Visitor }
 import ./harbor_time { Dates }
 import ./objections
+import ./spelling { is_same_name }
 import ./state { State, may, permit }
 
 // What a dockhand writes down about a visitor.
@@ -119,18 +118,4 @@ pub fn check_not_entered_twice(
       }
     }
   }
-}
-
-// Two people seldom agree on a name's accents, spaces and punctuation.
-fn is_same_name(a: Str, b: Str) -> Bool { bare_letters(a) == bare_letters(b) }
-
-// A name that's all marks keeps them.
-fn bare_letters(name: Str) -> Text {
-  key = unicode.name_key(name)
-  var bare = ""
-  for char in text_search.fold(key).chars {
-    if unicode.is_word_char(char) { bare.push_char(char) }
-  }
-
-  if bare.is_empty() { key } else { bare }
 }

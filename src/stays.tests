@@ -1,6 +1,7 @@
 import calls { Edit }
 import tasks
 import test_tabs { BrowserTab, css }
+import unicode
 import server/scenarios
 import ./berths
 import ./entries { Berth }
