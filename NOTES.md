@@ -27,6 +27,7 @@ The book:
 - Payments, refunds and striking them out change no night's credit. They never block a correction, a late stay or a handover.
 - No statement has a visitor's name, or anything typed as a remark or reason.
 - Every change to a berth's page is a note in its margin, which says who made it and when. Nobody can sign as someone else, or backdate a note. The one exception is the sample season, which goes only into an empty book, and whose notes are all marked as samples.
+- No account is ever given a name under which another has signed, or that another has or has ever had. A withdrawn invitation frees every name that it had. The sample season's made-up signatures don't count.
 - No note is ever changed or removed, and a page always says just what its notes add up to.
 
 ## Other rules
@@ -54,6 +55,8 @@ The book:
 - A handover has no date but the day that it was written. For dates away that begin before the day of the berth's latest one, the manager has to choose whose they are. Later dates start as the present holder's.
 - A former holder's dates away have to be over by the day that the handover was written, and no holder's can come before an earlier holder's. Dates that are already in the book can always be shortened.
 - Changing who a berth's holder signs in as isn't a handover, so that account sees all of that holder's time.
+- Accounts' names are compared as boats' are. An account can have its own old name back, unless another has had it too. Namesakes in an older book keep their name until they're given another.
+- A manager who is added by ADMIN_EMAIL is called "Harbor Manager", or if that's taken, the first of "Harbor Manager 2", "Harbor Manager 3" and so on that isn't.
 - A note calls an account by the name that it had when the note was written, even after a new name or a withdrawn invitation.
 - An earlier day is read as it stood at its close, in the marina's time zone, when that day's own night was still to come.
 - An entry is for at most 366 nights, in the years 2000 to 2099. Two berths can't share a name, and a berth is never removed.

@@ -9,9 +9,11 @@ import ./absences
 import ./account { signed_in }
 import ./berths { berth_for }
 import ./entries { Change, EarlyReturn, Name, Note, Signature }
+import ./ledger
 import ./main { settings_in }
 import ./marina { march_dates, visit_of }
 import ./page { Page, away, march_nights, replay }
+import ./people { id_of, name_is_taken, rename_as }
 import ./returns
 import ./roles { Role }
 import ./state
@@ -60,10 +62,13 @@ fn asks(id: Int, from: Int, to: Int) -> Change {
   :early_return(id, EarlyReturn { wanted: march_nights(from, to) })
 }
 
+// Two accounts are called edith, and one has signed as "Mrs Roe", a name that wasn't kept.
+//
 // In both of Ann's berths, a trip of 10–20 March is waiting to be 5–12. In A1 another trip has some
 // of those nights, and in A2 another asks for some.
 fn save_lax_book() {
   edith = add_account("edith", "edith", :manager)
+  _ = add_account("namesake", "edith", :manager)
   ann = add_account("ann", "ann", :holder)
   add_page("a1", edith, [
     :berth(berth_for("A1", "Ann", ann.account_id)),
@@ -71,7 +76,7 @@ fn save_lax_book() {
     asks(2, 5, 12),
     away(4, 5, 10),
   ])
-  add_page("a2", edith, [
+  add_page("a2", Signature { ..edith, name: "Mrs Roe" }, [
     :berth(berth_for("A2", "Ann", ann.account_id)),
     away(2, 10, 20),
     asks(2, 5, 12),
@@ -114,6 +119,23 @@ test "of two returns that ask for one night, either can be granted" {
   play(() => {
     grant("a2", id)
     expect grant("a2", other_id) fails e and e.message.contains("overlaps other dates away")
+  })
+}
+
+test "namesakes go on signing, and can be told apart by a new name" {
+  play(() => {
+    manager = signed_in("manager")
+    (edith_id, namesake_id) = (id_of(manager, "edith"), id_of(manager, "namesake"))
+    signed_in("namesake").send(Server.absences.give("a1", march_dates(22, 25)))
+    rename_as(manager, namesake_id, "edith")
+    rename_as(manager, namesake_id, "Edith Roe")
+    for name in ["edith", "Mrs Roe"] {
+      expect rename_as(manager, namesake_id, name) fails e and e.message == name_is_taken
+    }
+
+    rename_as(manager, edith_id, "Mrs Roe")
+    margin = manager.send(Server.ledger.sheet("a1", none, none))?.margin else never
+    expect margin.size == 5 and margin.all(it => it.signed.starts_with("edith, manager"))
   })
 }
 

@@ -177,7 +177,11 @@ test "an old note still says who the holder signed in as, after a new name or a 
 
 test "the margin shows a change of account, even to one of the same name" with scenarios {
   play(() => {
-    Marina { manager, a1, .. } = Marina()
+    manager = signed_in("manager")
+    manager.send(Server.people.invite("ann", "ann@example.com", :holder))
+    ann_id = manager.send(Server.people.list()).last()?.id else never
+    a1 = manager.send(Server.berths.add(berths.berth_for("A1", "Ann", ann_id)))
+    manager.send(Server.people.withdraw(ann_id))
     manager.send(Server.people.invite("ann", "another-ann@example.com", :holder))
     namesake = berths.berth_for("A1", "Ann", manager.send(Server.people.list()).last()?.id)
     change = Edit.of(manager.send(Server.berths.particulars(a1)), namesake)
@@ -225,12 +229,13 @@ test "the margin strikes out one line for any particular that changes" (particul
     manager = signed_in("manager")
     other_name = if particular is :namesake { "Ann" } else { "Bo" }
     manager.send(Server.people.invite("Ann", "ann@example.com", :holder))
-    manager.send(Server.people.invite(other_name, "other@example.com", :holder))
-    everyone = manager.send(Server.people.list())
-    was = berths.berth_for("A1", "Ann", everyone[1].id)
+    ann_id = manager.send(Server.people.list()).last()?.id else never
+    was = berths.berth_for("A1", "Ann", ann_id)
     a1 = manager.send(Server.berths.add(was))
+    if particular is :namesake { manager.send(Server.people.withdraw(ann_id)) }
+    manager.send(Server.people.invite(other_name, "other@example.com", :holder))
     var now = copy was
-    alter(edit now, particular, everyone[2].id)
+    alter(edit now, particular, manager.send(Server.people.list()).last()?.id)
     _ = manager.send(Server.berths.update(a1, Edit.of(was, now)))
     sheet = manager.send(Server.ledger.sheet(a1, none, none)) else never
     expect sheet.margin[1].lines.count(line => line.was is not none and line.was != line.now) == 1

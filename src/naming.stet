@@ -6,12 +6,27 @@ data FormerName { name: Name, until: Moment }
 
 // `name` is none for an account that's being removed.
 pub fn State.set_name(edit self, tx: Tx, account_id: Str, name: Name?) {
+  if name is some(given) and @names.get(account_id) != given and @is_anothers_name(account_id, given) {
+    fail calls.invalid("Another account has that name, or has had it. Choose another.")
+  }
+
   if @names.get(account_id) is some(was) and name != was {
     number = @former_names.count_under(account_id) + 1
     @former_names.insert((account_id, number), FormerName { name: was, until: tx.now })
   }
 
   if name is some(given) { @names.put(account_id, given) } else { @names.remove(account_id) }
+}
+
+// For a manager who is added as the server starts, when there's nobody to ask for a name.
+pub fn State.name_new_manager(edit self, account_id: Str) {
+  var name: Name = "Harbor Manager", number = 1
+  while @is_anothers_name(account_id, name) {
+    number += 1
+    name = "Harbor Manager {number}"
+  }
+
+  @names.insert(account_id, name)
 }
 
 // An account that has been removed goes on by its last name.

@@ -21,7 +21,7 @@ pub fn add_first_manager() {
     "ADMIN_PASSWORD",
     database,
     Role.manager.rank(),
-    (draft, manager) => { draft.state.names.insert(manager.id, "Harbor Manager") },
+    (draft, manager) => { draft.state.name_new_manager(manager.id) },
   )
 }
 

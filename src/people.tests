@@ -1,4 +1,5 @@
 import calls { Edit }
+import tasks
 import test_tabs { css }
 import server/scenarios { TestClient, anonymous, checkpoint }
 import ./account { mailed_code, signed_in }
@@ -17,7 +18,7 @@ pub fn invited(name: Str, role: Role = :holder) -> (TestClient, Text) {
   (signed_in(name), id_of(manager, name))
 }
 
-fn id_of(staff: TestClient, name: Str) -> Text {
+pub fn id_of(staff: TestClient, name: Str) -> Text {
   everyone = staff.send(Server.people.list())
   copy (everyone.first_where(it => it.email == "{name}@example.com") else panic("not listed")).id
 }
@@ -103,6 +104,56 @@ test "a name that one account has had goes to no other, however it's spelled" wi
 
     rename_as(first, edith_id, "edith")
     expect first.send(Server.people.list()).map(it => copy it.name) == ["Harbor Manager", "edith"]
+  })
+}
+
+test "the forms say that a name is taken, and a withdrawn invitation frees it"
+    with scenarios, test_tabs {
+  play(() => {
+    manager = signed_in("manager")
+    manager.send(Server.people.invite("Zed", "zed@example.com", :holder))
+    office = manager.open_tab("/people")
+    office.click("Change manager@example.com")
+    office.click("Rename")
+    office.type("Signs the book as", "Zed")
+    office.click("Save")
+    expect office.has_text(css("dialog[open]"), name_is_taken)
+    office.click("Cancel")
+
+    office.type("Their name", "Zed")
+    office.type("Their email", "other@example.com")
+    office.click("Invite")
+    expect office.is_visible(name_is_taken)
+    manager.send(Server.people.withdraw(id_of(manager, "zed")))
+    office.click("Invite")
+    expect office.texts(css(".list small")) == ["manager@example.com", "other@example.com"]
+  })
+}
+
+test "each new ADMIN_EMAIL adds a manager under a name that nobody has had" with scenarios {
+  play(() => {
+    first = signed_in("manager")
+    rename_as(first, id_of(first, "manager"), "Max")
+    _ = invited("harbor-manager-2")
+    for (login, name) in [("second", "Harbor Manager 3"), ("third", "Harbor Manager 4")] {
+      scenarios.start(["ADMIN_EMAIL={login}@example.com"])
+      me = signed_in(login).send(Server.account.me())
+      expect me.name == name and me.role == :manager
+    }
+  })
+}
+
+test "of two managers who take one name at once, one is refused" with scenarios {
+  play(() => {
+    managers = [invited("ann", :manager), invited("bo", :manager)]
+    simulate(only: [], () => {
+      statuses = tasks.map_index(2, i => {
+        (manager, id) = managers[i]
+        manager.post_call(Server.people.rename(id, Edit.of(["ann", "bo"][i], "Edith"))).status()
+      })
+
+      expect statuses.sorted() == [200, 400]
+    })
   })
 }
 
