@@ -5,7 +5,8 @@ import ./account { signed_in }
 import ./main { play }
 import ./margin { newest_note }
 import ./marina { Marina }
-import ./people { invited }
+import ./people { id_of, invited }
+import ./roles { Role }
 
 // A berth of 12 × 4 × 2 meters, whose holder is credited €12.00 of each night's €30.00.
 pub fn berth_for(name: Str, holder: Str, account_id: Text?) -> Berth {
@@ -98,5 +99,37 @@ test "the manager edits a berth and hands it over, and the margin has both"
       "Held by Ann for Ann's boat, signing in as ann",
       "Held by Cy for Tern",
     ]
+  })
+}
+
+// ## Holders and staff
+
+const not_a_holders = "That's a staff account. Choose one with the holder's role."
+
+test "a staff account can't be chosen for a new berth, in the particulars or in a handover"
+    with scenarios {
+  play(() => {
+    Marina { manager, a1, .. } = Marina()
+    staffs = berth_for("A1", "Dee", id_of(manager, each("dee", "manager")))
+    was = manager.send(Server.berths.particulars(a1))
+    expect manager.send(Server.berths.add(Berth { ..staffs, name: "C1" })) fails e
+      and e.message == not_a_holders
+    expect manager.send(Server.berths.update(a1, Edit.of(was, staffs))) fails e
+      and e.message == not_a_holders
+    expect manager.send(Server.berths.hand_over(a1, Seen.of(was.holder), staffs.holder)) fails e
+      and e.message == not_a_holders
+  })
+}
+
+test "a holder can't be made staff until their berth has been handed over" with scenarios {
+  role: Role = each(:dockhand, :manager)
+  play(() => {
+    marina = Marina()
+    promoting = Server.people.set_role(id_of(marina.manager, "ann"), role)
+    expect marina.manager.send(promoting) fails e
+      and e.message == "That account holds berth A1, so it can't be made a {role.name}."
+    _ = marina.hand_a1_to_cy()
+    marina.manager.send(promoting)
+    expect marina.ann.send(Server.account.me()).role == role
   })
 }
