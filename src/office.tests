@@ -95,3 +95,57 @@ test "nothing that's done in the office changes how an earlier day reads" (chore
     }
   })
 }
+
+type Posting =
+  | invites_again(Who, Role)
+  | gives_role(Who, Role)
+  | adds_berth(Who)
+  | changes_holder(Who)
+  | hands_over(Who)
+
+type Postings = List<Posting> where it.size <= 10
+
+test "a change is refused just when it would make a berth's holder one of the staff" (
+  postings: Postings,
+) with scenarios {
+  set_time_limit(5m)
+  play(() => {
+    manager = signed_in("manager")
+    for who in Who.all {
+      manager.send(Server.people.invite(who.name, "{who.name}@example.com", :holder))
+    }
+
+    a1 = manager.send(Server.berths.add(berth_for("A1", "Ann", id_of(manager, :ann))))
+    var staff = Set<Who>(), holders: List<Who> = [:ann]  // A1's holder is the first.
+    for index, posting in postings {
+      berth = manager.send(Server.berths.particulars(a1))
+      reply = match posting {
+        :invites_again(who, role) =>
+          manager.post_call(Server.people.invite(who.name, "{who.name}@example.com", role))
+        :gives_role(who, role) =>
+          manager.post_call(Server.people.set_role(id_of(manager, who), role))
+        :adds_berth(who) =>
+          manager.post_call(Server.berths.add(berth_for("B{index}", who.name, id_of(manager, who))))
+        :changes_holder(who) => manager.post_call(
+          Server.berths.update(a1, Edit.of(berth, berth_for("A1", who.name, id_of(manager, who))))
+        )
+        :hands_over(who) => {
+          next = berth_for("A1", who.name, id_of(manager, who)).holder
+          manager.post_call(Server.berths.hand_over(a1, Seen.of(berth.holder), next))
+        }
+      }
+
+      var new_staff = copy staff, new_holders = copy holders
+      match posting {
+        :invites_again(who, :holder) | :gives_role(who, :holder) => _ = new_staff.swap_remove(who)
+        :invites_again(who, _) | :gives_role(who, _) => _ = new_staff.add(who)
+        :adds_berth(who) => new_holders.push(who)
+        :changes_holder(who) | :hands_over(who) => new_holders[0] = who
+      }
+
+      is_harmless = not new_holders.any(who => new_staff.has(who))
+      expect reply.status() == if is_harmless { 200 } else { 400 }
+      if is_harmless { (staff, holders) = (new_staff, new_holders) }
+    }
+  })
+}

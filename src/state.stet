@@ -15,7 +15,7 @@ import server/saved_state { Tx }
 import server/store
 import ../share/nights { Day }
 import ./credit
-import ./entries { Change, Name, Note, Remark, Signature, Tenure, Visitor }
+import ./entries { BerthName, Change, Name, Note, Remark, Signature, Tenure, Visitor }
 import ./harbor_time { day_of }
 import ./history { Step }
 import ./meaning
@@ -111,6 +111,19 @@ pub State is saved_state.Stored {
     kept_own_page = tx.keeps_rule("a holder changes only their own page", is_staff or is_own_page)
     proved require kept_own_page
 
+    // An older book may have a staff holder, so this only looks at what's chosen or set now.
+    are_holders_chosen = pages.all_changes(before.pages, (_, was, now) => {
+      id = now?.berth.holder.account_id else return true
+      is_as_before = was?.berth.holder.account_id == id and was?.tenure() == now?.tenure()
+      is_as_before or not (tx.members.get(id) is some(member) and member.role >= Role.dockhand.rank())
+    })
+
+    are_holders_kept = tx.members.new_roles().all(it => {
+      it.role < Role.dockhand.rank() or after.berth_held_by(it.id) is none
+    })
+
+    tx.guard_rule("a berth's holder isn't one of the staff", are_holders_chosen and are_holders_kept)
+
     credit_stands = is_staff or pages.all_changes(before.pages, (_, was, now) => {
       was is some(earlier) and now is some(later) and credit.is_untouched(earlier, later)
     })
@@ -197,6 +210,16 @@ fn keeps_wishes_open(was: Page, now: Page) -> Bool {
   }
 
   true
+}
+
+// One of the berths that an account holds now, if there are any.
+fn State.berth_held_by(self, account_id: Str) -> BerthName? {
+  for row in @pages.all() {
+    berth = row.value().berth
+    if berth.holder.account_id == account_id { return berth.name }
+  }
+
+  none
 }
 
 fn State.is_explained(self, berth_id: Str) -> Bool {
