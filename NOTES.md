@@ -20,6 +20,7 @@ The book:
 - Declining a return changes no dates away, stay or credit.
 - A holder is credited once for each night that their berth was lent, and for no other night.
 - Nothing that a holder does moves their own credit.
+- Only an account with the holder's role can be chosen for a berth, and it can't be made staff while it holds one, even by inviting it again.
 - No payment is ever recorded for more than is left to pay at that moment, even with two managers at once. No refund is for more than is overpaid, and Paid never goes below zero.
 - No payment or refund is dated after today, or before the year that it's for.
 - The day that's chosen for a payment or refund makes no difference to which amounts are accepted, or to today's Earned, Paid, Left to pay or Overpaid.
@@ -61,7 +62,7 @@ The book:
 - An earlier day is read as it stood at its close, in the marina's time zone, when that day's own night was still to come.
 - An entry is for at most 366 nights, in the years 2000 to 2099. Two berths can't share a name, and a berth is never removed.
 - There's no limit to how much a holder may write.
-- An account has one role, so a dockhand who also holds a berth needs two.
+- An account has one role, so a dockhand who also holds a berth needs two. In an older book, a staff account keeps its berth and its role until the manager changes one. While it has the berth, it can be made a holder, but not given the other staff role.
 
 Settling up:
 - Money moves outside, and the book records it. Each holder of a berth, present or former, is settled separately for each calendar year. Nothing carries between years, berths or holders.

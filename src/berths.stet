@@ -8,6 +8,7 @@ import ../share/sizes { Dimensions }
 import ./entries { Berth, Holder }
 import ./harbor_time { day_of }
 import ./page { Page }
+import ./roles
 import ./state { State, permit }
 
 pub data BerthLink { key id: Text, name: Text, boat: Text }
@@ -89,9 +90,13 @@ fn check_name(db: State, user: User, id: Str, name: Str) {
   }
 }
 
+// The staff enter visitors, so one who held a berth could raise their own credit.
 fn check_account(tx: Tx, holder: Holder) {
-  if holder.account_id is some(id) and tx.members.get(id) is none {
-    fail calls.invalid("That account no longer exists. Choose another.")
+  id = holder.account_id else return
+  member =
+    tx.members.get(id) else fail calls.invalid("That account no longer exists. Choose another.")
+  if roles.with_rank(member.role) is not :holder {
+    fail calls.invalid("That's a staff account. Choose one with the holder's role.")
   }
 }
 

@@ -1,3 +1,4 @@
+import tasks
 import test_tabs { css }
 import server/scenarios
 import ../share/money { Rate }
@@ -131,5 +132,43 @@ test "a holder can't be made staff until their berth has been handed over" with 
     _ = marina.hand_a1_to_cy()
     marina.manager.send(promoting)
     expect marina.ann.send(Server.account.me()).role == role
+  })
+}
+
+test "the forms offer only holders' accounts, and say why one can't be made staff"
+    with scenarios, test_tabs {
+  play(() => {
+    office = Marina().manager.open_tab("/people")
+    office.click("Change ann@example.com")
+    office.click("Make dockhand")
+    expect office.has_text(
+      css("body"),
+      "That account holds berth A1, so it can't be made a dockhand.",
+    )
+
+    office.visit("/harbor")
+    office.click("Add a berth")
+    office.click("Signs in as")
+    office.press("arrowdown")
+    expect office.texts(css("[role=option]")) == ["ann (ann@example.com)", "bo (bo@example.com)"]
+  })
+}
+
+test "if an account is given a berth and made staff at once, one of the two is refused"
+    with scenarios {
+  play(() => {
+    (manager, (max, _), (_, cy_id)) =
+      (signed_in("manager"), invited("max", :manager), invited("cy"))
+    simulate(only: [], () => {
+      statuses = tasks.map_index(2, i => {
+        if i == 0 {
+          manager.post_call(Server.berths.add(berth_for("C1", "Cy", cy_id))).status()
+        } else {
+          max.post_call(Server.people.set_role(cy_id, :dockhand)).status()
+        }
+      })
+
+      expect statuses.sorted() == [200, 400]
+    })
   })
 }

@@ -1,5 +1,6 @@
 // A book with things in it that an earlier release allowed, and that are now refused.
 import calls { Seen }
+import test_tabs { css }
 import server/members
 import server/rules
 import server/saved_state { Tx }
@@ -11,8 +12,9 @@ import ./berths { berth_for }
 import ./entries { Change, EarlyReturn, Name, Note, Signature }
 import ./ledger
 import ./main { settings_in }
+import ./margin { newest_note }
 import ./marina { march_dates, visit_of }
-import ./page { Page, away, march_nights, replay }
+import ./page { Page, away, march_nights, replay, visit }
 import ./people { id_of, name_is_taken, rename_as }
 import ./returns
 import ./roles { Role }
@@ -62,13 +64,20 @@ fn asks(id: Int, from: Int, to: Int) -> Change {
   :early_return(id, EarlyReturn { wanted: march_nights(from, to) })
 }
 
-// Two accounts are called edith, and one has signed as "Mrs Roe", a name that wasn't kept.
+// Two accounts are called edith, and one has signed as "Mrs Roe", a name that wasn't kept. Dee is a
+// dockhand, and holds B1.
 //
 // In both of Ann's berths, a trip of 10–20 March is waiting to be 5–12. In A1 another trip has some
 // of those nights, and in A2 another asks for some.
 fn save_lax_book() {
   edith = add_account("edith", "edith", :manager)
   _ = add_account("namesake", "edith", :manager)
+  dee = add_account("dee", "dee", :dockhand)
+  add_page("b1", edith, [
+    :berth(berth_for("B1", "Dee", dee.account_id)),
+    away(2, -9, 1),
+    visit(3, -9, -4),
+  ])
   ann = add_account("ann", "ann", :holder)
   add_page("a1", edith, [
     :berth(berth_for("A1", "Ann", ann.account_id)),
@@ -136,6 +145,28 @@ test "namesakes go on signing, and can be told apart by a new name" {
     rename_as(manager, edith_id, "Mrs Roe")
     margin = manager.send(Server.ledger.sheet("a1", none, none))?.margin else never
     expect margin.size == 5 and margin.all(it => it.signed.starts_with("edith, manager"))
+  })
+}
+
+test "a berth with a staff holder reads as it did, takes a new rate, and can go to a holder"
+    with test_tabs {
+  play(() => {
+    office = signed_in("manager").open_tab("/berths/b1")
+    office.click("Every note")
+    expect office.texts(css(".margin strong"))
+      == ["Visitor entered", "Dates away given", "Page opened"]
+    expect office.texts(css(".stats dd"))[..3] == ["€60.00", "€0.00", "€60.00"]
+    for (field, typed, told) in [
+      ("Fee a night (€)", "35", "€35.00 a night, 40% to the holder"),
+      ("Signs in as", "ann (ann@example.com)", "Held by Dee for Dee's boat, signing in as ann"),
+    ] {
+      office.click("Particulars")
+      office.click("Edit the particulars")
+      expect office.value("Signs in as") == "dee (dee@example.com)"
+      office.type(field, typed)
+      office.click("Sign the book")
+      expect newest_note(office)[3] == told
+    }
   })
 }
 

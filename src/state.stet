@@ -213,7 +213,7 @@ fn keeps_wishes_open(was: Page, now: Page) -> Bool {
 }
 
 // One of the berths that an account holds now, if there are any.
-fn State.berth_held_by(self, account_id: Str) -> BerthName? {
+pub fn State.berth_held_by(self, account_id: Str) -> BerthName? {
   for row in @pages.all() {
     berth = row.value().berth
     if berth.holder.account_id == account_id { return berth.name }

@@ -7,7 +7,7 @@ import ../../share/money { Rate, currency_sign }
 import ../../share/sizes { Dimensions }
 import ../../src/berths
 import ../../src/entries { Berth, Holder }
-import ../../src/people
+import ../../src/people { Person }
 import ./layout { Field, FormButtons, FormDialog }
 
 pub view NewBerthDialog(on.close) {
@@ -119,9 +119,10 @@ view RateFields(edit rate: Draft<Rate>) {
 view HolderFields(edit holder: Draft<Holder>) {
   live everyone = Server.people.list()
   var typed = ""
-  live accounts = (@everyone else []).map(person => {
-    combobox.Option { value: person.id, label: "{person.name} ({person.email})" }
-  })
+  live offered = (@everyone else []).filter(it => it.role is :holder).map(option_for)
+
+  // In an older book this may be one of the staff.
+  live saved = (@everyone else []).first_where(it => it.id == @holder.account_id.text()).map(option_for)
 
   <div class="fields">
     <Field label="Holder's name" value={edit @holder.name} required/>
@@ -131,13 +132,17 @@ view HolderFields(edit holder: Draft<Holder>) {
     "Signs in as"
     <combobox.SelectField
       value={edit @holder.account_id}
-      options={@accounts.filter(option => text_search.contains(option.label, @typed))}
-      saved={@accounts.first_where(option => option.value == @holder.account_id.text())}
+      options={@offered.filter(option => text_search.contains(option.label, @typed))}
+      saved={@saved}
       on.search={@typed = value}
       placeholder="No account"
     />
   </label>
   <p class="hint">
-    "Invite them under People first. Without an account, you give their dates for them."
+    "Invite them as a holder under People first. Without an account, you give their dates for them."
   </p>
+}
+
+fn option_for(person: Person) -> combobox.Option {
+  combobox.Option { value: person.id, label: "{person.name} ({person.email})" }
 }
