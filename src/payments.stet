@@ -22,10 +22,10 @@ export query starting_day(user: User, now: Now, zone: ServerZone) -> time.Date {
   nights.date(day_of(now, zone))
 }
 
-fn checked_day(paid_on: time.Date, year: Year, today: Day, field: Str = "paid_on") -> Day {
+fn checked_day(paid_on: time.Date, year: Year, today: Day) -> Day {
   (first, day) = (nights.of_year(year).from, paid_on.day_number())
   if day < first or day > today {
-    fail calls.invalid("Choose a day from {dates.with_year(first)} up to today.", field: field)
+    fail calls.invalid("Choose a day from {dates.with_year(first)} up to today.", field: "paid_on")
   }
 
   day
@@ -126,7 +126,7 @@ export mutation correct_day(
   if paid_on == was { return paid_on }
 
   today = day_of(tx.now, zone)
-  day = checked_day(paid_on, transfer.year, today, field: "change")
+  day = checked_day(paid_on, transfer.year, today)
   db.write(tx, berth_id, :redated_transfer(id, day, today), remark: reason)
   paid_on
 }

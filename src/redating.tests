@@ -53,7 +53,7 @@ test "only the manager corrects a day, and only to one from 1 January up to toda
     office = marina.manager.open_tab("/berths/{marina.a1}")
     for day in ["2027-10-07", "2026-12-31"] {
       correct_by_form(office, 4, day)
-      expect office.is_visible(wrong_day)
+      expect office.is_visible("Paid on: {wrong_day}")
       office.click("Cancel")
     }
 

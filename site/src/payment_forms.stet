@@ -77,8 +77,8 @@ pub view StrikeOutDialog(berth_id: Text, id: Int, on.close, children: view()) {
     >
       children()
       <p>"This is for a mistake. The note stays in the margin, but no longer counts."</p>
-      <p class="hint">
-        "If only its day is wrong, cancel this and use “Correct the day”. Once it's struck out, no more than is left to pay can be recorded again."
+      <p>
+        "If only its day is wrong, cancel this and use “Correct the day”. Once it's struck out, the same amount may be refused."
       </p>
       <ReasonField/>
       <FormButtons submit="Strike it out" on.cancel={on.close()}/>
