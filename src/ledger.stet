@@ -128,7 +128,12 @@ fn declined(steps: [Step], page: Page, today: Day) -> List<Declined> {
   }
 
   replies
-    .map((id, reply) => Declined { id, nights: page.absences[id].nights, wanted: requests[id].wanted, reply })
+    .map((id, reply) => Declined {
+      id,
+      nights: page.absences[id].nights,
+      wanted: requests[id].wanted,
+      reply,
+    })
     .filter(it => today < it.nights.to)
     .sorted_by(it => it.nights.from)
 }

@@ -125,13 +125,15 @@ pub spec fn only_gains_dated(was: Page, now: Page, day: Int, today: Int) -> Bool
   }
 }
 
-// Whether `now` has the payments and refunds that `was` has, but for the day of the one with this id.
+// Whether `now` has the payments and refunds that `was` has, but for the day of the one with this
+// id.
 pub spec fn is_only_redated(was: Page, now: Page, id: Int, day: Int) -> Bool {
   was.transfers.size == now.transfers.size and every i, it in was.transfers {
     now.transfers[i] == it
       or (it.id == id
         and not it.is_struck_out
-        and now.transfers[i] == Recorded { ..it, transfer: Transfer { ..it.transfer, paid_on: day } })
+        and now.transfers[i]
+          == Recorded { ..it, transfer: Transfer { ..it.transfer, paid_on: day } })
   }
 }
 

@@ -6,7 +6,9 @@ data FormerName { name: Name, until: Moment }
 
 // `name` is none for an account that's being removed.
 pub fn State.set_name(edit self, tx: Tx, account_id: Str, name: Name?) {
-  if name is some(given) and @names.get(account_id) != given and @is_anothers_name(account_id, given) {
+  if name is some(given)
+      and @names.get(account_id) != given
+      and @is_anothers_name(account_id, given) {
     fail calls.invalid("Another account has that name, or has had it. Choose another.")
   }
 

@@ -109,7 +109,9 @@ export mutation correct_day(
   reason: Reason,
 ) -> time.Date {
   // No holder's Earned or Paid changes, in any berth or year.
-  claim if succeeds { keeps_every_night(old db, db) and keeps_what_is_paid(old db, db) }
+  claim if succeeds {
+    keeps_every_night(old db, db) and keeps_what_is_paid(old db, db)
+  }
 
   // Only this one's day changes, and only if it still counts.
   claim if succeeds and (old db).saved_page(berth_id) is some(was) {

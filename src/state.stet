@@ -115,14 +115,18 @@ pub State is saved_state.Stored {
     are_holders_chosen = pages.all_changes(before.pages, (_, was, now) => {
       id = now?.berth.holder.account_id else return true
       is_as_before = was?.berth.holder.account_id == id and was?.tenure() == now?.tenure()
-      is_as_before or not (tx.members.get(id) is some(member) and member.role >= Role.dockhand.rank())
+      is_as_before
+        or not (tx.members.get(id) is some(member) and member.role >= Role.dockhand.rank())
     })
 
     are_holders_kept = tx.members.new_roles().all(it => {
       it.role < Role.dockhand.rank() or after.berth_held_by(it.id) is none
     })
 
-    tx.guard_rule("a berth's holder isn't one of the staff", are_holders_chosen and are_holders_kept)
+    tx.guard_rule(
+      "a berth's holder isn't one of the staff",
+      are_holders_chosen and are_holders_kept,
+    )
 
     credit_stands = is_staff or pages.all_changes(before.pages, (_, was, now) => {
       was is some(earlier) and now is some(later) and credit.is_untouched(earlier, later)

@@ -122,7 +122,8 @@ view HolderFields(edit holder: Draft<Holder>) {
   live offered = (@everyone else []).filter(it => it.role is :holder).map(option_for)
 
   // In an older book this may be one of the staff.
-  live saved = (@everyone else []).first_where(it => it.id == @holder.account_id.text()).map(option_for)
+  live saved =
+    (@everyone else []).first_where(it => it.id == @holder.account_id.text()).map(option_for)
 
   <div class="fields">
     <Field label="Holder's name" value={edit @holder.name} required/>

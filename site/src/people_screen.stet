@@ -99,7 +99,9 @@ view RenameDialog(person: Person, on.close) {
       }
     >
       <Field label="Signs the book as" value={edit @draft} required/>
-      <p class="hint">"Notes that are already signed keep the old name, so no other account can take it."</p>
+      <p class="hint">
+        "Notes that are already signed keep the old name, so no other account can take it."
+      </p>
       <FormButtons submit="Save" on.cancel={on.close()}/>
     </form>
   </FormDialog>

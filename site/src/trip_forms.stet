@@ -79,7 +79,11 @@ pub view ReturnDialog(trip: Trip, on.save: time.Date, on.close) {
       <p>"The book has the berth free until {dates.long(trip.nights.to)}."</p>
       <p>
         "This goes by leaving on {dates.long(@leaving)}, "
-        if @leaving == trip.nights.from { "as in the book." } else { "which is waiting for the manager." }
+        if @leaving == trip.nights.from {
+          "as in the book."
+        } else {
+          "which is waiting for the manager."
+        }
       </p>
       <Field label="Back on" name="day" type="date" required/>
       <p class="hint">{may_wait}</p>

@@ -65,7 +65,11 @@ view TripRow(trip: Trip, today: Day, may_change: Bool) {
       </button>
     }
     if @is_returning {
-      <ReturnDialog trip={trip} on.save={finish(await Server.absences.return_early(@decision.seen, value))} on.close={@is_returning = false}/>
+      <ReturnDialog
+        trip={trip}
+        on.save={finish(await Server.absences.return_early(@decision.seen, value))}
+        on.close={@is_returning = false}
+      />
     }
     if @is_changing {
       <ChangeDatesDialog
