@@ -94,7 +94,28 @@ MISTAKES = [
     ("nights are counted from a dated payment's day", "src/holder_statements.stet",
      "latest.written_on", "latest.paid_on", test("season", "whatever news")),
     ("a dated payment is under the month that it was written in", "src/margin.stet",
-     "=> settling.transfer.date()", "=> settling.transfer.written_on", test("payments", "under the month")),
+     "dated?.transfer.date()", "dated?.transfer.written_on", test("payments", "under the month")),
+
+    # These are about correcting a day, returns and accounts.
+    ("a corrected day counts the payment again", "src/history.stet",
+     ":struck_out => -amount\n    :redated(_) => 0", ":struck_out => -amount\n    :redated(_) => amount",
+     prove("history", "paid")),
+    ("a corrected day's reason goes to a dockhand", "src/access.stet",
+     "change is :transfer(_, _) | :struck_transfer(_) | :redated_transfer(_, _, _)",
+     "change is :transfer(_, _) | :struck_transfer(_)", prove("state", "remark_for")),
+    ("a refusal stays pinned after a new request", "src/ledger.stet",
+     ":absence(id, _) | :early_return(id, _) =>", ":absence(id, _) =>", test("replies", "last word")),
+    ("coming back early takes a wish to stay longer", "src/absences.stet",
+     "{ booked.to + 1 }", "{ span.to }", prove("absences", "return_early")),
+    ("a changed trip may take a waiting night", "src/absences.stet",
+     "    check_not_asked_for(page, id, span)\n", "", test("returns", "every wish")),
+    ("an account's former name is free for another", "src/naming.stet",
+     "{ taken.add(former.name) }", "{ if former.name.is_empty() { taken.add(former.name) } }",
+     test("people", "just when")),
+    ("a second invitation makes a holder staff", "src/people.stet",
+     "give_role(staff, db, edit tx, member.id, @role)",
+     "members.set_role(edit tx, member.id, @role.rank(), members.as_staff(staff), database)",
+     test("office", "one of the staff")),
 ]
 
 
