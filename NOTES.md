@@ -1,7 +1,7 @@
 # Notes
 
 ## Open questions
-None.
+- **Should a former holder who is now one of the staff be kept from her old nights?** She can be made a dockhand once the berth is handed over, and can then enter a late stay on nights that she was away, which raises her own credit. The book allows it, and the note is signed by her.
 
 ## Rules that always hold
 Who may see and do what:

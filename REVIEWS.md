@@ -1,4 +1,5 @@
 # Reviews
+Still open from these reviews: the credit screen's missing rows (the second review's bug 2), and its two small things. The other three bugs are fixed. Of the questions, a declined return is now pinned to the holder's page, and a new trip can't take a waiting wish's nights. On the rest, the owner has decided that the book stays as it is.
 
 ## 8 January 2027, at 919cf5e
 Read the server and the page, and tried them in scenes and as the built server: lost replies, double presses, forms left open over midnight or someone else's change, odd amounts and addresses, strangers and the wrong role, eight payments at once, and a repeat after a kill. With 200 berths and 12,000 stays, the totals were right and no query took over 0.2 s. Two bugs were found. In the cases below, Ann's berth A1 is €30 a night at 40%.
