@@ -331,8 +331,10 @@ fn set_up_holder(name: Str) -> Customer {
   ((holder, holder_id), (signed_out, _)) = (invited(name), invited("old-{name}"))
   expect signed_out.post("/_calls/sign_out", "").status() == 204
   manager = signed_in("manager")
-  ((dockhand, _), (leaver, leaver_id)) =
+  ((dockhand, dockhand_id), (leaver, leaver_id)) =
     (invited("hand-{name}", :dockhand), invited("left-{name}", :manager))
+  manager.send(Server.people.set_role(dockhand_id, :dockhand))
+  manager.send(Server.people.set_role(leaver_id, :manager))
   berth_id = manager.send(Server.berths.add(berth_for(name, name, holder_id)))
   holder.send(Server.absences.give(berth_id, march_dates(5, 20)))
   dockhand.send(Server.stays.enter(berth_id, visit_of("guest-of-{name}", 8, 12)))
