@@ -9,7 +9,7 @@ import server/verbs { Verbs }
 import ../share/dates
 import ../share/replies { Reply }
 import ./absences
-import ./ledger
+import ./ledger { Declined }
 import ./page { march }
 import ./account { signed_in }
 import ./main { play, settings_in }
@@ -170,7 +170,7 @@ table Voyage.leaving(self) -> Int {
 }
 
 // `told` has what the holder has to read, for each trip whose last word was a refusal.
-fn take_turn(marina: Marina, edit told: Map<Int, Text>, turn: Turn) {
+fn take_turn(marina: Marina, edit told: Map<Int, Declined>, turn: Turn) {
   Marina { ann, manager, a1, .. } = marina
   voyage = match turn {
     :days_pass(count) => return scenarios.wait(24h * count, jumps: 2)
@@ -195,13 +195,7 @@ fn take_turn(marina: Marina, edit told: Map<Int, Text>, turn: Turn) {
       manager.send(Server.returns.grant(Seen.of(asked), asked.clashes.map(_ => none)))
     (:declines(_, reply), some(asked)) => {
       manager.send(Server.returns.decline(Seen.of(asked), reply, ""))
-      wish: Text = match asked.wanted {
-        some(span) =>
-          "to be back on {dates.short(span.to)} instead of {dates.short(trip.nights.to)}"
-        none => "to call off {dates.range(trip.nights)}"
-      }
-
-      told[trip.id] = "The holder asked {wish}. The old dates stand. {reply.words}"
+      told[trip.id] = Declined { id: trip.id, nights: trip.nights, wanted: asked.wanted, reply }
     }
     else => {}
   }
@@ -214,7 +208,7 @@ test "a refusal is on the holder's page for just as long as it's the last word o
   play(() => {
     marina = Marina()
     Marina { ann, a1, .. } = marina
-    var opening = List<Turn>(), told = Map<Int, Text>()
+    var opening = List<Turn>(), told = Map<Int, Declined>()
     for voyage in Voyage.all {
       leaving = voyage.leaving()
       marina.lend_a1(
@@ -229,15 +223,25 @@ test "a refusal is on the holder's page for just as long as it's the last word o
         expect refusal.kind is :invalid
       }
 
-      today = ann.send(Server.ledger.sheet(a1, none, none))?.today else never
-      expected = ann.send(Server.absences.list(a1))
-        .filter(it => today < it.nights.to)
-        .filter_map(it => some("Early return declined. {try told.get(it.id)}"))
-      home = ann.open_tab("/berths/{a1}?month=2026-11")
-      expect home.texts(css(".pinned:not(.waiting)")).sorted() == expected.sorted()
-      home.close()
+      sheet = ann.send(Server.ledger.sheet(a1, none, none)) else never
+      told.retain((_, it) => sheet.today < it.nights.to)
+      expect sheet.declined == told.values().sorted_by(it => it.id)
     }
+
+    home = ann.open_tab("/berths/{a1}?month=2026-11")
+    expect home.texts(css(".pinned:not(.waiting)"))
+      == told.values().sorted_by(it => it.id).map(notice)
   })
+}
+
+fn notice(declined: Declined) -> Text {
+  wish: Text = match declined.wanted {
+    some(span) =>
+      "to be back on {dates.short(span.to)} instead of {dates.short(declined.nights.to)}"
+    none => "to call off {dates.range(declined.nights)}"
+  }
+
+  "Early return declined. The holder asked {wish}. The old dates stand. {declined.reply?.words else never}"
 }
 
 // ## An older book
