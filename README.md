@@ -93,7 +93,7 @@ The proofs are about the server. What the screens show, and what their forms sen
 - What happens with stale screens, lost replies and crashes.
 - The other rules in NOTES.md.
 
-slow/plant_mistakes.py puts mistakes into a copy of the code, and sees that a test or a proof catches each. It takes about half an hour.
+slow/plant_mistakes.py puts mistakes into a copy of the code, and sees that a test or a proof catches each. It takes about twenty minutes.
 
 ## Reading the code
 - In src/, start with entries, page and objections.stet, which are the book and its rules as plain values. credit.stet and paid.stet work out a holder's figures from a page. statements.stet has those for the credit screen, and holder_statements.stet the statement that a holder is given. state.stet saves the book, with access.stet for who may see what, naming.stet for accounts' names (spelling.stet compares them), and writing.stet for the one way to change a page. routes.stet lists the files that the page calls.
