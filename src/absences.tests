@@ -2,9 +2,9 @@ import test_tabs { BrowserTab, css }
 import server/scenarios { anonymous, kill, start, wait }
 import ./berths
 import ./main { play }
-import ./marina { Marina, march_dates, wait_days }
 import ./returns
-import ./page { march, march_nights }
+import ./testing/calendar { march, march_dates, march_nights }
+import ./testing/marina { Marina, dispute, wait_days }
 
 with scenarios
 
@@ -267,7 +267,7 @@ test "a night that a waiting return asks for goes to no other trip, so it can be
     expect ann.send(Server.absences.change(second, march_dates(2, 6))) fails e
       and e.message == refusal
 
-    manager.send(Server.returns.grant(returns.dispute(marina), [none]))
+    manager.send(Server.returns.grant(dispute(marina), [none]))
     expect ann.send(Server.absences.list(a1)).map(it => it.nights)
       == [march_nights(5, 12), march_nights(2, 5)]
   })

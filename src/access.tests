@@ -2,25 +2,25 @@ import calls { Edit, ExportCall, Seen }
 import server/access_test { Customer }
 import server/scenarios { Reply, TestClient, anonymous }
 import server/two_worlds
-import ./account { signed_in }
-import ./berths { berth_for }
-import ./main { play }
-import ./marina { Marina, march_dates, visit_of }
-import ./people { invited }
 import ../share/money { Amount, Fee, Rate }
 import ../share/nights { Span }
-import ./entries { EarlyReturn, Remark }
-import ./page { march, march_nights }
-import ./payments { PayList }
-import ./returns { Clash, Dispute }
 import ./absences { Trip }
-import ./stays { Booking, Visit }
-import ./ledger
+import ./berths
 import ./corrections
+import ./entries { EarlyReturn, Remark }
 import ./harbor
-import ./sample
-import ./payments
 import ./holder_statements
+import ./ledger
+import ./main { play }
+import ./payments { PayList }
+import ./people
+import ./returns { Clash, Dispute }
+import ./sample
+import ./stays { Booking, Visit }
+import ./testing/accounts { invited, signed_in }
+import ./testing/calendar { march, march_dates, march_nights }
+import ./testing/marina { Marina, dispute, visit_of }
+import ./testing/pages { berth_for }
 
 // This finds each export by itself, and fails if one holder can see or change what's another's, or
 // if anyone can use what their role may not.
@@ -91,7 +91,7 @@ test "nothing tells a holder what was typed when their return was declined" with
     Marina { manager, ann, a1, b1, .. } = marina
     marina.enter("Puffin", 8, 12)
     ask_to_return(ann, a1)
-    seen = returns.dispute(marina)
+    seen = dispute(marina)
     _ = worlds.secretly_either(
       owner: manager,
       outsiders: [copy ann],

@@ -2,22 +2,14 @@ import tasks
 import test_tabs { css }
 import server/scenarios
 import ../share/money { Rate }
-import ./account { signed_in }
+import ./account
 import ./main { play }
-import ./margin { newest_note }
-import ./marina { Marina }
-import ./people { id_of, invited }
+import ./people
 import ./roles { Role }
-
-// A berth of 12 × 4 × 2 meters, whose holder is credited €12.00 of each night's €30.00.
-pub fn berth_for(name: Str, holder: Str, account_id: Text?) -> Berth {
-  Berth {
-    name,
-    room: Dimensions { length: 12, beam: 4, draft: 2 },
-    rate: Rate { fee: 30, share: 40 },
-    holder: Holder { name: holder, boat: "{holder}'s boat", account_id },
-  }
-}
+import ./testing/accounts { id_of, invited, signed_in }
+import ./testing/marina { Marina }
+import ./testing/pages { berth_for }
+import ./testing/screens { newest_note }
 
 test "the manager adds a berth, which only its holder then finds" with scenarios, test_tabs {
   play(() => {

@@ -1,18 +1,11 @@
 import test_tabs
 import server/scenarios
-import ./ledger { rows }
 import ./main { play }
-import ./marina { Marina, visit_of }
-import ./page { march }
+import ./testing/calendar { march }
+import ./testing/marina { Marina, change_dates, marina_in_season, visit_of }
+import ./testing/screens { rows }
 
 with scenarios
-
-// Has Dee correct a visitor's dates.
-pub fn change_dates(marina: Marina, boat: Str, from: Int, to: Int, reason: Reason = "Late news") {
-  Booking { berth_id, id, visit, .. } = marina.booking(boat)
-  change = Edit.of(visit, visit_of(boat, from, to))
-  _ = marina.dee.send(Server.corrections.correct(berth_id, id, change, reason))
-}
 
 fn move_to(marina: Marina, boat: Str, day: Int, berth_id: Str) {
   seen = Seen.of(marina.booking(boat))
@@ -139,7 +132,7 @@ test "the manager changes a stay's rate from the berth's page, and its credit fo
 
 test "moving a boat that's already here leaves its past nights where they were" with test_tabs {
   play(() => {
-    marina = ledger.marina_in_season()
+    marina = marina_in_season()
     tab = marina.dee.open_tab("/")
     tab.click("Puffin")
     tab.click("Move")
@@ -152,7 +145,7 @@ test "moving a boat that's already here leaves its past nights where they were" 
 
 test "a correction is still there after a look at where the boat could move" with test_tabs {
   play(() => {
-    marina = ledger.marina_in_season()
+    marina = marina_in_season()
     tab = marina.dee.open_tab("/visitors")
     tab.click("Amend Puffin")
     tab.type("Leaves", "2027-03-09")
@@ -176,7 +169,7 @@ test "each way to amend a stay keeps its own typing while the others are open" w
   ]
 
   play(() => {
-    tab = ledger.marina_in_season().manager.open_tab("/visitors")
+    tab = marina_in_season().manager.open_tab("/visitors")
     tab.click("Amend Puffin")
     for (amendment, field, text) in typing {
       tab.click(amendment)

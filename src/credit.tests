@@ -1,4 +1,5 @@
-import ./page { away, march, march_nights, page_with, visit }
+import ./testing/calendar { march, march_nights }
+import ./testing/pages { away, page_with, visit }
 
 test "a night is earned once it's over, and only within the period" {
   page = page_with([away(1, 1, 20), visit(2, 3, 6), visit(3, 9, 13)])

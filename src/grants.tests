@@ -9,10 +9,11 @@ import ./corrections
 import ./harbor_time { Dates }
 import ./ledger { Sheet }
 import ./main { play }
-import ./margin { newest_note }
-import ./marina { Marina, june_dates, wait_days }
-import ./returns { dispute }
+import ./returns
 import ./stays
+import ./testing/calendar { june_dates }
+import ./testing/marina { Marina, dispute, wait_days }
+import ./testing/screens { newest_note }
 
 with scenarios
 

@@ -3,16 +3,15 @@ import calls { Seen }
 import test_tabs { BrowserTab, css }
 import server/scenarios { TestClient }
 import ./absences
-import ./account { signed_in }
-import ./berths { berth_for }
-import ./ledger { marina_in_season }
-import ./main { play }
-import ./margin { hand_a1_to_bo }
-import ./marina { Marina, march_dates, may_dates, wait_days }
-import ./page { march }
-import ./returns
+import ./berths
 import ./corrections
+import ./main { play }
+import ./returns
 import ./statements
+import ./testing/accounts { signed_in }
+import ./testing/calendar { march, march_dates, may_dates }
+import ./testing/marina { Marina, hand_a1_to_bo, marina_in_season, wait_days }
+import ./testing/pages { berth_for }
 
 with scenarios
 

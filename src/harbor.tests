@@ -1,15 +1,14 @@
 import calls { Seen }
 import test_tabs { css }
 import server/scenarios
-import ./account { signed_in }
-import ./main { play }
-import ./marina { Marina, march_dates, wait_days }
-import ./people { invited }
 import ./absences
-import ./returns
-import ./ledger
-import ./margin
 import ./berths
+import ./main { play }
+import ./testing/accounts { invited, signed_in }
+import ./testing/calendar { march_dates }
+import ./testing/marina { Marina, hand_a1_to_bo, marina_in_season, marina_with_clash, wait_days }
+import ./testing/pages { berth_for }
+import ./testing/screens { describe_boat }
 
 with scenarios
 
@@ -42,8 +41,8 @@ test "the chart draws each visitor over their nights, and lists the day's moveme
 
 test "a new holder isn't due back from the last one's trip" {
   play(() => {
-    marina = ledger.marina_in_season()
-    margin.hand_a1_to_bo(marina)
+    marina = marina_in_season()
+    hand_a1_to_bo(marina)
     expect marina.dee.send(Server.harbor.chart(none, none)).movements.returning == []
   })
 }
@@ -52,11 +51,11 @@ test "a holder is due back exactly when they were away last night, and aren't to
   set_time_limit(2m)
   (back, is_handed_over, leaves_today) = (each(0, 1), each(false, true), each(false, true))
   play(() => {
-    (manager, berth) = (signed_in("manager"), berths.berth_for("A1", "Ann", none))
+    (manager, berth) = (signed_in("manager"), berth_for("A1", "Ann", none))
     a1 = manager.send(Server.berths.add(berth))
     manager.send(Server.absences.give(a1, march_dates(-3, back)))
     if is_handed_over {
-      next = berths.berth_for("A1", "Bo", none).holder
+      next = berth_for("A1", "Bo", none).holder
       manager.send(Server.berths.hand_over(a1, Seen.of(berth.holder), next))
     }
 
@@ -72,7 +71,7 @@ test "picking a free night enters a visitor there" with test_tabs {
     marina = Marina.with_holders_away()
     tab = marina.dee.open_tab("/")
     tab.click("Enter a visitor in B1 on Thu 4 Mar")
-    stays.describe_boat(tab, "Skua")
+    describe_boat(tab, "Skua")
     tab.click("Sign the book")
     expect marina.stays() == ["Skua B1 4–5"] and tab.texts(css(".bar")) == ["Skua"]
   })
@@ -105,7 +104,7 @@ test "an empty book offers the manager a sample season" with test_tabs {
 test "the chart marks the nights that a holder has asked back, and doesn't offer them"
     with test_tabs {
   play(() => {
-    tab = returns.marina_with_clash().dee.open_tab("/")
+    tab = marina_with_clash().dee.open_tab("/")
     expect tab.count(css(".chart .asked-back")) == 16  // from the 3rd to the 18th
     expect tab.count(css(".chart .asked-back a")) == 0
   })

@@ -1,8 +1,7 @@
 import ../share/money { Rate }
-import ./berths { berth_for }
-import ./entries { Signature }
-import ./objections
-import ./page { away, march, march_nights, replay, small_boat, visit }
+import ./page { replay }
+import ./testing/calendar { march, march_nights }
+import ./testing/pages { away, berth_for, notes_for, small_boat, visit }
 
 // These are few, so that changes often meet.
 type Slot = Int where 0 <= it <= 3
@@ -29,19 +28,6 @@ fn Attempt.change(self) -> Change {
     :strike_out(id) => :stay(id, none)
     :split(id, from, length, later_id) => :split(id, march_nights(from, from + length), later_id)
   }
-}
-
-// The notes of a new page that takes each of these changes if it can.
-pub fn notes_for(changes: [Change]) -> List<Note> {
-  signature = Signature { account_id: "max", name: "Max", role: :manager, at: Moment.epoch() }
-  var notes: List<Note> = [Note { signature, change: :berth(berth_for("A1", "Ann", none)) }]
-  for change in changes {
-    if objections.to_change(replay(notes) else never, change) is none {
-      notes.push(Note { signature, change })
-    }
-  }
-
-  notes
 }
 
 test "the notes account for every night's credit, both in the whole margin and in each holder's" (

@@ -1,13 +1,13 @@
 import calls { Seen }
 import test_tabs { BrowserTab, css }
 import server/scenarios
-import ./account { signed_in }
-import ./ledger { rows }
-import ./main { play }
-import ./marina { Marina, june_dates, october, october_dates, wait_days }
-import ./payments { marina_with_a_mistake }
 import ./absences
 import ./corrections
+import ./main { play }
+import ./testing/accounts { signed_in }
+import ./testing/calendar { june_dates, october, october_dates }
+import ./testing/marina { Marina, marina_with_a_mistake, wait_days }
+import ./testing/screens { rows }
 
 with scenarios, test_tabs
 

@@ -7,19 +7,19 @@ import server/saved_state { Tx }
 import server/scenarios
 import server/store
 import ./absences
-import ./account { signed_in }
-import ./berths { berth_for }
 import ./entries { Change, EarlyReturn, Name, Note, Signature }
 import ./ledger
 import ./main { settings_in }
-import ./margin { newest_note }
-import ./marina { march_dates, visit_of }
-import ./page { Page, away, march_nights, replay, visit }
-import ./people { id_of, name_is_taken, rename_as }
+import ./page { Page, replay }
 import ./returns
 import ./roles { Role }
 import ./state
 import ./stays
+import ./testing/accounts { id_of, name_is_taken, rename_as, signed_in }
+import ./testing/calendar { march_dates, march_nights }
+import ./testing/marina { visit_of }
+import ./testing/pages { away, berth_for, visit }
+import ./testing/screens { newest_note }
 
 with scenarios
 

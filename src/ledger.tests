@@ -1,34 +1,9 @@
-import calls { Edit }
-import test_tabs { BrowserTab, css }
+import test_tabs { css }
 import server/scenarios
-import ../share/money { Rate }
-import ./corrections { change_dates }
-import ./entries { Berth }
-import ./main { play, play_in }
-import ./marina { Marina, wait_days }
-import ./berths
 import ./harbor
-
-// Each row of the tables inside `within`, with bars between the cells that aren't empty.
-pub fn rows(tab: BrowserTab, within: Str) -> List<Text> {
-  cells = tab.texts(css("{within} tbody tr > *"))
-  width = tab.count(css("{within} thead th"))
-  List.filled_by(cells.size / width, row => {
-    cells[row * width..(row + 1) * width].filter(text => not text.is_blank()).join(" | ")
-  })
-}
-
-// It's the 4th. Puffin came on the 2nd at €30.00 and 40%, and Skua will come at €32.50 and 35%.
-pub fn marina_in_season() -> Marina {
-  marina = Marina.with_holders_away()
-  marina.enter("Puffin", 2, 5)
-  berth = marina.manager.send(Server.berths.particulars(marina.a1))
-  dearer = Berth { ..berth, rate: Rate { fee: 32.50, share: 35 } }
-  _ = marina.manager.send(Server.berths.update(marina.a1, Edit.of(berth, dearer)))
-  marina.enter("Skua", 18, 20)
-  wait_days(3)
-  marina
-}
+import ./main { play, play_in }
+import ./testing/marina { Marina, change_dates, marina_in_season }
+import ./testing/screens { rows }
 
 test "a holder reads each night and its credit, without the visitors' names"
     with scenarios, test_tabs {

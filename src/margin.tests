@@ -1,22 +1,19 @@
 import calls { Edit, Seen }
-import test_tabs { BrowserTab, css }
+import test_tabs { css }
 import server/scenarios
-import ./account { signed_in }
-import ./corrections { change_dates }
-import ./entries { Berth }
-import ./ledger { marina_in_season }
-import ./main { play }
-import ./marina { Marina, march_dates }
-import ./page { away, visit }
-import ./stays { Visit }
 import ./absences
 import ./berths
+import ./corrections
+import ./entries { Berth }
+import ./ledger
+import ./main { play }
 import ./people
-
-// The parts of the newest note that's showing.
-pub fn newest_note(tab: BrowserTab) -> List<Text> {
-  tab.texts(css(".margin li:first-child .note > *, .margin li:first-child .moved"))
-}
+import ./stays { Visit }
+import ./testing/accounts { signed_in }
+import ./testing/calendar { march_dates }
+import ./testing/marina { Marina, change_dates, hand_a1_to_bo, marina_in_season }
+import ./testing/pages { away, berth_for, notes_for, visit }
+import ./testing/screens { newest_note, rows }
 
 test "a correction says who made it, when, what stood before, and how it moved the credit"
     with scenarios, test_tabs {
@@ -57,8 +54,7 @@ test "picking a night leaves just the notes that explain its credit" with scenar
     expect tab.texts(css(".margin strong"))
       == ["Visitor entered", "Visitor corrected", "Visitor entered", "Dates away given"]
     expect tab.texts(css(".margin .moved")) == ["+€11.38", "−€12.00", "+€12.00"]
-    expect ledger.rows(tab, ".nights")[2]
-      == "Wed 3 Mar | Lent to a visitor | €32.50 | €11.38 | 3, 6, 7"
+    expect rows(tab, ".nights")[2] == "Wed 3 Mar | Lent to a visitor | €32.50 | €11.38 | 3, 6, 7"
 
     // A boat doesn't have the night of the day that it leaves.
     tab.click("Sat 6 Mar")
@@ -133,10 +129,10 @@ test "a new holder reads a correction only as far as it touches their own nights
 
 // The routes refuse dates away that are out of turn like these, but an older book may have them.
 test "a former holder's nights are left out even from the middle of a stay" {
-  notes = history.notes_for([
+  notes = notes_for([
     away(2, 1, 4),
     visit(3, 2, 4),
-    :handover(berths.berth_for("A1", "Bo", none).holder),
+    :handover(berth_for("A1", "Bo", none).holder),
     away(5, -2, 1, tenure: 1),
     away(6, 4, 5, tenure: 1),
     away(7, 5, 10, tenure: 1),
@@ -147,23 +143,13 @@ test "a former holder's nights are left out even from the middle of a stay" {
     and nights_text(stay.nights) == "28 Feb – 1 Mar 2027 and 4–6 Mar 2027, 3 nights"
 }
 
-// For a marina in season. Ann is left with the two nights that she has lent so far.
-pub fn hand_a1_to_bo(marina: Marina) {
-  change_dates(marina, "Puffin", 2, 4)
-  marina.dee.send(Server.corrections.strike_out(Seen.of(marina.booking("Skua")), "Not coming"))
-  _ = marina.ann.send(Server.absences.change(Seen.of(marina.trip()), march_dates(1, 4)))
-  from = marina.manager.send(Server.berths.particulars(marina.a1)).holder
-  to = marina.manager.send(Server.berths.particulars(marina.b1)).holder
-  marina.manager.send(Server.berths.hand_over(marina.a1, Seen.of(from), to))
-}
-
 test "an old note still says who the holder signed in as, after a new name or a withdrawal"
     with scenarios {
   play(() => {
     manager = signed_in("manager")
     manager.send(Server.people.invite("Cy", "cy@example.com", :holder))
     cy_id = manager.send(Server.people.list()).last()?.id else never
-    c1 = manager.send(Server.berths.add(berths.berth_for("C1", "Cy", cy_id)))
+    c1 = manager.send(Server.berths.add(berth_for("C1", "Cy", cy_id)))
     if each(true, false) {
       _ = manager.send(Server.people.rename(cy_id, Edit.of("Cy", "Di")))
     } else {
@@ -180,10 +166,10 @@ test "the margin shows a change of account, even to one of the same name" with s
     manager = signed_in("manager")
     manager.send(Server.people.invite("ann", "ann@example.com", :holder))
     ann_id = manager.send(Server.people.list()).last()?.id else never
-    a1 = manager.send(Server.berths.add(berths.berth_for("A1", "Ann", ann_id)))
+    a1 = manager.send(Server.berths.add(berth_for("A1", "Ann", ann_id)))
     manager.send(Server.people.withdraw(ann_id))
     manager.send(Server.people.invite("ann", "another-ann@example.com", :holder))
-    namesake = berths.berth_for("A1", "Ann", manager.send(Server.people.list()).last()?.id)
+    namesake = berth_for("A1", "Ann", manager.send(Server.people.list()).last()?.id)
     change = Edit.of(manager.send(Server.berths.particulars(a1)), namesake)
     _ = manager.send(Server.berths.update(a1, change))
     sheet = manager.send(Server.ledger.sheet(a1, none, none)) else never
@@ -230,7 +216,7 @@ test "the margin strikes out one line for any particular that changes" (particul
     other_name = if particular is :namesake { "Ann" } else { "Bo" }
     manager.send(Server.people.invite("Ann", "ann@example.com", :holder))
     ann_id = manager.send(Server.people.list()).last()?.id else never
-    was = berths.berth_for("A1", "Ann", ann_id)
+    was = berth_for("A1", "Ann", ann_id)
     a1 = manager.send(Server.berths.add(was))
     if particular is :namesake { manager.send(Server.people.withdraw(ann_id)) }
     manager.send(Server.people.invite(other_name, "other@example.com", :holder))

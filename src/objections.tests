@@ -1,5 +1,6 @@
 import ./entries { Berth, EarlyReturn }
-import ./page { away, march, march_nights, page_with, small_boat, visit }
+import ./testing/calendar { march, march_nights }
+import ./testing/pages { away, page_with, small_boat, visit }
 
 test "a boat that's exactly the berth's size fits, and a centimeter more doesn't" {
   page = page_with([away(1, 5, 10)])

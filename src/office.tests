@@ -3,15 +3,16 @@ import calls { CallError, Edit, Seen }
 import time
 import server/scenarios { TestClient }
 import ../share/nights
-import ./account { signed_in }
-import ./berths { berth_for }
+import ./berths
 import ./entries { Berth }
 import ./harbor { Chart }
 import ./ledger { Sheet }
 import ./main { play }
-import ./page { march }
 import ./people
 import ./roles { Role }
+import ./testing/accounts { signed_in }
+import ./testing/calendar { march }
+import ./testing/pages { berth_for }
 
 // These are few, so that the chores often meet.
 type Who = ann | bo

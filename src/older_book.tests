@@ -4,13 +4,13 @@ import server/rules
 import server/saved_state
 import server/scenarios
 import server/store
-import ./account { signed_in }
 import ./entries { Absence, Berth, EarlyReturn, Holder, Note, Stay }
-import ./history { notes_for }
-import ./ledger { rows }
 import ./main { settings_in }
-import ./page { away, replay, visit }
+import ./page { replay }
 import ./state
+import ./testing/accounts { signed_in }
+import ./testing/pages { away, notes_for, visit }
+import ./testing/screens { rows }
 
 data OlderPage {
   berth: Berth,

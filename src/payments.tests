@@ -2,25 +2,19 @@ import calls { Seen }
 import tasks
 import test_tabs { css }
 import time
-import server/scenarios { TestClient }
+import server/scenarios
 import ../share/money { Settlement }
-import ./account { signed_in }
-import ./main { play, play_in }
-import ./margin { newest_note }
-import ./marina { Marina, wait_days, june_dates, october, october_dates }
-import ./ledger { rows }
-import ./people
-import ./corrections
 import ./absences
+import ./corrections
 import ./holder_statements
+import ./ledger
+import ./main { play, play_in }
+import ./testing/accounts { invited, signed_in }
+import ./testing/calendar { june_dates, october, october_dates }
+import ./testing/marina { Marina, marina_with_a_mistake, standing, wait_days }
+import ./testing/screens { money_notes, newest_note, rows, statement_rows, wrong_day }
 
 with scenarios
-
-// What A1's page says of its present holder.
-pub fn standing(marina: Marina, reader: TestClient) -> Settlement {
-  summary = reader.send(Server.ledger.sheet(marina.a1, none, none))?.summary else never
-  Settlement { earned: summary.balance.earned, paid: summary.paid }
-}
 
 test "a holder is paid from one cent up to what's left, and only by the manager" {
   play(() => {
@@ -85,7 +79,7 @@ test "late news leaves a holder overpaid, and up to that much can be refunded" {
 test "two managers at once can't pay more than is left between them" {
   play(() => {
     marina = Marina.in_october()
-    managers = [copy marina.manager, people.invited("max", :manager).0]
+    managers = [copy marina.manager, invited("max", :manager).0]
     paying = Server.payments.record(marina.a1, 0, 2027, :payment, 70, october(1), "")
     simulate(only: [], () => {
       statuses = tasks.map_index(2, i => managers[i].post_call(paying).status())
@@ -245,14 +239,7 @@ test "a former holder who had a payment stays listed, though they've earned noth
 
 // ## The day
 
-pub const wrong_day = "Choose a day from 1 Jan 2027 up to today."
-
 fn date(text: Str) -> time.Date { time.Date.parse(text) else never }
-
-// The payments and refunds on a holder's statement for 2027.
-pub fn statement_rows(holder: TestClient, berth_id: Str) -> List<Text> {
-  rows(holder.open_tab("/berths/{berth_id}/holders/0/statements/2027"), ".transfers")
-}
 
 test "the form starts with today, and the statement goes by the days that were chosen"
     with test_tabs {
@@ -348,16 +335,6 @@ test "a refund's day doesn't change how much it can be, and one day's entries go
     ]
     expect standing(marina, marina.ann) == Settlement { earned: 96, paid: 96 }
   })
-}
-
-// Each note about money in one month of A1's margin, newest first and without its signature.
-pub fn money_notes(marina: Marina, reader: TestClient, month: Str) -> List<Text> {
-  tab = reader.open_tab("/berths/{marina.a1}?month={month}")
-  List
-    .filled_by(tab.count(css(".margin li")), i => {
-      tab.texts(css(".margin li:nth-child({i + 1}) .note > :not(small)")).join(" | ")
-    })
-    .filter(it => it.contains("€") and it.contains(", for "))
 }
 
 test "a payment's note is under the month that it was paid in, and signed when it was written"
@@ -512,20 +489,6 @@ test "a refund that's struck out is marked too, but not on a day when it still c
   })
 }
 
-// Ann is paid €50 on the 2nd and €70 on the 3rd, and the €50 is struck out on the 4th. It's the
-// 6th.
-pub fn marina_with_a_mistake() -> Marina {
-  marina = Marina.in_october()
-  wait_days(1)
-  marina.pay_ann(50)
-  wait_days(1)
-  marina.pay_ann(70)
-  wait_days(1)
-  marina.strike_out_note(4)
-  wait_days(2)
-  marina
-}
-
 test "turned back, Paid is as it stood at each day's close, and isn't a change to credit"
     with test_tabs {
   play(() => {
@@ -557,7 +520,7 @@ fn transfers(marina: Marina) -> List<Text> {
 test "a list that has changed pays nobody, and of two managers who sign at once one is refused" {
   play(() => {
     marina = Marina.in_october()
-    managers = [copy marina.manager, people.invited("max", :manager).0]
+    managers = [copy marina.manager, invited("max", :manager).0]
     stale = marina.manager.send(Server.payments.list(2027))
     expect stale.payees.map(it => "{it.holder} {it.amount}") == ["Ann 120.00", "Bo 100.00"]
     marina.correct("Tern", june_dates(4, 7))

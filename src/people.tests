@@ -1,27 +1,15 @@
 import calls { Edit }
 import tasks
 import test_tabs { css }
-import server/scenarios { TestClient, anonymous, checkpoint }
-import ./account { mailed_code, signed_in }
+import server/scenarios { anonymous, checkpoint }
+import ./absences
+import ./account
 import ./main { play }
-import ./marina { Marina, march_dates }
 import ./people
 import ./reset
-import ./roles { Role }
-import ./absences
-
-// Returns someone whom the manager has invited, and their account's id.
-pub fn invited(name: Str, role: Role = :holder) -> (TestClient, Text) {
-  (manager, since) = (signed_in("manager"), checkpoint())
-  manager.send(Server.people.invite(name, "{name}@example.com", role))
-  anonymous().send(Server.reset.set_password(mailed_code(name, since), "a-password"))
-  (signed_in(name), id_of(manager, name))
-}
-
-pub fn id_of(staff: TestClient, name: Str) -> Text {
-  everyone = staff.send(Server.people.list())
-  copy (everyone.first_where(it => it.email == "{name}@example.com") else panic("not listed")).id
-}
+import ./testing/accounts { id_of, invited, mailed_code, name_is_taken, rename_as, signed_in }
+import ./testing/calendar { march_dates }
+import ./testing/marina { Marina }
 
 test "the manager invites a dockhand, changes their role, and disables them"
     with scenarios, test_tabs {
@@ -81,13 +69,6 @@ test "a new name signs new notes, and leaves the old ones as they were" with sce
 }
 
 // ## Names
-
-pub const name_is_taken = "Another account has that name, or has had it. Choose another."
-
-pub fn rename_as(manager: TestClient, id: Str, name: Name) {
-  was = manager.send(Server.people.list()).first_where(it => it.id == id)?.name else never
-  _ = manager.send(Server.people.rename(id, Edit.of(was, name)))
-}
 
 test "a name that one account has had goes to no other, however it's spelled" with scenarios {
   play(() => {

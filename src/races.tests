@@ -4,13 +4,15 @@ import calls { Edit, Seen }
 import tasks
 import server/scenarios
 import ./absences { Trip }
-import ./berths { berth_for }
+import ./berths
 import ./corrections
 import ./ledger
 import ./main { play }
-import ./marina { Marina, march_dates, visit_of }
 import ./returns { Dispute }
 import ./stays { Booking }
+import ./testing/calendar { march_dates }
+import ./testing/marina { Marina, visit_of }
+import ./testing/pages { berth_for }
 
 type Move =
   | enters(Start)

@@ -1,16 +1,16 @@
 // Correcting the day of a payment or a refund.
 import tasks
-import test_tabs { BrowserTab, css }
+import test_tabs { css }
 import server/scenarios
 import ../share/money { Amount, Money, Settlement }
 import ./holder_statements
 import ./ledger
 import ./main { play }
-import ./margin { newest_note }
-import ./people
-import ./marina { Marina, june_dates, october, wait_days }
-import ./payments { money_notes, standing, statement_rows, wrong_day }
 import ./statements { Reckoning }
+import ./testing/accounts { invited }
+import ./testing/calendar { june_dates, october }
+import ./testing/marina { Marina, standing, wait_days }
+import ./testing/screens { correct_by_form, money_notes, newest_note, statement_rows, wrong_day }
 
 with scenarios, test_tabs
 
@@ -20,13 +20,6 @@ fn marina_with_overpayment() -> Marina {
   marina.pay_ann(120, paid_on: october(1))
   marina.correct("Puffin", june_dates(1, 9))
   marina
-}
-
-pub fn correct_by_form(office: BrowserTab, number: Int, day: Str) {
-  office.click("Correct the day of note {number}")
-  office.type("Paid on", day)
-  office.type("Why", "Bank slip")
-  office.click("Sign the book")
 }
 
 test "an overpayment is still there once its day has been put right" {
@@ -161,7 +154,7 @@ test "a day can be corrected again from its correction, which is then marked too
 test "of two managers who correct one day at once, the second is told" {
   play(() => {
     marina = marina_with_overpayment()
-    managers = [copy marina.manager, people.invited("max", :manager).0]
+    managers = [copy marina.manager, invited("max", :manager).0]
     simulate(only: [], () => {
       replies = tasks.map_index(
         2,

@@ -4,21 +4,21 @@ import test_tabs { css }
 import server/backend
 import server/http
 import server/saved_state
-import server/scenarios { TestClient }
+import server/scenarios
 import server/verbs { Verbs }
 import ../share/dates
 import ../share/replies { Reply }
 import ./absences
 import ./ledger { Declined }
-import ./page { march }
-import ./account { signed_in }
 import ./main { play, settings_in }
-import ./margin { newest_note }
-import ./marina { Marina, june_dates, march_dates, visit_of, wait_days }
-import ./returns { dispute, marina_with_clash }
+import ./returns
 import ./routes
 import ./state { database }
 import ./stays
+import ./testing/accounts { signed_in }
+import ./testing/calendar { june_dates, march, march_dates }
+import ./testing/marina { Marina, dispute, marina_with_clash, visit_of, wait_days }
+import ./testing/screens { newest_note }
 
 with scenarios
 

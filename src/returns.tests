@@ -2,29 +2,18 @@ import tasks
 import test_tabs { css }
 import server/scenarios
 import ./absences { Outcome }
+import ./berths
 import ./entries { EarlyReturn }
 import ./main { play }
-import ./marina { Marina, march_dates, october_dates, visit_of, wait_days }
-import ./page { march_nights }
 import ./stays
-import ./berths
+import ./testing/calendar { march_dates, march_nights, october_dates }
+import ./testing/marina { Marina, change_dates, dispute, marina_with_clash, visit_of, wait_days }
+import ./testing/pages { berth_for }
 
 with scenarios
 
 fn come_back(marina: Marina, day: Int) -> Outcome {
   marina.ann.send(Server.absences.change(Seen.of(marina.trip()), march_dates(1, day)))
-}
-
-// Puffin has Ann's berth from the 2nd to the 9th, and Ann wants it back on the 3rd.
-pub fn marina_with_clash() -> Marina {
-  marina = Marina.with_holders_away()
-  marina.enter("Puffin", 2, 9)
-  expect come_back(marina, 3) == :waits_for_manager
-  marina
-}
-
-pub fn dispute(marina: Marina) -> Seen<Dispute> {
-  Seen.of(marina.manager.send(Server.returns.waiting())[0].dispute)
 }
 
 test "an early return that clashes waits, and leaves both entries as they were" {
@@ -71,7 +60,7 @@ test "a late answer can't take away nights that were really lent" {
     wait_days(3)
     expect marina.manager.send(Server.returns.grant(dispute(marina), [none])) fails e
       and e.message.contains("Wed 3 Mar has passed")
-    corrections.change_dates(marina, "Puffin", 2, 3)
+    change_dates(marina, "Puffin", 2, 3)
     marina.manager.send(Server.returns.grant(dispute(marina), []))
     expect marina.trip().nights == march_nights(1, 3)
   })
@@ -90,7 +79,7 @@ test "an answer is refused if the stay has changed, or the return was withdrawn"
   play(() => {
     marina = marina_with_clash()
     granting = Server.returns.grant(dispute(marina), [none])
-    corrections.change_dates(marina, "Puffin", 2, 6)
+    change_dates(marina, "Puffin", 2, 6)
     expect marina.manager.send(granting) fails e and e.code == "changed_elsewhere"
     marina.ann.send(Server.absences.withdraw_return(Seen.of(marina.trip())))
     expect marina.manager.send(granting) fails e and e.message.contains("answered or withdrawn")
@@ -230,7 +219,7 @@ test "the screen says how many berths could take each stay, with its list unopen
     bo.send(Server.absences.give(b1, october_dates(14, 18)))
     expect scenarios.becomes_true(15s, () => office.texts(says) == ["1 berth could take Skua."])
 
-    c1 = manager.send(Server.berths.add(berths.berth_for("C1", "Cy", none)))
+    c1 = manager.send(Server.berths.add(berth_for("C1", "Cy", none)))
     manager.send(Server.absences.give(c1, october_dates(14, 16)))
     expect scenarios.becomes_true(15s, () => office.texts(says) == ["2 berths could take Skua."])
 

@@ -1,10 +1,9 @@
 import server/scenarios
-import ./account { signed_in }
-import ./main { play }
-import ./marina { Marina }
-import ./people { invited }
 import ./berths
+import ./main { play }
 import ./returns
+import ./testing/accounts { invited, signed_in }
+import ./testing/marina { Marina }
 
 with scenarios
 

@@ -13,13 +13,14 @@ import ./entries { Berth, Direction }
 import ./holder_statements
 import ./ledger { Sheet }
 import ./main { play_in }
-import ./marina { Marina, march_dates }
-import ./page { march }
 import ./payments
+import ./people
 import ./returns
 import ./statements
 import ./stays { Booking, Visit }
-import ./people
+import ./testing/calendar { march, march_dates }
+import ./testing/marina { Marina }
+import ./testing/pages { berth_for }
 
 // Alaska's clocks go forward early on the 3rd here, so that one day is an hour short.
 table Place  | setting: Str               | hours_ahead: Int | from_the_3rd: Int {
@@ -356,7 +357,7 @@ fn hand_over(marina: Marina, edit tally: Tally) {
   name = if tally.handover_days.size % 2 == 0 { "bo" } else { "ann" }
   account_id = manager.send(Server.people.list()).first_where(it => it.name == name)?.id
   from = manager.send(Server.berths.particulars(a1)).holder
-  to = berths.berth_for("A1", name, account_id).holder
+  to = berth_for("A1", name, account_id).holder
   manager.send(Server.berths.hand_over(a1, Seen.of(from), to))
   tally.handover_days.push(tally.today)
   tally.holder(marina).send(Server.absences.give(a1, march_dates(tally.today, 20)))

@@ -1,9 +1,10 @@
 // These tests break each rule on purpose. The mutations never do, so nothing else would notice if a
 // rule were weakened or removed.
 import ../share/sizes { Dimensions }
-import ./berths { berth_for }
 import ./entries { Direction, EarlyReturn, Transfer }
-import ./page { away, march, march_nights, small_boat, visit }
+import ./page
+import ./testing/calendar { march, march_nights }
+import ./testing/pages { away, berth_for, small_boat, visit }
 
 fn by(id: Str, role: Role) -> Signature {
   Signature { account_id: id, name: id, role, at: Moment.epoch() }

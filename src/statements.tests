@@ -1,13 +1,15 @@
 import calls { Seen }
 import test_tabs { css }
 import server/scenarios
-import ./corrections { change_dates }
-import ./ledger { marina_in_season, rows }
-import ./main { play }
-import ./marina { Marina, march_dates, visit_of, wait_days }
-import ./page { march }
-import ./stays
 import ./absences
+import ./corrections
+import ./main { play }
+import ./stays
+import ./testing/calendar { march, march_dates }
+import ./testing/marina {
+  Marina, change_dates, hand_a1_to_bo, marina_in_season, visit_of, wait_days,
+}
+import ./testing/screens { rows }
 
 with scenarios
 
@@ -60,7 +62,7 @@ test "the manager sees which later notes moved a holder's credit, and they add u
 test "credit stays with the holder who earned it when a berth changes hands" with test_tabs {
   play(() => {
     marina = marina_in_season()
-    margin.hand_a1_to_bo(marina)
+    hand_a1_to_bo(marina)
     tab = marina.manager.open_tab("/credit")
     expect rows(tab, ".holders")[..2] == [
       "Ann (former) | A1 | 2 | €24.00 | €0.00 | €24.00 | €0.00 | €0.00 | Statement Pay",
@@ -86,7 +88,7 @@ test "a stay over New Year is credited to each year by its nights" {
 test "late news about a former holder's time is credited to them" with test_tabs {
   play(() => {
     marina = marina_in_season()
-    margin.hand_a1_to_bo(marina)
+    hand_a1_to_bo(marina)
     tab = marina.manager.open_tab("/berths/{marina.a1}")
     tab.click("Give dates away")
     tab.type("Whose dates", "Ann (former)")

@@ -6,9 +6,11 @@ import server/scenarios
 import ./berths
 import ./entries { Berth }
 import ./main { play }
-import ./marina { Marina, march_dates, visit_of, wait_days }
-import ./page { small_boat }
-import ./people { invited }
+import ./testing/accounts { invited }
+import ./testing/calendar { march_dates }
+import ./testing/marina { Marina, visit_of, wait_days }
+import ./testing/pages { small_boat }
+import ./testing/screens { describe_boat }
 
 with scenarios
 
@@ -156,14 +158,6 @@ test "a berth is looked for with one run of nights or two" {
 }
 
 // ## Through the page
-
-pub fn describe_boat(tab: BrowserTab, boat: Str) {
-  tab.type("Boat", boat)
-  tab.type("Skipper", "Sam Roe")
-  tab.type("Length (m)", "10")
-  tab.type("Beam (m)", "3.5")
-  tab.type("Draft (m)", "1.8")
-}
 
 fn arrival_form(marina: Marina) -> BrowserTab {
   tab = marina.dee.open_tab("/visitors/new")

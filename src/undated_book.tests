@@ -5,15 +5,14 @@ import server/saved_state
 import server/scenarios
 import server/store
 import ../share/money { Amount }
-import ./account { signed_in }
 import ./entries { Absence, Berth, Direction, Signature, Stay }
-import ./history { notes_for }
-import ./ledger { rows }
 import ./main { settings_in }
-import ./marina { october }
-import ./page { away, replay, visit }
-import ./redating { correct_by_form }
+import ./page { replay }
 import ./state
+import ./testing/accounts { signed_in }
+import ./testing/calendar { october }
+import ./testing/pages { away, notes_for, visit }
+import ./testing/screens { correct_by_form, rows }
 
 data UndatedTransfer { tenure: Int, year: Int, direction: Direction, amount: Amount, day: Int }
 data UndatedRecorded { id: Int, transfer: UndatedTransfer, is_struck_out: Bool = false }

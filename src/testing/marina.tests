@@ -3,18 +3,19 @@
 import calls { Edit, ExportCall, Seen }
 import time
 import server/scenarios { TestClient, wait }
-import ../share/money { Amount, Rate }
-import ../share/nights
-import ./absences { Trip }
-import ./account { signed_in }
-import ./berths { berth_for }
-import ./entries { Berth, Remark }
-import ./harbor_time { Dates }
-import ./page { march, small_boat }
-import ./people { invited }
-import ./stays { Booking, Visit }
-import ./corrections
-import ./payments
+import ../../share/money { Amount, Rate, Settlement }
+import ../absences { Trip }
+import ../berths
+import ../corrections { Reason }
+import ../entries { Berth, Remark }
+import ../harbor_time { Dates }
+import ../ledger
+import ../payments
+import ../returns { Dispute }
+import ../stays { Booking, Visit }
+import ./accounts { invited, signed_in }
+import ./calendar { june_dates, march_dates }
+import ./pages { berth_for, small_boat }
 
 // Ann holds berth A1 and Bo holds B1. Dee is a dockhand.
 pub data Marina {
@@ -31,10 +32,6 @@ pub fn Marina.new() -> Marina {
   a1 = manager.send(Server.berths.add(berth_for("A1", "Ann", ann_id)))
   b1 = manager.send(Server.berths.add(berth_for("B1", "Bo", bo_id)))
   Marina { manager, dee: invited("dee", :dockhand).0, ann, bo, a1, b1 }
-}
-
-pub fn march_dates(from: Int, to: Int) -> Dates {
-  Dates { from: nights.date(march(from)), to: nights.date(march(to)) }
 }
 
 pub fn wait_days(count: Int) { wait(24h * count) }
@@ -72,10 +69,48 @@ pub fn Marina.stays(self) -> List<Text> {
   })
 }
 
-// ## In May and June
+// It's the 4th. Puffin came on the 2nd at €30.00 and 40%, and Skua will come at €32.50 and 35%.
+pub fn marina_in_season() -> Marina {
+  marina = Marina.with_holders_away()
+  marina.enter("Puffin", 2, 5)
+  berth = marina.manager.send(Server.berths.particulars(marina.a1))
+  dearer = Berth { ..berth, rate: Rate { fee: 32.50, share: 35 } }
+  _ = marina.manager.send(Server.berths.update(marina.a1, Edit.of(berth, dearer)))
+  marina.enter("Skua", 18, 20)
+  wait_days(3)
+  marina
+}
 
-pub fn may_dates(from: Int, to: Int) -> Dates { march_dates(61 + from, 61 + to) }
-pub fn june_dates(from: Int, to: Int) -> Dates { may_dates(31 + from, 31 + to) }
+// For a marina in season. Ann is left with the two nights that she has lent so far.
+pub fn hand_a1_to_bo(marina: Marina) {
+  change_dates(marina, "Puffin", 2, 4)
+  marina.dee.send(Server.corrections.strike_out(Seen.of(marina.booking("Skua")), "Not coming"))
+  _ = marina.ann.send(Server.absences.change(Seen.of(marina.trip()), march_dates(1, 4)))
+  from = marina.manager.send(Server.berths.particulars(marina.a1)).holder
+  to = marina.manager.send(Server.berths.particulars(marina.b1)).holder
+  marina.manager.send(Server.berths.hand_over(marina.a1, Seen.of(from), to))
+}
+
+// Has Dee correct a visitor's dates.
+pub fn change_dates(marina: Marina, boat: Str, from: Int, to: Int, reason: Reason = "Late news") {
+  Booking { berth_id, id, visit, .. } = marina.booking(boat)
+  change = Edit.of(visit, visit_of(boat, from, to))
+  _ = marina.dee.send(Server.corrections.correct(berth_id, id, change, reason))
+}
+
+// Puffin has Ann's berth from the 2nd to the 9th, and Ann wants it back on the 3rd.
+pub fn marina_with_clash() -> Marina {
+  marina = Marina.with_holders_away()
+  marina.enter("Puffin", 2, 9)
+  marina.ask_for(march_dates(1, 3))
+  marina
+}
+
+pub fn dispute(marina: Marina) -> Seen<Dispute> {
+  Seen.of(marina.manager.send(Server.returns.waiting())[0].dispute)
+}
+
+// ## In May and June
 
 // It's the 20th. A1 is €30 a night at 40%, and B1 is €50 at 50%.
 pub fn Marina.in_may() -> Marina {
@@ -107,9 +142,6 @@ pub fn Marina.ask_for(self, wanted: Dates?) {
 }
 
 // ## In the autumn
-
-// 0 is the last day of September, and 93 is the first of January.
-pub fn october_dates(from: Int, to: Int) -> Dates { march_dates(214 + from, 214 + to) }
 
 // It's 1 October. Ann has earned €120 from Puffin in June, and Bo €100 from Tern.
 pub fn Marina.in_october() -> Marina {
@@ -146,8 +178,6 @@ pub fn Marina.on_6_october() -> Marina {
   marina
 }
 
-pub fn october(day: Int) -> time.Date { nights.date(march(214 + day)) }
-
 // Without a day, these use the one that the form starts with.
 pub fn Marina.pay_ann(self, amount: Amount, remark: Remark = "", paid_on: time.Date? = none) {
   day = paid_on else @manager.send(Server.payments.starting_day())
@@ -166,4 +196,24 @@ pub fn Marina.redating(self, number: Int, was: time.Date, day: time.Date) -> Exp
 // The notes that `in_october` writes on A1's page are 1 to 3.
 pub fn Marina.strike_out_note(self, number: Int) {
   @manager.send(Server.payments.strike_out(@a1, number, "Wrong cheque"))
+}
+
+// What A1's page says of its present holder.
+pub fn standing(marina: Marina, reader: TestClient) -> Settlement {
+  summary = reader.send(Server.ledger.sheet(marina.a1, none, none))?.summary else never
+  Settlement { earned: summary.balance.earned, paid: summary.paid }
+}
+
+// Ann is paid €50 on the 2nd and €70 on the 3rd, and the €50 is struck out on the 4th. It's the
+// 6th.
+pub fn marina_with_a_mistake() -> Marina {
+  marina = Marina.in_october()
+  wait_days(1)
+  marina.pay_ann(50)
+  wait_days(1)
+  marina.pay_ann(70)
+  wait_days(1)
+  marina.strike_out_note(4)
+  wait_days(2)
+  marina
 }
