@@ -4,7 +4,7 @@ import ./berths
 import ./main { play }
 import ./returns
 import ./testing/calendar { march, march_dates, march_nights }
-import ./testing/marina { Marina, dispute, wait_days }
+import ./testing/marina { Marina, wait_days }
 
 with scenarios
 
@@ -267,7 +267,7 @@ test "a night that a waiting return asks for goes to no other trip, so it can be
     expect ann.send(Server.absences.change(second, march_dates(2, 6))) fails e
       and e.message == refusal
 
-    manager.send(Server.returns.grant(dispute(marina), [none]))
+    manager.send(Server.returns.grant(marina.dispute(), [none]))
     expect ann.send(Server.absences.list(a1)).map(it => it.nights)
       == [march_nights(5, 12), march_nights(2, 5)]
   })

@@ -17,9 +17,9 @@ import ./people
 import ./returns { Clash, Dispute }
 import ./sample
 import ./stays { Booking, Visit }
-import ./testing/accounts { invited, signed_in }
+import ./testing/accounts { id_of, invited, signed_in }
 import ./testing/calendar { march, march_dates, march_nights }
-import ./testing/marina { Marina, dispute, visit_of }
+import ./testing/marina { Marina, visit_of }
 import ./testing/pages { berth_for }
 
 // This finds each export by itself, and fails if one holder can see or change what's another's, or
@@ -91,7 +91,7 @@ test "nothing tells a holder what was typed when their return was declined" with
     Marina { manager, ann, a1, b1, .. } = marina
     marina.enter("Puffin", 8, 12)
     ask_to_return(ann, a1)
-    seen = dispute(marina)
+    seen = marina.dispute()
     _ = worlds.secretly_either(
       owner: manager,
       outsiders: [copy ann],
@@ -193,11 +193,7 @@ test "nothing tells a new holder which nights the last one lent, or for how much
     Marina { manager, bo, a1, b1, .. } = marina
     manager.send(Server.absences.give(a1, march_dates(-9, 1)))
     marina.enter("Auk", -9, -7)
-    (from, to) = (
-      manager.send(Server.berths.particulars(a1)).holder,
-      manager.send(Server.berths.particulars(b1)).holder,
-    )
-    manager.send(Server.berths.hand_over(a1, Seen.of(from), to))
+    marina.hand_a1_to("Bo", account_id: id_of(manager, "bo"))
     bo.send(Server.absences.give(a1, march_dates(1, 20)))
     _ = worlds.secretly_either(
       owner: manager,
@@ -257,7 +253,8 @@ test "nothing tells a dockhand or a new holder what the last one was paid" with 
   two_worlds.run(play, worlds => {
     marina = marina_with_credit()
     Marina { manager, dee, a1, .. } = marina
-    cy = marina.hand_a1_to_cy()
+    (cy, cy_id) = invited("cy")
+    marina.hand_a1_to("Cy", account_id: cy_id)
     _ = worlds.secretly_either(
       owner: manager,
       outsiders: [copy cy, copy dee],

@@ -121,7 +121,7 @@ test "a holder can't be made staff until their berth has been handed over" with 
     promoting = Server.people.set_role(id_of(marina.manager, "ann"), role)
     expect marina.manager.send(promoting) fails e
       and e.message == "That account holds berth A1, so it can't be made a {role.name}."
-    _ = marina.hand_a1_to_cy()
+    marina.hand_a1_to("Cy", account_id: invited("cy").1)
     marina.manager.send(promoting)
     expect marina.ann.send(Server.account.me()).role == role
   })

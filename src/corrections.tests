@@ -1,8 +1,8 @@
 import test_tabs
 import server/scenarios
 import ./main { play }
-import ./testing/calendar { march }
-import ./testing/marina { Marina, change_dates, marina_in_season, visit_of }
+import ./testing/calendar { march, march_dates }
+import ./testing/marina { Marina, visit_of }
 import ./testing/screens { rows }
 
 with scenarios
@@ -17,8 +17,8 @@ test "a stay can be lengthened only into nights that are free" {
     marina = Marina.with_holders_away()
     marina.enter("Puffin", 5, 8)
     marina.enter("Skua", 10, 12)
-    expect change_dates(marina, "Puffin", 5, 11) fails e and e.message.contains("Wed 10 Mar")
-    change_dates(marina, "Puffin", 4, 10)
+    expect marina.correct("Puffin", march_dates(5, 11)) fails e and e.message.contains("Wed 10 Mar")
+    marina.correct("Puffin", march_dates(4, 10))
     expect marina.stays() == ["Puffin A1 4–10", "Skua A1 10–12"]
   })
 }
@@ -51,7 +51,7 @@ test "a stay isn't struck out from a screen that's out of date, or by a holder" 
     marina = Marina.with_holders_away()
     marina.enter("Puffin", 5, 8)
     out_of_date = Server.corrections.strike_out(Seen.of(marina.booking("Puffin")), "Never came")
-    change_dates(marina, "Puffin", 6, 9)
+    marina.correct("Puffin", march_dates(6, 9))
     expect marina.dee.send(out_of_date) fails e and e.code == "changed_elsewhere"
 
     striking = Server.corrections.strike_out(Seen.of(marina.booking("Puffin")), "Never came")
@@ -132,7 +132,7 @@ test "the manager changes a stay's rate from the berth's page, and its credit fo
 
 test "moving a boat that's already here leaves its past nights where they were" with test_tabs {
   play(() => {
-    marina = marina_in_season()
+    marina = Marina.in_season()
     tab = marina.dee.open_tab("/")
     tab.click("Puffin")
     tab.click("Move")
@@ -145,7 +145,7 @@ test "moving a boat that's already here leaves its past nights where they were" 
 
 test "a correction is still there after a look at where the boat could move" with test_tabs {
   play(() => {
-    marina = marina_in_season()
+    marina = Marina.in_season()
     tab = marina.dee.open_tab("/visitors")
     tab.click("Amend Puffin")
     tab.type("Leaves", "2027-03-09")
@@ -169,7 +169,7 @@ test "each way to amend a stay keeps its own typing while the others are open" w
   ]
 
   play(() => {
-    tab = marina_in_season().manager.open_tab("/visitors")
+    tab = Marina.in_season().manager.open_tab("/visitors")
     tab.click("Amend Puffin")
     for (amendment, field, text) in typing {
       tab.click(amendment)

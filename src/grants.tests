@@ -12,7 +12,7 @@ import ./main { play }
 import ./returns
 import ./stays
 import ./testing/calendar { june_dates }
-import ./testing/marina { Marina, dispute, wait_days }
+import ./testing/marina { Marina, wait_days }
 import ./testing/screens { newest_note }
 
 with scenarios
@@ -97,7 +97,7 @@ test "a berth that's lent on one of the lost nights is neither offered nor accep
     expect manager.open_tab("/returns").texts(css(".clash option"))
       == ["No berth: strike out the lost nights"]
 
-    expect manager.send(Server.returns.grant(dispute(marina), [b1])) fails e
+    expect manager.send(Server.returns.grant(marina.dispute(), [b1])) fails e
       and e.message.contains("B1 already has a visitor")
     expect (sheet(manager, a1), sheet(manager, b1)) == before
     expect marina.trip().waiting is not none and to_come(marina.ann, a1) == 120
@@ -141,9 +141,9 @@ test "a visitor keeps the nights that another return is still waiting for" {
   play(() => {
     marina = marina_with_two_trips()
     _ = marina.ann.send(Server.absences.change(Seen.of(marina.trip()), june_dates(12, 20)))
-    marina.manager.send(Server.returns.grant(dispute(marina), [none]))
+    marina.manager.send(Server.returns.grant(marina.dispute(), [none]))
     expect marina.stays() == ["Puffin A1 6–8", "Puffin A1 10–14"]
-    marina.manager.send(Server.returns.grant(dispute(marina), [none]))
+    marina.manager.send(Server.returns.grant(marina.dispute(), [none]))
     expect marina.stays() == ["Puffin A1 6–8", "Puffin A1 12–14"]
   })
 }
@@ -166,7 +166,7 @@ test "leaving later isn't granted once the first of the lost nights has passed" 
     marina = marina_with_puffin()
     marina.ask_for(june_dates(3, 20))
     wait_days(13)
-    expect marina.manager.send(Server.returns.grant(dispute(marina), [none])) fails e
+    expect marina.manager.send(Server.returns.grant(marina.dispute(), [none])) fails e
       and e.message.contains("The night of Tue 1 Jun has passed")
     expect marina.trip().waiting is not none and marina.stays() == ["Puffin A1 1–11"]
   })
@@ -218,7 +218,7 @@ test "a grant takes just the nights asked back, and moves them if B1 is free on 
     if lost.is_empty() { return }
 
     new_berth = if is_moved { some(copy b1) } else { none }
-    reply = manager.post_call(Server.returns.grant(dispute(marina), [new_berth]))
+    reply = manager.post_call(Server.returns.grant(marina.dispute(), [new_berth]))
     is_refused = is_moved and lost.has(auk_night)
     expect reply.status() == if is_refused { 400 } else { 200 }
 
@@ -244,7 +244,7 @@ test "a stay can be left in three parts" {
     marina.lend_a1(away: june_dates(1, 4), visit: june_dates(2, 14))
     trip = Seen.of(marina.ann.send(Server.absences.list(marina.a1))[1])
     _ = marina.ann.send(Server.absences.change(trip, june_dates(6, 9)))
-    marina.manager.send(Server.returns.grant(dispute(marina), [none]))
+    marina.manager.send(Server.returns.grant(marina.dispute(), [none]))
     expect marina.stays() == ["Puffin A1 2–4", "Puffin A1 6–9", "Puffin A1 12–14"]
   })
 }

@@ -10,15 +10,14 @@ import ./returns
 import ./statements
 import ./testing/accounts { signed_in }
 import ./testing/calendar { march, march_dates, may_dates }
-import ./testing/marina { Marina, hand_a1_to_bo, marina_in_season, wait_days }
+import ./testing/marina { Marina, wait_days }
 import ./testing/pages { berth_for }
 
 with scenarios
 
 test "a former holder can't be given nights from after the handover" {
   play(() => {
-    marina = marina_in_season()
-    hand_a1_to_bo(marina)
+    marina = Marina.handed_to_bo()
     wait_days(6)
     giving = Server.absences.give_for_holder(marina.a1, 0, march_dates(6, 9))
     expect marina.manager.send(giving) fails e
@@ -29,8 +28,7 @@ test "a former holder can't be given nights from after the handover" {
 
 test "a new holder can't be given nights from before the last one's trip" {
   play(() => {
-    marina = marina_in_season()
-    hand_a1_to_bo(marina)
+    marina = Marina.handed_to_bo()
     expect marina.manager.send(
       Server.absences.give_for_holder(marina.a1, 1, march_dates(-8, -3))
     ) fails e and e.message == "The berth was another holder's then. Check whose dates these are."
@@ -43,8 +41,8 @@ test "new dates that waited can't be granted once they're in the next holder's t
     Marina { manager, dee, a1, .. } = marina
     manager.send(Server.absences.give(a1, march_dates(-9, -7)))
     marina.enter("Auk", -9, -7)
-    (anns_trip, holder) = (marina.trip(), manager.send(Server.berths.particulars(a1)).holder)
-    manager.send(Server.berths.hand_over(a1, Seen.of(holder), berth_for("A1", "Cy", none).holder))
+    anns_trip = marina.trip()
+    marina.hand_a1_to("Cy")
     expect manager.send(Server.absences.change(Seen.of(anns_trip), march_dates(-2, -1)))
       == :waits_for_manager
     manager.send(Server.absences.give_for_holder(a1, 1, march_dates(-5, -3)))
@@ -57,17 +55,12 @@ test "new dates that waited can't be granted once they're in the next holder's t
 
 // ## Choosing whose dates they are
 
-fn hand_a1_to(marina: Marina, name: Str) {
-  from = Seen.of(marina.manager.send(Server.berths.particulars(marina.a1)).holder)
-  marina.manager.send(Server.berths.hand_over(marina.a1, from, berth_for("A1", name, none).holder))
-}
-
 // It's 20 May. Ann's last trip was from the 1st to the 5th, and A1 went to Cy on the 15th.
 fn marina_after_handover() -> Marina {
   scenarios.move_clock(24h * 75)
   marina = Marina()
   marina.manager.send(Server.absences.give(marina.a1, may_dates(1, 5)))
-  hand_a1_to(marina, "Cy")
+  marina.hand_a1_to("Cy")
   wait_days(5)
   marina
 }
@@ -121,7 +114,7 @@ test "dates from the day of the handover on are the new holder's, with no choice
 test "the server takes no dates from before the latest handover without a holder" {
   play(() => {
     marina = marina_after_handover()
-    hand_a1_to(marina, "Di")
+    marina.hand_a1_to("Di")
     expect marina.manager.send(Server.absences.give(marina.a1, may_dates(19, 22))) fails e
       and e.message
         == "These dates begin before the handover on 20 May 2027. Choose whose they are."

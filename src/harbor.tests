@@ -6,7 +6,7 @@ import ./berths
 import ./main { play }
 import ./testing/accounts { invited, signed_in }
 import ./testing/calendar { march_dates }
-import ./testing/marina { Marina, hand_a1_to_bo, marina_in_season, marina_with_clash, wait_days }
+import ./testing/marina { Marina, wait_days }
 import ./testing/pages { berth_for }
 import ./testing/screens { describe_boat }
 
@@ -41,8 +41,7 @@ test "the chart draws each visitor over their nights, and lists the day's moveme
 
 test "a new holder isn't due back from the last one's trip" {
   play(() => {
-    marina = marina_in_season()
-    hand_a1_to_bo(marina)
+    marina = Marina.handed_to_bo()
     expect marina.dee.send(Server.harbor.chart(none, none)).movements.returning == []
   })
 }
@@ -104,7 +103,7 @@ test "an empty book offers the manager a sample season" with test_tabs {
 test "the chart marks the nights that a holder has asked back, and doesn't offer them"
     with test_tabs {
   play(() => {
-    tab = marina_with_clash().dee.open_tab("/")
+    tab = Marina.with_clash().dee.open_tab("/")
     expect tab.count(css(".chart .asked-back")) == 16  // from the 3rd to the 18th
     expect tab.count(css(".chart .asked-back a")) == 0
   })

@@ -4,9 +4,9 @@ import server/scenarios
 import ./absences
 import ./corrections
 import ./main { play }
-import ./testing/accounts { signed_in }
+import ./testing/accounts { invited, signed_in }
 import ./testing/calendar { june_dates, october, october_dates }
-import ./testing/marina { Marina, marina_with_a_mistake, wait_days }
+import ./testing/marina { Marina, wait_days }
 import ./testing/screens { rows }
 
 with scenarios, test_tabs
@@ -56,7 +56,7 @@ test "each stay has a run at its own rate, and what's to come is apart" {
 
 test "a refund is taken off, and what's struck out is marked" {
   play(() => {
-    marina = marina_with_a_mistake()
+    marina = Marina.with_a_mistake()
     marina.correct("Puffin", june_dates(1, 5))
     marina.refund_from_ann(20)
     home = anns_own(marina)
@@ -73,7 +73,8 @@ test "only the manager opens a former holder's statement, which has no name or r
   play(() => {
     marina = Marina.in_october()
     Marina { manager, dee, ann, bo, a1, .. } = marina
-    cy = marina.hand_a1_to_cy()
+    (cy, cy_id) = invited("cy")
+    marina.hand_a1_to("Cy", account_id: cy_id)
     marina.pay_ann(120, remark: "Cheque 41, for Puffin")
     for outsider in [copy cy, ann, bo] {
       expect outsider.send(Server.holder_statements.open(a1, 0, 2027)) fails e
@@ -179,7 +180,7 @@ test "passing nights and a correction on the day of the payment add up to today'
 
 test "striking out an earlier payment moves the difference since the latest" {
   play(() => {
-    home = anns_own(marina_with_a_mistake())
+    home = anns_own(Marina.with_a_mistake())
     expect rows(home, ".since-paid")[0] == "Left to pay just after note 5 | €0.00"
     expect since_amounts(home) == ["€0.00", "–", "+€50.00", "€50.00"]
     expect home.texts(css(".since-paid strong")) == ["Payment struck out"]

@@ -2,13 +2,14 @@ import test_tabs { css }
 import server/scenarios
 import ./harbor
 import ./main { play, play_in }
-import ./testing/marina { Marina, change_dates, marina_in_season }
+import ./testing/calendar { march_dates }
+import ./testing/marina { Marina }
 import ./testing/screens { rows }
 
 test "a holder reads each night and its credit, without the visitors' names"
     with scenarios, test_tabs {
   play(() => {
-    marina = marina_in_season()
+    marina = Marina.in_season()
     tab = marina.ann.open_tab("/berths/{marina.a1}")
     expect tab.texts(css(".stats dd")) == ["€24.00", "€0.00", "€24.00", "2", "€34.76"]
     lines = rows(tab, ".nights")
@@ -38,7 +39,7 @@ test "a holder reads each night and its credit, without the visitors' names"
 
 test "a dockhand reads the visitors' names, but no credit" with scenarios, test_tabs {
   play(() => {
-    marina = marina_in_season()
+    marina = Marina.in_season()
     tab = marina.dee.open_tab("/berths/{marina.a1}")
     expect rows(tab, ".nights")[1] == "Tue 2 Mar | Lent to Puffin | €30.00"
     sent = marina.dee.send(Server.ledger.sheet(marina.a1, none, none)) else never
@@ -59,8 +60,8 @@ test "a holder can't open another's page" with scenarios, test_tabs {
 test "the manager turns back to before a correction, and can't write there"
     with scenarios, test_tabs {
   play(() => {
-    marina = marina_in_season()
-    change_dates(marina, "Puffin", 2, 3)
+    marina = Marina.in_season()
+    marina.correct("Puffin", march_dates(2, 3))
     tab = marina.manager.open_tab("/")
     tab.click("Turn back")
     tab.type("As the book read on", "2027-03-03")
@@ -96,7 +97,7 @@ test "a day closes at the marina's midnight" with scenarios {
 
 test "only the manager can open the book at an earlier day" with scenarios {
   play(() => {
-    (marina, day) = (marina_in_season(), time.Date.of(2027, 3, 2))
+    (marina, day) = (Marina.in_season(), time.Date.of(2027, 3, 2))
     for other in [copy marina.ann, copy marina.dee] {
       expect other.send(Server.ledger.sheet(marina.a1, none, day)) fails e and e.kind is :forbidden
       expect other.send(Server.harbor.chart(none, day)) fails e and e.kind is :forbidden

@@ -11,15 +11,15 @@ import ./people
 import ./stays { Visit }
 import ./testing/accounts { signed_in }
 import ./testing/calendar { march_dates }
-import ./testing/marina { Marina, change_dates, hand_a1_to_bo, marina_in_season }
+import ./testing/marina { Marina }
 import ./testing/pages { away, berth_for, notes_for, visit }
 import ./testing/screens { newest_note, rows }
 
 test "a correction says who made it, when, what stood before, and how it moved the credit"
     with scenarios, test_tabs {
   play(() => {
-    marina = marina_in_season()
-    change_dates(marina, "Puffin", 2, 3, reason: "Puffin left at dawn")
+    marina = Marina.in_season()
+    marina.correct("Puffin", march_dates(2, 3), reason: "Puffin left at dawn")
     (office, home) =
       (marina.manager.open_tab("/berths/{marina.a1}"), marina.ann.open_tab("/berths/{marina.a1}"))
     expect newest_note(office) == [
@@ -46,8 +46,8 @@ test "a correction says who made it, when, what stood before, and how it moved t
 
 test "picking a night leaves just the notes that explain its credit" with scenarios, test_tabs {
   play(() => {
-    marina = marina_in_season()
-    change_dates(marina, "Puffin", 2, 3)
+    marina = Marina.in_season()
+    marina.correct("Puffin", march_dates(2, 3))
     marina.enter("Auk", 3, 6)
     tab = marina.ann.open_tab("/berths/{marina.a1}")
     tab.click("Wed 3 Mar")
@@ -80,8 +80,7 @@ test "a name that's corrected, and a stay that's struck out, stay in the margin"
 
 test "a new holder sees none of the last one's notes, nights or credit" with scenarios, test_tabs {
   play(() => {
-    marina = marina_in_season()
-    hand_a1_to_bo(marina)
+    marina = Marina.handed_to_bo()
     tab = marina.bo.open_tab("/berths/{marina.a1}")
     tab.click("Every note")
     expect tab.count(css(".margin li")) == 0 and tab.count(css(".year .use-home")) == 365
@@ -93,10 +92,9 @@ test "a new holder sees none of the last one's notes, nights or credit" with sce
 test "a new holder is shown only their own part of a stay that runs over the handover"
     with scenarios, test_tabs {
   play(() => {
-    marina = marina_in_season()
-    hand_a1_to_bo(marina)
+    marina = Marina.handed_to_bo()
     marina.bo.send(Server.absences.give(marina.a1, march_dates(4, 10)))
-    change_dates(marina, "Puffin", 1, 6)
+    marina.correct("Puffin", march_dates(1, 6))
     tab = marina.bo.open_tab("/berths/{marina.a1}")
     expect tab.texts(css(".moved")) == ["+€24.00"]
     expect tab.texts(css(".stats dd")) == ["€0.00", "€0.00", "€0.00", "0", "€24.00"]
@@ -112,12 +110,14 @@ fn bos_margin(marina: Marina) -> List<Text> {
 
 test "a new holder reads a correction only as far as it touches their own nights" with scenarios {
   play(() => {
-    marina = marina_in_season()
-    hand_a1_to_bo(marina)
+    marina = Marina.handed_to_bo()
     marina.bo.send(Server.absences.give(marina.a1, march_dates(4, 10)))
-    change_dates(marina, "Puffin", 1, 2)
+    marina.correct("Puffin", march_dates(1, 2))
     marina.enter("Auk", 2, 6)
-    for (from, to) in [(3, 6), (2, 7), (2, 4), (2, 3)] { change_dates(marina, "Auk", from, to) }
+    for (from, to) in [(3, 6), (2, 7), (2, 4), (2, 3)] {
+      marina.correct("Auk", march_dates(from, to))
+    }
+
     expect bos_margin(marina) == [
       "Dates away given: - > Away 4–10 Mar 2027",
       "Visitor entered: - > 4–6 Mar 2027, 2 nights",

@@ -10,7 +10,7 @@ import ./ledger { Sheet }
 import ./main { play }
 import ./people
 import ./roles { Role }
-import ./testing/accounts { signed_in }
+import ./testing/accounts { id_of, listed, signed_in }
 import ./testing/calendar { march }
 import ./testing/pages { berth_for }
 
@@ -28,34 +28,31 @@ type Chore =
   | changes_holder(Who, Label)
   | hands_over(Who, Label)
 
-fn id_of(manager: TestClient, who: Who) -> Text {
-  everyone = manager.send(Server.people.list())
-  everyone.first_where(it => it.email == "{who.name}@example.com")?.id else "nobody"
-}
-
 fn carry_out(manager: TestClient, berth_id: Text, chore: Chore) {
   berth = manager.send(Server.berths.particulars(berth_id))
+
+  // A chore may be about someone whose invitation has been withdrawn.
+  ids = Map.of(Who.all, who => (who, listed(manager, who.name)?.id else "nobody"))
   match chore {
     :invites(who, label) =>
       manager.send(Server.people.invite(label.name, "{who.name}@example.com", :holder))
     :renames(who, label) => {
-      id = id_of(manager, who)
-      was = manager.send(Server.people.list()).first_where(it => it.id == id)?.name else return
-      _ = manager.send(Server.people.rename(id, Edit.of(was, label.name)))
+      was = listed(manager, who.name)?.name else return
+      _ = manager.send(Server.people.rename(ids[who], Edit.of(was, label.name)))
     }
-    :withdraws(who) => manager.send(Server.people.withdraw(id_of(manager, who)))
-    :disables(who) => manager.send(Server.people.set_disabled(id_of(manager, who), true))
-    :gives_role(who, role) => manager.send(Server.people.set_role(id_of(manager, who), role))
+    :withdraws(who) => manager.send(Server.people.withdraw(ids[who]))
+    :disables(who) => manager.send(Server.people.set_disabled(ids[who], true))
+    :gives_role(who, role) => manager.send(Server.people.set_role(ids[who], role))
     :renames_berth(label) => {
       change = Edit.of(berth, Berth { ..berth, name: label.name })
       _ = manager.send(Server.berths.update(berth_id, change))
     }
     :changes_holder(who, label) => {
-      change = Edit.of(berth, berth_for(berth.name, label.name, id_of(manager, who)))
+      change = Edit.of(berth, berth_for(berth.name, label.name, ids[who]))
       _ = manager.send(Server.berths.update(berth_id, change))
     }
     :hands_over(who, label) => {
-      next = berth_for(berth.name, label.name, id_of(manager, who)).holder
+      next = berth_for(berth.name, label.name, ids[who]).holder
       manager.send(Server.berths.hand_over(berth_id, Seen.of(berth.holder), next))
     }
   }
@@ -79,7 +76,7 @@ test "nothing that's done in the office changes how an earlier day reads" (chore
     }
 
     _ = manager.send(Server.berths.add(berth_for("Middle", "Cy", none)))
-    berth_id = manager.send(Server.berths.add(berth_for("A1", "Ann", id_of(manager, :ann))))
+    berth_id = manager.send(Server.berths.add(berth_for("A1", "Ann", id_of(manager, "ann"))))
     var closings = List<(Sheet, Chart)>()
     for chore in chores {
       closings.push(reading(manager, berth_id, none))
@@ -116,7 +113,7 @@ test "a change is refused just when it would make a berth's holder one of the st
       manager.send(Server.people.invite(who.name, "{who.name}@example.com", :holder))
     }
 
-    a1 = manager.send(Server.berths.add(berth_for("A1", "Ann", id_of(manager, :ann))))
+    a1 = manager.send(Server.berths.add(berth_for("A1", "Ann", id_of(manager, "ann"))))
     var staff = Set<Who>(), holders: List<Who> = [:ann]  // A1's holder is the first.
     for index, posting in postings {
       berth = manager.send(Server.berths.particulars(a1))
@@ -124,14 +121,18 @@ test "a change is refused just when it would make a berth's holder one of the st
         :invites_again(who, role) =>
           manager.post_call(Server.people.invite(who.name, "{who.name}@example.com", role))
         :gives_role(who, role) =>
-          manager.post_call(Server.people.set_role(id_of(manager, who), role))
-        :adds_berth(who) =>
-          manager.post_call(Server.berths.add(berth_for("B{index}", who.name, id_of(manager, who))))
+          manager.post_call(Server.people.set_role(id_of(manager, who.name), role))
+        :adds_berth(who) => manager.post_call(
+          Server.berths.add(berth_for("B{index}", who.name, id_of(manager, who.name)))
+        )
         :changes_holder(who) => manager.post_call(
-          Server.berths.update(a1, Edit.of(berth, berth_for("A1", who.name, id_of(manager, who))))
+          Server.berths.update(
+            a1,
+            Edit.of(berth, berth_for("A1", who.name, id_of(manager, who.name))),
+          )
         )
         :hands_over(who) => {
-          next = berth_for("A1", who.name, id_of(manager, who)).holder
+          next = berth_for("A1", who.name, id_of(manager, who.name)).holder
           manager.post_call(Server.berths.hand_over(a1, Seen.of(berth.holder), next))
         }
       }

@@ -11,7 +11,7 @@ import ./ledger
 import ./main { play, play_in }
 import ./testing/accounts { invited, signed_in }
 import ./testing/calendar { june_dates, october, october_dates }
-import ./testing/marina { Marina, marina_with_a_mistake, standing, wait_days }
+import ./testing/marina { Marina, wait_days }
 import ./testing/screens { money_notes, newest_note, rows, statement_rows, wrong_day }
 
 with scenarios
@@ -20,7 +20,7 @@ test "a holder is paid from one cent up to what's left, and only by the manager"
   play(() => {
     marina = Marina.in_october()
     marina.pay_ann(50)
-    expect standing(marina, marina.ann) == Settlement { earned: 120, paid: 50 }
+    expect marina.standing(marina.ann) == Settlement { earned: 120, paid: 50 }
     expect marina.pay_ann(70.01) fails e and e.message == "Only €70.00 is left to pay."
     expect marina.refund_from_ann(0.01) fails e and e.message == "Nothing has been overpaid."
     for other in [copy marina.ann, copy marina.dee] {
@@ -32,7 +32,7 @@ test "a holder is paid from one cent up to what's left, and only by the manager"
     marina.pay_ann(69.99)
     marina.pay_ann(0.01)
     expect marina.pay_ann(0.01) fails e and e.message == "Nothing is left to pay."
-    expect standing(marina, marina.ann) == Settlement { earned: 120, paid: 120 }
+    expect marina.standing(marina.ann) == Settlement { earned: 120, paid: 120 }
   })
 }
 
@@ -72,7 +72,7 @@ test "late news leaves a holder overpaid, and up to that much can be refunded" {
     expect marina.pay_ann(0.01) fails e and e.message == "Nothing is left to pay."
     expect marina.refund_from_ann(24.01) fails e and e.message == "Only €24.00 has been overpaid."
     marina.refund_from_ann(24)
-    expect standing(marina, marina.ann) == Settlement { earned: 96, paid: 96 }
+    expect marina.standing(marina.ann) == Settlement { earned: 96, paid: 96 }
   })
 }
 
@@ -84,7 +84,7 @@ test "two managers at once can't pay more than is left between them" {
     simulate(only: [], () => {
       statuses = tasks.map_index(2, i => managers[i].post_call(paying).status())
       expect statuses.count(it => it < 300) == 1 and statuses.all(it => it < 500)
-      expect standing(marina, marina.ann) == Settlement { earned: 120, paid: 70 }
+      expect marina.standing(marina.ann) == Settlement { earned: 120, paid: 70 }
     })
   })
 }
@@ -107,7 +107,8 @@ test "a payment is a signed note, whose remark only the manager reads" with test
 test "neither a new holder nor a dockhand is sent a former holder's payment" with test_tabs {
   play(() => {
     marina = Marina.in_october()
-    cy = marina.hand_a1_to_cy()
+    (cy, cy_id) = invited("cy")
+    marina.hand_a1_to("Cy", account_id: cy_id)
     marina.pay_ann(120, remark: "Cheque 41, for Puffin")
     page: Text = "/berths/{marina.a1}"
     expect newest_note(marina.manager.open_tab(page))[..4] == [
@@ -117,7 +118,7 @@ test "neither a new holder nor a dockhand is sent a former holder's payment" wit
       "“Cheque 41, for Puffin”",
     ]
 
-    expect standing(marina, cy) == Settlement { earned: 0, paid: 0 }
+    expect marina.standing(cy) == Settlement { earned: 0, paid: 0 }
     for outsider in [cy, copy marina.dee] {
       sent = outsider.open_tab(page).received_text()
       expect not ["Payment", "120.00", "Cheque"].any(words => sent.contains(words))
@@ -171,7 +172,7 @@ test "the form refuses too much, nothing, less than nothing and a long remark" w
     office.type("Remark (optional)", "é".repeat(301))
     office.click("Sign the book")
     expect office.is_visible("Keep it to 300 characters.")
-    expect standing(marina, marina.ann).paid == 50
+    expect marina.standing(marina.ann).paid == 50
 
     office.type("Remark (optional)", "é".repeat(300))
     office.click("Sign the book")
@@ -189,7 +190,7 @@ test "a payment whose reply is lost is recorded once" with test_tabs {
     office.set_network(:lost_reply(1))
     office.click("Sign the book")
     scenarios.wait(1m)
-    expect standing(marina, marina.ann).paid == 50 and office.count(css("dialog[open]")) == 0
+    expect marina.standing(marina.ann).paid == 50 and office.count(css("dialog[open]")) == 0
   })
 }
 
@@ -219,7 +220,7 @@ test "a former holder who had a payment stays listed, though they've earned noth
     with test_tabs {
   play(() => {
     marina = Marina.in_october()
-    _ = marina.hand_a1_to_cy()
+    marina.hand_a1_to("Cy", account_id: invited("cy").1)
     marina.pay_ann(120)
     marina.dee.send(Server.corrections.strike_out(Seen.of(marina.booking("Puffin")), "Never came"))
     office = marina.manager.open_tab("/credit")
@@ -260,7 +261,7 @@ test "the form starts with today, and the statement goes by the days that were c
       "28 Sep 2027 | Payment, note 5 | Harbor Manager | €70.00",
       "6 Oct 2027 | Payment, note 4 | Harbor Manager | €50.00",
     ]
-    expect standing(marina, marina.ann) == Settlement { earned: 120, paid: 120 }
+    expect marina.standing(marina.ann) == Settlement { earned: 120, paid: 120 }
 
     office.click("Pay Bo, berth B1")
     expect office.value("Paid on") == "2027-10-06"
@@ -305,7 +306,7 @@ test "a payment's day is from 1 January up to today, and doesn't change how much
       expect marina.pay_ann(0.01, paid_on: day) fails e and e.message == "Nothing is left to pay."
     }
 
-    expect standing(marina, marina.ann) == Settlement { earned: 120, paid: 120 }
+    expect marina.standing(marina.ann) == Settlement { earned: 120, paid: 120 }
   })
 }
 
@@ -333,7 +334,7 @@ test "a refund's day doesn't change how much it can be, and one day's entries go
       "1 Oct 2027 | Payment, note 4 | Harbor Manager | €120.00",
       "1 Oct 2027 | Refund, note 6 | Harbor Manager | −€24.00",
     ]
-    expect standing(marina, marina.ann) == Settlement { earned: 96, paid: 96 }
+    expect marina.standing(marina.ann) == Settlement { earned: 96, paid: 96 }
   })
 }
 
@@ -405,9 +406,9 @@ test "a payment or refund is struck out once, and never so that Paid goes below 
     }
 
     marina.strike_out_note(refund)
-    expect standing(marina, marina.ann) == Settlement { earned: 96, paid: 120 }
+    expect marina.standing(marina.ann) == Settlement { earned: 96, paid: 120 }
     marina.strike_out_note(payment)
-    expect standing(marina, marina.ann) == Settlement { earned: 96, paid: 0 }
+    expect marina.standing(marina.ann) == Settlement { earned: 96, paid: 0 }
     for number in 0..10 {
       expect marina.strike_out_note(number) fails e and e.message.contains("that still counts")
     }
@@ -430,7 +431,7 @@ test "the manager strikes a payment out from the margin, and only they read why"
     office.click("Strike out note 4")
     office.type("Why", " ")
     office.click("Strike it out")
-    expect standing(marina, marina.ann).paid == 50
+    expect marina.standing(marina.ann).paid == 50
     office.type("Why", "It bounced")
     office.click("Strike it out")
 
@@ -450,11 +451,11 @@ test "the manager strikes a payment out from the margin, and only they read why"
   })
 }
 
-test "a wrong day is struck out and recorded again, and only the first is marked" with test_tabs {
+test "when a payment bounces and is made again, only the first is marked" with test_tabs {
   play(() => {
     marina = Marina.on_6_october()
     marina.pay_ann(50, paid_on: date("2027-09-28"))
-    marina.manager.send(Server.payments.strike_out(marina.a1, 4, "Wrong day"))
+    marina.manager.send(Server.payments.strike_out(marina.a1, 4, "It bounced"))
     marina.pay_ann(50, paid_on: date("2027-09-29"))
     for reader in [copy marina.ann, copy marina.manager] {
       expect money_notes(marina, reader, "2027-09") == [
@@ -469,8 +470,8 @@ test "a wrong day is struck out and recorded again, and only the first is marked
     expect money_notes(marina, marina.ann, "2027-10") == [
       "Payment struck out | €50.00 to Ann, for 2027 | Paid on 28 Sep 2027 | Note 4 no longer counts",
     ]
-    expect not home.received_text().contains("Wrong day")
-    expect standing(marina, marina.ann) == Settlement { earned: 120, paid: 50 }
+    expect not home.received_text().contains("It bounced")
+    expect marina.standing(marina.ann) == Settlement { earned: 120, paid: 50 }
   })
 }
 
@@ -492,7 +493,7 @@ test "a refund that's struck out is marked too, but not on a day when it still c
 test "turned back, Paid is as it stood at each day's close, and isn't a change to credit"
     with test_tabs {
   play(() => {
-    office = marina_with_a_mistake().manager.open_tab("/credit?as_of=2027-10-01")
+    office = Marina.with_a_mistake().manager.open_tab("/credit?as_of=2027-10-01")
     for paid in ["€0.00", "€50.00", "€120.00", "€70.00"] {
       expect rows(office, ".holders")[0] == "Ann | A1 | €120.00 | {paid} | – | – | €120.00"
       expect office.texts(css(".stats dt, .stats dd"))[2..4] == ["Paid then", paid]
@@ -549,7 +550,9 @@ test "the list has former holders and what's left of a part payment, but nobody 
     marina.pay_ann(50)
     manager.send(Server.payments.record(b1, 0, 2027, :payment, 100, october(1), ""))
     marina.correct("Tern", june_dates(4, 7))
-    marina.hand_a1_to_cy().send(Server.absences.give(a1, october_dates(1, 9)))
+    (cy, cy_id) = invited("cy")
+    marina.hand_a1_to("Cy", account_id: cy_id)
+    cy.send(Server.absences.give(a1, october_dates(1, 9)))
     marina.enter_in(a1, "Skua", october_dates(1, 5))
     wait_days(1)
 

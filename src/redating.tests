@@ -9,7 +9,7 @@ import ./main { play }
 import ./statements { Reckoning }
 import ./testing/accounts { invited }
 import ./testing/calendar { june_dates, october }
-import ./testing/marina { Marina, standing, wait_days }
+import ./testing/marina { Marina, wait_days }
 import ./testing/screens { correct_by_form, money_notes, newest_note, statement_rows, wrong_day }
 
 with scenarios, test_tabs
@@ -30,7 +30,7 @@ test "an overpayment is still there once its day has been put right" {
     expect office.count(css("dialog[open]")) == 0
     expect statement_rows(marina.ann, marina.a1)
       == ["28 Sep 2027 | Payment, note 4 | Harbor Manager | €120.00"]
-    expect standing(marina, marina.ann) == Settlement { earned: 96, paid: 120 }
+    expect marina.standing(marina.ann) == Settlement { earned: 96, paid: 120 }
     expect office.texts(css(".stats dt, .stats dd"))[4..6] == ["Overpaid", "€24.00"]
   })
 }
@@ -107,7 +107,7 @@ test "a refund's day is corrected too, but not as of an earlier day, or once it'
       "28 Sep 2027 | Payment, note 4 | Harbor Manager | €120.00",
       "30 Sep 2027 | Refund, note 6 | Harbor Manager | −€24.00",
     ]
-    expect standing(marina, ann).paid == 96
+    expect marina.standing(ann).paid == 96
 
     // The refund was written last, so it's still the latest.
     since = ann.send(Server.holder_statements.open(a1, 0, 2027)).since else never
@@ -121,7 +121,7 @@ test "a refund's day is corrected too, but not as of an earlier day, or once it'
     expect not earlier.is_visible("Correct the day")
 
     marina.strike_out_note(6)
-    expect standing(marina, ann).paid == 120
+    expect marina.standing(ann).paid == 120
     for number in [3, 6, 7, 8, 9, 10] {
       expect manager.send(marina.redating(number, october(0), october(1))) fails e
         and e.message == "That isn't a payment or a refund that still counts."

@@ -17,16 +17,16 @@ import ./state { database }
 import ./stays
 import ./testing/accounts { signed_in }
 import ./testing/calendar { june_dates, march, march_dates }
-import ./testing/marina { Marina, dispute, marina_with_clash, visit_of, wait_days }
+import ./testing/marina { Marina, visit_of, wait_days }
 import ./testing/screens { newest_note }
 
 with scenarios
 
 test "a holder isn't sent a misspelled name, or one that's yet to be entered" with test_tabs {
   play(() => {
-    marina = marina_with_clash()
+    marina = Marina.with_clash()
     typed = "Pufin won't move, and Razorbill comes next"
-    marina.manager.send(Server.returns.decline(dispute(marina), :visitor_stays, typed))
+    marina.manager.send(Server.returns.decline(marina.dispute(), :visitor_stays, typed))
     home = marina.ann.open_tab("/")
     expect home.texts(css(".margin strong"))[0] == "Early return declined"
     expect not home.received_text().contains(each("Pufin", "Razorbill"))
@@ -35,10 +35,10 @@ test "a holder isn't sent a misspelled name, or one that's yet to be entered" wi
 
 test "what the manager types isn't refused for having a boat's name in it" {
   play(() => {
-    marina = marina_with_clash()
+    marina = Marina.with_clash()
     marina.dee.send(Server.stays.enter(marina.b1, visit_of("Patience", 2, 9)))
     marina.manager.send(
-      Server.returns.decline(dispute(marina), :call_office, "Thank you for your patience")
+      Server.returns.decline(marina.dispute(), :call_office, "Thank you for your patience")
     )
     expect marina.trip().waiting is none
   })
@@ -73,7 +73,7 @@ test "the holder reads the set reply, and only the staff read the remark" with t
 
 test "the form offers three replies, and starts with the first" with test_tabs {
   play(() => {
-    marina = marina_with_clash()
+    marina = Marina.with_clash()
     office = marina.manager.open_tab("/returns")
     office.click("Decline the return to A1")
     expect office.texts(css("fieldset label")) == [
@@ -94,7 +94,7 @@ test "the form offers three replies, and starts with the first" with test_tabs {
 
 test "a remark has up to 300 characters" with test_tabs {
   play(() => {
-    marina = marina_with_clash()
+    marina = Marina.with_clash()
     office = marina.manager.open_tab("/returns")
     office.click("Decline the return to A1")
     office.type("Remark (optional)", "é".repeat(301))
@@ -113,7 +113,7 @@ fn marina_with_refusal() -> Marina {
   marina = Marina()
   marina.lend_a1(away: june_dates(1, 20), visit: june_dates(10, 18))
   marina.ask_for(june_dates(1, 12))
-  marina.manager.send(Server.returns.decline(dispute(marina), :call_office, "Puffin won't move"))
+  marina.manager.send(Server.returns.decline(marina.dispute(), :call_office, "Puffin won't move"))
   marina
 }
 
@@ -285,7 +285,7 @@ fn decline_in_words(
 
 test "a reply that was typed into an older book is now only for the staff" with test_tabs {
   scenarios.run(either_release, settings: settings_in("UTC0"), () => {
-    marina = marina_with_clash()
+    marina = Marina.with_clash()
     scenarios.start(["RELEASE=older"])
     expect marina.manager.post("/decline/{marina.a1}", "").status() == 204
     scenarios.start(["RELEASE=this"])

@@ -7,7 +7,7 @@ import ./entries { EarlyReturn }
 import ./main { play }
 import ./stays
 import ./testing/calendar { march_dates, march_nights, october_dates }
-import ./testing/marina { Marina, change_dates, dispute, marina_with_clash, visit_of, wait_days }
+import ./testing/marina { Marina, visit_of, wait_days }
 import ./testing/pages { berth_for }
 
 with scenarios
@@ -18,7 +18,7 @@ fn come_back(marina: Marina, day: Int) -> Outcome {
 
 test "an early return that clashes waits, and leaves both entries as they were" {
   play(() => {
-    marina = marina_with_clash()
+    marina = Marina.with_clash()
     expect marina.trip().nights == march_nights(1, 20)
     expect marina.trip().waiting == EarlyReturn { wanted: march_nights(1, 3) }
     expect marina.stays() == ["Puffin A1 2–9"]
@@ -28,7 +28,7 @@ test "an early return that clashes waits, and leaves both entries as they were" 
 
 test "a return on the day that the visitor leaves needs nobody, and replaces one that waited" {
   play(() => {
-    marina = marina_with_clash()
+    marina = Marina.with_clash()
     expect come_back(marina, 9) == :written
     expect marina.trip().nights == march_nights(1, 9)
     expect marina.manager.send(Server.returns.waiting()).is_empty()
@@ -42,13 +42,13 @@ test "granting a return moves one visitor and sends another away, or else does n
     marina.enter("Puffin", 2, 9)
     marina.dee.send(Server.stays.enter(marina.b1, visit_of("Auk", 13, 15)))
     _ = come_back(marina, 3)
-    expect marina.manager.send(Server.returns.grant(dispute(marina), [
+    expect marina.manager.send(Server.returns.grant(marina.dispute(), [
       marina.b1,
       marina.b1,
     ])) fails e and e.message == "B1 already has a visitor on the night of Sat 13 Mar."
     expect marina.stays() == ["Puffin A1 2–9", "Skua A1 12–14", "Auk B1 13–15"]
 
-    marina.manager.send(Server.returns.grant(dispute(marina), [marina.b1, none]))
+    marina.manager.send(Server.returns.grant(marina.dispute(), [marina.b1, none]))
     expect marina.stays() == ["Puffin A1 2–3", "Puffin B1 3–9", "Auk B1 13–15"]
     expect marina.trip().nights == march_nights(1, 3) and marina.trip().waiting is none
   })
@@ -56,20 +56,20 @@ test "granting a return moves one visitor and sends another away, or else does n
 
 test "a late answer can't take away nights that were really lent" {
   play(() => {
-    marina = marina_with_clash()
+    marina = Marina.with_clash()
     wait_days(3)
-    expect marina.manager.send(Server.returns.grant(dispute(marina), [none])) fails e
+    expect marina.manager.send(Server.returns.grant(marina.dispute(), [none])) fails e
       and e.message.contains("Wed 3 Mar has passed")
-    change_dates(marina, "Puffin", 2, 3)
-    marina.manager.send(Server.returns.grant(dispute(marina), []))
+    marina.correct("Puffin", march_dates(2, 3))
+    marina.manager.send(Server.returns.grant(marina.dispute(), []))
     expect marina.trip().nights == march_nights(1, 3)
   })
 }
 
 test "declining changes neither entry" (reply: Reply) {
   play(() => {
-    marina = marina_with_clash()
-    marina.manager.send(Server.returns.decline(dispute(marina), reply, ""))
+    marina = Marina.with_clash()
+    marina.manager.send(Server.returns.decline(marina.dispute(), reply, ""))
     expect marina.trip().nights == march_nights(1, 20) and marina.trip().waiting is none
     expect marina.stays() == ["Puffin A1 2–9"]
   })
@@ -77,9 +77,9 @@ test "declining changes neither entry" (reply: Reply) {
 
 test "an answer is refused if the stay has changed, or the return was withdrawn" {
   play(() => {
-    marina = marina_with_clash()
-    granting = Server.returns.grant(dispute(marina), [none])
-    change_dates(marina, "Puffin", 2, 6)
+    marina = Marina.with_clash()
+    granting = Server.returns.grant(marina.dispute(), [none])
+    marina.correct("Puffin", march_dates(2, 6))
     expect marina.manager.send(granting) fails e and e.code == "changed_elsewhere"
     marina.ann.send(Server.absences.withdraw_return(Seen.of(marina.trip())))
     expect marina.manager.send(granting) fails e and e.message.contains("answered or withdrawn")
@@ -88,12 +88,12 @@ test "an answer is refused if the stay has changed, or the return was withdrawn"
 
 test "only the manager answers a return" {
   play(() => {
-    marina = marina_with_clash()
+    marina = Marina.with_clash()
     for other in [copy marina.ann, copy marina.dee] {
       expect other.send(Server.returns.waiting()) fails e and e.kind is :forbidden
-      expect other.send(Server.returns.grant(dispute(marina), [none])) fails e
+      expect other.send(Server.returns.grant(marina.dispute(), [none])) fails e
         and e.kind is :forbidden
-      expect other.send(Server.returns.decline(dispute(marina), :call_office, "")) fails e
+      expect other.send(Server.returns.decline(marina.dispute(), :call_office, "")) fails e
         and e.kind is :forbidden
     }
   })
@@ -118,7 +118,7 @@ test "if a return and a visitor are entered at once, one is refused or the retur
 
 test "a berth isn't handed over while a return is waiting" {
   play(() => {
-    Marina { manager, a1, .. } = marina_with_clash()
+    Marina { manager, a1, .. } = Marina.with_clash()
     holder = manager.send(Server.berths.particulars(a1)).holder
     expect manager.send(Server.berths.hand_over(a1, Seen.of(holder), holder)) fails e
       and e.message == "An early return is waiting on this berth. Answer it first."
@@ -163,7 +163,7 @@ test "dates are taken just when no other trip has or asks for them, and every wi
     }
 
     for _ in manager.send(Server.returns.waiting()) {
-      seen = dispute(marina)
+      seen = marina.dispute()
       manager.send(Server.returns.grant(seen, seen.value.clashes.map(_ => none)))
     }
   })
@@ -174,7 +174,7 @@ test "dates are taken just when no other trip has or asks for them, and every wi
 test "the manager moves the visitor and grants the return, and the holder's open page follows"
     with test_tabs {
   play(() => {
-    marina = marina_with_clash()
+    marina = Marina.with_clash()
     (office, home) = (marina.manager.open_tab("/returns"), marina.ann.open_tab("/"))
     expect home.texts(css(".stats dd")) == ["€0.00", "€0.00", "€0.00", "0", "€84.00"]
     expect office.texts(css("nav .count, .dispute p")) == [
@@ -196,7 +196,7 @@ test "the manager moves the visitor and grants the return, and the holder's open
 
 test "the manager is asked before a visitor is left without a berth" with test_tabs {
   play(() => {
-    marina = marina_with_clash()
+    marina = Marina.with_clash()
     office = marina.manager.open_tab("/returns")
     office.click("Grant the return to A1")
     expect marina.stays() == ["Puffin A1 2–9"]

@@ -6,21 +6,19 @@ import server/scenarios { TestClient }
 import ../share/money { Amount, Money, Rate, Settlement }
 import ../share/nights
 import ./absences
-import ./berths
 import ./corrections
 import ./credit { Balance }
-import ./entries { Berth, Direction }
+import ./entries { Direction }
 import ./holder_statements
 import ./ledger { Sheet }
 import ./main { play_in }
 import ./payments
-import ./people
 import ./returns
 import ./statements
 import ./stays { Booking, Visit }
+import ./testing/accounts { id_of }
 import ./testing/calendar { march, march_dates }
 import ./testing/marina { Marina }
-import ./testing/pages { berth_for }
 
 // Alaska's clocks go forward early on the 3rd here, so that one day is an hour short.
 table Place  | setting: Str               | hours_ahead: Int | from_the_3rd: Int {
@@ -220,8 +218,7 @@ fn happen(marina: Marina, edit tally: Tally, index: Int, happening: Happening) {
       tally.lend(stay.berth_id, stay.visit.dates.from.day, stay.visit.dates.to.day, rate)
     }
     (:new_berth_rate(rate), _, _) => {
-      berth = manager.send(Server.berths.particulars(a1))
-      _ = manager.send(Server.berths.update(a1, Edit.of(berth, Berth { ..berth, rate })))
+      marina.set_rate(a1, rate)
       tally.a1_rate = rate
     }
     (:comes_back(day), _, _) => come_back(marina, tally, day + 1)
@@ -353,14 +350,10 @@ fn ask_for(marina: Marina, tally: Tally, leaving: Int?, back: Int) {
 
 // The new holder leaves at once.
 fn hand_over(marina: Marina, edit tally: Tally) {
-  Marina { manager, a1, .. } = marina
   name = if tally.handover_days.size % 2 == 0 { "bo" } else { "ann" }
-  account_id = manager.send(Server.people.list()).first_where(it => it.name == name)?.id
-  from = manager.send(Server.berths.particulars(a1)).holder
-  to = berth_for("A1", name, account_id).holder
-  manager.send(Server.berths.hand_over(a1, Seen.of(from), to))
+  marina.hand_a1_to(name, account_id: id_of(marina.manager, name))
   tally.handover_days.push(tally.today)
-  tally.holder(marina).send(Server.absences.give(a1, march_dates(tally.today, 20)))
+  tally.holder(marina).send(Server.absences.give(marina.a1, march_dates(tally.today, 20)))
 }
 
 // Returns the last day's tally.

@@ -6,9 +6,7 @@ import ./corrections
 import ./main { play }
 import ./stays
 import ./testing/calendar { march, march_dates }
-import ./testing/marina {
-  Marina, change_dates, hand_a1_to_bo, marina_in_season, visit_of, wait_days,
-}
+import ./testing/marina { Marina, visit_of, wait_days }
 import ./testing/screens { rows }
 
 with scenarios
@@ -17,7 +15,7 @@ test "the manager reads and downloads each holder's credit, which follows a boat
     with test_tabs {
   play(() => {
     // Skua keeps its fee of €32.50 in Bo's berth, and Bo gets his own 40% of that.
-    marina = marina_in_season()
+    marina = Marina.in_season()
     seen = Seen.of(marina.booking("Skua"))
     marina.dee.send(Server.corrections.move(seen, nights.date(march(19)), marina.b1, "Swell"))
     marina.dee.send(Server.stays.enter(marina.b1, visit_of("Auk", 1, 2)))
@@ -35,8 +33,8 @@ test "the manager reads and downloads each holder's credit, which follows a boat
 
 test "the manager sees which later notes moved a holder's credit, and they add up" with test_tabs {
   play(() => {
-    marina = marina_in_season()
-    change_dates(marina, "Puffin", 2, 3)
+    marina = Marina.in_season()
+    marina.correct("Puffin", march_dates(2, 3))
     marina.enter("Auk", 1, 2)
     marina.ann.send(Server.absences.give(marina.a1, march_dates(25, 28)))
     wait_days(1)
@@ -61,8 +59,7 @@ test "the manager sees which later notes moved a holder's credit, and they add u
 
 test "credit stays with the holder who earned it when a berth changes hands" with test_tabs {
   play(() => {
-    marina = marina_in_season()
-    hand_a1_to_bo(marina)
+    marina = Marina.handed_to_bo()
     tab = marina.manager.open_tab("/credit")
     expect rows(tab, ".holders")[..2] == [
       "Ann (former) | A1 | 2 | €24.00 | €0.00 | €24.00 | €0.00 | €0.00 | Statement Pay",
@@ -87,8 +84,7 @@ test "a stay over New Year is credited to each year by its nights" {
 
 test "late news about a former holder's time is credited to them" with test_tabs {
   play(() => {
-    marina = marina_in_season()
-    hand_a1_to_bo(marina)
+    marina = Marina.handed_to_bo()
     tab = marina.manager.open_tab("/berths/{marina.a1}")
     tab.click("Give dates away")
     tab.type("Whose dates", "Ann (former)")

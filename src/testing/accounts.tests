@@ -6,7 +6,7 @@ import server/scenarios {
 import ../../share/joining { anyone_may_join }
 import ../account
 import ../entries { Name }
-import ../people
+import ../people { Person }
 import ../reset
 import ../roles { Role }
 
@@ -47,9 +47,13 @@ pub fn mailed_code(name: Str, since: Checkpoint) -> Text {
   Text(line.cut('#').1 else line)
 }
 
-pub fn id_of(staff: TestClient, name: Str) -> Text {
-  everyone = staff.send(Server.people.list())
-  copy (everyone.first_where(it => it.email == "{name}@example.com") else panic("not listed")).id
+// The account that signs in as `login`, unless there's none or its invitation was withdrawn.
+pub fn listed(manager: TestClient, login: Str) -> Person? {
+  manager.send(Server.people.list()).first_where(it => it.email == "{login}@example.com")
+}
+
+pub fn id_of(manager: TestClient, login: Str) -> Text {
+  listed(manager, login)?.id else panic("not listed")
 }
 
 pub fn rename_as(manager: TestClient, id: Str, name: Name) {

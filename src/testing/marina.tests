@@ -13,7 +13,7 @@ import ../ledger
 import ../payments
 import ../returns { Dispute }
 import ../stays { Booking, Visit }
-import ./accounts { invited, signed_in }
+import ./accounts { id_of, invited, signed_in }
 import ./calendar { june_dates, march_dates }
 import ./pages { berth_for, small_boat }
 
@@ -27,17 +27,14 @@ pub data Marina {
   b1: Text,
 }
 
+// ## Where a scene begins
+
 pub fn Marina.new() -> Marina {
   (manager, (ann, ann_id), (bo, bo_id)) = (signed_in("manager"), invited("ann"), invited("bo"))
   a1 = manager.send(Server.berths.add(berth_for("A1", "Ann", ann_id)))
   b1 = manager.send(Server.berths.add(berth_for("B1", "Bo", bo_id)))
   Marina { manager, dee: invited("dee", :dockhand).0, ann, bo, a1, b1 }
 }
-
-pub fn wait_days(count: Int) { wait(24h * count) }
-
-// Ann's latest dates away.
-pub fn Marina.trip(self) -> Trip { copy @ann.send(Server.absences.list(@a1))[0] }
 
 // Ann and Bo are both away from the 1st to the 20th.
 pub fn Marina.with_holders_away() -> Marina {
@@ -47,101 +44,41 @@ pub fn Marina.with_holders_away() -> Marina {
   marina
 }
 
-pub fn visit_of(boat: Str, from: Int, to: Int) -> Visit {
-  Visit { boat, skipper: "Sam Roe", size: small_boat, dates: march_dates(from, to) }
-}
-
-// Has Dee enter a visitor in Ann's berth.
-pub fn Marina.enter(self, boat: Str, from: Int, to: Int) {
-  @dee.send(Server.stays.enter(@a1, visit_of(boat, from, to)))
-}
-
-pub fn Marina.booking(self, boat: Str) -> Booking {
-  rows = @dee.send(Server.stays.list(2027)).rows
-  copy (rows.first_where(row => row.booking.visit.boat == boat) else panic("not listed")).booking
-}
-
-// Every stay, as in "Puffin A1 5–8".
-pub fn Marina.stays(self) -> List<Text> {
-  @dee.send(Server.stays.list(2027)).rows.map(row => {
-    Visit { boat, dates, .. } = row.booking.visit
-    "{boat} {row.berth} {dates.from.day}–{dates.to.day}"
-  })
-}
-
-// It's the 4th. Puffin came on the 2nd at €30.00 and 40%, and Skua will come at €32.50 and 35%.
-pub fn marina_in_season() -> Marina {
-  marina = Marina.with_holders_away()
-  marina.enter("Puffin", 2, 5)
-  berth = marina.manager.send(Server.berths.particulars(marina.a1))
-  dearer = Berth { ..berth, rate: Rate { fee: 32.50, share: 35 } }
-  _ = marina.manager.send(Server.berths.update(marina.a1, Edit.of(berth, dearer)))
-  marina.enter("Skua", 18, 20)
-  wait_days(3)
-  marina
-}
-
-// For a marina in season. Ann is left with the two nights that she has lent so far.
-pub fn hand_a1_to_bo(marina: Marina) {
-  change_dates(marina, "Puffin", 2, 4)
-  marina.dee.send(Server.corrections.strike_out(Seen.of(marina.booking("Skua")), "Not coming"))
-  _ = marina.ann.send(Server.absences.change(Seen.of(marina.trip()), march_dates(1, 4)))
-  from = marina.manager.send(Server.berths.particulars(marina.a1)).holder
-  to = marina.manager.send(Server.berths.particulars(marina.b1)).holder
-  marina.manager.send(Server.berths.hand_over(marina.a1, Seen.of(from), to))
-}
-
-// Has Dee correct a visitor's dates.
-pub fn change_dates(marina: Marina, boat: Str, from: Int, to: Int, reason: Reason = "Late news") {
-  Booking { berth_id, id, visit, .. } = marina.booking(boat)
-  change = Edit.of(visit, visit_of(boat, from, to))
-  _ = marina.dee.send(Server.corrections.correct(berth_id, id, change, reason))
-}
-
 // Puffin has Ann's berth from the 2nd to the 9th, and Ann wants it back on the 3rd.
-pub fn marina_with_clash() -> Marina {
+pub fn Marina.with_clash() -> Marina {
   marina = Marina.with_holders_away()
   marina.enter("Puffin", 2, 9)
   marina.ask_for(march_dates(1, 3))
   marina
 }
 
-pub fn dispute(marina: Marina) -> Seen<Dispute> {
-  Seen.of(marina.manager.send(Server.returns.waiting())[0].dispute)
+// It's 4 March. Puffin came on the 2nd at €30.00 and 40%, and Skua will come at €32.50 and 35%.
+pub fn Marina.in_season() -> Marina {
+  marina = Marina.with_holders_away()
+  marina.enter("Puffin", 2, 5)
+  marina.set_rate(marina.a1, Rate { fee: 32.50, share: 35 })
+  marina.enter("Skua", 18, 20)
+  wait_days(3)
+  marina
 }
 
-// ## In May and June
+// As `in_season`, but A1 has just gone to Bo. Ann is left with the two nights that she has lent.
+pub fn Marina.handed_to_bo() -> Marina {
+  marina = Marina.in_season()
+  marina.correct("Puffin", march_dates(2, 4))
+  marina.dee.send(Server.corrections.strike_out(Seen.of(marina.booking("Skua")), "Not coming"))
+  _ = marina.ann.send(Server.absences.change(Seen.of(marina.trip()), march_dates(1, 4)))
+  marina.hand_a1_to("Bo", account_id: id_of(marina.manager, "bo"))
+  marina
+}
 
-// It's the 20th. A1 is €30 a night at 40%, and B1 is €50 at 50%.
+// It's 20 May. A1 is €30 a night at 40%, and B1 is €50 at 50%.
 pub fn Marina.in_may() -> Marina {
   scenarios.move_clock(24h * 80)
   marina = Marina()
   marina.set_rate(marina.b1, Rate { fee: 50, share: 50 })
   marina
 }
-
-pub fn Marina.set_rate(self, berth_id: Str, rate: Rate) {
-  berth = @manager.send(Server.berths.particulars(berth_id))
-  _ = @manager.send(Server.berths.update(berth_id, Edit.of(berth, Berth { ..berth, rate })))
-}
-
-pub fn Marina.enter_in(self, berth_id: Str, boat: Str, dates: Dates) {
-  @dee.send(Server.stays.enter(berth_id, Visit { ..visit_of(boat, 1, 2), dates }))
-}
-
-// Ann gives dates away, and Puffin is entered for some of them.
-pub fn Marina.lend_a1(self, away: Dates, visit: Dates) {
-  @ann.send(Server.absences.give(@a1, away))
-  @enter_in(@a1, "Puffin", visit)
-}
-
-// Ann asks for other dates for her first trip, and has to wait.
-pub fn Marina.ask_for(self, wanted: Dates?) {
-  first = @ann.send(Server.absences.list(@a1)).last() else never
-  expect @ann.send(Server.absences.change(Seen.of(first), wanted)) == :waits_for_manager
-}
-
-// ## In the autumn
 
 // It's 1 October. Ann has earned €120 from Puffin in June, and Bo €100 from Tern.
 pub fn Marina.in_october() -> Marina {
@@ -157,25 +94,71 @@ pub fn Marina.in_october() -> Marina {
   marina
 }
 
-pub fn Marina.correct(self, boat: Str, dates: Dates) {
-  Booking { berth_id, id, visit, .. } = @booking(boat)
-  change = Edit.of(visit, Visit { ..visit, dates })
-  _ = @dee.send(Server.corrections.correct(berth_id, id, change, "Late news of {boat}"))
-}
-
-// Returns the new holder of A1.
-pub fn Marina.hand_a1_to_cy(self) -> TestClient {
-  (cy, cy_id) = invited("cy")
-  from = Seen.of(@manager.send(Server.berths.particulars(@a1)).holder)
-  @manager.send(Server.berths.hand_over(@a1, from, berth_for("A1", "Cy", cy_id).holder))
-  cy
-}
-
 // As `in_october`, but it's the 6th.
 pub fn Marina.on_6_october() -> Marina {
   marina = Marina.in_october()
   wait_days(5)
   marina
+}
+
+// Ann is paid €50 on the 2nd and €70 on the 3rd, and the €50 is struck out on the 4th. It's the
+// 6th.
+pub fn Marina.with_a_mistake() -> Marina {
+  marina = Marina.in_october()
+  wait_days(1)
+  marina.pay_ann(50)
+  wait_days(1)
+  marina.pay_ann(70)
+  wait_days(1)
+  marina.strike_out_note(4)
+  wait_days(2)
+  marina
+}
+
+// ## What happens
+
+pub fn wait_days(count: Int) { wait(24h * count) }
+
+pub fn Marina.set_rate(self, berth_id: Str, rate: Rate) {
+  berth = @manager.send(Server.berths.particulars(berth_id))
+  _ = @manager.send(Server.berths.update(berth_id, Edit.of(berth, Berth { ..berth, rate })))
+}
+
+pub fn Marina.hand_a1_to(self, name: Str, account_id: Text? = none) {
+  from = Seen.of(@manager.send(Server.berths.particulars(@a1)).holder)
+  @manager.send(Server.berths.hand_over(@a1, from, berth_for("A1", name, account_id).holder))
+}
+
+pub fn visit_of(boat: Str, from: Int, to: Int) -> Visit {
+  Visit { boat, skipper: "Sam Roe", size: small_boat, dates: march_dates(from, to) }
+}
+
+// Has Dee enter a visitor in Ann's berth.
+pub fn Marina.enter(self, boat: Str, from: Int, to: Int) {
+  @dee.send(Server.stays.enter(@a1, visit_of(boat, from, to)))
+}
+
+pub fn Marina.enter_in(self, berth_id: Str, boat: Str, dates: Dates) {
+  @dee.send(Server.stays.enter(berth_id, Visit { ..visit_of(boat, 1, 2), dates }))
+}
+
+// Ann gives dates away, and Puffin is entered for some of them.
+pub fn Marina.lend_a1(self, away: Dates, visit: Dates) {
+  @ann.send(Server.absences.give(@a1, away))
+  @enter_in(@a1, "Puffin", visit)
+}
+
+// Has Dee correct a visitor's dates. The usual reason names the boat, so that a leak of it shows.
+pub fn Marina.correct(self, boat: Str, dates: Dates, reason: Reason? = none) {
+  Booking { berth_id, id, visit, .. } = @booking(boat)
+  change = Edit.of(visit, Visit { ..visit, dates })
+  _ = @dee.send(Server.corrections.correct(berth_id, id, change, reason else "Late news of {boat}"))
+}
+
+// Ann asks for other dates for her first trip, and has to wait.
+pub fn Marina.ask_for(self, wanted: Dates?) {
+  first = @ann.send(Server.absences.list(@a1)).last() else never
+  expect @ann.send(Server.absences.change(Seen.of(first), wanted)) == :waits_for_manager
 }
 
 // Without a day, these use the one that the form starts with.
@@ -198,22 +181,31 @@ pub fn Marina.strike_out_note(self, number: Int) {
   @manager.send(Server.payments.strike_out(@a1, number, "Wrong cheque"))
 }
 
-// What A1's page says of its present holder.
-pub fn standing(marina: Marina, reader: TestClient) -> Settlement {
-  summary = reader.send(Server.ledger.sheet(marina.a1, none, none))?.summary else never
-  Settlement { earned: summary.balance.earned, paid: summary.paid }
+// ## What the server says
+
+// Ann's latest dates away.
+pub fn Marina.trip(self) -> Trip { copy @ann.send(Server.absences.list(@a1))[0] }
+
+pub fn Marina.booking(self, boat: Str) -> Booking {
+  rows = @dee.send(Server.stays.list(2027)).rows
+  copy (rows.first_where(row => row.booking.visit.boat == boat) else panic("not listed")).booking
 }
 
-// Ann is paid €50 on the 2nd and €70 on the 3rd, and the €50 is struck out on the 4th. It's the
-// 6th.
-pub fn marina_with_a_mistake() -> Marina {
-  marina = Marina.in_october()
-  wait_days(1)
-  marina.pay_ann(50)
-  wait_days(1)
-  marina.pay_ann(70)
-  wait_days(1)
-  marina.strike_out_note(4)
-  wait_days(2)
-  marina
+// Every stay, as in "Puffin A1 5–8".
+pub fn Marina.stays(self) -> List<Text> {
+  @dee.send(Server.stays.list(2027)).rows.map(row => {
+    Visit { boat, dates, .. } = row.booking.visit
+    "{boat} {row.berth} {dates.from.day}–{dates.to.day}"
+  })
+}
+
+// The most pressing of the returns that wait.
+pub fn Marina.dispute(self) -> Seen<Dispute> {
+  Seen.of(@manager.send(Server.returns.waiting())[0].dispute)
+}
+
+// What A1's page says of its present holder.
+pub fn Marina.standing(self, reader: TestClient) -> Settlement {
+  summary = reader.send(Server.ledger.sheet(@a1, none, none))?.summary else never
+  Settlement { earned: summary.balance.earned, paid: summary.paid }
 }
