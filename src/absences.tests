@@ -3,8 +3,8 @@ import server/scenarios { anonymous, kill, start, wait }
 import ./berths
 import ./main { play }
 import ./returns
-import ./testing/calendar { march, march_dates, march_nights }
-import ./testing/marina { Marina, wait_days }
+import ./testing/calendar { date, dates_between, february, march, march_dates, march_nights }
+import ./testing/marina { Marina, wait_days, wait_until }
 
 with scenarios
 
@@ -27,10 +27,16 @@ test "mistaken dates are refused in plain words" {
     mistakes: List<(Dates, Text)> = [
       (march_dates(25, 25), "The second date has to be after the first."),
       (march_dates(19, 25), "That overlaps other dates away, 5–20 Mar 2027."),
-      (march_dates(25, 392), "That's more than a year. Check the dates, or enter it in parts."),
-      (march_dates(90_000, 90_001), "The book runs from 2000 to 2099. Check the year."),
       (
-        march_dates(0, 3),
+        dates_between(march(25), date("2028-03-26")),
+        "That's more than a year. Check the dates, or enter it in parts.",
+      ),
+      (
+        dates_between(date("2273-07-28"), date("2273-07-29")),
+        "The book runs from 2000 to 2099. Check the year.",
+      ),
+      (
+        dates_between(february(28), march(3)),
         "The night of Sun 28 Feb has passed. Ask the manager to enter it for you.",
       ),
     ]
@@ -148,7 +154,7 @@ test "a holder is told that a clashing return waits, and can withdraw it" with t
     tab.click("Dates away")
     tab.click("Return early from 1–20 Mar 2027")
     tab.type("Back on", "2027-03-06")
-    marina.enter("Puffin", 5, 8)
+    marina.enter("Puffin", march_dates(5, 8))
     tab.click("Sign the book")
     expect tab.has_text(css(".waiting"), "to be back on Sat 6 Mar instead of Sat 20 Mar")
     expect tab.texts(css(".trips b")) == ["1–20 Mar 2027"]
@@ -169,7 +175,7 @@ test "coming back early can't make a trip longer" with test_tabs {
 test "coming back early doesn't withdraw a wish to leave later" with test_tabs {
   play(() => {
     marina = Marina.with_holders_away()
-    marina.enter("Puffin", 2, 9)
+    marina.enter("Puffin", march_dates(2, 9))
     _ = marina.ann.send(Server.absences.change(Seen.of(marina.trip()), march_dates(3, 20)))
     _ = say_back_on(marina, "2027-03-15")
     expect marina.trip().waiting == EarlyReturn { wanted: march_nights(3, 15) }
@@ -183,7 +189,7 @@ test "a new day to be back frees just the nights from the holder's own day of le
   (button, day) = (each("Return early from", "Change"), each(2, 8, 15, 20, 25))
   play(() => {
     marina = Marina.with_holders_away()
-    marina.enter("Puffin", 2, 9)
+    marina.enter("Puffin", march_dates(2, 9))
     _ = marina.ann.send(Server.absences.change(Seen.of(marina.trip()), march_dates(leaving, back)))
     _ = say_back_on(marina, "2027-03-{day.zero_pad(2)}", button: button)
 
@@ -213,7 +219,7 @@ test "coming back early goes by the book's day of leaving, and not an earlier on
   )
   play(() => {
     marina = marina_with_earlier_wish()
-    wait(24h * (today - 1), jumps: 2)
+    wait_until(march(today))
     tab = say_back_on(marina, "2027-03-{day.zero_pad(2)}")
     expect marina.trip().nights == march_nights(booked.0, booked.1)
     expect marina.trip().waiting?.wanted == waiting.map(((from, to)) => march_nights(from, to))
@@ -274,7 +280,7 @@ test "a night that a waiting return asks for goes to no other trip, so it can be
 }
 
 fn come_back_on(marina: Marina, day: Int) -> Outcome {
-  marina.ann.send(Server.absences.return_early(Seen.of(marina.trip()), nights.date(march(day))))
+  marina.ann.send(Server.absences.return_early(Seen.of(marina.trip()), march(day)))
 }
 
 fn say_back_on(marina: Marina, day: Str, button: Str = "Return early from") -> BrowserTab {

@@ -1,4 +1,5 @@
 import calls { Edit, ExportCall, Seen }
+import time
 import server/access_test { Customer }
 import server/scenarios { Reply, TestClient, anonymous }
 import server/two_worlds
@@ -18,7 +19,9 @@ import ./returns { Clash, Dispute }
 import ./sample
 import ./stays { Booking, Visit }
 import ./testing/accounts { id_of, invited, signed_in }
-import ./testing/calendar { march, march_dates, march_nights }
+import ./testing/calendar {
+  dates_between, february, february_dates, march, march_dates, march_nights,
+}
 import ./testing/marina { Marina, visit_of }
 import ./testing/pages { berth_for }
 
@@ -52,7 +55,7 @@ test "only the manager can tell what someone's email address is" with scenarios 
     _ = manager.send(Server.berths.update(b1, Edit.of(berth, berth_for("B1", "Bo", bo_id))))
     for outsider in [bo, anonymous()] {
       _ = outsider.post_call(Server.ledger.sheet(b1, none, none))
-      _ = outsider.post_call(Server.stays.enter(b1, visit_of("Puffin", 8, 12)))
+      _ = outsider.post_call(Server.stays.enter(b1, visit_of("Puffin", march_dates(8, 12))))
       try_staff_routes(outsider, puffin_in(b1), march_nights(5, 20), b1)
     }
   })
@@ -62,7 +65,7 @@ test "nothing tells a holder their visitor's names, or what the staff remarked" 
   set_time_limit(10m)
   two_worlds.run(play, worlds => {
     marina = Marina.with_holders_away()
-    marina.enter("Puffin", 5, 12)
+    marina.enter("Puffin", march_dates(5, 12))
     booking = marina.booking("Puffin")
     _ = worlds.secretly_either(
       owner: marina.dee,
@@ -89,7 +92,7 @@ test "nothing tells a holder what was typed when their return was declined" with
   two_worlds.run(play, worlds => {
     marina = Marina.with_holders_away()
     Marina { manager, ann, a1, b1, .. } = marina
-    marina.enter("Puffin", 8, 12)
+    marina.enter("Puffin", march_dates(8, 12))
     ask_to_return(ann, a1)
     seen = marina.dispute()
     _ = worlds.secretly_either(
@@ -117,7 +120,7 @@ test "nothing tells a holder or a stranger what happens in another's berth" with
     Marina { ann, bo, dee, a1, b1, .. } = Marina()
     _ = worlds.secretly(owner: ann, outsiders: [copy bo, anonymous()], () => {
       ann.send(Server.absences.give(a1, march_dates(5, 20)))
-      entered = dee.post_call(Server.stays.enter(a1, visit_of("Puffin", 8, 12)))
+      entered = dee.post_call(Server.stays.enter(a1, visit_of("Puffin", march_dates(8, 12))))
       ask_to_return(ann, a1)
       entered
     })
@@ -131,7 +134,7 @@ test "nothing tells a holder or a stranger what happens in another's berth" with
 
     for outsider in [bo, anonymous()] {
       _ = outsider.post_call(Server.absences.change(guess, none))
-      _ = outsider.post_call(Server.absences.return_early(guess, nights.date(march(9))))
+      _ = outsider.post_call(Server.absences.return_early(guess, march(9)))
       _ = outsider.post_call(Server.absences.withdraw_return(guess))
       _ = outsider.post_call(Server.absences.give(a1, march_dates(6, 7)))
       _ = outsider.post_call(Server.ledger.sheet(a1, none, none))
@@ -141,7 +144,13 @@ test "nothing tells a holder or a stranger what happens in another's berth" with
 }
 
 fn puffin_in(berth_id: Str) -> Booking {
-  Booking { berth_id, id: 3, visit: visit_of("Puffin", 8, 12), nightly_fee: 30, share: 40 }
+  Booking {
+    berth_id,
+    id: 3,
+    visit: visit_of("Puffin", march_dates(8, 12)),
+    nightly_fee: 30,
+    share: 40,
+  }
 }
 
 // two_worlds can't make up these calls. They answer the return that `ask_to_return` makes, and move
@@ -169,20 +178,15 @@ fn try_staff_routes(outsider: TestClient, booking: Booking, away: Span, other_be
   }
 
   _ = outsider.post_call(Server.payments.list(2027))
-  (nobody, today) = (Seen.of(PayList { year: 2027, payees: [] }), nights.date(march(1)))
+  (nobody, today) = (Seen.of(PayList { year: 2027, payees: [] }), march(1))
   _ = outsider.post_call(Server.payments.pay_everyone(nobody, today))
   _ = outsider.post_call(Server.payments.strike_out(booking.berth_id, 4, "A guess"))
   _ = outsider.post_call(
-    Server.payments.correct_day(
-      booking.berth_id,
-      4,
-      Edit.of(today, nights.date(march(0))),
-      "A guess",
-    )
+    Server.payments.correct_day(booking.berth_id, 4, Edit.of(today, february(28)), "A guess")
   )
   _ = outsider.post_call(Server.payments.record(booking.berth_id, 0, 2027, :payment, 12, today, ""))
   _ = outsider.post_call(
-    Server.corrections.move(Seen.of(booking), nights.date(march(10)), other_berth_id, "A guess")
+    Server.corrections.move(Seen.of(booking), march(10), other_berth_id, "A guess")
   )
 }
 
@@ -191,15 +195,15 @@ test "nothing tells a new holder which nights the last one lent, or for how much
   two_worlds.run(play, worlds => {
     marina = Marina()
     Marina { manager, bo, a1, b1, .. } = marina
-    manager.send(Server.absences.give(a1, march_dates(-9, 1)))
-    marina.enter("Auk", -9, -7)
+    manager.send(Server.absences.give(a1, dates_between(february(19), march(1))))
+    marina.enter("Auk", february_dates(19, 21))
     marina.hand_a1_to("Bo", account_id: id_of(manager, "bo"))
     bo.send(Server.absences.give(a1, march_dates(1, 20)))
     _ = worlds.secretly_either(
       owner: manager,
       outsiders: [copy bo],
-      () => enter_late_news(marina, arrival: -3, fee: 50),
-      () => enter_late_news(marina, arrival: 1, fee: 60),
+      () => enter_late_news(marina, arrival: february(25), fee: 50),
+      () => enter_late_news(marina, arrival: march(1), fee: 60),
     )
 
     _ = bo.send(Server.ledger.sheet(a1, none, none))
@@ -209,9 +213,9 @@ test "nothing tells a new holder which nights the last one lent, or for how much
   })
 }
 
-// Puffin's stay may run over the handover on the 1st, and Auk's was wholly before it.
-fn enter_late_news(marina: Marina, arrival: Int, fee: Fee) -> Reply {
-  marina.enter("Puffin", arrival, 12)
+// Puffin's stay may run over the handover on 1 March, and Auk's was wholly before it.
+fn enter_late_news(marina: Marina, arrival: time.Date, fee: Fee) -> Reply {
+  marina.enter("Puffin", dates_between(arrival, march(12)))
   auk = Seen.of(marina.manager.send(Server.stays.list(none)).rows[0].booking)
   marina.manager.post_call(Server.corrections.reprice(auk, Rate { fee }, "Agreed"))
 }
@@ -220,7 +224,7 @@ test "nothing tells a dockhand a holder's share" with scenarios {
   set_time_limit(10m)
   two_worlds.run(play, worlds => {
     marina = Marina.with_holders_away()
-    marina.enter("Puffin", 5, 12)
+    marina.enter("Puffin", march_dates(5, 12))
     Marina { manager, dee, a1, .. } = marina
     seen = Seen.of(manager.send(Server.stays.list(none)).rows[0].booking)
     _ = worlds.secretly_either(
@@ -286,8 +290,8 @@ test "nothing tells a holder what was typed about their payment" with scenarios 
 // Ann has earned €48 from Auk.
 fn marina_with_credit() -> Marina {
   marina = Marina()
-  marina.manager.send(Server.absences.give(marina.a1, march_dates(-9, 1)))
-  marina.enter("Auk", -9, -5)
+  marina.manager.send(Server.absences.give(marina.a1, dates_between(february(19), march(1))))
+  marina.enter("Auk", february_dates(19, 23))
   marina
 }
 
@@ -295,7 +299,7 @@ fn marina_with_credit() -> Marina {
 fn pay_and_strike_out(marina: Marina, amount: Amount, typed: Remark) -> Reply {
   for _ in 0..2 { marina.pay_ann(amount, remark: typed) }
   sheet = marina.manager.send(Server.ledger.sheet(marina.a1, none, none)) else never
-  yesterday = Edit.of(nights.date(march(1)), nights.date(march(0)))
+  yesterday = Edit.of(march(1), february(28))
   _ = marina.manager.send(
     Server.payments.correct_day(marina.a1, sheet.counting[0].id, yesterday, "Late. {typed}")
   )
@@ -306,7 +310,7 @@ fn pay_and_strike_out(marina: Marina, amount: Amount, typed: Remark) -> Reply {
 
 fn try_reading_payments(marina: Marina, outsiders: [TestClient]) {
   Marina { a1, b1, .. } = marina
-  marina.enter("Puffin", 8, 12)
+  marina.enter("Puffin", march_dates(8, 12))
   for outsider in outsiders {
     _ = outsider.send(Server.ledger.sheet(a1, none, none))
     _ = outsider.post_call(Server.absences.change(seen_trip(outsider, a1), march_dates(5, 10)))
@@ -334,10 +338,10 @@ fn set_up_holder(name: Str) -> Customer {
   manager.send(Server.people.set_role(leaver_id, :manager))
   berth_id = manager.send(Server.berths.add(berth_for(name, name, holder_id)))
   holder.send(Server.absences.give(berth_id, march_dates(5, 20)))
-  dockhand.send(Server.stays.enter(berth_id, visit_of("guest-of-{name}", 8, 12)))
+  dockhand.send(Server.stays.enter(berth_id, visit_of("guest-of-{name}", march_dates(8, 12))))
   ask_to_return(holder, berth_id)
   holder.send(Server.absences.withdraw_return(seen_trip(holder, berth_id)))
-  _ = holder.send(Server.absences.return_early(seen_trip(holder, berth_id), nights.date(march(10))))
+  _ = holder.send(Server.absences.return_early(seen_trip(holder, berth_id), march(10)))
   _ = holder.send(Server.holder_statements.open(berth_id, 0, 2027))
   Customer {
     people: [holder],

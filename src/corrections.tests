@@ -2,21 +2,21 @@ import test_tabs
 import server/scenarios
 import ./main { play }
 import ./testing/calendar { march, march_dates }
-import ./testing/marina { Marina, visit_of }
+import ./testing/marina { Marina }
 import ./testing/screens { rows }
 
 with scenarios
 
 fn move_to(marina: Marina, boat: Str, day: Int, berth_id: Str) {
   seen = Seen.of(marina.booking(boat))
-  marina.dee.send(Server.corrections.move(seen, nights.date(march(day)), berth_id, "Swell"))
+  marina.dee.send(Server.corrections.move(seen, march(day), berth_id, "Swell"))
 }
 
 test "a stay can be lengthened only into nights that are free" {
   play(() => {
     marina = Marina.with_holders_away()
-    marina.enter("Puffin", 5, 8)
-    marina.enter("Skua", 10, 12)
+    marina.enter("Puffin", march_dates(5, 8))
+    marina.enter("Skua", march_dates(10, 12))
     expect marina.correct("Puffin", march_dates(5, 11)) fails e and e.message.contains("Wed 10 Mar")
     marina.correct("Puffin", march_dates(4, 10))
     expect marina.stays() == ["Puffin A1 4–10", "Skua A1 10–12"]
@@ -26,8 +26,8 @@ test "a stay can be lengthened only into nights that are free" {
 test "a move takes the rest of a stay to another berth, or all of it" {
   play(() => {
     marina = Marina.with_holders_away()
-    marina.enter("Puffin", 5, 9)
-    marina.enter("Skua", 10, 12)
+    marina.enter("Puffin", march_dates(5, 9))
+    marina.enter("Skua", march_dates(10, 12))
     move_to(marina, "Puffin", 7, marina.b1)
     move_to(marina, "Skua", 10, marina.b1)
     expect marina.stays() == ["Puffin A1 5–7", "Puffin B1 7–9", "Skua B1 10–12"]
@@ -37,8 +37,8 @@ test "a move takes the rest of a stay to another berth, or all of it" {
 test "a move that's refused leaves the stay whole" {
   play(() => {
     marina = Marina.with_holders_away()
-    marina.enter("Puffin", 5, 9)
-    marina.dee.send(Server.stays.enter(marina.b1, visit_of("Skua", 8, 10)))
+    marina.enter("Puffin", march_dates(5, 9))
+    marina.enter("Skua", march_dates(8, 10), berth_id: marina.b1)
     expect move_to(marina, "Puffin", 7, marina.b1) fails e and e.message.contains("B1 already has")
     expect move_to(marina, "Puffin", 7, marina.a1) fails e and e.message.contains("already in that")
     expect move_to(marina, "Puffin", 9, marina.b1) fails e and e.message.contains("Choose one of")
@@ -49,7 +49,7 @@ test "a move that's refused leaves the stay whole" {
 test "a stay isn't struck out from a screen that's out of date, or by a holder" {
   play(() => {
     marina = Marina.with_holders_away()
-    marina.enter("Puffin", 5, 8)
+    marina.enter("Puffin", march_dates(5, 8))
     out_of_date = Server.corrections.strike_out(Seen.of(marina.booking("Puffin")), "Never came")
     marina.correct("Puffin", march_dates(6, 9))
     expect marina.dee.send(out_of_date) fails e and e.code == "changed_elsewhere"
@@ -66,7 +66,7 @@ test "a stay isn't struck out from a screen that's out of date, or by a holder" 
 test "only the manager changes a stay's rate" {
   play(() => {
     marina = Marina.with_holders_away()
-    marina.enter("Puffin", 5, 8)
+    marina.enter("Puffin", march_dates(5, 8))
     seen = Seen.of(marina.manager.send(Server.stays.list(2027)).rows[0].booking)
     repricing = Server.corrections.reprice(seen, Rate { fee: 20, share: 50 }, "Club rate")
     expect marina.dee.send(repricing) fails e and e.kind is :forbidden
@@ -80,8 +80,8 @@ test "only the manager changes a stay's rate" {
 test "a dockhand corrects, moves and strikes out stays from the register" with test_tabs {
   play(() => {
     marina = Marina.with_holders_away()
-    marina.enter("Puffin", 5, 8)
-    marina.enter("Skua", 10, 12)
+    marina.enter("Puffin", march_dates(5, 8))
+    marina.enter("Skua", march_dates(10, 12))
     tab = marina.dee.open_tab("/visitors")
     tab.click("Amend Puffin")
     expect not tab.is_visible("Change the rate")
@@ -115,8 +115,8 @@ test "the manager changes a stay's rate from the berth's page, and its credit fo
     with test_tabs {
   play(() => {
     marina = Marina.with_holders_away()
-    marina.enter("Puffin", 5, 8)
-    marina.dee.send(Server.stays.enter(marina.b1, visit_of("Skua", 8, 10)))
+    marina.enter("Puffin", march_dates(5, 8))
+    marina.enter("Skua", march_dates(8, 10), berth_id: marina.b1)
     tab = marina.manager.open_tab("/berths/{marina.a1}")
     tab.click(test_tabs.role(:tab, name: "Visitors"))
     tab.click("Amend Puffin")

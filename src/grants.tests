@@ -67,7 +67,7 @@ fn marina_with_both_ends_asked_back(auk_from: Int, auk_to: Int) -> Marina {
   marina = marina_with_puffin()
   marina.ask_for(june_dates(3, 9))
   marina.bo.send(Server.absences.give(marina.b1, june_dates(1, 20)))
-  marina.enter_in(marina.b1, "Auk", june_dates(auk_from, auk_to))
+  marina.enter("Auk", june_dates(auk_from, auk_to), berth_id: marina.b1)
   marina
 }
 
@@ -205,8 +205,8 @@ test "a grant takes just the nights asked back, and moves them if B1 is free on 
     }
 
     bo.send(Server.absences.give(b1, june_dates(1, 30)))
-    marina.enter_in(a1, "Puffin", puffin.dates())
-    marina.enter_in(b1, "Auk", june_dates(auk_night, auk_night + 1))
+    marina.enter("Puffin", puffin.dates())
+    marina.enter("Auk", june_dates(auk_night, auk_night + 1), berth_id: b1)
 
     june = List.filled_by(30, i => i + 1)
     away = june.filter(day => 4 <= day < 12 and wanted?.has(day) == true)

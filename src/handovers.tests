@@ -9,8 +9,8 @@ import ./main { play }
 import ./returns
 import ./statements
 import ./testing/accounts { signed_in }
-import ./testing/calendar { march, march_dates, may_dates }
-import ./testing/marina { Marina, wait_days }
+import ./testing/calendar { february_dates, march, march_dates, may, may_dates }
+import ./testing/marina { Marina, set_clock_to, wait_days }
 import ./testing/pages { berth_for }
 
 with scenarios
@@ -30,7 +30,7 @@ test "a new holder can't be given nights from before the last one's trip" {
   play(() => {
     marina = Marina.handed_to_bo()
     expect marina.manager.send(
-      Server.absences.give_for_holder(marina.a1, 1, march_dates(-8, -3))
+      Server.absences.give_for_holder(marina.a1, 1, february_dates(20, 25))
     ) fails e and e.message == "The berth was another holder's then. Check whose dates these are."
   })
 }
@@ -39,13 +39,13 @@ test "new dates that waited can't be granted once they're in the next holder's t
   play(() => {
     marina = Marina()
     Marina { manager, dee, a1, .. } = marina
-    manager.send(Server.absences.give(a1, march_dates(-9, -7)))
-    marina.enter("Auk", -9, -7)
+    manager.send(Server.absences.give(a1, february_dates(19, 21)))
+    marina.enter("Auk", february_dates(19, 21))
     anns_trip = marina.trip()
     marina.hand_a1_to("Cy")
-    expect manager.send(Server.absences.change(Seen.of(anns_trip), march_dates(-2, -1)))
+    expect manager.send(Server.absences.change(Seen.of(anns_trip), february_dates(26, 27)))
       == :waits_for_manager
-    manager.send(Server.absences.give_for_holder(a1, 1, march_dates(-5, -3)))
+    manager.send(Server.absences.give_for_holder(a1, 1, february_dates(23, 25)))
     dee.send(Server.corrections.strike_out(Seen.of(marina.booking("Auk")), "Never came"))
     dispute = Seen.of(manager.send(Server.returns.waiting())[0].dispute)
     expect manager.send(Server.returns.grant(dispute, [])) fails e
@@ -57,7 +57,7 @@ test "new dates that waited can't be granted once they're in the next holder's t
 
 // It's 20 May. Ann's last trip was from the 1st to the 5th, and A1 went to Cy on the 15th.
 fn marina_after_handover() -> Marina {
-  scenarios.move_clock(24h * 75)
+  set_clock_to(may(15))
   marina = Marina()
   marina.manager.send(Server.absences.give(marina.a1, may_dates(1, 5)))
   marina.hand_a1_to("Cy")
@@ -92,7 +92,7 @@ test "dates from before the handover can't be signed until a holder is chosen" w
 
     tab.type("Whose dates", choice)
     tab.click("Sign the book")
-    marina.enter_in(marina.a1, "Puffin", may_dates(10, 12))
+    marina.enter("Puffin", may_dates(10, 12))
     expect credits(marina) == expected
   })
 }
@@ -106,7 +106,7 @@ test "dates from the day of the handover on are the new holder's, with no choice
     tab.type("Leaving on", "2027-05-{from}")
     expect tab.texts(css("option:checked")) == ["Cy"]
     tab.click("Sign the book")
-    marina.enter_in(marina.a1, "Puffin", may_dates(from, to))
+    marina.enter("Puffin", may_dates(from, to))
     expect credits(marina) == [expected]
   })
 }
@@ -153,7 +153,7 @@ fn is_taken(manager: TestClient, berth_id: Text, away: Away, replaced: Away?) ->
   dates = march_dates(away.from, away.from + away.count)
   reply = if replaced is some(standing) {
     trips = manager.send(Server.absences.list(berth_id))
-    trip = trips.first_where(it => it.nights.from == march(standing.from)) else never
+    trip = trips.first_where(it => it.nights.from == march(standing.from).day_number()) else never
     manager.post_call(Server.absences.change(Seen.of(trip), dates))
   } else if away.tenure < handover_days.size or away.from < handover_days[1] {
     manager.post_call(Server.absences.give_for_holder(berth_id, away.tenure, dates))

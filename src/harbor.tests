@@ -5,7 +5,7 @@ import ./absences
 import ./berths
 import ./main { play }
 import ./testing/accounts { invited, signed_in }
-import ./testing/calendar { march_dates }
+import ./testing/calendar { dates_between, february, march, march_dates }
 import ./testing/marina { Marina, wait_days }
 import ./testing/pages { berth_for }
 import ./testing/screens { describe_boat }
@@ -18,9 +18,9 @@ test "the chart draws each visitor over their nights, and lists the day's moveme
     marina = Marina()
     marina.ann.send(Server.absences.give(marina.a1, march_dates(1, 25)))
     marina.bo.send(Server.absences.give(marina.b1, march_dates(1, 3)))
-    marina.enter("Puffin", 1, 3)
-    marina.enter("Skua", 3, 6)
-    marina.enter("Auk", 19, 24)
+    marina.enter("Puffin", march_dates(1, 3))
+    marina.enter("Skua", march_dates(3, 6))
+    marina.enter("Auk", march_dates(19, 24))
     wait_days(2)
 
     // The chart runs from the night of 28 February to that of 20 March.
@@ -48,18 +48,19 @@ test "a new holder isn't due back from the last one's trip" {
 
 test "a holder is due back exactly when they were away last night, and aren't tonight" {
   set_time_limit(2m)
-  (back, is_handed_over, leaves_today) = (each(0, 1), each(false, true), each(false, true))
+  (back, is_handed_over, leaves_today) =
+    (each(february(28), march(1)), each(false, true), each(false, true))
   play(() => {
     (manager, berth) = (signed_in("manager"), berth_for("A1", "Ann", none))
     a1 = manager.send(Server.berths.add(berth))
-    manager.send(Server.absences.give(a1, march_dates(-3, back)))
+    manager.send(Server.absences.give(a1, dates_between(february(25), back)))
     if is_handed_over {
       next = berth_for("A1", "Bo", none).holder
       manager.send(Server.berths.hand_over(a1, Seen.of(berth.holder), next))
     }
 
     if leaves_today { manager.send(Server.absences.give(a1, march_dates(1, 5))) }
-    is_due = back == 1 and not is_handed_over and not leaves_today
+    is_due = back == march(1) and not is_handed_over and not leaves_today
     due = manager.send(Server.harbor.chart(none, none)).movements.returning
     expect due.map(it => it.boat).join(", ") == if is_due { "Ann's boat" } else { "" }
   })

@@ -5,8 +5,10 @@ import ./absences
 import ./corrections
 import ./main { play }
 import ./testing/accounts { invited, signed_in }
-import ./testing/calendar { june_dates, october, october_dates }
-import ./testing/marina { Marina, wait_days }
+import ./testing/calendar {
+  date, dates_between, december, june_dates, october, october_dates, september,
+}
+import ./testing/marina { Marina, wait_days, wait_until }
 import ./testing/screens { rows }
 
 with scenarios, test_tabs
@@ -38,10 +40,10 @@ test "each stay has a run at its own rate, and what's to come is apart" {
   play(() => {
     marina = Marina.in_october()
     Marina { manager, a1, .. } = marina
-    marina.enter_in(a1, "Auk", june_dates(11, 13))
+    marina.enter("Auk", june_dates(11, 13))
     marina.set_rate(a1, Rate { fee: 32.50, share: 35 })
-    manager.send(Server.absences.give(a1, october_dates(-2, 10)))
-    marina.enter_in(a1, "Skua", october_dates(-1, 4))
+    manager.send(Server.absences.give(a1, dates_between(september(28), october(10))))
+    marina.enter("Skua", dates_between(september(29), october(4)))
     home = anns_own(marina)
     expect rows(home, ".runs") == [
       "1–11 Jun 2027 | 10 | €30.00 | 40% | €120.00",
@@ -115,11 +117,12 @@ test "only the manager opens a former holder's statement, which has no name or r
 test "each year is settled by itself" {
   play(() => {
     marina = Marina.in_october()
-    marina.ann.send(Server.absences.give(marina.a1, october_dates(89, 97)))
-    marina.enter_in(marina.a1, "Skua", october_dates(91, 95))
+    marina.ann.send(
+      Server.absences.give(marina.a1, dates_between(december(28), date("2028-01-05")))
+    )
+    marina.enter("Skua", dates_between(december(30), date("2028-01-03")))
 
-    // It's 10 January. A session ends after a month, so they sign in again.
-    scenarios.wait(24h * 101, jumps: 2)
+    wait_until(date("2028-01-10"))
     later = Marina { ..marina, manager: signed_in("manager"), ann: signed_in("ann") }
     expect later.pay_ann(168) fails e and e.message == "Only €144.00 is left to pay."
     later.pay_ann(144)
@@ -147,8 +150,8 @@ fn since_amounts(tab: BrowserTab) -> List<Text> {
 test "passing nights and a correction on the day of the payment add up to today's difference" {
   play(() => {
     marina = Marina.in_october()
-    marina.manager.send(Server.absences.give(marina.a1, october_dates(-2, 10)))
-    marina.enter_in(marina.a1, "Skua", october_dates(-1, 4))
+    marina.manager.send(Server.absences.give(marina.a1, dates_between(september(28), october(10))))
+    marina.enter("Skua", dates_between(september(29), october(4)))
     home = anns_own(marina)
     expect figures(home) == "Earned in 2027 €144.00 Paid €0.00 Left to pay €144.00"
     expect home.texts(css(".runs > p b")) == ["€36.00"]
@@ -196,7 +199,7 @@ test "a later payment that's struck out is listed both ways, and a note that mov
     marina.strike_out_note(5)
     marina.correct("Puffin", june_dates(2, 12))
     marina.ann.send(Server.absences.give(marina.a1, october_dates(10, 20)))
-    marina.enter_in(marina.a1, "Skua", october_dates(12, 16))
+    marina.enter("Skua", october_dates(12, 16))
     home = anns_own(marina)
     expect since_amounts(home) == ["€70.00", "–", "−€70.00", "+€70.00", "€70.00"]
 
@@ -210,10 +213,10 @@ test "what has happened since counts from the last payment's writing, whatever i
   play(() => {
     marina = Marina.on_6_october()
     marina.manager.send(Server.absences.give(marina.a1, october_dates(1, 10)))
-    marina.enter_in(marina.a1, "Skua", october_dates(1, 9))
+    marina.enter("Skua", october_dates(1, 9))
     marina.pay_ann(50)
     expect anns_own(marina).count(css(".since-paid > p")) == 0
-    marina.pay_ann(130, paid_on: october(-2))
+    marina.pay_ann(130, paid_on: september(28))
     wait_days(2)
     home = anns_own(marina)
     expect home.texts(css(".since-paid h2, .since-paid > p")) == [

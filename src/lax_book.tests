@@ -16,7 +16,9 @@ import ./roles { Role }
 import ./state
 import ./stays
 import ./testing/accounts { id_of, name_is_taken, rename_as, signed_in }
-import ./testing/calendar { march_dates, march_nights }
+import ./testing/calendar {
+  february, february_nights, march, march_dates, march_nights, nights_between,
+}
 import ./testing/marina { visit_of }
 import ./testing/pages { away, berth_for, visit }
 import ./testing/screens { newest_note }
@@ -75,21 +77,21 @@ fn save_lax_book() {
   dee = add_account("dee", "dee", :dockhand)
   add_page("b1", edith, [
     :berth(berth_for("B1", "Dee", dee.account_id)),
-    away(2, -9, 1),
-    visit(3, -9, -4),
+    away(2, nights_between(february(19), march(1))),
+    visit(3, february_nights(19, 24)),
   ])
   ann = add_account("ann", "ann", :holder)
   add_page("a1", edith, [
     :berth(berth_for("A1", "Ann", ann.account_id)),
-    away(2, 10, 20),
+    away(2, march_nights(10, 20)),
     asks(2, 5, 12),
-    away(4, 5, 10),
+    away(4, march_nights(5, 10)),
   ])
   add_page("a2", Signature { ..edith, name: "Mrs Roe" }, [
     :berth(berth_for("A2", "Ann", ann.account_id)),
-    away(2, 10, 20),
+    away(2, march_nights(10, 20)),
     asks(2, 5, 12),
-    away(4, 2, 4),
+    away(4, march_nights(2, 4)),
     asks(4, 3, 7),
   ])
 }
@@ -110,7 +112,7 @@ fn play(scene: fn()) {
 test "a trip that overlaps a waiting return can keep its nights, or give them up for the grant" {
   play(() => {
     (ann, manager, trips) = (signed_in("ann"), signed_in("manager"), Server.absences.list("a1"))
-    manager.send(Server.stays.enter("a1", visit_of("Auk", 5, 6)))
+    manager.send(Server.stays.enter("a1", visit_of("Auk", march_dates(5, 6))))
     expect ann.send(Server.absences.change(Seen.of(ann.send(trips)[1]), march_dates(3, 8)))
       == :written
     second = Seen.of(ann.send(trips)[1])

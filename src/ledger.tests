@@ -2,7 +2,7 @@ import test_tabs { css }
 import server/scenarios
 import ./harbor
 import ./main { play, play_in }
-import ./testing/calendar { march_dates }
+import ./testing/calendar { march, march_dates }
 import ./testing/marina { Marina }
 import ./testing/screens { rows }
 
@@ -85,10 +85,10 @@ test "a day closes at the marina's midnight" with scenarios {
   // It's 23:00 there as the scene starts.
   play_in("LINT-14", () => {
     marina = Marina.with_holders_away()
-    marina.enter("Puffin", 1, 2)
+    marina.enter("Puffin", march_dates(1, 2))
     scenarios.wait(90m)
-    marina.enter("Skua", 2, 3)
-    then = marina.manager.send(Server.ledger.sheet(marina.a1, none, time.Date.of(2027, 3, 1)))
+    marina.enter("Skua", march_dates(2, 3))
+    then = marina.manager.send(Server.ledger.sheet(marina.a1, none, march(1)))
     now = marina.manager.send(Server.ledger.sheet(marina.a1, none, none))
     expect then?.summary?.balance == Balance { earned: 0, to_come: 12 }
     expect now?.summary?.balance == Balance { earned: 12, to_come: 12 }
@@ -97,7 +97,7 @@ test "a day closes at the marina's midnight" with scenarios {
 
 test "only the manager can open the book at an earlier day" with scenarios {
   play(() => {
-    (marina, day) = (Marina.in_season(), time.Date.of(2027, 3, 2))
+    (marina, day) = (Marina.in_season(), march(2))
     for other in [copy marina.ann, copy marina.dee] {
       expect other.send(Server.ledger.sheet(marina.a1, none, day)) fails e and e.kind is :forbidden
       expect other.send(Server.harbor.chart(none, day)) fails e and e.kind is :forbidden

@@ -10,7 +10,7 @@ import ./main { play }
 import ./people
 import ./stays { Visit }
 import ./testing/accounts { signed_in }
-import ./testing/calendar { march_dates }
+import ./testing/calendar { february, march, march_dates, march_nights, nights_between }
 import ./testing/marina { Marina }
 import ./testing/pages { away, berth_for, notes_for, visit }
 import ./testing/screens { newest_note, rows }
@@ -48,7 +48,7 @@ test "picking a night leaves just the notes that explain its credit" with scenar
   play(() => {
     marina = Marina.in_season()
     marina.correct("Puffin", march_dates(2, 3))
-    marina.enter("Auk", 3, 6)
+    marina.enter("Auk", march_dates(3, 6))
     tab = marina.ann.open_tab("/berths/{marina.a1}")
     tab.click("Wed 3 Mar")
     expect tab.texts(css(".margin strong"))
@@ -66,7 +66,7 @@ test "a name that's corrected, and a stay that's struck out, stay in the margin"
     with scenarios, test_tabs {
   play(() => {
     marina = Marina.with_holders_away()
-    marina.enter("Muffin", 2, 5)
+    marina.enter("Muffin", march_dates(2, 5))
     booking = marina.booking("Muffin")
     renaming = Edit.of(booking.visit, Visit { ..booking.visit, boat: "Puffin" })
     _ = marina.dee.send(Server.corrections.correct(marina.a1, booking.id, renaming, "Misheard"))
@@ -113,7 +113,7 @@ test "a new holder reads a correction only as far as it touches their own nights
     marina = Marina.handed_to_bo()
     marina.bo.send(Server.absences.give(marina.a1, march_dates(4, 10)))
     marina.correct("Puffin", march_dates(1, 2))
-    marina.enter("Auk", 2, 6)
+    marina.enter("Auk", march_dates(2, 6))
     for (from, to) in [(3, 6), (2, 7), (2, 4), (2, 3)] {
       marina.correct("Auk", march_dates(from, to))
     }
@@ -130,13 +130,13 @@ test "a new holder reads a correction only as far as it touches their own nights
 // The routes refuse dates away that are out of turn like these, but an older book may have them.
 test "a former holder's nights are left out even from the middle of a stay" {
   notes = notes_for([
-    away(2, 1, 4),
-    visit(3, 2, 4),
+    away(2, march_nights(1, 4)),
+    visit(3, march_nights(2, 4)),
     :handover(berth_for("A1", "Bo", none).holder),
-    away(5, -2, 1, tenure: 1),
-    away(6, 4, 5, tenure: 1),
-    away(7, 5, 10, tenure: 1),
-    visit(3, 0, 6),
+    away(5, nights_between(february(26), march(1)), tenure: 1),
+    away(6, march_nights(4, 5), tenure: 1),
+    away(7, march_nights(5, 10), tenure: 1),
+    visit(3, nights_between(february(28), march(6))),
   ])
 
   expect history.steps(notes, holder: 1).last()?.effect is some(:stay(none, some(stay)))

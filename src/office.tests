@@ -2,7 +2,6 @@
 import calls { CallError, Edit, Seen }
 import time
 import server/scenarios { TestClient }
-import ../share/nights
 import ./berths
 import ./entries { Berth }
 import ./harbor { Chart }
@@ -87,7 +86,7 @@ test "nothing that's done in the office changes how an earlier day reads" (chore
     }
 
     for index, (sheet, chart) in closings {
-      (sheet_then, chart_then) = reading(manager, berth_id, nights.date(march(index + 1)))
+      (sheet_then, chart_then) = reading(manager, berth_id, march(index + 1))
       expect sheet_then == sheet
       expect chart_then == chart
     }

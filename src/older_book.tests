@@ -9,6 +9,7 @@ import ./main { settings_in }
 import ./page { replay }
 import ./state
 import ./testing/accounts { signed_in }
+import ./testing/calendar { february, february_nights, march, nights_between }
 import ./testing/pages { away, notes_for, visit }
 import ./testing/screens { rows }
 
@@ -38,7 +39,8 @@ const older_database = saved_state.Database<OlderState>.new()
 
 // Ann lent two nights in February.
 fn save_older_book() {
-  notes = notes_for([away(2, -9, 1), visit(3, -9, -7)])
+  notes =
+    notes_for([away(2, nights_between(february(19), march(1))), visit(3, february_nights(19, 21))])
   lent = replay(notes) else never
   with saved_state.Store = older_database.open(state.store_options) {
     older_database.change(rules.no_caller(), (db, _) => {

@@ -1,7 +1,6 @@
 import calls { Seen }
 import tasks
 import test_tabs { css }
-import time
 import server/scenarios
 import ../share/money { Settlement }
 import ./absences
@@ -10,8 +9,10 @@ import ./holder_statements
 import ./ledger
 import ./main { play, play_in }
 import ./testing/accounts { invited, signed_in }
-import ./testing/calendar { june_dates, october, october_dates }
-import ./testing/marina { Marina, wait_days }
+import ./testing/calendar {
+  date, february, january, june, june_dates, march_dates, october, october_dates, september,
+}
+import ./testing/marina { Marina, wait_days, wait_until }
 import ./testing/screens { money_notes, newest_note, rows, statement_rows, wrong_day }
 
 with scenarios
@@ -56,7 +57,7 @@ test "a night can be paid for once the marina's midnight has passed" {
   // It's 23:00 there as the scene starts.
   play_in("LINT-14", () => {
     marina = Marina.with_holders_away()
-    marina.enter("Puffin", 1, 3)
+    marina.enter("Puffin", march_dates(1, 3))
     expect marina.pay_ann(0.01) fails e and e.message == "Nothing is left to pay."
     scenarios.wait(90m)
     expect marina.pay_ann(12.01) fails e and e.message == "Only €12.00 is left to pay."
@@ -240,8 +241,6 @@ test "a former holder who had a payment stays listed, though they've earned noth
 
 // ## The day
 
-fn date(text: Str) -> time.Date { time.Date.parse(text) else never }
-
 test "the form starts with today, and the statement goes by the days that were chosen"
     with test_tabs {
   play(() => {
@@ -290,12 +289,12 @@ test "a payment's day is from 1 January up to today, and doesn't change how much
       expect marina.pay_ann(50, paid_on: date(day)) fails e and e.message == wrong_day
     }
 
-    call = Server.payments.record(marina.a1, 0, 2027, :payment, 50, date("2027-02-28"), "")
+    call = Server.payments.record(marina.a1, 0, 2027, :payment, 50, february(28), "")
     expect marina.manager.post(call.path, call.body.replace("02-28", "02-30")).status() == 400
     expect transfers(marina).is_empty()
 
     // Ann had earned nothing by the first of these, and part of it by the second.
-    days = [date("2027-01-01"), date("2027-06-05"), october(6)]
+    days = [january(1), june(5), october(6)]
     for day in days {
       expect marina.pay_ann(120.01, paid_on: day) fails e
         and e.message == "Only €120.00 is left to pay."
@@ -316,7 +315,7 @@ test "a refund's day doesn't change how much it can be, and one day's entries go
     marina = Marina.on_6_october()
     marina.pay_ann(120, paid_on: october(1))
     marina.correct("Puffin", june_dates(1, 9))
-    for day in [date("2027-06-05"), october(6)] {
+    for day in [june(5), october(6)] {
       expect marina.refund_from_ann(24.01, paid_on: day) fails e
         and e.message == "Only €24.00 has been overpaid."
     }
@@ -343,7 +342,7 @@ test "a payment's note is under the month that it was paid in, and signed when i
   play(() => {
     marina = Marina.on_6_october()
     marina.pay_ann(50)
-    marina.pay_ann(70, paid_on: date("2027-09-28"))
+    marina.pay_ann(70, paid_on: september(28))
     for reader in [copy marina.ann, copy marina.manager] {
       expect newest_note(reader.open_tab("/berths/{marina.a1}?month=2027-09")) == [
         "Payment recorded",
@@ -369,8 +368,7 @@ test "a payment that's paid in the next year still belongs to the year that it's
   play(() => {
     marina = Marina.in_october()
 
-    // It's 10 January. A session ends after a month, so they sign in again.
-    scenarios.wait(24h * 101, jumps: 2)
+    wait_until(date("2028-01-10"))
     later = Marina { ..marina, manager: signed_in("manager"), ann: signed_in("ann") }
     later.pay_ann(120, paid_on: date("2028-01-03"))
     expect statement_rows(later.ann, later.a1)
@@ -454,9 +452,9 @@ test "the manager strikes a payment out from the margin, and only they read why"
 test "when a payment bounces and is made again, only the first is marked" with test_tabs {
   play(() => {
     marina = Marina.on_6_october()
-    marina.pay_ann(50, paid_on: date("2027-09-28"))
+    marina.pay_ann(50, paid_on: september(28))
     marina.manager.send(Server.payments.strike_out(marina.a1, 4, "It bounced"))
-    marina.pay_ann(50, paid_on: date("2027-09-29"))
+    marina.pay_ann(50, paid_on: september(29))
     for reader in [copy marina.ann, copy marina.manager] {
       expect money_notes(marina, reader, "2027-09") == [
         "Payment recorded | €50.00 to Ann, for 2027 | Paid on 29 Sep 2027",
@@ -553,7 +551,7 @@ test "the list has former holders and what's left of a part payment, but nobody 
     (cy, cy_id) = invited("cy")
     marina.hand_a1_to("Cy", account_id: cy_id)
     cy.send(Server.absences.give(a1, october_dates(1, 9)))
-    marina.enter_in(a1, "Skua", october_dates(1, 5))
+    marina.enter("Skua", october_dates(1, 5))
     wait_days(1)
 
     // A night that passes changes the list too.

@@ -36,7 +36,7 @@ fn lay_out(marina: Marina, name: Text, is_waiting: Bool) -> Course {
   ann_id = manager.send(Server.berths.particulars(marina.a1)).holder.account_id
   berth_id = manager.send(Server.berths.add(berth_for(name, "Ann", ann_id)))
   ann.send(Server.absences.give(berth_id, march_dates(1, 20)))
-  dee.send(Server.stays.enter(berth_id, visit_of("Puffin {name}", 14, 18)))
+  dee.send(Server.stays.enter(berth_id, visit_of("Puffin {name}", march_dates(14, 18))))
   trips = Server.absences.list(berth_id)
   if is_waiting {
     _ = ann.send(Server.absences.change(Seen.of(ann.send(trips)[0]), march_dates(1, 16)))
@@ -57,10 +57,11 @@ fn make(marina: Marina, course: Course, move: Move) -> Text {
   Marina { manager, ann, dee, .. } = marina
   Course { berth_id, name, trip, booking, dispute } = course
   reply = match (move, dispute) {
-    (:enters(day), _) =>
-      dee.post_call(Server.stays.enter(berth_id, visit_of("Auk {day} {name}", day, day + 2)))
+    (:enters(day), _) => dee.post_call(
+      Server.stays.enter(berth_id, visit_of("Auk {day} {name}", march_dates(day, day + 2)))
+    )
     (:lengthens, _) => {
-      longer = Edit.of(booking.visit, visit_of(booking.visit.boat, 11, 19))
+      longer = Edit.of(booking.visit, visit_of(booking.visit.boat, march_dates(11, 19)))
       dee.post_call(Server.corrections.correct(berth_id, booking.id, longer, "Weather"))
     }
     (:strikes_out, _) =>

@@ -1,14 +1,16 @@
 // Correcting the day of a payment or a refund.
 import tasks
 import test_tabs { css }
+import time
 import server/scenarios
 import ../share/money { Amount, Money, Settlement }
+import ../share/nights
 import ./holder_statements
 import ./ledger
 import ./main { play }
 import ./statements { Reckoning }
 import ./testing/accounts { invited }
-import ./testing/calendar { june_dates, october }
+import ./testing/calendar { june_dates, october, september }
 import ./testing/marina { Marina, wait_days }
 import ./testing/screens { correct_by_form, money_notes, newest_note, statement_rows, wrong_day }
 
@@ -39,7 +41,7 @@ test "only the manager corrects a day, and only to one from 1 January up to toda
   play(() => {
     marina = marina_with_overpayment()
     for other in [copy marina.ann, copy marina.dee] {
-      expect other.send(marina.redating(4, october(1), october(-2))) fails e
+      expect other.send(marina.redating(4, october(1), september(28))) fails e
         and e.kind is :forbidden
     }
 
@@ -60,7 +62,7 @@ test "only the manager corrects a day, and only to one from 1 January up to toda
 test "the new note has both days and is under the new one, and the old note is marked" {
   play(() => {
     marina = marina_with_overpayment()
-    _ = marina.manager.send(marina.redating(4, october(1), october(-2)))
+    _ = marina.manager.send(marina.redating(4, october(1), september(28)))
     september: Text = "/berths/{marina.a1}?month=2027-09"
     told: List<Text> = [
       "Payment's day corrected",
@@ -101,8 +103,8 @@ test "a refund's day is corrected too, but not as of an earlier day, or once it'
     marina.correct("Puffin", june_dates(1, 9))
     marina.refund_from_ann(24)
     wait_days(3)
-    _ = manager.send(marina.redating(6, october(3), october(0)))
-    _ = manager.send(marina.redating(4, october(2), october(-2)))
+    _ = manager.send(marina.redating(6, october(3), september(30)))
+    _ = manager.send(marina.redating(4, october(2), september(28)))
     expect statement_rows(ann, a1) == [
       "28 Sep 2027 | Payment, note 4 | Harbor Manager | €120.00",
       "30 Sep 2027 | Refund, note 6 | Harbor Manager | −€24.00",
@@ -123,7 +125,7 @@ test "a refund's day is corrected too, but not as of an earlier day, or once it'
     marina.strike_out_note(6)
     expect marina.standing(ann).paid == 120
     for number in [3, 6, 7, 8, 9, 10] {
-      expect manager.send(marina.redating(number, october(0), october(1))) fails e
+      expect manager.send(marina.redating(number, september(30), october(1))) fails e
         and e.message == "That isn't a payment or a refund that still counts."
     }
 
@@ -139,7 +141,7 @@ test "a refund's day is corrected too, but not as of an earlier day, or once it'
 test "a day can be corrected again from its correction, which is then marked too" {
   play(() => {
     marina = marina_with_overpayment()
-    _ = marina.manager.send(marina.redating(4, october(1), october(-2)))
+    _ = marina.manager.send(marina.redating(4, october(1), september(28)))
     office = marina.manager.open_tab("/berths/{marina.a1}?month=2027-09")
     expect not office.is_visible("Strike out")
     office.set_network(each(:ok, :lost_reply(1)))
@@ -162,8 +164,8 @@ test "of two managers who correct one day at once, the second is told" {
       )
       winner = replies.find_where(it => it.status() == 200) else panic("both were refused")
       expect replies[1 - winner].body.contains("changed_elsewhere")
-      listed = marina.ann.send(Server.holder_statements.open(marina.a1, 0, 2027)).transfers
-      expect listed.map(it => it.paid_on) == [october(2 + winner).day_number()]
+      transfers = marina.ann.send(Server.holder_statements.open(marina.a1, 0, 2027)).transfers
+      expect transfers.map(it => it.paid_on) == [october(2 + winner).day_number()]
     })
   })
 }
@@ -191,10 +193,10 @@ fn figures(marina: Marina) -> List<Reckoning> {
 type Euros = Int where 1 <= it <= 120
 type JuneDay = Int where 2 <= it <= 20
 
-// From New Year's Day to 6 October.
-type OctoberDay = Int where -272 <= it <= 6
+// From 6 October, the most goes back to New Year's Day.
+type DaysAgo = Int where 0 <= it <= 278
 
-data Redating { is_of_refund: Bool, day: OctoberDay }
+data Redating { is_of_refund: Bool, days_ago: DaysAgo }
 type Redatings = List<Redating> where 1 <= it.size <= 3
 
 test "any day can be put right whatever is left to pay, and no day's figures change" (
@@ -210,10 +212,10 @@ test "any day can be put right whatever is left to pay, and no day's figures cha
     marina.pay_ann(Amount.of(Money.units(paid * 100)) else never)
     wait_days(1)
     marina.correct("Puffin", june_dates(1, left_on))
-    var expected: List<(Int, Int)> = [(4, 2)]  // each one's note and day
+    var expected: List<(Int, time.Date)> = [(4, october(2))]  // each one's note and day
     if Amount.of(Money.units(min(refunded, paid - 12 * (left_on - 1)) * 100)) is some(amount) {
       marina.refund_from_ann(amount)
-      expected.push((6, 3))
+      expected.push((6, october(3)))
     }
 
     wait_days(3)
@@ -221,14 +223,14 @@ test "any day can be put right whatever is left to pay, and no day's figures cha
     office.click("Every note")
     for redating in redatings {
       edit entry = expected[if redating.is_of_refund { expected.size - 1 } else { 0 }]
-      correct_by_form(office, entry.0, "{october(redating.day)}")
-      entry.1 = redating.day
+      entry.1 = october(6).plus_days(-redating.days_ago) else never
+      correct_by_form(office, entry.0, "{entry.1}")
       expect office.count(css("dialog[open]")) == 0 and figures(marina) == before
 
-      listed = marina.ann.send(Server.holder_statements.open(marina.a1, 0, 2027)).transfers
-      expect listed.map(it => (it.number, it.paid_on - october(0).day_number()))
+      transfers = marina.ann.send(Server.holder_statements.open(marina.a1, 0, 2027)).transfers
+      expect transfers.map(it => (it.number, nights.date(it.paid_on)))
         == expected.sorted_by(it => it.1)
-      expect not listed.any(it => it.is_struck_out)
+      expect not transfers.any(it => it.is_struck_out)
     }
   })
 }

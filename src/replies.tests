@@ -14,10 +14,9 @@ import ./main { play, settings_in }
 import ./returns
 import ./routes
 import ./state { database }
-import ./stays
 import ./testing/accounts { signed_in }
-import ./testing/calendar { june_dates, march, march_dates }
-import ./testing/marina { Marina, visit_of, wait_days }
+import ./testing/calendar { june, june_dates, march, march_dates }
+import ./testing/marina { Marina, wait_days, wait_until }
 import ./testing/screens { newest_note }
 
 with scenarios
@@ -36,7 +35,7 @@ test "a holder isn't sent a misspelled name, or one that's yet to be entered" wi
 test "what the manager types isn't refused for having a boat's name in it" {
   play(() => {
     marina = Marina.with_clash()
-    marina.dee.send(Server.stays.enter(marina.b1, visit_of("Patience", 2, 9)))
+    marina.enter("Patience", march_dates(2, 9), berth_id: marina.b1)
     marina.manager.send(
       Server.returns.decline(marina.dispute(), :call_office, "Thank you for your patience")
     )
@@ -127,8 +126,7 @@ test "a holder is told of a declined return in any month, until the trip is over
     expect not home.received_text().contains("Puffin")
     home.close()
 
-    // It's 19 June. A session ends after a month, so she signs in again.
-    scenarios.wait(24h * 110, jumps: 2)
+    wait_until(june(19))
     ann = signed_in("ann")
     expect ann.open_tab("/").texts(css(".pinned")) == told
     wait_days(1)
@@ -179,12 +177,12 @@ fn take_turn(marina: Marina, edit told: Map<Int, Declined>, turn: Turn) {
 
   leaving = voyage.leaving()
   trips = ann.send(Server.absences.list(a1))
-  trip = trips.first_where(it => it.nights.from == march(leaving)) else return
+  trip = trips.first_where(it => it.nights.from == march(leaving).day_number()) else return
   open = manager.send(Server.returns.waiting()).first_where(it => it.dispute.id == trip.id)?.dispute
   match (turn, open) {
     (:asks(_, back), _) => {
       _ = ann.send(Server.absences.change(Seen.of(trip), march_dates(leaving, leaving + back)))
-      if march(leaving + back) != trip.nights.to { _ = told.swap_remove(trip.id) }
+      if march(leaving + back).day_number() != trip.nights.to { _ = told.swap_remove(trip.id) }
     }
     (:calls_off(_), _) => {
       _ = ann.send(Server.absences.change(Seen.of(trip), none))

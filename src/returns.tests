@@ -22,7 +22,8 @@ test "an early return that clashes waits, and leaves both entries as they were" 
     expect marina.trip().nights == march_nights(1, 20)
     expect marina.trip().waiting == EarlyReturn { wanted: march_nights(1, 3) }
     expect marina.stays() == ["Puffin A1 2–9"]
-    expect marina.enter("Skua", 12, 14) fails e and e.message.contains("has asked to be back")
+    expect marina.enter("Skua", march_dates(12, 14)) fails e
+      and e.message.contains("has asked to be back")
   })
 }
 
@@ -38,9 +39,9 @@ test "a return on the day that the visitor leaves needs nobody, and replaces one
 test "granting a return moves one visitor and sends another away, or else does nothing" {
   play(() => {
     marina = Marina.with_holders_away()
-    marina.enter("Skua", 12, 14)
-    marina.enter("Puffin", 2, 9)
-    marina.dee.send(Server.stays.enter(marina.b1, visit_of("Auk", 13, 15)))
+    marina.enter("Skua", march_dates(12, 14))
+    marina.enter("Puffin", march_dates(2, 9))
+    marina.enter("Auk", march_dates(13, 15), berth_id: marina.b1)
     _ = come_back(marina, 3)
     expect marina.manager.send(Server.returns.grant(marina.dispute(), [
       marina.b1,
@@ -103,7 +104,7 @@ test "if a return and a visitor are entered at once, one is refused or the retur
   play(() => {
     marina = Marina.with_holders_away()
     coming_back = Server.absences.change(Seen.of(marina.trip()), march_dates(1, 3))
-    entering = Server.stays.enter(marina.a1, visit_of("Puffin", 2, 9))
+    entering = Server.stays.enter(marina.a1, visit_of("Puffin", march_dates(2, 9)))
     simulate(only: [], () => {
       _ = tasks.map_index(2, i => {
         if i == 0 { marina.ann.post_call(coming_back) } else { marina.dee.post_call(entering) }
@@ -210,7 +211,7 @@ test "the screen says how many berths could take each stay, with its list unopen
     marina = Marina.in_october()
     Marina { manager, ann, bo, a1, b1, .. } = marina
     ann.send(Server.absences.give(a1, october_dates(10, 20)))
-    marina.enter_in(a1, "Skua", october_dates(12, 16))
+    marina.enter("Skua", october_dates(12, 16))
     _ = ann.send(Server.absences.change(Seen.of(marina.trip()), october_dates(10, 14)))
     office = manager.open_tab("/returns")
     says = css(".clash small")
@@ -225,7 +226,7 @@ test "the screen says how many berths could take each stay, with its list unopen
 
     // A berth that's taken after it was chosen stays in the list, but isn't counted.
     office.type("Skua goes to", "Berth B1")
-    marina.enter_in(b1, "Auk", october_dates(15, 16))
+    marina.enter("Auk", october_dates(15, 16), berth_id: b1)
     expect scenarios.becomes_true(15s, () => office.texts(says) == ["1 berth could take Skua."])
   })
 }

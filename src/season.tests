@@ -4,7 +4,7 @@ import calls { CallError, Edit, Seen }
 import time
 import server/scenarios { TestClient }
 import ../share/money { Amount, Money, Rate, Settlement }
-import ../share/nights
+import ../share/nights { Day }
 import ./absences
 import ./corrections
 import ./credit { Balance }
@@ -17,7 +17,7 @@ import ./returns
 import ./statements
 import ./stays { Booking, Visit }
 import ./testing/accounts { id_of }
-import ./testing/calendar { march, march_dates }
+import ./testing/calendar { date, february, march, march_dates }
 import ./testing/marina { Marina }
 
 // Alaska's clocks go forward early on the 3rd here, so that one day is an hour short.
@@ -62,6 +62,11 @@ type Settling =
 type DaysAgo = Int where 0 <= it <= 59
 
 // ## The tally, which calls none of the book's code. A day is its number in March.
+
+// A payment may be dated before March. Its number is then 0 for 28 February, and so on down.
+fn day_at(number: Int) -> Day { february(28).day_number() + number }
+fn date_at(number: Int) -> time.Date { nights.date(day_at(number)) }
+fn number_of(day: Day) -> Int { day - day_at(0) }
 
 // A payment, or a refund if it's negative, with the holder's credit as it stood then.
 data Slip {
@@ -166,10 +171,10 @@ fn Tally.add_slip(
   })
 }
 
-fn Tally.date(self, days_ago: Int) -> time.Date { nights.date(march(@today - days_ago)) }
+fn Tally.date(self, days_ago: Int) -> time.Date { date_at(@today - days_ago) }
 
 // Tomorrow, and last New Year's Eve.
-fn Tally.wrong_dates(self) -> List<time.Date> { [@date(-1), time.Date.of(2026, 12, 31) else never] }
+fn Tally.wrong_dates(self) -> List<time.Date> { [@date(-1), date("2026-12-31")] }
 
 // Each berth's id, with each of its holders.
 fn Tally.accounts(self, marina: Marina) -> List<(Text, Int)> {
@@ -191,7 +196,7 @@ fn happen(marina: Marina, edit tally: Tally, index: Int, happening: Happening) {
   dispute = manager.send(Server.returns.waiting()).first()?.dispute
   match (happening, latest, dispute) {
     (:arrives(from, count), _, _) => {
-      marina.enter("Boat {index}", from, from + count)
+      marina.enter("Boat {index}", march_dates(from, from + count))
       tally.lend(a1, from, from + count, tally.a1_rate)
     }
     (:arrived_yesterday(count), _, _) =>
@@ -228,7 +233,7 @@ fn happen(marina: Marina, edit tally: Tally, index: Int, happening: Happening) {
       new_berth = if is_moved { some(copy b1) } else { none }
       manager.send(Server.returns.grant(Seen.of(open), open.clashes.map(_ => copy new_berth)))
       for night in open.nights.from..open.nights.to {
-        if open.wanted?.has(night) != true { tally.take_back(a1, night - march(0), new_berth) }
+        if open.wanted?.has(night) != true { tally.take_back(a1, number_of(night), new_berth) }
       }
     }
     (:declined, _, some(open)) =>
@@ -256,7 +261,7 @@ fn settle(marina: Marina, edit tally: Tally, settling: Settling) {
     :redated(pick, ago) => {
       (place, number) = pick_slip(marina, tally, pick) else return
       slip = copy tally.slips[place]
-      was = nights.date(march(slip.paid_on))
+      was = date_at(slip.paid_on)
       for wrong in tally.wrong_dates() {
         expect manager.post_call(marina.redating(number, was, wrong)).status() == 400
       }
@@ -338,7 +343,7 @@ fn come_back(marina: Marina, tally: Tally, day: Int) { ask_for(marina, tally, no
 fn ask_for(marina: Marina, tally: Tally, leaving: Int?, back: Int) {
   holder = tally.holder(marina)
   trip = copy holder.send(Server.absences.list(marina.a1))[0]
-  (from, to) = (trip.nights.from - march(0), trip.nights.to - march(0))
+  (from, to) = (number_of(trip.nights.from), number_of(trip.nights.to))
   first = leaving else from
   outcome = holder.send(Server.absences.change(Seen.of(trip), march_dates(first, back)))
   clashes = any night in from..to {
@@ -406,7 +411,7 @@ fn play_season(place: Place, happenings: [Happening]) -> Tally {
 // ## Reading it back
 
 fn sheet_of_a1(marina: Marina, reader: TestClient, day: Int? = none) -> Sheet {
-  as_of = day.map(number => nights.date(march(number)))
+  as_of = day.map(number => march(number))
   reader.send(Server.ledger.sheet(marina.a1, none, as_of)) else panic("it opened on the 1st")
 }
 
@@ -414,7 +419,7 @@ fn check_nights(marina: Marina, tally: Tally, reader: TestClient, first_shown: I
   sheet = sheet_of_a1(marina, reader)
   expect sheet.summary?.balance == tally.balance(marina, marina.a1, tally.handover_days.size)
   expect sheet.summary?.paid == tally.paid(marina.a1, tally.handover_days.size)
-  expect sheet.margin.all(note => note.nights.all(run => run.from >= march(first_shown)))
+  expect sheet.margin.all(note => note.nights.all(run => run.from >= day_at(first_shown)))
   shown = tally.slips.filter(it => {
     it.berth_id == marina.a1 and (reader == marina.manager or it.tenure == tally.handover_days.size)
   })
@@ -422,17 +427,17 @@ fn check_nights(marina: Marina, tally: Tally, reader: TestClient, first_shown: I
   expect sheet.margin
       .filter(it => it.heading.ends_with("recorded"))
       .map(it => (it.filed_under, it.is_struck_out, it.is_corrected))
-    == shown.map(it => (march(it.first_paid_on), not it.counts, it.is_corrected))
+    == shown.map(it => (day_at(it.first_paid_on), not it.counts, it.is_corrected))
   shifts = sheet.margin.flat_map(note => copy note.shifts)
   for night in sheet.nights {
-    day = night.day - march(0)
+    day = number_of(night.day)
     expect night.credit == if day >= first_shown { tally.credit(marina.a1, day) } else { none }
     expect shifts.filter(it => it.night == night.day).sum(it => it.amount) == (night.credit else 0)
   }
 }
 
 fn check_statements(marina: Marina, then: Tally, now: Tally) {
-  as_of = nights.date(march(then.today))
+  as_of = march(then.today)
   found = marina.manager.send(Server.statements.reckoning(none, as_of, none)).statements
   for statement in found {
     expect statement.then == then.balance(marina, statement.berth_id, statement.tenure)
@@ -467,7 +472,7 @@ fn check_holder_statement(marina: Marina, tally: Tally, berth_id: Text, tenure: 
   for run in statement.runs {
     expect run.credit == run.rate.credit() * run.nights.count()
     for night in run.nights.from..run.nights.to {
-      expect tally.lent.get((berth_id, night - march(0))) == run.rate
+      expect tally.lent.get((berth_id, number_of(night))) == run.rate
     }
   }
 
@@ -476,7 +481,7 @@ fn check_holder_statement(marina: Marina, tally: Tally, berth_id: Text, tenure: 
     .flat_map(day => slips.filter(it => it.paid_on == day))
   expect statement.transfers.map(
     it => (it.amount.units, it.direction is :refund, it.paid_on, it.is_struck_out)
-  ) == by_day.map(it => (it.amount.units.abs(), it.amount < 0, march(it.paid_on), not it.counts))
+  ) == by_day.map(it => (it.amount.units.abs(), it.amount < 0, day_at(it.paid_on), not it.counts))
 
   latest = slips.last_where(it => it.counts)
   expect (statement.since is none) == (latest is none)

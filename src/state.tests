@@ -3,7 +3,7 @@
 import ../share/sizes { Dimensions }
 import ./entries { Direction, EarlyReturn, Transfer }
 import ./page
-import ./testing/calendar { march, march_nights }
+import ./testing/calendar { date, january, march, march_nights }
 import ./testing/pages { away, berth_for, small_boat, visit }
 
 fn by(id: Str, role: Role) -> Signature {
@@ -24,8 +24,8 @@ fn broken_by(user_id: Str, role: Role, make_edit: fn(edit State)) -> Text? {
   var before = State {}
   before.names.put(user_id, user_id)
   before.force(by_max, :berth(berth_for("A1", "Ann", "ann")))
-  before.force(by_max, away(2, 5, 20))
-  before.force(by_max, visit(3, 8, 11))
+  before.force(by_max, away(2, march_nights(5, 20)))
+  before.force(by_max, visit(3, march_nights(8, 11)))
   var after = copy before, tx = saved_state.fake_tx(user_id, Moment.epoch(), role.rank())
   make_edit(edit after)
   saved_state.run_rules(before, after, edit tx)
@@ -65,7 +65,7 @@ test "not even the manager can change or remove a note" {
   expect broken_by("max", :manager, db => db.notes.remove(("a1", 3))) == rule
   expect broken_by("max", :manager, db => {
     db.notes.remove(("a1", 3))
-    db.force(by_max, visit(3, 8, 10))
+    db.force(by_max, visit(3, march_nights(8, 10)))
   }) == rule
 }
 
@@ -78,12 +78,13 @@ test "nobody signs as someone else, or backdates a note" {
     Signature { ..by_max, at: by_max.at - 1h },
     Signature { ..by_max, at: by_max.at - 1h, is_sample: true },
   )
-  expect broken_by("max", :manager, db => db.force(forged, visit(4, 12, 13))) == rule
+  expect broken_by("max", :manager, db => db.force(forged, visit(4, march_nights(12, 13)))) == rule
 }
 
 test "each role writes only its own kinds of note" (role: Role) {
   expect (broken_by_writing("ann", role, :stay(3, none)) is none) == (role != :holder)
-  expect (broken_by_writing("ann", role, away(2, 5, 25)) is none) == (role != :dockhand)
+  expect (broken_by_writing("ann", role, away(2, march_nights(5, 25))) is none)
+    == (role != :dockhand)
   berth = berth_for("A9", "Ann", "ann")
   for_manager: Change = each(
     :berth(berth),
@@ -96,7 +97,7 @@ test "each role writes only its own kinds of note" (role: Role) {
       year: 2027,
       direction: :payment,
       amount: 1,
-      written_on: march(9),
+      written_on: march(9).day_number(),
     }),
     :struck_transfer(4),
   )
@@ -107,28 +108,34 @@ test "only the manager corrects a payment's day" {
   expect broken_by_writing(
     "ann",
     each(:holder, :dockhand),
-    :redated_transfer(4, march(8), march(9)),
+    :redated_transfer(4, march(8).day_number(), march(9).day_number()),
   ) == "each role writes only its own kinds of note"
 }
 
 test "a holder changes only their own page" {
-  expect broken_by_writing("bo", :holder, away(2, 5, 25)) == "a holder changes only their own page"
+  expect broken_by_writing("bo", :holder, away(2, march_nights(5, 25)))
+    == "a holder changes only their own page"
 }
 
 test "a holder can't take a lent night back, or pass it to another holder" {
-  change = each(away(2, 5, 10), away(2, 9, 20), :absence(2, none), away(2, 5, 20, tenure: 1))
+  change = each(
+    away(2, march_nights(5, 10)),
+    away(2, march_nights(9, 20)),
+    :absence(2, none),
+    away(2, march_nights(5, 20), tenure: 1),
+  )
   expect broken_by_writing("ann", :holder, change) == "nothing that a holder does moves credit"
-  expect broken_by_writing("ann", :holder, away(2, 8, 11)) is none
+  expect broken_by_writing("ann", :holder, away(2, march_nights(8, 11))) is none
 }
 
 test "a holder can't add or remove a stay, even without a note" {
-  change = each(visit(4, 12, 13), :stay(3, none))
+  change = each(visit(4, march_nights(12, 13)), :stay(3, none))
   expect broken_by("ann", :holder, db => { _ = db.pages.update("a1", page => page.apply(change)) })
     == "nothing that a holder does moves credit"
 }
 
 test "a boat that doesn't fit can't be entered, or put in another's place" {
-  too_deep = visit(each(3, 4), 12, 13, size: Dimensions { ..small_boat, draft: 2.5 })
+  too_deep = visit(each(3, 4), march_nights(12, 13), size: Dimensions { ..small_boat, draft: 2.5 })
   expect broken_by_writing("dee", :dockhand, too_deep)
     == "a visitor is only entered where the boat fits"
 }
@@ -136,27 +143,32 @@ test "a boat that doesn't fit can't be entered, or put in another's place" {
 test "a payment or refund is dated from 1 January up to the day that it's written" (
   direction: Direction,
 ) {
-  day = each(-59, -58, 9, 10)
+  day = each(date("2026-12-31"), january(1), march(9), march(10))
   transfer = Transfer {
     tenure: 0,
     year: 2027,
     direction,
     amount: 1,
-    written_on: march(9),
-    paid_on: march(day),
+    written_on: march(9).day_number(),
+    paid_on: day.day_number(),
   }
 
   is_correction = each(false, true)
   broken = broken_by("max", :manager, db => {
     if is_correction {
-      db.force(by_max, :transfer(4, Transfer { ..transfer, written_on: march(2), paid_on: none }))
-      db.force(by_max, :redated_transfer(4, march(day), march(9)))
+      db.force(by_max, :transfer(4, Transfer {
+        ..transfer,
+        written_on: march(2).day_number(),
+        paid_on: none,
+      }))
+
+      db.force(by_max, :redated_transfer(4, day.day_number(), march(9).day_number()))
     } else {
       db.force(by_max, :transfer(4, transfer))
     }
   })
 
-  if day is -58 | 9 {
+  if day == january(1) or day == march(9) {
     expect broken is none
   } else {
     expect broken == "a payment isn't dated before its year, or after it's written"
@@ -167,7 +179,7 @@ test "no trip takes or asks for a night that another's waiting return asks for" 
   (from, is_wish) = (each(24, 25), each(false, true))
   broken = broken_by("max", :manager, db => {
     db.force(by_max, :early_return(2, EarlyReturn { wanted: march_nights(10, 25) }))
-    db.force(by_max, away(5, if is_wish { 26 } else { from }, 28))
+    db.force(by_max, away(5, march_nights(if is_wish { 26 } else { from }, 28)))
     if is_wish {
       db.force(by_max, :early_return(5, EarlyReturn { wanted: march_nights(from, 27) }))
     }
@@ -178,7 +190,12 @@ test "no trip takes or asks for a night that another's waiting return asks for" 
 }
 
 test "a berth has one boat a night" {
-  change = each(visit(4, 10, 12), visit(4, 19, 21), away(2, 5, 10), away(4, 19, 22))
+  change = each(
+    visit(4, march_nights(10, 12)),
+    visit(4, march_nights(19, 21)),
+    away(2, march_nights(5, 10)),
+    away(4, march_nights(19, 22)),
+  )
   expect broken_by_writing("max", :manager, change) == "a berth has one boat a night"
 }
 

@@ -4,9 +4,8 @@ import server/scenarios
 import ./absences
 import ./corrections
 import ./main { play }
-import ./stays
-import ./testing/calendar { march, march_dates }
-import ./testing/marina { Marina, visit_of, wait_days }
+import ./testing/calendar { date, dates_between, december, february_dates, march, march_dates }
+import ./testing/marina { Marina, wait_days }
 import ./testing/screens { rows }
 
 with scenarios
@@ -17,8 +16,8 @@ test "the manager reads and downloads each holder's credit, which follows a boat
     // Skua keeps its fee of €32.50 in Bo's berth, and Bo gets his own 40% of that.
     marina = Marina.in_season()
     seen = Seen.of(marina.booking("Skua"))
-    marina.dee.send(Server.corrections.move(seen, nights.date(march(19)), marina.b1, "Swell"))
-    marina.dee.send(Server.stays.enter(marina.b1, visit_of("Auk", 1, 2)))
+    marina.dee.send(Server.corrections.move(seen, march(19), marina.b1, "Swell"))
+    marina.enter("Auk", march_dates(1, 2), berth_id: marina.b1)
     tab = marina.manager.open_tab("/credit")
     expect rows(tab, ".holders") == [
       "Ann | A1 | 2 | €24.00 | €0.00 | €24.00 | €0.00 | €23.38 | Statement Pay",
@@ -35,7 +34,7 @@ test "the manager sees which later notes moved a holder's credit, and they add u
   play(() => {
     marina = Marina.in_season()
     marina.correct("Puffin", march_dates(2, 3))
-    marina.enter("Auk", 1, 2)
+    marina.enter("Auk", march_dates(1, 2))
     marina.ann.send(Server.absences.give(marina.a1, march_dates(25, 28)))
     wait_days(1)
     tab = marina.manager.open_tab("/credit?as_of=2027-03-03")
@@ -73,8 +72,10 @@ test "credit stays with the holder who earned it when a berth changes hands" wit
 test "a stay over New Year is credited to each year by its nights" {
   play(() => {
     marina = Marina()
-    marina.ann.send(Server.absences.give(marina.a1, march_dates(300, 320)))
-    marina.enter("Puffin", 306, 309)  // This is from 31 December to 3 January.
+    marina.ann.send(
+      Server.absences.give(marina.a1, dates_between(december(25), date("2028-01-14")))
+    )
+    marina.enter("Puffin", dates_between(december(31), date("2028-01-03")))
     for (year, expected) in [(2027, 1200), (2028, 2400)] {
       found = marina.manager.send(Server.statements.reckoning(year, none, marina.a1))
       expect found.statements[0].now.to_come.units == expected
@@ -91,7 +92,7 @@ test "late news about a former holder's time is credited to them" with test_tabs
     tab.type("Leaving on", "2027-02-20")
     tab.type("Back on", "2027-02-25")
     tab.click("Sign the book")
-    marina.enter("Auk", -6, -5)
+    marina.enter("Auk", february_dates(22, 23))
     tab.visit("/credit")
     expect tab.texts(css(".holders b"))[..2] == ["€35.38", "€0.00"]
 

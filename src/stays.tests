@@ -17,16 +17,20 @@ with scenarios
 test "a visitor is entered only where the boat fits and the berth is free every night" {
   play(() => {
     marina = Marina.with_holders_away()
-    marina.enter("Puffin", 5, 8)
-    expect marina.enter("Skua", 7, 9) fails e
+    marina.enter("Puffin", march_dates(5, 8))
+    expect marina.enter("Skua", march_dates(7, 9)) fails e
       and e.message == "A1 already has a visitor on the night of Sun 7 Mar."
-    expect marina.enter("Skua", 18, 21) fails e
+    expect marina.enter("Skua", march_dates(18, 21)) fails e
       and e.message == "The holder of A1 isn't away on the night of Sat 20 Mar."
 
-    wide = Visit { ..visit_of("Skua", 8, 9), size: Dimensions { ..small_boat, beam: 4.5 } }
+    wide = Visit {
+      ..visit_of("Skua", march_dates(8, 9)),
+      size: Dimensions { ..small_boat, beam: 4.5 },
+    }
+
     expect marina.dee.send(Server.stays.enter(marina.a1, wide)) fails e
       and e.message == "The boat is too wide for A1, which takes up to 12.0 × 4.0 × 2.0 m."
-    marina.enter("Skua", 8, 20)
+    marina.enter("Skua", march_dates(8, 20))
     expect marina.stays() == ["Puffin A1 5–8", "Skua A1 8–20"]
   })
 }
@@ -34,18 +38,19 @@ test "a visitor is entered only where the boat fits and the berth is free every 
 test "one boat can't be entered in two berths for the same night" {
   play(() => {
     marina = Marina.with_holders_away()
-    marina.enter("Puffin", 5, 8)
-    expect marina.manager.send(Server.stays.enter(marina.b1, visit_of("puffin", 7, 9))) fails e
-      and e.message == "Puffin is already entered in A1 for 5–8 Mar 2027."
-    marina.manager.send(Server.stays.enter(marina.b1, visit_of("Puffin", 8, 9)))
+    marina.enter("Puffin", march_dates(5, 8))
+    expect marina.manager.send(
+      Server.stays.enter(marina.b1, visit_of("puffin", march_dates(7, 9)))
+    ) fails e and e.message == "Puffin is already entered in A1 for 5–8 Mar 2027."
+    marina.manager.send(Server.stays.enter(marina.b1, visit_of("Puffin", march_dates(8, 9))))
   })
 }
 
 test "it's the same boat though a phone curls the apostrophe in its name" {
   play(() => {
     marina = Marina.with_holders_away()
-    marina.enter("Fiddler's Green", 5, 8)
-    again = Server.stays.enter(marina.b1, visit_of("Fiddler’s Green", 5, 8))
+    marina.enter("Fiddler's Green", march_dates(5, 8))
+    again = Server.stays.enter(marina.b1, visit_of("Fiddler’s Green", march_dates(5, 8)))
     expect marina.manager.send(again) fails e
       and e.message == "Fiddler's Green is already entered in A1 for 5–8 Mar 2027."
   })
@@ -95,7 +100,9 @@ test "four dockhands race for one gap, and exactly one gets it" {
     hands = ["ed", "flo", "gil", "hal"].map(name => invited(name, :dockhand).0)
     simulate(only: [], () => {
       replies = tasks.map_index(hands.size, i => {
-        hands[i].post_call(Server.stays.enter(marina.a1, visit_of("Boat {i}", 5 + i, 10)))
+        hands[i].post_call(
+          Server.stays.enter(marina.a1, visit_of("Boat {i}", march_dates(5 + i, 10)))
+        )
       })
 
       expect replies.count(reply => reply.status() == 200) == 1
@@ -108,7 +115,7 @@ test "a visitor is entered once, even if the server crashes or its disk fails" {
   play(() => {
     marina = Marina.with_holders_away()
     same_call = marina.dee.with_header("idempotency-key", "puffin")
-    entering = Server.stays.enter(marina.a1, visit_of("Puffin", 5, 8))
+    entering = Server.stays.enter(marina.a1, visit_of("Puffin", march_dates(5, 8)))
     _ = simulate(() => same_call.post_call(entering))
     same_call.send(entering)
     expect marina.stays() == ["Puffin A1 5–8"]
@@ -118,7 +125,7 @@ test "a visitor is entered once, even if the server crashes or its disk fails" {
 test "a holder can't enter, list or look for room for visitors, even in their own berth" {
   play(() => {
     Marina { ann, a1, .. } = Marina.with_holders_away()
-    expect ann.send(Server.stays.enter(a1, visit_of("Puffin", 5, 8))) fails e
+    expect ann.send(Server.stays.enter(a1, visit_of("Puffin", march_dates(5, 8)))) fails e
       and e.kind is :forbidden
     expect ann.send(Server.stays.list(2027)) fails e and e.kind is :forbidden
     expect ann.send(Server.stays.openings(small_boat, [march_dates(5, 8)])) fails e
@@ -129,7 +136,7 @@ test "a holder can't enter, list or look for room for visitors, even in their ow
 test "a berth can't be made too small for a visitor who has yet to leave" {
   play(() => {
     marina = Marina.with_holders_away()
-    marina.enter("Puffin", 1, 2)
+    marina.enter("Puffin", march_dates(1, 2))
     berth = marina.manager.send(Server.berths.particulars(marina.a1))
     silted = Berth { ..berth, room: Dimensions { ..berth.room, draft: 1.5 } }
     silting_up = Server.berths.update(marina.a1, Edit.of(berth, silted))
@@ -171,7 +178,7 @@ test "the form offers just the berths that can take the boat, and says why not t
     with test_tabs {
   play(() => {
     marina = Marina.with_holders_away()
-    marina.enter("Puffin", 5, 8)
+    marina.enter("Puffin", march_dates(5, 8))
     tab = arrival_form(marina)
     expect tab.texts(css(".openings b, .openings .price")) == ["B1", "€90.00 for 3 nights"]
     tab.click("Why not the others?")
@@ -196,7 +203,7 @@ test "a dockhand who is beaten to a berth is told so, and keeps what they typed"
     tab.click("Berth A1")
     tab.set_network(:late_request(2s))
     tab.click("Sign the book")
-    marina.enter("Puffin", 5, 8)
+    marina.enter("Puffin", march_dates(5, 8))
     scenarios.wait(10s)
     expect tab.has_text(
       test_tabs.role(:alert),

@@ -10,7 +10,8 @@ import ./main { settings_in }
 import ./page { replay }
 import ./state
 import ./testing/accounts { signed_in }
-import ./testing/calendar { october }
+import ./testing/calendar { june_nights, october }
+import ./testing/marina { set_clock_to }
 import ./testing/pages { away, notes_for, visit }
 import ./testing/screens { correct_by_form, rows }
 
@@ -50,7 +51,7 @@ const undated_database = saved_state.Database<UndatedState>.new()
 
 // Ann earned €120 in June, and €50 of it was written down as paid on 2 October.
 fn save_undated_book() {
-  lent = replay(notes_for([away(2, 93, 112), visit(3, 93, 103)])) else never
+  lent = replay(notes_for([away(2, june_nights(1, 20)), visit(3, june_nights(1, 11))])) else never
   day = october(2).day_number()
   transfer = UndatedTransfer { tenure: 0, year: 2027, direction: :payment, amount: 50, day }
   at = october(2).start_of_day() + 9h
@@ -90,7 +91,7 @@ fn start_on_undated_book() -> u8 {
 test "an older payment is dated the day that it was written, until that's corrected"
     with scenarios, test_tabs {
   scenarios.run(start_on_undated_book, settings: settings_in("UTC0"), () => {
-    scenarios.move_clock(24h * 219)
+    set_clock_to(october(6))
     office = signed_in("manager").open_tab("/credit")
     expect rows(office, ".holders")
       == ["Ann | A1 | 10 | €120.00 | €50.00 | €70.00 | €0.00 | €0.00 | Statement Pay"]

@@ -1,24 +1,36 @@
-// The days of 2027, when every scene is set.
+// Dates as a test writes them. A month is in 2027, and a day that it doesn't have is a panic.
 import time
-import ../../share/nights { Day, Span }
+import ../../share/nights { Span }
 import ../harbor_time { Dates }
 
-// 0 is the last day of February, and 32 is the first of April.
-pub fn march(day: Int) -> Day { 20_877 + day }
+// For any other year, as in "2028-01-10".
+pub fn date(text: Str) -> time.Date { time.Date.parse(text) else panic("there's no such day") }
 
-expect "{nights.date(march(1))}" == "2027-03-01"
+pub fn january(day: Int) -> time.Date { in_2027(1, day) }
+pub fn february(day: Int) -> time.Date { in_2027(2, day) }
+pub fn march(day: Int) -> time.Date { in_2027(3, day) }
+pub fn may(day: Int) -> time.Date { in_2027(5, day) }
+pub fn june(day: Int) -> time.Date { in_2027(6, day) }
+pub fn september(day: Int) -> time.Date { in_2027(9, day) }
+pub fn october(day: Int) -> time.Date { in_2027(10, day) }
+pub fn december(day: Int) -> time.Date { in_2027(12, day) }
 
-pub fn march_nights(from: Int, to: Int) -> Span { Span { from: march(from), to: march(to) } }
+fn in_2027(month: Int, day: Int) -> time.Date { date("2027-{month.zero_pad(2)}-{day.zero_pad(2)}") }
 
-pub fn march_dates(from: Int, to: Int) -> Dates {
-  Dates { from: nights.date(march(from)), to: nights.date(march(to)) }
+// A trip or a stay as a form sends it.
+pub fn dates_between(from: time.Date, to: time.Date) -> Dates { Dates { from, to } }
+
+pub fn february_dates(from: Int, to: Int) -> Dates { dates_between(february(from), february(to)) }
+pub fn march_dates(from: Int, to: Int) -> Dates { dates_between(march(from), march(to)) }
+pub fn may_dates(from: Int, to: Int) -> Dates { dates_between(may(from), may(to)) }
+pub fn june_dates(from: Int, to: Int) -> Dates { dates_between(june(from), june(to)) }
+pub fn october_dates(from: Int, to: Int) -> Dates { dates_between(october(from), october(to)) }
+
+// A trip or a stay as the book keeps it.
+pub fn nights_between(from: time.Date, to: time.Date) -> Span {
+  Span { from: from.day_number(), to: to.day_number() }
 }
 
-pub fn may_dates(from: Int, to: Int) -> Dates { march_dates(61 + from, 61 + to) }
-
-pub fn june_dates(from: Int, to: Int) -> Dates { may_dates(31 + from, 31 + to) }
-
-// 0 is the last day of September, and 93 is the first of January.
-pub fn october_dates(from: Int, to: Int) -> Dates { march_dates(214 + from, 214 + to) }
-
-pub fn october(day: Int) -> time.Date { nights.date(march(214 + day)) }
+pub fn february_nights(from: Int, to: Int) -> Span { nights_between(february(from), february(to)) }
+pub fn march_nights(from: Int, to: Int) -> Span { nights_between(march(from), march(to)) }
+pub fn june_nights(from: Int, to: Int) -> Span { nights_between(june(from), june(to)) }

@@ -1,5 +1,4 @@
-// The marina that most scenes begin with. A scene starts on Monday 1 March 2027, and a day is given
-// as its number in that month.
+// The marina that most scenes begin with. A scene starts at 09:00 on Monday 1 March 2027.
 import calls { Edit, ExportCall, Seen }
 import time
 import server/scenarios { TestClient, wait }
@@ -14,7 +13,7 @@ import ../payments
 import ../returns { Dispute }
 import ../stays { Booking, Visit }
 import ./accounts { id_of, invited, signed_in }
-import ./calendar { june_dates, march_dates }
+import ./calendar { june_dates, march_dates, may, october }
 import ./pages { berth_for, small_boat }
 
 // Ann holds berth A1 and Bo holds B1. Dee is a dockhand.
@@ -47,7 +46,7 @@ pub fn Marina.with_holders_away() -> Marina {
 // Puffin has Ann's berth from the 2nd to the 9th, and Ann wants it back on the 3rd.
 pub fn Marina.with_clash() -> Marina {
   marina = Marina.with_holders_away()
-  marina.enter("Puffin", 2, 9)
+  marina.enter("Puffin", march_dates(2, 9))
   marina.ask_for(march_dates(1, 3))
   marina
 }
@@ -55,9 +54,9 @@ pub fn Marina.with_clash() -> Marina {
 // It's 4 March. Puffin came on the 2nd at €30.00 and 40%, and Skua will come at €32.50 and 35%.
 pub fn Marina.in_season() -> Marina {
   marina = Marina.with_holders_away()
-  marina.enter("Puffin", 2, 5)
+  marina.enter("Puffin", march_dates(2, 5))
   marina.set_rate(marina.a1, Rate { fee: 32.50, share: 35 })
-  marina.enter("Skua", 18, 20)
+  marina.enter("Skua", march_dates(18, 20))
   wait_days(3)
   marina
 }
@@ -74,7 +73,7 @@ pub fn Marina.handed_to_bo() -> Marina {
 
 // It's 20 May. A1 is €30 a night at 40%, and B1 is €50 at 50%.
 pub fn Marina.in_may() -> Marina {
-  scenarios.move_clock(24h * 80)
+  set_clock_to(may(20))
   marina = Marina()
   marina.set_rate(marina.b1, Rate { fee: 50, share: 50 })
   marina
@@ -82,15 +81,15 @@ pub fn Marina.in_may() -> Marina {
 
 // It's 1 October. Ann has earned €120 from Puffin in June, and Bo €100 from Tern.
 pub fn Marina.in_october() -> Marina {
-  scenarios.move_clock(24h * 214)
+  set_clock_to(october(1))
   marina = Marina()
   marina.set_rate(marina.b1, Rate { fee: 50, share: 50 })
   for berth_id in [copy marina.a1, copy marina.b1] {
     marina.manager.send(Server.absences.give(berth_id, june_dates(1, 20)))
   }
 
-  marina.enter_in(marina.a1, "Puffin", june_dates(1, 11))
-  marina.enter_in(marina.b1, "Tern", june_dates(4, 8))
+  marina.enter("Puffin", june_dates(1, 11))
+  marina.enter("Tern", june_dates(4, 8), berth_id: marina.b1)
   marina
 }
 
@@ -119,6 +118,17 @@ pub fn Marina.with_a_mistake() -> Marina {
 
 pub fn wait_days(count: Int) { wait(24h * count) }
 
+// For the start of a scene. No time passes.
+pub fn set_clock_to(day: time.Date) { scenarios.move_clock(time_until(day)) }
+
+// A session ends after a month, so after a longer wait people have to sign in again.
+pub fn wait_until(day: time.Date) { wait(time_until(day), jumps: 2) }
+
+fn time_until(day: time.Date) -> Duration {
+  now = Moment.checked_from_ms(scenarios.checkpoint().at) else never
+  24h * time.days_between(time.date(now), day)
+}
+
 pub fn Marina.set_rate(self, berth_id: Str, rate: Rate) {
   berth = @manager.send(Server.berths.particulars(berth_id))
   _ = @manager.send(Server.berths.update(berth_id, Edit.of(berth, Berth { ..berth, rate })))
@@ -129,23 +139,19 @@ pub fn Marina.hand_a1_to(self, name: Str, account_id: Text? = none) {
   @manager.send(Server.berths.hand_over(@a1, from, berth_for("A1", name, account_id).holder))
 }
 
-pub fn visit_of(boat: Str, from: Int, to: Int) -> Visit {
-  Visit { boat, skipper: "Sam Roe", size: small_boat, dates: march_dates(from, to) }
+pub fn visit_of(boat: Str, dates: Dates) -> Visit {
+  Visit { boat, skipper: "Sam Roe", size: small_boat, dates }
 }
 
-// Has Dee enter a visitor in Ann's berth.
-pub fn Marina.enter(self, boat: Str, from: Int, to: Int) {
-  @dee.send(Server.stays.enter(@a1, visit_of(boat, from, to)))
-}
-
-pub fn Marina.enter_in(self, berth_id: Str, boat: Str, dates: Dates) {
-  @dee.send(Server.stays.enter(berth_id, Visit { ..visit_of(boat, 1, 2), dates }))
+// Has Dee enter a visitor, in A1 unless another berth is given.
+pub fn Marina.enter(self, boat: Str, dates: Dates, berth_id: Text? = none) {
+  @dee.send(Server.stays.enter(berth_id else @a1, visit_of(boat, dates)))
 }
 
 // Ann gives dates away, and Puffin is entered for some of them.
 pub fn Marina.lend_a1(self, away: Dates, visit: Dates) {
   @ann.send(Server.absences.give(@a1, away))
-  @enter_in(@a1, "Puffin", visit)
+  @enter("Puffin", visit)
 }
 
 // Has Dee correct a visitor's dates. The usual reason names the boat, so that a leak of it shows.

@@ -1,10 +1,10 @@
 // Berths, changes and pages as plain values, with no server.
 import ../../share/money { Rate }
+import ../../share/nights { Span }
 import ../../share/sizes { Dimensions }
 import ../entries { Absence, Berth, Change, Holder, Note, Signature, Stay, Tenure }
 import ../objections
 import ../page { Page, replay }
-import ./calendar { march_nights }
 
 pub const small_boat: Dimensions = Dimensions { length: 10, beam: 3.5, draft: 1.8 }
 
@@ -18,13 +18,13 @@ pub fn berth_for(name: Str, holder: Str, account_id: Text?) -> Berth {
   }
 }
 
-pub fn away(id: Int, from: Int, to: Int, tenure: Tenure = 0) -> Change {
-  :absence(id, Absence { tenure, nights: march_nights(from, to) })
+pub fn away(id: Int, nights: Span, tenure: Tenure = 0) -> Change {
+  :absence(id, Absence { tenure, nights })
 }
 
-pub fn visit(id: Int, from: Int, to: Int, size: Dimensions = small_boat) -> Change {
+pub fn visit(id: Int, nights: Span, size: Dimensions = small_boat) -> Change {
   rate = berth_for("A1", "Ann", none).rate
-  :stay(id, Stay { visitor_id: "", size, nights: march_nights(from, to), rate })
+  :stay(id, Stay { visitor_id: "", size, nights, rate })
 }
 
 pub fn page_with(changes: [Change]) -> Page {
