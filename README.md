@@ -84,11 +84,11 @@ The proofs are about the server. What the screens show, and what their forms sen
 - A boat isn't in two berths at once.
 - An earlier day reads as it did then. src/season.tests compares generated seasons with a tally of its own, in three time zones, with changes of price and of holder. The tally also has payments and refunds with their days and corrections of those, Paid on earlier days and each holder's statement. src/office.tests draws changes to accounts and to berths' names.
 - No route's answer tells a holder a visitor's saved name, or about another berth, or a former holder's nights, credit or payments. None tells a dockhand a holder's share or payments, or a holder what was typed about a payment (src/access.tests). The notes' numbers do show a new holder or a dockhand how many notes they can't read.
-- No route's answer tells a holder what was typed when their return was declined, and the staff still read an older book's typed replies (src/access.tests, src/replies.tests).
+- No route's answer tells a holder what was typed when their return was declined, and the staff still read an older book's typed replies (src/access.tests, src/older_books.tests).
 - Three calls at once end as they would one after another (src/races.tests). Two managers at once can't pay more than is left, or both sign the list for paying everyone (src/payments.tests).
 - A payment or refund is struck out only once. The margin has it under its day's month, and marks it once it's struck out or its day is corrected (src/redating.tests).
 - When a declined return is pinned to the page, and what that says (src/replies.tests).
-- The rules on waiting nights, names and staff holders refuse nothing more than they say (src/returns.tests, src/people.tests, src/office.tests). A book that already breaks them opens and works (src/lax_book.tests).
+- The rules on waiting nights, names and staff holders refuse nothing more than they say (src/returns.tests, src/people.tests, src/office.tests). A book that already breaks them opens and works (src/older_books.tests).
 - A book from before paying opens with nothing paid, and one from before "Paid on" has each payment dated the day that it was written.
 - What happens with stale screens, lost replies and crashes.
 - The other rules in NOTES.md.

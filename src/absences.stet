@@ -262,8 +262,8 @@ fn check_adds_no_past_night(user: User, wanted: Span, standing: Span?, today: Da
   }
 }
 
-// Otherwise the return that's waiting couldn't be granted. `id` is none for a new trip. In an older
-// book a trip may have such a night already, and can keep it.
+// Otherwise the return that's waiting couldn't be granted. `id` is none for a new trip. In a book
+// from before this rule, a trip may have such a night already, and can keep it.
 fn check_not_asked_for(page: Page, id: Int?, wanted: Span) {
   standing = if id is some(known) { page.absences.get(known)?.nights } else { none }
   for other_id, request in page.early_returns {

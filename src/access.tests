@@ -19,9 +19,7 @@ import ./returns { Clash, Dispute }
 import ./sample
 import ./stays { Booking, Visit }
 import ./testing/accounts { id_of, invited, signed_in }
-import ./testing/calendar {
-  dates_between, february, february_dates, march, march_dates, march_nights,
-}
+import ./testing/calendar { dates_between, february, february_dates, march, march_dates, march_nights }
 import ./testing/marina { Marina, visit_of }
 import ./testing/pages { berth_for }
 

@@ -35,7 +35,8 @@ pub data EarlyReturn { wanted: Span? }
 
 pub type Remark = Text where it.char_count() <= 300, "Keep it to 300 characters."
 
-// Only an older book has `declined`. Its typed reply counts as a remark, which only the staff read.
+// Only a book from before set replies has `declined`. Its typed reply counts as a remark, which
+// only the staff read.
 pub type Answer = granted | declined(reply: Remark) | withdrawn | declined_with(reply: Reply)
 
 pub table Direction | label: Str {
@@ -44,7 +45,8 @@ pub table Direction | label: Str {
 }
 
 // Money that has gone to a holder for one year's credit, or come back. Its amount is judged as of
-// `written_on`. `paid_on` is the day that the manager chose, and only an older book has none.
+// `written_on`. `paid_on` is the day that the manager chose, and is none only in a book from before
+// "Paid on".
 pub data Transfer {
   tenure: Tenure,
   year: Year,

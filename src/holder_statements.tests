@@ -5,9 +5,7 @@ import ./absences
 import ./corrections
 import ./main { play }
 import ./testing/accounts { invited, signed_in }
-import ./testing/calendar {
-  date, dates_between, december, june_dates, october, october_dates, september,
-}
+import ./testing/calendar { date, dates_between, december, june_dates, october, october_dates, september }
 import ./testing/marina { Marina, wait_days, wait_until }
 import ./testing/screens { rows }
 

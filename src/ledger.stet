@@ -35,7 +35,8 @@ pub data Summary { tenure: Int, share: Int, nights_lent: Int, balance: Balance, 
 // A payment or a refund that still counts. Its id is its first note's number.
 pub data Counting { id: Int, paid_on: Day }
 
-// A return that was declined. `id` and `nights` are its trip's. An older book has no set reply.
+// A return that was declined. `id` and `nights` are its trip's. `reply` is none in a book from
+// before set replies.
 pub data Declined { key id: Int, nights: Span, wanted: Span?, reply: Reply? }
 
 pub data Sheet {

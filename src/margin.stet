@@ -221,7 +221,7 @@ fn holder_text(db: State, holder: Holder, written: Moment, replaced_id: Text?) -
   is_namesake = replaced_id is some(other) and other != id and db.name_at(other, written) == name
   aside = if is_namesake { " (another account)" } else { "" }
 
-  // An older book didn't keep the name of someone whose invitation was withdrawn.
+  // A book from before former names were kept has none for someone whose invitation was withdrawn.
   "{held}, signing in as {name else "someone who never joined"}{aside}"
 }
 

@@ -127,7 +127,8 @@ test "a new holder reads a correction only as far as it touches their own nights
   })
 }
 
-// The routes refuse dates away that are out of turn like these, but an older book may have them.
+// The routes refuse dates away that are out of turn, but a book from before that rule may have
+// them.
 test "a former holder's nights are left out even from the middle of a stay" {
   notes = notes_for([
     away(2, march_nights(1, 4)),

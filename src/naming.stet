@@ -43,7 +43,7 @@ fn State.has_kept_name(self, account_id: Str, name: Name, now: Moment) -> Bool {
 }
 
 // A withdrawn invitation has no name any more, which frees all that it had. The signatures are read
-// too, since an older book didn't keep former names. A sample's are made up, and marked so.
+// too, for a book from before former names were kept. A sample's are made up, and marked so.
 fn State.is_anothers_name(self, account_id: Str, name: Str) -> Bool {
   var taken = Set<Text>()
   for row in @names.all() {

@@ -9,9 +9,7 @@ import ./holder_statements
 import ./ledger
 import ./main { play, play_in }
 import ./testing/accounts { invited, signed_in }
-import ./testing/calendar {
-  date, february, january, june, june_dates, march_dates, october, october_dates, september,
-}
+import ./testing/calendar { date, february, january, june, june_dates, march_dates, october, october_dates, september }
 import ./testing/marina { Marina, wait_days, wait_until }
 import ./testing/screens { money_notes, newest_note, rows, statement_rows, wrong_day }
 

@@ -1,19 +1,13 @@
 // What a holder reads when their return is declined.
 import calls { CallError, Seen }
 import test_tabs { css }
-import server/backend
-import server/http
-import server/saved_state
 import server/scenarios
-import server/verbs { Verbs }
 import ../share/dates
 import ../share/replies { Reply }
 import ./absences
 import ./ledger { Declined }
-import ./main { play, settings_in }
+import ./main { play }
 import ./returns
-import ./routes
-import ./state { database }
 import ./testing/accounts { signed_in }
 import ./testing/calendar { june, june_dates, march, march_dates }
 import ./testing/marina { Marina, wait_days, wait_until }
@@ -240,71 +234,4 @@ fn notice(declined: Declined) -> Text {
   }
 
   "Early return declined. The holder asked {wish}. The old dates stand. {declined.reply?.words else never}"
-}
-
-// ## An older book
-
-fn either_release() -> u8 {
-  (if Env.get("RELEASE") == "older" { older_release() } else { main.main() }) catch e {
-    panic("the server didn't start: {e}")
-  }
-}
-
-// This stands in for the release that saved a typed reply in the note itself.
-fn older_release() -> u8 {
-  with saved_state.Store = database.open(state.store_options) {
-    http.serve(
-      "127.0.0.1",
-      scenarios.port,
-      routes.config(),
-      routes.identify,
-      backend.error_response,
-      store: database.upkeep(),
-      router => router.write("POST /decline/:berth_id", decline_in_words),
-    )
-  }
-
-  0
-}
-
-fn decline_in_words(
-  manager: http.SignedIn<Text>,
-  request: http.Request,
-  berth_id: Str,
-) -> http.Response {
-  database.write(request, manager, (db, tx) => {
-    db.write(tx, berth_id, :answer(2, :declined("Fullmar won't move"))) catch _ {
-      panic("a return is waiting")
-    }
-
-    http.empty(204)
-  })
-}
-
-test "a reply that was typed into an older book is now only for the staff" with test_tabs {
-  scenarios.run(either_release, settings: settings_in("UTC0"), () => {
-    marina = Marina.with_clash()
-    scenarios.start(["RELEASE=older"])
-    expect marina.manager.post("/decline/{marina.a1}", "").status() == 204
-    scenarios.start(["RELEASE=this"])
-    wait_days(2)
-
-    page: Text = "/berths/{marina.a1}"
-    told: List<Text> = ["Early return declined", "Away 1–20 Mar 2027"]
-    signed: Text = "Harbor Manager, manager, 1 Mar 2027, 09:00"
-    for tab in [
-      marina.dee.open_tab(page),
-      marina.manager.open_tab(page),
-      marina.manager.open_tab("{page}?as_of=2027-03-01"),
-    ] {
-      expect newest_note(tab) == told + ["“Fullmar won't move”", signed]
-    }
-
-    home = marina.ann.open_tab(page)
-    expect newest_note(home) == told + [signed]
-    expect home.texts(css(".pinned")) == [
-      "Early return declined. The holder asked to be back on Wed 3 Mar instead of Sat 20 Mar. The old dates stand.",
-    ]
-    expect not home.received_text().contains("Fullmar")
-  })
 }

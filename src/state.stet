@@ -111,7 +111,7 @@ pub State is saved_state.Stored {
     kept_own_page = tx.keeps_rule("a holder changes only their own page", is_staff or is_own_page)
     proved require kept_own_page
 
-    // An older book may have a staff holder, so this only looks at what's chosen or set now.
+    // A book from before this rule may have a staff holder, so it only looks at what's set now.
     are_holders_chosen = pages.all_changes(before.pages, (_, was, now) => {
       id = now?.berth.holder.account_id else return true
       is_as_before = was?.berth.holder.account_id == id and was?.tenure() == now?.tenure()
@@ -198,7 +198,7 @@ fn new_visitors_fit(was: Page?, now: Page) -> Bool {
   }
 }
 
-// This only looks at the nights that a trip gains, since an older book may have an overlap.
+// A book from before this rule may have an overlap, so it only looks at the nights that are gained.
 fn keeps_wishes_open(was: Page, now: Page) -> Bool {
   for id, absence in now.absences {
     wish = now.early_returns.get(id)

@@ -121,7 +121,7 @@ view HolderFields(edit holder: Draft<Holder>) {
   var typed = ""
   live offered = (@everyone else []).filter(it => it.role is :holder).map(option_for)
 
-  // In an older book this may be one of the staff.
+  // In a book from before the rule against staff holders, this may be one of the staff.
   live saved =
     (@everyone else []).first_where(it => it.id == @holder.account_id.text()).map(option_for)
 
