@@ -279,6 +279,20 @@ test "a night that a waiting return asks for goes to no other trip, so it can be
   })
 }
 
+test "a new trip hears first of a night that has passed, then of wanted dates, then of other trips" {
+  play(() => {
+    Marina { ann, manager, a1, .. } = marina_with_earlier_wish()
+    wait_until(march(11))
+    expect ann.send(Server.absences.give(a1, march_dates(8, 13))) fails e
+      and e.message == "The night of Mon 8 Mar has passed. Ask the manager to enter it for you."
+    expect manager.send(Server.absences.give(a1, march_dates(8, 13))) fails e
+      and e.message == "That overlaps dates that are waiting for the manager, 5–12 Mar 2027."
+    expect manager.send(Server.absences.give(a1, march_dates(12, 22))) fails e
+      and e.message == "That overlaps other dates away, 10–20 Mar 2027."
+    manager.send(Server.absences.give(a1, march_dates(2, 5)))
+  })
+}
+
 fn come_back_on(marina: Marina, day: Int) -> Outcome {
   marina.ann.send(Server.absences.return_early(Seen.of(marina.trip()), march(day)))
 }

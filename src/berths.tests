@@ -42,6 +42,15 @@ test "two berths can't share a name, and a holder's account has to exist" with s
   })
 }
 
+test "berths' names can differ by punctuation, but not just by case" with scenarios {
+  play(() => {
+    manager = Marina().manager
+    expect manager.send(Server.berths.add(berth_for("a1", "Cy", none))) fails e
+      and e.message == "There's already a berth called A1."
+    _ = manager.send(Server.berths.add(berth_for("A-1", "Cy", none)))
+  })
+}
+
 test "an edit from a screen that's out of date doesn't undo another" with scenarios {
   play(() => {
     (manager, berth) = (signed_in("manager"), berth_for("A1", "Ann", none))

@@ -86,6 +86,7 @@ test "a dockhand corrects, moves and strikes out stays from the register" with t
     tab.click("Amend Puffin")
     expect not tab.is_visible("Change the rate")
     tab.type("Leaves", "2027-03-09")
+    expect tab.attribute("Why", "placeholder") == "Only the staff will read this"
     tab.type("Why", "Weatherbound")
     tab.click("Sign the book")
 

@@ -5,7 +5,9 @@ import ./absences
 import ./corrections
 import ./main { play }
 import ./testing/accounts { invited, signed_in }
-import ./testing/calendar { date, dates_between, december, june_dates, october, october_dates, september }
+import ./testing/calendar {
+  date, dates_between, december, june_dates, october, october_dates, september,
+}
 import ./testing/marina { Marina, wait_days, wait_until }
 import ./testing/screens { rows }
 
@@ -179,6 +181,32 @@ test "passing nights and a correction on the day of the payment add up to today'
   })
 }
 
+test "a statement keeps its line for passing nights when none has, and the credit screen doesn't" {
+  play(() => {
+    marina = Marina.in_october()
+    marina.pay_ann(120)
+    wait_until(october(3))
+    marina.correct("Puffin", june_dates(1, 9), reason: "Left early")
+    wait_until(october(6))
+    home = anns_own(marina)
+    expect home.texts(css(".since-paid :is(td > b, td strong)")) == [
+      "Left to pay just after note 4",
+      "€0.00",
+      "Visitor corrected",
+      "Overpaid today",
+      "−€24.00",
+    ]
+    expect rows(home, ".since-paid")[1] == "Nights that have passed since | –"
+    expect since_amounts(home) == ["€0.00", "–", "−€24.00", "−€24.00"]
+
+    office = marina.manager.open_tab("/credit?as_of=2027-10-02")
+    expect office.texts(css(".bridge td:nth-child(2)")) == ["€120.00", "−€24.00", "€96.00"]
+    expect office.texts(css(".bridge td:first-child :is(b, strong)"))
+      == ["As it read on Sat 2 Oct", "Puffin corrected", "As it reads today"]
+    expect office.has_text(css(".bridge .note"), "“Left early”")
+  })
+}
+
 test "striking out an earlier payment moves the difference since the latest" {
   play(() => {
     home = anns_own(Marina.with_a_mistake())
@@ -200,6 +228,7 @@ test "a later payment that's struck out is listed both ways, and a note that mov
     marina.enter("Skua", october_dates(12, 16))
     home = anns_own(marina)
     expect since_amounts(home) == ["€70.00", "–", "−€70.00", "+€70.00", "€70.00"]
+    expect home.texts(css(".since-paid strong")) == ["Payment recorded", "Payment struck out"]
 
     marina.strike_out_note(4)
     home.reload()

@@ -88,6 +88,15 @@ test "a name that one account has had goes to no other, however it's spelled" wi
   })
 }
 
+test "an account that's disabled keeps its name" with scenarios {
+  play(() => {
+    ((_, dee_id), manager) = (invited("dee", :dockhand), signed_in("manager"))
+    manager.send(Server.people.set_disabled(dee_id, true))
+    expect manager.send(Server.people.invite("DEE", "other@example.com", :dockhand)) fails e
+      and e.message == name_is_taken
+  })
+}
+
 test "the forms say that a name is taken, and a withdrawn invitation frees it"
     with scenarios, test_tabs {
   play(() => {

@@ -1,6 +1,6 @@
 // Correcting the day of a payment or a refund.
 import tasks
-import test_tabs { css }
+import test_tabs { BrowserTab, css }
 import time
 import server/scenarios
 import ../share/money { Amount, Money, Settlement }
@@ -9,9 +9,9 @@ import ./holder_statements
 import ./ledger
 import ./main { play }
 import ./statements { Reckoning }
-import ./testing/accounts { invited }
-import ./testing/calendar { june_dates, october, september }
-import ./testing/marina { Marina, wait_days }
+import ./testing/accounts { invited, signed_in }
+import ./testing/calendar { date, december, june_dates, october, september }
+import ./testing/marina { Marina, wait_days, wait_until }
 import ./testing/screens { correct_by_form, money_notes, newest_note, statement_rows, wrong_day }
 
 with scenarios, test_tabs
@@ -150,6 +150,90 @@ test "a day can be corrected again from its correction, which is then marked too
     expect office.texts(css(".margin strong"))
       == ["Payment's day corrected", "Payment's day corrected · corrected"]
     expect newest_note(office)[2..4] == ["Paid on 28 Sep 2027", "Paid on 29 Sep 2027"]
+  })
+}
+
+fn headings(office: BrowserTab) -> List<Text> { office.texts(css(".margin strong")) }
+fn buttons(office: BrowserTab) -> List<Text> { office.texts(css(".margin li button")) }
+
+test "a day that's corrected and put back leaves three notes, which are struck out together" {
+  play(() => {
+    marina = Marina.on_6_october()
+    Marina { manager, ann, a1, .. } = marina
+    marina.pay_ann(120, paid_on: october(1))
+    _ = manager.send(marina.redating(4, october(1), september(28)))
+    _ = manager.send(marina.redating(4, september(28), october(1)))
+    expect statement_rows(ann, a1) == ["1 Oct 2027 | Payment, note 4 | Harbor Manager | €120.00"]
+
+    office = manager.open_tab("/berths/{a1}?month=2027-09")
+    expect headings(office) == ["Payment's day corrected · corrected"]
+    expect buttons(office) == ["Correct the day"]
+    office.click("October 2027")
+    expect headings(office)
+      == ["Payment's day corrected", "Payment recorded · corrected", "Page opened"]
+    expect buttons(office) == ["Correct the day", "Correct the day", "Strike out"]
+
+    office.click("Strike out note 4")
+    expect office.attribute("Why", "placeholder") == "Only the manager will read this"
+    office.type("Why", "It bounced")
+    office.click("Strike it out")
+    office.click("Every note")
+    expect headings(office)[..4] == [
+      "Payment struck out",
+      "Payment's day corrected · struck out",
+      "Payment's day corrected · corrected · struck out",
+      "Payment recorded · corrected · struck out",
+    ]
+    expect buttons(office).is_empty()
+    expect office.texts(css(".stats dt, .stats dd"))[4..6] == ["Left to pay", "€120.00"]
+  })
+}
+
+test "a former holder's day is corrected under her name, and the new holder is sent none of it" {
+  play(() => {
+    marina = Marina.on_6_october()
+    Marina { manager, a1, .. } = marina
+    marina.pay_ann(120, paid_on: october(1))
+    (cy, cy_id) = invited("cy")
+    marina.hand_a1_to("Cy", account_id: cy_id)
+    _ = manager.send(marina.redating(4, october(1), september(28)))
+    expect newest_note(manager.open_tab("/berths/{a1}?month=2027-09"))[1]
+      == "€120.00 to Ann, for 2027, in note 4"
+    expect statement_rows(manager, a1)
+      == ["28 Sep 2027 | Payment, note 4 | Harbor Manager | €120.00"]
+
+    home = cy.open_tab("/")
+    home.click("Every note")
+    expect headings(home).is_empty() and not home.received_text().contains("Paid on")
+  })
+}
+
+test "a day that's corrected across New Year moves in the margin, but not to another statement" {
+  play(() => {
+    marina = Marina.in_october()
+    wait_until(date("2028-01-10"))
+    later = Marina { ..marina, manager: signed_in("manager"), ann: signed_in("ann") }
+    later.pay_ann(120)
+    _ = later.manager.send(later.redating(4, date("2028-01-10"), december(31)))
+    expect money_notes(later, later.ann, "2027-12") == [
+      "Payment's day corrected | €120.00 to Ann, for 2027, in note 4 | Paid on 10 Jan 2028 | Paid on 31 Dec 2027",
+    ]
+    expect money_notes(later, later.ann, "2028-01")
+      == ["Payment recorded · corrected | €120.00 to Ann, for 2027 | Paid on 10 Jan 2028"]
+    expect statement_rows(later.ann, later.a1)
+      == ["31 Dec 2027 | Payment, note 4 | Harbor Manager | €120.00"]
+    expect later.ann.send(Server.holder_statements.open(later.a1, 0, 2028)).transfers.is_empty()
+  })
+}
+
+test "the form for a new day closes if the payment is struck out meanwhile" {
+  play(() => {
+    marina = marina_with_overpayment()
+    office = marina.manager.open_tab("/berths/{marina.a1}")
+    office.click("Correct the day of note 4")
+    expect office.value("Paid on") == "2027-10-01"
+    marina.strike_out_note(4)
+    expect scenarios.becomes_true(15s, () => office.count(css("dialog[open]")) == 0)
   })
 }
 

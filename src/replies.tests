@@ -141,6 +141,30 @@ test "the notice goes once the trip is changed" with test_tabs {
   })
 }
 
+test "the staff read the notice too, but not on an earlier day, or once she has asked again"
+    with test_tabs {
+  play(() => {
+    marina = Marina()
+    Marina { manager, dee, ann, a1, .. } = marina
+    marina.lend_a1(away: june_dates(1, 20), visit: june_dates(10, 18))
+    marina.ask_for(none)
+    manager.send(Server.returns.decline(marina.dispute(), :visitor_stays, ""))
+    wait_until(march(2))
+    for reader in [copy ann, dee] {
+      expect reader.open_tab("/berths/{a1}").texts(css(".pinned")) == [
+        "Early return declined. The holder asked to call off 1–20 Jun 2027. The old dates stand. The visitor keeps the berth on those nights.",
+      ]
+    }
+
+    expect not manager.open_tab("/berths/{a1}?as_of=2027-03-01")
+      .screen()
+      .contains("old dates stand")
+    marina.ask_for(none)
+    ann.send(Server.absences.withdraw_return(Seen.of(marina.trip())))
+    expect ann.open_tab("/berths/{a1}").count(css(".pinned")) == 0
+  })
+}
+
 type Voyage = first | second
 type Back = Int where 1 <= it <= 8
 type Days = Int where 1 <= it <= 3

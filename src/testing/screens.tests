@@ -31,9 +31,9 @@ pub fn money_notes(marina: Marina, reader: TestClient, month: Str) -> List<Text>
     .filter(it => it.contains("€") and it.contains(", for "))
 }
 
-// The payments and refunds on a holder's statement for 2027.
-pub fn statement_rows(holder: TestClient, berth_id: Str) -> List<Text> {
-  rows(holder.open_tab("/berths/{berth_id}/holders/0/statements/2027"), ".transfers")
+// The payments and refunds on the statement for 2027 of a berth's first holder.
+pub fn statement_rows(reader: TestClient, berth_id: Str) -> List<Text> {
+  rows(reader.open_tab("/berths/{berth_id}/holders/0/statements/2027"), ".transfers")
 }
 
 // ## Forms
