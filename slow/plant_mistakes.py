@@ -94,7 +94,7 @@ MISTAKES = [
     ("nights are counted from a dated payment's day", "src/holder_statements.stet",
      "latest.written_on", "latest.paid_on", test("season", "whatever news")),
     ("a dated payment is under the month that it was written in", "src/margin.stet",
-     "dated?.transfer.date()", "dated?.transfer.written_on", test("payments", "under the month")),
+     "dated(step)?.transfer.date()", "dated(step)?.transfer.written_on", test("payments", "under the month")),
 
     # These are about correcting a day, returns and accounts.
     ("a corrected day counts the payment again", "src/history.stet",

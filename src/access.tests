@@ -19,7 +19,9 @@ import ./returns { Clash, Dispute }
 import ./sample
 import ./stays { Booking, Visit }
 import ./testing/accounts { id_of, invited, signed_in }
-import ./testing/calendar { dates_between, february, february_dates, march, march_dates, march_nights }
+import ./testing/calendar {
+  dates_between, february, february_dates, march, march_dates, march_nights,
+}
 import ./testing/marina { Marina, visit_of }
 import ./testing/pages { berth_for }
 
@@ -297,13 +299,12 @@ fn marina_with_credit() -> Marina {
 fn pay_and_strike_out(marina: Marina, amount: Amount, typed: Remark) -> Reply {
   for _ in 0..2 { marina.pay_ann(amount, remark: typed) }
   sheet = marina.manager.send(Server.ledger.sheet(marina.a1, none, none)) else never
+  ids = sheet.margin.filter_map(note => note.marks.amendable?.id)
   yesterday = Edit.of(march(1), february(28))
   _ = marina.manager.send(
-    Server.payments.correct_day(marina.a1, sheet.counting[0].id, yesterday, "Late. {typed}")
+    Server.payments.correct_day(marina.a1, ids[0], yesterday, "Late. {typed}")
   )
-  marina.manager.post_call(
-    Server.payments.strike_out(marina.a1, sheet.counting[1].id, "Twice. {typed}")
-  )
+  marina.manager.post_call(Server.payments.strike_out(marina.a1, ids[1], "Twice. {typed}"))
 }
 
 fn try_reading_payments(marina: Marina, outsiders: [TestClient]) {

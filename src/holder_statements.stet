@@ -14,6 +14,7 @@ import ./meaning
 import ./page { Page }
 import ./paid
 import ./state { State, is_holder }
+import ./transfer_states { TransferState }
 
 // The nights of one stay that the holder has earned in the year.
 pub data Run { nights: Span, rate: Rate, credit: Money }
@@ -132,7 +133,8 @@ fn drawn_up(
   today: Day,
 ) -> HolderStatement {
   (holder, period) = (copy page.holders()[tenure], nights.of_year(year))
-  transfers = steps.filter_map(step => transfer_line(page, step, tenure, year))
+  states = transfer_states.by_id(page, steps)
+  transfers = steps.filter_map(step => transfer_line(states, step, tenure, year))
   latest = transfers.last_where(it => not it.is_struck_out)
   HolderStatement {
     berth: page.berth.name,
@@ -170,19 +172,24 @@ fn runs(page: Page, tenure: Tenure, period: Span, today: Day) -> List<Run> {
 }
 
 // Returns none unless the note recorded one of the year's payments or refunds.
-fn transfer_line(page: Page, step: Step, tenure: Tenure, year: Year) -> TransferLine? {
+fn transfer_line(
+  states: Map<Int, TransferState>,
+  step: Step,
+  tenure: Tenure,
+  year: Year,
+) -> TransferLine? {
   :settling(settling) = step.effect else return none
   transfer = settling.transfer
   if settling.act is not :recorded or not paid.is_for(transfer, tenure, year) { return none }
-  standing = page.transfers.first_where(it => it.id == settling.id) else panic("none is removed")
+  TransferState { paid_on, is_struck_out, .. } = states[settling.id]
   TransferLine {
     number: step.number,
     direction: transfer.direction,
     amount: transfer.amount,
-    paid_on: standing.transfer.date(),
+    paid_on,
     written_on: transfer.written_on,
     signer: step.signature.name,
-    is_struck_out: standing.is_struck_out,
+    is_struck_out,
   }
 }
 

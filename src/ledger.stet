@@ -32,9 +32,6 @@ pub Night is fields.Fields
 // The present holder's credit for the year, and what they've been paid for it.
 pub data Summary { tenure: Int, share: Int, nights_lent: Int, balance: Balance, paid: Money }
 
-// A payment or a refund that still counts. Its id is its first note's number.
-pub data Counting { id: Int, paid_on: Day }
-
 // A return that was declined. `id` and `nights` are its trip's. `reply` is none in a book from
 // before set replies.
 pub data Declined { key id: Int, nights: Span, wanted: Span?, reply: Reply? }
@@ -52,7 +49,6 @@ pub data Sheet {
   month: time.YearMonth,
   nights: List<Night>,
   margin: List<MarginNote>,
-  counting: List<Counting>,  // only for the manager
   declined: List<Declined>,
   summary: Summary?,
 }
@@ -86,31 +82,10 @@ export query sheet(
     is_earlier: mark.is_earlier(),
     month: open_month,
     nights: nights_of(db, user, page, nights.of_year(year)),
-    margin: marked(steps.map(step => margin.note(db, user, zone, id, step)), page),
-    counting: if may(user, :manage) {
-      page.transfers
-        .filter(it => not it.is_struck_out)
-        .map(it => Counting { id: it.id, paid_on: it.transfer.date() })
-    } else {
-      []
-    },
+    margin: margin.notes(db, user, zone, id, page, steps),
     declined: declined(steps, page, today),
     summary: if may(user, :see_credit) { summary(page, year, today) } else { none },
   }
-}
-
-// Marks each note whose payment or refund has since been struck out, or given another day.
-fn marked(take notes: List<MarginNote>, page: Page) -> List<MarginNote> {
-  struck_out = Set.of(page.transfers.filter(it => it.is_struck_out).map(it => it.id))
-  var last_dated_by = Map<Int, Int>()
-  for note in notes { last_dated_by[note.transfer_id else continue] = note.number }
-  for edit note in notes {
-    id = note.transfer_id else continue
-    note.is_struck_out = struck_out.has(id)
-    note.is_corrected = last_dated_by[id] != note.number
-  }
-
-  notes
 }
 
 // Each refusal that's the last note about a trip that isn't over, with the soonest trip first.

@@ -7,10 +7,23 @@ import ../share/nights { Day, Span }
 import ./entries { Change, Holder }
 import ./harbor_time { day_of }
 import ./history { Effect, Lending, Settling, Shift, Step }
+import ./page { Page }
 import ./state { State, is_holder, may }
+import ./transfer_states { TransferState }
 
 // One part of an entry. `was` is what stood there before, and `now` is none if it's struck out.
 pub data Line { was: Text?, now: Text? }
+
+// A payment or a refund that the reader may still redate or strike out. Its id is its first note's
+// number.
+pub data Amendable { id: Int, paid_on: Day }
+
+// What has become of the payment or refund that a note recorded or redated. No other note has any.
+pub data Marks {
+  is_struck_out: Bool = false,
+  is_corrected: Bool = false,  // whether a later note has given it another day
+  amendable: Amendable? = none,
+}
 
 pub data MarginNote {
   key number: Int,
@@ -21,12 +34,51 @@ pub data MarginNote {
   filed_under: Day,  // A note that's about no nights is in this day's month.
   nights: List<Span>,
   shifts: List<Shift>,
-  transfer_id: Int? = none,     // the payment or refund that it recorded or redated
-  is_struck_out: Bool = false,  // whether a later note has struck that out
-  is_corrected: Bool = false,   // whether a later note has given that another day
+  marks: Marks,
 }
 
-pub fn note(db: State, user: User, local: Zone, berth_id: Str, step: Step) -> MarginNote {
+// A page's whole margin. `steps` are those that led to `page`.
+pub fn notes(
+  db: State,
+  user: User,
+  local: Zone,
+  berth_id: Str,
+  page: Page,
+  steps: [Step],
+) -> List<MarginNote> {
+  states = transfer_states.by_id(page, steps)
+  steps.map(step => note(db, user, local, berth_id, step, marks_on(step, states, user)))
+}
+
+fn marks_on(step: Step, states: Map<Int, TransferState>, user: User) -> Marks {
+  id = dated(step)?.id else return Marks {}
+  TransferState { paid_on, dated_by, is_struck_out } = states[id]
+  Marks {
+    is_struck_out,
+    is_corrected: dated_by != step.number,
+    amendable: if may(user, :manage) and not is_struck_out {
+      Amendable { id, paid_on }
+    } else {
+      none
+    },
+  }
+}
+
+// The payment or refund that a note gave a day, if it did.
+fn dated(step: Step) -> read Settling? {
+  if step.effect is :settling(settling) and settling.act is not :struck_out {
+    settling
+  } else {
+    none
+  }
+}
+
+// A note that moved credit, as the credit screen has it. That's about a stay, so it has no marks.
+pub fn credit_note(db: State, user: User, local: Zone, berth_id: Str, step: Step) -> MarginNote {
+  note(db, user, local, berth_id, step, Marks {})
+}
+
+fn note(db: State, user: User, local: Zone, berth_id: Str, step: Step, marks: Marks) -> MarginNote {
   claim if is_holder(user) { result.remark is none }
 
   boat = if step.effect is :stay(was, now) and (now else was) is some(stay) {
@@ -35,46 +87,44 @@ pub fn note(db: State, user: User, local: Zone, berth_id: Str, step: Step) -> Ma
     none
   }
 
-  MarginNote {
-    ..outline(local, step, boat),
-    lines: lines(db, user, step.effect, step.signature.at),
-    remark: db.remark_for(user, berth_id, step.number),
-  }
+  told = lines(db, user, step.effect, step.signature.at)
+  MarginNote(local, step, boat, told, db.remark_for(user, berth_id, step.number), marks)
 }
 
 // A note that moved what's left to pay, as a statement has it. It names no boat, and has no remark.
+// It has no marks either, since a striking out has a line of its own there.
 pub fn statement_note(local: Zone, step: Step) -> MarginNote {
-  MarginNote {
-    ..outline(local, step, none),
-    lines: match step.effect {
-      :stay(was, now) => compared(terms(was), terms(now))
-      :settling(settling) => settling_lines(settling)
-      :other(_, _) => panic("no other note moves money")
-    },
+  told = match step.effect {
+    :stay(was, now) => compared(terms(was), terms(now))
+    :settling(settling) => settling_lines(settling)
+    :other(_, _) => panic("no other note moves money")
   }
+
+  MarginNote(local, step, none, told, none, Marks {})
 }
 
-// All of a note but its lines and its remark.
-fn outline(local: Zone, step: Step, boat: Text?) -> MarginNote {
+// It's given the parts that depend on who is reading, and where.
+fn MarginNote.new(
+  local: Zone,
+  step: Step,
+  boat: Text?,
+  take told: List<Line>,
+  take remark: Text?,
+  marks: Marks,
+) -> MarginNote {
   signature = step.signature
   writer: Text =
     "{signature.name}, {if signature.is_sample { "sample " } else { "" }}{signature.role.name}"
-  dated: Settling? = if step.effect is :settling(settling) and settling.act is not :struck_out {
-    settling
-  } else {
-    none
-  }
-
   MarginNote {
     number: step.number,
     heading: heading(step.effect, boat else "Visitor"),
-    lines: [],
-    remark: none,
+    lines: told,
+    remark,
     signed: "{writer}, {local.format("%-d %b %Y, %H:%M", signature.at)}",
-    filed_under: dated?.transfer.date() else day_of(signature.at, local),
+    filed_under: dated(step)?.transfer.date() else day_of(signature.at, local),
     nights: step.effect.nights(),
     shifts: step.shifts,
-    transfer_id: dated?.id,
+    marks,
   }
 }
 

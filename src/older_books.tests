@@ -10,7 +10,9 @@ import server/store
 import ../share/money { Amount }
 import ../share/nights { Span }
 import ./absences
-import ./entries { Absence, Berth, Change, Direction, EarlyReturn, Holder, Name, Note, Signature, Stay }
+import ./entries {
+  Absence, Berth, Change, Direction, EarlyReturn, Holder, Name, Note, Signature, Stay,
+}
 import ./ledger
 import ./main { settings_in }
 import ./page { Page, replay }
@@ -19,7 +21,9 @@ import ./roles { Role }
 import ./state
 import ./stays
 import ./testing/accounts { id_of, name_is_taken, rename_as, signed_in }
-import ./testing/calendar { february, february_nights, june_nights, march, march_dates, march_nights, nights_between, october }
+import ./testing/calendar {
+  february, february_nights, june_nights, march, march_dates, march_nights, nights_between, october,
+}
 import ./testing/marina { set_clock_to, visit_of, wait_days }
 import ./testing/pages { away, berth_for, notes_for, visit }
 import ./testing/screens { correct_by_form, newest_note, rows }

@@ -9,7 +9,9 @@ import ./holder_statements
 import ./ledger
 import ./main { play, play_in }
 import ./testing/accounts { invited, signed_in }
-import ./testing/calendar { date, february, january, june, june_dates, march_dates, october, october_dates, september }
+import ./testing/calendar {
+  date, february, january, june, june_dates, march_dates, october, october_dates, september,
+}
 import ./testing/marina { Marina, wait_days, wait_until }
 import ./testing/screens { money_notes, newest_note, rows, statement_rows, wrong_day }
 
@@ -481,8 +483,8 @@ test "a refund that's struck out is marked too, but not on a day when it still c
     marina.strike_out_note(6)
     then = marina.manager.send(Server.ledger.sheet(marina.a1, none, october(1))) else never
     now = marina.manager.send(Server.ledger.sheet(marina.a1, none, none)) else never
-    expect then.margin.size == 6 and not then.margin.any(it => it.is_struck_out)
-    expect now.margin.filter(it => it.is_struck_out).map(it => it.number) == [6]
+    expect then.margin.size == 6 and not then.margin.any(it => it.marks.is_struck_out)
+    expect now.margin.filter(it => it.marks.is_struck_out).map(it => it.number) == [6]
   })
 }
 

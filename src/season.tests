@@ -426,7 +426,7 @@ fn check_nights(marina: Marina, tally: Tally, reader: TestClient, first_shown: I
 
   expect sheet.margin
       .filter(it => it.heading.ends_with("recorded"))
-      .map(it => (it.filed_under, it.is_struck_out, it.is_corrected))
+      .map(it => (it.filed_under, it.marks.is_struck_out, it.marks.is_corrected))
     == shown.map(it => (day_at(it.first_paid_on), not it.counts, it.is_corrected))
   shifts = sheet.margin.flat_map(note => copy note.shifts)
   for night in sheet.nights {

@@ -126,7 +126,7 @@ fn of_berth(
       tenure,
       year,
       mark.today,
-      step => margin.note(db, user, local, id, step),
+      step => margin.credit_note(db, user, local, id, step),
     )
     now = credit.balance(present, tenure, year, mark.today)
     is_former = tenure != present.tenure()

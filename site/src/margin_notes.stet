@@ -2,8 +2,8 @@
 import ../../share/dates
 import ../../share/money { Money }
 import ../../share/nights { Day }
-import ../../src/ledger { Counting, Sheet }
-import ../../src/margin { MarginNote }
+import ../../src/ledger { Sheet }
+import ../../src/margin { Amendable, MarginNote }
 import ./payment_forms { CorrectDayDialog, StrikeOutDialog }
 
 // It has the notes about the month that's open, or just those about the night that's picked.
@@ -47,7 +47,7 @@ pub view Margin(berth_id: Text, sheet: Sheet, edit picked: Day?) {
               .filter(shift => @picked is none or @picked == shift.night)
               .sum(shift => shift.amount)}
           />
-          if not sheet.is_earlier and counting(sheet, note) is some(entry) {
+          if not sheet.is_earlier and note.marks.amendable is some(entry) {
             <div class="row no-print">
               <button
                 class="link"
@@ -78,17 +78,16 @@ pub view Margin(berth_id: Text, sheet: Sheet, edit picked: Day?) {
       <NoteText note={note}/>
     </StrikeOutDialog>
   }
-  if @redating is some(note) and counting(sheet, note) is some(entry) {
+  if @redating is some(note) and still_amendable(sheet, note) is some(entry) {
     <CorrectDayDialog berth_id={berth_id} entry={entry} on.close={@redating = none}>
       <NoteText note={note}/>
     </CorrectDayDialog>
   }
 }
 
-// The note's payment or refund, if the reader may still amend it.
-fn counting(sheet: Sheet, note: MarginNote) -> Counting? {
-  id = try note.transfer_id
-  sheet.counting.first_where(it => it.id == id)
+// Another manager may amend it while the form is open, so this looks at the note as it's now sent.
+fn still_amendable(sheet: Sheet, note: MarginNote) -> Amendable? {
+  sheet.margin.first_where(it => it.number == note.number)?.marks.amendable
 }
 
 fn is_about(note: MarginNote, first: Day, last: Day) -> Bool {
@@ -99,14 +98,14 @@ pub view NoteText(note: MarginNote) {
   <div class="note">
     <strong>
       {note.heading}
-      if note.is_corrected { <i class="red-ink">" · corrected"</i> }
-      if note.is_struck_out { <i class="red-ink">" · struck out"</i> }
+      if note.marks.is_corrected { <i class="red-ink">" · corrected"</i> }
+      if note.marks.is_struck_out { <i class="red-ink">" · struck out"</i> }
     </strong>
     for i, line in note.lines key i {
       if line.was is some(was) { <p><del>{was}</del></p> }
       if line.now is some(now) {
         <p>
-          if note.is_struck_out { <del>{now}</del> } else { {now} }
+          if note.marks.is_struck_out { <del>{now}</del> } else { {now} }
         </p>
       }
     }

@@ -4,7 +4,7 @@ import widgets/toasts
 import ../../share/money { Money, currency_sign }
 import ../../share/nights { Year }
 import ../../src/entries { Direction }
-import ../../src/ledger { Counting }
+import ../../src/margin { Amendable }
 import ../../src/payments
 import ./layout { Field, FormButtons, FormDialog }
 
@@ -87,7 +87,7 @@ pub view StrikeOutDialog(berth_id: Text, id: Int, on.close, children: view()) {
 }
 
 // `children` shows the note.
-pub view CorrectDayDialog(berth_id: Text, entry: Counting, on.close, children: view()) {
+pub view CorrectDayDialog(berth_id: Text, entry: Amendable, on.close, children: view()) {
   var draft = Draft.of(nights.date(entry.paid_on))
 
   <FormDialog title="Correct the day of note {entry.id}" on.close={on.close()}>

@@ -1,6 +1,8 @@
 // The people in a scene, as clients that are signed in.
 import calls { Edit }
-import server/scenarios { Checkpoint, Reply, TestClient, anonymous, as_user, becomes_true, checkpoint, last_as_reply }
+import server/scenarios {
+  Checkpoint, Reply, TestClient, anonymous, as_user, becomes_true, checkpoint, last_as_reply,
+}
 import ../../share/joining { anyone_may_join }
 import ../account
 import ../entries { Name }
