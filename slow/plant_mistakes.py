@@ -101,8 +101,11 @@ MISTAKES = [
      ":struck_out => -amount\n    :redated(_) => 0", ":struck_out => -amount\n    :redated(_) => amount",
      prove("history", "paid")),
     ("a corrected day's reason goes to a dockhand", "src/access.stet",
-     "change is :transfer(_, _) | :struck_transfer(_) | :redated_transfer(_, _, _)",
-     "change is :transfer(_, _) | :struck_transfer(_)", prove("state", "remark_for")),
+     "if change.is_about_money() and", "if change is :transfer(_, _) | :struck_transfer(_) and",
+     prove("state", "remark_for")),
+    ("a corrected day isn't a note about money", "src/entries.stet",
+     " | :redated_transfer(_, _, _) => true\n", " => true\n    :redated_transfer(_, _, _) => false\n",
+     prove("entries", "is_about_money")),
     ("a refusal stays pinned after a new request", "src/ledger.stet",
      ":absence(id, _) | :early_return(id, _) =>", ":absence(id, _) =>", test("replies", "last word")),
     ("coming back early takes a wish to stay longer", "src/absences.stet",

@@ -193,14 +193,13 @@ pub fn State.visitor_for(self, user: User, visitor_id: Str) -> Visitor? {
 pub fn State.remark_for(self, user: User, berth_id: Str, number: Int) -> Remark? {
   claim if is_holder(user) { result is none }
   claim if user.role < Role.manager.rank()
-      and @notes.row((berth_id, number))?.change
-        is some(:transfer(_, _) | :struck_transfer(_) | :redated_transfer(_, _, _)) {
+      and @notes.row((berth_id, number)) is some(note)
+      and meaning.is_about_money(note.change) {
     result is none
   }
 
   change = (try @notes.get((berth_id, number))).change
-  is_about_money = change is :transfer(_, _) | :struck_transfer(_) | :redated_transfer(_, _, _)
-  if is_about_money and not may(user, :manage) { return none }
+  if change.is_about_money() and not may(user, :manage) { return none }
   if @remarks.get((berth_id, number)) is some(stored) { return for_staff(user, stored) }
   :answer(_, :declined(typed)) = change else return none
   if may(user, :see_harbor) and not typed.is_blank() { typed } else { none }

@@ -4,6 +4,7 @@ import ../share/money { Amount, Rate }
 import ../share/nights { Day, Span, Year }
 import ../share/replies { Reply }
 import ../share/sizes { Dimensions }
+import ./meaning
 import ./roles { Role }
 
 pub type Name = Text
@@ -75,6 +76,17 @@ pub type Change =
   | transfer(id: Int, transfer: Transfer)
   | struck_transfer(id: Int)
   | redated_transfer(id: Int, paid_on: Day, written_on: Day)
+
+// These are the notes that a dockhand isn't shown, and whose remarks only the manager reads.
+pub fn Change.is_about_money(self) -> Bool {
+  claim result == meaning.is_about_money(self)
+
+  match self {
+    :transfer(_, _) | :struck_transfer(_) | :redated_transfer(_, _, _) => true
+    :berth(_) | :handover(_) | :stay(_, _) | :split(_, _, _) => false
+    :absence(_, _) | :early_return(_, _) | :answer(_, _) => false
+  }
+}
 
 // The name and the role are the writer's at the time, whatever they become later. A sample
 // signature has a made-up name and time, and the margin says so.

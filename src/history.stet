@@ -153,6 +153,9 @@ fn step(page: Page, number: Int, note: Note, holder: Tenure?) -> Step? {
 }
 
 fn settling_by(page: Page, change: Change) -> Settling? {
+  // The margin knows a note about money by this effect, so it has to agree with access.stet.
+  claim (result is not none) == meaning.is_about_money(change)
+
   (id, transfer, act) = match change {
     :transfer(id, transfer) => (id, transfer, Act.recorded)
     :struck_transfer(id) =>

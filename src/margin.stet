@@ -146,8 +146,7 @@ fn heading(effect: Effect, boat: Str) -> Text {
       (_, :answer(_, :granted)) => "Early return granted"
       (_, :answer(_, :declined(_) | :declined_with(_))) => "Early return declined"
       (_, :answer(_, :withdrawn)) => "Early return withdrawn"
-      (_, :stay(_, _) | :split(_, _, _) | :transfer(_, _) | :struck_transfer(_))
-        | (_, :redated_transfer(_, _, _)) => panic("it has an effect of its own")
+      else => panic("a note about a stay or about money has an effect of its own")
     }
   }
 }

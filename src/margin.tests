@@ -181,6 +181,14 @@ test "the margin shows a change of account, even to one of the same name" with s
   })
 }
 
+test "every kind of change that has no effect of its own has a heading" (
+  was: Change?,
+  change: Change,
+) {
+  if change.is_about_money() or change is :stay(_, _) | :split(_, _, _) { return }
+  expect not heading(:other(was, change), "Visitor").is_blank()
+}
+
 type Particular =
   | name
   | length

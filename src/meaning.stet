@@ -2,7 +2,7 @@
 // time, and calls none of the code that it judges, so that one slip can't change both.
 import ../share/nights { Span }
 import ../share/sizes { Dimensions }
-import ./entries { Stay, Transfer }
+import ./entries { Change, Stay, Transfer }
 import ./page { Page, Recorded }
 
 // A boat has the night of the day that it arrives, and not of the day that it leaves.
@@ -101,6 +101,11 @@ pub spec fn share_a_night(a: Span, b: Span) -> Bool {
   claim result == (covers(a, max(a.from, b.from)) and covers(b, max(a.from, b.from)))
 
   any night: Int { covers(a, night) and covers(b, night) }
+}
+
+// Whether a note records a payment or a refund, strikes one out or corrects its day.
+pub spec fn is_about_money(change: Change) -> Bool {
+  change is :transfer(_, _) | :struck_transfer(_) | :redated_transfer(_, _, _)
 }
 
 // Paid is one holder's payments for a year less their refunds, leaving out what's struck out.

@@ -242,7 +242,7 @@ pub proof fn takes_any_new_day(page: Page, id: Int, paid_on: Day, written_on: Da
 
 // What has been paid makes no difference to whether a page takes any other kind of change.
 pub proof fn payments_block_nothing(page: Page, change: Change) {
-  claim if change is not (:transfer(_, _) | :struck_transfer(_) | :redated_transfer(_, _, _)) {
+  claim if not meaning.is_about_money(change) {
     (to_change(page, change) is none) == (to_change(Page { ..page, transfers: [] }, change) is none)
   }
 }
