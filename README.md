@@ -65,7 +65,7 @@ The proofs are about the server. What the screens show, and what their forms sen
 - A night that's lent earns its stay's rate for the holder who was away, and for no other. A night with no visitor earns nothing. A balance is the sum of its nights (src/credit.stet).
 - A night's credit is the holder's share of the fee, to the nearest cent, and is never more than the fee (share/money.stet).
 - The margin's amounts add up to each night's credit: every holder's for the manager, and their own for a holder. A dockhand's margin has no amounts of credit, and no note about a payment or refund (src/history.stet, src/access.stet).
-- The credit screen lists every holder who has earned something or had a payment, with just what they've earned and been paid up to today (src/statements.stet).
+- The credit screen lists every holder who has earned something or had a payment, with just what they've earned and been paid up to today (src/credit_rows.stet).
 - When it's turned back, the earlier day's credit, the nights that have passed and the later corrections add up to today's credit. The earlier day's credit comes from just the notes written by its close. Finding when it closed is only tested.
 - The manager can open any holder's statement, a holder only their own, and a dockhand none (src/access.stet).
 - One function can read saved visitors' names and remarks, and it gives them only to the staff (src/access.stet). Only the manager is given the remark on a payment or refund, or the reason for striking one out or correcting its day. A holder's margin notes have no remark, and aren't worded from a reply that was typed into an older book (src/margin.stet).
@@ -96,7 +96,7 @@ The proofs are about the server. What the screens show, and what their forms sen
 slow/plant_mistakes.py puts mistakes into a copy of the code, and sees that a test or a proof catches each. It takes about twenty minutes.
 
 ## Reading the code
-- In src/, start with entries, page and objections.stet, which are the book and its rules as plain values. credit.stet and paid.stet work out a holder's figures from a page. statements.stet has those for the credit screen, and holder_statements.stet the statement that a holder is given. state.stet saves the book, with access.stet for who may see what, naming.stet for accounts' names (spelling.stet compares them), and writing.stet for the one way to change a page. routes.stet lists the files that the page calls.
+- In src/, start with entries, page and objections.stet, which are the book and its rules as plain values. credit.stet and paid.stet work out a holder's figures from a page. credit_rows.stet has those for the credit screen, and holder_statements.stet the statement that a holder is given. state.stet saves the book, with access.stet for who may see what, naming.stet for accounts' names (spelling.stet compares them), and writing.stet for the one way to change a page. routes.stet lists the files that the page calls.
 - site/src/ is the page, which starts in app.stet. share/ has the dates, sizes, money and replies that both sides use.
 - The page uses Stet's look, data_table, dialog, toasts, tabs, menus, tooltips, combobox and icons. The harbor chart is drawn by hand, since its boats span columns, which data_table's cells don't. The margin doesn't use diff_view, since a log strikes out a whole line and not single words.
 - Run `stet accept` after changing a saved type.

@@ -69,8 +69,8 @@ MISTAKES = [
      "lost: stay.nights.without(kept)", "lost: [stay.nights]", prove("returns", "dispute_over")),
     ("a split reprices the later nights", "src/page.stet",
      "..stay, nights: later }", "..stay, nights: later, rate: @berth.rate }", prove("corrections", "cuts_vacate")),
-    ("the first later correction is left out", "src/statements.stet",
-     "db.notes_written(id, mark))", "db.notes_written(id, mark) + 1)", prove("statements", "of_berth")),
+    ("the first later correction is left out", "src/credit_rows.stet",
+     "db.notes_written(id, mark))", "db.notes_written(id, mark) + 1)", prove("credit_rows", "of_berth")),
 
     # These are about settling up.
     ("a payment may take in tonight", "src/payments.stet",
@@ -82,7 +82,7 @@ MISTAKES = [
     ("a payment's own note counts as a later one", "src/holder_statements.stet",
      "step.number <= latest.number", "step.number < latest.number", test("season", "whatever news")),
     ("a payment of the last holder's is in the new one's margin", "src/history.stet",
-     "holder != settling.transfer.tenure", "holder != page.tenure()", test("access", "the last one was paid")),
+     "holder != effect.transfer.tenure", "holder != page.tenure()", test("access", "the last one was paid")),
 
     # These are about the day that a payment was paid on.
     ("a dated payment may be for tomorrow", "src/payments.stet",

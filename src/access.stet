@@ -123,7 +123,7 @@ pub fn State.steps_for(self, user: User, berth_id: Str, skipped: Int = 0) -> Lis
     } else if user.role >= Role.manager.rank() {
       every tenure: Int { history.explain(result, tenure, then, now) }
     } else {
-      every step in result { step.shifts.is_empty() and step.effect is not :settling(_) }
+      every step in result { step.shifts.is_empty() and step.effect is not :transfer(_) }
     }
   }
 
@@ -135,7 +135,7 @@ pub fn State.steps_for(self, user: User, berth_id: Str, skipped: Int = 0) -> Lis
   holder: Tenure? = if may(user, :see_harbor) { none } else { tenure }
   var steps = history.steps(@notes_of(berth_id), skipped: skipped, holder: holder)
   if not may(user, :see_credit) {
-    steps.retain(step => step.effect is not :settling(_))
+    steps.retain(step => step.effect is not :transfer(_))
     for edit step in steps { step.shifts.clear() }
   }
 

@@ -350,7 +350,7 @@ fn set_up_holder(name: Str) -> Customer {
       "/_calls/stays/*",
       "/_calls/harbor/*",
       "/_calls/absences/give_for_holder",
-      "/_calls/statements/*",
+      "/_calls/credit_rows/*",
       "/_calls/payments/*",
       "/_calls/sample/*",
       "/_calls/returns/*",

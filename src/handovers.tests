@@ -7,7 +7,7 @@ import ./berths
 import ./corrections
 import ./main { play }
 import ./returns
-import ./statements
+import ./credit_rows
 import ./testing/accounts { signed_in }
 import ./testing/calendar { february_dates, march, march_dates, may, may_dates }
 import ./testing/marina { Marina, set_clock_to, wait_days }
@@ -75,7 +75,7 @@ fn form_for(marina: Marina, from: Int, to: Int) -> BrowserTab {
 
 // Each of A1's holders, with what they have earned and what's to come.
 fn credits(marina: Marina) -> List<Text> {
-  found = marina.manager.send(Server.statements.reckoning(2027, none, marina.a1)).statements
+  found = marina.manager.send(Server.credit_rows.reckoning(2027, none, marina.a1)).rows
   found.map(it => "{it.holder} {it.now.earned} {it.now.to_come}")
 }
 

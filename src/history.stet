@@ -22,12 +22,12 @@ pub type Act = recorded | struck_out | redated(was: Day)
 
 // What a note did to a payment or a refund, with its day and its holder's name as the note left
 // them.
-pub data Settling { id: Int, transfer: Transfer, holder: Text, act: Act }
+pub data TransferEffect { id: Int, transfer: Transfer, holder: Text, act: Act }
 
 // The entry that a note is about, as it stood and as the note left it.
 pub type Effect =
   | stay(was: Lending?, now: Lending?)
-  | settling(Settling)
+  | transfer(TransferEffect)
   | other(was: Change?, now: Change)
 
 pub data Step { number: Int, signature: Signature, effect: Effect, shifts: List<Shift> = [] }
@@ -142,9 +142,9 @@ fn step(page: Page, number: Int, note: Note, holder: Tenure?) -> Step? {
     return Step { number, signature, effect: :stay(was, now), shifts }
   }
 
-  if settling_by(page, change) is some(settling) {
-    if holder is not none and holder != settling.transfer.tenure { return none }
-    return Step { number, signature, effect: :settling(settling) }
+  if transfer_effect(page, change) is some(effect) {
+    if holder is not none and holder != effect.transfer.tenure { return none }
+    return Step { number, signature, effect: :transfer(effect) }
   }
 
   if holder is not none and holder != whose(page, change) { return none }
@@ -152,7 +152,7 @@ fn step(page: Page, number: Int, note: Note, holder: Tenure?) -> Step? {
   Step { number, signature, effect: :other(was, without_typed_reply(change)) }
 }
 
-fn settling_by(page: Page, change: Change) -> Settling? {
+fn transfer_effect(page: Page, change: Change) -> TransferEffect? {
   // The margin knows a note about money by this effect, so it has to agree with access.stet.
   claim (result is not none) == meaning.is_about_money(change)
 
@@ -167,7 +167,7 @@ fn settling_by(page: Page, change: Change) -> Settling? {
     else => return none
   }
 
-  Settling { id, transfer, holder: page.holders()[transfer.tenure].name, act }
+  TransferEffect { id, transfer, holder: page.holders()[transfer.tenure].name, act }
 }
 
 // The staff get that from `State.remark_for`.
@@ -214,7 +214,7 @@ fn standing(page: Page, change: Change) -> Change? {
 pub fn Effect.nights(self) -> List<Span> {
   match self {
     :stay(was, now) => (was?.nights else []) + (now?.nights else [])
-    :settling(_) => []
+    :transfer(_) => []
     :other(was, now) => [was, now].filter_map(change => nights_of(try change))
   }
 }
@@ -297,10 +297,10 @@ pub fn Step.moved(self, tenure: Tenure, period: Span, today: Day) -> Balance {
 pub fn Step.paid(self, tenure: Tenure, year: Year) -> Money {
   claim result.units == cents_paid_by(self, tenure, year)
 
-  :settling(settling) = @effect else return 0
-  if not paid.is_for(settling.transfer, tenure, year) { return 0 }
-  amount = paid.added_by(settling.transfer)
-  match settling.act {
+  :transfer(effect) = @effect else return 0
+  if not paid.is_for(effect.transfer, tenure, year) { return 0 }
+  amount = paid.added_by(effect.transfer)
+  match effect.act {
     :recorded => amount
     :struck_out => -amount
     :redated(_) => 0
@@ -338,9 +338,9 @@ pub spec fn explain_paid(steps: [Step], tenure: Tenure, page: Page) -> Bool {
 }
 
 pub spec fn cents_paid_by(step: Step, tenure: Tenure, year: Int) -> Int {
-  :settling(settling) = step.effect else return 0
-  cents = meaning.cents_to(settling.transfer, tenure, year)
-  match settling.act {
+  :transfer(effect) = step.effect else return 0
+  cents = meaning.cents_to(effect.transfer, tenure, year)
+  match effect.act {
     :recorded => cents
     :struck_out => -cents
     :redated(_) => 0
@@ -361,7 +361,7 @@ spec fn is_own(step: Step, page: Page, tenure: Tenure) -> Bool {
   step.shifts.all(it => it.tenure == tenure) and match step.effect {
     :stay(was, now) =>
       has_only_their_nights(was, page, tenure) and has_only_their_nights(now, page, tenure)
-    :settling(settling) => settling.transfer.tenure == tenure
+    :transfer(effect) => effect.transfer.tenure == tenure
     :other(some(:absence(_, some(was))), :absence(_, some(now))) =>
       was.tenure == tenure and now.tenure == tenure
     :other(some(:absence(_, some(absence))), _) | :other(_, :absence(_, some(absence))) =>

@@ -178,10 +178,10 @@ fn transfer_line(
   tenure: Tenure,
   year: Year,
 ) -> TransferLine? {
-  :settling(settling) = step.effect else return none
-  transfer = settling.transfer
-  if settling.act is not :recorded or not paid.is_for(transfer, tenure, year) { return none }
-  TransferState { paid_on, is_struck_out, .. } = states[settling.id]
+  :transfer(effect) = step.effect else return none
+  transfer = effect.transfer
+  if effect.act is not :recorded or not paid.is_for(transfer, tenure, year) { return none }
+  TransferState { paid_on, is_struck_out, .. } = states[effect.id]
   TransferLine {
     number: step.number,
     direction: transfer.direction,

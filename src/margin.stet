@@ -6,7 +6,7 @@ import ../share/money { Rate }
 import ../share/nights { Day, Span }
 import ./entries { Change, Holder }
 import ./harbor_time { day_of }
-import ./history { Effect, Lending, Settling, Shift, Step }
+import ./history { Effect, Lending, Shift, Step, TransferEffect }
 import ./page { Page }
 import ./state { State, is_holder, may }
 import ./transfer_states { TransferState }
@@ -65,12 +65,8 @@ fn marks_on(step: Step, states: Map<Int, TransferState>, user: User) -> Marks {
 }
 
 // The payment or refund that a note gave a day, if it did.
-fn dated(step: Step) -> read Settling? {
-  if step.effect is :settling(settling) and settling.act is not :struck_out {
-    settling
-  } else {
-    none
-  }
+fn dated(step: Step) -> read TransferEffect? {
+  if step.effect is :transfer(effect) and effect.act is not :struck_out { effect } else { none }
 }
 
 // A note that moved credit, as the credit screen has it. That's about a stay, so it has no marks.
@@ -96,7 +92,7 @@ fn note(db: State, user: User, local: Zone, berth_id: Str, step: Step, marks: Ma
 pub fn statement_note(local: Zone, step: Step) -> MarginNote {
   told = match step.effect {
     :stay(was, now) => compared(terms(was), terms(now))
-    :settling(settling) => settling_lines(settling)
+    :transfer(it) => transfer_lines(it)
     :other(_, _) => panic("no other note moves money")
   }
 
@@ -134,7 +130,7 @@ fn heading(effect: Effect, boat: Str) -> Text {
     :stay(some(_), some(_)) => "{boat} corrected"
     :stay(some(_), none) => "{boat} struck out"
     :stay(none, none) => panic("only a stay that's on the page is struck out")
-    :settling(settling) => settling_heading(settling)
+    :transfer(it) => transfer_heading(it)
     :other(was, now) => match (was, now) {
       (none, :berth(_)) => "Page opened"
       (_, :berth(_)) => "Particulars changed"
@@ -151,17 +147,17 @@ fn heading(effect: Effect, boat: Str) -> Text {
   }
 }
 
-fn settling_heading(settling: Settling) -> Text {
-  label = settling.transfer.direction.label
-  match settling.act {
+fn transfer_heading(effect: TransferEffect) -> Text {
+  label = effect.transfer.direction.label
+  match effect.act {
     :recorded => "{label} recorded"
     :struck_out => "{label} struck out"
     :redated(_) => "{label}'s day corrected"
   }
 }
 
-fn settling_lines(settling: Settling) -> List<Line> {
-  Settling { id, transfer, holder, act } = settling
+fn transfer_lines(effect: TransferEffect) -> List<Line> {
+  TransferEffect { id, transfer, holder, act } = effect
   way = if transfer.direction is :payment { "to" } else { "from" }
   entry: Text = "{money.text(transfer.amount)} {way} {holder}, for {transfer.year}"
   day = paid_on_text(transfer.date())
@@ -183,7 +179,7 @@ fn paid_on_text(day: Day) -> Text { "Paid on {dates.with_year(day)}" }
 fn lines(db: State, user: User, effect: Effect, written: Moment) -> List<Line> {
   match effect {
     :stay(was, now) => compared(stay_parts(db, user, was), stay_parts(db, user, now))
-    :settling(settling) => settling_lines(settling)
+    :transfer(it) => transfer_lines(it)
     :other(before, change) => {
       was = parts(db, user, before, written)
       now = parts(db, user, change, written, replaced_id: account_of(before))

@@ -8,7 +8,7 @@ import ../share/nights
 import ./holder_statements
 import ./ledger
 import ./main { play }
-import ./statements { Reckoning }
+import ./credit_rows { Reckoning }
 import ./testing/accounts { invited, signed_in }
 import ./testing/calendar { date, december, june_dates, october, september }
 import ./testing/marina { Marina, wait_days, wait_until }
@@ -270,7 +270,7 @@ test "the form for striking out says what to do about a wrong day" {
 fn figures(marina: Marina) -> List<Reckoning> {
   List.filled_by(
     6,
-    i => marina.manager.send(Server.statements.reckoning(2027, october(i + 1), none)),
+    i => marina.manager.send(Server.credit_rows.reckoning(2027, october(i + 1), none)),
   )
 }
 

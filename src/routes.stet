@@ -15,7 +15,7 @@ import ./reset
 import ./returns
 import ./sample
 import ./state { database }
-import ./statements
+import ./credit_rows
 import ./stays
 
 // To keep one user from filling the server, add `calls_per_tenant` (`stet doc OVERLOAD`).
@@ -39,7 +39,7 @@ pub fn add(edit router: backend.Router) {
   reset.add_routes(edit router)
   returns.add_routes(edit router)
   sample.add_routes(edit router)
-  statements.add_routes(edit router)
+  credit_rows.add_routes(edit router)
   stays.add_routes(edit router)
   backend.add_sign_out(edit router, database)
   router.background(() => account_mail.send_codes(database))

@@ -14,7 +14,7 @@ import ./ledger { Sheet }
 import ./main { play_in }
 import ./payments
 import ./returns
-import ./statements
+import ./credit_rows
 import ./stays { Booking, Visit }
 import ./testing/accounts { id_of }
 import ./testing/calendar { date, february, march, march_dates }
@@ -46,12 +46,12 @@ type Happening =
   | handed_over
   | last_hour_comes
   | day_ends
-  | settled(Settling)
+  | settled(Dealing)
 
 type Portion = one_cent | half | all | one_cent_too_much
 
 // These are all about A1. A u8 picks one of its holders, or one of its payments and refunds.
-type Settling =
+type Dealing =
   | paid(u8, Portion, DaysAgo)
   | refunded(u8, Portion, DaysAgo)
   | struck_out(u8)
@@ -239,15 +239,15 @@ fn happen(marina: Marina, edit tally: Tally, index: Int, happening: Happening) {
     (:declined, _, some(open)) =>
       manager.send(Server.returns.decline(Seen.of(open), :call_office, ""))
     (:handed_over, _, _) => hand_over(marina, edit tally)
-    (:settled(settling), _, _) => settle(marina, edit tally, settling)
+    (:settled(dealing), _, _) => settle(marina, edit tally, dealing)
     else => {}
   }
 }
 
 // The book has to take just what the tally says that it should.
-fn settle(marina: Marina, edit tally: Tally, settling: Settling) {
+fn settle(marina: Marina, edit tally: Tally, dealing: Dealing) {
   Marina { manager, a1, .. } = marina
-  match settling {
+  match dealing {
     :paid(pick, portion, ago) => transfer(marina, edit tally, pick, :payment, portion, ago)
     :refunded(pick, portion, ago) => transfer(marina, edit tally, pick, :refund, portion, ago)
     :struck_out(pick) => {
@@ -396,13 +396,13 @@ fn play_season(place: Place, happenings: [Happening]) -> Tally {
   for (closing, then) in closings {
     expect sheet_of_a1(marina, marina.manager, day: then.today)
       == Sheet { ..closing, is_earlier: true }
-    check_statements(marina, then, tally)
+    check_credit_rows(marina, then, tally)
   }
 
   check_nights(marina, tally, marina.manager, first_shown: 0)
   check_nights(marina, tally, tally.holder(marina), first_shown: tally.handover_days.last() else 0)
   for (berth_id, tenure) in tally.accounts(marina) {
-    check_holder_statement(marina, tally, berth_id, tenure)
+    check_statement(marina, tally, berth_id, tenure)
   }
 
   tally
@@ -436,17 +436,17 @@ fn check_nights(marina: Marina, tally: Tally, reader: TestClient, first_shown: I
   }
 }
 
-fn check_statements(marina: Marina, then: Tally, now: Tally) {
+fn check_credit_rows(marina: Marina, then: Tally, now: Tally) {
   as_of = march(then.today)
-  found = marina.manager.send(Server.statements.reckoning(none, as_of, none)).statements
-  for statement in found {
-    expect statement.then == then.balance(marina, statement.berth_id, statement.tenure)
-    expect statement.paid_then == then.paid(statement.berth_id, statement.tenure)
-    expect statement.paid == now.paid(statement.berth_id, statement.tenure)
-    passed = Balance { earned: statement.since_passed, to_come: -statement.since_passed }
-    var sum = plus(statement.then, passed)
-    for correction in statement.corrections { sum = plus(sum, correction.moved) }
-    expect sum == statement.now and sum == now.balance(marina, statement.berth_id, statement.tenure)
+  found = marina.manager.send(Server.credit_rows.reckoning(none, as_of, none)).rows
+  for row in found {
+    expect row.then == then.balance(marina, row.berth_id, row.tenure)
+    expect row.paid_then == then.paid(row.berth_id, row.tenure)
+    expect row.paid == now.paid(row.berth_id, row.tenure)
+    passed = Balance { earned: row.since_passed, to_come: -row.since_passed }
+    var sum = plus(row.then, passed)
+    for correction in row.corrections { sum = plus(sum, correction.moved) }
+    expect sum == row.now and sum == now.balance(marina, row.berth_id, row.tenure)
   }
 
   // Nobody's credit or payment is left out.
@@ -457,7 +457,7 @@ fn check_statements(marina: Marina, then: Tally, now: Tally) {
     == now.lent.keys().sum(((berth_id, night)) => now.credit(berth_id, night) else never)
 }
 
-fn check_holder_statement(marina: Marina, tally: Tally, berth_id: Text, tenure: Int) {
+fn check_statement(marina: Marina, tally: Tally, berth_id: Text, tenure: Int) {
   call = Server.holder_statements.open(berth_id, tenure, 2027)
   statement = marina.manager.send(call)
   if berth_id == marina.a1 and tenure == tally.handover_days.size {
@@ -543,7 +543,7 @@ test "the book agrees with the tally through two handovers, new prices and a sho
   })
 }
 
-type Autumn = List<(Settling, Happening)> where it.size <= 8
+type Autumn = List<(Dealing, Happening)> where it.size <= 8
 
 // Two nights have been earned as it starts.
 test "payments, refunds and statements agree with the tally, whatever news comes between them" (
@@ -555,7 +555,7 @@ test "payments, refunds and statements agree with the tally, whatever news comes
     :arrives(1, 2), :arrives(5, 3), :day_ends, :day_ends, :day_ends, :settled(:paid(0, :half, 1)),
   ]
   if is_handed_over { season += handover }
-  for (settling, happening) in turns { season += [:settled(settling), happening] }
+  for (dealing, happening) in turns { season += [:settled(dealing), happening] }
   play_in("UTC0", () => { _ = play_season(:greenwich, season) })
 }
 

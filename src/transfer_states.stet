@@ -11,8 +11,8 @@ pub data TransferState { paid_on: Day, dated_by: Int, is_struck_out: Bool }
 pub fn by_id(page: Page, steps: [Step]) -> Map<Int, TransferState> {
   var redated_by = Map<Int, Int>()
   for step in steps {
-    if step.effect is :settling(settling) and settling.act is :redated(_) {
-      redated_by[settling.id] = step.number
+    if step.effect is :transfer(effect) and effect.act is :redated(_) {
+      redated_by[effect.id] = step.number
     }
   }
 

@@ -7,7 +7,7 @@ import ../../share/nights { Day }
 import ../../src/absences { Trip }
 import ../../src/account { Me }
 import ../../src/ledger { Sheet }
-import ../../src/statements
+import ../../src/credit_rows
 import ./berth_forms { HandoverDialog, ParticularsDialog }
 import ./layout { Book }
 import ./margin_notes { Margin }
@@ -91,7 +91,7 @@ view PresentPage(id: Text, me: Me, sheet: Sheet, all_trips: List<Trip>, on.turn:
 }
 
 view LaterNotes(id: Text, sheet: Sheet) {
-  live reckoning = Server.statements.reckoning(sheet.month.year, nights.date(sheet.today), id)
+  live reckoning = Server.credit_rows.reckoning(sheet.month.year, nights.date(sheet.today), id)
 
   if @reckoning is some(reckoning) { <SinceThen reckoning={reckoning}/> }
 }

@@ -6,7 +6,7 @@ import time
 import extra/data_table
 import ../../share/money { Money, Settlement }
 import ../../share/nights { Year }
-import ../../src/statements { Reckoning, Statement }
+import ../../src/credit_rows { Reckoning, CreditRow }
 import ./layout { Book }
 import ./payment_forms { Due, TransferDialog }
 import ./ribbon { Ribbon, TurnBack, berth_link }
@@ -15,8 +15,8 @@ import ./statement_screen { statement_link }
 import ./year_strip { YearTurner }
 
 view CreditScreen(edit year: Int? = none, edit as_of: time.Date? = none) at "/credit" in Book {
-  live reckoning = await Server.statements.reckoning(@year, @as_of, none)
-  live lines = @reckoning.statements.map(statement => Line(statement))
+  live reckoning = await Server.credit_rows.reckoning(@year, @as_of, none)
+  live lines = @reckoning.rows.map(row => Line(row))
 
   <title>"Credit"</title>
   <header>
@@ -75,24 +75,24 @@ data Line {
 
 pub Line is fields.Fields
 
-fn Line.new(statement: Statement) -> Line {
-  standing = Settlement { earned: statement.now.earned, paid: statement.paid }
+fn Line.new(row: CreditRow) -> Line {
+  standing = Settlement { earned: row.now.earned, paid: row.paid }
   Line {
-    id: "{statement.berth_id}/{statement.tenure}",
-    berth_id: statement.berth_id,
-    tenure: statement.tenure,
-    berth: statement.berth,
-    holder: statement.holder,
-    nights_lent: statement.nights_lent,
-    earned_then: statement.then.earned,
-    paid_then: statement.paid_then,
-    since_passed: statement.since_passed,
-    corrected: statement.corrections.sum(it => it.moved.earned),
-    earned: statement.now.earned,
-    paid: statement.paid,
+    id: "{row.berth_id}/{row.tenure}",
+    berth_id: row.berth_id,
+    tenure: row.tenure,
+    berth: row.berth,
+    holder: row.holder,
+    nights_lent: row.nights_lent,
+    earned_then: row.then.earned,
+    paid_then: row.paid_then,
+    since_passed: row.since_passed,
+    corrected: row.corrections.sum(it => it.moved.earned),
+    earned: row.now.earned,
+    paid: row.paid,
     left: standing.left(),
     overpaid: standing.overpaid(),
-    to_come: statement.now.to_come,
+    to_come: row.now.to_come,
   }
 }
 
@@ -136,7 +136,7 @@ view HoldersTable(reckoning: Reckoning, lines: List<Line>) {
   live day = nights.date(reckoning.day)
   live as_of: time.Date? = if reckoning.is_earlier { @day } else { none }
   live month = time.YearMonth { year: reckoning.year, month: @day.month }
-  var settling: Due? = none
+  var open_due: Due? = none
 
   <data_table.Search table={@table} label="Find a holder"/>
   <data_table.Table
@@ -157,13 +157,13 @@ view HoldersTable(reckoning: Reckoning, lines: List<Line>) {
         "left" => "{money.text(line.left)}"
         "overpaid" => <span class.red-ink={line.overpaid > 0}>{money.text(line.overpaid)}</span>
         "to_come" => "{money.text(line.to_come)}"
-        "actions" => <Actions line={line} year={reckoning.year} on.settle={@settling = value}/>
+        "actions" => <Actions line={line} year={reckoning.year} on.settle={@open_due = value}/>
         else => "{@table.cell_text(line, field)}"
       }
     }
   </data_table.Table>
   if lines.size > 25 { <data_table.Footer table={@table}/> }
-  if @settling is some(due) { <TransferDialog due={due} on.close={@settling = none}/> }
+  if @open_due is some(due) { <TransferDialog due={due} on.close={@open_due = none}/> }
 }
 
 view Actions(line: Line, year: Year, on.settle: Due) {

@@ -4,24 +4,24 @@ import extra/data_table { Query }
 import ../../share/dates
 import ../../share/money { Money }
 import ../../share/nights { Day }
-import ../../src/statements { Reckoning, Statement }
+import ../../src/credit_rows { Reckoning, CreditRow }
 import ./margin_notes { NoteText }
 
 pub view SinceThen(reckoning: Reckoning) {
-  live moved = reckoning.statements.filter(it => not it.corrections.is_empty())
+  live moved = reckoning.rows.filter(it => not it.corrections.is_empty())
 
   <section class="stack since">
     <h2>"Written since {dates.with_year(reckoning.day)}"</h2>
     if @moved.is_empty() {
       <p class="hint">"Nothing written since then has moved the credit for {reckoning.year}."</p>
     }
-    for statement in @moved key "{statement.berth_id}/{statement.tenure}" {
-      <Bridge statement={statement} day={reckoning.day}/>
+    for row in @moved key "{row.berth_id}/{row.tenure}" {
+      <Bridge row={row} day={reckoning.day}/>
     }
   </section>
 }
 
-// A line that's for a correction has its place in the statement's list.
+// A line that's for a correction has its place in the row's list.
 data Line {
   label: Text,
   earned: Money,
@@ -32,8 +32,8 @@ data Line {
 
 pub Line is fields.Fields
 
-fn lines(statement: Statement, day: Day) -> List<Line> {
-  Statement { then, since_passed, now, .. } = statement
+fn lines(row: CreditRow, day: Day) -> List<Line> {
+  CreditRow { then, since_passed, now, .. } = row
   var found = List<Line>()
   found.push(Line {
     label: "As it read on {dates.short(day)}",
@@ -50,7 +50,7 @@ fn lines(statement: Statement, day: Day) -> List<Line> {
     })
   }
 
-  for i, correction in statement.corrections {
+  for i, correction in row.corrections {
     moved = correction.moved
     found.push(Line {
       label: "Note {correction.note.number}",
@@ -70,21 +70,21 @@ fn lines(statement: Statement, day: Day) -> List<Line> {
   found
 }
 
-view Bridge(statement: Statement, day: Day) {
-  live title: Text = "{statement.holder}, berth {statement.berth}"
+view Bridge(row: CreditRow, day: Day) {
+  live title: Text = "{row.holder}, berth {row.berth}"
   live columns = [
     data_table.column("label", @title, sortable: false, cell_class: "wrap"),
     data_table.column("earned", "Earned", sortable: false),
     data_table.column("to_come", "To come", sortable: false),
   ]
   live table =
-    data_table.table(lines(statement, day), line => line.label, @columns, Query { page_size: 1000 })
+    data_table.table(lines(row, day), line => line.label, @columns, Query { page_size: 1000 })
 
   <data_table.Table table={@table} label={@title} cards={false} class="ruled bridge">
     view cell(line, field) {
       amount = if field == "earned" { line.earned } else { line.to_come }
       if field == "label" {
-        <Label line={line} statement={statement}/>
+        <Label line={line} row={row}/>
       } else if line.is_total {
         <b>{money.text(amount)}</b>
       } else {
@@ -94,8 +94,8 @@ view Bridge(statement: Statement, day: Day) {
   </data_table.Table>
 }
 
-view Label(line: Line, statement: Statement) {
-  if line.correction is some(i) and statement.corrections.get(i) is some(correction) {
+view Label(line: Line, row: CreditRow) {
+  if line.correction is some(i) and row.corrections.get(i) is some(correction) {
     <NoteText note={correction.note}/>
   } else if line.is_total {
     <b>{line.label}</b>

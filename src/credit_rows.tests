@@ -77,8 +77,8 @@ test "a stay over New Year is credited to each year by its nights" {
     )
     marina.enter("Puffin", dates_between(december(31), date("2028-01-03")))
     for (year, expected) in [(2027, 1200), (2028, 2400)] {
-      found = marina.manager.send(Server.statements.reckoning(year, none, marina.a1))
-      expect found.statements[0].now.to_come.units == expected
+      found = marina.manager.send(Server.credit_rows.reckoning(year, none, marina.a1))
+      expect found.rows[0].now.to_come.units == expected
     }
   })
 }

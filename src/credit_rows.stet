@@ -1,5 +1,5 @@
-// What each holder has earned and been paid for a year, and what has moved that since an earlier
-// day.
+// The credit screen's rows: what each holder has earned and been paid for a year, and what has
+// moved that since an earlier day.
 import time
 import zone { Zone }
 import server/backend { Now, ServerZone, User }
@@ -20,7 +20,7 @@ pub data Correction { note: MarginNote, moved: Balance }
 
 // One holder's credit from one berth. To get from `then` to `now`, move `since_passed` from what
 // was to come to what's earned, and add the corrections.
-pub data Statement {
+pub data CreditRow {
   berth_id: Text,
   tenure: Int,
   berth: Text,
@@ -34,7 +34,7 @@ pub data Statement {
   paid: Money,
 }
 
-pub data Reckoning { year: Year, day: Day, is_earlier: Bool, statements: List<Statement> }
+pub data Reckoning { year: Year, day: Day, is_earlier: Bool, rows: List<CreditRow> }
 
 // It covers every berth unless it's given one.
 export query reckoning(
@@ -59,11 +59,11 @@ export query reckoning(
     year: open_year,
     day: mark.day,
     is_earlier: mark.is_earlier(),
-    statements: ids.flat_map(id => of_berth(db, user, zone, id, open_year, mark)),
+    rows: ids.flat_map(id => of_berth(db, user, zone, id, open_year, mark)),
   }
 }
 
-// A former holder has a statement only for a year in which they had some credit, or a payment.
+// A former holder has a row only for a year in which they had some credit, or a payment.
 fn of_berth(
   db: State,
   user: User,
@@ -71,14 +71,14 @@ fn of_berth(
   id: Str,
   which: Year,
   mark: Bookmark,
-) -> List<Statement> {
+) -> List<CreditRow> {
   spec period = nights.of_year(which)
   spec is_in_order = user.role >= Role.manager.rank() and db.is_in_order(id)
   claim if succeeds and is_in_order {
-    every statement in result { adds_up(statement) }
+    every row in result { adds_up(row) }
   }
 
-  // Everyone who has earned something has a statement, and it's for the nights that they've lent.
+  // Everyone who has earned something has a row, and it's for the nights that they've lent.
   spec divide = mark.today.clamp(period.from, period.to)
   claim if succeeds and is_in_order and db.saved_page(id) is some(page) {
     states_what_is_earned(result, page, page.former_holders.size + 1, period.from, divide)
@@ -93,7 +93,7 @@ fn of_berth(
     }
   }
 
-  // Everyone who has had a payment has a statement too, which says what they've been paid.
+  // Everyone who has had a payment has a row too, which says what they've been paid.
   claim if succeeds and is_in_order and db.saved_page(id) is some(page) {
     states_what_is_paid(result, page, page.former_holders.size + 1, which)
   }
@@ -106,10 +106,10 @@ fn of_berth(
     []
   }
 
-  var found = List<Statement>()
+  var found = List<CreditRow>()
   for tenure in 0..=present.tenure() {
     invariant if is_in_order {
-      every statement in found { adds_up(statement) }
+      every row in found { adds_up(row) }
     }
 
     invariant if is_in_order {
@@ -142,7 +142,7 @@ fn of_berth(
       }
     }
 
-    found.push(Statement {
+    found.push(CreditRow {
       berth_id: id,
       tenure,
       berth: present.berth.name,
@@ -162,8 +162,8 @@ fn of_berth(
 
 // What the book said then, with the nights that have passed and the corrections, is what it says
 // now.
-spec fn adds_up(statement: Statement) -> Bool {
-  Statement { then, since_passed, corrections, now, .. } = statement
+spec fn adds_up(row: CreditRow) -> Bool {
+  CreditRow { then, since_passed, corrections, now, .. } = row
   then.earned.units + since_passed.units + corrections.sum(it => it.moved.earned.units)
       == now.earned.units
     and then.to_come.units - since_passed.units + corrections.sum(it => it.moved.to_come.units)
@@ -177,28 +177,23 @@ spec fn is_balance_on(stated: Balance, page: Page?, tenure: Tenure, year: Span, 
 }
 
 spec fn states_what_is_earned(
-  statements: [Statement],
+  rows: [CreditRow],
   page: Page,
   holder_count: Int,
   from: Day,
   to: Day,
 ) -> Bool {
-  statements.all(it => it.now.earned.units == credit.cents_between(page, it.tenure, from, to))
+  rows.all(it => it.now.earned.units == credit.cents_between(page, it.tenure, from, to))
     and every tenure in 0..holder_count {
-      credit.cents_between(page, tenure, from, to) == 0 or statements.any(it => it.tenure == tenure)
+      credit.cents_between(page, tenure, from, to) == 0 or rows.any(it => it.tenure == tenure)
     }
 }
 
-spec fn states_what_is_paid(
-  statements: [Statement],
-  page: Page,
-  holder_count: Int,
-  year: Year,
-) -> Bool {
-  statements.all(it => it.paid.units == meaning.cents_paid(page, it.tenure, year))
+spec fn states_what_is_paid(rows: [CreditRow], page: Page, holder_count: Int, year: Year) -> Bool {
+  rows.all(it => it.paid.units == meaning.cents_paid(page, it.tenure, year))
     and every recorded in page.transfers {
       if recorded.transfer.year == year and 0 <= recorded.transfer.tenure < holder_count {
-        statements.any(it => it.tenure == recorded.transfer.tenure)
+        rows.any(it => it.tenure == recorded.transfer.tenure)
       }
     }
 }
