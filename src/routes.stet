@@ -6,6 +6,7 @@ import ./account
 import ./account_mail
 import ./berths
 import ./corrections
+import ./credit_rows
 import ./harbor
 import ./holder_statements
 import ./ledger
@@ -15,7 +16,6 @@ import ./reset
 import ./returns
 import ./sample
 import ./state { database }
-import ./credit_rows
 import ./stays
 
 // To keep one user from filling the server, add `calls_per_tenant` (`stet doc OVERLOAD`).
@@ -31,6 +31,7 @@ pub fn add(edit router: backend.Router) {
   account.add_routes(edit router)
   berths.add_routes(edit router)
   corrections.add_routes(edit router)
+  credit_rows.add_routes(edit router)
   harbor.add_routes(edit router)
   holder_statements.add_routes(edit router)
   ledger.add_routes(edit router)
@@ -39,7 +40,6 @@ pub fn add(edit router: backend.Router) {
   reset.add_routes(edit router)
   returns.add_routes(edit router)
   sample.add_routes(edit router)
-  credit_rows.add_routes(edit router)
   stays.add_routes(edit router)
   backend.add_sign_out(edit router, database)
   router.background(() => account_mail.send_codes(database))

@@ -6,15 +6,16 @@ import ../../share/money { Settlement }
 import ../../share/nights { Day }
 import ../../src/absences { Trip }
 import ../../src/account { Me }
-import ../../src/ledger { Sheet }
 import ../../src/credit_rows
+import ../../src/ledger { Sheet }
 import ./berth_forms { HandoverDialog, ParticularsDialog }
+import ./figures { SettlementFigures }
 import ./layout { Book }
 import ./margin_notes { Margin }
 import ./nights_table { NightsTable }
 import ./ribbon { Ribbon, TurnBack }
 import ./since_then { SinceThen }
-import ./statement_screen { SettlementFigures, statement_link }
+import ./statement_screen { statement_link }
 import ./trip_forms { GiveDatesDialog }
 import ./trips { DeclinedNotice, Trips, WaitingNotice }
 import ./visitors_screen { BerthVisitors }

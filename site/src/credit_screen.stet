@@ -6,11 +6,12 @@ import time
 import extra/data_table
 import ../../share/money { Money, Settlement }
 import ../../share/nights { Year }
-import ../../src/credit_rows { Reckoning, CreditRow }
+import ../../src/credit_rows { CreditRow, Reckoning }
+import ./figures { SignedAmount }
 import ./layout { Book }
 import ./payment_forms { Due, TransferDialog }
 import ./ribbon { Ribbon, TurnBack, berth_link }
-import ./since_then { Change, SinceThen }
+import ./since_then { SinceThen }
 import ./statement_screen { statement_link }
 import ./year_strip { YearTurner }
 
@@ -149,8 +150,8 @@ view HoldersTable(reckoning: Reckoning, lines: List<Line>) {
       match field {
         "berth" => <a href={berth_link(line.berth_id, @as_of, @month)}>{line.berth}</a>
         "earned_then" => "{money.text(line.earned_then)}"
-        "since_passed" => <Change amount={line.since_passed}/>
-        "corrected" => <Change amount={line.corrected}/>
+        "since_passed" => <SignedAmount amount={line.since_passed}/>
+        "corrected" => <SignedAmount amount={line.corrected}/>
         "earned" => <b>{money.text(line.earned)}</b>
         "paid_then" => "{money.text(line.paid_then)}"
         "paid" => "{money.text(line.paid)}"

@@ -98,6 +98,16 @@ fn current_at(section: Str) -> Literal? {
 // the div.
 pub view Field(label: Str, ...input) {<div><label>{label} <input .../></label></div>}
 
+pub view ReasonField(readers: Str) {
+  <Field
+    label="Why"
+    name="reason"
+    placeholder="Only {readers} will read this"
+    autocomplete="off"
+    required
+  />
+}
+
 pub view FormDialog(title: Str, on.close, children: view()) {
   <dialog.Dialog aria-label={title} class="form-dialog" on.close={on.close()}>
     <h2>{title}</h2>

@@ -7,8 +7,8 @@ import widgets/toasts
 import ../../share/money
 import ../../share/nights { Year }
 import ../../src/payments { Payee }
+import ./figures { whole }
 import ./layout { Book, Field }
-import ./statement_screen { whole }
 
 view PayEveryoneScreen(year: Year) at "/credit/{year}/pay" in Book {
   live list = await Server.payments.list(year)

@@ -6,7 +6,7 @@ import ../../share/nights { Year }
 import ../../src/entries { Direction }
 import ../../src/margin { Amendable }
 import ../../src/payments
-import ./layout { Field, FormButtons, FormDialog }
+import ./layout { Field, FormButtons, FormDialog, ReasonField }
 
 // What's left to pay to one holder, or what they were overpaid, as the form was opened.
 pub data Due {
@@ -80,7 +80,7 @@ pub view StrikeOutDialog(berth_id: Text, id: Int, on.close, children: view()) {
       <p>
         "If only its day is wrong, cancel this and use “Correct the day”. Once it's struck out, the same amount may be refused."
       </p>
-      <ReasonField/>
+      <ReasonField readers="the manager"/>
       <FormButtons submit="Strike it out" on.cancel={on.close()}/>
     </form>
   </FormDialog>
@@ -102,19 +102,9 @@ pub view CorrectDayDialog(berth_id: Text, entry: Amendable, on.close, children: 
     >
       children()
       <Field label="Paid on" type="date" value={edit @draft} required/>
-      <ReasonField/>
+      <ReasonField readers="the manager"/>
       <p class="hint">"No amount changes. The new note goes in the margin of that day's month."</p>
       <FormButtons submit="Sign the book" on.cancel={on.close()}/>
     </form>
   </FormDialog>
-}
-
-view ReasonField() {
-  <Field
-    label="Why"
-    name="reason"
-    placeholder="Only the manager will read this"
-    autocomplete="off"
-    required
-  />
 }

@@ -1,13 +1,12 @@
 // One holder's statement for a year, to print. The manager's copy has nothing more on it.
-import fields
-import extra/data_table { Query }
+import extra/data_table
 import ../../share/dates
-import ../../share/money { Money, Settlement }
+import ../../share/money { Money }
 import ../../share/nights { Year }
 import ../../src/holder_statements { Run, Since, TransferLine }
+import ./bridge { Bridge, Line }
+import ./figures { SettlementFigures, whole }
 import ./layout { Book }
-import ./margin_notes { NoteText }
-import ./since_then { Change }
 
 pub fn statement_link(berth_id: Str, tenure: Int, year: Int) -> Href {
   "/berths/{berth_id}/holders/{tenure}/statements/{year}"
@@ -53,24 +52,17 @@ view StatementScreen(
           "It was written in the book on {dates.with_year(written_on)}, so this counts from then."
         </p>
       }
-      <SincePaid since={since} difference={@statement.standing.difference()}/>
+      lines = since_lines(since, @statement.standing.difference())
+      <Bridge
+        label="What has happened since"
+        title="What happened"
+        headings={["Left to pay"]}
+        lines={lines}
+        query={whole(lines.size)}
+      />
     </section>
   }
 }
-
-// These go inside a list of stats.
-pub view SettlementFigures(year: Int, standing: Settlement) {
-  <div><dt>"Earned in {year}"</dt><dd>{money.text(standing.earned)}</dd></div>
-  <div><dt>"Paid"</dt><dd>{money.text(standing.paid)}</dd></div>
-  if standing.overpaid() > 0 {
-    <div><dt>"Overpaid"</dt><dd class="red-ink">{money.text(standing.overpaid())}</dd></div>
-  } else {
-    <div><dt>"Left to pay"</dt><dd>{money.text(standing.left())}</dd></div>
-  }
-}
-
-// For a table that has all of its rows on one page.
-pub fn whole(row_count: Size) -> Query { Query { page_size: max(row_count, 1) } }
 
 view Runs(runs: List<Run>) {
   live columns = [
@@ -132,53 +124,16 @@ view Transfers(lines: List<TransferLine>) {
   </data_table.Table>
 }
 
-// A total is a difference, and any other line is a change to it. One that's for a later note has
-// its place in that list.
-data Line { label: Text, amount: Money, is_total: Bool = false, later: Int? = none }
-
-pub Line is fields.Fields
-
 fn since_lines(since: Since, difference: Money) -> List<Line> {
   var found = List<Line>()
   found.push(total_line("just after note {since.latest.number}", since.just_after))
-  found.push(Line { label: "Nights that have passed since", amount: since.from_nights })
-  for i, later in since.notes {
-    found.push(Line { label: "Note {later.note.number}", amount: later.moved, later: i })
-  }
-
+  found.push(bridge.passing_nights([since.from_nights]))
+  for later in since.notes { found.push(bridge.later_note(later.note, [later.moved])) }
   found.push(total_line("today", difference))
   found
 }
 
 // An overpayment keeps its minus sign, so that the column adds up.
 fn total_line(when: Str, difference: Money) -> Line {
-  label: Text = "{if difference < 0 { "Overpaid" } else { "Left to pay" }} {when}"
-  Line { label, amount: difference, is_total: true }
-}
-
-view SincePaid(since: Since, difference: Money) {
-  live columns = [
-    data_table.column("label", "What happened", sortable: false, cell_class: "wrap"),
-    data_table.column("amount", "Left to pay", sortable: false),
-  ]
-  live lines = since_lines(since, difference)
-  live table = data_table.table(@lines, line => line.label, @columns, whole(@lines.size))
-
-  <data_table.Table table={@table} label="What has happened since" cards={false} class="ruled">
-    view cell(line, field) {
-      if field == "amount" {
-        if line.is_total {
-          <b>{money.text(line.amount)}</b>
-        } else {
-          <Change amount={line.amount}/>
-        }
-      } else if line.later is some(i) and since.notes.get(i) is some(later) {
-        <NoteText note={later.note}/>
-      } else if line.is_total {
-        <b>{line.label}</b>
-      } else {
-        "{line.label}"
-      }
-    }
-  </data_table.Table>
+  bridge.total("{if difference < 0 { "Overpaid" } else { "Left to pay" }} {when}", [difference])
 }

@@ -11,7 +11,7 @@ import ../../src/corrections
 import ../../src/harbor_time { Dates }
 import ../../src/stays { Booking }
 import ./arrival_screen { VisitFields }
-import ./layout { Field, FormButtons, FormDialog }
+import ./layout { Field, FormButtons, FormDialog, ReasonField }
 
 table Amendment | label: Str {
   correct       | "Correct"
@@ -69,7 +69,7 @@ view CorrectForm(booking: Booking, on.close) {
     }
   >
     <VisitFields visit={edit @draft}/>
-    <ReasonField/>
+    <ReasonField readers="the staff"/>
     <FormButtons submit="Sign the book" on.cancel={on.close()}/>
   </form>
 }
@@ -96,7 +96,7 @@ view MoveForm(booking: Booking, on.close) {
         required
       />
     </label>
-    <ReasonField/>
+    <ReasonField readers="the staff"/>
     <FormButtons submit="Move the boat" on.cancel={on.close()}/>
   </form>
 }
@@ -163,7 +163,7 @@ view RateForm(booking: Booking, on.close) {
         required
       />
     </div>
-    <ReasonField/>
+    <ReasonField readers="the staff"/>
     <FormButtons submit="Sign the book" on.cancel={on.close()}/>
   </form>
 }
@@ -180,17 +180,7 @@ view StrikeForm(booking: Booking, on.close) {
     <p>
       "This is for a boat that never came. The holder loses the credit for all its nights, and the entry stays in the margin."
     </p>
-    <ReasonField/>
+    <ReasonField readers="the staff"/>
     <FormButtons submit="Strike it out" on.cancel={on.close()}/>
   </form>
-}
-
-view ReasonField() {
-  <Field
-    label="Why"
-    name="reason"
-    placeholder="Only the staff will read this"
-    autocomplete="off"
-    required
-  />
 }
