@@ -109,9 +109,11 @@ MISTAKES = [
     ("a refusal stays pinned after a new request", "src/ledger.stet",
      ":absence(id, _) | :early_return(id, _) =>", ":absence(id, _) =>", test("replies", "last word")),
     ("coming back early takes a wish to stay longer", "src/absences.stet",
-     "{ booked.to + 1 }", "{ span.to }", prove("absences", "return_early")),
-    ("a changed trip may take a waiting night", "src/absences.stet",
-     "    check_not_asked_for(page, id, span)\n", "", test("returns", "every wish")),
+     "if wants_longer { booked.to }", "if wants_longer { booked.to + 1 }", prove("absences", "return_early")),
+    ("a changed trip may take a waiting night", "src/trip_rules.stet",
+     "occasion is not :granted(_)", "occasion is not (:granted(_) | :changed(_))", test("returns", "every wish")),
+    ("neither of two returns that want one night can be granted", "src/trip_rules.stet",
+     "occasion is not :granted(_)", "occasion is not :granted(-1)", test("older_books", "of two returns")),
     ("an account's former name is free for another", "src/naming.stet",
      "{ taken.add(former.name) }", "{ if former.name.is_empty() { taken.add(former.name) } }",
      test("people", "just when")),

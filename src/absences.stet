@@ -1,7 +1,6 @@
 // A holder's dates away.
 import calls { Seen }
 import time
-import zone { Zone }
 import server/backend { ServerZone, Tx, User }
 import ../share/dates
 import ../share/nights { Day, Span }
@@ -10,7 +9,8 @@ import ./harbor_time { Dates, day_of }
 import ./meaning
 import ./objections
 import ./page { Page }
-import ./state { State, is_holder, may, permit }
+import ./state { State, is_holder, permit }
+import ./trip_rules
 
 // An absence as someone saw it. `waiting` is an early return that the manager has yet to answer.
 pub data Trip { berth_id: Text, key id: Int, nights: Span, waiting: EarlyReturn? }
@@ -41,15 +41,7 @@ export mutation give(
   permit(user, :give_dates)
   page = db.page_for(user, berth_id)
   absence = Absence { tenure: page.tenure(), nights: away.checked_span() }
-  check_adds_no_past_night(user, absence.nights, none, day_of(tx.now, zone))
-  if db.latest_handover_day(zone, berth_id, page) is some(day) and absence.nights.from < day {
-    fail calls.invalid(
-      "These dates begin before the handover on {dates.with_year(day)}. Choose whose they are."
-    )
-  }
-
-  check_held_the_berth(db, zone, berth_id, page, absence, none)
-  check_not_asked_for(page, none, absence.nights)
+  trip_rules.check(db, user, zone, day_of(tx.now, zone), berth_id, page, absence, :given)
   db.write(tx, berth_id, :absence(db.next_number(berth_id), absence))
 }
 
@@ -70,8 +62,8 @@ export mutation give_for_holder(
   }
 
   absence = Absence { tenure, nights: away.checked_span() }
-  check_held_the_berth(db, zone, berth_id, page, absence, none)
-  check_not_asked_for(page, none, absence.nights)
+  today = day_of(tx.now, zone)
+  trip_rules.check(db, user, zone, today, berth_id, page, absence, :given_for_chosen_holder)
   db.write(tx, berth_id, :absence(db.next_number(berth_id), absence))
 }
 
@@ -103,14 +95,12 @@ export mutation change(
   (page, absence) = unchanged(db, user, seen)
   Trip { berth_id, id, waiting, .. } = seen.value
   wanted = away.map(given => given.checked_span())
-  if wanted is some(span) {
-    check_adds_no_past_night(user, span, absence.nights, day_of(tx.now, zone))
-    changed = Absence { ..absence, nights: span }
-    check_held_the_berth(db, zone, berth_id, page, changed, absence.nights)
-    check_not_asked_for(page, id, span)
+  entry = wanted.map(span => Absence { ..absence, nights: span })
+  if entry is some(changed) {
+    trip_rules.check(db, user, zone, day_of(tx.now, zone), berth_id, page, changed, :changed(id))
   }
 
-  new_dates: Change = :absence(id, wanted.map(span => Absence { ..absence, nights: span }))
+  new_dates: Change = :absence(id, entry)
   if objections.to_change(page, new_dates) == :visitor_in_the_way {
     request = EarlyReturn { wanted }
     if waiting != request { db.write(tx, berth_id, :early_return(id, request)) }
@@ -197,14 +187,10 @@ export mutation return_early(
   }
 
   _ = unchanged(db, user, seen)
-  (booked, wished) = (seen.value.nights, seen.value.waiting?.wanted)
-  leaving = nights.day_of_leaving(booked, wished)
-  if leaving >= booked.to {
-    fail calls.invalid("The dates that are waiting are after this trip. Change or withdraw them.")
-  }
+  ReturnDays { leaving, last } = return_days(seen.value) else fail calls.invalid(
+    "The dates that are waiting are after this trip. Change or withdraw them."
+  )
 
-  // The book's own day of coming back is early for someone who has asked to stay away longer.
-  latest = if wished is some(span) and span.to > booked.to { booked.to + 1 } else { booked.to }
   if day.day_number() <= leaving {
     fail calls.invalid(
       "Choose a day after {dates.short(leaving)}, or call the trip off.",
@@ -212,14 +198,28 @@ export mutation return_early(
     )
   }
 
-  if day.day_number() >= latest {
+  if day.day_number() > last {
     fail calls.invalid(
-      "Choose a day before {dates.short(latest)}. To stay away longer, change the dates.",
+      "Choose a day before {dates.short(last + 1)}. To stay away longer, change the dates.",
       field: "day",
     )
   }
 
   change(user, zone, edit db, edit tx, seen, Dates { from: nights.date(leaving), to: day })
+}
+
+// "Return early" takes any day that's after `leaving`, up to and including `last`.
+data ReturnDays { leaving: Day, last: Day }
+
+// Returns none if the wanted dates of a return that's waiting lie wholly after the trip.
+fn return_days(away: Trip) -> ReturnDays? {
+  (booked, wanted) = (away.nights, away.waiting?.wanted)
+  leaving = nights.day_of_leaving(booked, wanted)
+  if leaving >= booked.to { return none }
+
+  // The book's own day of coming back is only early for someone who wants to stay away longer.
+  wants_longer = wanted is some(span) and span.to > booked.to
+  ReturnDays { leaving, last: if wants_longer { booked.to } else { booked.to - 1 } }
 }
 
 export mutation withdraw_return(user: User, edit db: State, edit tx: Tx, seen: Seen<Trip>) {
@@ -249,60 +249,4 @@ fn unchanged(db: State, user: User, seen: Seen<Trip>) -> (Page, Absence) {
     copy (page.absences.get(id) else fail calls.not_found("Those dates have been called off."))
   seen.check_unchanged(trip(berth_id, page, id, absence))
   (page, absence)
-}
-
-fn check_adds_no_past_night(user: User, wanted: Span, standing: Span?, today: Day) {
-  if may(user, :manage) { return }
-  for night in wanted.from..min(wanted.to, today) {
-    if standing?.has(night) != true {
-      fail calls.invalid(
-        "The night of {dates.short(night)} has passed. Ask the manager to enter it for you."
-      )
-    }
-  }
-}
-
-// Otherwise the return that's waiting couldn't be granted. `id` is none for a new trip. In a book
-// from before this rule, a trip may have such a night already, and can keep it.
-fn check_not_asked_for(page: Page, id: Int?, wanted: Span) {
-  standing = if id is some(known) { page.absences.get(known)?.nights } else { none }
-  for other_id, request in page.early_returns {
-    asked = request.wanted else continue
-    for night in max(wanted.from, asked.from)..min(wanted.to, asked.to) {
-      if id != other_id and standing?.has(night) != true {
-        fail calls.invalid(
-          "That overlaps dates that are waiting for the manager, {dates.range(asked)}."
-        )
-      }
-    }
-  }
-}
-
-// Credit goes to whoever is away, so it has to have been their berth. A handover may be written
-// down late, and so only says when the old holder's time was over.
-pub fn check_held_the_berth(
-  db: State,
-  local: Zone,
-  berth_id: Str,
-  page: Page,
-  wanted: Absence,
-  standing: Span?,
-) {
-  if standing is some(span) and wanted.nights.is_within(span) { return }
-
-  if db.handover_day(local, berth_id, wanted.tenure) is some(day) and day < wanted.nights.to {
-    fail calls.invalid(
-      "A former holder's dates away have to be over by the handover, on {dates.with_year(day)}."
-    )
-  }
-
-  if page.absences.any(
-    (_, other) => is_out_of_turn(other, wanted) or is_out_of_turn(wanted, other)
-  ) {
-    fail calls.invalid("The berth was another holder's then. Check whose dates these are.")
-  }
-}
-
-fn is_out_of_turn(first: Absence, second: Absence) -> Bool {
-  first.nights.to <= second.nights.from and first.tenure > second.tenure
 }

@@ -1,4 +1,5 @@
-// Which changes a page can take, whoever makes them.
+// Which changes a page can take, whoever makes them. trip_rules.stet has the other rules on dates
+// away, and says why they aren't here.
 import ../share/dates
 import ../share/money { Money }
 import ../share/nights { Day, Span }

@@ -4,7 +4,6 @@ import server/backend { ServerZone, Tx, User }
 import ../share/dates
 import ../share/nights { Day, Span }
 import ../share/replies { Reply }
-import ./absences
 import ./corrections
 import ./credit
 import ./entries { Absence, Remark }
@@ -13,6 +12,7 @@ import ./meaning
 import ./page { Page }
 import ./state { State, permit }
 import ./stays { Booking }
+import ./trip_rules
 
 // The runs of a visitor's nights that are asked back, and those that aren't, each in order.
 pub data Clash { booking: Booking, lost: List<Span>, kept: List<Span> }
@@ -69,7 +69,7 @@ export mutation grant(
   absence = page.absences.get(id) else panic("`unchanged` has found it")
   granted = wanted.map(span => Absence { ..absence, nights: span })
   if granted is some(changed) {
-    absences.check_held_the_berth(db, zone, berth_id, page, changed, absence.nights)
+    trip_rules.check(db, user, zone, day_of(tx.now, zone), berth_id, page, changed, :granted(id))
   }
 
   db.write(tx, berth_id, :answer(id, :granted))
