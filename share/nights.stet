@@ -63,8 +63,8 @@ pub fn Span.without(self, others: [Span]) -> List<Span> {
 }
 
 // The day of leaving that "Return early" goes by: the book's, or a later one that's waiting.
-pub fn day_of_leaving(booked: Span, wished: Span?) -> Day {
-  max(booked.from, wished?.from else booked.from)
+pub fn day_of_leaving(booked: Span, wanted: Span?) -> Day {
+  max(booked.from, wanted?.from else booked.from)
 }
 
 pub fn date(day: Day) -> time.Date { time.Date.from_day_number(day) }

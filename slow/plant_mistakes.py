@@ -106,12 +106,12 @@ MISTAKES = [
     ("a corrected day isn't a note about money", "src/entries.stet",
      " | :redated_transfer(_, _, _) => true\n", " => true\n    :redated_transfer(_, _, _) => false\n",
      prove("entries", "is_about_money")),
-    ("a refusal stays pinned after a new request", "src/ledger.stet",
+    ("a refusal stays pinned after a new return", "src/ledger.stet",
      ":absence(id, _) | :early_return(id, _) =>", ":absence(id, _) =>", test("replies", "last word")),
-    ("coming back early takes a wish to stay longer", "src/absences.stet",
+    ("coming back early adds a night to the trip", "src/absences.stet",
      "if wants_longer { booked.to }", "if wants_longer { booked.to + 1 }", prove("absences", "return_early")),
     ("a changed trip may take a waiting night", "src/trip_rules.stet",
-     "occasion is not :granted(_)", "occasion is not (:granted(_) | :changed(_))", test("returns", "every wish")),
+     "occasion is not :granted(_)", "occasion is not (:granted(_) | :changed(_))", test("returns", "every return")),
     ("neither of two returns that want one night can be granted", "src/trip_rules.stet",
      "occasion is not :granted(_)", "occasion is not :granted(-1)", test("older_books", "of two returns")),
     ("an account's former name is free for another", "src/naming.stet",

@@ -102,8 +102,8 @@ export mutation change(
 
   new_dates: Change = :absence(id, entry)
   if objections.to_change(page, new_dates) == :visitor_in_the_way {
-    request = EarlyReturn { wanted }
-    if waiting != request { db.write(tx, berth_id, :early_return(id, request)) }
+    early_return = EarlyReturn { wanted }
+    if waiting != early_return { db.write(tx, berth_id, :early_return(id, early_return)) }
     return :waits_for_manager
   }
 
@@ -124,8 +124,8 @@ spec fn is_right_outcome(was: Page, now: Page, id: Int, wanted: Span?, outcome: 
     and if meaning.clashes(was, id, wanted) {
       outcome is :waits_for_manager
         and now.absences == was.absences
-        and now.early_returns.get(id) is some(request)
-        and request.wanted == wanted
+        and now.early_returns.get(id) is some(early_return)
+        and early_return.wanted == wanted
     } else {
       outcome is :written
         and now.absences.get(id)?.nights == wanted
@@ -161,13 +161,13 @@ export mutation return_early(
   seen: Seen<Trip>,
   day: time.Date,
 ) -> Outcome {
-  // The trip gains no night, and asks for none that it would gain if that were granted.
+  // The trip gains no night, either now or if a return that's left waiting is granted.
   spec id = seen.value.id
   claim if succeeds {
     (old db).saved_page(seen.value.berth_id) is some(was)
       and db.saved_page(seen.value.berth_id) is some(now)
       and every night: Int {
-        if meaning.has_or_asks_for(now, id, night) {
+        if meaning.has_or_wants(now, id, night) {
           meaning.covers(was.absences.get(id)?.nights, night)
         }
       }
@@ -182,7 +182,7 @@ export mutation return_early(
       and is_own_return(user, was, seen, none)
       and seen.value.nights.count() <= 366
       and seen.value.nights.from < day.day_number() < seen.value.nights.to
-      and not (seen.value.waiting?.wanted is some(wish) and day.day_number() <= wish.from) {
+      and not (seen.value.waiting?.wanted is some(wanted) and day.day_number() <= wanted.from) {
     succeeds
   }
 

@@ -172,7 +172,7 @@ test "coming back early can't make a trip longer" with test_tabs {
   })
 }
 
-test "coming back early doesn't withdraw a wish to leave later" with test_tabs {
+test "coming back early doesn't withdraw a later day of leaving that waits" with test_tabs {
   play(() => {
     marina = Marina.with_holders_away()
     marina.enter("Puffin", march_dates(2, 9))
@@ -202,10 +202,10 @@ test "a new day to be back frees just the nights from the holder's own day of le
 
 // Ann is away from the 10th to the 20th, Puffin has the 15th to the 18th, and her change to 5–12
 // waits.
-fn marina_with_earlier_wish() -> Marina {
+fn marina_with_waiting_return() -> Marina {
   marina = Marina()
   marina.lend_a1(away: march_dates(10, 20), visit: march_dates(15, 18))
-  marina.ask_for(march_dates(5, 12))
+  marina.want_dates(march_dates(5, 12))
   marina
 }
 
@@ -218,7 +218,7 @@ test "coming back early goes by the book's day of leaving, and not an earlier on
     (11, 13, (10, 20), some((10, 13))),
   )
   play(() => {
-    marina = marina_with_earlier_wish()
+    marina = marina_with_waiting_return()
     wait_until(march(today))
     tab = say_back_on(marina, "2027-03-{day.zero_pad(2)}")
     expect marina.trip().nights == march_nights(booked.0, booked.1)
@@ -233,8 +233,8 @@ test "the form for coming back early says which day of leaving it goes by" with 
     (11, "Thursday 11 March 2027, which is waiting for the manager."),
   )
   play(() => {
-    marina = marina_with_earlier_wish()
-    marina.ask_for(march_dates(leaving, 12))
+    marina = marina_with_waiting_return()
+    marina.want_dates(march_dates(leaving, 12))
     tab = marina.ann.open_tab("/")
     tab.click("Dates away")
     tab.click("Return early from 10–20 Mar 2027")
@@ -242,25 +242,25 @@ test "the form for coming back early says which day of leaving it goes by" with 
   })
 }
 
-test "coming back early adds no night from a wish to stay away longer" {
+test "coming back early adds no night from a waiting return that wants a longer trip" {
   play(() => {
-    marina = marina_with_earlier_wish()
-    marina.ask_for(march_dates(16, 25))
+    marina = marina_with_waiting_return()
+    marina.want_dates(march_dates(16, 25))
     expect come_back_on(marina, 21) fails e
       and e.message.starts_with("Choose a day before Sun 21 Mar.")
     expect come_back_on(marina, 20) == :waits_for_manager
     expect marina.trip().waiting?.wanted == march_nights(16, 20)
 
-    marina.ask_for(march_dates(20, 25))
+    marina.want_dates(march_dates(20, 25))
     for day in [19, 20, 22] {
       expect come_back_on(marina, day) fails e and e.message.contains("are after this trip")
     }
   })
 }
 
-test "a night that a waiting return asks for goes to no other trip, so it can be granted" {
+test "a night that a waiting return wants goes to no other trip, so it can be granted" {
   play(() => {
-    marina = marina_with_earlier_wish()
+    marina = marina_with_waiting_return()
     Marina { ann, manager, a1, .. } = marina
     refusal = "That overlaps dates that are waiting for the manager, 5–12 Mar 2027."
     for writer in [copy ann, copy manager] {
@@ -281,7 +281,7 @@ test "a night that a waiting return asks for goes to no other trip, so it can be
 
 test "a new trip hears first of a night that has passed, then of wanted dates, then of other trips" {
   play(() => {
-    Marina { ann, manager, a1, .. } = marina_with_earlier_wish()
+    Marina { ann, manager, a1, .. } = marina_with_waiting_return()
     wait_until(march(11))
     expect ann.send(Server.absences.give(a1, march_dates(8, 13))) fails e
       and e.message == "The night of Mon 8 Mar has passed. Ask the manager to enter it for you."

@@ -30,8 +30,9 @@ pub data Visitor { boat: Name, skipper: Name }
 // It keeps the rate at which it was entered, whatever the berth's becomes.
 pub data Stay { visitor_id: Text, size: Dimensions, nights: Span, rate: Rate }
 
-// A holder's wish for other dates away, which takes back a night that a visitor has. `wanted` is
-// none if they aren't going at all.
+// New dates away that wait for the manager, since they take back a night that a visitor has.
+// - Its *wanted* nights are those that the holder would be away. They're none if the trip is off.
+// - The trip's other nights are *asked back*, and the holder would be home on those.
 pub data EarlyReturn { wanted: Span? }
 
 pub type Remark = Text where it.char_count() <= 300, "Keep it to 300 characters."
@@ -70,6 +71,7 @@ pub type Change =
   | handover(Holder)
   | absence(id: Int, entry: Absence?)
   | stay(id: Int, entry: Stay?)
+  // `request` is only the name that it's saved under.
   | early_return(id: Int, request: EarlyReturn)
   | answer(id: Int, answer: Answer)
   | split(id: Int, gap: Span, later_id: Int)

@@ -50,7 +50,7 @@ test "leaving a day later takes one night, and the visitor keeps the rest at its
   play(() => {
     marina = marina_with_puffin()
     marina.set_rate(marina.a1, Rate { fee: 40, share: 40 })
-    marina.ask_for(june_dates(2, 20))
+    marina.want_dates(june_dates(2, 20))
     office = marina.manager.open_tab("/returns")
     expect office.texts(css(".clash p"))
       == ["Puffin would lose the night of Tue 1 Jun, and keep 2–11 Jun 2027 (9 nights)."]
@@ -62,10 +62,10 @@ test "leaving a day later takes one night, and the visitor keeps the rest at its
   })
 }
 
-// Ann asks for 3 to 9 June. Bo is away, and Auk has some of his nights.
+// Ann wants to be away just 3 to 9 June. Bo is away, and Auk has some of his nights.
 fn marina_with_both_ends_asked_back(auk_from: Int, auk_to: Int) -> Marina {
   marina = marina_with_puffin()
-  marina.ask_for(june_dates(3, 9))
+  marina.want_dates(june_dates(3, 9))
   marina.bo.send(Server.absences.give(marina.b1, june_dates(1, 20)))
   marina.enter("Auk", june_dates(auk_from, auk_to), berth_id: marina.b1)
   marina
@@ -109,7 +109,7 @@ fn marina_with_two_trips() -> Marina {
   marina = Marina.in_may()
   marina.ann.send(Server.absences.give(marina.a1, june_dates(10, 20)))
   marina.lend_a1(away: june_dates(1, 10), visit: june_dates(6, 14))
-  marina.ask_for(june_dates(1, 8))
+  marina.want_dates(june_dates(1, 8))
   marina
 }
 
@@ -151,7 +151,7 @@ test "a visitor keeps the nights that another return is still waiting for" {
 test "a trip that's called off leaves its visitor no nights" with test_tabs {
   play(() => {
     marina = marina_with_puffin()
-    marina.ask_for(none)
+    marina.want_dates(none)
     office = marina.manager.open_tab("/returns")
     expect office.texts(css(".clash p"))
       == ["Puffin would lose 1–11 Jun 2027 (10 nights), and keep no nights."]
@@ -164,7 +164,7 @@ test "a trip that's called off leaves its visitor no nights" with test_tabs {
 test "leaving later isn't granted once the first of the lost nights has passed" {
   play(() => {
     marina = marina_with_puffin()
-    marina.ask_for(june_dates(3, 20))
+    marina.want_dates(june_dates(3, 20))
     wait_days(13)
     expect marina.manager.send(Server.returns.grant(marina.dispute(), [none])) fails e
       and e.message.contains("The night of Tue 1 Jun has passed")
@@ -189,7 +189,7 @@ fn puffins_stays(berth: Str, days: [Int]) -> List<Text> {
   List.filled_by(arrivals.size, i => "Puffin {berth} {arrivals[i]}–{departures[i]}")
 }
 
-// Ann is away all month, in three trips, and asks for less of the one from the 4th to the 12th.
+// Ann is away all month, in three trips, and wants less of the one from the 4th to the 12th.
 test "a grant takes just the nights asked back, and moves them if B1 is free on those" (
   puffin: Run,
   wanted: Run?,

@@ -223,7 +223,7 @@ fn nights_of(change: Change) -> Span? {
   match change {
     :absence(_, absence) => absence?.nights
     :stay(_, stay) => stay?.nights
-    :early_return(_, request) => request.wanted
+    :early_return(_, early_return) => early_return.wanted
     else => none
   }
 }

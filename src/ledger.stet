@@ -90,7 +90,7 @@ export query sheet(
 
 // Each refusal that's the last note about a trip that isn't over, with the soonest trip first.
 fn declined(steps: [Step], page: Page, today: Day) -> List<Declined> {
-  var requests = Map<Int, EarlyReturn>(), replies = Map<Int, Reply?>()
+  var early_returns = Map<Int, EarlyReturn>(), replies = Map<Int, Reply?>()
   for step in steps {
     :other(_, change) = step.effect else continue
     match change {
@@ -100,14 +100,14 @@ fn declined(steps: [Step], page: Page, today: Day) -> List<Declined> {
       else => {}
     }
 
-    if change is :early_return(id, request) { requests[id] = request }
+    if change is :early_return(id, early_return) { early_returns[id] = early_return }
   }
 
   replies
     .map((id, reply) => Declined {
       id,
       nights: page.absences[id].nights,
-      wanted: requests[id].wanted,
+      wanted: early_returns[id].wanted,
       reply,
     })
     .filter(it => today < it.nights.to)

@@ -238,7 +238,7 @@ fn parts(
     ]
     :handover(holder) => [holder_text(db, holder, written, replaced_id)]
     :absence(_, some(absence)) => ["Away {dates.range(absence.nights)}"]
-    :early_return(_, request) => match request.wanted {
+    :early_return(_, early_return) => match early_return.wanted {
       some(span) => ["Asks for {dates.range(span)} instead"]
       none => ["Asks not to go at all"]
     }

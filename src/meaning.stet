@@ -33,11 +33,11 @@ pub spec fn takes_back(page: Page, id: Int, wanted: Span?, night: Int) -> Bool {
 }
 
 pub spec fn is_asked_back(page: Page, night: Int) -> Bool {
-  any id, request in page.early_returns { takes_back(page, id, request.wanted, night) }
+  any id, early_return in page.early_returns { takes_back(page, id, early_return.wanted, night) }
 }
 
 // Whether the absence `id` has this night, or would if its waiting return were granted.
-pub spec fn has_or_asks_for(page: Page, id: Int, night: Int) -> Bool {
+pub spec fn has_or_wants(page: Page, id: Int, night: Int) -> Bool {
   covers(page.absences.get(id)?.nights, night) or covers(page.early_returns.get(id)?.wanted, night)
 }
 

@@ -60,7 +60,7 @@ pub fn to_change(page: Page, change: Change) -> Objection? {
       if page.absences.get(id) is some(standing) and standing.tenure != absence.tenure =>
         :another_holders
     :absence(id, absence) => to_dates_away(page, id, absence?.nights)
-    :early_return(id, request) => to_overlap(page, id, try request.wanted)
+    :early_return(id, early_return) => to_overlap(page, id, try early_return.wanted)
     :split(id, gap, later_id)
       if page.stays.get(id)?.nights.around(gap) is none or page.stays.has(later_id) => :cannot_split
     :transfer(_, transfer) => to_transfer(page, transfer)
@@ -134,7 +134,7 @@ pub fn to_stay(page: Page, id: Int?, size: Dimensions, nights: Span) -> Objectio
     }
   }
 
-  // A correction gains no night that the holder has asked for, or that the boat is too big for.
+  // A correction gains no night that's asked back, or that the boat is too big for.
   claim if result is none and id is some(known) {
     every night in nights.from..nights.to {
       covers(page.stays.get(known)?.nights, night)

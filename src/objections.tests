@@ -39,9 +39,9 @@ test "a visitor may arrive on the day that another leaves, and no sooner" {
   expect to_change(page, visit(3, march_nights(5, 20))) == :already_lent(march(8).day_number())
 }
 
-test "a night that the holder has asked for goes to nobody new" {
-  asked: Change = :early_return(1, EarlyReturn { wanted: march_nights(5, 9) })
-  page = page_with([away(1, march_nights(5, 20)), visit(2, march_nights(8, 11)), asked])
+test "a night that the holder has asked back goes to nobody new" {
+  waiting: Change = :early_return(1, EarlyReturn { wanted: march_nights(5, 9) })
+  page = page_with([away(1, march_nights(5, 20)), visit(2, march_nights(8, 11)), waiting])
   expect to_change(page, visit(3, march_nights(12, 14))) == :asked_back(march(12).day_number())
   expect to_change(page, visit(2, march_nights(8, 12))) == :asked_back(march(11).day_number())
   expect to_change(page, each(visit(2, march_nights(8, 10)), visit(3, march_nights(5, 8)))) is none

@@ -267,7 +267,7 @@ test "a payment from before its day was chosen is dated by its writing, until th
 // dockhand, and holds B1.
 //
 // In both of Ann's berths, a trip of 10–20 March is waiting to be 5–12. In A1 another trip has some
-// of those nights, and in A2 another asks for some.
+// of those nights, and in A2 another wants some.
 fn save_book_before_stricter_rules() {
   with saved_state.Store = old_database.open(state.store_options) {
     edith = add_account("edith", "edith", :manager)
@@ -311,7 +311,7 @@ test "a trip that overlaps a waiting return can keep its nights, or give them up
   })
 }
 
-test "of two returns that ask for one night, either can be granted" {
+test "of two returns that want one night, either can be granted" {
   (id, other_id) = each((2, 4), (4, 2))
   play_on(:before_stricter_rules, () => {
     grant("a2", id)

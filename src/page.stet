@@ -64,15 +64,15 @@ pub fn Page.counting(self, id: Int) -> Transfer? {
 pub fn Page.is_asked_back(self, night: Day) -> Bool {
   claim result == meaning.is_asked_back(self, night)
 
-  any id, request in @early_returns {
+  any id, early_return in @early_returns {
     @absences.get(id) is some(absence)
       and absence.nights.has(night)
-      and not (request.wanted is some(wanted) and wanted.has(night))
+      and not (early_return.wanted is some(wanted) and wanted.has(night))
   }
 }
 
-pub fn Page.has_or_asks_for(self, absence_id: Int, night: Day) -> Bool {
-  claim result == meaning.has_or_asks_for(self, absence_id, night)
+pub fn Page.has_or_wants(self, absence_id: Int, night: Day) -> Bool {
+  claim result == meaning.has_or_wants(self, absence_id, night)
 
   @absences.get(absence_id)?.nights.has(night) == true
     or @early_returns.get(absence_id)?.wanted?.has(night) == true
@@ -148,7 +148,7 @@ pub fn Page.apply(edit self, change: Change) {
     :absence(id, none) => _ = @absences.swap_remove(id)
     :stay(id, some(stay)) => @stays[id] = stay
     :stay(id, none) => _ = @stays.swap_remove(id)
-    :early_return(id, request) => @early_returns[id] = request
+    :early_return(id, early_return) => @early_returns[id] = early_return
     :answer(id, _) => _ = @early_returns.swap_remove(id)
     :split(id, gap, later_id) => {
       stay = copy (@stays.get(id) else return)

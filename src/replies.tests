@@ -41,7 +41,7 @@ test "the holder reads the set reply, and only the staff read the remark" with t
   play(() => {
     marina = Marina.in_may()
     marina.lend_a1(away: june_dates(1, 20), visit: june_dates(1, 11))
-    marina.ask_for(june_dates(1, 6))
+    marina.want_dates(june_dates(1, 6))
     office = marina.manager.open_tab("/returns")
     office.click("Decline the return to A1")
     office.click("Please call the office.")
@@ -105,7 +105,7 @@ test "a remark has up to 300 characters" with test_tabs {
 fn marina_with_refusal() -> Marina {
   marina = Marina()
   marina.lend_a1(away: june_dates(1, 20), visit: june_dates(10, 18))
-  marina.ask_for(june_dates(1, 12))
+  marina.want_dates(june_dates(1, 12))
   marina.manager.send(Server.returns.decline(marina.dispute(), :call_office, "Puffin won't move"))
   marina
 }
@@ -147,7 +147,7 @@ test "the staff read the notice too, but not on an earlier day, or once she has 
     marina = Marina()
     Marina { manager, dee, ann, a1, .. } = marina
     marina.lend_a1(away: june_dates(1, 20), visit: june_dates(10, 18))
-    marina.ask_for(none)
+    marina.want_dates(none)
     manager.send(Server.returns.decline(marina.dispute(), :visitor_stays, ""))
     wait_until(march(2))
     for reader in [copy ann, dee] {
@@ -159,7 +159,7 @@ test "the staff read the notice too, but not on an earlier day, or once she has 
     expect not manager.open_tab("/berths/{a1}?as_of=2027-03-01")
       .screen()
       .contains("old dates stand")
-    marina.ask_for(none)
+    marina.want_dates(none)
     ann.send(Server.absences.withdraw_return(Seen.of(marina.trip())))
     expect ann.open_tab("/berths/{a1}").count(css(".pinned")) == 0
   })
@@ -251,11 +251,11 @@ test "a refusal is on the holder's page for just as long as it's the last word o
 }
 
 fn notice(declined: Declined) -> Text {
-  wish: Text = match declined.wanted {
+  wanted: Text = match declined.wanted {
     some(span) =>
       "to be back on {dates.short(span.to)} instead of {dates.short(declined.nights.to)}"
     none => "to call off {dates.range(declined.nights)}"
   }
 
-  "Early return declined. The holder asked {wish}. The old dates stand. {declined.reply?.words else never}"
+  "Early return declined. The holder asked {wanted}. The old dates stand. {declined.reply?.words else never}"
 }

@@ -58,8 +58,8 @@ export mutation grant(
       and (old db).saved_page(seen.value.berth_id) is some(was)
       and meaning.is_sound(was) {
     db.saved_page(seen.value.berth_id) is some(now)
-      and was.early_returns.get(seen.value.id) is some(request)
-      and is_granted(was, now, seen.value.id, request.wanted)
+      and was.early_returns.get(seen.value.id) is some(early_return)
+      and is_granted(was, now, seen.value.id, early_return.wanted)
   }
 
   page = unchanged(db, user, seen)
@@ -92,7 +92,7 @@ export mutation grant(
   db.write(tx, berth_id, :absence(id, granted))
 }
 
-// The holder has the dates that they asked for, and an empty berth on the nights that they asked
+// The holder has the dates that they wanted, and an empty berth on the nights that they asked
 // back. Every other night has the visitor, the rate and the credit that it had.
 spec fn is_granted(was: Page, now: Page, id: Int, wanted: Span?) -> Bool {
   now.absences.get(id)?.nights == wanted and every night: Int {
@@ -142,10 +142,10 @@ export mutation decline(
 fn dispute_over(db: State, user: User, berth_id: Str, page: Page, id: Int) -> Dispute {
   claim if succeeds { result.id == id and is_true_of(result, berth_id, page) }
 
-  (some(request), some(absence)) = (page.early_returns.get(id), page.absences.get(id))
+  (some(early_return), some(absence)) = (page.early_returns.get(id), page.absences.get(id))
     else fail calls.not_found("That early return has already been answered or withdrawn.")
 
-  asked_back = absence.nights.without(if request.wanted is some(span) { [span] } else { [] })
+  asked_back = absence.nights.without(if early_return.wanted is some(span) { [span] } else { [] })
   var clashes = List<Clash>()
   for stay_id, stay in page.stays {
     if not asked_back.any(run => run.overlaps(stay.nights)) { continue }
@@ -155,13 +155,13 @@ fn dispute_over(db: State, user: User, berth_id: Str, page: Page, id: Int) -> Di
   }
 
   clashes.sort_by(clash => clash.first_lost())
-  Dispute { berth_id, id, nights: absence.nights, wanted: request.wanted, clashes }
+  Dispute { berth_id, id, nights: absence.nights, wanted: early_return.wanted, clashes }
 }
 
-// Whether the holder has asked for these dates, and no visitor is to lose any other night.
+// Whether the holder wants these dates, and no visitor is to lose any other night.
 spec fn is_true_of(dispute: Dispute, berth_id: Str, page: Page) -> Bool {
-  page.early_returns.get(dispute.id) is some(request)
-    and request.wanted == dispute.wanted
+  page.early_returns.get(dispute.id) is some(early_return)
+    and early_return.wanted == dispute.wanted
     and every clash in dispute.clashes {
       clash.booking.berth_id == berth_id and every run in clash.lost {
         every night: Int {

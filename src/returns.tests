@@ -134,7 +134,7 @@ type Way = gives | manager_gives | changes(u8)
 data Plan { way: Way, from: Leaving, count: Length }
 type Plans = List<Plan> where it.size <= 8
 
-test "dates are taken just when no other trip has or asks for them, and every wish can be granted" (
+test "dates are taken just when no other trip has or wants them, and every return can be granted" (
   plans: Plans,
 ) {
   set_time_limit(5m)

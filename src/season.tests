@@ -228,7 +228,7 @@ fn happen(marina: Marina, edit tally: Tally, index: Int, happening: Happening) {
     }
     (:comes_back(day), _, _) => come_back(marina, tally, day + 1)
     (:comes_back_today, _, _) => come_back(marina, tally, today)
-    (:goes_only_for(from, count), _, _) => ask_for(marina, tally, from, from + count)
+    (:goes_only_for(from, count), _, _) => want_dates(marina, tally, from, from + count)
     (:granted(is_moved), _, some(open)) => {
       new_berth = if is_moved { some(copy b1) } else { none }
       manager.send(Server.returns.grant(Seen.of(open), open.clashes.map(_ => copy new_berth)))
@@ -337,10 +337,10 @@ fn transfer(
   }
 }
 
-fn come_back(marina: Marina, tally: Tally, day: Int) { ask_for(marina, tally, none, day) }
+fn come_back(marina: Marina, tally: Tally, day: Int) { want_dates(marina, tally, none, day) }
 
 // `leaving` is none to keep that day as it is.
-fn ask_for(marina: Marina, tally: Tally, leaving: Int?, back: Int) {
+fn want_dates(marina: Marina, tally: Tally, leaving: Int?, back: Int) {
   holder = tally.holder(marina)
   trip = copy holder.send(Server.absences.list(marina.a1))[0]
   (from, to) = (number_of(trip.nights.from), number_of(trip.nights.to))

@@ -141,12 +141,12 @@ pub State is saved_state.Stored {
 
     tx.guard_rule("a visitor is only entered where the boat fits", boats_fit)
 
-    wishes_stay_open = pages.all_changes(before.pages, (_, was, now) => {
+    wanted_stay_open = pages.all_changes(before.pages, (_, was, now) => {
       (some(earlier), some(later)) = (was, now) else return true
-      keeps_wishes_open(earlier, later)
+      keeps_wanted_nights_open(earlier, later)
     })
 
-    tx.guard_rule("no trip takes a night that another's waiting return asks for", wishes_stay_open)
+    tx.guard_rule("no trip takes a night that another's waiting return wants", wanted_stay_open)
 
     days_fit = notes.all_changes(before.notes, ((berth_id, _), _, now) => {
       (year, paid_on, written_on) = match now?.change {
@@ -199,14 +199,14 @@ fn new_visitors_fit(was: Page?, now: Page) -> Bool {
 }
 
 // A book from before this rule may have an overlap, so it only looks at the nights that are gained.
-fn keeps_wishes_open(was: Page, now: Page) -> Bool {
+fn keeps_wanted_nights_open(was: Page, now: Page) -> Bool {
   for id, absence in now.absences {
-    wish = now.early_returns.get(id)
-    if was.absences.get(id) == absence and was.early_returns.get(id) == wish { continue }
+    waiting = now.early_returns.get(id)
+    if was.absences.get(id) == absence and was.early_returns.get(id) == waiting { continue }
     for other_id, other in now.early_returns {
       wanted = other.wanted else continue
       gains_one = any night in wanted.from..wanted.to {
-        now.has_or_asks_for(id, night) and not was.has_or_asks_for(id, night)
+        now.has_or_wants(id, night) and not was.has_or_wants(id, night)
       }
 
       if other_id != id and gains_one { return false }

@@ -175,17 +175,17 @@ test "a payment or refund is dated from 1 January up to the day that it's writte
   }
 }
 
-test "no trip takes or asks for a night that another's waiting return asks for" {
-  (from, is_wish) = (each(24, 25), each(false, true))
+test "no trip takes or wants a night that another's waiting return wants" {
+  (from, is_waiting) = (each(24, 25), each(false, true))
   broken = broken_by("max", :manager, db => {
     db.force(by_max, :early_return(2, EarlyReturn { wanted: march_nights(10, 25) }))
-    db.force(by_max, away(5, march_nights(if is_wish { 26 } else { from }, 28)))
-    if is_wish {
+    db.force(by_max, away(5, march_nights(if is_waiting { 26 } else { from }, 28)))
+    if is_waiting {
       db.force(by_max, :early_return(5, EarlyReturn { wanted: march_nights(from, 27) }))
     }
   })
 
-  expect (broken == "no trip takes a night that another's waiting return asks for") == (from == 24)
+  expect (broken == "no trip takes a night that another's waiting return wants") == (from == 24)
   expect (broken is none) == (from == 25)
 }
 

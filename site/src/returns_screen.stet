@@ -9,7 +9,7 @@ import ../../src/harbor_time { Dates }
 import ../../src/returns { Clash, Dispute, Waiting }
 import ./layout { Book, Field, FormButtons, FormDialog }
 import ./stay_dialog { OtherBerths }
-import ./trips { wish }
+import ./trips { return_text }
 
 view ReturnsScreen() at "/returns" in Book {
   live all_waiting = await Server.returns.waiting()
@@ -58,8 +58,10 @@ view WaitingCard(waiting: Waiting) {
 
   <article class="card stack dispute">
     <h2><a href="/berths/{@dispute.berth_id}">"Berth {waiting.berth}"</a></h2>
-    <p class="wish">
-      "{waiting.holder} of " <i>{waiting.boat}</i> " asks {wish(@dispute.nights, @dispute.wanted)}."
+    <p class="early-return">
+      "{waiting.holder} of "
+      <i>{waiting.boat}</i>
+      " asks {return_text(@dispute.nights, @dispute.wanted)}."
     </p>
     if @dispute.clashes.is_empty() { <p>"No visitor is in the way any longer."</p> }
     for clash in @dispute.clashes key clash.booking.id {

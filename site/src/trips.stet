@@ -85,8 +85,8 @@ fn progress(span: Span, today: Day) -> Str {
   if today < span.from { "still to come" } else if span.has(today) { "away now" } else { "over" }
 }
 
-// What a holder is asking for, to follow "asks" or "asked".
-pub fn wish(standing: Span, wanted: Span?) -> Text {
+// An early return in words, to follow "asks" or "asked".
+pub fn return_text(standing: Span, wanted: Span?) -> Text {
   span = wanted else return "to call off {dates.range(standing)}"
   if span.from == standing.from {
     return "to be back on {dates.short(span.to)} instead of {dates.short(standing.to)}"
@@ -98,11 +98,11 @@ pub fn wish(standing: Span, wanted: Span?) -> Text {
 pub view WaitingNotice(trip: Trip, may_change: Bool) {
   live decision = calls.deciding_on(trip)
 
-  if trip.waiting is some(request) {
+  if trip.waiting is some(early_return) {
     <div class="pinned waiting">
       <p>
         <b>"Waiting for the manager. "</b>
-        "The holder has asked {wish(trip.nights, request.wanted)}. Until that's answered, the old dates stand."
+        "The holder has asked {return_text(trip.nights, early_return.wanted)}. Until that's answered, the old dates stand."
       </p>
       if may_change {
         <button on.click={await Server.absences.withdraw_return(@decision.seen)}>"Withdraw"</button>
@@ -115,7 +115,7 @@ pub view DeclinedNotice(declined: Declined) {
   <div class="pinned">
     <p>
       <b>"Early return declined. "</b>
-      "The holder asked {wish(declined.nights, declined.wanted)}. The old dates stand."
+      "The holder asked {return_text(declined.nights, declined.wanted)}. The old dates stand."
       if declined.reply is some(reply) { " {reply.words}" }
     </p>
   </div>

@@ -47,7 +47,7 @@ pub fn Marina.with_holders_away() -> Marina {
 pub fn Marina.with_clash() -> Marina {
   marina = Marina.with_holders_away()
   marina.enter("Puffin", march_dates(2, 9))
-  marina.ask_for(march_dates(1, 3))
+  marina.want_dates(march_dates(1, 3))
   marina
 }
 
@@ -161,8 +161,8 @@ pub fn Marina.correct(self, boat: Str, dates: Dates, reason: Reason? = none) {
   _ = @dee.send(Server.corrections.correct(berth_id, id, change, reason else "Late news of {boat}"))
 }
 
-// Ann asks for other dates for her first trip, and has to wait.
-pub fn Marina.ask_for(self, wanted: Dates?) {
+// Ann changes her first trip to these dates, which takes back a lent night and so has to wait.
+pub fn Marina.want_dates(self, wanted: Dates?) {
   first = @ann.send(Server.absences.list(@a1)).last() else never
   expect @ann.send(Server.absences.change(Seen.of(first), wanted)) == :waits_for_manager
 }
