@@ -26,7 +26,7 @@ No account is given a name that another has had, and no account is made both sta
 ## How sure each rule is
 The proofs are about the server. What the screens show, and what their forms send, is only tested. REVIEWS.md lists the known bugs.
 
-**Proved for every mutation** (src/state.stet):
+**Proved for every mutation** (src/rules.stet):
 - No note, saved visitor's name, remark or account's former name is ever changed or removed.
 - Each note is signed with its writer's account, name and role, and the time. Only sample notes, in an empty book, may make up the last three.
 - Only the staff write notes about visitors. Only a holder or the manager writes dates away. Only the manager changes a berth, grants or declines a return, or records, redates or strikes out a payment or refund.

@@ -38,10 +38,6 @@ pub fn State.name_at(self, account_id: Str, moment: Moment) -> Name? {
   @names.get(account_id) else former.last()?.name
 }
 
-fn State.has_kept_name(self, account_id: Str, name: Name, now: Moment) -> Bool {
-  @former_names.all().under(account_id).values().has(FormerName { name, until: now })
-}
-
 // A withdrawn invitation has no name any more, which frees all that it had. The signatures are read
 // too, for a book from before former names were kept. A sample's are made up, and marked so.
 fn State.is_anothers_name(self, account_id: Str, name: Str) -> Bool {

@@ -27,9 +27,14 @@ export mutation load(user: User, zone: ServerZone, edit db: State, edit tx: Tx) 
     visitor_ids.push(db.add_visitor(edit tx, Visitor { boat: boat.title, skipper: boat.skipper }))
   }
 
+  spec unwritten = db
   for sample in sample_season.berths {
+    invariant db.only_adds_to(unwritten, tx)
+
     berth_id = tx.new_id()
     for index, line in lines_for(sample, visitor_ids, today) {
+      invariant db.only_adds_to(unwritten, tx)
+
       at = zone.start_of_day(nights.date(today + line.day)) + 8h + 83m * index
       signature = Signature {
         account_id: tx.user_id,
