@@ -12,7 +12,7 @@ Accounts:
 - No account is given a name that another has, has had or has signed under. Names are the same if they differ only in case, accents, spaces and punctuation. A withdrawn invitation frees every name that it had, and the sample season's made-up signatures don't count.
 
 Notes:
-- Every change to a berth's page is a note in its margin, signed with the name and role of whoever was signed in, and the time. Nobody can sign as someone else, or backdate a note. The one exception is the sample season, which goes only into an empty book, and whose notes are all marked as samples.
+- Every change to a berth's page is a note in its margin, signed with the name and role of whoever was signed in, and the time. That isn't a cryptographic signature, but nobody can sign as someone else, or backdate a note. The one exception is the sample season, which goes only into an empty book, and whose notes are all marked as samples.
 - No note is ever changed or removed, and a page always says just what its notes add up to. A note calls an account by the name that it had when the note was written.
 
 Trips and visitors:

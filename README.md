@@ -1,105 +1,92 @@
 # The Borrowed Berth Book
 
-A marina's register of absences and visiting boats. Holders give their dates away, dockhands enter visitors in the gaps, and each berth's page has signed notes in its margin that explain every night's credit. The manager answers early returns, and can turn the book back to an earlier day to see which later corrections moved a holder's credit. NOTES.md has the rules and the open questions.
+A marina lends out berths while their holders are away cruising, and credits each holder with part of the visitor's fee. This web app is the marina's register of that. Each berth has a page of nights, and every change is a signed note in its margin, so that the manager can explain any night's credit when it's time to settle up.
 
-In the autumn the manager settles up from the credit screen, paying one holder or everyone at once. The money moves outside, and each payment or refund is a note in the berth's margin, under the month of the day that it was paid on. That's also where its day is corrected, or a mistaken one is struck out, and marked so. A holder opens a printable statement from their berth's page, and the manager opens anyone's from the credit screen.
+Three kinds of people sign in to it.
+- **Holders** give their dates away, and read their own berth's page and their statement for the year. They never see a visitor's name.
+- **Dockhands** enter visiting boats in the gaps, and correct those entries when news comes late. They don't see credit or payments.
+- **The manager** can do all of that, and also sets up the berths and invites everyone else. The manager answers a holder who wants a lent night back, records payments, and can turn the book back to see how it read on an earlier day.
 
-A declined return stays pinned to the berth's page, with its reply. A holder never reads a reply that was typed. Replies to a declined return are limited to these three, and anything else that the manager writes is a remark for the staff:
-- "The visitor keeps the berth on those nights."
-- "The office will find you another berth for those nights."
-- "Please call the office."
+A holder has *earned* the credit for the lent nights that are over. *Paid* is their payments less their refunds, and the difference is *left to pay*, or *overpaid*. The money itself moves outside the book. NOTES.md has the rules in full.
 
-## Starting it
+## Trying it
+You need Stet, and Node 22.15 or later. This command starts an empty book in a new temporary folder.
 
-    ADMIN_EMAIL=you@example.com ADMIN_PASSWORD=a-long-password stet run --watch
+    DATA=$(mktemp -d) ADMIN_EMAIL=you@example.com ADMIN_PASSWORD=a-long-password stet run --watch
 
-Open http://127.0.0.1:8081, and sign in with those as the manager. `stet run --watch` and `stet test` need Node 22.15 or later.
+Open http://127.0.0.1:8081, and sign in with that address and password. You're the manager, so you can play every part. The example is set in June 2025, which is over, so its figures are the same on any day.
 
-An empty book offers to load a sample season. Nothing is ever erased, so start the real book in a new data folder. To try the other roles, invite someone under People, and open the link that `stet run` prints in place of the mail. To give a holder their berth, choose their account in its particulars. Any manager can demote or disable another.
+1. **Add a berth.** Press "Add a berth". Call it A1, and give it a length of 12, a beam of 4 and a draft of 2, which are in meters, and a fee of €30. Leave the holder's share at 40. The holder is Ann, her boat is Curlew, and she needs no account. Press "Add the berth".
+2. **Give her dates away.** Open A1 from the chart, and press "Give dates away". She leaves on 1 June 2025, and is back on 20 June 2025. Press "Sign the book".
+3. **Enter a visitor.** Go to Harbor, and press "Enter a visitor". The boat is Puffin and its skipper is Sam Roe, with a length of 10, a beam of 3.5 and a draft of 1.8. It arrives on 1 June 2025, and leaves on 11 June 2025. A1 is offered at **€300.00 for 10 nights**. Choose it, and sign the book.
+4. **See her credit.** Open http://127.0.0.1:8081/credit?year=2025. Ann has earned **€120.00**, which is €12.00 for each night.
+5. **Correct the stay.** Puffin really left two days sooner. Press A1 in Ann's row, open the tab "Visitors" on that page, and press "Amend". Change "Leaves" to 9 June 2025, say why, and sign the book. She has now earned **€96.00**. Open the tab "Nights", and pick June. Its margin has the old dates struck out, with **−€24.00** beside the note.
+6. **Pay her.** Open the address in step 4 again, and press "Pay". The form starts with 96.00 and today's date. Change the amount to 60, and sign the book. That leaves **€36.00** to pay.
+7. **Read her statement.** Press "Statement" in her row. It has 8 nights for 1–9 June 2025, and today's payment as note 5. Earned is **€96.00**, Paid is **€60.00** and Left to pay is **€36.00**.
 
-## What the rules on accounts don't stop
-No account is given a name that another has had, and no account is made both staff and a berth's holder. Those rules have limits:
-- **An older book keeps what it has.** Namesakes go on signing alike until one is renamed, and their old notes always read alike. A dockhand who holds a berth can still enter visitors there, until the manager gives it a holder's account or none. The book doesn't point either out.
-- **Names that only look alike are accepted,** such as "edith" and "ed1th", or one with a Cyrillic "е". Only case, accents, spaces and punctuation are ignored.
-- **One person can have two accounts.** A dockhand who holds a berth under a second account can enter visitors in it, and so raise her own credit. So can a former holder who has since been made staff, for her old nights. Each entry is signed, and it's for the manager to know who is who.
+To try the other roles, invite someone under People, and open the link that `stet run` prints in place of the mail. To give a holder their berth, choose their account in its particulars. An empty book also offers to load a sample season. Nothing is ever erased, so start the real book in a new data folder.
 
-## How sure each rule is
-The proofs are about the server. What the screens show, and what their forms send, is only tested. REVIEWS.md lists the known bugs.
+## What is proved, and what is only tested
+The proofs are about the server. What the screens show, and what their forms send, is only tested.
 
-**Proved for every mutation** (src/rules.stet):
-- No note, saved visitor's name, remark or account's former name is ever changed or removed.
-- Each note is signed with its writer's account, name and role, and the time. Only sample notes, in an empty book, may make up the last three.
-- Only the staff write notes about visitors. Only a holder or the manager writes dates away. Only the manager changes a berth, grants or declines a return, or records, redates or strikes out a payment or refund.
-- A holder changes no page but their own.
-- Nothing that a holder does moves anyone's credit. The stays stand, and each lent night remains in the same holder's dates away.
+**These are proved of every change to the book.**
+- No note is changed or removed. Each is signed with its writer's account, name and role, and the time. Only the sample season may make up the last three.
+- Each role writes only its own kinds of note, and a holder changes no page but their own. Nothing that a holder does moves anyone's credit.
 
-**Proved of the mutations that change dates away** (src/absences.stet):
-- New dates wait for the manager exactly when they take back a visitor's night, and then the dates away and the stays stand as they were. Otherwise they're written at once. Either way, the page's other trips and waiting returns are left alone.
-- A holder whose screen is up to date is never refused coming back early, leaving later or calling a trip off. That's proved for new dates that lie within the trip, and for "Return early" on any day that's before the trip's end and after both its day of leaving and any that's waiting.
-- "Return early" never adds a night to a trip, or leaves it asking for one. Which day of leaving it goes by is only tested.
+**These are proved of the routes that do the job.**
+- New dates away wait for the manager exactly when they take back a visitor's night, and both entries then stand. A holder whose screen is up to date is never refused dates that lie within their trip, or calling it off. "Return early" never adds a night.
+- A grant that's accepted empties the nights that were asked back, and leaves every other night in that berth as it was. Declining changes no dates away and no stay.
+- No payment is for more than is left, and no refund for more than is overpaid. Paying everyone gives each holder just what they had left. A payment's day doesn't change which amounts are accepted, and correcting it changes nobody's Paid. Nothing that's done about a payment changes anyone's credit.
+- A statement's Earned and Paid are the same whoever opens it. Its nights add up to Earned, and its last part adds up to Earned less Paid. It never reads a visitor's saved names or a saved remark.
 
-**Proved of the mutations that answer a return** (src/returns.stet):
-- A grant that's accepted gives the holder the dates that they asked for, and an empty berth on the nights that they asked back. Every other night in that berth keeps its visitor, its rate and its credit.
-- Declining changes no dates away and no stay, in any berth, and so no credit.
+**These are proved of the function that decides.** That the routes use those functions rightly is only tested.
+- A berth is offered for a visitor exactly when the boat fits and, on every night, the holder is away, hasn't asked to be back and has no other visitor. No change that a page takes puts two visitors on one night, or one on a night when the holder is home.
+- A lent night earns the holder who was away their share of its fee, to the nearest cent, and no other night earns anything. The margin's amounts add up to each night's credit, and Paid never goes below zero.
+- The server's rows for the credit screen have every holder who has earned something or had a payment. An earlier day's credit, the nights since and the later corrections add up to today's.
+- A holder is given only their own page, margin and statement, with nothing of a former holder's. Only the staff are given visitors' saved names and remarks. A dockhand's margin has no credit or payments, and only the manager is given the remark on a payment.
 
-**Proved of the mutations that settle up** (src/payments.stet):
-- A payment that's recorded is for no more than is left to pay at that moment, and a refund for no more than is overpaid.
-- A payment or refund is saved with the day that was chosen, which is never after today or before the year that it's for. That goes for paying everyone too.
-- Whichever of those days is chosen, the same amounts are accepted, and Paid moves by the amount.
-- Paying everyone gives each holder just what they had left for the year, whatever the day, and changes nobody else's Paid for it. That it's accepted on any day in the range, and refused if the list has changed, is only tested.
-- Correcting a day changes no dates away, stay or Paid, for any berth, holder or year. Of that berth's payments and refunds, it changes only the day of the one that was named, which still counts. That earlier days' figures stay too, and that any day in the range is accepted, is only tested.
-- Payments, refunds and striking them out change no dates away and no stay, in any berth, and so no credit.
+**The proofs stop here.** Those about credit, grants and dates that aren't refused assume a page with no two entries on one night, and no visitor while the holder is home. Those about the margin, the credit screen and statements also assume that the page is what its notes add up to, and that each note was allowed when it was written. All of them trust the code on what a note does to the particulars and the waiting returns, which payment a note's number stands for, where a day and a year begin, and the roles' ranks.
 
-**Proved of the query for a holder's statement** (src/holder_statements.stet):
-- Whoever opens it, Earned and Paid are that holder's for the year, as the manager sees them.
-- The credit on its lines of nights adds up to Earned. Each line's dates, fee and share, and the credit still to come, are only tested.
-- Its payments and refunds are in order of their days, and then of their notes. That it lists them all, each with the right amount, day and struck-out mark, is only tested.
-- The part headed "Since the payment of…" adds up to today's Earned less Paid. Which payment it starts from, and the amount on each line, are only tested.
-- It never reads a visitor's saved names or a saved remark, which the compiler checks.
+**These are checked on every change,** which isn't saved if a check fails. A boat fits its berth, a berth has one boat a night, and a page says just what its notes add up to. A payment's day is in range. No trip gains a night that another's waiting return wants. No account loses its old name from the record, is given another's name, or is made both staff and a berth's holder.
 
-**Proved of the function that decides.** That the routes use these functions rightly is only tested.
-- A berth is offered for a new visitor exactly when the boat fits and, on every night, the holder is away, hasn't asked to be back, and has no other visitor (src/objections.stet). No entry or correction gives a boat a new night on any other terms. That a berth which is offered then takes the boat is only tested.
-- A note sets the one stay or trip that it's about, and no other. One that splits a stay touches only its two parts (src/page.stet).
-- No change that a page takes brings about two visitors on one night, a visitor on a night when the holder is home, or dates away that overlap. A page with none of those faults is *sound*.
-- A page takes a payment exactly when that much is left, and a refund exactly when that much is overpaid. Each moves Paid by its amount, for its own holder and year, and striking it out undoes that. No other change moves Paid, and none takes it below zero. A page takes a new day for one exactly when it still counts, whatever is left to pay. What has been paid makes no difference to whether a page takes any other change (src/objections.stet).
-- A night that's lent earns its stay's rate for the holder who was away, and for no other. A night with no visitor earns nothing. A balance is the sum of its nights (src/credit.stet).
-- A night's credit is the holder's share of the fee, to the nearest cent, and is never more than the fee (share/money.stet).
-- The margin's amounts add up to each night's credit: every holder's for the manager, and their own for a holder. A dockhand's margin has no amounts of credit, and no note about a payment or refund (src/history.stet, src/access.stet).
-- The credit screen lists every holder who has earned something or had a payment, with just what they've earned and been paid up to today (src/credit_rows.stet).
-- When it's turned back, the earlier day's credit, the nights that have passed and the later corrections add up to today's credit. The earlier day's credit comes from just the notes written by its close. Finding when it closed is only tested.
-- The manager can open any holder's statement, a holder only their own, and a dockhand none (src/access.stet).
-- One function can read saved visitors' names and remarks, and it gives them only to the staff (src/access.stet). Only the manager is given the remark on a payment or refund, or the reason for striking one out or correcting its day. A holder's margin notes have no remark, and aren't worded from a reply that was typed into an older book (src/margin.stet).
-- The staff are given every page. A holder is given their own, and no other. It has all of their dates away, waiting returns, payments and lent nights, with the credit that the manager sees, and none of a former holder's. Their margin has none of a former holder's nights, dates away, amounts or payments either. Putting it into words is only tested.
+**Everything else is only tested.** That includes:
+- whose dates away are whose after a handover, when a grant is accepted, what another berth gets from a grant or a move, and that a boat isn't in two berths at once;
+- that an earlier day reads as it did, and each line of a statement, which src/season.tests compares with a tally of its own;
+- that no route's answer tells a holder or a dockhand what they may not know, which src/access.tests tries on every route;
+- how notes are worded and marked, and when a declined return is pinned to the page;
+- calls that arrive at once, stale screens, lost replies, crashes, and books that earlier releases saved.
 
-**Where the proofs stop.**
-- The proofs about credit, grants and returns that aren't refused assume a sound page.
-- Those about the margin, the credit screen and the statements also assume that the page is what its notes add up to, and that each note was allowed when it was written. `State.write` is proved to add only such notes, but the saved ones aren't checked for that again.
-- The claims trust the code on what a note does to the particulars and the waiting returns (`Page.apply`), which payment a note number stands for, where a day and a year begin, and the roles' ranks. They don't trust it on what "away", "asked back", "sound" and "paid" mean, which src/meaning.stet says separately.
+## Known limits
+**The rules on accounts don't stop everything.**
+- One person can have two accounts. A dockhand who holds a berth under a second account can enter visitors in it, and so raise her own credit. A former holder who is now staff can do the same for her old nights. Each entry is signed, and it's for the manager to know who is who.
+- Names that only look alike are accepted, such as "edith" and "ed1th", or one with a Cyrillic "е".
+- A book from before those rules keeps what it has, and doesn't point it out. Namesakes go on signing alike until one is renamed, and their old notes always read alike. A dockhand who holds a berth can still enter visitors there, until the manager makes her a holder, or gives the berth a holder's account or none.
+- Any manager can demote or disable another.
+- Everyone goes by the same note numbers, so a new holder or a dockhand can tell how many notes they aren't shown.
 
-**Checked on every change,** which isn't saved if the check fails: a boat that's entered fits, a payment's or refund's day, new or corrected, is from its year's first day up to the day that it's written, and a page is sound and says just what its notes add up to. No trip newly takes or asks for a night that another's waiting return asks for. An account's old name is kept, no account is given a name that another has had or signed under, and no account is made both staff and a berth's holder.
+**The screens have these faults.**
+- The credit screen can leave out holders, with no sign that there are more. That happens if you lower "Rows per page" in a year with over 25 rows, and then turn to a year with 25 or fewer. The totals are still right, and reloading brings the rows back.
+- Once an invitation is withdrawn, "Signs in as" in that berth's particulars shows the account's raw id.
+- Printed on A4, a berth's page has twelve blank calendars, and lacks the "Notes" column that ties each night to the margin.
 
-**Only tested:**
-- Dates away go only to a holder who can have had the berth then, and the manager has to choose whom if they begin before the latest handover (src/handovers.tests). The proofs credit whoever is written down as away.
-- When a grant is accepted, how the kept nights fall into stays, and what another berth gets from a grant or a move. src/grants.tests compares drawn returns with a model that goes a night at a time.
-- A boat isn't in two berths at once.
-- An earlier day reads as it did then. src/season.tests compares generated seasons with a tally of its own, in three time zones, with changes of price and of holder. The tally also has payments and refunds with their days and corrections of those, Paid on earlier days and each holder's statement. src/office.tests draws changes to accounts and to berths' names.
-- No route's answer tells a holder a visitor's saved name, or about another berth, or a former holder's nights, credit or payments. None tells a dockhand a holder's share or payments, or a holder what was typed about a payment (src/access.tests). The notes' numbers do show a new holder or a dockhand how many notes they can't read.
-- No route's answer tells a holder what was typed when their return was declined, and the staff still read an older book's typed replies (src/access.tests, src/older_books.tests).
-- Three calls at once end as they would one after another (src/races.tests). Two managers at once can't pay more than is left, or both sign the list for paying everyone (src/payments.tests).
-- A payment or refund is struck out only once. The margin has it under its day's month, and marks it once it's struck out or its day is corrected (src/redating.tests).
-- When a declined return is pinned to the page, and what that says (src/replies.tests).
-- The rules on waiting nights, names and staff holders refuse nothing more than they say (src/returns.tests, src/people.tests, src/office.tests). A book that already breaks them opens and works (src/older_books.tests).
-- A book from before paying opens with nothing paid, and one from before "Paid on" has each payment dated the day that it was written.
-- What happens with stale screens, lost replies and crashes.
-- The other rules in NOTES.md.
-
-slow/plant_mistakes.py puts mistakes into a copy of the code, and sees that a test or a proof catches each. It takes about twenty minutes.
+**The owner has chosen to leave these as they are.**
+- A payment is judged by what's left when it's written, and not on the day that it was paid. If €120 leaves the bank, and a correction cuts Earned to €96 before that's written up, only €96 can be recorded. A backdated payment can also be for more than had been earned by its day.
+- A return can't be granted once a night that the visitor would lose has passed, unless the stay is changed to leave out a night that was really lent. Declining it frees the berth for new visitors, even if the holder is home.
+- A move doesn't keep a share that the manager set for the stay. A boat that's moved by mistake and moved back ends up at the berth's usual share.
+- A holder can call off nights that have passed, if no visitor has been entered for them. A dockhand's late entry for those nights is then refused.
+- A handover can't be undone. Handing the berth back makes its old holder a new one with nothing earned, and her credit stays under "Ann (former)", where she can't see it.
+- After a handover, the manager's view of the berth doesn't say whose each night's credit is, or whose the dates away are. Turned back to before the handover, the credit screen still lists both holders as they're called today.
+- "Change" doesn't ask whose dates they are, as "Give dates away" does. The manager can move a new holder's trip to before the handover, and its credit is then the new holder's.
+- A late stay is judged by the berth's size today. If the berth has shrunk, a boat that really lay there may be refused, and then earns its holder nothing.
+- A likely double entry gets no warning. One boat can be entered in two berths under "Sam Roe" and "S. Roe", and two part payments of the same amount are both recorded if that much is left.
 
 ## Reading the code
-- In src/, start with entries, page and objections.stet, which are the book and its rules as plain values. credit.stet and paid.stet work out a holder's figures from a page. credit_rows.stet has those for the credit screen, and holder_statements.stet the statement that a holder is given. state.stet saves the book, with access.stet for who may see what, naming.stet for accounts' names (spelling.stet compares them), and writing.stet for the one way to change a page. routes.stet lists the files that the page calls.
-- site/src/ is the page, which starts in app.stet. share/ has the dates, sizes, money and replies that both sides use.
+- In src/, start with entries.stet, page.stet and objections.stet, which are the book and its rules as plain values. trip_rules.stet has the other rules on dates away.
+- credit.stet and paid.stet work out a holder's figures from a page, and transfer_states.stet says how each payment stands. credit_rows.stet has the credit screen's rows, and holder_statements.stet has the statement.
+- state.stet saves the book. Its parts are rules.stet for what every change has to pass, access.stet for who may see what, naming.stet for accounts' names, earlier_days.stet for turning back, and writing.stet for the one way to change a page. routes.stet lists the files that the page calls.
+- The page is in site/src/, and starts in app.stet. share/ has the dates, sizes, money and replies that both sides use.
 - The page uses Stet's look, data_table, dialog, toasts, tabs, menus, tooltips, combobox and icons. The harbor chart is drawn by hand, since its boats span columns, which data_table's cells don't. The margin doesn't use diff_view, since a log strikes out a whole line and not single words.
-- Run `stet accept` after changing a saved type.
+- `stet prove` proves the claims, and `stet test` runs the tests, whose shared helpers are in src/testing/. slow/plant_mistakes.py puts mistakes into a copy of the code, and sees that a test or a proof catches each. It takes about twenty minutes.
 
 ## Putting it online
 Stet's pages are experimental, and `stet doc KNOWN.pages` lists their known bugs.
