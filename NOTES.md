@@ -32,7 +32,7 @@ Credit and payments:
 ## Other rules
 Nights and berths:
 - A night goes by the date of its evening. A boat that leaves on the 5th doesn't have the night of the 5th, so another can arrive that day.
-- A night is earned once it's over. A visitor's nights from tonight on are shown as still to come.
+- A visitor's nights from tonight on are shown as credit that's still to come.
 - A new berth credits its holder 40% unless the manager says otherwise. Each night is rounded to the cent by itself, and half a cent goes to the holder.
 - An entry is for at most 366 nights, in the years 2000 to 2099. A remark or a reason has at most 300 characters.
 - Two berths can't share a name, even in another case, but "A1" and "A-1" are different names. A berth is never removed, and can't be made too small for a visitor who has yet to leave.

@@ -35,15 +35,15 @@ The proofs are about the server. What the screens show, and what their forms sen
 
 **These are proved of the routes that do the job.**
 - New dates away wait for the manager exactly when they take back a visitor's night, and both entries then stand. A holder whose screen is up to date is never refused dates that lie within their trip, or calling it off. "Return early" never adds a night.
-- A grant that's accepted empties the nights that were asked back, and leaves every other night in that berth as it was. Declining changes no dates away and no stay.
-- No payment is for more than is left, and no refund for more than is overpaid. Paying everyone gives each holder just what they had left. A payment's day doesn't change which amounts are accepted, and correcting it changes nobody's Paid. Nothing that's done about a payment changes anyone's credit.
+- A grant that's accepted empties the nights that were asked back, and every other night in that berth keeps its visitor, rate and credit. Declining changes no dates away and no stay.
+- No payment is for more than is left, and no refund for more than is overpaid. Paying everyone gives each holder just what they had left. A payment is recorded for a day from the start of its year up to today, and the same amounts are accepted for any of those days. Correcting its day changes nobody's Paid. Nothing that's done about a payment changes anyone's credit.
 - A statement's Earned and Paid are the same whoever opens it. Its nights add up to Earned, and its last part adds up to Earned less Paid. It never reads a visitor's saved names or a saved remark.
 
 **These are proved of the function that decides.** That the routes use those functions rightly is only tested.
 - A berth is offered for a visitor exactly when the boat fits and, on every night, the holder is away, hasn't asked to be back and has no other visitor. No change that a page takes puts two visitors on one night, or one on a night when the holder is home.
 - A lent night earns the holder who was away their share of its fee, to the nearest cent, and no other night earns anything. The margin's amounts add up to each night's credit, and Paid never goes below zero.
 - The server's rows for the credit screen have every holder who has earned something or had a payment. An earlier day's credit, the nights since and the later corrections add up to today's.
-- A holder is given only their own page, margin and statement, with nothing of a former holder's. Only the staff are given visitors' saved names and remarks. A dockhand's margin has no credit or payments, and only the manager is given the remark on a payment.
+- A holder is given only their own page, margin and statement, with none of a former holder's nights, dates away, credit or payments. Only the staff are given visitors' saved names and remarks. A dockhand's margin has no credit or payments, and only the manager is given the remark on a payment.
 
 **The proofs stop here.** Those about credit, grants and dates that aren't refused assume a page with no two entries on one night, and no visitor while the holder is home. Those about the margin, the credit screen and statements also assume that the page is what its notes add up to, and that each note was allowed when it was written. All of them trust the code on what a note does to the particulars and the waiting returns, which payment a note's number stands for, where a day and a year begin, and the roles' ranks.
 
@@ -66,6 +66,7 @@ The proofs are about the server. What the screens show, and what their forms sen
 
 **The screens have these faults.**
 - The credit screen can leave out holders, with no sign that there are more. That happens if you lower "Rows per page" in a year with over 25 rows, and then turn to a year with 25 or fewer. The totals are still right, and reloading brings the rows back.
+- When the book is turned back, a holder's table under "Written since" shows only its first 1,000 lines.
 - Once an invitation is withdrawn, "Signs in as" in that berth's particulars shows the account's raw id.
 - Printed on A4, a berth's page has twelve blank calendars, and lacks the "Notes" column that ties each night to the margin.
 
